@@ -1,0 +1,16 @@
+# Notes
+
+## Open questions about the spec
+- **The spec gives no bytecode and no processor,** so both are invented here. Control flow is structured (`if`, `loop`, `break` and so on, with no `goto`), because that settles where a split group comes together again.
+- **Is a value varying when it's carried out of an uneven loop but is the same on every round,** such as a constant that's set inside the loop? The spec says "counts as varying" with no exception, so it is, though that can cost a private register.
+- **Does a pixel that has stopped still count at a wait?** Here it does, which is the safer reading: a wait after a `stop` that only some pixels take is flagged.
+- **How few is "as few private registers as possible"?** The true minimum over every order of instructions is NP-hard to find. The pass picks an order by a rule of thumb, and uses the exact minimum for that order.
+
+## Rules that must always hold
+1. A value is marked shared only if all the active pixels agree on it, whatever the inputs are.
+2. A value that's carried out of a loop that pixels leave at different times is varying.
+3. The optimized shader draws exactly what the original drew.
+4. A wait that only part of the group can reach is always flagged.
+5. Every varying value has a chain of causes, which ends at something that really is each pixel's own. Nothing is called varying without one.
+6. No pixel holds more private registers than it has varying values to keep at once, or more than it did before the pass.
+7. Damaged bytecode is refused with the place and the reason, and never crashes the renderer.
