@@ -80,6 +80,7 @@ pub table Flaw           | description: Str {
   stray_break            | "this `break` isn't in a loop"
   stray_continue         | "this `continue` isn't in a loop, before its `next`"
   unclosed               | "this has no `end`"
+  too_long               | "bytecode can't count this many instructions"
 }
 
 // `at` is the instruction's position, counted from 0.
@@ -89,12 +90,16 @@ Invalid is Shown {
   fn text(self) -> Text { "instruction {@at}: {@flaw.description}" }
 }
 
+const max_size = 0xffff_ffff
+
 // Instructions that the processor can run: each is sound by itself, and they nest properly.
-pub type Shader { pub readonly instructions: List<Instruction> }
+pub type Shader { pub readonly instructions: List<Instruction> } where instructions.size <= max_size
 
 Shader is Equal
 
 pub fn Shader.of(take instructions: List<Instruction>) -> Shader fails Invalid {
+  if instructions.size > max_size { fail Invalid { at: max_size, flaw: :too_long } }
+
   var open = List<OpenPart>()
   for at, instruction in instructions {
     if instruction.flaw() is some(flaw) { fail Invalid { at, flaw } }
