@@ -49,6 +49,7 @@ pub fn Flow.of(shader: Shader) -> Flow {
     }
   })
 
+  // allow(slow-guard): It checks a list of one block.
   is_reached = all_paths.reached([0])
   successors = all_paths.filter_edges((from, _) => is_reached[from])
   Flow { blocks, constructs, is_reached, paths: Paths.of(successors) }

@@ -1,0 +1,136 @@
+// Spreads variation through a graph of dependences, and remembers how it got to each node.
+
+// If `cause` varies, so does `effect`.
+pub data Link { cause: u32, effect: u32 }
+
+// How variation first got to a node: by which link, and after how many links in all.
+data Arrival { link: u32, distance: u32 }
+
+pub type Spread { pub readonly links: List<Link>, pub readonly root: u32, arrivals: List<Arrival?> }
+  claim @root < @arrivals.size and @arrivals[@root] is not none
+  claim every node in 0..@arrivals.size { node == @root or is_explained(node, @links, @arrivals) }
+
+// Whether a node that varies has a link from another that varies, and is nearer to the root.
+spec fn is_explained(node: Int, links: [Link], arrivals: [Arrival?]) -> Bool {
+  arrival = arrivals[node] else return true
+  if arrival.link >= links.size { return false }
+  link = links[arrival.link]
+  link.effect == node
+    and link.cause < arrivals.size
+    and arrivals[link.cause] is some(earlier)
+    and earlier.distance < arrival.distance
+}
+
+pub fn Spread.varies(self, node: u32) -> Bool { @arrivals[node] is not none }
+
+// Searches breadth first from `root`, the one node that varies without a cause.
+pub fn Spread.of(node_count: Size, take links: List<Link>, root: u32) -> Spread {
+  // Nothing that depends on something varying is left as shared.
+  claim result.links == old links and result.root == root and result.varies(root)
+  claim every link in result.links {
+    if result.varies(link.cause) { result.varies(link.effect) }
+  }
+
+  chains = LinkChains.of(node_count, links)
+  var arrivals = List<Arrival?>.filled(node_count, none)
+  arrivals[root] = Arrival { link: 0, distance: 0 }
+  var queue: List<u32> = [root], done: Size = 0
+  while done < queue.size {
+    invariant arrivals.size == node_count and root < node_count and arrivals[root] is not none
+    invariant every node in 0..node_count { node == root or is_explained(node, links, arrivals) }
+    invariant every link in links {
+      arrivals[link.cause] is none
+        or arrivals[link.effect] is not none
+        or queue[done..].has(link.cause)
+    }
+
+    cause = queue[done]
+    reached = arrivals[cause] else panic("only a node that varies is queued")
+    var left = chains.last[cause]
+    while left > 0 {
+      invariant arrivals.size == node_count and root < node_count and arrivals[root] is not none
+      invariant arrivals[cause] == reached and done < queue.size and queue[done] == cause
+      invariant every node in 0..node_count { node == root or is_explained(node, links, arrivals) }
+      invariant left <= links.size and (left == 0 or links[left - 1].cause == cause)
+      invariant every k in left..links.size {
+        if links[k].cause == cause { arrivals[links[k].effect] is not none }
+      }
+
+      invariant every link in links {
+        arrivals[link.cause] is none
+          or arrivals[link.effect] is not none
+          or queue[done..].has(link.cause)
+      }
+
+      effect = links[left - 1].effect
+      if arrivals[effect] is none {
+        arrivals[effect] = Arrival { link: left - 1, distance: reached.distance + 1 }
+        queue.push(effect)
+      }
+
+      left = chains.previous[left - 1]
+    }
+
+    done += 1
+  }
+
+  Spread { links, root, arrivals }
+}
+
+// Returns a shortest chain from a node back to the root, or nothing if the node doesn't vary.
+pub fn Spread.chain(self, node: u32) -> List<u32> {
+  claim terminates
+  claim result.is_empty() == not @varies(node)
+  claim if @varies(node) { result[0] == node and result[result.size - 1] == @root }
+  claim every i in 1..result.size { @links.has(Link { cause: result[i], effect: result[i - 1] }) }
+
+  if not @varies(node) { return [] }
+  var chain: List<u32> = [node], last = node
+  while last != @root {
+    invariant last < @arrivals.size and @varies(last)
+    invariant chain.size > 0 and chain[0] == node and chain[chain.size - 1] == last
+    invariant every i in 1..chain.size {
+      @links.has(Link { cause: chain[i], effect: chain[i - 1] })
+    }
+
+    decreases Int(@arrivals[last]?.distance else 0)
+
+    arrival = @arrivals[last] else panic("a cause varies")
+    last = @links[arrival.link].cause
+    chain.push(last)
+  }
+
+  chain
+}
+
+// Threads the links that have the same cause into a chain, from the last to the first. Links are
+// counted from 1 here, and 0 ends a chain.
+type LinkChains { last: List<u32>, previous: List<u32> }
+
+// Whether `number` is the last of the first `count` links that has this cause.
+spec fn is_last_from(number: Int, cause: Int, links: [Link], count: Int) -> Bool {
+  0 <= number <= count <= links.size
+    and (number == 0 or links[number - 1].cause == cause)
+    and every k in number..count { links[k].cause != cause }
+}
+
+fn LinkChains.of(node_count: Size, links: [Link]) -> LinkChains {
+  claim result.last.size == node_count and result.previous.size == links.size
+  claim every link in links { link.cause < node_count and link.effect < node_count }
+  claim every node in 0..node_count { is_last_from(result.last[node], node, links, links.size) }
+  claim every k in 0..links.size { is_last_from(result.previous[k], links[k].cause, links, k) }
+
+  var last = List.filled(node_count, u32(0)), previous = List<u32>()
+  for count, link in links {
+    invariant last.size == node_count and previous.size == count
+    invariant every done in links[..count] { done.cause < node_count and done.effect < node_count }
+    invariant every node in 0..node_count { is_last_from(last[node], node, links, count) }
+    invariant every k in 0..count { is_last_from(previous[k], links[k].cause, links, k) }
+
+    if link.effect >= node_count { panic("a link joins two nodes") }
+    previous.push(last[link.cause])
+    last[link.cause] = u32(count + 1)
+  }
+
+  LinkChains { last, previous }
+}
