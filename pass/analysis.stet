@@ -1,0 +1,55 @@
+// Says which of a shader's values every active pixel shares.
+
+import /processor/shader { Shader }
+import ./dependences { Dependences }
+import ./flow { Flow }
+import ./ssa { Ssa, Value }
+
+// The pass starts from a shader that has only private registers. A write to a shared one is seen by
+// pixels that are on other paths, which the analysis doesn't follow.
+pub data AlreadyShared {}
+
+AlreadyShared is Shown {
+  fn text(self) -> Text { "the shader already uses shared registers" }
+}
+
+pub type Analysis {
+  pub readonly shader: Shader,
+  internal flow: Flow,
+  internal ssa: Ssa,
+  internal dependences: Dependences,
+}
+
+pub fn analyze(take shader: Shader) -> Analysis fails AlreadyShared {
+  if shader.registers().shared > 0 { fail AlreadyShared {} }
+  flow = Flow.of(shader)
+  ssa = Ssa.of(shader, flow)
+  dependences = Dependences.of(flow, ssa)
+  Analysis { shader, flow, ssa, dependences }
+}
+
+// Where a value is made or read. Instructions and their operands are counted from 0.
+pub type Place = result(at: Int) | operand(at: Int, index: Int)
+
+// A shared value is the same for all the pixels that are active, each time that they get to its
+// place. A varying one may not be.
+pub type Sharing = shared | varying
+
+// Returns none if the shader has no such place, or if no path leads there.
+pub fn Analysis.sharing(self, place: Place) -> Sharing? {
+  if @dependences.spread.varies(try @value_at(place)) { :varying } else { :shared }
+}
+
+fn Analysis.value_at(self, place: Place) -> Value? {
+  at = match place {
+    :result(at) | :operand(at, _) => at
+  }
+
+  steps = @ssa.steps.items[..]
+  step = try steps.get(steps.partition_point(step => step.at < at))
+  if step.at != at { return none }
+  match place {
+    :result(_) => if step.op.has_result() { step.result } else { none }
+    :operand(_, index) => step.operands[..step.op.operand_count].get(index)
+  }
+}

@@ -1,0 +1,101 @@
+import /tests/helpers { shader_from }
+import /tests/plain_processor { observe }
+import /tests/random_shaders { random_trial }
+
+// Says how each `output` is marked. r0 varies and r1 is shared.
+fn outputs(code: Str) -> Text {
+  analysis = analyze(shader_from("r0 = input 0; r1 = uniform 0; {code}"))
+  var marks = List<Text>()
+  for at, instruction in analysis.shader.instructions {
+    if instruction.op is :output {
+      marks.push(analysis.sharing(:operand(at, 0)).map(s => "{s.name}") else "unreached")
+    }
+  }
+
+  marks.join(" ")
+}
+
+test "arithmetic varies if an operand does" {
+  expect outputs(
+    "r2 = mul r1, 3; output r2; r2 = add r2, r0; output r2; r2 = move 1; output r2; output r7"
+  ) == "shared varying shared shared"
+  expect outputs("r2 = select r0, 1, 2; output r2; r2 = uniform r0; output r2") == "varying varying"
+}
+
+test "a vote is shared, an atomic varies, and a load follows its address" {
+  expect outputs("r2 = first r0; output r2; r2 = atomic_add 0, 1; output r2") == "shared varying"
+  expect outputs("store r1, r0; r2 = load r1; output r2; r2 = load r0; output r2")
+    == "shared varying"
+}
+
+test "a value is shared inside a split branch, and varies once the arms meet" {
+  expect outputs("if r0; r2 = move 1; output r2; end; output r2; output r1")
+    == "shared varying shared"
+  expect outputs("if r1; r2 = move 1; else; r2 = move 2; end; output r2") == "shared"
+  expect outputs("if r0; if r1; r2 = move 1; end; output r2; end") == "shared"
+}
+
+test "a value stays shared if only one arm gets to the end" {
+  expect outputs("if r0; r2 = move 1; stop; else; r2 = move 2; end; output r2") == "shared"
+}
+
+test "a counter is shared inside an uneven loop, and varying after it" {
+  counting = "loop; r2 = add r2, 1; output r2; r3 = eq r2, LIMIT; if r3; break; end; end; output r2; output r1"
+  expect outputs(counting.replace("LIMIT", "r0")) == "shared varying shared"
+  expect outputs(counting.replace("LIMIT", "r1")) == "shared shared shared"
+}
+
+test "even a constant varies if it's carried out of an uneven loop" {
+  expect outputs("loop; r2 = move 5; if r0; break; end; end; output r2") == "varying"
+}
+
+test "a break on a shared condition is uneven if some pixels can skip it" {
+  expect outputs("loop; r2 = add r2, 1; if r0; continue; end; if r1; break; end; end; output r2")
+    == "varying"
+  expect outputs("loop; r2 = add r2, 1; if r1; break; end; if r0; continue; end; end; output r2")
+    == "shared"
+  expect outputs(
+    "loop; if r0; continue; end; next; r2 = add r2, 1; if r1; break; end; end; output r2"
+  ) == "shared"
+}
+
+test "a value that only some pixels update varies in the next round" {
+  expect outputs("loop; output r2; if r0; continue; end; r2 = add r2, 1; end") == "varying"
+}
+
+test "an uneven inner loop doesn't make the outer one uneven" {
+  expect outputs(
+    "loop; r2 = add r2, 1; loop; r3 = add r3, 1; if r0; break; end; end; if r1; break; end; end; output r2; output r3"
+  ) == "shared varying"
+}
+
+test "pixels that stop carry nothing out of a loop" {
+  expect outputs("loop; r2 = add r2, 1; if r0; stop; end; if r1; break; end; end; output r2")
+    == "shared"
+}
+
+test "a place that doesn't exist or never runs has no mark" {
+  analysis = analyze(shader_from("output r0; stop; r0 = pixel"))
+  place =
+    each(Place.result(0), :operand(0, 1), :operand(0, -1), :result(2), :result(3), :result(-1))
+  expect analysis.sharing(place) is none
+  expect outputs("loop; end; output r0") == "unreached"
+}
+
+test "a shader that has shared registers is refused" {
+  expect analyze(shader_from("output s0")) fails AlreadyShared {}
+}
+
+test "pixels never disagree on a value that's marked shared" {
+  for seed in 0..3000 {
+    trial = random_trial(seed)
+    (analysis, seen) = (analyze(trial.shader), observe(trial))
+    for at in seen.differing_results {
+      expect (seed, analysis.sharing(:result(at))) == (seed, some(:varying))
+    }
+
+    for (at, i) in seen.differing_operands {
+      expect (seed, analysis.sharing(:operand(at, i))) == (seed, some(:varying))
+    }
+  }
+}
