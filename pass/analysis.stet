@@ -1,7 +1,10 @@
 // Says which of a shader's values every active pixel shares.
 
+part causes
+
+import /processor/assembly { instruction_text }
 import /processor/shader { Shader }
-import ./dependences { Dependences }
+import ./dependences { Dependences, Node }
 import ./flow { Flow }
 import ./ssa { Ssa, Value }
 

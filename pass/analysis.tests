@@ -99,3 +99,70 @@ test "pixels never disagree on a value that's marked shared" {
     }
   }
 }
+
+test "a chain leads back through a loop and a branch to an input" {
+  analysis = analyze(
+    shader_from(
+      "r0 = input 0; r0 = lt r0, 9; loop; r1 = add r1, 1; if r0; break; end; end; output r1"
+    )
+  )
+  expect analysis.explain(analysis.causes(:operand(8, 0))).lines() == [
+    "   7  end                      r1 is carried out of a loop that pixels leave at different times",
+    "   5  break                    is taken by only some pixels",
+    "   4  if r0                    splits the group",
+    "   1  r0 = lt r0, 9            has a varying operand",
+    "   0  r0 = input 0             gives each pixel its own result",
+  ]
+}
+
+// The causes of the last instruction's first operand.
+fn last_causes(code: Str) -> List<(Int, Reason)> {
+  analysis = analyze(shader_from(code))
+  analysis.causes(:operand(analysis.shader.instructions.size - 1, 0))
+    .map(cause => (Int(cause.at), cause.reason))
+}
+
+test "a merge blames the branch, or else the value that comes in" {
+  expect last_causes("r0 = pixel; if r0; r1 = move 1; end; output r1")
+    == [(3, :merged(1)), (1, :splits), (0, :per_pixel)]
+  expect last_causes("if r0; r1 = pixel; end; output r1") == [(2, :inherited(1)), (1, :per_pixel)]
+}
+
+test "a chain names the continue that made a break uneven" {
+  expect last_causes(
+    "r0 = pixel; loop; r1 = add r1, 1; if r0; continue; end; break; end; output r1"
+  ) == [(7, :carried_out(1)), (6, :some_break), (4, :some_continue), (3, :splits), (0, :per_pixel)]
+}
+
+// Checks a chain against the shader's text and the marks.
+fn expect_true_chain(analysis: Analysis, causes: [Cause]) {
+  expect causes.find_where(cause => cause.reason is :per_pixel) == causes.size - 1
+  for i, Cause { at, reason } in causes {
+    op = analysis.shader.instructions[at].op
+    due_to = causes.get(i + 1)?.reason
+    reads_rest = [0, 1, 2].any(index => analysis.causes(:operand(at, index)) == causes[i + 1..])
+    expect match reason {
+      :per_pixel => op is :pixel | :input | :atomic_add
+      :computed => op.has_result() and reads_rest
+      :splits => op is :begin_if and reads_rest
+      :inherited(_) => op is :begin_loop | :begin_next | :end
+      :merged(_) => op is :begin_next | :end and due_to is some(:splits | :some_continue)
+      :carried_out(_) => op is :end and due_to == :some_break
+      :some_continue => op is :skip_round and due_to is some(:splits | :some_continue)
+      :some_break => op is :leave_loop and due_to is some(:splits | :some_continue)
+    }
+  }
+}
+
+test "every varying value has a true chain of causes, and no other has one" {
+  for seed in 0..300 {
+    analysis = analyze(random_trial(seed).shader)
+    for at in 0..analysis.shader.instructions.size {
+      for place in [Place.result(at), :operand(at, 0), :operand(at, 1), :operand(at, 2)] {
+        causes = analysis.causes(place)
+        expect causes.is_empty() == (analysis.sharing(place) != :varying)
+        if not causes.is_empty() { expect_true_chain(analysis, causes) }
+      }
+    }
+  }
+}

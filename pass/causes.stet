@@ -1,0 +1,91 @@
+// Tells a shader's author why a value varies.
+
+part of analysis
+
+// The numbers are private registers.
+pub type Reason =
+  | per_pixel         // This instruction gives each pixel its own result. Every chain ends here.
+  | computed          // This instruction has a varying operand.
+  | inherited(u16)    // Paths meet after this instruction, and one brings a varying value.
+  | merged(u16)       // Pixels meet after this instruction, from paths that left different values.
+  | carried_out(u16)  // This ends a loop that writes the register, and that pixels leave unevenly.
+  | splits            // This `if` has a varying condition.
+  | some_continue     // Only some pixels may take this `continue`.
+  | some_break        // Only some pixels may take this `break`.
+
+Reason is Shown {
+  fn text(self) -> Text {
+    match self {
+      :per_pixel => "gives each pixel its own result"
+      :computed => "has a varying operand"
+      :inherited(register) => "r{register} already varies on a path that leads here"
+      :merged(register) => "r{register} depends on which path a pixel took"
+      :carried_out(register) =>
+        "r{register} is carried out of a loop that pixels leave at different times"
+      :splits => "splits the group"
+      :some_continue => "is taken by only some pixels"
+      :some_break => "is taken by only some pixels"
+    }
+  }
+}
+
+// `at` is an instruction's position.
+pub data Cause { at: Size, reason: Reason }
+
+// Returns why a value varies. Each cause is due to the one after it. The list is empty unless the
+// value is varying.
+pub fn Analysis.causes(self, place: Place) -> List<Cause> {
+  @causes_of(@value_at(place) else return [])
+}
+
+// Returns a line for each cause, with its instruction's position and text.
+pub fn Analysis.explain(self, causes: [Cause]) -> Text {
+  var text = ""
+  for cause in causes {
+    code = instruction_text(@shader.instructions[cause.at])
+    text.add("{"{cause.at}".pad_start(4)}  {code.pad_end(24)} {cause.reason}\n")
+  }
+
+  text
+}
+
+fn Analysis.causes_of(self, node: Node) -> List<Cause> {
+  chain = @dependences.spread.chain(node)
+  var causes = List<Cause>()
+  for i in 1..chain.size {
+    if @cause_at(chain[i - 1], chain[i]) is some(cause) { causes.push(cause) }
+  }
+
+  causes
+}
+
+// Describes a node that varies because of `due_to`, unless it only gathers other facts.
+fn Analysis.cause_at(self, node: Node, due_to: Node) -> Cause? {
+  value_count = @ssa.origins.size
+  if node >= value_count {
+    return match @dependences.facts[Int(node) - value_count] {
+      :splits(at) => Cause { at, reason: :splits }
+      :some_continue(at) => Cause { at, reason: :some_continue }
+      :some_break(at) => Cause { at, reason: :some_break }
+      :any_of | :pixels_differ => none
+    }
+  }
+
+  is_due_to_value = due_to < value_count
+  match @ssa.origins[node] {
+    :result(at) => Cause { at, reason: if is_due_to_value { :computed } else { :per_pixel } }
+    :merge(block, register) => {
+      before = @flow.blocks[block - 1]
+      reason: Reason = if is_due_to_value {
+        :inherited(register)
+      } else if before.exit is :end_loop {
+        :carried_out(register)
+      } else {
+        :merged(register)
+      }
+
+      Cause { at: before.end, reason }
+    }
+    :literal(_) => panic("a literal never varies")
+  }
+}
