@@ -149,6 +149,8 @@ fn expect_true_chain(analysis: Analysis, causes: [Cause]) {
       :merged(_) => op is :begin_next | :end and due_to is some(:splits | :some_continue)
       :carried_out(_) => op is :end and due_to == :some_break
       :some_continue => op is :skip_round and due_to is some(:splits | :some_continue)
+      :some_stop =>
+        op is :stop and due_to is some(:splits | :some_continue | :some_break | :some_stop)
       :some_break => op is :leave_loop and due_to is some(:splits | :some_continue)
     }
   }
@@ -164,5 +166,50 @@ test "every varying value has a true chain of causes, and no other has one" {
         if not causes.is_empty() { expect_true_chain(analysis, causes) }
       }
     }
+  }
+}
+
+// Says which waits are flagged. r0 varies and r1 is shared.
+fn waits(code: Str) -> Text {
+  analysis = analyze(shader_from("r0 = input 0; r1 = uniform 0; {code}"))
+  var marks = List<Str>()
+  for at, instruction in analysis.shader.instructions {
+    if instruction.op is :wait {
+      marks.push(if analysis.split_waits().has(at) { "split" } else { "whole" })
+    }
+  }
+
+  marks.join(" ")
+}
+
+test waits {
+  "wait; if r0; wait; else; wait; end; wait"                => "whole split split whole"
+  "if r1; wait; end; r2 = any r0; if r2; wait; end"         => "whole whole"
+  "if r0; loop; if r1; wait; end; break; end; end"          => "split"
+  "loop; wait; if r0; break; end; end; wait"                => "split whole"
+  "loop; wait; if r1; break; end; end"                      => "whole"
+  "loop; wait; if r0; continue; end; wait; next; wait; end" => "whole split whole"
+  "wait; if r0; stop; end; wait"                            => "whole split"
+  "if r1; stop; end; wait"                                  => "whole"
+  "loop; wait; if r0; stop; end; end"                       => "split"
+  "if r1; if r0; stop; end; else; wait; end; wait"          => "whole split"
+}
+
+test "a flagged wait has a chain of causes" {
+  analysis = analyze(shader_from("r0 = pixel; wait; if r0; stop; end; wait"))
+  expect analysis.wait_causes(5).map(cause => (cause.at, cause.reason))
+    == [(3, :some_stop), (2, :splits), (0, :per_pixel)]
+  expect analysis.wait_causes(each(-1, 1, 4, 6)).is_empty()
+}
+
+test "every wait that part of a group reaches is flagged, with a true chain" {
+  for seed in 1..6000 by 2 {
+    trial = random_trial(seed)
+    analysis = analyze(trial.shader)
+    for at in observe(trial).split_waits {
+      expect (seed, analysis.split_waits().has(at)) == (seed, true)
+    }
+
+    for at in analysis.split_waits() { expect_true_chain(analysis, analysis.wait_causes(at)) }
   }
 }

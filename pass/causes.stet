@@ -1,4 +1,4 @@
-// Tells a shader's author why a value varies.
+// Tells a shader's author why a value varies, or why a wait is flagged.
 
 part of analysis
 
@@ -12,6 +12,7 @@ pub type Reason =
   | splits            // This `if` has a varying condition.
   | some_continue     // Only some pixels may take this `continue`.
   | some_break        // Only some pixels may take this `break`.
+  | some_stop         // Only some pixels may take this `stop`.
 
 Reason is Shown {
   fn text(self) -> Text {
@@ -23,8 +24,7 @@ Reason is Shown {
       :carried_out(register) =>
         "r{register} is carried out of a loop that pixels leave at different times"
       :splits => "splits the group"
-      :some_continue => "is taken by only some pixels"
-      :some_break => "is taken by only some pixels"
+      :some_continue | :some_break | :some_stop => "is taken by only some pixels"
     }
   }
 }
@@ -36,6 +36,20 @@ pub data Cause { at: Size, reason: Reason }
 // value is varying.
 pub fn Analysis.causes(self, place: Place) -> List<Cause> {
   @causes_of(@value_at(place) else return [])
+}
+
+// Returns the position of each `wait` that some pixels may reach without the rest of their group.
+pub fn Analysis.split_waits(self) -> List<Size> {
+  @dependences.waits
+    .filter(wait => @dependences.spread.varies(wait.is_split))
+    .map(wait => Size(wait.at))
+}
+
+// Returns why the `wait` at this position is flagged. The list is empty unless it is.
+pub fn Analysis.wait_causes(self, at: Int) -> List<Cause> {
+  waits = @dependences.waits[..]
+  wait = waits.get(waits.partition_point(wait => wait.at < at)) else return []
+  if wait.at == at { @causes_of(wait.is_split) } else { [] }
 }
 
 // Returns a line for each cause, with its instruction's position and text.
@@ -67,6 +81,7 @@ fn Analysis.cause_at(self, node: Node, due_to: Node) -> Cause? {
       :splits(at) => Cause { at, reason: :splits }
       :some_continue(at) => Cause { at, reason: :some_continue }
       :some_break(at) => Cause { at, reason: :some_break }
+      :some_stop(at) => Cause { at, reason: :some_stop }
       :any_of | :pixels_differ => none
     }
   }

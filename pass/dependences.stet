@@ -21,8 +21,12 @@ pub type Fact =
   | splits(u32)         // This `if` sends pixels both ways.
   | some_continue(u32)  // Some pixels take this `continue`, while others go on with the round.
   | some_break(u32)     // Some pixels take this `break`, while others stay in the loop.
+  | some_stop(u32)      // Some pixels take this `stop`, while others go on.
 
-pub data Dependences { facts: List<Fact>, spread: Spread }
+// A `wait`, and the fact that some of the group's pixels are inactive there.
+pub data Wait { at: u32, is_split: Node }
+
+pub data Dependences { facts: List<Fact>, waits: List<Wait>, spread: Spread }
 
 pub fn Dependences.of(flow: Flow, ssa: Ssa) -> Dependences {
   var walk = Walk { first_fact: u32(ssa.origins.size) }
@@ -41,12 +45,16 @@ pub fn Dependences.of(flow: Flow, ssa: Ssa) -> Dependences {
   }
 
   spread = Spread.of(ssa.origins.size + walk.facts.size, take walk.links, root)
-  Dependences { facts: take walk.facts, spread }
+  Dependences { facts: take walk.facts, waits: take walk.waits, spread }
 }
 
-// The reasons why some pixels may be inactive at a point. Both count only from the start of the
-// innermost loop's current round: they don't cover pixels that left that loop or never entered it.
-type Absences { in_other_arm: Node = never_true, skipping: Node = never_true }
+// The reasons why some pixels may be inactive at a point.
+type Absences {
+  in_other_arm: Node = never_true,  // They took another arm of an `if` in the innermost loop.
+  skipping: Node = never_true,      // They took a `continue` in this round of that loop.
+  outside_loop: Node = never_true,  // They have left that loop, or never entered it.
+  stopped: Node = never_true,
+}
 
 // An `if` or a `loop` that the walk is inside. `is_uneven` says that the `if` splits the group, or
 // that pixels leave the loop at different times.
@@ -56,6 +64,7 @@ type Walk {
   first_fact: Node,
   facts: List<Fact> = [],
   links: List<Link> = [],
+  waits: List<Wait> = [],
   here: Absences = Absences {},
   branches: List<Open> = [],
   loops: List<Open> = [],
@@ -69,7 +78,11 @@ fn Walk.add_step(edit self, step: Step, ssa: Ssa, root: Node) {
     :calculation | :memory_read => for operand in step.operands {
       if ssa.origins[operand] is not :literal(_) { @link(operand, step.result) }
     }
-    :vote | :effect | :control => {}
+    :effect => if step.op is :wait {
+      is_split = @group_is_split()
+      @waits.push(Wait { at: step.at, is_split })
+    }
+    :vote | :control => {}
   }
 }
 
@@ -87,21 +100,20 @@ fn Walk.cross_exit(edit self, flow: Flow, ssa: Ssa, block: Int) -> Node {
       edit branch = @branches[@branches.size - 1]
       branch.after_first_arm = @here
       @here.skipping = branch.entry.skipping
+      @here.stopped = branch.entry.stopped
     }
     :end_if => {
       branch = @branches.pop() else panic("a Shader nests properly")
       skipping = @either(branch.after_first_arm.skipping, @here.skipping)
-      @here = Absences { ..branch.entry, skipping }
+      stopped = @either(branch.after_first_arm.stopped, @here.stopped)
+      @here = Absences { ..branch.entry, skipping, stopped }
       return branch.is_uneven
     }
-    :begin_loop => {
-      is_uneven = @add_fact(:any_of)
-      @loops.push(Open { entry: @here, is_uneven })
-      @here = Absences {}
-    }
+    :begin_loop => @enter_loop()
     :begin_next => return replace(edit @here.skipping, never_true)
     :end_loop => {
       ended = @loops.pop() else panic("a Shader nests properly")
+      @link(@here.stopped, ended.entry.stopped)
       @here = ended.entry
       return ended.is_uneven
     }
@@ -114,10 +126,26 @@ fn Walk.cross_exit(edit self, flow: Flow, ssa: Ssa, block: Int) -> Node {
     :skip_round => if is_reached {
       @here.skipping = @follows(:some_continue(at), @round_is_split())
     }
-    :stop | :finish => {}
+    :stop => if is_reached { @here.stopped = @follows(:some_stop(at), @group_is_split()) }
+    :finish => {}
   }
 
   never_true
+}
+
+// A `break` or a `stop` later in the loop leaves pixels out of the whole of its next round, so
+// these two facts get their links as the walk comes to them.
+fn Walk.enter_loop(edit self) {
+  (is_uneven, stopped) = (@add_fact(:any_of), @add_fact(:any_of))
+  @link(replace(edit @here.stopped, stopped), stopped)
+  @loops.push(Open { entry: @here, is_uneven })
+
+  never_entered = @either(@round_is_split(), @here.outside_loop)
+  @here = Absences { outside_loop: @either(never_entered, is_uneven), stopped }
+}
+
+fn Walk.group_is_split(edit self) -> Node {
+  @either(@round_is_split(), @either(@here.outside_loop, @here.stopped))
 }
 
 // Whether some pixels that are still in the innermost loop are inactive here.
