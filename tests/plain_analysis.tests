@@ -1,0 +1,188 @@
+// A slow, plain version of the analysis. Running shaders shows that nothing is wrongly marked
+// shared.
+// This shows the other half: that nothing is marked varying or flagged unless the rules call for
+// it.
+//
+// It walks the tree with a mark for each register, and repeats each loop until nothing changes.
+
+import /pass/analysis { Place, Sharing, analyze }
+import /processor/shader { Operand }
+import ./random_shaders { random_trial }
+import ./tree { Statement, tree_of }
+
+const register_count = 16
+
+// A register holds the same value on two paths if `made_at` is the same on both.
+data Content { made_at: Text, varies: Bool }
+type Registers = List<Content>
+
+// What's known at a point. `registers` is none if no pixel can get there.
+data State {
+  registers: Registers?,
+  in_split_arm: Bool = false,
+  has_skipped: Bool = false,
+  has_left: Bool = false,
+  has_stopped: Bool = false,
+}
+
+// What has happened so far in one round of a loop.
+data Round {
+  breaks: List<Registers> = [],
+  continues: List<Registers> = [],
+  is_uneven: Bool = false,
+  written: Set<Int> = Set(),
+}
+
+data Marks { places: Map<Place, Sharing> = Map(), split_waits: Set<Int> = Set() }
+
+fn Marks.walk(edit self, statements: [Statement], edit state: State, edit round: Round) {
+  for statement in statements {
+    registers = copy (state.registers else return)
+    (at, instruction) = (statement.at, statement.instruction)
+    operands = instruction.operands[..instruction.op.operand_count].map(
+      operand => varies(operand, registers)
+    )
+    for i, is_varying in operands { @mark(:operand(at, i), is_varying) }
+
+    round_is_split = state.in_split_arm or state.has_skipped
+    group_is_split = round_is_split or state.has_left or state.has_stopped
+    match instruction.op {
+      :begin_if => @branch(statement, operands[0], edit state, edit round)
+      :begin_loop => @repeat(statement, edit state, edit round)
+      :wait => if group_is_split { @split_waits.add(at) }
+      :leave_loop => {
+        round.breaks.push(registers)
+        round.is_uneven = round.is_uneven or round_is_split
+      }
+      :skip_round => {
+        round.continues.push(registers)
+        state.has_skipped = round_is_split
+      }
+      :stop => state.has_stopped = group_is_split
+      else => {}
+    }
+
+    if instruction.op is :leave_loop | :skip_round | :stop { state.registers = none }
+    if instruction.target is :private(number) and edit state.registers is some(contents) {
+      is_varying = instruction.op is :pixel | :input | :atomic_add
+        or (instruction.op is not :vote_first | :vote_any | :vote_all and operands.has(true))
+      @mark(:result(at), is_varying)
+      contents[number] = Content { made_at: "{at}", varies: is_varying }
+      round.written.add(number)
+    }
+  }
+}
+
+fn Marks.mark(edit self, place: Place, is_varying: Bool) {
+  @places[place] = if is_varying { :varying } else { :shared }
+}
+
+fn varies(operand: Operand, registers: Registers) -> Bool {
+  operand is :private(number) and registers[number].varies
+}
+
+fn Marks.branch(
+  edit self,
+  statement: Statement,
+  splits: Bool,
+  edit state: State,
+  edit round: Round,
+) {
+  var first = State { ..state, in_split_arm: state.in_split_arm or splits }
+  var second = copy first
+  @walk(statement.first, edit first, edit round)
+  @walk(statement.second, edit second, edit round)
+  state.registers = meet(paths_of(first) + paths_of(second), splits, "after {statement.at}")
+  state.has_skipped = first.has_skipped or second.has_skipped
+  state.has_stopped = first.has_stopped or second.has_stopped
+}
+
+fn Marks.repeat(edit self, statement: Statement, edit state: State, edit outer: Round) {
+  var start = State {
+    registers: state.registers,
+    has_left: state.has_left or state.in_split_arm or state.has_skipped,
+    has_stopped: state.has_stopped,
+  }
+
+  loop {
+    var here = copy start, round = Round {}
+    @walk(statement.first, edit here, edit round)
+    here.registers = meet(round.continues + paths_of(here), here.has_skipped, "next {statement.at}")
+    here.has_skipped = false
+    @walk(statement.second, edit here, edit round)
+
+    var again = State {
+      ..start,
+      has_left: start.has_left or round.is_uneven,
+      has_stopped: here.has_stopped,
+    }
+
+    if here.registers is some(last) and edit again.registers is some(contents) {
+      for n in round.written {
+        contents[n] = Content {
+          made_at: "start {statement.at}",
+          varies: contents[n].varies or last[n].varies,
+        }
+      }
+    }
+
+    if again != start {
+      start = again
+      continue
+    }
+
+    state.registers = meet(round.breaks, false, "after {statement.at}")
+    if edit state.registers is some(contents) {
+      for n in round.written {
+        contents[n] = Content {
+          made_at: "after {statement.at}",
+          varies: contents[n].varies or round.is_uneven,
+        }
+      }
+    }
+
+    state.has_stopped = here.has_stopped
+    outer.written.add_all(round.written)
+    return
+  }
+}
+
+fn paths_of(state: State) -> List<Registers> {
+  if state.registers is some(registers) { [registers] } else { [] }
+}
+
+fn meet(paths: [Registers], arrive_apart: Bool, made_at: Str) -> Registers? {
+  first = try paths.first()
+  List.filled_by(register_count, n => if paths.all(path => path[n] == first[n]) {
+    first[n]
+  } else {
+    Content { made_at, varies: arrive_apart or paths.any(path => path[n].varies) }
+  })
+}
+
+test "the analysis gives exactly the plain version's marks and flags" {
+  var shared_count = 0, varying_count = 0
+  for seed in 0..1000 {
+    shader = random_trial(seed).shader
+    var marks = Marks {}, round = Round {}
+    var state = State {
+      registers: List.filled(register_count, Content { made_at: "entry", varies: false }),
+    }
+
+    marks.walk(tree_of(shader), edit state, edit round)
+
+    analysis = analyze(shader)
+    expect analysis.split_waits().map(at => Int(at)) == marks.split_waits.keys().sorted()
+    for at in 0..shader.instructions.size {
+      for place in [Place.result(at), :operand(at, 0), :operand(at, 1), :operand(at, 2)] {
+        expect (seed, place, analysis.sharing(place)) == (seed, place, marks.places.get(place))
+      }
+    }
+
+    shared_count += marks.places.count((_, sharing) => sharing is :shared)
+    varying_count += marks.places.count((_, sharing) => sharing is :varying)
+  }
+
+  // The random shaders have plenty of both kinds.
+  expect shared_count > 10_000 and varying_count > 10_000
+}
