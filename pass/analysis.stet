@@ -53,6 +53,6 @@ fn Analysis.value_at(self, place: Place) -> Value? {
   if step.at != at { return none }
   match place {
     :result(_) => if step.op.has_result() { step.result } else { none }
-    :operand(_, index) => step.operands[..step.op.operand_count].get(index)
+    :operand(_, index) => step.inputs().get(index)
   }
 }

@@ -23,6 +23,8 @@ pub type Origin = literal(u32) | result(u32) | merge(block: u32, register: u16)
 // other control instructions have no steps.
 pub data Step { op: Op, at: u32, result: Value, operands: [Value; 3] }
 
+pub inline fn Step.inputs(self) -> [Value] { @operands[..@op.operand_count] }
+
 // A merge has an input for each of its block's predecessors, in their order.
 pub data Merge { result: Value, first_input: u32 }
 
