@@ -70,6 +70,15 @@ pub fn Ssa.inputs(self, merge: Merge, flow: Flow, block: Int) -> [Value] {
   @merge_inputs[merge.first_input..][..flow.paths.predecessors.successors(block).size]
 }
 
+// Calls `visit` with the result of each merge that a block leads to, and the input that it brings.
+pub inline fn Ssa.each_handover(self, flow: Flow, block: Int, visit: fn(Value, Value)) {
+  [successor] = flow.paths.successors.successors(block) else return
+  rank = flow.paths.predecessors.successors(successor).partition_point(other => other < block)
+  for merge in @merges.row(successor) {
+    visit(merge.result, @merge_inputs[Int(merge.first_input) + rank])
+  }
+}
+
 fn register_mentions(shader: Shader, flow: Flow, register_count: Size) -> Mentions {
   var mentions = Mentions.new(register_count)
   for block in 0..flow.blocks.size {
