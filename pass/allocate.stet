@@ -26,8 +26,13 @@ pub fn banks_of(analysis: Analysis) -> List<Bank> {
   })
 }
 
-// `numbers` has the register of each value in one bank, and `count` is how many registers it takes.
-pub data Allocation { numbers: List<u32>, count: Size }
+// The registers of one bank, of which it takes `count`.
+pub type Allocation { numbers: List<u32>, pub readonly count: Size }
+
+// Returns none if the value is in another bank, or no longer in the code.
+pub fn Allocation.register_of(self, value: Int) -> u32? {
+  if @numbers[value] == unset { none } else { @numbers[value] }
+}
 
 // A private register only has to last along one pixel's path, since other pixels' writes don't
 // touch it. So the two arms of an `if` can use the same ones.

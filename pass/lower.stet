@@ -1,0 +1,83 @@
+// Writes an analyzed shader out again, with its shared values on the shared unit.
+
+import /processor/shader { Instruction, Op, Operand, Shader, unused }
+import ./allocate { Allocation, allocate_private, allocate_shared, banks_of }
+import ./analysis { Analysis }
+import ./copies { Transfer, add_copies }
+import ./flow { Flow }
+import ./simplify { simplify }
+import ./ssa { Ssa, Step }
+
+const max_registers = 1 << 16
+
+pub data TooManySharedRegisters { needed: Size }
+
+TooManySharedRegisters is Shown {
+  fn text(self) -> Text {
+    "the shader needs {@needed} shared registers, and bytecode can only name {max_registers}"
+  }
+}
+
+// Returns a shader that does the same, in which only varying values have private registers.
+pub fn lower(analysis: Analysis) -> Shader fails TooManySharedRegisters {
+  flow = analysis.flow
+  (ssa, banks) = (simplify(analysis.ssa, flow), banks_of(analysis))
+  private = allocate_private(ssa, flow, banks)
+  shared = allocate_shared(ssa, flow, banks)
+  if shared.count > max_registers { fail TooManySharedRegisters { needed: shared.count } }
+
+  code = write_code(ssa, flow, homes_of(ssa, private, shared))
+  Shader.of(code) catch invalid { panic("the pass wrote a bad shader: {invalid}") }
+}
+
+// Returns the operand that stands for each value. The private registers fit in 16 bits, since there
+// are no more of them than the original had.
+fn homes_of(ssa: Ssa, private: Allocation, shared: Allocation) -> List<Operand> {
+  List.filled_by(ssa.origins.size, value => {
+    if ssa.origins[value] is :literal(bits) { return Operand.literal(bits) }
+    if private.register_of(value) is some(number) { return Operand.private(u16(number)) }
+    if shared.register_of(value) is some(number) { Operand.shared(u16(number)) } else { unused }
+  })
+}
+
+fn write_code(ssa: Ssa, flow: Flow, homes: [Operand]) -> List<Instruction> {
+  var code = List<Instruction>(), transfers = List<Transfer>()
+  for block in 0..flow.blocks.size {
+    for step in ssa.steps.row(block) { code.push(instruction_for(step, homes)) }
+
+    transfers.clear()
+    ssa.each_handover(flow, block, (result, input) => {
+      if homes[result] != homes[input] {
+        transfers.push(Transfer { target: homes[result], source: homes[input] })
+      }
+    })
+
+    add_copies(edit code, transfers)
+
+    if exit_op(flow, block) is some(op) {
+      // An empty else arm or next part needn't be written.
+      if op is :end and code.last()?.op is some(:begin_else | :begin_next) { _ = code.pop() }
+      code.push(Instruction { op })
+    }
+  }
+
+  code
+}
+
+fn instruction_for(step: Step, homes: [Operand]) -> Instruction {
+  [a, b, c] = step.operands
+  Instruction { op: step.op, target: homes[step.result], operands: [homes[a], homes[b], homes[c]] }
+}
+
+// Returns the instruction that has to follow a block's steps and copies, if any.
+fn exit_op(flow: Flow, block: Int) -> Op? {
+  exit = flow.blocks[block].exit
+  is_needed = match exit {
+    :begin_if | :finish => false  // An `if` is one of the steps.
+    :begin_loop | :leave_loop | :skip_round | :stop => flow.is_reached[block]
+    :begin_else | :end_if | :begin_next | :end_loop =>
+      flow.is_reached[flow.construct_at(block).opening]
+  }
+
+  if is_needed { exit.op } else { none }
+}

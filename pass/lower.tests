@@ -1,0 +1,63 @@
+import /processor/assembly { listing }
+import /processor/machine
+import /tests/helpers { shader_from }
+import /tests/plain_processor { observe }
+import /tests/random_shaders { random_trial }
+import ./analysis { analyze }
+
+fn lowered(code: Str) -> Text {
+  listing(lower(analyze(shader_from(code)))).lines().map(line => line.trim()).join("; ")
+}
+
+test "shared values move to the shared unit" {
+  expect lowered("r0 = uniform 0; r1 = mul r0, r0; r2 = pixel; r3 = add r1, r2; output r3")
+    == "s0 = uniform 0; s0 = mul s0, s0; r0 = pixel; r0 = add s0, r0; output r0"
+}
+
+test "a shared counter is copied to a private register as each pixel leaves its loop" {
+  expect lowered(
+    "r0 = atomic_add 0, 1; loop; r1 = add r1, 1; r2 = lt r0, r1; if r2; break; end; end; output r1"
+  )
+    == "r0 = atomic_add 0, 1; s0 = move 0; loop; s0 = add s0, 1; r1 = lt r0, s0; "
+      + "if r1; r0 = move s0; break; end; end; output r0"
+}
+
+test "two values that trade places on each round need no third register" {
+  swapping =
+    "r0 = pixel; r1 = input 0; loop; store r0, r1; r2 = move r0; r0 = move r1; r1 = move r2; end"
+  expect lower(analyze(shader_from(swapping))).registers().private == 2
+}
+
+test "code that can't be reached is left out" {
+  expect lowered("stop; if r0; loop; break; end; else; wait; end") == "stop"
+  expect lowered("") == ""
+}
+
+test "a shader that needs more shared registers than bytecode can name is refused" {
+  // Each arm needs its own 40,000 values, and the second's have to outlast the first.
+  registers = List.filled_by(40_000, n => "r{n + 1}")
+  makes = registers.map(register => "{register} = load 0;").join("")
+  uses = registers.map(register => "output {register};").join("")
+  expect lower(
+    analyze(shader_from("r0 = pixel; {makes} if r0; {makes} {uses} else; {uses} end"))
+  ) fails TooManySharedRegisters { needed: 80_000 }
+}
+
+test "a lowered shader does just what the original did" {
+  for seed in 0..4000 {
+    trial = random_trial(seed)
+    seen = observe(trial)
+    outcome = machine.run(
+      lower(analyze(trial.shader)),
+      trial.pixels,
+      trial.uniforms,
+      100_000,
+    ) catch stuck {
+      expect stuck is :split_wait(_) and not seen.split_waits.is_empty()
+      continue
+    }
+
+    expect seen.split_waits.is_empty()
+    expect (seed, outcome.outputs, outcome.memory) == (seed, seen.outputs, seen.memory)
+  }
+}
