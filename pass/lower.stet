@@ -4,6 +4,7 @@ import /processor/shader { Instruction, Op, Operand, Shader, unused }
 import ./allocate { Allocation, allocate_private, allocate_shared, banks_of }
 import ./analysis { Analysis }
 import ./copies { Transfer, add_copies }
+import ./delay { delay }
 import ./flow { Flow }
 import ./simplify { simplify }
 import ./ssa { Ssa, Step }
@@ -21,8 +22,14 @@ TooManySharedRegisters is Shown {
 // Returns a shader that does the same, in which only varying values have private registers.
 pub fn lower(analysis: Analysis) -> Shader fails TooManySharedRegisters {
   flow = analysis.flow
-  (ssa, banks) = (simplify(analysis.ssa, flow), banks_of(analysis))
-  private = allocate_private(ssa, flow, banks)
+  var ssa = simplify(analysis.ssa, flow), banks = banks_of(analysis)
+  var private = allocate_private(ssa, flow, banks)
+
+  // Reading inputs again is more work for each pixel, so the new order has to save a register.
+  delayed = delay(ssa, flow, edit banks)
+  thriftier = allocate_private(delayed, flow, banks)
+  if thriftier.count < private.count { (ssa, private) = (delayed, thriftier) }
+
   shared = allocate_shared(ssa, flow, banks)
   if shared.count > max_registers { fail TooManySharedRegisters { needed: shared.count } }
 

@@ -61,3 +61,18 @@ test "a lowered shader does just what the original did" {
     expect (seed, outcome.outputs, outcome.memory) == (seed, seen.outputs, seen.memory)
   }
 }
+
+fn private_count(code: Str) -> Int { lower(analyze(shader_from(code))).registers().private }
+
+test "an input is read again if that saves a register, and not otherwise" {
+  expect lowered("r0 = input 0; r1 = input 1; output r0; output r1; output r0")
+    == "r0 = input 0; output r0; r0 = input 1; output r0; r0 = input 0; output r0"
+  expect lowered("r0 = input 0; output r0; output r0") == "r0 = input 0; output r0; output r0"
+}
+
+test "samples that are all taken first and then summed are taken one at a time" {
+  samples =
+    List.filled_by(8, n => "r2 = mul r0, {n}; r2 = add r2, r1; r{n + 10} = uniform r2;").join("")
+  sum = List.filled_by(8, n => "r3 = add r3, r{n + 10};").join("")
+  expect private_count("r0 = atomic_add 0, 1; r1 = atomic_add 1, 1; {samples} {sum} output r3") == 4
+}

@@ -72,11 +72,14 @@ pub fn Ssa.inputs(self, merge: Merge, flow: Flow, block: Int) -> [Value] {
 
 // Calls `visit` with the result of each merge that a block leads to, and the input that it brings.
 pub inline fn Ssa.each_handover(self, flow: Flow, block: Int, visit: fn(Value, Value)) {
+  @each_handover_at(flow, block, (result, position) => visit(result, @merge_inputs[position]))
+}
+
+// The same, with the input's position in `merge_inputs`.
+pub inline fn Ssa.each_handover_at(self, flow: Flow, block: Int, visit: fn(Value, Int)) {
   [successor] = flow.paths.successors.successors(block) else return
   rank = flow.paths.predecessors.successors(successor).partition_point(other => other < block)
-  for merge in @merges.row(successor) {
-    visit(merge.result, @merge_inputs[Int(merge.first_input) + rank])
-  }
+  for merge in @merges.row(successor) { visit(merge.result, Int(merge.first_input) + rank) }
 }
 
 fn register_mentions(shader: Shader, flow: Flow, register_count: Size) -> Mentions {
