@@ -1,0 +1,78 @@
+import random
+import ./tests/random_shaders { random_trial }
+
+const tint = """
+  r0 = uniform 0
+  r1 = uniform 1
+  r2 = fmul r0, r1
+  r3 = input 0
+  r4 = fmul r3, r2
+  output r4
+  """
+
+test "bytecode goes in, and bytecode comes out" {
+  optimized = decode(optimize(encode(assemble(tint))))
+  expect listing(optimized).lines() == [
+    "s0 = uniform 0",
+    "s1 = uniform 1",
+    "s0 = fmul s0, s1",
+    "r0 = input 0",
+    "r0 = fmul r0, s0",
+    "output r0",
+  ]
+
+  (half, two, three) = (F32(0.5).bits(), F32(2).bits(), F32(3).bits())
+  expect run(optimized, [[two], [three]], [half, two]).outputs == [[two], [three]]
+}
+
+test "optimize refuses a flagged wait, and lower accepts it" {
+  shader = assemble("r0 = pixel\nif r0\nwait\nwait\nend")
+  expect lower(analyze(shader)) == shader
+  _ = optimize(encode(shader)) catch problem {
+    expect "{problem}".lines() == [
+      "only part of the group may reach the waits at [2, 3]. For the first:",
+      "   1  if r0                    splits the group",
+      "   0  r0 = pixel               gives each pixel its own result",
+    ]
+    return
+  }
+
+  expect false
+}
+
+test "optimize says why it refuses other input" {
+  expect optimize("GIF89a") fails Damaged.not_a_shader
+  expect optimize(optimize(encode(assemble(tint)))) fails AlreadyShared {}
+}
+
+test "any shader survives being written as bytecode and as text" (seed: Int) {
+  original = random_trial(seed).shader
+  for shader in [lower(analyze(original)), original] {
+    expect decode(encode(shader)) == shader and assemble(listing(shader)) == shader
+  }
+}
+
+test "damaged bytecode is refused, or else optimized faithfully" {
+  var accepted = 0
+  for seed in 0..4000 {
+    trial = random_trial(seed)
+    var code = encode(trial.shader), rng = random.new(seed)
+    at = rng.below(code.size)
+    code[at] = u8(rng.below(Op.all.size))
+    optimized = optimize(code) catch _ { continue }
+    accepted += 1
+
+    before = run(decode(code), trial.pixels, trial.uniforms, 200) catch stuck {
+      expect stuck is :too_many_repeats(_)
+      expect run(decode(optimized), trial.pixels, trial.uniforms, 200) fails Stuck.too_many_repeats(
+        _
+      )
+      continue
+    }
+
+    after = run(decode(optimized), trial.pixels, trial.uniforms, 200)
+    expect after.outputs == before.outputs and after.memory == before.memory
+  }
+
+  expect accepted > 500
+}
