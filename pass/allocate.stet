@@ -4,184 +4,153 @@
 // text and give each new value a register that no live value has. That never takes more registers
 // than the most values that are live at once, which is the least possible.
 
-import bitset { BitSet }
-import graph { Graph, UnionFind }
-import ./analysis { Analysis }
-import ./flow { Flow, Paths }
+import ./flow { Construct, Flow }
 import ./liveness { Mentions }
-import ./rows { Rows }
+import ./registers { Bank, Registers }
+import ./rows { Rows, grouped }
 import ./ssa { Ssa, Value }
 
-// Where a value is kept.
-pub type Bank = literal | shared | private
-
-pub fn banks_of(analysis: Analysis) -> List<Bank> {
-  List.filled_by(analysis.ssa.origins.size, value => match analysis.ssa.origins[value] {
-    :literal(_) => Bank.literal
-    :result(_) | :merge(_, _) => if analysis.dependences.spread.varies(u32(value)) {
-      Bank.private
-    } else {
-      Bank.shared
-    }
-  })
-}
-
-// The registers of one bank, of which it takes `count`.
-pub type Allocation { numbers: List<u32>, pub readonly count: Size }
-
-// Returns none if the value is in another bank, or no longer in the code.
-pub fn Allocation.register_of(self, value: Int) -> u32? {
-  if @numbers[value] == unset { none } else { @numbers[value] }
-}
+// ## Private registers
 
 // A private register only has to last along one pixel's path, since other pixels' writes don't
 // touch it. So the two arms of an `if` can use the same ones.
-pub fn allocate_private(ssa: Ssa, flow: Flow, banks: [Bank]) -> Allocation {
-  allocate(Problem { ssa, flow, paths: flow.paths, banks, bank: :private })
-}
+pub fn allocate_private(ssa: Ssa, flow: Flow, banks: [Bank]) -> Registers {
+  live = private_mentions(ssa, flow, banks).live_at_starts(flow.backward)
+  var registers = Registers.new(ssa, flow, banks, :private)
+  var last_reads = List.filled(banks.size, after_block)
+  for block in 0..flow.blocks.size {
+    if ssa.steps.row(block).is_empty() and ssa.merges.row(block).is_empty() { continue }
+    find_last_reads(edit last_reads, ssa, flow, live, block)
+    registers.keep_only(live.row(block))
+    registers.place_merges(ssa, flow, block, value => banks[value] is :private)
 
-// A shared register has to outlast whatever the group runs while its readers are parked: the other
-// arm of an `if`, or the rest of a loop's round. So its path is the whole text, and each loop's way
-// back.
-pub fn allocate_shared(ssa: Ssa, flow: Flow, banks: [Bank]) -> Allocation {
-  paths = Paths.of(Graph.filled_by(flow.blocks.size, (edit successors, block) => {
-    exit = flow.blocks[block].exit
-    if exit is not :finish { successors.add(block + 1) }
-    if exit is :end_loop and flow.is_reached[block] {
-      successors.add(flow.construct_at(block).opening + 1)
-    }
-  }))
-
-  allocate(Problem { ssa, flow, paths, banks, bank: :shared })
-}
-
-type Problem { ssa: read Ssa, flow: read Flow, paths: read Paths, banks: [Bank], bank: Bank }
-
-inline fn Problem.covers(self, value: Value) -> Bool { @banks[value] == @bank }
-
-const unset = u32.max_value()
-
-fn allocate(problem: Problem) -> Allocation {
-  value_count = problem.banks.size
-  live = problem.mentions().live_at_starts(problem.paths.predecessors)
-  var allocator = Allocator {
-    families: problem.families(),
-    favorites: List.filled(value_count, unset),
-    numbers: List.filled(value_count, unset),
-    last_reads: List.filled(value_count, unset),
-  }
-
-  for block in 0..problem.flow.blocks.size {
-    if problem.ssa.steps.row(block).is_empty() and problem.ssa.merges.row(block).is_empty() {
-      continue
-    }
-
-    allocator.find_last_reads(problem, live, block)
-    allocator.start_block(problem, live, block)
-    allocator.place_results(problem, block)
-  }
-
-  Allocation { numbers: take allocator.numbers, count: allocator.count }
-}
-
-fn Problem.mentions(self) -> Mentions {
-  var mentions = Mentions.new(@banks.size)
-  for block in 0..@flow.blocks.size {
-    for merge in @ssa.merges.row(block) {
-      if @covers(merge.result) { mentions.note_write(merge.result, block) }
-    }
-
-    for step in @ssa.steps.row(block) {
+    // A step reads before it writes, so its result can take the register of an operand that's done
+    // with.
+    for index, step in ssa.steps.row(block) {
       for input in step.inputs() {
-        if @covers(input) { mentions.note_read(input, block) }
+        if banks[input] is :private and last_reads[input] == index { registers.release(input) }
       }
 
-      if @covers(step.result) { mentions.note_write(step.result, block) }
+      if banks[step.result] is :private {
+        registers.place(step.result)
+        if last_reads[step.result] == index { registers.release(step.result) }
+      }
+    }
+  }
+
+  registers
+}
+
+fn private_mentions(ssa: Ssa, flow: Flow, banks: [Bank]) -> Mentions {
+  var mentions = Mentions.new(banks.size)
+  for block in 0..flow.blocks.size {
+    for merge in ssa.merges.row(block) {
+      if banks[merge.result] is :private { mentions.note_write(merge.result, block) }
     }
 
-    @ssa.each_handover(@flow, block, (_, input) => if @covers(input) {
-      mentions.note_read(input, block)
+    for step in ssa.steps.row(block) {
+      for input in step.inputs() {
+        if banks[input] is :private { mentions.note_read(input, block) }
+      }
+
+      if banks[step.result] is :private { mentions.note_write(step.result, block) }
+    }
+
+    ssa.each_handover(flow, block, (_, input) => {
+      if banks[input] is :private { mentions.note_read(input, block) }
     })
   }
 
   mentions
 }
 
-// Groups each merge with its inputs. Each one that's in the merge's register saves a copy.
-fn Problem.families(self) -> UnionFind {
-  var families = UnionFind.new()
-  for block in 0..@flow.blocks.size {
-    @ssa.each_handover(@flow, block, (result, input) => {
-      if @covers(result) and @covers(input) { _ = families.union(result, input) }
-    })
+const after_block = u32.max_value()
+
+// For each value that a block's steps mention, finds the last of them that needs it, or
+// `after_block`.
+fn find_last_reads(edit last_reads: [u32], ssa: Ssa, flow: Flow, live: Rows<u32>, block: Int) {
+  for index, step in ssa.steps.row(block) {
+    last_reads[step.result] = u32(index)
+    for input in step.inputs() { last_reads[input] = u32(index) }
   }
 
-  families
-}
-
-// `favorites` has the register that each family would like. `last_reads` has the last step of the
-// current block that needs each value, or `unset` if it's needed after the block.
-type Allocator {
-  families: UnionFind,
-  favorites: List<u32>,
-  numbers: List<u32>,
-  last_reads: List<u32>,
-  free: BitSet = BitSet.new(),
-  count: Size = 0,
-}
-
-fn Allocator.find_last_reads(edit self, problem: Problem, live: Rows<u32>, block: Int) {
-  for index, step in problem.ssa.steps.row(block) {
-    @last_reads[step.result] = u32(index)
-    for input in step.inputs() { @last_reads[input] = u32(index) }
-  }
-
-  problem.ssa.each_handover(problem.flow, block, (_, input) => @last_reads[input] = unset)
-  for successor in problem.paths.successors.successors(block) {
-    for value in live.row(successor) { @last_reads[value] = unset }
+  ssa.each_handover(flow, block, (_, input) => last_reads[input] = after_block)
+  for successor in flow.successors(block) {
+    for value in live.row(successor) { last_reads[value] = after_block }
   }
 }
 
-fn Allocator.start_block(edit self, problem: Problem, live: Rows<u32>, block: Int) {
-  @free.clear()
-  _ = @free.add_range(0, @count)
-  for value in live.row(block) { @free.remove(@numbers[value]) }
+// ## Shared registers
 
-  // Merges that can stay in an input's register choose first.
-  for merge in problem.ssa.merges.row(block) {
-    if not problem.covers(merge.result) { continue }
-    inputs = problem.ssa.inputs(merge, problem.flow, block)
-    if inputs.first_where(input => @free.has(@numbers[input])) is some(input) {
-      @favorites[@families.find(merge.result)] = @numbers[input]
-      @place(merge.result)
-    }
-  }
-
-  for merge in problem.ssa.merges.row(block) {
-    if problem.covers(merge.result) and @numbers[merge.result] == unset { @place(merge.result) }
-  }
-}
-
-// A step reads before it writes, so its result can take the register of an operand that's done
-// with.
-fn Allocator.place_results(edit self, problem: Problem, block: Int) {
-  for index, step in problem.ssa.steps.row(block) {
-    for input in step.inputs() {
-      if problem.covers(input) and @last_reads[input] == index { @free.add(@numbers[input]) }
+// A shared register has to outlast whatever the group runs while its readers are parked: the other
+// arm of an `if`, or the rest of a loop's round. So it's held for one unbroken stretch of the text.
+//
+// The copies into a shared merge's register can be outside its stretch. That's safe because the
+// pixels all take the same path to such a merge, so none is left behind to need what the register
+// held.
+pub fn allocate_shared(ssa: Ssa, flow: Flow, banks: [Bank]) -> Registers {
+  releases = shared_releases(ssa, flow, banks)
+  var registers = Registers.new(ssa, flow, banks, :shared)
+  for block in 0..flow.blocks.size {
+    registers.place_merges(ssa, flow, block, value => banks[value] is :shared)
+    for index, step in ssa.steps.row(block) {
+      for value in releases.row(start_time(ssa, block) + index) { registers.release(value) }
+      if banks[step.result] is :shared { registers.place(step.result) }
     }
 
-    if problem.covers(step.result) {
-      @place(step.result)
-      if @last_reads[step.result] == index { @free.add(@numbers[step.result]) }
-    }
+    for value in releases.row(end_time(ssa, block)) { registers.release(value) }
   }
+
+  registers
 }
 
-fn Allocator.place(edit self, value: Value) {
-  edit favorite = @favorites[@families.find(value)]
-  number = if @free.has(favorite) { favorite } else { u32(@free.first_from(0) else @count) }
-  if favorite == unset { favorite = number }
-  @free.remove(number)
-  @count = max(@count, Int(number) + 1)
-  @numbers[value] = number
+// Time counts the steps and the ends of blocks, in the order of the text.
+fn start_time(ssa: Ssa, block: Int) -> Int { ssa.steps.start(block) + block }
+
+fn end_time(ssa: Ssa, block: Int) -> Int { start_time(ssa, block + 1) - 1 }
+
+// Returns a row for each time, with the shared values that aren't needed after it.
+fn shared_releases(ssa: Ssa, flow: Flow, banks: [Bank]) -> Rows<u32> {
+  var stretches = Stretches { by_value: List<Stretch?>.filled(banks.size, none) }
+  for block in 0..flow.blocks.size {
+    for merge in ssa.merges.row(block) {
+      if banks[merge.result] is :shared { stretches.begin(merge.result, block) }
+    }
+
+    for index, step in ssa.steps.row(block) {
+      for input in step.inputs() { stretches.extend(input, start_time(ssa, block) + index, ssa) }
+      if banks[step.result] is :shared { stretches.begin(step.result, block) }
+    }
+
+    ssa.each_handover(flow, block, (_, input) => stretches.extend(input, end_time(ssa, block), ssa))
+    if flow.blocks[block].exit is :begin_loop {
+      stretches.open_loops.push(flow.construct_at(block))
+    }
+
+    if flow.blocks[block].exit is :end_loop { _ = stretches.open_loops.pop() }
+  }
+
+  var releases = List<(u32, u32)>()
+  for value, stretch in stretches.by_value {
+    if stretch is some(held) { releases.push((held.last_time, u32(value))) }
+  }
+
+  grouped(start_time(ssa, flow.blocks.size), releases)
+}
+
+type Stretch { first_block: u32, last_time: u32 }
+type Stretches { by_value: List<Stretch?>, open_loops: List<Construct> = [] }
+
+// Every value has a reader after `simplify`, which sets `last_time`.
+fn Stretches.begin(edit self, value: Value, block: Int) {
+  @by_value[value] = Stretch { first_block: u32(block), last_time: 0 }
+}
+
+// A value that's read in a loop that it wasn't made in is needed again on that loop's next round.
+fn Stretches.extend(edit self, value: Value, time: Int, ssa: Ssa) {
+  edit stretch = @by_value[value] else return
+  outermost =
+    @open_loops.get(@open_loops.partition_point(open => open.opening < stretch.first_block))
+  until = if outermost is some(open) { end_time(ssa, open.closing) } else { time }
+  stretch.last_time = max(stretch.last_time, u32(until))
 }

@@ -1,5 +1,6 @@
 import /tests/helpers { shader_from }
 import ./analysis { analyze }
+import ./registers { banks_of }
 import ./simplify { simplify }
 
 // How many private and shared registers a shader takes.

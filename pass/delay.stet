@@ -4,8 +4,8 @@
 // needed, if the operands that it keeps waiting take no more room than that result. This is a rule
 // of thumb, which can make things worse, so the caller has to compare.
 
-import ./allocate { Bank }
 import ./flow { Flow }
+import ./registers { Bank }
 import ./rows { Rows }
 import ./ssa { Ssa, Step, Value }
 

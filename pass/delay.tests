@@ -1,6 +1,6 @@
 import /tests/helpers { shader_from }
-import ./allocate { banks_of }
 import ./analysis { analyze }
+import ./registers { banks_of }
 import ./simplify { simplify }
 
 // Lists each block's steps by the positions that they came from.

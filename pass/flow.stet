@@ -27,15 +27,14 @@ pub data Block { start: u32, end: u32, exit: Exit, construct: u32?, in_loop: u32
 // An `if` or a `loop`, as the blocks that its three instructions end. `middle` is `else` or `next`.
 pub data Construct { opening: u32, middle: u32, closing: u32 }
 
-pub data Paths { successors: Graph, predecessors: Graph }
-
-// Blocks are numbered in the order of the text. `paths` has the ways that one pixel can go, and
-// leaves out the blocks that none can reach.
+// Blocks are numbered in the order of the text. The graphs have the ways that one pixel can go, and
+// leave out the blocks that none can reach.
 pub data Flow {
   blocks: List<Block>,
   constructs: List<Construct>,
   is_reached: List<Bool>,
-  paths: Paths,
+  forward: Graph,
+  backward: Graph,
 }
 
 pub fn Flow.of(shader: Shader) -> Flow {
@@ -51,13 +50,13 @@ pub fn Flow.of(shader: Shader) -> Flow {
 
   // allow(slow-guard): It checks a list of one block.
   is_reached = all_paths.reached([0])
-  successors = all_paths.filter_edges((from, _) => is_reached[from])
-  Flow { blocks, constructs, is_reached, paths: Paths.of(successors) }
+  forward = all_paths.filter_edges((from, _) => is_reached[from])
+  Flow { blocks, constructs, is_reached, backward: forward.reversed(), forward }
 }
 
-pub fn Paths.of(take successors: Graph) -> Paths {
-  Paths { predecessors: successors.reversed(), successors }
-}
+pub inline fn Flow.successors(self, block: Int) -> [u32] { @forward.successors(block) }
+
+pub inline fn Flow.predecessors(self, block: Int) -> [u32] { @backward.successors(block) }
 
 // Returns the `if` or `loop` that a block's exit belongs to.
 pub fn Flow.construct_at(self, block: Int) -> Construct {

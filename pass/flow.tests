@@ -3,12 +3,7 @@ import /tests/helpers { shader_from }
 // Lists each block's exit and the blocks that it leads to.
 fn outline(code: Str) -> Text {
   flow = Flow.of(shader_from(code))
-  List
-    .filled_by(
-      flow.blocks.size,
-      n => "{flow.blocks[n].exit.name}{flow.paths.successors.successors(n)}",
-    )
-    .join(" ")
+  List.filled_by(flow.blocks.size, n => "{flow.blocks[n].exit.name}{flow.successors(n)}").join(" ")
 }
 
 test outline {

@@ -1,11 +1,12 @@
 // Writes an analyzed shader out again, with its shared values on the shared unit.
 
 import /processor/shader { Instruction, Op, Operand, Shader, unused }
-import ./allocate { Allocation, allocate_private, allocate_shared, banks_of }
+import ./allocate { allocate_private, allocate_shared }
 import ./analysis { Analysis }
 import ./copies { Transfer, add_copies }
 import ./delay { delay }
 import ./flow { Flow }
+import ./registers { Registers, banks_of }
 import ./simplify { simplify }
 import ./ssa { Ssa, Step }
 
@@ -39,11 +40,11 @@ pub fn lower(analysis: Analysis) -> Shader fails TooManySharedRegisters {
 
 // Returns the operand that stands for each value. The private registers fit in 16 bits, since there
 // are no more of them than the original had.
-fn homes_of(ssa: Ssa, private: Allocation, shared: Allocation) -> List<Operand> {
+fn homes_of(ssa: Ssa, private: Registers, shared: Registers) -> List<Operand> {
   List.filled_by(ssa.origins.size, value => {
     if ssa.origins[value] is :literal(bits) { return Operand.literal(bits) }
-    if private.register_of(value) is some(number) { return Operand.private(u16(number)) }
-    if shared.register_of(value) is some(number) { Operand.shared(u16(number)) } else { unused }
+    if private.number_of(value) is some(number) { return Operand.private(u16(number)) }
+    if shared.number_of(value) is some(number) { Operand.shared(u16(number)) } else { unused }
   })
 }
 

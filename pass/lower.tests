@@ -76,3 +76,9 @@ test "samples that are all taken first and then summed are taken one at a time" 
   sum = List.filled_by(8, n => "r3 = add r3, r{n + 10};").join("")
   expect private_count("r0 = atomic_add 0, 1; r1 = atomic_add 1, 1; {samples} {sum} output r3") == 4
 }
+
+// Each level keeps a shared value for its else arm. Listing those for each block once took 24 GB.
+test "deeply nested branches are lowered without running out of memory" {
+  code = "r1 = pixel; {"if r1; r0 = add r0, 1;".repeat(60_000)} {"end;".repeat(60_000)} output r0"
+  expect lower(analyze(shader_from(code))).registers().private == 1
+}

@@ -23,4 +23,7 @@ pub fn grouped(row_count: Size, pairs: [(u32, u32)]) -> Rows<u32> {
 // Makes a row of the items that were pushed since the last one.
 pub fn Rows.end_row(edit self) { @starts.push(u32(@items.size)) }
 
+// Returns how many items come before a row. `number` may be the number of rows.
+pub inline fn Rows.start(self, number: Int) -> Int { @starts[number] }
+
 pub inline fn Rows.row(self, number: Int) -> [T] { @items[@starts[number]..@starts[number + 1]] }

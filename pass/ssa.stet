@@ -41,7 +41,7 @@ pub fn Ssa.of(shader: Shader, flow: Flow) -> Ssa {
   register_count = shader.registers().private
   mentions = register_mentions(shader, flow, register_count)
   var builder = Builder {
-    live: mentions.live_at_starts(flow.paths.predecessors),
+    live: mentions.live_at_starts(flow.backward),
     writers: mentions.writers(),
     held: List.filled(register_count, zero),
   }
@@ -67,7 +67,7 @@ pub fn Ssa.add_value(edit self, origin: Origin) -> Value {
 }
 
 pub fn Ssa.inputs(self, merge: Merge, flow: Flow, block: Int) -> [Value] {
-  @merge_inputs[merge.first_input..][..flow.paths.predecessors.successors(block).size]
+  @merge_inputs[merge.first_input..][..flow.predecessors(block).size]
 }
 
 // Calls `visit` with the result of each merge that a block leads to, and the input that it brings.
@@ -77,8 +77,8 @@ pub inline fn Ssa.each_handover(self, flow: Flow, block: Int, visit: fn(Value, V
 
 // The same, with the input's position in `merge_inputs`.
 pub inline fn Ssa.each_handover_at(self, flow: Flow, block: Int, visit: fn(Value, Int)) {
-  [successor] = flow.paths.successors.successors(block) else return
-  rank = flow.paths.predecessors.successors(successor).partition_point(other => other < block)
+  [successor] = flow.successors(block) else return
+  rank = flow.predecessors(successor).partition_point(other => other < block)
   for merge in @merges.row(successor) { visit(merge.result, Int(merge.first_input) + rank) }
 }
 
@@ -117,7 +117,7 @@ fn Builder.enter(edit self, flow: Flow, block: Int) {
   before = flow.exit_before(block) else return
   if before is :begin_if { return }
 
-  predecessors = flow.paths.predecessors.successors(block)
+  predecessors = flow.predecessors(block)
   for i in 0..@live.row(block).size {
     register = @live.row(block)[i]
     first = @handed_on.row(predecessors[0])[i]
@@ -170,7 +170,7 @@ fn Builder.add_steps(edit self, shader: Shader, flow: Flow, block: Int) {
 }
 
 fn Builder.leave(edit self, flow: Flow, block: Int) {
-  successor = flow.paths.successors.successors(block).last() else return
+  successor = flow.successors(block).last() else return
   if successor > block {
     for register in @live.row(successor) { @handed_on.items.push(@held[register]) }
     return
