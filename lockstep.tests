@@ -76,3 +76,13 @@ test "damaged bytecode is refused, or else optimized faithfully" {
 
   expect accepted > 500
 }
+
+test "each failure can be shown to a shader's author" {
+  expect "{AlreadyShared {}}" == "the shader already uses shared registers"
+  expect "{Damaged.not_a_shader}" == "the bytecode doesn't begin with LKS1"
+  expect "{TooManySharedRegisters { needed: 70_000 }}"
+    == "the shader needs 70000 shared registers, and bytecode can only name 65536"
+  expect "{Stuck.split_wait(3)}" == "only part of the group reached the wait at instruction 3"
+  expect "{Stuck.too_many_repeats(3)}"
+    == "the loop that ends at instruction 3 went past max_repeats"
+}

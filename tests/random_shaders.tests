@@ -54,12 +54,15 @@ fn Writer.operand(edit self) -> Text {
 
 fn Writer.statements(edit self, place: Place) {
   for _ in 0..@rng.below(6) {
-    match @rng.below(20) {
+    match @rng.below(26) {
       0..=3 if place.depth < 4 => @branch(place)
       4 | 5 if place.depth < 3 => @repetition(place)
       6 if @has_waits => @line("wait")
       7 | 8 => @instruction([:output])
       9..=11 => @instruction(any_ops)
+      12..=14 => @instruction([:load, :store])
+      15 if place.can_break => @line("if {@operand()}\nbreak\nend")
+      16 | 17 if place.can_continue => @line("if {@operand()}\ncontinue\nend")
       else => @instruction(common_ops)
     }
   }
