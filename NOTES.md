@@ -14,3 +14,15 @@
 5. Every varying value has a chain of causes, which ends at something that really is each pixel's own. Nothing is called varying without one.
 6. No pixel holds more private registers than it has varying values to keep at once, or more than it did before the pass.
 7. Damaged bytecode is refused with the place and the reason, and never crashes the renderer.
+
+## Other rules
+- Registers and the group's memory start as 0, and a read past the end of the inputs or the uniforms gives 0.
+- No calculation faults. Integers wrap. `div`, `rem` and `lt` are signed, `x / 0` is 0 and `x % 0` is x. `shr` shifts in zeros, and a shift's count is taken modulo 32. There's one NaN, and `to_int` rounds toward 0, saturates, and turns NaN into 0.
+- When several pixels store to one address at once, the one with the highest number wins. `first` gives the value of the active pixel with the lowest.
+- The analysis follows where values come from, and not what they equal. So `sub r0, r0` is varying if r0 is, and so is a register that both arms of a split branch set to the same number.
+- A flag means that a wait may be split. One under a varying condition is flagged even if the pixels happen to agree.
+- A varying value can have several chains of causes. The one that's given has the fewest links.
+- Code that no path reaches has no marks or flags, and is left out of the optimized shader.
+- The pass makes pixels read an input again, or puts a calculation off, only if the shader then needs fewer private registers.
+- The pass doesn't try to save shared registers at the cost of private ones. It fails if it would need more than the 65,536 that bytecode can name.
+- The simulator gives up after a million repeats of loops, unless its caller passes another `max_repeats`.
