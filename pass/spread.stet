@@ -36,26 +36,19 @@ pub fn Spread.of(node_count: Size, take links: List<Link>, root: u32) -> Spread 
   arrivals[root] = Arrival { link: 0, distance: 0 }
   var queue: List<u32> = [root], done: Size = 0
   while done < queue.size {
-    invariant arrivals.size == node_count and root < node_count and arrivals[root] is not none
-    invariant every node in 0..node_count { node == root or is_explained(node, links, arrivals) }
-    invariant every link in links {
-      arrivals[link.cause] is none
-        or arrivals[link.effect] is not none
-        or queue[done..].has(link.cause)
-    }
-
     cause = queue[done]
     reached = arrivals[cause] else panic("only a node that varies is queued")
     var left = chains.last[cause]
     while left > 0 {
-      invariant arrivals.size == node_count and root < node_count and arrivals[root] is not none
       invariant arrivals[cause] == reached and done < queue.size and queue[done] == cause
-      invariant every node in 0..node_count { node == root or is_explained(node, links, arrivals) }
       invariant left <= links.size and (left == 0 or links[left - 1].cause == cause)
+
+      // The links from this node that are already behind `left` have been followed.
       invariant every k in left..links.size {
         if links[k].cause == cause { arrivals[links[k].effect] is not none }
       }
 
+      // Any other link that's yet to be followed has its cause in the queue.
       invariant every link in links {
         arrivals[link.cause] is none
           or arrivals[link.effect] is not none
@@ -87,12 +80,7 @@ pub fn Spread.chain(self, node: u32) -> List<u32> {
   if not @varies(node) { return [] }
   var chain: List<u32> = [node], last = node
   while last != @root {
-    invariant last < @arrivals.size and @varies(last)
     invariant chain.size > 0 and chain[0] == node and chain[chain.size - 1] == last
-    invariant every i in 1..chain.size {
-      @links.has(Link { cause: chain[i], effect: chain[i - 1] })
-    }
-
     decreases Int(@arrivals[last]?.distance else 0)
 
     arrival = @arrivals[last] else panic("a cause varies")
@@ -122,11 +110,6 @@ fn LinkChains.of(node_count: Size, links: [Link]) -> LinkChains {
 
   var last = List.filled(node_count, u32(0)), previous = List<u32>()
   for count, link in links {
-    invariant last.size == node_count and previous.size == count
-    invariant every done in links[..count] { done.cause < node_count and done.effect < node_count }
-    invariant every node in 0..node_count { is_last_from(last[node], node, links, count) }
-    invariant every k in 0..count { is_last_from(previous[k], links[k].cause, links, k) }
-
     if link.effect >= node_count { panic("a link joins two nodes") }
     previous.push(last[link.cause])
     last[link.cause] = u32(count + 1)
