@@ -2,8 +2,8 @@
 
 part causes
 
-import /processor/assembly { instruction_text }
-import /processor/shader { Shader }
+import ../processor/assembly { instruction_text }
+import ../processor/shader { Shader }
 import ./dependences { Dependences, Node }
 import ./flow { Flow }
 import ./ssa { Ssa, Value }

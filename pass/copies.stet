@@ -1,6 +1,6 @@
 // Turns copies that have to happen all at once into instructions, with no spare register.
 
-import /processor/shader { Instruction, Operand, unused }
+import ../processor/shader { Instruction, Operand, unused }
 
 pub data Transfer { target: Operand, source: Operand }
 

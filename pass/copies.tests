@@ -1,5 +1,5 @@
-import /processor/machine
-import /processor/shader { Shader }
+import ../processor/machine
+import ../processor/shader { Shader }
 
 // The shared registers and the literal come first, since a shared register can only read those.
 const places: List<Operand> = [

@@ -4,7 +4,7 @@
 // to a meeting of paths leads nowhere else, and copies for that meeting can go at its end.
 
 import graph { Graph }
-import /processor/shader { Op, Shader }
+import ../processor/shader { Op, Shader }
 
 // The control instruction that ends a block.
 pub table Exit | op: Op? {

@@ -1,6 +1,6 @@
 // Writes an analyzed shader out again, with its shared values on the shared unit.
 
-import /processor/shader { Instruction, Op, Operand, Shader, unused }
+import ../processor/shader { Instruction, Op, Operand, Shader, unused }
 import ./allocate { allocate_private, allocate_shared }
 import ./analysis { Analysis }
 import ./copies { Transfer, add_copies }

@@ -1,8 +1,8 @@
-import /processor/assembly { listing }
-import /processor/machine
-import /tests/helpers { shader_from }
-import /tests/plain_processor { observe }
-import /tests/random_shaders { random_trial }
+import ../processor/assembly { listing }
+import ../processor/machine
+import ../tests/helpers { shader_from }
+import ../tests/plain_processor { observe }
+import ../tests/random_shaders { random_trial }
 import ./analysis { analyze }
 
 fn lowered(code: Str) -> Text {

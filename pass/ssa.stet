@@ -5,7 +5,7 @@
 // A register that a loop writes always gets a merge after the loop, even if there's only one way
 // out. That's the value that's carried out, and it can be varying while the one inside is shared.
 
-import /processor/shader { Op, Shader }
+import ../processor/shader { Op, Shader }
 import ./flow { Construct, Flow }
 import ./liveness { Mentions }
 import ./rows { Rows }

@@ -5,8 +5,8 @@
 //
 // It walks the tree with a mark for each register, and repeats each loop until nothing changes.
 
-import /pass/analysis { Place, Sharing, analyze }
-import /processor/shader { Operand }
+import ../pass/analysis { Place, Sharing, analyze }
+import ../processor/shader { Operand }
 import ./random_shaders { random_trial }
 import ./tree { Statement, tree_of }
 

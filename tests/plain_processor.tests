@@ -1,9 +1,9 @@
 // A slow, plain processor for shaders that have no shared registers. It records where the active
 // pixels really disagreed. It shares only the arithmetic with the package.
 
-import /processor/arithmetic { calculate }
-import /processor/machine
-import /processor/shader { Operand }
+import ../processor/arithmetic { calculate }
+import ../processor/machine
+import ../processor/shader { Operand }
 import ./random_shaders { Trial, random_trial }
 import ./tree { Statement, tree_of }
 

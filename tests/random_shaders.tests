@@ -2,8 +2,8 @@
 // that values often meet and pixels often disagree.
 
 import random
-import /processor/assembly { assemble }
-import /processor/shader { Op, Shader }
+import ../processor/assembly { assemble }
+import ../processor/shader { Op, Shader }
 
 pub data Trial { shader: Shader, pixels: List<List<u32>>, uniforms: List<u32> }
 

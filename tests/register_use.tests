@@ -1,8 +1,8 @@
 // Judges the registers of a lowered shader from its text alone.
 
-import /pass/analysis { analyze }
-import /pass/lower { lower }
-import /processor/shader { Instruction }
+import ../pass/analysis { analyze }
+import ../pass/lower { lower }
+import ../processor/shader { Instruction }
 import ./random_shaders { random_trial }
 import ./tree { Statement, tree_of }
 

@@ -1,6 +1,6 @@
 // A shader as a tree, for the plain versions of the processor and the analysis.
 
-import /processor/shader { Instruction, Shader }
+import ../processor/shader { Instruction, Shader }
 
 // `at` is the position of the statement's first instruction. An `if` has its two arms in `first`
 // and `second`, and a `loop` has its body and its next part.
