@@ -4,7 +4,6 @@
 // both arms in turn, each for its own pixels. A write to a private register changes only the active
 // pixels' copies, but a write to a shared one is seen by every pixel, active or not.
 
-import arrays
 import ./arithmetic { calculate, read_buffer }
 import ./shader { Instruction, Operand, Shader }
 
@@ -160,13 +159,14 @@ fn Group.execute(edit self, instruction: Instruction, active: u64) {
 }
 
 fn Group.result(edit self, instruction: Instruction, pixel: Int, active: u64) -> u32 {
-  [a, b, c] = arrays.map(instruction.operands, operand => @get(operand, pixel))
+  [first, second, third] = instruction.operands
+  (a, b, c) = (@get(first, pixel), @get(second, pixel), @get(third, pixel))
   match instruction.op {
     :pixel => u32(pixel)
     :input => read_buffer(@pixels[pixel], a)
     :vote_first => a
-    :vote_any => u32(@pixels_where(instruction.operands[0], active) != 0)
-    :vote_all => u32(@pixels_where(instruction.operands[0], active) == active)
+    :vote_any => u32(@pixels_where(first, active) != 0)
+    :vote_all => u32(@pixels_where(first, active) == active)
     :load => @outcome.memory.get(a) else 0
     :atomic_add => {
       edit cell = @outcome.memory.get_or_insert(a, 0)
