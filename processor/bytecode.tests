@@ -33,9 +33,11 @@ test "decoding undoes encoding" (drafts: List<(Op, u16, [Operand; 3])>) {
   expect decode(encode(shader)) == shader
 }
 
-test "bytecode that's cut short anywhere is refused" {
+test "bytecode that's cut short anywhere is refused, at the start of what was cut" {
   for size in 0..4 { expect decode(sample[..size]) fails Damaged.not_a_shader }
-  for size in 4..sample.size { expect decode(sample[..size]) fails Damaged.truncated }
+  for size in 4..8 { expect decode(sample[..size]) fails Damaged.truncated(4) }
+  for size in 8..20 { expect decode(sample[..size]) fails Damaged.truncated(8) }
+  expect decode(sample[..20]) fails Damaged.truncated(20)
 }
 
 fn complaint(count: u32, body: [u8]) -> Text {
@@ -45,7 +47,8 @@ fn complaint(count: u32, body: [u8]) -> Text {
 
 test complaint {
   0, []            => "accepted"
-  0xffff_ffff, [8] => "the bytecode ends too soon"
+  0xffff_ffff, [8] => "the bytecode ends too soon to hold what begins at byte 9"
+  2, [8, 9, 2, 0]  => "the bytecode ends too soon to hold what begins at byte 9"
   2, [8, 200]      => "byte 9 isn't an opcode"
   1, [9, 3, 0, 0]  => "byte 9 isn't a kind of operand"
   1, [8, 8]        => "there's more after the last instruction, at byte 9"
