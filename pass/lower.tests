@@ -2,7 +2,7 @@ import ../processor/assembly { listing }
 import ../processor/machine
 import ../tests/helpers { shader_from }
 import ../tests/plain_processor { observe }
-import ../tests/random_shaders { random_trial }
+import ../tests/random_shaders { Trial, random_trial }
 import ./analysis { analyze }
 
 fn lowered(code: Str) -> Text {
@@ -43,23 +43,38 @@ test "a shader that needs more shared registers than bytecode can name is refuse
   ) fails TooManySharedRegisters { needed: 80_000 }
 }
 
-test "a lowered shader does just what the original did" {
+// Puts an output in place of each wait. A run then goes on past a split wait, and its outputs show
+// which pixels got to a wait, and when.
+fn with_visible_waits(shader: Shader) -> Shader {
+  mark = Instruction { op: :output, operands: [:literal(0x3a17_3a17), unused, unused] }
+  Shader.of(shader.instructions.map(other => if other.op is :wait { mark } else { other }))
+}
+
+test "a lowered shader does just what the original did, before and after a split wait" {
+  var stuck_count = 0
   for seed in 0..4000 {
     trial = random_trial(seed)
-    seen = observe(trial)
-    outcome = machine.run(
-      lower(analyze(trial.shader)),
-      trial.pixels,
-      trial.uniforms,
-      100_000,
-    ) catch stuck {
-      expect stuck is :split_wait(_) and not seen.split_waits.is_empty()
+    (analysis, seen) = (analyze(trial.shader), observe(trial))
+    shader = lower(analysis)
+    outcome = machine.run(shader, trial.pixels, trial.uniforms, 100_000) catch stuck {
+      :split_wait(at) = stuck else panic("a random shader always ends")
+      stuck_count += 1
+
+      // It hangs at the same wait, counting those that a path leads to.
+      rank = shader.instructions[..at].count(instruction => instruction.op is :wait)
+      expect (seed, seen.split_waits.first()) == (seed, some(analysis.dependences.waits[rank].at))
+
+      whole = observe(Trial { ..trial, shader: with_visible_waits(trial.shader) })
+      rest = machine.run(with_visible_waits(shader), trial.pixels, trial.uniforms, 100_000)
+      expect (seed, rest.outputs, rest.memory) == (seed, whole.outputs, whole.memory)
       continue
     }
 
     expect seen.split_waits.is_empty()
     expect (seed, outcome.outputs, outcome.memory) == (seed, seen.outputs, seen.memory)
   }
+
+  expect stuck_count > 100
 }
 
 fn private_count(code: Str) -> Int { lower(analyze(shader_from(code))).registers().private }
