@@ -10,8 +10,6 @@ import ../processor/shader { Operand }
 import ./random_shaders { random_trial }
 import ./tree { Statement, tree_of }
 
-const register_count = 16
-
 // A register holds the same value on two paths if `made_at` is the same on both.
 data Content { made_at: Text, varies: Bool }
 type Registers = List<Content>
@@ -153,7 +151,7 @@ fn paths_of(state: State) -> List<Registers> {
 
 fn meet(paths: [Registers], arrive_apart: Bool, made_at: Str) -> Registers? {
   first = try paths.first()
-  List.filled_by(register_count, n => if paths.all(path => path[n] == first[n]) {
+  List.filled_by(first.size, n => if paths.all(path => path[n] == first[n]) {
     first[n]
   } else {
     Content { made_at, varies: arrive_apart or paths.any(path => path[n].varies) }
@@ -166,7 +164,10 @@ test "the analysis gives exactly the plain version's marks and flags" {
     shader = random_trial(seed).shader
     var marks = Marks {}, round = Round {}
     var state = State {
-      registers: List.filled(register_count, Content { made_at: "entry", varies: false }),
+      registers: List.filled(shader.registers().private, Content {
+        made_at: "entry",
+        varies: false,
+      }),
     }
 
     marks.walk(tree_of(shader), edit state, edit round)

@@ -1,8 +1,10 @@
-// Random shaders that always end. They reuse a few registers and compute with small numbers, so
-// that values often meet and pixels often disagree.
+// Random shaders that always end. Most reuse a few registers and compute with small numbers, so
+// that values often meet and pixels often disagree. The rest have many values live at once, or
+// numbers from the whole range, and a group can have any size.
 
 import random
 import ../processor/assembly { assemble }
+import ../processor/machine { max_group_size }
 import ../processor/shader { Op, Shader }
 
 pub data Trial { shader: Shader, pixels: List<List<u32>>, uniforms: List<u32> }
@@ -10,28 +12,34 @@ pub data Trial { shader: Shader, pixels: List<List<u32>>, uniforms: List<u32> }
 // Only odd seeds have waits, since a split one ends a run early.
 pub fn random_trial(seed: Int) -> Trial {
   var writer = Writer { rng: random.new(seed), has_waits: seed % 2 != 0 }
-  writer.register_count = writer.rng.between(2, 8)
-  for register in 0..writer.register_count {
-    writer.line(
-      "r{register} = {if writer.rng.chance(0.3) { "input" } else { "uniform" }} {register}"
-    )
+  writer.register_count = if writer.rng.chance(0.06) {
+    writer.rng.between(9, 240)
+  } else {
+    writer.rng.between(2, 8)
   }
 
+  writer.has_any_numbers = writer.rng.chance(0.2)
+  for index in 0..writer.register_count { writer.first_write(index) }
   for _ in 0..3 { writer.statements(Place {}) }
-  for register in 0..writer.register_count {
-    if writer.rng.chance(0.7) { writer.line("output r{register}") }
+  for index in 0..writer.register_count {
+    if writer.rng.chance(0.7) { writer.line("output {working_register(index)}") }
   }
 
   Trial {
     shader: assemble(writer.text),
-    pixels: List.filled_by(6, _ => small_numbers(edit writer.rng)),
-    uniforms: small_numbers(edit writer.rng),
+    pixels: List.filled_by(writer.group_size(), _ => writer.numbers()),
+    uniforms: writer.numbers(),
   }
 }
 
-fn small_numbers(edit rng: random.Rng) -> List<u32> { List.filled_by(8, _ => u32(rng.below(6))) }
+type Writer {
+  rng: random.Rng,
+  has_waits: Bool,
+  has_any_numbers: Bool = false,
+  register_count: Int = 0,
+  text: Text = "",
+}
 
-type Writer { rng: random.Rng, has_waits: Bool, register_count: Int = 0, text: Text = "" }
 type Place { depth: Int = 0, can_break: Bool = false, can_continue: Bool = false }
 
 const scratch = "r9"
@@ -41,12 +49,63 @@ const any_ops = Op.all.filter(op => op.kind is not :control and op is not :wait)
 
 fn Writer.line(edit self, line: Str) { @text.add("{line}\n") }
 
-fn Writer.register(edit self) -> Text { "r{@rng.below(@register_count)}" }
+fn Writer.group_size(edit self) -> Size {
+  match @rng.below(20) {
+    0 => 1
+    1 => max_group_size
+    2 => @rng.between(0, max_group_size)
+    else => 6
+  }
+}
 
-// The registers from r10 up count the rounds of loops, and r8 is never written.
+// The ends of the integers' ranges, the shift counts that wrap, and floats that are special.
+const odd_numbers: List<u32> = [
+  0x7fff_ffff,
+  0x8000_0000,
+  0xffff_ffff,
+  31,
+  32,
+  F32(0.5).bits(),
+  F32(-1).bits(),
+  F32.infinity().bits(),
+  0x7fc0_0001,
+]
+
+fn Writer.number(edit self, small_limit: Int) -> u32 {
+  match if @has_any_numbers { @rng.below(3) } else { 0 } {
+    0 => u32(@rng.below(small_limit))
+    1 => odd_numbers[@rng.below(odd_numbers.size)]
+    else => u32.wrap(@rng.next())
+  }
+}
+
+fn Writer.numbers(edit self) -> List<u32> { List.filled_by(8, _ => @number(6)) }
+
+// r8 is never written, r9 is `scratch`, and r10 to r12 count the rounds of loops.
+const reserved_count = 5
+
+fn working_register(index: Int) -> Text {
+  "r{if index < 8 { index } else { index + reserved_count }}"
+}
+
+fn Writer.register(edit self) -> Text { working_register(@rng.below(@register_count)) }
+
+// An atomic's result can't be read again or put off, so it keeps its register until its last use.
+fn Writer.first_write(edit self, index: Int) {
+  source = if index >= 8 and @rng.chance(0.5) {
+    "atomic_add {index % 8}, {@operand()}"
+  } else if @rng.chance(0.3) {
+    "input {index % 8}"
+  } else {
+    "uniform {index % 8}"
+  }
+
+  @line("{working_register(index)} = {source}")
+}
+
 fn Writer.operand(edit self) -> Text {
   match @rng.below(12) {
-    0 | 1 => "{@rng.below(4)}"
+    0 | 1 => "{@number(4)}"
     2 | 3 => "r{@rng.between(8, 12)}"
     else => @register()
   }
@@ -122,4 +181,16 @@ fn Writer.repetition(edit self, place: Place) {
   }
 
   @line("end")
+}
+
+test "the trials have groups of every extreme, many registers and large numbers" {
+  trials = List.filled_by(500, seed => random_trial(seed))
+  for size in [1, 6, 64] {
+    expect trials.count(trial => trial.pixels.size == size) >= 10
+  }
+
+  expect trials.count(trial => trial.shader.registers().private > 64) >= 10
+  expect trials.count(trial => trial.uniforms.any(number => number >= 1 << 31)) >= 10
+  expect trials.count(trial => trial.pixels.size == 6 and trial.shader.registers().private <= 13)
+    >= 300
 }
