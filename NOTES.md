@@ -25,4 +25,6 @@
 - Code that no path reaches has no marks or flags, and is left out of the optimized shader.
 - The pass makes pixels read an input again, or puts a calculation off, only if the shader then needs fewer private registers.
 - The pass doesn't try to save shared registers at the cost of private ones. It fails if it would need more than the 65,536 that bytecode can name.
+- The pass refuses a shader whose live values, added up over the starts of its blocks, go past `max_live`. An `if` or a `loop` makes three blocks, and a jump makes one. If only the order that puts calculations off goes past it, the first order is kept.
+- Bytecode that's cut short is refused with the offset of the count or the instruction that isn't all there.
 - The simulator gives up after a million repeats of loops, unless its caller passes another `max_repeats`.

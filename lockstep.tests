@@ -45,6 +45,33 @@ test "optimize says why it refuses other input" {
   expect optimize(optimize(encode(assemble(tint)))) fails AlreadyShared {}
 }
 
+test "optimize refuses a shader that keeps more live than its caller allows" {
+  // r0 is live in both arms, and after them.
+  code = encode(assemble("r0 = pixel\nif 1\nend\noutput r0"))
+  expect optimize(code, 3) == optimize(code)
+  expect optimize(code, 2) fails TooManyLiveValues { max_live: 2 }
+}
+
+test "a limit that's enough to analyze a shader is enough to lower it" {
+  for seed in 0..300 {
+    shader = random_trial(seed).shader
+    var low = 0, high = 1 << 20
+    while low < high {
+      middle = (low + high) / 2
+      fits = {
+        _ = analyze(shader, middle)
+        true
+      } catch TooManyLiveValues(_) {
+        false
+      }
+
+      if fits { high = middle } else { low = middle + 1 }
+    }
+
+    expect lower(analyze(shader, low)) succeeds
+  }
+}
+
 test "any shader survives being written as bytecode and as text" (seed: Int) {
   original = random_trial(seed).shader
   for shader in [lower(analyze(original)), original] {
@@ -82,6 +109,8 @@ test "each failure can be shown to a shader's author" {
   expect "{Damaged.not_a_shader}" == "the bytecode doesn't begin with LKS1"
   expect "{TooManySharedRegisters { needed: 70_000 }}"
     == "the shader needs 70000 shared registers, and bytecode can only name 65536"
+  expect "{TooManyLiveValues { max_live: 9 }}"
+    == "the values that are live across the shader's branches go past max_live, which is 9"
   expect "{Stuck.split_wait(3)}" == "only part of the group reached the wait at instruction 3"
   expect "{Stuck.too_many_repeats(3)}"
     == "the loop that ends at instruction 3 went past max_repeats"

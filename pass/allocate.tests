@@ -8,7 +8,7 @@ fn counts(code: Str) -> (Int, Int) {
   analysis = analyze(shader_from(code))
   (ssa, banks) = (simplify(analysis.ssa, analysis.flow), banks_of(analysis))
   (
-    allocate_private(ssa, analysis.flow, banks).count,
+    allocate_private(ssa, analysis.flow, banks, analysis.max_live).count,
     allocate_shared(ssa, analysis.flow, banks).count,
   )
 }

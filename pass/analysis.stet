@@ -6,6 +6,7 @@ import ../processor/assembly { instruction_text }
 import ../processor/shader { Shader }
 import ./dependences { Dependences, Node }
 import ./flow { Flow }
+import ./liveness { LiveLimit, TooManyLiveValues, default_max_live }
 import ./ssa { Ssa, Value }
 
 // The pass starts from a shader that has only private registers. A write to a shared one is seen by
@@ -18,17 +19,19 @@ AlreadyShared is Shown {
 
 pub type Analysis {
   pub readonly shader: Shader,
+  internal max_live: LiveLimit,
   internal flow: Flow,
   internal ssa: Ssa,
   internal dependences: Dependences,
 }
 
-pub fn analyze(take shader: Shader) -> Analysis fails AlreadyShared {
+pub fn analyze(take shader: Shader, max_live: LiveLimit = default_max_live) -> Analysis
+    fails AlreadyShared | TooManyLiveValues {
   if shader.registers().shared > 0 { fail AlreadyShared {} }
   flow = Flow.of(shader)
-  ssa = Ssa.of(shader, flow)
+  ssa = Ssa.of(shader, flow, max_live)
   dependences = Dependences.of(flow, ssa)
-  Analysis { shader, flow, ssa, dependences }
+  Analysis { shader, max_live, flow, ssa, dependences }
 }
 
 // Where a value is made or read. Instructions and their operands are counted from 0.

@@ -27,9 +27,17 @@ test "liveness agrees with following every path" (
     if is_write { noted.note_write(variable, block) } else { noted.note_read(variable, block) }
   }
 
-  live = noted.live_at_starts(paths.reversed())
+  live = noted.live_at_starts(paths.reversed(), 5 * 3)
   for block in 0..5 {
     expect live.row(block)
       == [u32(0), 1, 2].filter(variable => is_live(variable, block, edges, mentions))
+  }
+
+  // The limit is exact.
+  expect noted.live_at_starts(paths.reversed(), live.items.size) succeeds
+  if live.items.size > 0 {
+    expect noted.live_at_starts(paths.reversed(), live.items.size - 1) fails TooManyLiveValues {
+      ..,
+    }
   }
 }

@@ -6,6 +6,7 @@ import ./analysis { Analysis }
 import ./copies { Transfer, add_copies }
 import ./delay { delay }
 import ./flow { Flow }
+import ./liveness { TooManyLiveValues }
 import ./registers { Registers, banks_of }
 import ./simplify { simplify }
 import ./ssa { Ssa, Step }
@@ -21,15 +22,16 @@ TooManySharedRegisters is Shown {
 }
 
 // Returns a shader that does the same, in which only varying values have private registers.
-pub fn lower(analysis: Analysis) -> Shader fails TooManySharedRegisters {
+pub fn lower(analysis: Analysis) -> Shader fails TooManySharedRegisters | TooManyLiveValues {
   flow = analysis.flow
   var ssa = simplify(analysis.ssa, flow), banks = banks_of(analysis)
-  var private = allocate_private(ssa, flow, banks)
+  var private = allocate_private(ssa, flow, banks, analysis.max_live)
 
-  // Reading inputs again is more work for each pixel, so the new order has to save a register.
+  // Reading inputs again is more work for each pixel, so the new order has to save a register. It's
+  // also passed over if it keeps too much live.
   delayed = delay(ssa, flow, edit banks)
-  thriftier = allocate_private(delayed, flow, banks)
-  if thriftier.count < private.count { (ssa, private) = (delayed, thriftier) }
+  thriftier = some(allocate_private(delayed, flow, banks, analysis.max_live)) catch _ { none }
+  if thriftier is some(other) and other.count < private.count { (ssa, private) = (delayed, other) }
 
   shared = allocate_shared(ssa, flow, banks)
   if shared.count > max_registers { fail TooManySharedRegisters { needed: shared.count } }

@@ -7,7 +7,7 @@
 
 import ../processor/shader { Op, Shader }
 import ./flow { Construct, Flow }
-import ./liveness { Mentions }
+import ./liveness { LiveLimit, Mentions, TooManyLiveValues, default_max_live }
 import ./rows { Rows }
 
 // An index in `origins`.
@@ -37,11 +37,12 @@ pub data Ssa {
 }
 
 // The shader mustn't have any shared registers.
-pub fn Ssa.of(shader: Shader, flow: Flow) -> Ssa {
+pub fn Ssa.of(shader: Shader, flow: Flow, max_live: LiveLimit = default_max_live) -> Ssa
+    fails TooManyLiveValues {
   register_count = shader.registers().private
   mentions = register_mentions(shader, flow, register_count)
   var builder = Builder {
-    live: mentions.live_at_starts(flow.backward),
+    live: mentions.live_at_starts(flow.backward, max_live),
     writers: mentions.writers(),
     held: List.filled(register_count, zero),
   }

@@ -51,6 +51,20 @@ fn main() {
     "many breaks",
     "r1 = input 0\nloop\n{"r0 = add r0, 1\nif r1\nbreak\nend\n".repeat(100_000)}break\nend\noutput r0",
   )
+
+  // Without a limit, this megabyte would need hundreds of gigabytes.
+  expect_refusal("too much live", wide(65_526, "if 1\nend\n".repeat(60_000)))
+}
+
+fn expect_refusal(name: Str, text: Str) {
+  code = lockstep.encode(lockstep.assemble(text))
+  start = Clock.monotonic()
+  _ = lockstep.optimize(code) catch lockstep.TooManyLiveValues(_) {
+    Console.print("{name.pad_end(16)} refused after {Clock.monotonic() - start}")
+    return
+  }
+
+  panic("the pass accepted {name}")
 }
 
 fn measure(name: Str, text: Str, rounds: Int = 1) {
