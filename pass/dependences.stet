@@ -4,9 +4,9 @@
 // splits the group". A fact holds if its node varies. It's built in one walk over the text, and the
 // cycles that loops make are left for the search to settle.
 
-import ./flow { Flow }
+import ./flow { Construct, Flow }
 import ./spread { Link, Spread }
-import ./ssa { Ssa, Step, zero }
+import ./ssa { Ssa, zero }
 
 // A value, or the number of values plus an index in `facts`.
 pub type Node = u32
@@ -26,130 +26,141 @@ pub type Fact =
 // A `wait`, and the fact that some of the group's pixels are inactive there.
 pub data Wait { at: u32, is_split: Node }
 
-pub data Dependences { facts: List<Fact>, waits: List<Wait>, spread: Spread }
-
-pub fn Dependences.of(flow: Flow, ssa: Ssa) -> Dependences {
-  var walk = Walk { first_fact: u32(ssa.origins.size) }
-  root = walk.add_fact(:pixels_differ)
-
-  // Whether pixels get to the next block by different paths, or at different times.
-  var arrive_apart = never_true
-  for block in 0..flow.blocks.size {
-    for merge in ssa.merges.row(block) {
-      walk.link(arrive_apart, merge.result)
-      for input in ssa.inputs(merge, flow, block) { walk.link(input, merge.result) }
-    }
-
-    for step in ssa.steps.row(block) { walk.add_step(step, ssa, root) }
-    arrive_apart = walk.cross_exit(flow, ssa, block)
-  }
-
-  spread = Spread.of(ssa.origins.size + walk.facts.size, take walk.links, root)
-  Dependences { facts: take walk.facts, waits: take walk.waits, spread }
-}
-
-// The reasons why some pixels may be inactive at a point.
-type Absences {
+// The facts that say why some pixels may be inactive in a block.
+pub data Absences {
   in_other_arm: Node = never_true,  // They took another arm of an `if` in the innermost loop.
   skipping: Node = never_true,      // They took a `continue` in this round of that loop.
   outside_loop: Node = never_true,  // They have left that loop, or never entered it.
   stopped: Node = never_true,
 }
 
-// An `if` or a `loop` that the walk is inside. `is_uneven` says that the `if` splits the group, or
-// that pixels leave the loop at different times.
-type Open { entry: Absences, is_uneven: Node, after_first_arm: Absences = Absences {} }
-
-type Walk {
-  first_fact: Node,
-  facts: List<Fact> = [],
-  links: List<Link> = [],
-  waits: List<Wait> = [],
-  here: Absences = Absences {},
-  branches: List<Open> = [],
-  loops: List<Open> = [],
+// The facts about one block. `arrive_apart` says that pixels get to it by different paths, or at
+// different times. In the first block of an `if` or a `loop`, `is_uneven` says that the `if` splits
+// the group, or that pixels leave the loop at different times.
+pub data BlockFacts {
+  absent: Absences = Absences {},
+  arrive_apart: Node = never_true,
+  is_uneven: Node = never_true,
 }
 
-fn Walk.add_step(edit self, step: Step, ssa: Ssa, root: Node) {
-  match step.op.kind {
-    :per_pixel | :atomic_edit => @link(root, step.result)
+pub data Dependences { facts: List<Fact>, waits: List<Wait>, spread: Spread }
 
-    // The pixels run in step, so those that read the same address at once get the same word.
-    :calculation | :memory_read => for operand in step.operands {
-      if ssa.origins[operand] is not :literal(_) { @link(operand, step.result) }
-    }
-    :effect => if step.op is :wait {
-      is_split = @group_is_split()
-      @waits.push(Wait { at: step.at, is_split })
-    }
-    :vote | :control => {}
+pub fn Dependences.of(flow: Flow, ssa: Ssa) -> Dependences {
+  var walk = Walk { first_fact: u32(ssa.origins.size) }
+  root = walk.add_fact(:pixels_differ)
+
+  var blocks: List<BlockFacts> = [BlockFacts {}], waits = List<Wait>()
+  for block in 0..flow.blocks.size {
+    walk.link_merges(flow, ssa, block, blocks[block].arrive_apart)
+    walk.link_steps(ssa, block, root)
+    walk.add_waits(edit waits, ssa, block, blocks[block].absent)
+    blocks.push(walk.cross_exit(flow, ssa, blocks))
+  }
+
+  spread = Spread.of(ssa.origins.size + walk.facts.size, take walk.links, root)
+  Dependences { facts: take walk.facts, waits, spread }
+}
+
+type Walk { first_fact: Node, facts: List<Fact> = [], links: List<Link> = [] }
+
+fn Walk.link_merges(edit self, flow: Flow, ssa: Ssa, block: Int, arrive_apart: Node) {
+  for merge in ssa.merges.row(block) {
+    @link(arrive_apart, merge.result)
+    for input in ssa.inputs(merge, flow, block) { @link(input, merge.result) }
   }
 }
 
-// Moves past a block's exit, and returns whether pixels arrive apart at the block after it.
-fn Walk.cross_exit(edit self, flow: Flow, ssa: Ssa, block: Int) -> Node {
-  (at, is_reached) = (flow.blocks[block].end, flow.is_reached[block])
+fn Walk.link_steps(edit self, ssa: Ssa, block: Int, root: Node) {
+  for step in ssa.steps.row(block) {
+    match step.op.kind {
+      :per_pixel | :atomic_edit => @link(root, step.result)
+
+      // The pixels run in step, so those that read the same address at once get the same word.
+      :calculation | :memory_read => for operand in step.operands {
+        if ssa.origins[operand] is not :literal(_) { @link(operand, step.result) }
+      }
+      :vote | :effect | :control => {}
+    }
+  }
+}
+
+fn Walk.add_waits(edit self, edit waits: List<Wait>, ssa: Ssa, block: Int, absent: Absences) {
+  for step in ssa.steps.row(block) {
+    if step.op is :wait {
+      waits.push(Wait { at: step.at, is_split: @group_is_split(absent) })
+    }
+  }
+}
+
+// Moves past the exit of the last of these blocks, and returns the facts about the next one.
+fn Walk.cross_exit(edit self, flow: Flow, ssa: Ssa, blocks: [BlockFacts]) -> BlockFacts {
+  block = blocks.size - 1
+  (at, here) = (flow.blocks[block].end, blocks[block].absent)
   match flow.blocks[block].exit {
     :begin_if => {
       condition = ssa.steps.row(block).last().map(step => step.operands[0]) else never_true
       splits = @follows(:splits(at), condition)
-      @branches.push(Open { entry: @here, is_uneven: splits })
-      @here.in_other_arm = @either(@here.in_other_arm, splits)
+      absent = Absences { ..here, in_other_arm: @either(here.in_other_arm, splits) }
+      BlockFacts { absent, is_uneven: splits }
     }
-    :begin_else => {
-      edit branch = @branches[@branches.size - 1]
-      branch.after_first_arm = @here
-      @here.skipping = branch.entry.skipping
-      @here.stopped = branch.entry.stopped
-    }
+    :begin_else => BlockFacts { absent: blocks[flow.construct_at(block).opening + 1].absent }
     :end_if => {
-      branch = @branches.pop() else panic("a Shader nests properly")
-      skipping = @either(branch.after_first_arm.skipping, @here.skipping)
-      stopped = @either(branch.after_first_arm.stopped, @here.stopped)
-      @here = Absences { ..branch.entry, skipping, stopped }
-      return branch.is_uneven
+      Construct { opening, middle, .. } = flow.construct_at(block)
+      skipping = @either(blocks[middle].absent.skipping, here.skipping)
+      stopped = @either(blocks[middle].absent.stopped, here.stopped)
+      absent = Absences { ..blocks[opening].absent, skipping, stopped }
+      BlockFacts { absent, arrive_apart: blocks[opening + 1].is_uneven }
     }
-    :begin_loop => @enter_loop()
-    :begin_next => return replace(edit @here.skipping, never_true)
+    :begin_loop => @enter_loop(here)
+    :begin_next => BlockFacts {
+      absent: Absences { ..here, skipping: never_true },
+      arrive_apart: here.skipping,
+    }
     :end_loop => {
-      ended = @loops.pop() else panic("a Shader nests properly")
-      @link(@here.stopped, ended.entry.stopped)
-      @here = ended.entry
-      return ended.is_uneven
+      opening = flow.construct_at(block).opening
+      start = blocks[opening + 1]
+      @link(here.stopped, start.absent.stopped)
+      absent = Absences { ..blocks[opening].absent, stopped: start.absent.stopped }
+      BlockFacts { absent, arrive_apart: start.is_uneven }
     }
 
     // Even a break under a shared condition is uneven if some pixels have skipped past it.
-    :leave_loop => if is_reached {
-      some_break = @follows(:some_break(at), @round_is_split())
-      @link(some_break, @loops[@loops.size - 1].is_uneven)
+    :leave_loop if flow.is_reached[block] => {
+      some_break = @follows(:some_break(at), @round_is_split(here))
+      @link(some_break, blocks[flow.construct_at(block).opening + 1].is_uneven)
+      BlockFacts { absent: here }
     }
-    :skip_round => if is_reached {
-      @here.skipping = @follows(:some_continue(at), @round_is_split())
+    :skip_round if flow.is_reached[block] => {
+      skipping = @follows(:some_continue(at), @round_is_split(here))
+      BlockFacts { absent: Absences { ..here, skipping } }
     }
-    :stop => if is_reached { @here.stopped = @follows(:some_stop(at), @group_is_split()) }
-    :finish => {}
+    :stop if flow.is_reached[block] => {
+      stopped = @follows(:some_stop(at), @group_is_split(here))
+      BlockFacts { absent: Absences { ..here, stopped } }
+    }
+    :leave_loop | :skip_round | :stop | :finish => BlockFacts { absent: here }
   }
-
-  never_true
 }
 
 // A `break` or a `stop` later in the loop leaves pixels out of the whole of its next round, so
 // these two facts get their links as the walk comes to them.
-fn Walk.enter_loop(edit self) {
+fn Walk.enter_loop(edit self, before: Absences) -> BlockFacts {
   (is_uneven, stopped) = (@add_fact(:any_of), @add_fact(:any_of))
-  @link(replace(edit @here.stopped, stopped), stopped)
-  @loops.push(Open { entry: @here, is_uneven })
+  @link(before.stopped, stopped)
 
-  never_entered = @either(@round_is_split(), @here.outside_loop)
-  @here = Absences { outside_loop: @either(never_entered, is_uneven), stopped }
+  never_entered = @either(@round_is_split(before), before.outside_loop)
+  outside_loop = @either(never_entered, is_uneven)
+  BlockFacts { absent: Absences { outside_loop, stopped }, is_uneven }
 }
 
-fn Walk.group_is_split(edit self) -> Node {
-  @either(@round_is_split(), @either(@here.outside_loop, @here.stopped))
+fn Walk.group_is_split(edit self, absent: Absences) -> Node {
+  @either(@round_is_split(absent), @either(absent.outside_loop, absent.stopped))
 }
 
-// Whether some pixels that are still in the innermost loop are inactive here.
-fn Walk.round_is_split(edit self) -> Node { @either(@here.in_other_arm, @here.skipping) }
+// Whether some pixels that are still in the innermost loop are inactive.
+fn Walk.round_is_split(edit self, absent: Absences) -> Node {
+  @either(absent.in_other_arm, absent.skipping)
+}
 
 fn Walk.add_fact(edit self, fact: Fact) -> Node {
   @facts.push(fact)
