@@ -4,9 +4,11 @@
 // splits the group". A fact holds if its node varies. It's built in one walk over the text, and the
 // cycles that loops make are left for the search to settle.
 
-import ./flow { Construct, Flow }
+part rules
+
+import ./flow { Construct, Exit, Flow }
 import ./spread { Link, Spread }
-import ./ssa { Ssa, zero }
+import ./ssa { Merge, Ssa, Step, zero }
 
 // A value, or the number of values plus an index in `facts`.
 pub type Node = u32
@@ -43,27 +45,59 @@ pub data BlockFacts {
   is_uneven: Node = never_true,
 }
 
-pub data Dependences { facts: List<Fact>, waits: List<Wait>, spread: Spread }
+pub data Dependences {
+  facts: List<Fact>,
+  waits: List<Wait>,
+  spread: Spread,
+  blocks: ProofOnly<List<BlockFacts>>,
+}
 
 pub fn Dependences.of(flow: Flow, ssa: Ssa) -> Dependences {
+  claim every block in 0..flow.blocks.size {
+    obeys_rules(result.spread, flow, ssa, result.blocks, result.waits, block)
+  }
+
   var walk = Walk { first_fact: u32(ssa.origins.size) }
   root = walk.add_fact(:pixels_differ)
 
   var blocks: List<BlockFacts> = [BlockFacts {}], waits = List<Wait>()
   for block in 0..flow.blocks.size {
+    invariant blocks.size == block + 1
+    invariant every marks: Spread {
+      if walk.is_obeyed_by(marks) and marks.has(root) {
+        every earlier in 0..block { obeys_rules(marks, flow, ssa, blocks, waits, earlier) }
+      }
+    }
+
     walk.link_merges(flow, ssa, block, blocks[block].arrive_apart)
     walk.link_steps(ssa, block, root)
     walk.add_waits(edit waits, ssa, block, blocks[block].absent)
     blocks.push(walk.cross_exit(flow, ssa, blocks))
   }
 
+  spec ended = walk
   spread = Spread.of(ssa.origins.size + walk.facts.size, take walk.links, root)
-  Dependences { facts: take walk.facts, waits, spread }
+  prove ended.is_obeyed_by(spread)
+  Dependences { facts: take walk.facts, waits, spread, blocks: proof_only(blocks) }
 }
 
 type Walk { first_fact: Node, facts: List<Fact> = [], links: List<Link> = [] }
+  claim every link in @links { link.effect != never_true }
+
+// Whether these marks follow all the links so far. The search's marks will, so each function below
+// says what that makes true of them.
+spec fn Walk.is_obeyed_by(self, marks: Spread) -> Bool {
+  opaque
+  not marks.has(never_true) and every link in @links { marks.implies(link.cause, link.effect) }
+}
 
 fn Walk.link_merges(edit self, flow: Flow, ssa: Ssa, block: Int, arrive_apart: Node) {
+  claim every marks: Spread {
+    if @is_obeyed_by(marks) {
+      (old self).is_obeyed_by(marks) and marks_merges(marks, flow, ssa, block, arrive_apart)
+    }
+  }
+
   for merge in ssa.merges.row(block) {
     @link(arrive_apart, merge.result)
     for input in ssa.inputs(merge, flow, block) { @link(input, merge.result) }
@@ -71,6 +105,12 @@ fn Walk.link_merges(edit self, flow: Flow, ssa: Ssa, block: Int, arrive_apart: N
 }
 
 fn Walk.link_steps(edit self, ssa: Ssa, block: Int, root: Node) {
+  claim every marks: Spread {
+    if @is_obeyed_by(marks) {
+      (old self).is_obeyed_by(marks) and if marks.has(root) { marks_steps(marks, ssa, block) }
+    }
+  }
+
   for step in ssa.steps.row(block) {
     match step.op.kind {
       :per_pixel | :atomic_edit => @link(root, step.result)
@@ -85,6 +125,14 @@ fn Walk.link_steps(edit self, ssa: Ssa, block: Int, root: Node) {
 }
 
 fn Walk.add_waits(edit self, edit waits: List<Wait>, ssa: Ssa, block: Int, absent: Absences) {
+  claim every marks: Spread {
+    if @is_obeyed_by(marks) {
+      (old self).is_obeyed_by(marks) and flags_waits(marks, ssa, block, absent, waits)
+    }
+  }
+
+  claim (old waits).is_prefix_of(waits)
+
   for step in ssa.steps.row(block) {
     if step.op is :wait {
       waits.push(Wait { at: step.at, is_split: @group_is_split(absent) })
@@ -94,6 +142,12 @@ fn Walk.add_waits(edit self, edit waits: List<Wait>, ssa: Ssa, block: Int, absen
 
 // Moves past the exit of the last of these blocks, and returns the facts about the next one.
 fn Walk.cross_exit(edit self, flow: Flow, ssa: Ssa, blocks: [BlockFacts]) -> BlockFacts {
+  claim every marks: Spread {
+    if @is_obeyed_by(marks) {
+      (old self).is_obeyed_by(marks) and marks_exit(marks, flow, ssa, blocks, result)
+    }
+  }
+
   block = blocks.size - 1
   (at, here) = (flow.blocks[block].end, blocks[block].absent)
   match flow.blocks[block].exit {
@@ -154,6 +208,12 @@ fn Walk.enter_loop(edit self, before: Absences) -> BlockFacts {
 }
 
 fn Walk.group_is_split(edit self, absent: Absences) -> Node {
+  claim every marks: Spread {
+    if @is_obeyed_by(marks) {
+      (old self).is_obeyed_by(marks) and if splits_group(marks, absent) { marks.has(result) }
+    }
+  }
+
   @either(@round_is_split(absent), @either(absent.outside_loop, absent.stopped))
 }
 
@@ -168,10 +228,24 @@ fn Walk.add_fact(edit self, fact: Fact) -> Node {
 }
 
 fn Walk.link(edit self, cause: Node, effect: Node) {
-  if cause != never_true { @links.push(Link { cause, effect }) }
+  claim every marks: Spread {
+    if @is_obeyed_by(marks) {
+      (old self).is_obeyed_by(marks) and marks.implies(cause, effect)
+    }
+  }
+
+  if cause == never_true { return }
+  if effect == never_true { panic("nothing makes `never_true` hold") }
+  @links.push(Link { cause, effect })
 }
 
 fn Walk.follows(edit self, fact: Fact, cause: Node) -> Node {
+  claim every marks: Spread {
+    if @is_obeyed_by(marks) {
+      (old self).is_obeyed_by(marks) and marks.implies(cause, result)
+    }
+  }
+
   if cause == never_true { return never_true }
   node = @add_fact(fact)
   @link(cause, node)
@@ -179,6 +253,12 @@ fn Walk.follows(edit self, fact: Fact, cause: Node) -> Node {
 }
 
 fn Walk.either(edit self, a: Node, b: Node) -> Node {
+  claim every marks: Spread {
+    if @is_obeyed_by(marks) {
+      (old self).is_obeyed_by(marks) and marks.implies(a, result) and marks.implies(b, result)
+    }
+  }
+
   if a == never_true or a == b { return b }
   if b == never_true { return a }
   node = @follows(:any_of, a)

@@ -26,4 +26,17 @@ pub fn Rows.end_row(edit self) { @starts.push(u32(@items.size)) }
 // Returns how many items come before a row. `number` may be the number of rows.
 pub inline fn Rows.start(self, number: Int) -> Int { @starts[number] }
 
-pub inline fn Rows.row(self, number: Int) -> [T] { @items[@starts[number]..@starts[number + 1]] }
+pub inline fn Rows.row(self, number: Int) -> [T] {
+  claim identical(result, @spec_row(number))
+
+  @items[@starts[number]..@starts[number + 1]]
+}
+
+// A row, for claims. One that isn't there is empty.
+pub spec fn Rows.spec_row(self, number: Int) -> [T] {
+  if 0 <= number < @starts.size - 1 and @starts[number] <= @starts[number + 1] <= @items.size {
+    @items[@starts[number]..@starts[number + 1]]
+  } else {
+    []
+  }
+}

@@ -23,6 +23,15 @@ spec fn is_explained(node: Int, links: [Link], arrivals: [Arrival?]) -> Bool {
 
 pub fn Spread.varies(self, node: u32) -> Bool { @arrivals[node] is not none }
 
+// The same, for claims. A node that isn't there doesn't vary.
+pub spec fn Spread.has(self, node: u32) -> Bool {
+  node < @arrivals.size and @arrivals[node] is not none
+}
+
+pub spec fn Spread.implies(self, cause: u32, effect: u32) -> Bool {
+  not @has(cause) or @has(effect)
+}
+
 // Searches breadth first from `root`, the one node that varies without a cause.
 pub fn Spread.of(node_count: Size, take links: List<Link>, root: u32) -> Spread {
   // Nothing that depends on something varying is left as shared.
@@ -30,6 +39,15 @@ pub fn Spread.of(node_count: Size, take links: List<Link>, root: u32) -> Spread 
   claim every link in result.links {
     if result.varies(link.cause) { result.varies(link.effect) }
   }
+
+  // Nothing varies without a cause.
+  claim every node: u32 {
+    if result.has(node) {
+      node == root or any link in result.links { link.effect == node }
+    }
+  }
+
+  claim every link in result.links { result.implies(link.cause, link.effect) }
 
   chains = LinkChains.of(node_count, links)
   var arrivals = List<Arrival?>.filled(node_count, none)

@@ -34,7 +34,7 @@ pub data Ssa {
   steps: Rows<Step> = Rows.new(),
   merges: Rows<Merge> = Rows.new(),
   merge_inputs: List<Value> = [],
-}
+} where origins.size > 0
 
 // The shader mustn't have any shared registers.
 pub fn Ssa.of(shader: Shader, flow: Flow, max_live: LiveLimit = default_max_live) -> Ssa
