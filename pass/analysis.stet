@@ -4,7 +4,7 @@ part causes
 
 import ../processor/assembly { instruction_text }
 import ../processor/shader { Shader }
-import ./dependences { Dependences, Node }
+import ./dependences { BlockFacts, Dependences, Node, is_flagged, obeys_rules }
 import ./flow { Flow }
 import ./liveness { LiveLimit, TooManyLiveValues, default_max_live }
 import ./ssa { Ssa, Value }
@@ -20,9 +20,19 @@ AlreadyShared is Shown {
 pub type Analysis {
   pub readonly shader: Shader,
   internal max_live: LiveLimit,
-  internal flow: Flow,
-  internal ssa: Ssa,
-  internal dependences: Dependences,
+  internal readonly flow: Flow,
+  internal readonly ssa: Ssa,
+  internal readonly dependences: Dependences,
+}
+  claim every block in 0..@flow.blocks.size {
+    obeys_rules(@dependences.spread, @flow, @ssa, @dependences.blocks, @dependences.waits, block)
+  }
+
+// Whether a value varies, or a fact holds.
+internal spec fn Analysis.holds(self, node: Node) -> Bool { @dependences.spread.has(node) }
+
+internal spec fn Analysis.facts(self, block: Int) -> BlockFacts {
+  @dependences.blocks.get(block) else BlockFacts {}
 }
 
 pub fn analyze(take shader: Shader, max_live: LiveLimit = default_max_live) -> Analysis
@@ -43,10 +53,22 @@ pub type Sharing = shared | varying
 
 // Returns none if the shader has no such place, or if no path leads there.
 pub fn Analysis.sharing(self, place: Place) -> Sharing? {
+  claim (result is none) == (@value_at(place) is none)
+  claim if @value_at(place) is some(value) { (result == :varying) == @holds(value) }
+
   if @dependences.spread.varies(try @value_at(place)) { :varying } else { :shared }
 }
 
 fn Analysis.value_at(self, place: Place) -> Value? {
+  claim if result is some(value) {
+    any step in @ssa.steps.items {
+      match place {
+        :result(at) => step.at == at and value == step.result
+        :operand(at, index) => step.at == at and 0 <= index < 3 and value == step.operands[index]
+      }
+    }
+  }
+
   at = match place {
     :result(at) | :operand(at, _) => at
   }

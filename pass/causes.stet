@@ -40,6 +40,10 @@ pub fn Analysis.causes(self, place: Place) -> List<Cause> {
 
 // Returns the position of each `wait` that some pixels may reach without the rest of their group.
 pub fn Analysis.split_waits(self) -> List<Size> {
+  claim every at: Size {
+    result.has(at) == is_flagged(@dependences.spread, @dependences.waits, at)
+  }
+
   @dependences.waits
     .filter(wait => @dependences.spread.varies(wait.is_split))
     .map(wait => Size(wait.at))

@@ -1,0 +1,258 @@
+// A model of the processor that runs a shader's blocks and values, with a proof that no run goes
+// against the analysis. Nothing in the package calls it.
+//
+// It has no idea of what's marked. It does take for granted that Flow and Ssa describe the shader,
+// and panics where it finds that they can't. Its tests show that it draws what the shader does.
+
+import ../analysis { Analysis }
+import ../flow { Construct, Exit }
+import ./block { Machine }
+import ./presence { Pixel, are_accounted_for, arrive_together, moved }
+import ./values { Copies, World }
+
+// A shader may never end, so the run is cut off after `max_blocks`, which can be any number.
+pub fn run(
+  analysis: Analysis,
+  take inputs: List<List<u32>>,
+  uniforms: [u32],
+  max_blocks: Size,
+) -> Machine {
+  // Active pixels only ever disagree on a value that's marked varying.
+  claim every value in result.differing { analysis.holds(value) }
+
+  // A value that they carry out of a loop at different times varies, even if they agree on it.
+  claim every value in result.met_apart { analysis.holds(value) }
+
+  // A wait that only part of the group reaches is flagged.
+  claim if analysis.split_waits() returns flagged {
+    every at in result.split_waits { flagged.has(at) }
+  }
+
+  var group = Group {
+    pixels: inputs.map(_ => Pixel { presence: :active, last_run: -1 }),
+    machine: Machine {
+      table: analysis.ssa.origins.map(_ => Copies.filled(inputs.size, none)),
+      world: World { outputs: inputs.map(_ => List<u32>()), inputs, uniforms },
+    },
+    max_blocks,
+  }
+
+  group.run_part(analysis, 0, analysis.flow.blocks.size - 1, none) catch CutOff(_) {}
+  group.machine
+}
+
+data CutOff {}
+type Group { pixels: List<Pixel>, machine: Machine, max_blocks: Size }
+
+// Whether the marks account for where the pixels are in a block. `in_loop` is the first block of
+// the innermost loop.
+spec fn fits(pixels: [Pixel], analysis: Analysis, block: Int, in_loop: Int?) -> Bool {
+  is_uneven = in_loop is some(first) and analysis.holds(analysis.facts(first).is_uneven)
+  are_accounted_for(pixels, analysis.dependences.spread, analysis.facts(block).absent, is_uneven)
+}
+
+// The same at a block's start, where pixels may also have come by different ways.
+spec fn fits_start(pixels: [Pixel], analysis: Analysis, block: Int, in_loop: Int?) -> Bool {
+  fits(pixels, analysis, block, in_loop)
+    and (arrive_together(pixels) or analysis.holds(analysis.facts(block).arrive_apart))
+}
+
+// Whether only the pixels that were active have moved, and only by their own jumps.
+spec fn only_active_moved(before: [Pixel], after: [Pixel]) -> Bool {
+  after.size == before.size and every i in 0..before.size {
+    if before[i].presence is :active {
+      after[i].presence is not :in_other_arm | :outside_loop
+    } else {
+      after[i] == before[i]
+    }
+  }
+}
+
+// Runs the whole shader, an arm of an `if` or a part of a `loop`, up to the exit of its last block.
+fn Group.run_part(edit self, analysis: Analysis, first: Int, last: Int, in_loop: Int?)
+    fails CutOff {
+  proved require @machine.bears_out(analysis) and fits_start(@pixels, analysis, first, in_loop)
+  claim @machine.bears_out(analysis)
+  claim if succeeds {
+    0 <= last < analysis.flow.blocks.size
+      and fits(@pixels, analysis, last, in_loop)
+      and arrive_together(@pixels)
+      and only_active_moved(old @pixels, @pixels)
+  }
+
+  var block = first
+  loop {
+    invariant @machine.bears_out(analysis) and fits_start(@pixels, analysis, block, in_loop)
+    invariant only_active_moved(old @pixels, @pixels)
+
+    exit = analysis.flow.blocks[block].exit
+    @run_block(analysis, block, in_loop)
+    if block == last { return }
+
+    // allow(may-not-terminate): Parts nest only as deeply as the shader does.
+    block = match exit {
+      :begin_if => @branch(analysis, block, in_loop)
+      :begin_loop => @repeat(analysis, block, in_loop)
+      else => @jump(analysis, block, in_loop)
+    }
+  }
+}
+
+fn Group.run_block(edit self, analysis: Analysis, block: Int, in_loop: Int?) fails CutOff {
+  proved require 0 <= block < analysis.flow.blocks.size
+  proved require @machine.bears_out(analysis) and fits_start(@pixels, analysis, block, in_loop)
+  claim @machine.bears_out(analysis)
+  claim fits(@pixels, analysis, block, in_loop) and only_active_moved(old @pixels, @pixels)
+  claim if succeeds { arrive_together(@pixels) }
+
+  if not @pixels.any(pixel => pixel.presence is :active) { return }
+  if @machine.runs.size >= @max_blocks { fail CutOff {} }
+  last_run = @machine.runs.size
+  @machine.run_block(analysis, block, @pixels)
+  @pixels = @pixels.map(pixel => if pixel.presence is :active {
+    Pixel { ..pixel, last_run }
+  } else {
+    pixel
+  })
+}
+
+// This and the next two carry out a block's exit, and return the block to go on with.
+fn Group.jump(edit self, analysis: Analysis, block: Int, in_loop: Int?) -> Int {
+  proved require 0 <= block < analysis.flow.blocks.size
+  proved require fits(@pixels, analysis, block, in_loop) and arrive_together(@pixels)
+  claim identical(@machine, old @machine)
+  claim fits_start(@pixels, analysis, result, in_loop) and only_active_moved(old @pixels, @pixels)
+
+  flow = analysis.flow
+  if not flow.is_reached[block] and @pixels.any(pixel => pixel.presence is :active) {
+    panic("Flow knows which blocks can be reached")
+  }
+
+  @pixels = match flow.blocks[block].exit {
+    :leave_loop if in_loop == flow.construct_at(block).opening + 1 =>
+      moved(@pixels, :active, :left_loop)
+    :skip_round => moved(@pixels, :active, :skipping)
+    :stop => moved(@pixels, :active, :stopped)
+    else => panic("Flow nests properly")
+  }
+
+  block + 1
+}
+
+fn Group.branch(edit self, analysis: Analysis, block: Int, in_loop: Int?) -> Int fails CutOff {
+  proved require 0 <= block < analysis.flow.blocks.size
+    and analysis.flow.blocks[block].exit is :begin_if
+  proved require @machine.bears_out(analysis)
+  proved require fits(@pixels, analysis, block, in_loop) and arrive_together(@pixels)
+  claim @machine.bears_out(analysis)
+  claim if succeeds {
+    fits_start(@pixels, analysis, result, in_loop) and only_active_moved(old @pixels, @pixels)
+  }
+
+  Construct { middle, closing, .. } = construct_from(analysis, block, :begin_else, :end_if)
+  takes = @takers(analysis, block)
+  entry = @pixels
+
+  @pixels = for_arm(entry, takes, true)
+  @run_part(analysis, block + 1, middle, in_loop)
+  first = replace(edit @pixels, for_arm(entry, takes, false))
+  @run_part(analysis, middle + 1, closing, in_loop)
+  second = @pixels
+  @pixels = List.filled_by(entry.size, i => if takes[i] { first[i] } else { second[i] })
+  closing + 1
+}
+
+// Says which pixels take the first arm of a block's `if`. A block that none can reach has no steps.
+fn Group.takers(edit self, analysis: Analysis, block: Int) -> List<Bool> {
+  proved require 0 <= block < analysis.flow.blocks.size
+  proved require analysis.flow.blocks[block].exit is :begin_if and @machine.bears_out(analysis)
+  claim @machine.bears_out(analysis) and @pixels == old @pixels and result.size == @pixels.size
+  claim every i in 0..result.size {
+    if result[i] {
+      @pixels[i].presence is :active and every j in 0..result.size {
+        result[j]
+          or @pixels[j].presence is not :active
+          or analysis.holds(analysis.facts(block + 1).is_uneven)
+      }
+    }
+  }
+
+  step = analysis.ssa.steps.row(block).last() else return List.filled(@pixels.size, false)
+  @machine.operand(analysis, step.operands[0], @pixels)
+    .map(bits => bits is some(word) and word != 0)
+}
+
+// Parks the active pixels that don't take this arm.
+fn for_arm(pixels: [Pixel], takes: [Bool], arm: Bool) -> List<Pixel> {
+  List.filled_by(pixels.size, i => {
+    if pixels[i].presence is :active and takes[i] != arm {
+      Pixel { ..pixels[i], presence: :in_other_arm }
+    } else {
+      pixels[i]
+    }
+  })
+}
+
+fn Group.repeat(edit self, analysis: Analysis, block: Int, in_loop: Int?) -> Int fails CutOff {
+  proved require 0 <= block < analysis.flow.blocks.size
+    and analysis.flow.blocks[block].exit is :begin_loop
+  proved require @machine.bears_out(analysis)
+  proved require fits(@pixels, analysis, block, in_loop) and arrive_together(@pixels)
+  claim @machine.bears_out(analysis)
+  claim if succeeds {
+    fits_start(@pixels, analysis, result, in_loop) and only_active_moved(old @pixels, @pixels)
+  }
+
+  Construct { middle, closing, .. } = construct_from(analysis, block, :begin_next, :end_loop)
+  entry = @pixels
+  @pixels = entry.map(pixel => {
+    if pixel.presence is :active | :stopped {
+      pixel
+    } else {
+      Pixel { ..pixel, presence: :outside_loop }
+    }
+  })
+
+  while @pixels.any(pixel => pixel.presence is :active) {
+    invariant @machine.bears_out(analysis) and fits(@pixels, analysis, block + 1, block + 1)
+    invariant arrive_together(@pixels) and @pixels.size == entry.size
+    invariant every i in 0..entry.size {
+      match entry[i].presence {
+        :active => @pixels[i].presence is :active | :left_loop | :stopped
+        :stopped => @pixels[i].presence is :stopped
+        else => @pixels[i].presence is :outside_loop
+      }
+    }
+
+    @run_part(analysis, block + 1, middle, block + 1)
+    @pixels = moved(@pixels, :skipping, :active)
+    @run_part(analysis, middle + 1, closing, block + 1)
+    if @pixels.any(pixel => pixel.presence is :skipping) { panic("a next part has no continue") }
+  }
+
+  left = moved(@pixels, :left_loop, :active)
+  @pixels =
+    List.filled_by(entry.size, i => if entry[i].presence is :active { left[i] } else { entry[i] })
+  closing + 1
+}
+
+// Returns the `if` or `loop` that a block's exit begins.
+fn construct_from(
+  analysis: Analysis,
+  block: Int,
+  middle_exit: Exit,
+  closing_exit: Exit,
+) -> Construct {
+  flow = analysis.flow
+  construct = flow.construct_at(block)
+  Construct { opening, middle, closing } = construct
+  if opening != block
+      or flow.blocks[middle].exit != middle_exit
+      or flow.blocks[closing].exit != closing_exit
+      or flow.construct_at(middle) != construct
+      or flow.construct_at(closing) != construct {
+    panic("Flow nests properly")
+  }
+
+  construct
+}
