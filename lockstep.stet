@@ -7,7 +7,7 @@
 pub module
 
 import ./pass/analysis
-import ./pass/liveness
+import ./pass/limits
 import ./pass/lower as lowering
 import ./processor/assembly
 import ./processor/bytecode
@@ -25,13 +25,14 @@ pub type Cause = analysis.Cause
 pub type Reason = analysis.Reason
 pub type AlreadyShared = analysis.AlreadyShared
 pub type TooManySharedRegisters = lowering.TooManySharedRegisters
-pub type TooManyLiveValues = liveness.TooManyLiveValues
+pub type TooLarge = limits.TooLarge
+pub type TooManyLiveValues = limits.TooManyLiveValues
 
 // `max_live` limits the values that are live at the start of each block, added up over the blocks.
 // Without it, a megabyte of hostile bytecode could take all of a renderer's memory.
-pub type LiveLimit = liveness.LiveLimit
+pub type LiveLimit = limits.LiveLimit
 
-pub const default_max_live: liveness.LiveLimit = liveness.default_max_live
+pub const default_max_live: limits.LiveLimit = limits.default_max_live
 
 // The positions of the waits that only part of a group may reach, and why the first one is flagged.
 pub data SplitWaits { positions: List<Size>, explanation: Text }
@@ -45,7 +46,7 @@ SplitWaits is Shown {
 // Returns bytecode that draws the same, with its shared values in shared registers. It refuses a
 // shader that has a flagged wait, since that could hang the processor.
 pub fn optimize(code: [u8], max_live: LiveLimit = default_max_live) -> List<u8>
-    fails Damaged | Invalid | AlreadyShared | SplitWaits | TooManyLiveValues | TooManySharedRegisters {
+    fails Damaged | Invalid | AlreadyShared | SplitWaits | TooLarge | TooManyLiveValues | TooManySharedRegisters {
   found = analyze(decode(code), max_live)
   positions = found.split_waits()
   if positions.first() is some(first) {
@@ -57,13 +58,14 @@ pub fn optimize(code: [u8], max_live: LiveLimit = default_max_live) -> List<u8>
 
 // Marks each value as shared or varying, and flags the waits that only part of a group may reach.
 pub fn analyze(take shader: Shader, max_live: LiveLimit = default_max_live) -> Analysis
-    fails AlreadyShared | TooManyLiveValues {
+    fails AlreadyShared | TooLarge | TooManyLiveValues {
   analysis.analyze(shader, max_live)
 }
 
 // Returns a shader that does the same, in which only varying values have private registers. Unlike
 // `optimize`, it accepts flagged waits.
-pub fn lower(found: Analysis) -> Shader fails TooManyLiveValues | TooManySharedRegisters {
+pub fn lower(found: Analysis) -> Shader
+    fails TooLarge | TooManyLiveValues | TooManySharedRegisters {
   lowering.lower(found)
 }
 

@@ -5,7 +5,8 @@
 // than the most values that are live at once, which is the least possible.
 
 import ./flow { Construct, Flow }
-import ./liveness { LiveLimit, Mentions, TooManyLiveValues }
+import ./limits { LiveLimit, TooLarge, TooManyLiveValues }
+import ./liveness { Mentions }
 import ./registers { Bank, Registers }
 import ./rows { Rows, grouped }
 import ./ssa { Ssa, Value }
@@ -15,7 +16,7 @@ import ./ssa { Ssa, Value }
 // A private register only has to last along one pixel's path, since other pixels' writes don't
 // touch it. So the two arms of an `if` can use the same ones.
 pub fn allocate_private(ssa: Ssa, flow: Flow, banks: [Bank], max_live: LiveLimit) -> Registers
-    fails TooManyLiveValues {
+    fails TooLarge | TooManyLiveValues {
   live = private_mentions(ssa, flow, banks).live_at_starts(flow.backward, max_live)
   var registers = Registers.new(ssa, flow, banks, :private)
   var last_reads = List.filled(banks.size, after_block)

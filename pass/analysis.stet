@@ -6,7 +6,7 @@ import ../processor/assembly { instruction_text }
 import ../processor/shader { Shader }
 import ./dependences { BlockFacts, Dependences, Node, is_flagged, obeys_rules }
 import ./flow { Flow }
-import ./liveness { LiveLimit, TooManyLiveValues, default_max_live }
+import ./limits { LiveLimit, TooLarge, TooManyLiveValues, default_max_live }
 import ./ssa { Ssa, Value }
 
 // The pass starts from a shader that has only private registers. A write to a shared one is seen by
@@ -36,7 +36,7 @@ internal spec fn Analysis.facts(self, block: Int) -> BlockFacts {
 }
 
 pub fn analyze(take shader: Shader, max_live: LiveLimit = default_max_live) -> Analysis
-    fails AlreadyShared | TooManyLiveValues {
+    fails AlreadyShared | TooLarge | TooManyLiveValues {
   if shader.registers().shared > 0 { fail AlreadyShared {} }
   flow = Flow.of(shader)
   ssa = Ssa.of(shader, flow, max_live)

@@ -28,7 +28,7 @@ pub fn delay(ssa: Ssa, flow: Flow, edit banks: List<Bank>) -> Ssa {
   }
 
   for row in reverse 0..flow.blocks.size {
-    for step in reverse scheduler.backward.row(row) { scheduler.delayed.steps.items.push(step) }
+    for step in reverse scheduler.backward.row(row) { scheduler.delayed.steps.push(step) }
     scheduler.delayed.steps.end_row()
   }
 
@@ -109,11 +109,12 @@ inline fn each_distinct_input(step: Step, visit: fn(Value)) {
 }
 
 // `backward` has the steps that are placed, with the blocks and their steps both in reverse.
-// `ready` is a stack of those that go just before them.
+// `rereads` go just before them, and `ready` is a stack of those that go before that.
 type Scheduler {
   plans: List<Plan>,
   delayed: Ssa,
   backward: Rows<Step> = Rows.new(),
+  rereads: List<Step> = [],
   ready: List<Step> = [],
 }
 
@@ -123,20 +124,28 @@ fn Scheduler.place_handovers(edit self, ssa: Ssa, flow: Flow, block: Int) {
     @delayed.merge_inputs[position] = input
   })
 
+  @place_rereads()
   @place_ready(ssa, flow, block)
 }
 
 fn Scheduler.place_ready(edit self, ssa: Ssa, flow: Flow, block: Int) {
   while @ready.pop() is some(step) {
-    position = @backward.items.size
-    @backward.items.push(step)
+    var placed = copy step
     each_distinct_input(step, input => {
       replacement = @use(input, ssa, flow, block)
       for i, operand in step.inputs() {
-        if operand == input { @backward.items[position].operands[i] = replacement }
+        if operand == input { placed.operands[i] = replacement }
       }
     })
+
+    @backward.push(placed)
+    @place_rereads()
   }
+}
+
+fn Scheduler.place_rereads(edit self) {
+  for step in @rereads { @backward.push(step) }
+  @rereads.clear()
 }
 
 // Notes a read of a value, and arranges for its step to come just before if it should. Returns the
@@ -146,7 +155,7 @@ fn Scheduler.use(edit self, value: Value, ssa: Ssa, flow: Flow, block: Int) -> V
   if made.timing is :at_each_use {
     step = ssa.steps.items[made.step]
     result = @delayed.add_value(:result(step.at))
-    @backward.items.push(Step { ..step, result })
+    @rereads.push(Step { ..step, result })
     return result
   }
 

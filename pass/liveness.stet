@@ -2,25 +2,10 @@
 // before it writes them.
 
 import graph { Graph }
+import ./limits { LiveLimit, TooLarge, TooManyLiveValues }
 import ./rows { Rows, grouped }
 
 const nowhere = u32.max_value()
-
-// A limit on the live values of all the blocks added up. The pass's time and memory grow with that
-// sum, which a megabyte of bytecode can take into the billions. Tables number their rows' items in
-// 32 bits, so there's a limit to the limit.
-pub type LiveLimit = Int where 0 <= it <= 1 << 30
-
-// A shader that just fits this can take about 800 MB.
-pub const default_max_live: LiveLimit = 1 << 24
-
-pub data TooManyLiveValues { max_live: LiveLimit }
-
-TooManyLiveValues is Shown {
-  fn text(self) -> Text {
-    "the values that are live across the shader's branches go past max_live, which is {@max_live}"
-  }
-}
 
 // The reads and writes that matter to liveness, as (variable, block). Note them in the order of the
 // text.
@@ -58,7 +43,7 @@ pub fn Mentions.writers(self) -> Rows<u32> { grouped(@variable_count, @writes) }
 // Returns a row for each block, with its live variables in rising order. It walks back from each
 // read to the writes that feed it, so it takes time in proportion to the size of the answer.
 pub fn Mentions.live_at_starts(self, predecessors: Graph, max_live: LiveLimit) -> Rows<u32>
-    fails TooManyLiveValues {
+    fails TooLarge | TooManyLiveValues {
   claim if succeeds { result.items.size <= max_live }
 
   (readers, writers) = (grouped(@variable_count, @reads), @writers())

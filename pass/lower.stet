@@ -6,7 +6,7 @@ import ./analysis { Analysis }
 import ./copies { Transfer, add_copies }
 import ./delay { delay }
 import ./flow { Flow }
-import ./liveness { TooManyLiveValues }
+import ./limits { TooLarge, TooManyLiveValues }
 import ./registers { Registers, banks_of }
 import ./simplify { simplify }
 import ./ssa { Ssa, Step }
@@ -22,7 +22,8 @@ TooManySharedRegisters is Shown {
 }
 
 // Returns a shader that does the same, in which only varying values have private registers.
-pub fn lower(analysis: Analysis) -> Shader fails TooManySharedRegisters | TooManyLiveValues {
+pub fn lower(analysis: Analysis) -> Shader
+    fails TooManySharedRegisters | TooLarge | TooManyLiveValues {
   flow = analysis.flow
   var ssa = simplify(analysis.ssa, flow), banks = banks_of(analysis)
   var private = allocate_private(ssa, flow, banks, analysis.max_live)

@@ -10,7 +10,8 @@ test "grouping agrees with a filter" (pairs: List<(Row, u32)>) {
 test "rows can be built one at a time" {
   var rows = Rows<u8>.new()
   rows.end_row()
-  rows.items.extend([1, 2])
+  rows.push(1)
+  rows.push(2)
   rows.end_row()
   expect rows.row(0).is_empty() and rows.row(1) == [1, 2]
 }

@@ -16,13 +16,13 @@ pub fn simplify(ssa: Ssa, flow: Flow) -> Ssa {
   var steps = Rows<Step>.new(), merges = Rows<Merge>.new()
   for block in 0..flow.blocks.size {
     for merge in ssa.merges.row(block) {
-      if is_needed[merge.result] { merges.items.push(merge) }
+      if is_needed[merge.result] { merges.push(merge) }
     }
 
     for step in ssa.steps.row(block) {
       if step.op is not :move and (has_effect(step) or is_needed[step.result]) {
         [a, b, c] = step.operands
-        steps.items.push(Step { ..step, operands: [originals[a], originals[b], originals[c]] })
+        steps.push(Step { ..step, operands: [originals[a], originals[b], originals[c]] })
       }
     }
 

@@ -7,7 +7,8 @@
 
 import ../processor/shader { Op, Shader }
 import ./flow { Construct, Flow }
-import ./liveness { LiveLimit, Mentions, TooManyLiveValues, default_max_live }
+import ./limits { LiveLimit, TooLarge, TooManyLiveValues, default_max_live }
+import ./liveness { Mentions }
 import ./rows { Rows }
 
 // An index in `origins`.
@@ -38,7 +39,7 @@ pub data Ssa {
 
 // The shader mustn't have any shared registers.
 pub fn Ssa.of(shader: Shader, flow: Flow, max_live: LiveLimit = default_max_live) -> Ssa
-    fails TooManyLiveValues {
+    fails TooLarge | TooManyLiveValues {
   register_count = shader.registers().private
   mentions = register_mentions(shader, flow, register_count)
   var builder = Builder {
@@ -133,7 +134,7 @@ fn Builder.enter(edit self, flow: Flow, block: Int) {
     if not needs_merge { continue }
 
     result = @ssa.add_value(:merge(u32(block), u16(register)))
-    @ssa.merges.items.push(Merge { result, first_input: u32(@ssa.merge_inputs.size) })
+    @ssa.merges.push(Merge { result, first_input: u32(@ssa.merge_inputs.size) })
     @held[register] = result
 
     // The input from the end of a loop isn't known until `leave` gets there.
@@ -166,14 +167,14 @@ fn Builder.add_steps(edit self, shader: Shader, flow: Flow, block: Int) {
       @held[register] = step.result
     }
 
-    @ssa.steps.items.push(step)
+    @ssa.steps.push(step)
   }
 }
 
 fn Builder.leave(edit self, flow: Flow, block: Int) {
   successor = flow.successors(block).last() else return
   if successor > block {
-    for register in @live.row(successor) { @handed_on.items.push(@held[register]) }
+    for register in @live.row(successor) { @handed_on.push(@held[register]) }
     return
   }
 

@@ -1,0 +1,35 @@
+// What the pass does with a shader that's too much for it.
+
+must not panic
+
+// A limit on the live values of all the blocks added up. The pass's time and memory grow with that
+// sum, which a megabyte of bytecode can take into the billions.
+pub type LiveLimit = Size
+
+// A shader that just fits this can take about 800 MB.
+pub const default_max_live: LiveLimit = 1 << 24
+
+pub data TooManyLiveValues { max_live: LiveLimit }
+
+TooManyLiveValues is Shown {
+  fn text(self) -> Text {
+    "the values that are live across the shader's branches go past max_live, which is {@max_live}"
+  }
+}
+
+pub data TooLarge {}
+
+TooLarge is Shown {
+  fn text(self) -> Text {
+    "the shader has more parts than the pass can number in 32 bits"
+  }
+}
+
+// Returns a count or a position as the tables hold it. They use the largest u32 to mean "none".
+pub inline fn table_number(count: Int) -> u32 fails TooLarge {
+  claim fails == not (0 <= count < u32.max_value())
+  claim if succeeds { result == count }
+
+  if not 0 <= count < u32.max_value() { fail TooLarge {} }
+  u32(count)
+}
