@@ -94,14 +94,67 @@ const max_size = 0xffff_ffff
 
 // Instructions that the processor can run: each is sound by itself, and they nest properly.
 pub type Shader { pub readonly instructions: List<Instruction> } where instructions.size <= max_size
+  claim every instruction in @instructions { instruction.flaw() is none }
+  claim nests_properly(@instructions)
+
+// The `if`, `else`, `loop` or `next` that begins each part that's still open, from the outermost.
+pub spec fn open_after(instructions: [Instruction]) -> [Op] {
+  last = instructions.last() else return []
+  open_past(open_after(instructions[..instructions.size - 1]), last.op)
+}
+
+pub spec fn open_past(open: [Op], op: Op) -> [Op] {
+  outer = open[..max(open.size - 1, 0)]
+  match op {
+    :begin_if | :begin_loop => open + [op]
+    :begin_else | :begin_next => outer + [op]
+    :end => outer
+    else => open
+  }
+}
+
+// The `loop` or `next` that a jump from inside these parts would be in.
+pub spec fn loop_part_of(open: [Op]) -> Op? {
+  last = open.last() else return none
+  if last is :begin_loop | :begin_next { last } else { loop_part_of(open[..open.size - 1]) }
+}
+
+pub spec fn can_follow(open: [Op], op: Op) -> Bool {
+  match op {
+    :begin_else => open.last() == Op.begin_if
+    :begin_next => open.last() == Op.begin_loop
+    :end => open.size > 0
+    :leave_loop => loop_part_of(open) is not none
+    :skip_round => loop_part_of(open) == Op.begin_loop
+    else => true
+  }
+}
+
+pub spec fn nests_properly(instructions: [Instruction]) -> Bool {
+  open_after(instructions).size == 0 and every at in 0..instructions.size {
+    can_follow(open_after(instructions[..at]), instructions[at].op)
+  }
+}
 
 Shader is Equal
 
 pub fn Shader.of(take instructions: List<Instruction>) -> Shader fails Invalid {
+  claim if succeeds { result.instructions == old instructions }
+  claim succeeds
+    == ((old instructions).size <= max_size
+      and nests_properly(old instructions)
+      and every instruction in old instructions { instruction.flaw() is none })
+
   if instructions.size > max_size { fail Invalid { at: max_size, flaw: :too_long } }
 
   var open = List<OpenPart>()
   for at, instruction in instructions {
+    invariant describes(open, open_after(instructions[..at]))
+    invariant every earlier in 0..at {
+      instructions[earlier].flaw() is none
+        and can_follow(open_after(instructions[..earlier]), instructions[earlier].op)
+    }
+
     if instruction.flaw() is some(flaw) { fail Invalid { at, flaw } }
     if instruction.op.kind is :control { nest(edit open, instruction.op, at) }
   }
@@ -114,6 +167,9 @@ pub fn Shader.of(take instructions: List<Instruction>) -> Shader fails Invalid {
 pub data RegisterCounts { private: Size = 0, shared: Size = 0 }
 
 pub fn Shader.registers(self) -> RegisterCounts {
+  claim result.private <= 1 << 16
+  claim every instruction in @instructions { result.covers_all(instruction) }
+
   var counts = RegisterCounts {}
   for instruction in @instructions {
     counts.cover(instruction.target)
@@ -121,6 +177,18 @@ pub fn Shader.registers(self) -> RegisterCounts {
   }
 
   counts
+}
+
+pub spec fn RegisterCounts.covers_all(self, instruction: Instruction) -> Bool {
+  @covers(instruction.target) and every operand in instruction.operands { @covers(operand) }
+}
+
+pub spec fn RegisterCounts.covers(self, operand: Operand) -> Bool {
+  match operand {
+    :private(number) => number < @private
+    :shared(number) => number < @shared
+    :literal(_) => true
+  }
 }
 
 fn RegisterCounts.cover(edit self, operand: Operand) {
@@ -131,7 +199,7 @@ fn RegisterCounts.cover(edit self, operand: Operand) {
   }
 }
 
-fn Instruction.flaw(self) -> Flaw? {
+pub fn Instruction.flaw(self) -> Flaw? {
   if @op.has_result() and @target is :literal(_) { return :bad_target }
   if not @op.has_result() and @target != unused { return :extra_operand }
   if @operands[@op.operand_count..].any(operand => operand != unused) { return :extra_operand }
@@ -150,6 +218,12 @@ fn Instruction.suits_shared_unit(self) -> Bool {
 // A part of an `if` or a `loop` whose `end` hasn't come yet. `at` is where that `if` or `loop` is,
 // and `loop_part` is the `loop` or `next` that a jump from here would be in.
 type OpenPart { op: Op, at: Size, loop_part: Op? }
+
+spec fn describes(open: [OpenPart], ops: [Op]) -> Bool {
+  open.size == ops.size and every i in 0..ops.size {
+    open[i].op == ops[i] and open[i].loop_part == loop_part_of(ops[..i + 1])
+  }
+}
 
 fn nest(edit open: List<OpenPart>, op: Op, at: Size) fails Invalid {
   loop_part = open.last().map(part => part.loop_part) else none
