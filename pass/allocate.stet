@@ -44,7 +44,7 @@ pub fn allocate_private(ssa: Ssa, flow: Flow, banks: [Bank], max_live: LiveLimit
 }
 
 fn private_mentions(ssa: Ssa, flow: Flow, banks: [Bank]) -> Mentions {
-  var mentions = Mentions.new(banks.size)
+  var mentions = Mentions.new(u32(banks.size), u32(flow.blocks.size))
   for block in 0..flow.blocks.size {
     for merge in ssa.merges.row(block) {
       if banks[merge.result] is :private { mentions.note_write(merge.result, block) }

@@ -21,23 +21,21 @@ test "liveness agrees with following every path" (
   mentions: List<Mention>,
 ) {
   edges = links.map(((from, to)) => (Int(from), Int(to)))
-  paths = Graph.from_edges(5, edges) else panic("the blocks are in range")
-  var noted = Mentions.new(3)
+  predecessors = grouped(5, links.map(((from, to)) => (u32(to), u32(from))))
+  var noted = Mentions.new(3, 5)
   for Mention { block, variable, is_write } in mentions.sorted_by(m => m.block) {
     if is_write { noted.note_write(variable, block) } else { noted.note_read(variable, block) }
   }
 
-  live = noted.live_at_starts(paths.reversed(), 5 * 3)
+  live = noted.live_at_starts(predecessors, 5 * 3)
   for block in 0..5 {
     expect live.row(block)
       == [u32(0), 1, 2].filter(variable => is_live(variable, block, edges, mentions))
   }
 
   // The limit is exact.
-  expect noted.live_at_starts(paths.reversed(), live.items.size) succeeds
+  expect noted.live_at_starts(predecessors, live.items.size) succeeds
   if live.items.size > 0 {
-    expect noted.live_at_starts(paths.reversed(), live.items.size - 1) fails TooManyLiveValues {
-      ..,
-    }
+    expect noted.live_at_starts(predecessors, live.items.size - 1) fails TooManyLiveValues { .. }
   }
 }

@@ -5,7 +5,8 @@ must not panic
 import ./limits { TooLarge, table_number }
 
 pub type Rows<T: Plain> { pub readonly items: List<T> = [], starts: List<u32> = [0] }
-  claim @starts.size > 0 and @starts.is_sorted() and @starts[@starts.size - 1] <= @items.size
+  where starts.size > 0
+  claim @starts.is_sorted() and @starts[@starts.size - 1] <= @items.size
 
 pub fn Rows.new() -> Rows<T> {
   claim result.count() == 0 and result.items.is_empty() and result.open_row().is_empty()
@@ -13,9 +14,9 @@ pub fn Rows.new() -> Rows<T> {
   Rows {}
 }
 
-// These three are for claims. A row that isn't there is empty.
-pub spec fn Rows.count(self) -> Int { @starts.size - 1 }
+pub inline fn Rows.count(self) -> Size { @starts.size - 1 }
 
+// These two are for claims. A row that isn't there is empty.
 pub spec fn Rows.spec_row(self, number: Int) -> [T] {
   if 0 <= number < @count() { @items[@starts[number]..@starts[number + 1]] } else { [] }
 }
@@ -58,6 +59,13 @@ pub inline fn Rows.row(self, number: Int) -> [T] {
   claim identical(result, @spec_row(number))
 
   @items[@starts[number]..@starts[number + 1]]
+}
+
+// Whether there are this many rows, and all that's in them is below the limit.
+pub spec fn is_table(rows: Rows<u32>, count: Int, limit: Int) -> Bool {
+  rows.count() == count and every row in 0..count {
+    every item in rows.spec_row(row) { item < limit }
+  }
 }
 
 // The items of the pairs that name this row, in their order.

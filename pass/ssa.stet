@@ -85,7 +85,7 @@ pub inline fn Ssa.each_handover_at(self, flow: Flow, block: Int, visit: fn(Value
 }
 
 fn register_mentions(shader: Shader, flow: Flow, register_count: Size) -> Mentions {
-  var mentions = Mentions.new(register_count)
+  var mentions = Mentions.new(u32(register_count), u32(flow.blocks.size))
   for block in 0..flow.blocks.size {
     if not flow.is_reached[block] { continue }
     for instruction in shader.instructions[flow.blocks[block].start..steps_end(flow, block)] {
