@@ -24,7 +24,7 @@ pub fn allocate_private(ssa: Ssa, flow: Flow, banks: [Bank], max_live: LiveLimit
     if ssa.steps.row(block).is_empty() and ssa.merges.row(block).is_empty() { continue }
     find_last_reads(edit last_reads, ssa, flow, live, block)
     registers.keep_only(live.row(block))
-    registers.place_merges(ssa, flow, block, value => banks[value] is :private)
+    registers.place_merges(ssa, block, value => banks[value] is :private)
 
     // A step reads before it writes, so its result can take the register of an operand that's done
     // with.
@@ -94,7 +94,7 @@ pub fn allocate_shared(ssa: Ssa, flow: Flow, banks: [Bank]) -> Registers {
   releases = shared_releases(ssa, flow, banks)
   var registers = Registers.new(ssa, flow, banks, :shared)
   for block in 0..flow.blocks.size {
-    registers.place_merges(ssa, flow, block, value => banks[value] is :shared)
+    registers.place_merges(ssa, block, value => banks[value] is :shared)
     for index, step in ssa.steps.row(block) {
       for value in releases.row(start_time(ssa, block) + index) { registers.release(value) }
       if banks[step.result] is :shared { registers.place(step.result) }

@@ -7,7 +7,7 @@
 import ./flow { Flow }
 import ./registers { Bank }
 import ./rows { Rows }
-import ./ssa { Ssa, Step, Value }
+import ./ssa { Handover, Ssa, Step, Value }
 
 // Every value has to be needed, as after `simplify`. `banks` grows by the new reads' values.
 pub fn delay(ssa: Ssa, flow: Flow, edit banks: List<Bank>) -> Ssa {
@@ -102,7 +102,7 @@ fn Plan.room_per_read(self) -> u32 {
   }
 }
 
-inline fn each_distinct_input(step: Step, visit: fn(Value)) {
+inline fn each_distinct_input<E>(step: Step, visit: fn(Value) fails E) fails E {
   for i, input in step.inputs() {
     if not step.operands[..i].has(input) { visit(input) }
   }
@@ -119,10 +119,11 @@ type Scheduler {
 }
 
 fn Scheduler.place_handovers(edit self, ssa: Ssa, flow: Flow, block: Int) {
-  ssa.each_handover_at(flow, block, (_, position) => {
-    input = @use(ssa.merge_inputs[position], ssa, flow, block)
-    @delayed.merge_inputs[position] = input
-  })
+  Handover { merges, rank } = ssa.handover(flow, block)
+  for merge in merges {
+    input = @use(ssa.inputs(merge)[rank], ssa, flow, block)
+    @delayed.merge_inputs[merge.first_input + rank] = input
+  }
 
   @place_rereads()
   @place_ready(ssa, flow, block)

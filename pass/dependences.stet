@@ -8,7 +8,7 @@ part rules
 
 import ./flow { Construct, Exit, Flow }
 import ./spread { Link, Spread }
-import ./ssa { Merge, Ssa, Step, zero }
+import ./ssa { Ssa, Step, zero }
 
 // A value, or the number of values plus an index in `facts`.
 pub type Node = u32
@@ -69,7 +69,7 @@ pub fn Dependences.of(flow: Flow, ssa: Ssa) -> Dependences {
       }
     }
 
-    walk.link_merges(flow, ssa, block, blocks[block].arrive_apart)
+    walk.link_merges(ssa, block, blocks[block].arrive_apart)
     walk.link_steps(ssa, block, root)
     walk.add_waits(edit waits, ssa, block, blocks[block].absent)
     blocks.push(walk.cross_exit(flow, ssa, blocks))
@@ -91,16 +91,16 @@ spec fn Walk.is_obeyed_by(self, marks: Spread) -> Bool {
   not marks.has(never_true) and every link in @links { marks.implies(link.cause, link.effect) }
 }
 
-fn Walk.link_merges(edit self, flow: Flow, ssa: Ssa, block: Int, arrive_apart: Node) {
+fn Walk.link_merges(edit self, ssa: Ssa, block: Int, arrive_apart: Node) {
   claim every marks: Spread {
     if @is_obeyed_by(marks) {
-      (old self).is_obeyed_by(marks) and marks_merges(marks, flow, ssa, block, arrive_apart)
+      (old self).is_obeyed_by(marks) and marks_merges(marks, ssa, block, arrive_apart)
     }
   }
 
   for merge in ssa.merges.row(block) {
     @link(arrive_apart, merge.result)
-    for input in ssa.inputs(merge, flow, block) { @link(input, merge.result) }
+    for input in ssa.inputs(merge) { @link(input, merge.result) }
   }
 }
 

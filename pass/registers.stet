@@ -60,17 +60,10 @@ pub fn Registers.place(edit self, value: Value) {
 
 // Places a block's merges that are in this bank. Those that can stay in an input's register go
 // first.
-pub fn Registers.place_merges(
-  edit self,
-  ssa: Ssa,
-  flow: Flow,
-  block: Int,
-  is_in_bank: fn(Value) -> Bool,
-) {
+pub fn Registers.place_merges(edit self, ssa: Ssa, block: Int, is_in_bank: fn(Value) -> Bool) {
   for merge in ssa.merges.row(block) {
     if not is_in_bank(merge.result) { continue }
-    if ssa.inputs(merge, flow, block).first_where(input => @free.has(@numbers[input]))
-        is some(input) {
+    if ssa.inputs(merge).first_where(input => @free.has(@numbers[input])) is some(input) {
       @favorites[@families.find(merge.result)] = @numbers[input]
       @place(merge.result)
     }

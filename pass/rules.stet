@@ -15,37 +15,18 @@ pub spec fn obeys_rules(
   block: Int,
 ) -> Bool {
   0 <= block < blocks.size - 1
-    and marks_merges(marks, flow, ssa, block, blocks[block].arrive_apart)
+    and marks_merges(marks, ssa, block, blocks[block].arrive_apart)
     and marks_steps(marks, ssa, block)
     and flags_waits(marks, ssa, block, blocks[block].absent, waits)
     and marks_exit(marks, flow, ssa, blocks[..block + 1], blocks[block + 1])
 }
 
 // A merge varies if pixels arrive apart, or if any path brings a varying value.
-pub spec fn marks_merges(
-  marks: Spread,
-  flow: Flow,
-  ssa: Ssa,
-  block: Int,
-  arrive_apart: Node,
-) -> Bool {
+pub spec fn marks_merges(marks: Spread, ssa: Ssa, block: Int, arrive_apart: Node) -> Bool {
   every merge in ssa.merges.spec_row(block) {
-    marks_merge(marks, flow, ssa, block, arrive_apart, merge)
+    marks.implies(arrive_apart, merge.result)
+      and every input in ssa.spec_inputs(merge) { marks.implies(input, merge.result) }
   }
-}
-
-pub spec fn marks_merge(
-  marks: Spread,
-  flow: Flow,
-  ssa: Ssa,
-  block: Int,
-  arrive_apart: Node,
-  merge: Merge,
-) -> Bool {
-  marks.implies(arrive_apart, merge.result)
-    and if ssa.inputs(merge, flow, block) returns inputs {
-      every input in inputs { marks.implies(input, merge.result) }
-    }
 }
 
 pub spec fn marks_steps(marks: Spread, ssa: Ssa, block: Int) -> Bool {

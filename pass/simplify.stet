@@ -12,7 +12,7 @@ pub fn simplify(ssa: Ssa, flow: Flow) -> Ssa {
     if step.op is :move { originals[step.result] = originals[step.operands[0]] }
   }
 
-  is_needed = needed_values(ssa, flow)
+  is_needed = needed_values(ssa)
   var steps = Rows<Step>.new(), merges = Rows<Merge>.new()
   for block in 0..flow.blocks.size {
     for merge in ssa.merges.row(block) {
@@ -37,7 +37,7 @@ pub fn simplify(ssa: Ssa, flow: Flow) -> Ssa {
 fn has_effect(step: Step) -> Bool { step.op.kind is :effect | :control | :atomic_edit }
 
 // Flags the values that an effect or a branch depends on.
-fn needed_values(ssa: Ssa, flow: Flow) -> List<Bool> {
+fn needed_values(ssa: Ssa) -> List<Bool> {
   // A value's index in `steps.items` or `merges.items`.
   var makers = List.filled(ssa.origins.size, u32(0))
   var pending = List<Value>()
@@ -52,7 +52,7 @@ fn needed_values(ssa: Ssa, flow: Flow) -> List<Bool> {
     if replace(edit is_needed[value], true) { continue }
     match ssa.origins[value] {
       :result(_) => pending.extend(ssa.steps.items[makers[value]].inputs())
-      :merge(block, _) => pending.extend(ssa.inputs(ssa.merges.items[makers[value]], flow, block))
+      :merge(_, _) => pending.extend(ssa.inputs(ssa.merges.items[makers[value]]))
       :literal(_) => {}
     }
   }

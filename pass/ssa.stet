@@ -5,11 +5,15 @@
 // A register that a loop writes always gets a merge after the loop, even if there's only one way
 // out. That's the value that's carried out, and it can be varying while the one inside is shared.
 
-import ../processor/shader { Op, Shader }
+must not panic
+
+part proofs/ssa
+
+import ../processor/shader { Op, RegisterCounts, Shader }
 import ./flow { Construct, Flow }
-import ./limits { LiveLimit, TooLarge, TooManyLiveValues, default_max_live }
+import ./limits { LiveLimit, TooLarge, TooManyLiveValues, default_max_live, table_number }
 import ./liveness { Mentions }
-import ./rows { Rows }
+import ./rows { Rows, is_table }
 
 // An index in `origins`.
 pub type Value = u32
@@ -27,7 +31,7 @@ pub data Step { op: Op, at: u32, result: Value, operands: [Value; 3] }
 pub inline fn Step.inputs(self) -> [Value] { @operands[..@op.operand_count] }
 
 // A merge has an input for each of its block's predecessors, in their order.
-pub data Merge { result: Value, first_input: u32 }
+pub data Merge { result: Value, first_input: u32, input_count: u32 }
 
 // `steps` and `merges` have a row for each block, which is empty if no pixel can reach it.
 pub data Ssa {
@@ -37,10 +41,13 @@ pub data Ssa {
   merge_inputs: List<Value> = [],
 } where origins.size > 0
 
-// The shader mustn't have any shared registers.
 pub fn Ssa.of(shader: Shader, flow: Flow, max_live: LiveLimit = default_max_live) -> Ssa
     fails TooLarge | TooManyLiveValues {
-  register_count = shader.registers().private
+  proved require flow.text_size() == shader.instructions.size and shader.registers().shared == 0
+  claim never panics
+  claim if succeeds { result.fits(flow) }
+
+  register_count = u32(shader.registers().private)
   mentions = register_mentions(shader, flow, register_count)
   var builder = Builder {
     live: mentions.live_at_starts(flow.backward, max_live),
@@ -49,43 +56,60 @@ pub fn Ssa.of(shader: Shader, flow: Flow, max_live: LiveLimit = default_max_live
   }
 
   for block in 0..flow.blocks.size {
+    invariant builder.is_at(flow, block) and builder.held.size == register_count
+    invariant builder.handed_on.open_row().is_empty()
+
     if flow.is_reached[block] {
       builder.enter(flow, block)
       builder.add_steps(shader, flow, block)
       builder.leave(flow, block)
     }
 
-    builder.ssa.steps.end_row()
-    builder.ssa.merges.end_row()
-    builder.handed_on.end_row()
+    builder.end_block(flow, block)
   }
 
   builder.ssa
 }
 
-pub fn Ssa.add_value(edit self, origin: Origin) -> Value {
+pub fn Ssa.add_value(edit self, origin: Origin) -> Value fails TooLarge {
+  value = table_number(@origins.size)
   @origins.push(origin)
-  u32(@origins.size - 1)
+  value
 }
 
-pub fn Ssa.inputs(self, merge: Merge, flow: Flow, block: Int) -> [Value] {
-  @merge_inputs[merge.first_input..][..flow.predecessors(block).size]
+pub fn Ssa.inputs(self, merge: Merge) -> [Value] {
+  proved require merge.first_input + merge.input_count <= @merge_inputs.size
+  claim result == @spec_inputs(merge)
+
+  @merge_inputs[merge.first_input..][..merge.input_count]
+}
+
+// The merges that a block leads to, and which of their inputs it brings.
+pub data Handover { merges: [Merge], rank: Size }
+
+pub inline fn Ssa.handover(self, flow: Flow, block: Int) -> Handover {
+  proved require @fits(flow) and 0 <= block < flow.blocks.size
+  claim every merge in result.merges { @is_sound_merge(merge) and result.rank < merge.input_count }
+
+  [successor] = flow.successors(block) else return Handover { merges: [], rank: 0 }
+  rank = flow.predecessors(successor).partition_point(other => other < block)
+  Handover { merges: @merges.row(successor), rank }
 }
 
 // Calls `visit` with the result of each merge that a block leads to, and the input that it brings.
-pub inline fn Ssa.each_handover(self, flow: Flow, block: Int, visit: fn(Value, Value)) {
-  @each_handover_at(flow, block, (result, position) => visit(result, @merge_inputs[position]))
+pub inline fn Ssa.each_handover<E>(self, flow: Flow, block: Int, visit: fn(Value, Value) fails E)
+    fails E {
+  proved require @fits(flow) and 0 <= block < flow.blocks.size
+
+  Handover { merges, rank } = @handover(flow, block)
+  for merge in merges { visit(merge.result, @inputs(merge)[rank]) }
 }
 
-// The same, with the input's position in `merge_inputs`.
-pub inline fn Ssa.each_handover_at(self, flow: Flow, block: Int, visit: fn(Value, Int)) {
-  [successor] = flow.successors(block) else return
-  rank = flow.predecessors(successor).partition_point(other => other < block)
-  for merge in @merges.row(successor) { visit(merge.result, Int(merge.first_input) + rank) }
-}
+fn register_mentions(shader: Shader, flow: Flow, register_count: u32) -> Mentions {
+  proved require is_over(shader, flow, register_count)
+  claim result.variable_count == register_count and result.block_count == flow.blocks.size
 
-fn register_mentions(shader: Shader, flow: Flow, register_count: Size) -> Mentions {
-  var mentions = Mentions.new(u32(register_count), u32(flow.blocks.size))
+  var mentions = Mentions.new(register_count, u32(flow.blocks.size))
   for block in 0..flow.blocks.size {
     if not flow.is_reached[block] { continue }
     for instruction in shader.instructions[flow.blocks[block].start..steps_end(flow, block)] {
@@ -101,6 +125,9 @@ fn register_mentions(shader: Shader, flow: Flow, register_count: Size) -> Mentio
 }
 
 fn steps_end(flow: Flow, block: Int) -> Int {
+  proved require 0 <= block < flow.blocks.size
+  claim flow.blocks[block].start <= result <= flow.text_size()
+
   Int(flow.blocks[block].end) + Int(flow.blocks[block].exit is :begin_if)
 }
 
@@ -115,12 +142,19 @@ type Builder {
   ssa: Ssa = Ssa {},
 }
 
-fn Builder.enter(edit self, flow: Flow, block: Int) {
+fn Builder.enter(edit self, flow: Flow, block: Int) fails TooLarge {
+  proved require @is_at(flow, block) and block < flow.blocks.size and flow.is_reached[block]
+  claim if succeeds { @is_at(flow, block) and @held.size == old @held.size }
+
   before = flow.exit_before(block) else return
   if before is :begin_if { return }
 
   predecessors = flow.predecessors(block)
+  prove @has_handed_on(predecessors, block, @live.spec_row(block).size)
+  prove before is :begin_loop or every other in predecessors { other < block }
   for i in 0..@live.row(block).size {
+    invariant @is_at(flow, block) and @held.size == old @held.size
+
     register = @live.row(block)[i]
     first = @handed_on.row(predecessors[0])[i]
     needs_merge = if before is :begin_loop {
@@ -130,31 +164,55 @@ fn Builder.enter(edit self, flow: Flow, block: Int) {
         or (before is :end_loop and @is_written_in(flow.construct_at(block - 1), register))
     }
 
-    @held[register] = first
-    if not needs_merge { continue }
-
-    result = @ssa.add_value(:merge(u32(block), u16(register)))
-    @ssa.merges.push(Merge { result, first_input: u32(@ssa.merge_inputs.size) })
-    @held[register] = result
-
-    // The input from the end of a loop isn't known until `leave` gets there.
-    for other in predecessors {
-      @ssa.merge_inputs.push(if other < block { @handed_on.row(other)[i] } else { zero })
-    }
+    if needs_merge { @add_merge(flow, block, i) } else { @held[register] = first }
   }
 }
 
+// Makes a merge for the block's live register at this index.
+inline fn Builder.add_merge(edit self, flow: Flow, block: Int, index: Int) fails TooLarge {
+  proved require @is_at(flow, block) and 0 < block < flow.blocks.size and flow.is_reached[block]
+  proved require 0 <= index < @live.spec_row(block).size
+  proved require @has_handed_on(flow.backward.spec_row(block), block, index + 1)
+  claim if succeeds { @is_at(flow, block) and @held.size == old @held.size }
+
+  (register, predecessors) = (@live.row(block)[index], flow.predecessors(block))
+  first_input = table_number(@ssa.merge_inputs.size)
+
+  // The input from the end of a loop isn't known until `leave` gets there.
+  for at, other in predecessors {
+    invariant @ssa.merge_inputs.size == first_input + at
+    invariant every input in @ssa.merge_inputs { input < @ssa.origins.size }
+
+    @ssa.merge_inputs.push(if other < block { @handed_on.row(other)[index] } else { zero })
+  }
+
+  result = @ssa.add_value(:merge(u32(block), u16(register)))
+  @ssa.merges.push(Merge { result, first_input, input_count: table_number(predecessors.size) })
+  @held[register] = result
+}
+
 fn Builder.is_written_in(self, construct: Construct, register: u32) -> Bool {
+  proved require register < @writers.count()
+
   blocks = @writers.row(register)
   blocks.get(blocks.partition_point(block => block <= construct.opening)) is some(first)
     and first <= construct.closing
 }
 
-fn Builder.add_steps(edit self, shader: Shader, flow: Flow, block: Int) {
+fn Builder.add_steps(edit self, shader: Shader, flow: Flow, block: Int) fails TooLarge {
+  proved require @is_at(flow, block) and block < flow.blocks.size
+  proved require is_over(shader, flow, @held.size)
+  claim if succeeds { @is_at(flow, block) and @held.size == old @held.size }
+
   for at in flow.blocks[block].start..steps_end(flow, block) {
+    invariant @is_at(flow, block) and @held.size == old @held.size
+
     instruction = shader.instructions[at]
     var step = Step { op: instruction.op, at: u32(at), result: zero, operands: [zero; 3] }
     for i in 0..instruction.op.operand_count {
+      invariant @is_at(flow, block) and @held.size == old @held.size
+      invariant every operand in step.operands { operand < @ssa.origins.size }
+
       step.operands[i] = match instruction.operands[i] {
         :private(register) => @held[register]
         :literal(bits) => if bits == 0 { zero } else { @ssa.add_value(:literal(bits)) }
@@ -172,14 +230,38 @@ fn Builder.add_steps(edit self, shader: Shader, flow: Flow, block: Int) {
 }
 
 fn Builder.leave(edit self, flow: Flow, block: Int) {
+  proved require @is_at(flow, block)
+    and block < flow.blocks.size
+    and @handed_on.open_row().is_empty()
+  claim @is_at(flow, block) and @held.size == old @held.size
+  claim @hands_on(flow, block, @handed_on.open_row())
+
   successor = flow.successors(block).last() else return
   if successor > block {
-    for register in @live.row(successor) { @handed_on.push(@held[register]) }
+    for at, register in @live.row(successor) {
+      invariant @is_at(flow, block) and @handed_on.open_row().size == at
+
+      @handed_on.push(@held[register])
+    }
+
     return
   }
 
+  // The end of a loop is the last way into its start.
   for merge in @ssa.merges.row(successor) {
+    invariant @is_at(flow, block)
+
     :merge(_, register) = @ssa.origins[merge.result] else panic("a merge's result is a merge")
-    @ssa.merge_inputs[merge.first_input + 1] = @held[register]
+    @ssa.merge_inputs[Int(merge.first_input) + merge.input_count - 1] = @held[register]
   }
+}
+
+fn Builder.end_block(edit self, flow: Flow, block: Int) fails TooLarge {
+  proved require @is_at(flow, block) and block < flow.blocks.size
+  proved require @hands_on(flow, block, @handed_on.open_row())
+  claim if succeeds { @is_at(flow, block + 1) and @handed_on.open_row().is_empty() }
+
+  @ssa.steps.end_row()
+  @ssa.merges.end_row()
+  @handed_on.end_row()
 }

@@ -17,7 +17,7 @@ fn outline(code: Str) -> Text {
   var parts = List<Text>()
   for block in 0..flow.blocks.size {
     for merge in ssa.merges.row(block) {
-      inputs = ssa.inputs(merge, flow, block).map(input => name(ssa, input))
+      inputs = ssa.inputs(merge).map(input => name(ssa, input))
       parts.push("{name(ssa, merge.result)} = {inputs.join(" | ")}")
     }
 

@@ -63,12 +63,12 @@ pub fn merge_result(
   claim every marks: Spread {
     if arrive_together(pixels)
         and every run in runs { shared_values_agree(run.table, marks) }
-        and every input in ssa.inputs(merge, flow, block) { not marks.has(input) } {
+        and every input in ssa.inputs(merge) { not marks.has(input) } {
       agree(result)
     }
   }
 
-  (inputs, ways_in) = (ssa.inputs(merge, flow, block), flow.predecessors(block))
+  (inputs, ways_in) = (ssa.inputs(merge), flow.predecessors(block))
   List.filled_by(pixels.size, i => {
     if pixels[i].presence is not :active { return none }
     run = runs[pixels[i].last_run]
