@@ -1,5 +1,7 @@
 // Says which of a shader's values every active pixel shares.
 
+must not panic
+
 part causes
 
 import ../processor/assembly { instruction_text }
@@ -7,7 +9,8 @@ import ../processor/shader { Shader }
 import ./dependences { BlockFacts, Dependences, Node, is_flagged, obeys_rules }
 import ./flow { Flow }
 import ./limits { LiveLimit, TooLarge, TooManyLiveValues, default_max_live }
-import ./ssa { Ssa, Value }
+import ./spread { Link }
+import ./ssa { Ssa, Value, are_steps_of }
 
 // The pass starts from a shader that has only private registers. A write to a shared one is seen by
 // pixels that are on other paths, which the analysis doesn't follow.
@@ -24,6 +27,8 @@ pub type Analysis {
   internal readonly ssa: Ssa,
   internal readonly dependences: Dependences,
 }
+  claim @flow.text_size() == @shader.instructions.size and are_steps_of(@ssa.steps.items, @shader)
+  claim @ssa.fits(@flow) and @dependences.fits(@flow, @ssa)
   claim every block in 0..@flow.blocks.size {
     obeys_rules(@dependences.spread, @flow, @ssa, @dependences.blocks, @dependences.waits, block)
   }
@@ -37,6 +42,9 @@ internal spec fn Analysis.facts(self, block: Int) -> BlockFacts {
 
 pub fn analyze(take shader: Shader, max_live: LiveLimit = default_max_live) -> Analysis
     fails AlreadyShared | TooLarge | TooManyLiveValues {
+  claim never panics
+  claim terminates
+
   if shader.registers().shared > 0 { fail AlreadyShared {} }
   flow = Flow.of(shader)
   ssa = Ssa.of(shader, flow, max_live)
@@ -61,7 +69,7 @@ pub fn Analysis.sharing(self, place: Place) -> Sharing? {
 
 fn Analysis.value_at(self, place: Place) -> Value? {
   claim if result is some(value) {
-    any step in @ssa.steps.items {
+    value < @ssa.origins.size and any step in @ssa.steps.items {
       match place {
         :result(at) => step.at == at and value == step.result
         :operand(at, index) => step.at == at and 0 <= index < 3 and value == step.operands[index]

@@ -32,9 +32,21 @@ Reason is Shown {
 // `at` is an instruction's position.
 pub data Cause { at: Size, reason: Reason }
 
+// Whether the causes are all in the shader, and the last is an instruction that really gives each
+// pixel its own result.
+pub spec fn Analysis.is_chain(self, causes: [Cause]) -> Bool {
+  last = causes.last() else return false
+  every cause in causes { cause.at < @shader.instructions.size }
+    and last.reason is :per_pixel
+    and @shader.instructions[last.at].op is :pixel | :input | :atomic_add
+}
+
 // Returns why a value varies. Each cause is due to the one after it. The list is empty unless the
 // value is varying.
 pub fn Analysis.causes(self, place: Place) -> List<Cause> {
+  claim never panics
+  claim if @sharing(place) == :varying { @is_chain(result) } else { result.is_empty() }
+
   @causes_of(@value_at(place) else return [])
 }
 
@@ -51,6 +63,9 @@ pub fn Analysis.split_waits(self) -> List<Size> {
 
 // Returns why the `wait` at this position is flagged. The list is empty unless it is.
 pub fn Analysis.wait_causes(self, at: Int) -> List<Cause> {
+  claim never panics
+  claim result.is_empty() or @is_chain(result)
+
   waits = @dependences.waits[..]
   wait = waits.get(waits.partition_point(wait => wait.at < at)) else return []
   if wait.at == at { @causes_of(wait.is_split) } else { [] }
@@ -58,6 +73,8 @@ pub fn Analysis.wait_causes(self, at: Int) -> List<Cause> {
 
 // Returns a line for each cause, with its instruction's position and text.
 pub fn Analysis.explain(self, causes: [Cause]) -> Text {
+  require causes.all(cause => cause.at < @shader.instructions.size)
+
   var text = ""
   for cause in causes {
     code = instruction_text(@shader.instructions[cause.at])
@@ -68,9 +85,15 @@ pub fn Analysis.explain(self, causes: [Cause]) -> Text {
 }
 
 fn Analysis.causes_of(self, node: Node) -> List<Cause> {
+  proved require node < @dependences.spread.node_count() and node != @dependences.spread.root
+  claim if @holds(node) { @is_chain(result) } else { result.is_empty() }
+
   chain = @dependences.spread.chain(node)
   var causes = List<Cause>()
   for i in 1..chain.size {
+    invariant every cause in causes { cause.at < @shader.instructions.size }
+    invariant if i > 1 and chain[i - 1] == @dependences.spread.root { @is_chain(causes) }
+
     if @cause_at(chain[i - 1], chain[i]) is some(cause) { causes.push(cause) }
   }
 
@@ -79,6 +102,10 @@ fn Analysis.causes_of(self, node: Node) -> List<Cause> {
 
 // Describes a node that varies because of `due_to`, unless it only gathers other facts.
 fn Analysis.cause_at(self, node: Node, due_to: Node) -> Cause? {
+  proved require @dependences.spread.links.has(Link { cause: due_to, effect: node })
+  claim if result is some(cause) { cause.at < @shader.instructions.size }
+  claim if due_to == @dependences.spread.root { result is some(cause) and @is_chain([cause]) }
+
   value_count = @ssa.origins.size
   if node >= value_count {
     return match @dependences.facts[Int(node) - value_count] {

@@ -4,9 +4,12 @@
 // splits the group". A fact holds if its node varies. It's built in one walk over the text, and the
 // cycles that loops make are left for the search to settle.
 
-part rules
+must not panic
+
+part rules, proofs/dependences
 
 import ./flow { Construct, Exit, Flow }
+import ./limits { TooLarge, table_number }
 import ./spread { Link, Spread }
 import ./ssa { Ssa, Step, zero }
 
@@ -52,37 +55,49 @@ pub data Dependences {
   blocks: ProofOnly<List<BlockFacts>>,
 }
 
-pub fn Dependences.of(flow: Flow, ssa: Ssa) -> Dependences {
-  claim every block in 0..flow.blocks.size {
-    obeys_rules(result.spread, flow, ssa, result.blocks, result.waits, block)
+pub fn Dependences.of(flow: Flow, ssa: Ssa) -> Dependences fails TooLarge {
+  proved require ssa.fits(flow)
+  claim never panics
+  claim if succeeds { result.fits(flow, ssa) }
+  claim if succeeds {
+    every block in 0..flow.blocks.size {
+      obeys_rules(result.spread, flow, ssa, result.blocks, result.waits, block)
+    }
   }
 
-  var walk = Walk { first_fact: u32(ssa.origins.size) }
-  root = walk.add_fact(:pixels_differ)
+  var walk = Walk { flow, ssa, facts: [:pixels_differ] }
+  root = table_number(ssa.origins.size)
 
   var blocks: List<BlockFacts> = [BlockFacts {}], waits = List<Wait>()
   for block in 0..flow.blocks.size {
-    invariant blocks.size == block + 1
+    invariant identical(walk.flow, flow) and identical(walk.ssa, ssa)
+    invariant blocks.size == block + 1 and walk.knows(blocks)
+    invariant every wait in waits { walk.has(wait.is_split) }
     invariant every marks: Spread {
       if walk.is_obeyed_by(marks) and marks.has(root) {
         every earlier in 0..block { obeys_rules(marks, flow, ssa, blocks, waits, earlier) }
       }
     }
 
-    walk.link_merges(ssa, block, blocks[block].arrive_apart)
-    walk.link_steps(ssa, block, root)
-    walk.add_waits(edit waits, ssa, block, blocks[block].absent)
-    blocks.push(walk.cross_exit(flow, ssa, blocks))
+    walk.link_merges(block, blocks[block].arrive_apart)
+    walk.link_steps(block, root)
+    walk.add_waits(edit waits, block, blocks[block].absent)
+    blocks.push(walk.cross_exit(blocks))
   }
 
   spec ended = walk
-  spread = Spread.of(ssa.origins.size + walk.facts.size, take walk.links, root)
+  Walk { facts, links, .. } = take walk
+  _ = table_number(links.size)
+  spread = Spread.of(table_number(root + facts.size), links, root)
   prove ended.is_obeyed_by(spread)
-  Dependences { facts: take walk.facts, waits, spread, blocks: proof_only(blocks) }
+  Dependences { facts, waits, spread, blocks: proof_only(blocks) }
 }
 
-type Walk { first_fact: Node, facts: List<Fact> = [], links: List<Link> = [] }
-  claim every link in @links { link.effect != never_true }
+// The first fact is the root.
+type Walk { flow: read Flow, ssa: read Ssa, facts: List<Fact>, links: List<Link> = [] }
+  claim @ssa.fits(@flow) and @facts.size > 0
+  claim every fact in @facts { is_in_text(fact, @flow) }
+  claim every link in @links { is_sound_link(link, @ssa, @facts.size) }
 
 // Whether these marks follow all the links so far. The search's marks will, so each function below
 // says what that makes true of them.
@@ -91,26 +106,32 @@ spec fn Walk.is_obeyed_by(self, marks: Spread) -> Bool {
   not marks.has(never_true) and every link in @links { marks.implies(link.cause, link.effect) }
 }
 
-fn Walk.link_merges(edit self, ssa: Ssa, block: Int, arrive_apart: Node) {
+fn Walk.link_merges(edit self, block: Int, arrive_apart: Node) {
+  proved require 0 <= block < @flow.blocks.size and @has(arrive_apart)
+  claim @extends(old self)
   claim every marks: Spread {
     if @is_obeyed_by(marks) {
-      (old self).is_obeyed_by(marks) and marks_merges(marks, ssa, block, arrive_apart)
+      (old self).is_obeyed_by(marks) and marks_merges(marks, @ssa, block, arrive_apart)
     }
   }
 
+  ssa = @ssa
   for merge in ssa.merges.row(block) {
     @link(arrive_apart, merge.result)
     for input in ssa.inputs(merge) { @link(input, merge.result) }
   }
 }
 
-fn Walk.link_steps(edit self, ssa: Ssa, block: Int, root: Node) {
+fn Walk.link_steps(edit self, block: Int, root: Node) {
+  proved require 0 <= block < @flow.blocks.size and root == @ssa.origins.size
+  claim @extends(old self)
   claim every marks: Spread {
     if @is_obeyed_by(marks) {
-      (old self).is_obeyed_by(marks) and if marks.has(root) { marks_steps(marks, ssa, block) }
+      (old self).is_obeyed_by(marks) and if marks.has(root) { marks_steps(marks, @ssa, block) }
     }
   }
 
+  ssa = @ssa
   for step in ssa.steps.row(block) {
     match step.op.kind {
       :per_pixel | :atomic_edit => @link(root, step.result)
@@ -124,15 +145,22 @@ fn Walk.link_steps(edit self, ssa: Ssa, block: Int, root: Node) {
   }
 }
 
-fn Walk.add_waits(edit self, edit waits: List<Wait>, ssa: Ssa, block: Int, absent: Absences) {
+fn Walk.add_waits(edit self, edit waits: List<Wait>, block: Int, absent: Absences) fails TooLarge {
+  proved require 0 <= block < @flow.blocks.size and @has_all(absent)
+  proved require every wait in waits { @has(wait.is_split) }
+  claim if succeeds {
+    @extends(old self)
+      and (old waits).is_prefix_of(waits)
+      and every wait in waits { @has(wait.is_split) }
+  }
+
   claim every marks: Spread {
-    if @is_obeyed_by(marks) {
-      (old self).is_obeyed_by(marks) and flags_waits(marks, ssa, block, absent, waits)
+    if succeeds and @is_obeyed_by(marks) {
+      (old self).is_obeyed_by(marks) and flags_waits(marks, @ssa, block, absent, waits)
     }
   }
 
-  claim (old waits).is_prefix_of(waits)
-
+  ssa = @ssa
   for step in ssa.steps.row(block) {
     if step.op is :wait {
       waits.push(Wait { at: step.at, is_split: @group_is_split(absent) })
@@ -141,13 +169,16 @@ fn Walk.add_waits(edit self, edit waits: List<Wait>, ssa: Ssa, block: Int, absen
 }
 
 // Moves past the exit of the last of these blocks, and returns the facts about the next one.
-fn Walk.cross_exit(edit self, flow: Flow, ssa: Ssa, blocks: [BlockFacts]) -> BlockFacts {
+fn Walk.cross_exit(edit self, blocks: [BlockFacts]) -> BlockFacts fails TooLarge {
+  proved require 0 < blocks.size <= @flow.blocks.size and @knows(blocks)
+  claim if succeeds { @extends(old self) and @knows_block(result, blocks.size) }
   claim every marks: Spread {
-    if @is_obeyed_by(marks) {
-      (old self).is_obeyed_by(marks) and marks_exit(marks, flow, ssa, blocks, result)
+    if succeeds and @is_obeyed_by(marks) {
+      (old self).is_obeyed_by(marks) and marks_exit(marks, @flow, @ssa, blocks, result)
     }
   }
 
+  (flow, ssa) = (@flow, @ssa)
   block = blocks.size - 1
   (at, here) = (flow.blocks[block].end, blocks[block].absent)
   match flow.blocks[block].exit {
@@ -198,7 +229,9 @@ fn Walk.cross_exit(edit self, flow: Flow, ssa: Ssa, blocks: [BlockFacts]) -> Blo
 
 // A `break` or a `stop` later in the loop leaves pixels out of the whole of its next round, so
 // these two facts get their links as the walk comes to them.
-fn Walk.enter_loop(edit self, before: Absences) -> BlockFacts {
+fn Walk.enter_loop(edit self, before: Absences) -> BlockFacts fails TooLarge {
+  proved require @has_all(before)
+
   (is_uneven, stopped) = (@add_fact(:any_of), @add_fact(:any_of))
   @link(before.stopped, stopped)
 
@@ -207,9 +240,11 @@ fn Walk.enter_loop(edit self, before: Absences) -> BlockFacts {
   BlockFacts { absent: Absences { outside_loop, stopped }, is_uneven }
 }
 
-fn Walk.group_is_split(edit self, absent: Absences) -> Node {
+fn Walk.group_is_split(edit self, absent: Absences) -> Node fails TooLarge {
+  proved require @has_all(absent)
+  claim if succeeds { @extends(old self) and @has(result) }
   claim every marks: Spread {
-    if @is_obeyed_by(marks) {
+    if succeeds and @is_obeyed_by(marks) {
       (old self).is_obeyed_by(marks) and if splits_group(marks, absent) { marks.has(result) }
     }
   }
@@ -218,30 +253,38 @@ fn Walk.group_is_split(edit self, absent: Absences) -> Node {
 }
 
 // Whether some pixels that are still in the innermost loop are inactive.
-fn Walk.round_is_split(edit self, absent: Absences) -> Node {
+fn Walk.round_is_split(edit self, absent: Absences) -> Node fails TooLarge {
+  proved require @has_all(absent)
+
   @either(absent.in_other_arm, absent.skipping)
 }
 
-fn Walk.add_fact(edit self, fact: Fact) -> Node {
+fn Walk.add_fact(edit self, fact: Fact) -> Node fails TooLarge {
+  proved require is_in_text(fact, @flow)
+
+  node = table_number(@ssa.origins.size + @facts.size)
   @facts.push(fact)
-  @first_fact + u32(@facts.size - 1)
+  node
 }
 
 fn Walk.link(edit self, cause: Node, effect: Node) {
+  proved require is_sound_link(Link { cause, effect }, @ssa, @facts.size)
+  claim @extends(old self)
   claim every marks: Spread {
     if @is_obeyed_by(marks) {
       (old self).is_obeyed_by(marks) and marks.implies(cause, effect)
     }
   }
 
-  if cause == never_true { return }
-  if effect == never_true { panic("nothing makes `never_true` hold") }
-  @links.push(Link { cause, effect })
+  if cause != never_true { @links.push(Link { cause, effect }) }
 }
 
-fn Walk.follows(edit self, fact: Fact, cause: Node) -> Node {
+fn Walk.follows(edit self, fact: Fact, cause: Node) -> Node fails TooLarge {
+  proved require is_in_text(fact, @flow) and @has(cause)
+  claim if succeeds { @extends(old self) and @has(result) }
+  claim if succeeds and cause != never_true { @is_fact(result) }
   claim every marks: Spread {
-    if @is_obeyed_by(marks) {
+    if succeeds and @is_obeyed_by(marks) {
       (old self).is_obeyed_by(marks) and marks.implies(cause, result)
     }
   }
@@ -252,9 +295,11 @@ fn Walk.follows(edit self, fact: Fact, cause: Node) -> Node {
   node
 }
 
-fn Walk.either(edit self, a: Node, b: Node) -> Node {
+fn Walk.either(edit self, a: Node, b: Node) -> Node fails TooLarge {
+  proved require @has(a) and @has(b)
+  claim if succeeds { @extends(old self) and @has(result) }
   claim every marks: Spread {
-    if @is_obeyed_by(marks) {
+    if succeeds and @is_obeyed_by(marks) {
       (old self).is_obeyed_by(marks) and marks.implies(a, result) and marks.implies(b, result)
     }
   }

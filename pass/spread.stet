@@ -1,5 +1,7 @@
 // Spreads variation through a graph of dependences, and remembers how it got to each node.
 
+must not panic
+
 // If `cause` varies, so does `effect`.
 pub data Link { cause: u32, effect: u32 }
 
@@ -21,7 +23,13 @@ spec fn is_explained(node: Int, links: [Link], arrivals: [Arrival?]) -> Bool {
     and earlier.distance < arrival.distance
 }
 
-pub fn Spread.varies(self, node: u32) -> Bool { @arrivals[node] is not none }
+pub spec fn Spread.node_count(self) -> Int { @arrivals.size }
+
+pub fn Spread.varies(self, node: u32) -> Bool {
+  proved require node < @node_count()
+
+  @arrivals[node] is not none
+}
 
 // The same, for claims. A node that isn't there doesn't vary.
 pub spec fn Spread.has(self, node: u32) -> Bool {
@@ -32,13 +40,20 @@ pub spec fn Spread.implies(self, cause: u32, effect: u32) -> Bool {
   not @has(cause) or @has(effect)
 }
 
+spec fn are_within(links: [Link], node_count: Int) -> Bool {
+  links.size <= u32.max_value()
+    and every link in links { link.cause < node_count and link.effect < node_count }
+}
+
 // Searches breadth first from `root`, the one node that varies without a cause.
-pub fn Spread.of(node_count: Size, take links: List<Link>, root: u32) -> Spread {
+pub fn Spread.of(node_count: u32, take links: List<Link>, root: u32) -> Spread {
+  proved require root < node_count and are_within(links, node_count)
+  claim never panics
+  claim terminates
+  claim result.links == old links and result.root == root and result.node_count() == node_count
+
   // Nothing that depends on something varying is left as shared.
-  claim result.links == old links and result.root == root and result.varies(root)
-  claim every link in result.links {
-    if result.varies(link.cause) { result.varies(link.effect) }
-  }
+  claim result.has(root) and every link in result.links { result.implies(link.cause, link.effect) }
 
   // Nothing varies without a cause.
   claim every node: u32 {
@@ -47,13 +62,19 @@ pub fn Spread.of(node_count: Size, take links: List<Link>, root: u32) -> Spread 
     }
   }
 
-  claim every link in result.links { result.implies(link.cause, link.effect) }
-
   chains = LinkChains.of(node_count, links)
   var arrivals = List<Arrival?>.filled(node_count, none)
   arrivals[root] = Arrival { link: 0, distance: 0 }
   var queue: List<u32> = [root], done: Size = 0
   while done < queue.size {
+    invariant queue.size + arrivals.count(arrival => arrival is none) == node_count
+    invariant every node in queue { node < node_count and arrivals[node] is not none }
+    invariant every arrival in arrivals {
+      if arrival is some(found) { found.distance < queue.size }
+    }
+
+    decreases node_count - done
+
     cause = queue[done]
     reached = arrivals[cause] else panic("only a node that varies is queued")
     var left = chains.last[cause]
@@ -73,6 +94,14 @@ pub fn Spread.of(node_count: Size, take links: List<Link>, root: u32) -> Spread 
           or queue[done..].has(link.cause)
       }
 
+      invariant queue.size + arrivals.count(arrival => arrival is none) == node_count
+      invariant every node in queue { node < node_count and arrivals[node] is not none }
+      invariant every arrival in arrivals {
+        if arrival is some(found) { found.distance < queue.size }
+      }
+
+      decreases left
+
       effect = links[left - 1].effect
       if arrivals[effect] is none {
         arrivals[effect] = Arrival { link: left - 1, distance: reached.distance + 1 }
@@ -90,6 +119,7 @@ pub fn Spread.of(node_count: Size, take links: List<Link>, root: u32) -> Spread 
 
 // Returns a shortest chain from a node back to the root, or nothing if the node doesn't vary.
 pub fn Spread.chain(self, node: u32) -> List<u32> {
+  proved require node < @node_count()
   claim terminates
   claim result.is_empty() == not @varies(node)
   claim if @varies(node) { result[0] == node and result[result.size - 1] == @root }
@@ -121,14 +151,13 @@ spec fn is_last_from(number: Int, cause: Int, links: [Link], count: Int) -> Bool
 }
 
 fn LinkChains.of(node_count: Size, links: [Link]) -> LinkChains {
+  proved require are_within(links, node_count)
   claim result.last.size == node_count and result.previous.size == links.size
-  claim every link in links { link.cause < node_count and link.effect < node_count }
   claim every node in 0..node_count { is_last_from(result.last[node], node, links, links.size) }
   claim every k in 0..links.size { is_last_from(result.previous[k], links[k].cause, links, k) }
 
   var last = List.filled(node_count, u32(0)), previous = List<u32>()
   for count, link in links {
-    if link.effect >= node_count { panic("a link joins two nodes") }
     previous.push(last[link.cause])
     last[link.cause] = u32(count + 1)
   }

@@ -45,7 +45,9 @@ pub fn Ssa.of(shader: Shader, flow: Flow, max_live: LiveLimit = default_max_live
     fails TooLarge | TooManyLiveValues {
   proved require flow.text_size() == shader.instructions.size and shader.registers().shared == 0
   claim never panics
-  claim if succeeds { result.fits(flow) }
+  claim if succeeds {
+    result.fits(flow) and are_steps_of(result.steps.items, shader)
+  }
 
   register_count = u32(shader.registers().private)
   mentions = register_mentions(shader, flow, register_count)
@@ -58,6 +60,7 @@ pub fn Ssa.of(shader: Shader, flow: Flow, max_live: LiveLimit = default_max_live
   for block in 0..flow.blocks.size {
     invariant builder.is_at(flow, block) and builder.held.size == register_count
     invariant builder.handed_on.open_row().is_empty()
+    invariant are_steps_of(builder.ssa.steps.items, shader)
 
     if flow.is_reached[block] {
       builder.enter(flow, block)
@@ -201,11 +204,13 @@ fn Builder.is_written_in(self, construct: Construct, register: u32) -> Bool {
 
 fn Builder.add_steps(edit self, shader: Shader, flow: Flow, block: Int) fails TooLarge {
   proved require @is_at(flow, block) and block < flow.blocks.size
-  proved require is_over(shader, flow, @held.size)
+  proved require is_over(shader, flow, @held.size) and are_steps_of(@ssa.steps.items, shader)
+  claim if succeeds { are_steps_of(@ssa.steps.items, shader) }
   claim if succeeds { @is_at(flow, block) and @held.size == old @held.size }
 
   for at in flow.blocks[block].start..steps_end(flow, block) {
     invariant @is_at(flow, block) and @held.size == old @held.size
+    invariant are_steps_of(@ssa.steps.items, shader)
 
     instruction = shader.instructions[at]
     var step = Step { op: instruction.op, at: u32(at), result: zero, operands: [zero; 3] }

@@ -37,7 +37,7 @@ pub spec fn Ssa.is_sound_step(self, step: Step, flow: Flow) -> Bool {
   step.at < flow.text_size()
     and every operand in step.operands { operand < @origins.size }
     and if step.op.has_result() {
-      @origins.get(step.result) is some(:result(_))
+      @origins.get(step.result) is some(:result(at)) and at == step.at
     } else {
       step.result == zero
     }
@@ -47,6 +47,13 @@ pub spec fn Ssa.is_sound_merge(self, merge: Merge) -> Bool {
   @origins.get(merge.result) is some(:merge(_, _))
     and merge.input_count > 0
     and merge.first_input + merge.input_count <= @merge_inputs.size
+}
+
+// Whether each step is the operation at its position in the shader.
+pub spec fn are_steps_of(steps: [Step], shader: Shader) -> Bool {
+  every step in steps {
+    shader.instructions.get(step.at) is some(own) and own.op == step.op
+  }
 }
 
 // Whether the merges have an input for each way into the block.
