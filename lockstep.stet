@@ -25,6 +25,7 @@ pub type Cause = analysis.Cause
 pub type Reason = analysis.Reason
 pub type AlreadyShared = analysis.AlreadyShared
 pub type TooManySharedRegisters = lowering.TooManySharedRegisters
+pub type PassBug = limits.PassBug
 pub type TooLarge = limits.TooLarge
 pub type TooManyLiveValues = limits.TooManyLiveValues
 
@@ -46,7 +47,7 @@ SplitWaits is Shown {
 // Returns bytecode that draws the same, with its shared values in shared registers. It refuses a
 // shader that has a flagged wait, since that could hang the processor.
 pub fn optimize(code: [u8], max_live: LiveLimit = default_max_live) -> List<u8>
-    fails Damaged | Invalid | AlreadyShared | SplitWaits | TooLarge | TooManyLiveValues | TooManySharedRegisters {
+    fails Damaged | Invalid | AlreadyShared | SplitWaits | TooLarge | TooManyLiveValues | TooManySharedRegisters | PassBug {
   found = analyze(decode(code), max_live)
   positions = found.split_waits()
   if positions.first() is some(first) {
@@ -65,7 +66,7 @@ pub fn analyze(take shader: Shader, max_live: LiveLimit = default_max_live) -> A
 // Returns a shader that does the same, in which only varying values have private registers. Unlike
 // `optimize`, it accepts flagged waits.
 pub fn lower(found: Analysis) -> Shader
-    fails TooLarge | TooManyLiveValues | TooManySharedRegisters {
+    fails TooLarge | TooManyLiveValues | TooManySharedRegisters | PassBug {
   lowering.lower(found)
 }
 

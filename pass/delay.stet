@@ -7,7 +7,7 @@
 import ./flow { Flow }
 import ./registers { Bank }
 import ./rows { Rows }
-import ./ssa { Handover, Ssa, Step, Value }
+import ./ssa { Ssa, Step, Value }
 
 // Every value has to be needed, as after `simplify`. `banks` grows by the new reads' values.
 pub fn delay(ssa: Ssa, flow: Flow, edit banks: List<Bank>) -> Ssa {
@@ -63,7 +63,8 @@ fn plan(ssa: Ssa, flow: Flow, banks: [Bank]) -> List<Plan> {
       each_distinct_input(step, input => plans[input].reads_left += 1)
     }
 
-    ssa.each_handover(flow, block, (_, input) => plans[input].reads_left += 1)
+    handover = ssa.handover(flow, block)
+    for merge in handover.merges { plans[handover.input(merge)].reads_left += 1 }
   }
 
   var index = u32(0)
@@ -119,10 +120,10 @@ type Scheduler {
 }
 
 fn Scheduler.place_handovers(edit self, ssa: Ssa, flow: Flow, block: Int) {
-  Handover { merges, rank } = ssa.handover(flow, block)
-  for merge in merges {
-    input = @use(ssa.inputs(merge)[rank], ssa, flow, block)
-    @delayed.merge_inputs[merge.first_input + rank] = input
+  handover = ssa.handover(flow, block)
+  for merge in handover.merges {
+    input = @use(handover.input(merge), ssa, flow, block)
+    @delayed.merge_inputs[Int(merge.first_input) + handover.rank] = input
   }
 
   @place_rereads()

@@ -1,4 +1,4 @@
-// What the pass does with a shader that's too much for it.
+// The ways in which the pass can give up on a shader that's valid.
 
 must not panic
 
@@ -32,4 +32,12 @@ pub inline fn table_number(count: Int) -> u32 fails TooLarge {
 
   if not 0 <= count < u32.max_value() { fail TooLarge {} }
   u32(count)
+}
+
+// The pass checks a few things about its own work that aren't proved. No shader should cause this,
+// but if one does, the renderer gets a failure and not a crash or a wrong shader.
+pub data PassBug { what: Text }
+
+PassBug is Shown {
+  fn text(self) -> Text { "there's a bug in the pass: {@what}" }
 }

@@ -6,7 +6,7 @@ import ./analysis { Analysis }
 import ./copies { Transfer, add_copies }
 import ./delay { delay }
 import ./flow { Flow }
-import ./limits { TooLarge, TooManyLiveValues }
+import ./limits { PassBug, TooLarge, TooManyLiveValues }
 import ./registers { Registers, banks_of }
 import ./simplify { simplify }
 import ./ssa { Ssa, Step }
@@ -23,7 +23,7 @@ TooManySharedRegisters is Shown {
 
 // Returns a shader that does the same, in which only varying values have private registers.
 pub fn lower(analysis: Analysis) -> Shader
-    fails TooManySharedRegisters | TooLarge | TooManyLiveValues {
+    fails PassBug | TooManySharedRegisters | TooLarge | TooManyLiveValues {
   flow = analysis.flow
   var ssa = simplify(analysis.ssa, flow), banks = banks_of(analysis)
   var private = allocate_private(ssa, flow, banks, analysis.max_live)
@@ -31,7 +31,12 @@ pub fn lower(analysis: Analysis) -> Shader
   // Reading inputs again is more work for each pixel, so the new order has to save a register. It's
   // also passed over if it keeps too much live.
   delayed = delay(ssa, flow, edit banks)
-  thriftier = some(allocate_private(delayed, flow, banks, analysis.max_live)) catch _ { none }
+  thriftier = some(
+    allocate_private(delayed, flow, banks, analysis.max_live)
+  ) catch TooManyLiveValues(_) {
+    none
+  }
+
   if thriftier is some(other) and other.count < private.count { (ssa, private) = (delayed, other) }
 
   shared = allocate_shared(ssa, flow, banks)
@@ -57,11 +62,11 @@ fn write_code(ssa: Ssa, flow: Flow, homes: [Operand]) -> List<Instruction> {
     for step in ssa.steps.row(block) { code.push(instruction_for(step, homes)) }
 
     transfers.clear()
-    ssa.each_handover(flow, block, (result, input) => {
-      if homes[result] != homes[input] {
-        transfers.push(Transfer { target: homes[result], source: homes[input] })
-      }
-    })
+    handover = ssa.handover(flow, block)
+    for merge in handover.merges {
+      (target, source) = (homes[merge.result], homes[handover.input(merge)])
+      if target != source { transfers.push(Transfer { target, source }) }
+    }
 
     add_copies(edit code, transfers)
 

@@ -87,25 +87,24 @@ pub fn Ssa.inputs(self, merge: Merge) -> [Value] {
   @merge_inputs[merge.first_input..][..merge.input_count]
 }
 
-// The merges that a block leads to, and which of their inputs it brings.
-pub data Handover { merges: [Merge], rank: Size }
+// The merges that a block leads to. It brings the input of each that's at `rank`.
+pub data Handover { merges: [Merge], rank: Size, merge_inputs: [Value] }
 
 pub inline fn Ssa.handover(self, flow: Flow, block: Int) -> Handover {
   proved require @fits(flow) and 0 <= block < flow.blocks.size
+  claim result.merge_inputs == @merge_inputs
   claim every merge in result.merges { @is_sound_merge(merge) and result.rank < merge.input_count }
 
-  [successor] = flow.successors(block) else return Handover { merges: [], rank: 0 }
+  [successor] = flow.successors(block)
+    else return Handover { merges: [], rank: 0, merge_inputs: @merge_inputs }
   rank = flow.predecessors(successor).partition_point(other => other < block)
-  Handover { merges: @merges.row(successor), rank }
+  Handover { merges: @merges.row(successor), rank, merge_inputs: @merge_inputs }
 }
 
-// Calls `visit` with the result of each merge that a block leads to, and the input that it brings.
-pub inline fn Ssa.each_handover<E>(self, flow: Flow, block: Int, visit: fn(Value, Value) fails E)
-    fails E {
-  proved require @fits(flow) and 0 <= block < flow.blocks.size
+pub inline fn Handover.input(self, merge: Merge) -> Value {
+  proved require merge.first_input + @rank < @merge_inputs.size
 
-  Handover { merges, rank } = @handover(flow, block)
-  for merge in merges { visit(merge.result, @inputs(merge)[rank]) }
+  @merge_inputs[Int(merge.first_input) + @rank]
 }
 
 fn register_mentions(shader: Shader, flow: Flow, register_count: u32) -> Mentions {
