@@ -4,13 +4,25 @@
 // needed, if the operands that it keeps waiting take no more room than that result. This is a rule
 // of thumb, which can make things worse, so the caller has to compare.
 
+must not panic
+
+part proofs/delay
+
 import ./flow { Flow }
-import ./registers { Bank }
+import ./limits { PassBug, TooLarge, table_number }
+import ./registers { Bank, are_banks_for }
 import ./rows { Rows }
 import ./ssa { Ssa, Step, Value }
 
 // Every value has to be needed, as after `simplify`. `banks` grows by the new reads' values.
-pub fn delay(ssa: Ssa, flow: Flow, edit banks: List<Bank>) -> Ssa {
+pub fn delay(ssa: Ssa, flow: Flow, edit banks: List<Bank>) -> Ssa fails PassBug | TooLarge {
+  proved require ssa.fits(flow) and banks.size == ssa.origins.size
+  claim never panics
+  claim terminates
+  claim if succeeds {
+    are_banks_for(banks, result, flow) and (old banks).is_prefix_of(banks)
+  }
+
   var scheduler = Scheduler {
     plans: plan(ssa, flow, banks),
     delayed: Ssa { origins: ssa.origins, merges: ssa.merges, merge_inputs: ssa.merge_inputs },
@@ -18,8 +30,13 @@ pub fn delay(ssa: Ssa, flow: Flow, edit banks: List<Bank>) -> Ssa {
 
   // Walking backward, a value's first use is the last one that's met.
   for block in reverse 0..flow.blocks.size {
+    invariant scheduler.is_sound(ssa, flow)
+    invariant scheduler.backward.count() == flow.blocks.size - block
+
     scheduler.place_handovers(ssa, flow, block)
     for step in reverse ssa.steps.row(block) {
+      invariant scheduler.is_sound(ssa, flow)
+
       if scheduler.plans[step.result].timing is :in_place { scheduler.ready.push(step) }
       scheduler.place_ready(ssa, flow, block)
     }
@@ -27,17 +44,24 @@ pub fn delay(ssa: Ssa, flow: Flow, edit banks: List<Bank>) -> Ssa {
     scheduler.backward.end_row()
   }
 
+  Scheduler { delayed, backward, .. } = take scheduler
+  var steps = Rows<Step>.new()
   for row in reverse 0..flow.blocks.size {
-    for step in reverse scheduler.backward.row(row) { scheduler.delayed.steps.push(step) }
-    scheduler.delayed.steps.end_row()
+    invariant steps.count() == flow.blocks.size - row
+    invariant every step in steps.items { delayed.is_sound_step(step, flow) }
+
+    for step in reverse backward.row(row) { steps.push(step) }
+    steps.end_row()
   }
 
-  banks.grow_to(scheduler.delayed.origins.size, :private)
-  scheduler.delayed
+  banks.grow_to(delayed.origins.size, :private)
+  Ssa { ..delayed, steps }
 }
 
 // The room that a register takes, in units that can be split among a value's readers.
 const whole_register = 1 << 16
+
+type Room = u32 where it <= whole_register
 
 // When a value's step runs.
 type Timing = in_place | at_each_use | at_first_use
@@ -48,7 +72,7 @@ type Plan {
   can_wait: Bool = false,
   step: u32 = 0,
   block: u32 = 0,
-  room: u32 = whole_register,
+  room: Room = whole_register,
   reads_left: u32 = 0,
   read_in: Readers = :nowhere,
 }
@@ -56,57 +80,72 @@ type Plan {
 // Where the reads that have been placed so far are.
 type Readers = nowhere | one_block(u32) | several_blocks
 
-fn plan(ssa: Ssa, flow: Flow, banks: [Bank]) -> List<Plan> {
+fn plan(ssa: Ssa, flow: Flow, banks: [Bank]) -> List<Plan> fails TooLarge {
+  proved require are_banks_for(banks, ssa, flow)
+  claim if succeeds { are_plans_for(result, ssa, flow) }
+
   var plans = List.filled(ssa.origins.size, Plan {})
   for block in 0..flow.blocks.size {
     for step in ssa.steps.row(block) {
-      each_distinct_input(step, input => plans[input].reads_left += 1)
+      for i, input in step.inputs() {
+        if not is_repeat(step, i) { plans[input].add_read() }
+      }
     }
 
     handover = ssa.handover(flow, block)
-    for merge in handover.merges { plans[handover.input(merge)].reads_left += 1 }
+    for merge in handover.merges { plans[handover.input(merge)].add_read() }
   }
 
-  var index = u32(0)
   for block in 0..flow.blocks.size {
-    for step in ssa.steps.row(block) {
+    invariant are_plans_for(plans, ssa, flow)
+
+    for index, step in ssa.steps.row(block) {
+      invariant are_plans_for(plans, ssa, flow)
+
       if banks[step.result] is :private and step.op.kind is :calculation | :per_pixel {
         var room = u32(0)
-        each_distinct_input(step, input => if banks[input] is :private {
-          room += plans[input].room_per_read()
-        })
+        for i, input in step.inputs() {
+          invariant room <= i * whole_register
+
+          if banks[input] is :private and not is_repeat(step, i) {
+            room += plans[input].room_per_read()
+          }
+        }
 
         edit made = plans[step.result]
-        (made.step, made.block) = (index, u32(block))
+        (made.step, made.block) = (u32(ssa.steps.start(block) + index), u32(block))
         (made.can_wait, made.room) = (room <= whole_register, min(room, whole_register))
         if step.op.kind is :per_pixel and banks[step.operands[0]] is not :private {
           made.timing = :at_each_use
         }
       }
-
-      index += 1
     }
   }
 
   plans
 }
 
+inline fn Plan.add_read(edit self) fails TooLarge {
+  @reads_left = table_number(Int(@reads_left) + 1)
+}
+
 // The room that one reader accounts for by waiting. A value that has no other reader waits with it,
 // and one that has several is charged to them equally.
-fn Plan.room_per_read(self) -> u32 {
+fn Plan.room_per_read(self) -> Room {
   if @timing is :at_each_use {
     0
-  } else if @reads_left == 1 {
+  } else if @reads_left <= 1 {
     @room
   } else {
     whole_register / @reads_left
   }
 }
 
-inline fn each_distinct_input<E>(step: Step, visit: fn(Value) fails E) fails E {
-  for i, input in step.inputs() {
-    if not step.operands[..i].has(input) { visit(input) }
-  }
+// Whether an earlier operand of the step is the same value.
+inline fn is_repeat(step: Step, index: Int) -> Bool {
+  proved require 0 <= index < 3
+
+  step.operands[..index].has(step.operands[index])
 }
 
 // `backward` has the steps that are placed, with the blocks and their steps both in reverse.
@@ -119,9 +158,16 @@ type Scheduler {
   ready: List<Step> = [],
 }
 
-fn Scheduler.place_handovers(edit self, ssa: Ssa, flow: Flow, block: Int) {
+fn Scheduler.place_handovers(edit self, ssa: Ssa, flow: Flow, block: Int) fails PassBug | TooLarge {
+  proved require @is_sound(ssa, flow) and 0 <= block < flow.blocks.size
+  claim if succeeds {
+    @is_sound(ssa, flow) and @backward.count() == old @backward.count()
+  }
+
   handover = ssa.handover(flow, block)
   for merge in handover.merges {
+    invariant @is_sound(ssa, flow)
+
     input = @use(handover.input(merge), ssa, flow, block)
     @delayed.merge_inputs[Int(merge.first_input) + handover.rank] = input
   }
@@ -130,15 +176,29 @@ fn Scheduler.place_handovers(edit self, ssa: Ssa, flow: Flow, block: Int) {
   @place_ready(ssa, flow, block)
 }
 
-fn Scheduler.place_ready(edit self, ssa: Ssa, flow: Flow, block: Int) {
+fn Scheduler.place_ready(edit self, ssa: Ssa, flow: Flow, block: Int) fails PassBug | TooLarge {
+  proved require @is_sound(ssa, flow) and 0 <= block < flow.blocks.size
+  claim if succeeds {
+    @is_sound(ssa, flow) and @backward.count() == old @backward.count()
+  }
+
   while @ready.pop() is some(step) {
+    invariant @is_sound(ssa, flow)
+    decreases @work_left()
+
+    spec work = @work_left()
     var placed = copy step
-    each_distinct_input(step, input => {
-      replacement = @use(input, ssa, flow, block)
-      for i, operand in step.inputs() {
-        if operand == input { placed.operands[i] = replacement }
+    for i, input in step.inputs() {
+      invariant @is_sound(ssa, flow)
+        and @work_left() <= work
+        and @delayed.is_sound_step(placed, flow)
+
+      placed.operands[i] = if step.operands[..i].find(input) is some(earlier) {
+        placed.operands[earlier]
+      } else {
+        @use(input, ssa, flow, block)
       }
-    })
+    }
 
     @backward.push(placed)
     @place_rereads()
@@ -146,13 +206,27 @@ fn Scheduler.place_ready(edit self, ssa: Ssa, flow: Flow, block: Int) {
 }
 
 fn Scheduler.place_rereads(edit self) {
+  claim @rereads.is_empty() and @backward.count() == old @backward.count()
+  claim @backward.items == old @backward.items + old @rereads
+
   for step in @rereads { @backward.push(step) }
   @rereads.clear()
 }
 
 // Notes a read of a value, and arranges for its step to come just before if it should. Returns the
 // value to read in its place.
-fn Scheduler.use(edit self, value: Value, ssa: Ssa, flow: Flow, block: Int) -> Value {
+fn Scheduler.use(edit self, value: Value, ssa: Ssa, flow: Flow, block: Int) -> Value
+    fails PassBug | TooLarge {
+  proved require @is_sound(ssa, flow) and 0 <= block < flow.blocks.size
+  proved require value < ssa.origins.size
+  claim if succeeds {
+    @is_sound(ssa, flow) and @work_left() <= (old self).work_left()
+  }
+
+  claim if succeeds {
+    result < @delayed.origins.size and (old @delayed.origins).is_prefix_of(@delayed.origins)
+  }
+
   edit made = @plans[value]
   if made.timing is :at_each_use {
     step = ssa.steps.items[made.step]
@@ -162,6 +236,10 @@ fn Scheduler.use(edit self, value: Value, ssa: Ssa, flow: Flow, block: Int) -> V
   }
 
   if not made.can_wait { return value }
+  if made.reads_left == 0 {
+    fail PassBug { what: "a value has more reads than were counted" }
+  }
+
   made.reads_left -= 1
   here = Readers.one_block(u32(block))
   made.read_in = if made.read_in is :nowhere or made.read_in == here {
