@@ -48,6 +48,9 @@ SplitWaits is Shown {
 // shader that has a flagged wait, since that could hang the processor.
 pub fn optimize(code: [u8], max_live: LiveLimit = default_max_live) -> List<u8>
     fails Damaged | Invalid | AlreadyShared | SplitWaits | TooLarge | TooManyLiveValues | TooManySharedRegisters | PassBug {
+  claim never panics
+  claim terminates
+
   found = analyze(decode(code), max_live)
   positions = found.split_waits()
   if positions.first() is some(first) {

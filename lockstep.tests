@@ -111,6 +111,7 @@ test "each failure can be shown to a shader's author" {
     == "the shader needs 70000 shared registers, and bytecode can only name 65536"
   expect "{TooManyLiveValues { max_live: 9 }}"
     == "the values that are live across the shader's branches go past max_live, which is 9"
+  expect "{PassBug { what: "it fell over" }}" == "there's a bug in the pass: it fell over"
   expect "{Stuck.split_wait(3)}" == "only part of the group reached the wait at instruction 3"
   expect "{Stuck.too_many_repeats(3)}"
     == "the loop that ends at instruction 3 went past max_repeats"

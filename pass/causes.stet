@@ -52,6 +52,7 @@ pub fn Analysis.causes(self, place: Place) -> List<Cause> {
 
 // Returns the position of each `wait` that some pixels may reach without the rest of their group.
 pub fn Analysis.split_waits(self) -> List<Size> {
+  claim never panics
   claim every at: Size {
     result.has(at) == is_flagged(@dependences.spread, @dependences.waits, at)
   }

@@ -1,5 +1,7 @@
 // Turns copies that have to happen all at once into instructions, with no spare register.
 
+must not panic
+
 import ../processor/shader { Instruction, Operand, unused }
 
 pub data Transfer { target: Operand, source: Operand }
@@ -7,6 +9,10 @@ pub data Transfer { target: Operand, source: Operand }
 // Adds instructions that give each target what its source held before any of them ran. The targets
 // are different registers, and a shared one doesn't have a private source.
 pub fn add_copies(edit code: List<Instruction>, transfers: [Transfer]) {
+  proved require transfers.size < u32.max_value()
+  claim never panics
+  claim terminates
+
   // Most meetings of paths need one copy at most, and no tables.
   if transfers.size <= 1 {
     for Transfer { target, source } in transfers { code.push(move(target, source)) }
@@ -14,7 +20,11 @@ pub fn add_copies(edit code: List<Instruction>, transfers: [Transfer]) {
   }
 
   var sources = Map<Operand, Operand>(), reader_counts = Map<Operand, Int>()
-  for Transfer { target, source } in transfers {
+  for at, Transfer { target, source } in transfers {
+    invariant sources.size <= at and reader_counts.size <= at
+    invariant every _, count in reader_counts { 0 < count <= at }
+    invariant every _, other in sources { reader_counts.has(other) }
+
     sources[target] = source
     reader_counts.increment(source)
   }
@@ -23,6 +33,11 @@ pub fn add_copies(edit code: List<Instruction>, transfers: [Transfer]) {
   for transfer in transfers {
     var target = transfer.target
     while (reader_counts.get(target) else 0) == 0 and sources.swap_remove(target) is some(source) {
+      invariant every _, count in reader_counts { count >= sources.size - transfers.size }
+      invariant sources.size <= transfers.size
+        and every _, other in sources { reader_counts.has(other) }
+      decreases sources.size
+
       code.push(move(target, source))
       reader_counts.get_or_insert(source, 0) -= 1
       target = source
@@ -33,6 +48,8 @@ pub fn add_copies(edit code: List<Instruction>, transfers: [Transfer]) {
   for transfer in transfers {
     var target = transfer.target
     while sources.swap_remove(target) is some(source) and source != transfer.target {
+      decreases sources.size
+
       code.extend([xor(target, source), xor(source, target), xor(target, source)])
       target = source
     }

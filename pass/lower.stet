@@ -1,12 +1,14 @@
 // Writes an analyzed shader out again, with its shared values on the shared unit.
 
+must not panic
+
 import ../processor/shader { Instruction, Op, Operand, Shader, unused }
 import ./allocate { allocate_private, allocate_shared }
 import ./analysis { Analysis }
 import ./copies { Transfer, add_copies }
 import ./delay { delay }
 import ./flow { Flow }
-import ./limits { PassBug, TooLarge, TooManyLiveValues }
+import ./limits { PassBug, TooLarge, TooManyLiveValues, table_number }
 import ./registers { Registers, banks_of }
 import ./simplify { simplify }
 import ./ssa { Ssa, Step }
@@ -24,6 +26,12 @@ TooManySharedRegisters is Shown {
 // Returns a shader that does the same, in which only varying values have private registers.
 pub fn lower(analysis: Analysis) -> Shader
     fails PassBug | TooManySharedRegisters | TooLarge | TooManyLiveValues {
+  claim never panics
+  claim terminates
+  claim if succeeds {
+    result.registers().private <= analysis.shader.registers().private
+  }
+
   flow = analysis.flow
   var ssa = simplify(analysis.ssa, flow), banks = banks_of(analysis)
   var private = allocate_private(ssa, flow, banks, analysis.max_live)
@@ -42,13 +50,26 @@ pub fn lower(analysis: Analysis) -> Shader
   shared = allocate_shared(ssa, flow, banks)
   if shared.count > max_registers { fail TooManySharedRegisters { needed: shared.count } }
 
+  if private.count > max_registers { too_many_private() }
   code = write_code(ssa, flow, homes_of(ssa, private, shared))
-  Shader.of(code) catch invalid { panic("the pass wrote a bad shader: {invalid}") }
+  lowered = Shader.of(code) catch invalid {
+    fail PassBug { what: "it wrote a bad shader, at {invalid}" }
+  }
+
+  if lowered.registers().private > analysis.shader.registers().private { too_many_private() }
+  lowered
 }
 
-// Returns the operand that stands for each value. The private registers fit in 16 bits, since there
-// are no more of them than the original had.
+fn too_many_private() -> never fails PassBug {
+  fail PassBug { what: "it needs more private registers than the shader had" }
+}
+
+// Returns the operand that stands for each value.
 fn homes_of(ssa: Ssa, private: Registers, shared: Registers) -> List<Operand> {
+  proved require private.count <= max_registers and ssa.origins.size <= private.value_count()
+  proved require shared.count <= max_registers and ssa.origins.size <= shared.value_count()
+  claim result.size == ssa.origins.size
+
   List.filled_by(ssa.origins.size, value => {
     if ssa.origins[value] is :literal(bits) { return Operand.literal(bits) }
     if private.number_of(value) is some(number) { return Operand.private(u16(number)) }
@@ -56,7 +77,9 @@ fn homes_of(ssa: Ssa, private: Registers, shared: Registers) -> List<Operand> {
   })
 }
 
-fn write_code(ssa: Ssa, flow: Flow, homes: [Operand]) -> List<Instruction> {
+fn write_code(ssa: Ssa, flow: Flow, homes: [Operand]) -> List<Instruction> fails TooLarge {
+  proved require ssa.fits(flow) and homes.size == ssa.origins.size
+
   var code = List<Instruction>(), transfers = List<Transfer>()
   for block in 0..flow.blocks.size {
     for step in ssa.steps.row(block) { code.push(instruction_for(step, homes)) }
@@ -68,6 +91,7 @@ fn write_code(ssa: Ssa, flow: Flow, homes: [Operand]) -> List<Instruction> {
       if target != source { transfers.push(Transfer { target, source }) }
     }
 
+    _ = table_number(transfers.size)
     add_copies(edit code, transfers)
 
     if exit_op(flow, block) is some(op) {
@@ -81,12 +105,17 @@ fn write_code(ssa: Ssa, flow: Flow, homes: [Operand]) -> List<Instruction> {
 }
 
 fn instruction_for(step: Step, homes: [Operand]) -> Instruction {
+  proved require step.result < homes.size
+    and every operand in step.operands { operand < homes.size }
+
   [a, b, c] = step.operands
   Instruction { op: step.op, target: homes[step.result], operands: [homes[a], homes[b], homes[c]] }
 }
 
 // Returns the instruction that has to follow a block's steps and copies, if any.
 fn exit_op(flow: Flow, block: Int) -> Op? {
+  proved require 0 <= block < flow.blocks.size
+
   exit = flow.blocks[block].exit
   is_needed = match exit {
     :begin_if | :finish => false  // An `if` is one of the steps.

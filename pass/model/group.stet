@@ -5,7 +5,7 @@
 // and panics where it finds that they can't. Its tests show that it draws what the shader does.
 
 import ../analysis { Analysis }
-import ../flow { Construct, Exit }
+import ../flow { Construct }
 import ./block { Machine }
 import ./presence { Pixel, are_accounted_for, arrive_together, moved }
 import ./values { Copies, World }
@@ -24,9 +24,7 @@ pub fn run(
   claim every value in result.met_apart { analysis.holds(value) }
 
   // A wait that only part of the group reaches is flagged.
-  claim if analysis.split_waits() returns flagged {
-    every at in result.split_waits { flagged.has(at) }
-  }
+  claim every at in result.split_waits { analysis.split_waits().has(at) }
 
   var group = Group {
     pixels: inputs.map(_ => Pixel { presence: :active, last_run: -1 }),
@@ -149,7 +147,7 @@ fn Group.branch(edit self, analysis: Analysis, block: Int, in_loop: Int?) -> Int
     fits_start(@pixels, analysis, result, in_loop) and only_active_moved(old @pixels, @pixels)
   }
 
-  Construct { middle, closing, .. } = construct_from(analysis, block, :begin_else, :end_if)
+  Construct { middle, closing, .. } = analysis.flow.construct_at(block)
   takes = @takers(analysis, block)
   entry = @pixels
 
@@ -203,7 +201,7 @@ fn Group.repeat(edit self, analysis: Analysis, block: Int, in_loop: Int?) -> Int
     fits_start(@pixels, analysis, result, in_loop) and only_active_moved(old @pixels, @pixels)
   }
 
-  Construct { middle, closing, .. } = construct_from(analysis, block, :begin_next, :end_loop)
+  Construct { middle, closing, .. } = analysis.flow.construct_at(block)
   entry = @pixels
   @pixels = entry.map(pixel => {
     if pixel.presence is :active | :stopped {
@@ -234,25 +232,4 @@ fn Group.repeat(edit self, analysis: Analysis, block: Int, in_loop: Int?) -> Int
   @pixels =
     List.filled_by(entry.size, i => if entry[i].presence is :active { left[i] } else { entry[i] })
   closing + 1
-}
-
-// Returns the `if` or `loop` that a block's exit begins.
-fn construct_from(
-  analysis: Analysis,
-  block: Int,
-  middle_exit: Exit,
-  closing_exit: Exit,
-) -> Construct {
-  flow = analysis.flow
-  construct = flow.construct_at(block)
-  Construct { opening, middle, closing } = construct
-  if opening != block
-      or flow.blocks[middle].exit != middle_exit
-      or flow.blocks[closing].exit != closing_exit
-      or flow.construct_at(middle) != construct
-      or flow.construct_at(closing) != construct {
-    panic("Flow nests properly")
-  }
-
-  construct
 }

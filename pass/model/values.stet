@@ -60,10 +60,11 @@ pub fn merge_result(
   runs: [BlockRun],
   pixels: [Pixel],
 ) -> Copies {
+  proved require 0 <= block < flow.blocks.size and ssa.is_sound_merge(merge)
   claim every marks: Spread {
     if arrive_together(pixels)
         and every run in runs { shared_values_agree(run.table, marks) }
-        and every input in ssa.inputs(merge) { not marks.has(input) } {
+        and every input in ssa.spec_inputs(merge) { not marks.has(input) } {
       agree(result)
     }
   }
