@@ -6,6 +6,8 @@
 
 pub module
 
+must only panic explicitly
+
 import ./pass/analysis
 import ./pass/limits
 import ./pass/lower as lowering
@@ -54,6 +56,7 @@ pub fn optimize(code: [u8], max_live: LiveLimit = default_max_live) -> List<u8>
   found = analyze(decode(code), max_live)
   positions = found.split_waits()
   if positions.first() is some(first) {
+    // allow(slow-guard): Writing the explanation takes far longer than checking its causes.
     fail SplitWaits { explanation: found.explain(found.wait_causes(first)), positions }
   }
 

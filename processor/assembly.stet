@@ -6,7 +6,7 @@
 // r0 is a private register, and s0 a shared one. A literal is 32 bits, written as a whole number, a
 // float with a point in it, or hex.
 
-must only panic explicitly
+must not panic
 
 import ./shader { Instruction, Op, Operand, Shader }
 
@@ -27,8 +27,7 @@ pub fn assemble(text: Str) -> Shader fails BadAssembly {
   }
 
   Shader.of(instructions) catch invalid {
-    line = line_numbers.get(invalid.at) else panic("a flaw is in one of the instructions")
-    fail BadAssembly { line, message: invalid.flaw.description }
+    fail BadAssembly { line: line_numbers[invalid.at], message: invalid.flaw.description }
   }
 }
 

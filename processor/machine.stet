@@ -4,8 +4,12 @@
 // both arms in turn, each for its own pixels. A write to a private register changes only the active
 // pixels' copies, but a write to a shared one is seen by every pixel, active or not.
 
+must only panic explicitly
+
+part proofs/machine
+
 import ./arithmetic { calculate, read_buffer }
-import ./shader { Instruction, Operand, Shader }
+import ./shader { Instruction, Op, Operand, RegisterCounts, Shader, loop_part_of, open_after }
 
 pub const max_group_size = 64
 
@@ -35,6 +39,8 @@ Stuck is Shown {
 // their starts more than `max_repeats` times in all.
 pub fn run(shader: Shader, pixels: Pixels, uniforms: [u32], max_repeats: Size) -> Outcome
     fails Stuck {
+  claim terminates
+
   registers = shader.registers()
   everyone = if pixels.size == max_group_size {
     u64.max_value()
@@ -53,8 +59,11 @@ pub fn run(shader: Shader, pixels: Pixels, uniforms: [u32], max_repeats: Size) -
 
   var at: Size = 0
   while shader.instructions.get(at) is some(instruction) {
+    invariant masks.are_at(shader, at) and group.has_room_for(registers)
+    decreases (masks.repeats_left, shader.instructions.size - at)
+
     if instruction.op.kind is :control {
-      at = masks.follow(instruction, at, group.pixels_where(instruction.operands[0], masks.active))
+      at = masks.follow(shader, at, group.pixels_where(instruction.operands[0], masks.active))
       continue
     }
 
@@ -73,13 +82,22 @@ pub fn run(shader: Shader, pixels: Pixels, uniforms: [u32], max_repeats: Size) -
 type Masks { active: u64, repeats_left: Size, open: List<Construct> = [], loops: List<Loop> = [] }
 
 // An `if` holds the pixels that aren't in the arm that's running.
-type Construct = branch(parked: u64) | repetition
-type Loop { start: Size, skipping: u64 = 0, finished: u64 = 0 }
+type Construct = branch(parked: u64) | repetition(start: Size)
+type Loop { skipping: u64 = 0, finished: u64 = 0 }
 
 // Carries out a control instruction, and returns where to go on. `takers` are the active pixels for
 // which its operand isn't 0.
-fn Masks.follow(edit self, instruction: Instruction, at: Size, takers: u64) -> Size fails Stuck {
-  match instruction.op {
+fn Masks.follow(edit self, shader: Shader, at: Size, takers: u64) -> Size fails Stuck {
+  proved require @are_at(shader, at) and at < shader.instructions.size
+  proved require shader.instructions[at].op.kind is :control
+  claim never panics
+  claim if succeeds { @are_at(shader, result) }
+  claim if succeeds {
+    @repeats_left < old @repeats_left or (@repeats_left == old @repeats_left and result > at)
+  }
+
+  proof in_a_loop(@open, open_after(shader.instructions[..at]))
+  match shader.instructions[at].op {
     :begin_if => {
       @open.push(:branch(@active & ~takers))
       @active = takers
@@ -89,8 +107,8 @@ fn Masks.follow(edit self, instruction: Instruction, at: Size, takers: u64) -> S
       @open.push(:branch(replace(edit @active, parked)))
     }
     :begin_loop => {
-      @open.push(:repetition)
-      @loops.push(Loop { start: at + 1 })
+      @open.push(:repetition(at + 1))
+      @loops.push(Loop {})
     }
     :begin_next => @active |= replace(edit @loops[@loops.size - 1].skipping, 0)
     :skip_round => @loops[@loops.size - 1].skipping |= replace(edit @active, 0)
@@ -98,7 +116,7 @@ fn Masks.follow(edit self, instruction: Instruction, at: Size, takers: u64) -> S
     :stop => @active = 0
     :end => match @close() {
       :branch(parked) => @active |= parked
-      :repetition => return @end_round(at)
+      :repetition(start) => return @end_round(start, at)
     }
     else => panic("that isn't a control instruction")
   }
@@ -108,7 +126,7 @@ fn Masks.follow(edit self, instruction: Instruction, at: Size, takers: u64) -> S
 
 fn Masks.close(edit self) -> Construct { @open.pop() else panic("a Shader nests properly") }
 
-fn Masks.end_round(edit self, at: Size) -> Size fails Stuck {
+fn Masks.end_round(edit self, start: Size, at: Size) -> Size fails Stuck {
   ended = @loops.pop() else panic("a Shader nests properly")
   @active |= ended.skipping
   if @active == 0 {
@@ -118,22 +136,26 @@ fn Masks.end_round(edit self, at: Size) -> Size fails Stuck {
 
   if @repeats_left == 0 { fail :too_many_repeats(at) }
   @repeats_left -= 1
-  @open.push(:repetition)
+  @open.push(:repetition(start))
   @loops.push(Loop { ..ended, skipping: 0 })
-  ended.start
+  start
 }
 
 // `private` has every pixel's copy of r0, then every pixel's copy of r1, and so on.
 type Group {
-  pixels: [List<u32>],
+  pixels: read Pixels,
   uniforms: [u32],
   private: List<u32>,
   shared: List<u32>,
   outcome: Outcome,
 }
+  claim @outcome.outputs.size == @pixels.size
 
 fn Group.execute(edit self, instruction: Instruction, active: u64) {
+  proved require @has_room_for_all(instruction) and instruction.flaw() is none
+
   first = active.trailing_zeros()
+  if first >= @pixels.size { panic("some pixel of the group is active") }
   if instruction.target is :shared(number) {
     @shared[number] = @result(instruction, first, active)
     @outcome.shared_work += 1
@@ -142,7 +164,7 @@ fn Group.execute(edit self, instruction: Instruction, active: u64) {
 
   // A vote is counted before any pixel stores its result, which may replace its operand.
   vote = if instruction.op.kind is :vote { @result(instruction, first, active) } else { none }
-  for pixel in first..active.bit_width() {
+  for pixel in first..@span(active) {
     if not has_pixel(active, pixel) { continue }
     if instruction.target is :private(number) {
       bits = vote else @result(instruction, pixel, active)
@@ -159,6 +181,9 @@ fn Group.execute(edit self, instruction: Instruction, active: u64) {
 }
 
 fn Group.result(edit self, instruction: Instruction, pixel: Int, active: u64) -> u32 {
+  proved require @has_room_for_all(instruction) and 0 <= pixel < @pixels.size
+  proved require instruction.op.has_result()
+
   [first, second, third] = instruction.operands
   (a, b, c) = (@get(first, pixel), @get(second, pixel), @get(third, pixel))
   match instruction.op {
@@ -178,6 +203,8 @@ fn Group.result(edit self, instruction: Instruction, pixel: Int, active: u64) ->
 }
 
 fn Group.get(self, operand: Operand, pixel: Int) -> u32 {
+  proved require @has_place(operand) and 0 <= pixel < @pixels.size
+
   match operand {
     :private(number) => @private[Int(number) * @pixels.size + pixel]
     :shared(number) => @shared[number]
@@ -187,9 +214,21 @@ fn Group.get(self, operand: Operand, pixel: Int) -> u32 {
 
 // Returns the active pixels for which the operand isn't 0.
 fn Group.pixels_where(self, operand: Operand, active: u64) -> u64 {
+  proved require @has_place(operand)
+
   var mask = u64(0)
-  for pixel in 0..active.bit_width() { mask |= u64(@get(operand, pixel) != 0) << pixel }
+  for pixel in 0..@span(active) { mask |= u64(@get(operand, pixel) != 0) << pixel }
   mask & active
 }
 
-fn has_pixel(mask: u64, pixel: Int) -> Bool { (mask >> pixel) & 1 == 1 }
+// Returns how many pixels there are up to the last active one.
+fn Group.span(self, active: u64) -> Int {
+  if active.bit_width() > @pixels.size { panic("only the group's pixels are active") }
+  active.bit_width()
+}
+
+fn has_pixel(mask: u64, pixel: Int) -> Bool {
+  proved require 0 <= pixel < max_group_size
+
+  (mask >> pixel) & 1 == 1
+}

@@ -140,6 +140,7 @@ Shader is Equal
 
 pub fn Shader.of(take instructions: List<Instruction>) -> Shader fails Invalid {
   claim if succeeds { result.instructions == old instructions }
+  claim if fails Invalid(invalid) { invalid.at < (old instructions).size }
   claim succeeds
     == ((old instructions).size <= max_size
       and nests_properly(old instructions)
@@ -150,6 +151,7 @@ pub fn Shader.of(take instructions: List<Instruction>) -> Shader fails Invalid {
   var open = List<OpenPart>()
   for at, instruction in instructions {
     invariant describes(open, open_after(instructions[..at]))
+    invariant every part in open { part.at < at }
     invariant every earlier in 0..at {
       instructions[earlier].flaw() is none
         and can_follow(open_after(instructions[..earlier]), instructions[earlier].op)
