@@ -52,6 +52,7 @@ pub fn optimize(code: [u8], max_live: LiveLimit = default_max_live) -> List<u8>
     fails Damaged | Invalid | AlreadyShared | SplitWaits | TooLarge | TooManyLiveValues | TooManySharedRegisters | PassBug {
   claim never panics
   claim terminates
+  claim if succeeds { analyze(decode(code), max_live).split_waits().is_empty() }
 
   found = analyze(decode(code), max_live)
   positions = found.split_waits()

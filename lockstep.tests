@@ -86,7 +86,11 @@ test "damaged bytecode is refused, or else optimized faithfully" {
     var code = encode(trial.shader), rng = random.new(seed)
     at = rng.below(code.size)
     code[at] = u8(rng.below(Op.all.size))
-    optimized = optimize(code) catch _ { continue }
+    optimized = optimize(code) catch problem {
+      expect (seed, problem is PassBug(_)) == (seed, false)
+      continue
+    }
+
     accepted += 1
 
     before = run(decode(code), trial.pixels, trial.uniforms, 200) catch stuck {
