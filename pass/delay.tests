@@ -34,3 +34,7 @@ test "a calculation moves into the one arm that needs it, but not into a loop" {
 test "a load doesn't move past a store" {
   expect order("r0 = atomic_add 0, 1; r1 = load r0; store 0, 1; output r1") == "[0, 1, 2, 3]"
 }
+
+test "a shared calculation stays where it is, since waiting would save no private register" {
+  expect order("r0 = uniform 0; r0 = mul r0, 3; wait; output r0") == "[0, 1, 2, 3]"
+}

@@ -1,5 +1,6 @@
 import ../processor/assembly { listing }
 import ../processor/machine
+import ../processor/shader { RegisterCounts }
 import ../tests/helpers { shader_from }
 import ../tests/plain_processor { observe }
 import ../tests/random_shaders { Trial, random_trial }
@@ -96,4 +97,42 @@ test "samples that are all taken first and then summed are taken one at a time" 
 test "deeply nested branches are lowered without running out of memory" {
   code = "r1 = pixel; {"if r1; r0 = add r0, 1;".repeat(60_000)} {"end;".repeat(60_000)} output r0"
   expect lower(analyze(shader_from(code))).registers().private == 1
+}
+
+test "a shader may use every register that bytecode can name" {
+  (make, bank) = each(
+    ("load 0", RegisterCounts { shared: 65_536 }),
+    ("atomic_add 0, 1", RegisterCounts { private: 65_536 }),
+  )
+  makes = List.filled_by(65_536, n => "r{n} = {make};").join("")
+  uses = List.filled_by(65_536, n => "output r{n};").join("")
+  expect lower(analyze(shader_from(makes + uses))).registers() == bank
+}
+
+fn raised(operand: Operand) -> Operand {
+  if operand is :private(number) { :private(number + 65_000) } else { operand }
+}
+
+test "a shader is lowered the same way when its registers have high numbers" {
+  for seed in 0..100 {
+    shader = random_trial(seed).shader
+    high = shader.instructions.map(instruction => {
+      [a, b, c] = instruction.operands
+      Instruction {
+        ..instruction,
+        target: raised(instruction.target),
+        operands: [raised(a), raised(b), raised(c)],
+      }
+    })
+
+    expect lower(analyze(Shader.of(high))) == lower(analyze(shader))
+  }
+}
+
+test "the first order is kept if putting work off would keep too much live" {
+  // The sum r2 would wait until after the branches, and so keep both r0 and r1 live across them.
+  start = "r0 = atomic_add 0, 1; r1 = atomic_add 0, 1; r2 = add r0, r1; store r0, r1;"
+  shader = shader_from("{start} {"if 1; end;".repeat(10)} output r2")
+  expect lower(analyze(shader)).registers().private == 2
+  expect lower(analyze(shader, 30)).registers().private == 3
 }
