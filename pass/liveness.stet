@@ -63,6 +63,18 @@ pub fn Mentions.live_at_starts(self, predecessors: Rows<u32>, max_live: LiveLimi
   claim if succeeds { result.items.size <= max_live }
   claim if succeeds { is_table(result, @block_count, @variable_count) }
 
+  // A variable is live where it's read, and all the way back from there to its writes.
+  claim if succeeds {
+    every pair in @reads { result.spec_row(pair.1).has(pair.0) }
+      and every block in 0..@block_count {
+        every variable in result.spec_row(block) {
+          every before in predecessors.spec_row(block) {
+            result.spec_row(before).has(variable) or @writes.has((variable, before))
+          }
+        }
+      }
+  }
+
   (readers, writers) = (grouped(@variable_count, @reads), @writers())
 
   // These hold the last variable that was found to be live or written in each block, so they
@@ -71,22 +83,59 @@ pub fn Mentions.live_at_starts(self, predecessors: Rows<u32>, max_live: LiveLimi
   var is_written = List.filled(@block_count, nowhere)
   var live = List<(u32, u32)>(), pending = List<u32>()
   for variable in 0..@variable_count {
-    invariant every pair in live { pair.0 < @block_count and pair.1 < @variable_count }
+    invariant every pair in live { pair.0 < @block_count and pair.1 < variable }
     invariant pending.is_empty()
+    invariant every mark in is_live { mark < variable or mark == nowhere }
+    invariant every mark in is_written { mark < variable or mark == nowhere }
+    invariant @are_followed(live, predecessors, variable)
 
     if readers.row(variable).is_empty() { continue }
     for block in writers.row(variable) { is_written[block] = variable }
     for block in readers.row(variable) { is_live[block] = variable }
 
     pending.extend(readers.row(variable))
+    prove every block, mark in is_written {
+      if mark == variable { @writes.has((variable, u32(block))) }
+    }
+
     while pending.pop() is some(block) {
       invariant every other in pending { other < @block_count }
       invariant live.size <= max_live
+      invariant every mark in is_live { mark <= variable or mark == nowhere }
+      invariant @are_followed(live, predecessors, variable)
+      invariant every pair in live { pair.0 < @block_count and pair.1 <= variable }
+      invariant every pair in @reads {
+        if pair.0 == variable { is_live[pair.1] == variable }
+      }
+
+      invariant every other, mark in is_live {
+        if mark == variable { pending.has(u32(other)) or live.has((u32(other), variable)) }
+      }
+
+      invariant every pair in live {
+        if pair.1 == variable {
+          every before in predecessors.spec_row(pair.0) {
+            is_live[before] == variable or is_written[before] == variable
+          }
+        }
+      }
+
       decreases max_live - live.size
 
       if live.size == max_live { fail TooManyLiveValues { max_live } }
       live.push((block, variable))
-      for before in predecessors.row(block) {
+      spec (was_live, was_pending) = (is_live, pending)
+      for at, before in predecessors.row(block) {
+        invariant was_pending.is_prefix_of(pending)
+          and every other in pending { other < @block_count }
+        invariant is_live.size == was_live.size and every other, mark in is_live {
+          mark == was_live[other] or (mark == variable and pending.has(u32(other)))
+        }
+
+        invariant every other in predecessors.spec_row(block)[..at] {
+          is_live[other] == variable or is_written[other] == variable
+        }
+
         if is_live[before] != variable and is_written[before] != variable {
           is_live[before] = variable
           pending.push(before)
@@ -96,4 +145,18 @@ pub fn Mentions.live_at_starts(self, predecessors: Rows<u32>, max_live: LiveLimi
   }
 
   grouped(@block_count, live)
+}
+
+// Whether the (block, variable) pairs have all that they should, for the first `count` variables.
+spec fn Mentions.are_followed(
+  self,
+  live: [(u32, u32)],
+  predecessors: Rows<u32>,
+  count: Int,
+) -> Bool {
+  every pair in @reads { pair.0 >= count or live.has((pair.1, pair.0)) } and every pair in live {
+    pair.1 >= count or every before in predecessors.spec_row(pair.0) {
+      live.has((before, pair.1)) or @writes.has((pair.1, before))
+    }
+  }
 }
