@@ -93,7 +93,6 @@ fn Analysis.causes_of(self, node: Node) -> List<Cause> {
   var causes = List<Cause>()
   for i in 1..chain.size {
     invariant every cause in causes { cause.at < @shader.instructions.size }
-    invariant if i > 1 and chain[i - 1] == @dependences.spread.root { @is_chain(causes) }
 
     if @cause_at(chain[i - 1], chain[i]) is some(cause) { causes.push(cause) }
   }

@@ -121,7 +121,6 @@ fn add_cycles(edit code: List<Instruction>, edit sources: Sources, transfers: [T
   }
 
   for at, transfer in transfers {
-    invariant (old code).is_prefix_of(code)
     invariant every earlier in transfers[..at] { not sources.has(earlier.target) }
     invariant if are_cycles(old sources, none) { are_cycles(sources, none) }
     invariant every start: Start {

@@ -166,8 +166,6 @@ fn Scheduler.place_handovers(edit self, ssa: Ssa, flow: Flow, block: Int) fails 
 
   handover = ssa.handover(flow, block)
   for merge in handover.merges {
-    invariant @is_sound(ssa, flow)
-
     input = @use(handover.input(merge), ssa, flow, block)
     @delayed.merge_inputs[Int(merge.first_input) + handover.rank] = input
   }

@@ -70,9 +70,10 @@ pub fn Dependences.of(flow: Flow, ssa: Ssa) -> Dependences fails TooLarge {
 
   var blocks: List<BlockFacts> = [BlockFacts {}], waits = List<Wait>()
   for block in 0..flow.blocks.size {
-    invariant identical(walk.flow, flow) and identical(walk.ssa, ssa)
     invariant blocks.size == block + 1 and walk.knows(blocks)
     invariant every wait in waits { walk.has(wait.is_split) }
+
+    // Any marks that follow the links so far obey the rules so far.
     invariant every marks: Spread {
       if walk.is_obeyed_by(marks) and marks.has(root) {
         every earlier in 0..block { obeys_rules(marks, flow, ssa, blocks, waits, earlier) }

@@ -214,15 +214,7 @@ fn Cutter.divide(edit self, at: u32) fails TooLarge {
   number = @open[@open.size - 1]
   middle = @end_block(if @is_loop(number) { :begin_next } else { :begin_else }, at, number)
   @constructs[number].middle = middle
-  spec (before, top) = (self, @open.size - 1)
   @ops = proof_only(open_past(@ops, divider_of(@ops)))
-  prove every depth in 0..=top { @ops[..depth] == before.ops[..depth] }
-  prove every depth in 0..=top {
-    @names_loop(@blocks[@constructs[@open[depth]].opening].in_loop, depth)
-  }
-
-  prove if before.ops[top] is :begin_loop { @in_loop == number }
-  prove @names_loop(@in_loop, top + 1)
 }
 
 fn Cutter.close(edit self, at: u32) fails TooLarge {

@@ -98,6 +98,12 @@ pub fn Mentions.live_at_starts(self, predecessors: Rows<u32>, max_live: LiveLimi
       if mark == variable { @writes.has((variable, u32(block))) }
     }
 
+    // Every block that reads the variable starts out live.
+    prove every block in readers.spec_row(variable) { is_live[block] == variable }
+    prove every pair in @reads {
+      if pair.0 == variable { readers.spec_row(variable).has(pair.1) }
+    }
+
     while pending.pop() is some(block) {
       invariant every other in pending { other < @block_count }
       invariant live.size <= max_live
@@ -108,6 +114,7 @@ pub fn Mentions.live_at_starts(self, predecessors: Rows<u32>, max_live: LiveLimi
         if pair.0 == variable { is_live[pair.1] == variable }
       }
 
+      // A block that's marked is still pending, or else each block before it is marked or writes.
       invariant every other, mark in is_live {
         if mark == variable { pending.has(u32(other)) or live.has((u32(other), variable)) }
       }
@@ -124,6 +131,12 @@ pub fn Mentions.live_at_starts(self, predecessors: Rows<u32>, max_live: LiveLimi
 
       if live.size == max_live { fail TooManyLiveValues { max_live } }
       live.push((block, variable))
+
+      // The block has only moved from one list to the other.
+      prove every other, mark in is_live {
+        if mark == variable { pending.has(u32(other)) or live.has((u32(other), variable)) }
+      }
+
       spec (was_live, was_pending) = (is_live, pending)
       for at, before in predecessors.row(block) {
         invariant was_pending.is_prefix_of(pending)

@@ -115,8 +115,6 @@ pub inline fn Registers.place_merges(edit self, ssa: Ssa, block: Int, banks: [Ba
   claim @serves(banks, bank)
 
   for merge in ssa.merges.row(block) {
-    invariant @serves(banks, bank)
-
     if banks[merge.result] != bank { continue }
     if ssa.inputs(merge).first_where(input => @free.has(@numbers[input])) is some(input) {
       @favorites[@families.find(merge.result)] = @numbers[input]
@@ -125,8 +123,6 @@ pub inline fn Registers.place_merges(edit self, ssa: Ssa, block: Int, banks: [Ba
   }
 
   for merge in ssa.merges.row(block) {
-    invariant @serves(banks, bank)
-
     if banks[merge.result] == bank and @numbers[merge.result] == unset { @place(merge.result) }
   }
 }

@@ -67,7 +67,6 @@ pub fn Spread.of(node_count: u32, take links: List<Link>, root: u32) -> Spread {
   arrivals[root] = Arrival { link: 0, distance: 0 }
   var queue: List<u32> = [root], done: Size = 0
   while done < queue.size {
-    invariant queue.size + arrivals.count(arrival => arrival is none) == node_count
     invariant every node in queue { node < node_count and arrivals[node] is not none }
     invariant every arrival in arrivals {
       if arrival is some(found) { found.distance < queue.size }
@@ -95,10 +94,6 @@ pub fn Spread.of(node_count: u32, take links: List<Link>, root: u32) -> Spread {
       }
 
       invariant queue.size + arrivals.count(arrival => arrival is none) == node_count
-      invariant every node in queue { node < node_count and arrivals[node] is not none }
-      invariant every arrival in arrivals {
-        if arrival is some(found) { found.distance < queue.size }
-      }
 
       decreases left
 

@@ -58,9 +58,8 @@ pub fn Ssa.of(shader: Shader, flow: Flow, max_live: LiveLimit = default_max_live
   }
 
   for block in 0..flow.blocks.size {
-    invariant builder.is_at(flow, block) and builder.held.size == register_count
-    invariant builder.handed_on.open_row().is_empty()
-    invariant are_steps_of(builder.ssa.steps.items, shader)
+    // Each earlier block has handed on a value for every register that's live where it leads.
+    invariant builder.is_at(flow, block)
 
     if flow.is_reached[block] {
       builder.enter(flow, block)
@@ -208,9 +207,6 @@ fn Builder.add_steps(edit self, shader: Shader, flow: Flow, block: Int) fails To
   claim if succeeds { @is_at(flow, block) and @held.size == old @held.size }
 
   for at in flow.blocks[block].start..steps_end(flow, block) {
-    invariant @is_at(flow, block) and @held.size == old @held.size
-    invariant are_steps_of(@ssa.steps.items, shader)
-
     instruction = shader.instructions[at]
     var step = Step { op: instruction.op, at: u32(at), result: zero, operands: [zero; 3] }
     for i in 0..instruction.op.operand_count {

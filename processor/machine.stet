@@ -59,6 +59,7 @@ pub fn run(shader: Shader, pixels: Pixels, uniforms: [u32], max_repeats: Size) -
 
   var at: Size = 0
   while shader.instructions.get(at) is some(instruction) {
+    // The masks always have just the constructs that are open here, even after going back.
     invariant masks.are_at(shader, at) and group.has_room_for(registers)
     decreases (masks.repeats_left, shader.instructions.size - at)
 

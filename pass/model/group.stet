@@ -80,8 +80,8 @@ fn Group.run_part(edit self, analysis: Analysis, first: Int, last: Int, in_loop:
 
   var block = first
   loop {
+    // This is the heart of the proof: whenever pixels are apart, a marked fact says why.
     invariant @machine.bears_out(analysis) and fits_start(@pixels, analysis, block, in_loop)
-    invariant only_active_moved(old @pixels, @pixels)
 
     exit = analysis.flow.blocks[block].exit
     @run_block(analysis, block, in_loop)
@@ -157,6 +157,10 @@ fn Group.branch(edit self, analysis: Analysis, block: Int, in_loop: Int?) -> Int
   @run_part(analysis, middle + 1, closing, in_loop)
   second = @pixels
   @pixels = List.filled_by(entry.size, i => if takes[i] { first[i] } else { second[i] })
+
+  // Active pixels come from different blocks only if they took different arms.
+  prove arrive_together(@pixels) or analysis.holds(analysis.facts(block + 1).is_uneven)
+  prove fits(@pixels, analysis, closing + 1, in_loop)
   closing + 1
 }
 
