@@ -91,15 +91,21 @@ pub fn Mentions.live_at_starts(self, predecessors: Rows<u32>, max_live: LiveLimi
 
     if readers.row(variable).is_empty() { continue }
     for block in writers.row(variable) { is_written[block] = variable }
-    for block in readers.row(variable) { is_live[block] = variable }
+    for at, block in readers.row(variable) {
+      // Just the blocks that read the variable start out live.
+      invariant every other, mark in is_live {
+        (mark == variable) == readers.spec_row(variable)[..at].has(u32(other))
+          and (mark <= variable or mark == nowhere)
+      }
+
+      is_live[block] = variable
+    }
 
     pending.extend(readers.row(variable))
     prove every block, mark in is_written {
       if mark == variable { @writes.has((variable, u32(block))) }
     }
 
-    // Every block that reads the variable starts out live.
-    prove every block in readers.spec_row(variable) { is_live[block] == variable }
     prove every pair in @reads {
       if pair.0 == variable { readers.spec_row(variable).has(pair.1) }
     }
@@ -131,12 +137,6 @@ pub fn Mentions.live_at_starts(self, predecessors: Rows<u32>, max_live: LiveLimi
 
       if live.size == max_live { fail TooManyLiveValues { max_live } }
       live.push((block, variable))
-
-      // The block has only moved from one list to the other.
-      prove every other, mark in is_live {
-        if mark == variable { pending.has(u32(other)) or live.has((u32(other), variable)) }
-      }
-
       spec (was_live, was_pending) = (is_live, pending)
       for at, before in predecessors.row(block) {
         invariant was_pending.is_prefix_of(pending)
