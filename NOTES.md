@@ -5,6 +5,7 @@
 - **Is a value varying when it's carried out of an uneven loop but is the same on every round,** such as a constant that's set inside the loop? The spec says "counts as varying" with no exception, so it is, though that can cost a private register.
 - **Does a pixel that has stopped still count at a wait?** Here it does, which is the safer reading: a wait after a `stop` that only some pixels take is flagged.
 - **How few is "as few private registers as possible"?** The true minimum over every order of instructions is NP-hard to find. The pass picks an order by a rule of thumb, and uses the exact minimum for that order.
+- **How large a shader does the pass have to take?** The spec gives no limit, but with none, 1.6 MB of bytecode can ask for hundreds of gigabytes, against rule 7. So it refuses one past `max_live`, which a caller can raise. The default of 2^24 is a guess at what a renderer can spare.
 
 ## Rules that must always hold
 1. A value is marked shared only if all the active pixels agree on it, whatever the inputs are.
@@ -26,5 +27,6 @@
 - The pass makes pixels read an input again, or puts a calculation off, only if the shader then needs fewer private registers.
 - The pass doesn't try to save shared registers at the cost of private ones. It fails if it would need more than the 65,536 that bytecode can name.
 - The pass refuses a shader whose live values, added up over the starts of its blocks, go past `max_live`. An `if` or a `loop` makes three blocks, and a jump makes one. If only the order that puts calculations off goes past it, the first order is kept.
+- The pass fails with `TooLarge` if one of its tables would need more than 32 bits to number its parts, and with `PassBug` if a check of its own work fails.
 - Bytecode that's cut short is refused with the offset of the count or the instruction that isn't all there.
 - The simulator gives up after a million repeats of loops, unless its caller passes another `max_repeats`.

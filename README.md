@@ -47,7 +47,7 @@ For a longer tour, build the demo with `stet build demo/main.stet -o tmp/demo` a
 
 | Call | What it does |
 |-|-|
-| `optimize(bytecode)` | Runs the whole pass. It fails if the bytecode is damaged or a wait is flagged. |
+| `optimize(bytecode)` | Runs the whole pass. It fails if the bytecode is damaged, a wait is flagged or the shader is too much for it. |
 | `analyze(shader)` | Returns an `Analysis` of a shader that has no shared registers yet. |
 | `analysis.sharing(place)`, `.causes(place)` | Say whether a `:result(at)` or an `:operand(at, index)` is shared, and if not, why. Both numbers count from 0. |
 | `analysis.split_waits()`, `.wait_causes(at)` | List the flagged waits, and say why one is flagged. |
@@ -79,19 +79,40 @@ Every value is 32 bits. An operand is a private register (`r0` to `r65535`), a s
 Step a loop's counter in its `next` part, and it stays shared even if only some pixels `continue`.
 
 ## How it works
-The files are in pass/. `flow` cuts the shader into blocks, and `ssa` gives each value a number. `dependences` links each value to what would make it vary, and `spread` follows those links from the pixels' own values. Then `simplify` drops what nothing needs, `delay` tries an order that holds values for less time, `allocate` chooses registers, and `lower` writes the result.
+The files are in pass/. `flow` cuts the shader into blocks, and `ssa` gives each value a number. `dependences` links each value to what would make it vary, and `spread` follows those links from the pixels' own values. Then `simplify` drops what nothing needs, `delay` tries an order that holds values for less time, `allocate` chooses registers, and `lower` writes the result. `rules` states what has to be marked, and the proofs/ folders beside the code have what each stage knows of its tables.
 
-A shader of 1,000 instructions takes about 0.3 ms, and one of a million about 0.4 s. Time and memory grow with the number of branches times the values that are live across them: 200 values across 100,000 instructions with many branches take about 0.8 s. test/large_shaders.stet prints these times.
+A shader of 1,000 instructions takes about 0.3 ms, and one of a million about 0.5 s. Time and memory grow with the number of branches times the values that are live across them: 200 values across 100,000 instructions with many branches take about a second. test/large_shaders.stet prints these times.
+
+So `optimize` and `analyze` take a second argument, `max_live`, and fail with `TooManyLiveValues` past it. The default of 2^24 keeps that part of the memory under about 1 GB. The rest grows with the size of the bytecode, so bound that too if it isn't trusted.
 
 ## What's proved, and what's only tested
-Proved:
-- No bytes can make `decode` panic or loop forever, short of running out of memory.
-- Given the links between values, the search marks everything that's linked from something varying. Everything that it marks has a chain of links back to the root that stands for the pixels' own values, and following that chain ends.
+The numbers are those of the rules in NOTES.md.
 
-That the links are the right ones is only tested, so the pass as a whole isn't proved sound. These are tested on thousands of random shaders:
-- Pixels never disagree on a value that's marked shared, and every wait that part of a group reaches is flagged. A separate plain processor is the judge.
-- The marks and flags are exactly those of a separate plain analysis, including for values that are carried out of loops.
-- An optimized shader gives the same outputs and memory as the original.
-- It has no more private registers than the original, and just as many as a pixel needs at its busiest instruction. Another order of instructions might need fewer.
+### Proved
+- **Shared values, loops and waits (1, 2 and 4).** pass/model is a model processor that runs a shader's blocks and values, for a group of any size and with any inputs. In every run of it:
+  - Active pixels never disagree on a value that's marked shared, when they make it or read it.
+  - A merge is marked varying if pixels come to it by different paths or at different times, as when they leave a loop unevenly.
+  - A wait that only part of the group reaches is flagged. `optimize` refuses every shader that has a flag.
 
-The wording of the chains, the simulator, and the round trips through bytecode and text are tested too. It's checked on every call that an optimized shader is well formed, and gives the shared unit nothing private outside a vote.
+  The proof starts after `flow` and `ssa`. That their blocks and values mean what the instructions do is only tested, and that includes giving a merge to each register that's carried out of a loop. The model panics where it finds that they can't be right, and the proof leaves out such a run.
+- **Chains (5).** A value has a chain of causes just if it's marked varying, and the chain ends at a `pixel`, an `input` or an `atomic_add` in the shader. The causes along the way are only tested.
+- **No crashes (7).** No bytes can make `optimize` panic or loop forever, short of running out of memory. Nor can any shader do that to `analyze` or `lower`, and no text can make `assemble` panic.
+- **The place of damage (7).** A bad opcode or operand tag is at the byte that's named, and a cut is within one instruction of it. The exact offset of a cut is only tested. `Shader.of` accepts just the instructions that are each sound and that nest properly.
+- **Parts of the lowering (3 and 6).** The lowering as a whole isn't proved to keep what a shader draws.
+  - Dropping unneeded work keeps every output, store, atomic, wait and branch, in order. That it keeps their operands is only tested.
+  - Liveness follows each read that it's told of all the way back to its writes.
+  - The copies where paths meet give each register its source's value and change no other, given that their targets differ.
+  - Only varying values get private registers. A value gets a register that's free, and a new one only if none is. That a register is freed at the right time is only tested.
+- **The simulator** always ends, and its indexes are in range.
+
+### Checked on every call
+`lower` fails with `PassBug` if its shader is malformed, gives the shared unit something private outside a vote, or has more private registers than the original (6). It does the same if its count of a value's reads is off, or it frees a value that has no register. That no shader causes these is only tested.
+
+### Only tested
+These are tested on thousands of random shaders, with groups of up to 64 pixels, up to 245 registers and numbers from the whole range:
+- The model draws, differs and hangs just as a separate plain processor does, which runs the instructions themselves. That processor also judges the marks and flags that the public calls give.
+- The marks and flags are exactly those of a separate plain analysis, so nothing is varying or flagged without need.
+- An optimized shader gives the same outputs and memory as the original (3). If it hangs, that's at the same wait, and the two also agree when they're run past it.
+- It has just as many private registers as a pixel needs at its busiest instruction (6). Another order of instructions might need fewer.
+
+Shaders with dead code and endless loops are tested too, as are the wording of the chains, what the simulator computes, and the round trips through bytecode and text.

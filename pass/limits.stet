@@ -6,7 +6,7 @@ must not panic
 // sum, which a megabyte of bytecode can take into the billions.
 pub type LiveLimit = Size
 
-// A shader that just fits this can take about 800 MB.
+// A shader that just fits this can take about 1 GB.
 pub const default_max_live: LiveLimit = 1 << 24
 
 pub data TooManyLiveValues { max_live: LiveLimit }
