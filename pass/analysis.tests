@@ -195,6 +195,19 @@ test waits {
   "if r1; if r0; stop; end; else; wait; end; wait"          => "whole split"
 }
 
+test "a split doesn't flag a wait that none of its pixels can get to while they're apart" {
+  expect waits(
+    each(
+      "loop; wait; if r0; break; end; output 1; break; end",
+      "loop; wait; if r0; stop; end; break; end",
+      "if r1; if r0; stop; end; output 1; stop; end; wait",
+      "if r1; if r0; stop; else; stop; end; end; wait",
+      "loop; if r1; if r0; continue; end; continue; end; wait; end",
+      "loop; wait; if r1; if r0; break; end; break; end; end",
+    )
+  ) == "whole"
+}
+
 test "a flagged wait has a chain of causes" {
   analysis = analyze(shader_from("r0 = pixel; wait; if r0; stop; end; wait"))
   expect analysis.wait_causes(5).map(cause => (cause.at, cause.reason))
