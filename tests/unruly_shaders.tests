@@ -51,7 +51,7 @@ fn unruly_lines(edit rng: random.Rng, depth: Int, can_break: Bool, can_continue:
   text
 }
 
-fn unruly_shader(seed: Int) -> Shader {
+pub fn unruly_shader(seed: Int) -> Shader {
   var rng = random.new(seed)
   parts = List.filled_by(3, _ => unruly_lines(edit rng, 0, false, false))
   assemble("r0 = input 0\n{parts.join("")}output r1\noutput r2")
