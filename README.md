@@ -79,7 +79,7 @@ Every value is 32 bits. An operand is a private register (`r0` to `r65535`), a s
 Step a loop's counter in its `next` part, and it stays shared even if only some pixels `continue`.
 
 ## How it works
-The files are in pass/. `flow` cuts the shader into blocks, and `ssa` gives each value a number. `dependences` links each value to what would make it vary, and `spread` follows those links from the pixels' own values. Then `simplify` drops what nothing needs, `delay` tries an order that holds values for less time, `allocate` chooses registers, and `lower` writes the result. `rules` states what has to be marked, and the proofs/ folders beside the code have what each stage knows of its tables.
+The files are in pass/. `flow` cuts the shader into blocks, and `ssa` gives each value a number. `dependences` links each value to what would make it vary, with `exits` to say which pixels may be missing where, and `spread` follows those links from the pixels' own values. Then `simplify` drops what nothing needs, `delay` tries an order that holds values for less time, `allocate` chooses registers, and `lower` writes the result. `rules` states what has to be marked, and the proofs/ folders beside the code have what each stage knows of its tables.
 
 A shader of 1,000 instructions takes about 0.3 ms, and one of a million about 0.5 s. Time and memory grow with the number of branches times the values that are live across them: 200 values across 100,000 instructions with many branches take about a second. test/large_shaders.stet prints these times.
 
@@ -111,7 +111,8 @@ The numbers are those of the rules in NOTES.md.
 ### Only tested
 These are tested on thousands of random shaders, with groups of up to 64 pixels, up to 245 registers and numbers from the whole range:
 - The model draws, differs and hangs just as a separate plain processor does, which runs the instructions themselves. That processor also judges the marks and flags that the public calls give.
-- The marks and flags are exactly those of a separate plain analysis, so nothing is varying or flagged without need.
+- The marks are exactly those of a separate plain analysis. It follows where values come from, so a value can be varying though the pixels always agree on it.
+- A wait is flagged only if a search of every path finds one that takes a pixel there without another.
 - An optimized shader gives the same outputs and memory as the original (3). If it hangs, that's at the same wait, and the two also agree when they're run past it.
 - It has just as many private registers as a pixel needs at its busiest instruction (6). Another order of instructions might need fewer.
 

@@ -6,7 +6,7 @@
 
 must not panic
 
-part rules, proofs/dependences
+part exits, rules, proofs/dependences
 
 import ./flow { Construct, Exit, Flow }
 import ./limits { TooLarge, table_number }
@@ -31,19 +31,35 @@ pub type Fact =
 // A `wait`, and the fact that some of the group's pixels are inactive there.
 pub data Wait { at: u32, is_split: Node }
 
-// The facts that say why some pixels may be inactive in a block.
+// The facts that say why a pixel that's active in a block may be without some others.
 pub data Absences {
   in_other_arm: Node = never_true,  // They took another arm of an `if` in the innermost loop.
   skipping: Node = never_true,      // They took a `continue` in this round of that loop.
-  outside_loop: Node = never_true,  // They have left that loop, or never entered it.
+  left_loop: Node = never_true,     // They have left that loop.
+  outside_loop: Node = never_true,  // They never entered it.
   stopped: Node = never_true,
 }
 
-// The facts about one block. `arrive_apart` says that pixels get to it by different paths, or at
-// different times. In the first block of an `if` or a `loop`, `is_uneven` says that the `if` splits
-// the group, or that pixels leave the loop at different times.
+// A pixel that jumps takes its absences with it, and gains more as it waits. These are the facts so
+// far about those that wait at the innermost loop's next part, or after its end.
+pub data Landings {
+  apart_at_next: Node = never_true,       // They don't all get there by one `continue`.
+  left_at_next: Node = never_true,        // Others have left the loop.
+  stopped_at_next: Node = never_true,     // Others have stopped.
+  stopped_after_loop: Node = never_true,  // The same, for those that have left the loop.
+}
+
+// The first jump of each kind that can take a pixel out of an arm, or out of a part of a loop.
+pub data Jumps { skip_round: u32? = none, leave_loop: u32? = none, stop: u32? = none }
+
+// The facts about one block. `jumps` has those that come before it in its own arm or part.
+// `arrive_apart` says that pixels get to it by different paths, or at different times. In the first
+// block of an `if` or a `loop`, `is_uneven` says that the `if` splits the group, or that pixels
+// leave the loop at different times.
 pub data BlockFacts {
   absent: Absences = Absences {},
+  landings: Landings = Landings {},
+  jumps: Jumps = Jumps {},
   arrive_apart: Node = never_true,
   is_uneven: Node = never_true,
 }
@@ -169,78 +185,6 @@ fn Walk.add_waits(edit self, edit waits: List<Wait>, block: Int, absent: Absence
   }
 }
 
-// Moves past the exit of the last of these blocks, and returns the facts about the next one.
-fn Walk.cross_exit(edit self, blocks: [BlockFacts]) -> BlockFacts fails TooLarge {
-  proved require 0 < blocks.size <= @flow.blocks.size and @knows(blocks)
-  claim if succeeds { @extends(old self) and @knows_block(result, blocks.size) }
-  claim every marks: Spread {
-    if succeeds and @is_obeyed_by(marks) {
-      (old self).is_obeyed_by(marks) and marks_exit(marks, @flow, @ssa, blocks, result)
-    }
-  }
-
-  (flow, ssa) = (@flow, @ssa)
-  block = blocks.size - 1
-  (at, here) = (flow.blocks[block].end, blocks[block].absent)
-  match flow.blocks[block].exit {
-    :begin_if => {
-      condition = ssa.steps.row(block).last().map(step => step.operands[0]) else never_true
-      splits = @follows(:splits(at), condition)
-      absent = Absences { ..here, in_other_arm: @either(here.in_other_arm, splits) }
-      BlockFacts { absent, is_uneven: splits }
-    }
-    :begin_else => BlockFacts { absent: blocks[flow.construct_at(block).opening + 1].absent }
-    :end_if => {
-      Construct { opening, middle, .. } = flow.construct_at(block)
-      skipping = @either(blocks[middle].absent.skipping, here.skipping)
-      stopped = @either(blocks[middle].absent.stopped, here.stopped)
-      absent = Absences { ..blocks[opening].absent, skipping, stopped }
-      BlockFacts { absent, arrive_apart: blocks[opening + 1].is_uneven }
-    }
-    :begin_loop => @enter_loop(here)
-    :begin_next => BlockFacts {
-      absent: Absences { ..here, skipping: never_true },
-      arrive_apart: here.skipping,
-    }
-    :end_loop => {
-      opening = flow.construct_at(block).opening
-      start = blocks[opening + 1]
-      @link(here.stopped, start.absent.stopped)
-      absent = Absences { ..blocks[opening].absent, stopped: start.absent.stopped }
-      BlockFacts { absent, arrive_apart: start.is_uneven }
-    }
-
-    // Even a break under a shared condition is uneven if some pixels have skipped past it.
-    :leave_loop if flow.is_reached[block] => {
-      some_break = @follows(:some_break(at), @round_is_split(here))
-      @link(some_break, blocks[flow.construct_at(block).opening + 1].is_uneven)
-      BlockFacts { absent: here }
-    }
-    :skip_round if flow.is_reached[block] => {
-      skipping = @follows(:some_continue(at), @round_is_split(here))
-      BlockFacts { absent: Absences { ..here, skipping } }
-    }
-    :stop if flow.is_reached[block] => {
-      stopped = @follows(:some_stop(at), @group_is_split(here))
-      BlockFacts { absent: Absences { ..here, stopped } }
-    }
-    :leave_loop | :skip_round | :stop | :finish => BlockFacts { absent: here }
-  }
-}
-
-// A `break` or a `stop` later in the loop leaves pixels out of the whole of its next round, so
-// these two facts get their links as the walk comes to them.
-fn Walk.enter_loop(edit self, before: Absences) -> BlockFacts fails TooLarge {
-  proved require @has_all(before)
-
-  (is_uneven, stopped) = (@add_fact(:any_of), @add_fact(:any_of))
-  @link(before.stopped, stopped)
-
-  never_entered = @either(@round_is_split(before), before.outside_loop)
-  outside_loop = @either(never_entered, is_uneven)
-  BlockFacts { absent: Absences { outside_loop, stopped }, is_uneven }
-}
-
 fn Walk.group_is_split(edit self, absent: Absences) -> Node fails TooLarge {
   proved require @has_all(absent)
   claim if succeeds { @extends(old self) and @has(result) }
@@ -250,7 +194,14 @@ fn Walk.group_is_split(edit self, absent: Absences) -> Node fails TooLarge {
     }
   }
 
-  @either(@round_is_split(absent), @either(absent.outside_loop, absent.stopped))
+  @either(@some_are_parked(absent), absent.stopped)
+}
+
+// Whether some pixels are inactive that haven't stopped, and so would sit out a loop begun here.
+fn Walk.some_are_parked(edit self, absent: Absences) -> Node fails TooLarge {
+  proved require @has_all(absent)
+
+  @either(@round_is_split(absent), @either(absent.left_loop, absent.outside_loop))
 }
 
 // Whether some pixels that are still in the innermost loop are inactive.

@@ -65,16 +65,44 @@ pub spec fn splits_round(marks: Spread, absent: Absences) -> Bool {
   marks.has(absent.in_other_arm) or marks.has(absent.skipping)
 }
 
+pub spec fn parks_some(marks: Spread, absent: Absences) -> Bool {
+  splits_round(marks, absent) or marks.has(absent.left_loop) or marks.has(absent.outside_loop)
+}
+
 pub spec fn splits_group(marks: Spread, absent: Absences) -> Bool {
-  splits_round(marks, absent) or marks.has(absent.outside_loop) or marks.has(absent.stopped)
+  parks_some(marks, absent) or marks.has(absent.stopped)
 }
 
 // Whether each absence that's marked in `from` is also marked in `to`.
 pub spec fn carries(marks: Spread, from: Absences, to: Absences) -> Bool {
+  carries_parked(marks, from, to) and carries_gone(marks, from, to)
+}
+
+// The same, for just the absences that are due to the constructs around a block.
+pub spec fn carries_parked(marks: Spread, from: Absences, to: Absences) -> Bool {
   marks.implies(from.in_other_arm, to.in_other_arm)
-    and marks.implies(from.skipping, to.skipping)
     and marks.implies(from.outside_loop, to.outside_loop)
+}
+
+// The same, for just those that are due to jumps.
+pub spec fn carries_gone(marks: Spread, from: Absences, to: Absences) -> Bool {
+  marks.implies(from.skipping, to.skipping)
+    and marks.implies(from.left_loop, to.left_loop)
     and marks.implies(from.stopped, to.stopped)
+}
+
+pub spec fn carries_landings(marks: Spread, from: Landings, to: Landings) -> Bool {
+  marks.implies(from.apart_at_next, to.apart_at_next)
+    and marks.implies(from.left_at_next, to.left_at_next)
+    and marks.implies(from.stopped_at_next, to.stopped_at_next)
+    and marks.implies(from.stopped_after_loop, to.stopped_after_loop)
+}
+
+// Whether `to` has each kind of jump that `from` has.
+pub spec fn keeps_jumps(from: Jumps, to: Jumps) -> Bool {
+  (from.skip_round is none or to.skip_round is not none)
+    and (from.leave_loop is none or to.leave_loop is not none)
+    and (from.stop is none or to.stop is not none)
 }
 
 // What the exit of the last of `blocks` means for the block after it, whose facts are `next`.
@@ -87,29 +115,24 @@ pub spec fn marks_exit(
 ) -> Bool {
   block = blocks.size - 1
   if not 0 <= block < flow.blocks.size { return false }
-  (exit, here, after) = (flow.blocks[block].exit, blocks[block].absent, next.absent)
+  (exit, here) = (flow.blocks[block].exit, blocks[block])
   is_reached = flow.is_reached.get(block) == true
   match exit {
-    :begin_if => carries(marks, here, after)
-      and marks.implies(next.is_uneven, after.in_other_arm)
+    :begin_if => enters_arm(marks, here, next)
+      and marks.implies(next.is_uneven, next.absent.in_other_arm)
       and if ssa.steps.spec_row(block).last() is some(step) {
         marks.implies(step.operands[0], next.is_uneven)
       }
-    :begin_loop => marks.implies(here.stopped, after.stopped)
-      and marks.implies(here.outside_loop, after.outside_loop)
-      and marks.implies(next.is_uneven, after.outside_loop)
-      and if splits_round(marks, here) { marks.has(after.outside_loop) }
-    :begin_next => carries(marks, Absences { ..here, skipping: never_true }, after)
-      and marks.implies(here.skipping, next.arrive_apart)
-    :skip_round => carries(marks, here, after)
-      and if is_reached and splits_round(marks, here) { marks.has(after.skipping) }
-    :stop => carries(marks, here, after)
-      and if is_reached and splits_group(marks, here) { marks.has(after.stopped) }
-    :leave_loop if not is_reached => carries(marks, here, after)
+    :begin_loop => marks.implies(here.absent.stopped, next.absent.stopped)
+      and if parks_some(marks, here.absent) { marks.has(next.absent.outside_loop) }
+    :begin_next => marks_next(marks, here, is_reached, next)
+    :skip_round | :leave_loop | :stop if not is_reached => goes_past_jump(marks, here, next)
+    :skip_round => goes_past_jump(marks, here, next) and marks_continue(marks, here, next)
+    :stop => goes_past_jump(marks, here, next) and marks_stop(marks, here, next)
     :begin_else | :end_if | :end_loop | :leave_loop => {
       number = flow.blocks[block].construct else return false
       construct = flow.constructs.get(number) else return false
-      marks_inner_exit(marks, exit, construct, blocks, next)
+      marks_inner_exit(marks, flow, construct, blocks, next)
     }
     :finish => true
   }
@@ -118,29 +141,135 @@ pub spec fn marks_exit(
 // The same, for an exit that depends on how its `if` or `loop` began.
 pub spec fn marks_inner_exit(
   marks: Spread,
-  exit: Exit,
+  flow: Flow,
   construct: Construct,
   blocks: [BlockFacts],
   next: BlockFacts,
 ) -> Bool {
-  if construct.opening + 1 >= blocks.size { return false }
-  (before, start) = (blocks[construct.opening].absent, blocks[construct.opening + 1])
-  (here, after) = (blocks[blocks.size - 1].absent, next.absent)
-  match exit {
-    :begin_else => carries(marks, start.absent, after)
-    :end_if => construct.middle < blocks.size
-      and carries(
-        marks,
-        Absences { ..here, in_other_arm: before.in_other_arm, outside_loop: before.outside_loop },
-        after,
-      )
-      and marks.implies(blocks[construct.middle].absent.skipping, after.skipping)
-      and marks.implies(blocks[construct.middle].absent.stopped, after.stopped)
-      and marks.implies(start.is_uneven, next.arrive_apart)
-    :end_loop => marks.implies(here.stopped, start.absent.stopped)
-      and carries(marks, Absences { ..before, stopped: start.absent.stopped }, after)
-      and marks.implies(start.is_uneven, next.arrive_apart)
-    else => carries(marks, here, after)
-      and if splits_round(marks, here) { marks.has(start.is_uneven) }
+  block = blocks.size - 1
+  if not construct.opening < block < flow.blocks.size { return false }
+  (before, start, here) = (blocks[construct.opening], blocks[construct.opening + 1], blocks[block])
+  exit = flow.blocks[block].exit
+  if exit is :begin_else { return enters_arm(marks, start, next) }
+  if exit is :leave_loop {
+    return goes_past_jump(marks, here, next) and marks_break(marks, here, start.is_uneven, next)
   }
+
+  middle = blocks.get(construct.middle) else return false
+  is_reached = flow.is_reached.get(block) == true
+  carries_parked(marks, before.absent, next.absent)
+    and keeps_jumps(before.jumps, next.jumps)
+    and marks.implies(start.is_uneven, next.arrive_apart)
+    and if exit is :end_if {
+      first_is_reached = flow.is_reached.get(construct.middle) == true
+      marks_arm(marks, middle, first_is_reached, start.is_uneven, here.jumps, next)
+        and marks_arm(marks, here, is_reached, start.is_uneven, middle.jumps, next)
+    } else {
+      marks_round(marks, here, is_reached, start)
+        and carries_gone(
+          marks,
+          Absences { ..before.absent, stopped: start.landings.stopped_after_loop },
+          next.absent,
+        )
+        and carries_landings(marks, before.landings, next.landings)
+        and if middle.jumps.stop is not none or here.jumps.stop is not none {
+          marks_stop(marks, before, next)
+        }
+    }
+}
+
+pub spec fn enters_arm(marks: Spread, before: BlockFacts, next: BlockFacts) -> Bool {
+  carries(marks, before.absent, next.absent)
+    and carries_landings(marks, before.landings, next.landings)
+}
+
+// What the end of one arm means after its `if`, given the jumps out of the other arm.
+pub spec fn marks_arm(
+  marks: Spread,
+  arm: BlockFacts,
+  is_reached: Bool,
+  splits: Node,
+  other: Jumps,
+  next: BlockFacts,
+) -> Bool {
+  some_continue = marks.has(splits) and other.skip_round is not none
+  some_break = marks.has(splits) and other.leave_loop is not none
+  some_stop = marks.has(splits) and other.stop is not none
+  keeps_jumps(arm.jumps, next.jumps)
+    and carries_landings(marks, arm.landings, next.landings)
+    and if is_reached {
+      carries_gone(marks, arm.absent, next.absent)
+        and if some_continue { marks.has(next.absent.skipping) }
+        and if some_break { marks.has(next.absent.left_loop) }
+        and if some_stop { marks.has(next.absent.stopped) }
+    }
+    and if arm.jumps.skip_round is not none {
+      if some_break { marks.has(next.landings.left_at_next) }
+        and if some_stop { marks.has(next.landings.stopped_at_next) }
+    }
+    and if arm.jumps.leave_loop is not none and some_stop {
+      marks.has(next.landings.stopped_after_loop)
+    }
+}
+
+// A next part gets the pixels from the end of the loop's body, and those that took a `continue`.
+pub spec fn marks_next(
+  marks: Spread,
+  body: BlockFacts,
+  is_reached: Bool,
+  next: BlockFacts,
+) -> Bool {
+  marks.implies(body.absent.outside_loop, next.absent.outside_loop)
+    and marks.implies(body.landings.apart_at_next, next.arrive_apart)
+    and marks.implies(body.landings.left_at_next, next.absent.left_loop)
+    and marks.implies(body.landings.stopped_at_next, next.absent.stopped)
+    and marks.implies(body.landings.stopped_after_loop, next.landings.stopped_after_loop)
+    and if is_reached {
+      carries_gone(marks, Absences { ..body.absent, skipping: never_true }, next.absent)
+    }
+}
+
+// What the end of a round means for the start of the loop.
+pub spec fn marks_round(
+  marks: Spread,
+  last: BlockFacts,
+  is_reached: Bool,
+  start: BlockFacts,
+) -> Bool {
+  marks.implies(last.landings.stopped_after_loop, start.landings.stopped_after_loop)
+    and if is_reached {
+      carries_gone(marks, Absences { ..last.absent, skipping: never_true }, start.absent)
+    }
+}
+
+// No pixel is active just after a jump, but the others are still where they were.
+pub spec fn goes_past_jump(marks: Spread, here: BlockFacts, next: BlockFacts) -> Bool {
+  carries_parked(marks, here.absent, next.absent)
+    and carries_landings(marks, here.landings, next.landings)
+    and keeps_jumps(here.jumps, next.jumps)
+}
+
+pub spec fn marks_continue(marks: Spread, here: BlockFacts, next: BlockFacts) -> Bool {
+  next.jumps.skip_round is not none
+    and marks.implies(here.absent.left_loop, next.landings.left_at_next)
+    and marks.implies(here.absent.stopped, next.landings.stopped_at_next)
+    and if splits_round(marks, here.absent) { marks.has(next.landings.apart_at_next) }
+}
+
+pub spec fn marks_break(
+  marks: Spread,
+  here: BlockFacts,
+  is_uneven: Node,
+  next: BlockFacts,
+) -> Bool {
+  next.jumps.leave_loop is not none
+    and marks.implies(here.absent.skipping, next.landings.left_at_next)
+    and marks.implies(here.absent.stopped, next.landings.stopped_after_loop)
+    and if splits_round(marks, here.absent) { marks.has(is_uneven) }
+}
+
+pub spec fn marks_stop(marks: Spread, here: BlockFacts, next: BlockFacts) -> Bool {
+  next.jumps.stop is not none
+    and marks.implies(here.absent.skipping, next.landings.stopped_at_next)
+    and marks.implies(here.absent.left_loop, next.landings.stopped_after_loop)
 }

@@ -1,7 +1,5 @@
 // A slow, plain version of the analysis. Running shaders shows that nothing is wrongly marked
-// shared.
-// This shows the other half: that nothing is marked varying or flagged unless the rules call for
-// it.
+// shared. This shows the other half: that nothing is marked varying unless the rules call for it.
 //
 // It walks the tree with a mark for each register, and repeats each loop until nothing changes.
 
@@ -15,23 +13,18 @@ data Content { made_at: Text, varies: Bool }
 type Registers = List<Content>
 
 // What's known at a point. `registers` is none if no pixel can get there.
-data State {
-  registers: Registers?,
-  in_split_arm: Bool = false,
-  has_skipped: Bool = false,
-  has_left: Bool = false,
-  has_stopped: Bool = false,
-}
+data State { registers: Registers?, in_split_arm: Bool = false, has_skipped: Bool = false }
 
 // What has happened so far in one round of a loop.
 data Round {
   breaks: List<Registers> = [],
   continues: List<Registers> = [],
+  continues_apart: Bool = false,
   is_uneven: Bool = false,
   written: Set<Int> = Set(),
 }
 
-data Marks { places: Map<Place, Sharing> = Map(), split_waits: Set<Int> = Set() }
+data Marks { places: Map<Place, Sharing> = Map() }
 
 fn Marks.walk(edit self, statements: [Statement], edit state: State, edit round: Round) {
   for statement in statements {
@@ -43,20 +36,17 @@ fn Marks.walk(edit self, statements: [Statement], edit state: State, edit round:
     for i, is_varying in operands { @mark(:operand(at, i), is_varying) }
 
     round_is_split = state.in_split_arm or state.has_skipped
-    group_is_split = round_is_split or state.has_left or state.has_stopped
     match instruction.op {
       :begin_if => @branch(statement, operands[0], edit state, edit round)
       :begin_loop => @repeat(statement, edit state, edit round)
-      :wait => if group_is_split { @split_waits.add(at) }
       :leave_loop => {
         round.breaks.push(registers)
         round.is_uneven = round.is_uneven or round_is_split
       }
       :skip_round => {
         round.continues.push(registers)
-        state.has_skipped = round_is_split
+        round.continues_apart = round.continues_apart or round_is_split
       }
-      :stop => state.has_stopped = group_is_split
       else => {}
     }
 
@@ -88,33 +78,40 @@ fn Marks.branch(
 ) {
   var first = State { ..state, in_split_arm: state.in_split_arm or splits }
   var second = copy first
-  @walk(statement.first, edit first, edit round)
-  @walk(statement.second, edit second, edit round)
+  first_skips = @walk_arm(statement.first, edit first, edit round)
+  second_skips = @walk_arm(statement.second, edit second, edit round)
   state.registers = meet(paths_of(first) + paths_of(second), splits, "after {statement.at}")
-  state.has_skipped = first.has_skipped or second.has_skipped
-  state.has_stopped = first.has_stopped or second.has_stopped
+  state.has_skipped = ends_without_some(first, splits and second_skips)
+    or ends_without_some(second, splits and first_skips)
+}
+
+// Returns whether a pixel can leave the arm by a `continue`.
+fn Marks.walk_arm(
+  edit self,
+  statements: [Statement],
+  edit state: State,
+  edit round: Round,
+) -> Bool {
+  count = round.continues.size
+  @walk(statements, edit state, edit round)
+  round.continues.size > count
+}
+
+fn ends_without_some(arm: State, others_skip: Bool) -> Bool {
+  arm.registers is not none and (arm.has_skipped or others_skip)
 }
 
 fn Marks.repeat(edit self, statement: Statement, edit state: State, edit outer: Round) {
-  var start = State {
-    registers: state.registers,
-    has_left: state.has_left or state.in_split_arm or state.has_skipped,
-    has_stopped: state.has_stopped,
-  }
-
+  var start = State { registers: state.registers }
   loop {
     var here = copy start, round = Round {}
     @walk(statement.first, edit here, edit round)
-    here.registers = meet(round.continues + paths_of(here), here.has_skipped, "next {statement.at}")
+    here.registers =
+      meet(round.continues + paths_of(here), round.continues_apart, "next {statement.at}")
     here.has_skipped = false
     @walk(statement.second, edit here, edit round)
 
-    var again = State {
-      ..start,
-      has_left: start.has_left or round.is_uneven,
-      has_stopped: here.has_stopped,
-    }
-
+    var again = copy start
     if here.registers is some(last) and edit again.registers is some(contents) {
       for n in round.written {
         contents[n] = Content {
@@ -139,7 +136,6 @@ fn Marks.repeat(edit self, statement: Statement, edit state: State, edit outer: 
       }
     }
 
-    state.has_stopped = here.has_stopped
     outer.written.add_all(round.written)
     return
   }
@@ -158,7 +154,7 @@ fn meet(paths: [Registers], arrive_apart: Bool, made_at: Str) -> Registers? {
   })
 }
 
-test "the analysis gives exactly the plain version's marks and flags" {
+test "the analysis gives exactly the plain version's marks" {
   var shared_count = 0, varying_count = 0
   for seed in 0..1000 {
     shader = random_trial(seed).shader
@@ -173,7 +169,6 @@ test "the analysis gives exactly the plain version's marks and flags" {
     marks.walk(tree_of(shader), edit state, edit round)
 
     analysis = analyze(shader)
-    expect analysis.split_waits().map(at => Int(at)) == marks.split_waits.keys().sorted()
     for at in 0..shader.instructions.size {
       for place in [Place.result(at), :operand(at, 0), :operand(at, 1), :operand(at, 2)] {
         expect (seed, place, analysis.sharing(place)) == (seed, place, marks.places.get(place))

@@ -5,9 +5,10 @@
 // and panics where it finds that they can't. Its tests show that it draws what the shader does.
 
 import ../analysis { Analysis }
+import ../dependences { Jumps, keeps_jumps, marks_next, marks_round }
 import ../flow { Construct }
 import ./block { Machine }
-import ./presence { Pixel, are_accounted_for, arrive_together, moved }
+import ./presence { Pixel, are_accounted_for, arrive_together, is_allowed_by, moved }
 import ./values { Copies, World }
 
 // A shader may never end, so the run is cut off after `max_blocks`, which can be any number.
@@ -46,7 +47,7 @@ type Group { pixels: List<Pixel>, machine: Machine, max_blocks: Size }
 // the innermost loop.
 spec fn fits(pixels: [Pixel], analysis: Analysis, block: Int, in_loop: Int?) -> Bool {
   is_uneven = in_loop is some(first) and analysis.holds(analysis.facts(first).is_uneven)
-  are_accounted_for(pixels, analysis.dependences.spread, analysis.facts(block).absent, is_uneven)
+  are_accounted_for(pixels, analysis.dependences.spread, analysis.facts(block), is_uneven)
 }
 
 // The same at a block's start, where pixels may also have come by different ways.
@@ -55,15 +56,26 @@ spec fn fits_start(pixels: [Pixel], analysis: Analysis, block: Int, in_loop: Int
     and (arrive_together(pixels) or analysis.holds(analysis.facts(block).arrive_apart))
 }
 
-// Whether only the pixels that were active have moved, and only by their own jumps.
-spec fn only_active_moved(before: [Pixel], after: [Pixel]) -> Bool {
+// Whether only the pixels that were active have moved, and only by these jumps.
+spec fn only_active_moved(before: [Pixel], after: [Pixel], jumps: Jumps) -> Bool {
   after.size == before.size and every i in 0..before.size {
     if before[i].presence is :active {
-      after[i].presence is not :in_other_arm | :outside_loop
+      is_allowed_by(jumps, after[i].presence)
     } else {
       after[i] == before[i]
     }
   }
+}
+
+// The same, for getting past a jump, an `if` or a `loop`, from one block of a part to a later one.
+spec fn moved_on(before: [Pixel], after: [Pixel], analysis: Analysis, from: Int, to: Int) -> Bool {
+  only_active_moved(before, after, analysis.facts(to).jumps)
+    and keeps_jumps(analysis.facts(from).jumps, analysis.facts(to).jumps)
+}
+
+spec fn can_be_in(pixels: [Pixel], analysis: Analysis, block: Int) -> Bool {
+  analysis.flow.is_reached.get(block) == true
+    or every pixel in pixels { pixel.presence is not :active }
 }
 
 // Runs the whole shader, an arm of an `if` or a part of a `loop`, up to the exit of its last block.
@@ -75,13 +87,15 @@ fn Group.run_part(edit self, analysis: Analysis, first: Int, last: Int, in_loop:
     0 <= last < analysis.flow.blocks.size
       and fits(@pixels, analysis, last, in_loop)
       and arrive_together(@pixels)
-      and only_active_moved(old @pixels, @pixels)
+      and can_be_in(@pixels, analysis, last)
+      and only_active_moved(old @pixels, @pixels, analysis.facts(last).jumps)
   }
 
   var block = first
   loop {
     // This is the heart of the proof: whenever pixels are apart, a marked fact says why.
     invariant @machine.bears_out(analysis) and fits_start(@pixels, analysis, block, in_loop)
+    invariant only_active_moved(old @pixels, @pixels, analysis.facts(block).jumps)
 
     exit = analysis.flow.blocks[block].exit
     @run_block(analysis, block, in_loop)
@@ -100,10 +114,14 @@ fn Group.run_block(edit self, analysis: Analysis, block: Int, in_loop: Int?) fai
   proved require 0 <= block < analysis.flow.blocks.size
   proved require @machine.bears_out(analysis) and fits_start(@pixels, analysis, block, in_loop)
   claim @machine.bears_out(analysis)
-  claim fits(@pixels, analysis, block, in_loop) and only_active_moved(old @pixels, @pixels)
-  claim if succeeds { arrive_together(@pixels) }
+  claim fits(@pixels, analysis, block, in_loop)
+    and only_active_moved(old @pixels, @pixels, Jumps {})
+  claim if succeeds {
+    arrive_together(@pixels) and can_be_in(@pixels, analysis, block)
+  }
 
   if not @pixels.any(pixel => pixel.presence is :active) { return }
+  if not analysis.flow.is_reached[block] { panic("Flow knows which blocks can be reached") }
   if @machine.runs.size >= @max_blocks { fail CutOff {} }
   last_run = @machine.runs.size
   @machine.run_block(analysis, block, @pixels)
@@ -118,14 +136,12 @@ fn Group.run_block(edit self, analysis: Analysis, block: Int, in_loop: Int?) fai
 fn Group.jump(edit self, analysis: Analysis, block: Int, in_loop: Int?) -> Int {
   proved require 0 <= block < analysis.flow.blocks.size
   proved require fits(@pixels, analysis, block, in_loop) and arrive_together(@pixels)
+  proved require can_be_in(@pixels, analysis, block)
   claim identical(@machine, old @machine)
-  claim fits_start(@pixels, analysis, result, in_loop) and only_active_moved(old @pixels, @pixels)
+  claim fits_start(@pixels, analysis, result, in_loop)
+    and moved_on(old @pixels, @pixels, analysis, block, result)
 
   flow = analysis.flow
-  if not flow.is_reached[block] and @pixels.any(pixel => pixel.presence is :active) {
-    panic("Flow knows which blocks can be reached")
-  }
-
   @pixels = match flow.blocks[block].exit {
     :leave_loop if in_loop == flow.construct_at(block).opening + 1 =>
       moved(@pixels, :active, :left_loop)
@@ -144,7 +160,8 @@ fn Group.branch(edit self, analysis: Analysis, block: Int, in_loop: Int?) -> Int
   proved require fits(@pixels, analysis, block, in_loop) and arrive_together(@pixels)
   claim @machine.bears_out(analysis)
   claim if succeeds {
-    fits_start(@pixels, analysis, result, in_loop) and only_active_moved(old @pixels, @pixels)
+    fits_start(@pixels, analysis, result, in_loop)
+      and moved_on(old @pixels, @pixels, analysis, block, result)
   }
 
   Construct { middle, closing, .. } = analysis.flow.construct_at(block)
@@ -202,10 +219,20 @@ fn Group.repeat(edit self, analysis: Analysis, block: Int, in_loop: Int?) -> Int
   proved require fits(@pixels, analysis, block, in_loop) and arrive_together(@pixels)
   claim @machine.bears_out(analysis)
   claim if succeeds {
-    fits_start(@pixels, analysis, result, in_loop) and only_active_moved(old @pixels, @pixels)
+    fits_start(@pixels, analysis, result, in_loop)
+      and moved_on(old @pixels, @pixels, analysis, block, result)
   }
 
   Construct { middle, closing, .. } = analysis.flow.construct_at(block)
+  spec (marks, start) = (analysis.dependences.spread, analysis.facts(block + 1))
+  prove marks_next(
+    marks,
+    analysis.facts(middle),
+    analysis.flow.is_reached[middle],
+    analysis.facts(middle + 1),
+  )
+  prove marks_round(marks, analysis.facts(closing), analysis.flow.is_reached[closing], start)
+
   entry = @pixels
   @pixels = entry.map(pixel => {
     if pixel.presence is :active | :stopped {
@@ -215,12 +242,15 @@ fn Group.repeat(edit self, analysis: Analysis, block: Int, in_loop: Int?) -> Int
     }
   })
 
+  spec has_stop =
+    analysis.facts(middle).jumps.stop is not none or analysis.facts(closing).jumps.stop is not none
   while @pixels.any(pixel => pixel.presence is :active) {
     invariant @machine.bears_out(analysis) and fits(@pixels, analysis, block + 1, block + 1)
     invariant arrive_together(@pixels) and @pixels.size == entry.size
     invariant every i in 0..entry.size {
       match entry[i].presence {
-        :active => @pixels[i].presence is :active | :left_loop | :stopped
+        :active => @pixels[i].presence is :active | :left_loop
+          or (has_stop and @pixels[i].presence is :stopped)
         :stopped => @pixels[i].presence is :stopped
         else => @pixels[i].presence is :outside_loop
       }
@@ -235,5 +265,8 @@ fn Group.repeat(edit self, analysis: Analysis, block: Int, in_loop: Int?) -> Int
   left = moved(@pixels, :left_loop, :active)
   @pixels =
     List.filled_by(entry.size, i => if entry[i].presence is :active { left[i] } else { entry[i] })
+  prove moved_on(entry, @pixels, analysis, block, closing + 1)
+  prove arrive_together(@pixels) or analysis.holds(analysis.facts(block + 1).is_uneven)
+  prove fits(@pixels, analysis, closing + 1, in_loop)
   closing + 1
 }

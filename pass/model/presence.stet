@@ -1,6 +1,6 @@
 // Where each pixel of a group is, and what the analysis has to have marked when they differ.
 
-import ../dependences { Absences }
+import ../dependences { BlockFacts, Jumps }
 import ../spread { Spread }
 
 // This is seen from the innermost loop, so a pixel that's parked anywhere outside it is just
@@ -17,11 +17,11 @@ pub data Pixel { presence: Presence, last_run: Int }
 pub spec fn are_accounted_for(
   pixels: [Pixel],
   marks: Spread,
-  absent: Absences,
+  facts: BlockFacts,
   is_uneven: Bool,
 ) -> Bool {
-  (not is_uneven or marks.has(absent.outside_loop)) and every one in pixels {
-    every other in pixels { is_accounted_for(one, other, marks, absent, is_uneven) }
+  every one in pixels {
+    every other in pixels { is_accounted_for(one, other, marks, facts, is_uneven) }
   }
 }
 
@@ -29,19 +29,37 @@ pub spec fn is_accounted_for(
   one: Pixel,
   other: Pixel,
   marks: Spread,
-  absent: Absences,
+  facts: BlockFacts,
   is_uneven: Bool,
 ) -> Bool {
-  is_in_round = one.presence is :active | :in_other_arm
-  is_in_loop = is_in_round or one.presence is :skipping
+  (absent, landings) = (facts.absent, facts.landings)
+  (is_active, is_skipping) = (one.presence is :active, one.presence is :skipping)
+  is_in_round = is_active or one.presence is :in_other_arm
+  is_in_loop = is_in_round or is_skipping
   left_apart = one.presence == other.presence and one.last_run != other.last_run
   match other.presence {
     :active => true
-    :in_other_arm => if one.presence is :active { marks.has(absent.in_other_arm) }
-    :skipping => if is_in_round or left_apart { marks.has(absent.skipping) }
-    :left_loop => if is_in_loop or left_apart { is_uneven }
+    :in_other_arm => if is_active { marks.has(absent.in_other_arm) }
+    :skipping => (not is_active or marks.has(absent.skipping))
+      and if is_in_round or left_apart { marks.has(landings.apart_at_next) }
+    :left_loop => (not is_active or marks.has(absent.left_loop))
+      and (not is_skipping or marks.has(landings.left_at_next))
+      and if is_in_loop or left_apart { is_uneven }
     :outside_loop => if is_in_loop { marks.has(absent.outside_loop) }
-    :stopped => if one.presence is not :stopped { marks.has(absent.stopped) }
+    :stopped => (not is_active or marks.has(absent.stopped))
+      and (not is_skipping or marks.has(landings.stopped_at_next))
+      and if one.presence is :left_loop { marks.has(landings.stopped_after_loop) }
+  }
+}
+
+// Whether a pixel that was active at the start of an arm or a part can be here by these jumps.
+pub spec fn is_allowed_by(jumps: Jumps, presence: Presence) -> Bool {
+  match presence {
+    :active => true
+    :skipping => jumps.skip_round is not none
+    :left_loop => jumps.leave_loop is not none
+    :stopped => jumps.stop is not none
+    :in_other_arm | :outside_loop => false
   }
 }
 

@@ -41,22 +41,53 @@ spec fn Walk.is_fact(self, node: Node) -> Bool { 0 < node - @ssa.origins.size < 
 spec fn Walk.has_all(self, absent: Absences) -> Bool {
   @has(absent.in_other_arm)
     and @has(absent.skipping)
+    and @has(absent.left_loop)
     and @has(absent.outside_loop)
     and @has(absent.stopped)
+}
+
+spec fn Walk.has_landings(self, landings: Landings) -> Bool {
+  @has(landings.apart_at_next)
+    and @has(landings.left_at_next)
+    and @has(landings.stopped_at_next)
+    and @has(landings.stopped_after_loop)
+}
+
+spec fn are_in_text(jumps: Jumps, flow: Flow) -> Bool {
+  is_before_end(jumps.skip_round, flow)
+    and is_before_end(jumps.leave_loop, flow)
+    and is_before_end(jumps.stop, flow)
+}
+
+spec fn is_before_end(jump: u32?, flow: Flow) -> Bool {
+  if jump is some(at) { at < flow.text_size() } else { true }
 }
 
 spec fn Walk.knows(self, blocks: [BlockFacts]) -> Bool {
   every block, facts in blocks { @knows_block(facts, block) }
 }
 
-// The start of a loop has two facts of its own, which can take more links.
 spec fn Walk.knows_block(self, facts: BlockFacts, block: Int) -> Bool {
+  @knows_all(facts)
+    and if @flow.blocks.get(block - 1) is some(before) and before.exit is :begin_loop {
+      @starts_loop(facts)
+    }
+}
+
+spec fn Walk.knows_all(self, facts: BlockFacts) -> Bool {
   @has_all(facts.absent)
+    and @has_landings(facts.landings)
+    and are_in_text(facts.jumps, @flow)
     and @has(facts.arrive_apart)
     and @has(facts.is_uneven)
-    and if @flow.blocks.get(block - 1) is some(before) and before.exit is :begin_loop {
-      @is_fact(facts.is_uneven) and @is_fact(facts.absent.stopped)
-    }
+}
+
+// The start of a loop has four facts of its own, which can take more links.
+spec fn Walk.starts_loop(self, facts: BlockFacts) -> Bool {
+  @is_fact(facts.is_uneven)
+    and @is_fact(facts.absent.left_loop)
+    and @is_fact(facts.absent.stopped)
+    and @is_fact(facts.landings.stopped_after_loop)
 }
 
 spec fn Walk.extends(self, before: Walk) -> Bool {
