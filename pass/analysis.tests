@@ -134,6 +134,13 @@ test "a chain names the continue that made a break uneven" {
   ) == [(7, :carried_out(1)), (6, :some_break), (4, :some_continue), (3, :splits), (0, :per_pixel)]
 }
 
+test "a chain doesn't go the long way round because of the branches in between" {
+  start = "r0 = pixel; r1 = input 0; r1 = add r1, 1; r1 = add r1, 1;"
+  nest = "if r0; if 1; if 1; if 1; if r1; wait; end; end; end; end; end"
+  expect analyze(shader_from(start + nest)).wait_causes(9).map(cause => (cause.at, cause.reason))
+    == [(4, :splits), (0, :per_pixel)]
+}
+
 // Checks a chain against the shader's text and the marks.
 fn expect_true_chain(analysis: Analysis, causes: [Cause]) {
   expect causes.find_where(cause => cause.reason is :per_pixel) == causes.size - 1
