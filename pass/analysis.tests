@@ -176,6 +176,20 @@ test "every varying value has a true chain of causes, and no other has one" {
   }
 }
 
+// If no link offers a shorter chain than the one that's given, then no series of links does.
+test "every chain has as few causes as can be" {
+  for seed in 0..1000 {
+    analysis = analyze(random_trial(seed).shader)
+    spread = analysis.dependences.spread
+    for Link { cause, effect } in spread.links {
+      if not spread.varies(cause) { continue }
+      rest = if cause == spread.root { 0 } else { analysis.causes_of(cause).size }
+      offered = rest + Int(analysis.cause_at(effect, cause) is not none)
+      expect (seed, effect, analysis.causes_of(effect).size <= offered) == (seed, effect, true)
+    }
+  }
+}
+
 // Says which waits are flagged. r0 varies and r1 is shared.
 fn waits(code: Str) -> Text {
   analysis = analyze(shader_from("r0 = input 0; r1 = uniform 0; {code}"))
