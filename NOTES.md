@@ -22,7 +22,7 @@
 - When several pixels store to one address at once, the one with the highest number wins. `first` gives the value of the active pixel with the lowest.
 - The analysis follows where values come from, and not what they equal. So `sub r0, r0` is varying if r0 is, and so is a register that both arms of a split branch set to the same number.
 - A wait is flagged just if some path takes one pixel there without another, where any `if` can go either way and a varying one can go both. So one under a varying condition is flagged even if the pixels happen to agree.
-- A varying value can have several chains of causes. The one that's given has the fewest links.
+- A varying value can have several chains of causes. The one that's given has the fewest causes, and the same goes for a flagged wait.
 - Code that no path reaches has no marks or flags, and is left out of the optimized shader.
 - The pass makes pixels read an input again, or puts a calculation off, only if the shader then needs fewer private registers.
 - The pass doesn't try to save shared registers at the cost of private ones. It fails if it would need more than the 65,536 that bytecode can name.

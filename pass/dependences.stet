@@ -22,7 +22,7 @@ const never_true: Node = zero
 // The numbers are positions of instructions.
 pub type Fact =
   | pixels_differ       // The root of all variation.
-  | any_of              // One of the facts that link to this holds.
+  | any_of              // One of the facts that link to this holds. Chains don't show it.
   | splits(u32)         // This `if` sends pixels both ways.
   | some_continue(u32)  // Some pixels take this `continue`, while others go on with the round.
   | some_break(u32)     // Some pixels take this `break`, while others stay in the loop.
@@ -105,7 +105,12 @@ pub fn Dependences.of(flow: Flow, ssa: Ssa) -> Dependences fails TooLarge {
   spec ended = walk
   Walk { facts, links, .. } = take walk
   _ = table_number(links.size)
-  spread = Spread.of(table_number(root + facts.size), links, root)
+  spread = Spread.of(
+    table_number(root + facts.size),
+    links,
+    root,
+    node => facts.get(Int(node) - root) is some(:any_of),
+  )
   prove ended.is_obeyed_by(spread)
   Dependences { facts, waits, spread, blocks: proof_only(blocks) }
 }

@@ -45,8 +45,16 @@ spec fn are_within(links: [Link], node_count: Int) -> Bool {
     and every link in links { link.cause < node_count and link.effect < node_count }
 }
 
-// Searches breadth first from `root`, the one node that varies without a cause.
-pub fn Spread.of(node_count: u32, take links: List<Link>, root: u32) -> Spread {
+spec fn unreached(arrivals: [Arrival?]) -> Int { arrivals.count(arrival => arrival is none) }
+
+// Searches breadth first from `root`, the one node that varies without a cause. A hidden node adds
+// nothing to the length of a chain.
+pub fn Spread.of(
+  node_count: u32,
+  take links: List<Link>,
+  root: u32,
+  is_hidden: pure fn(u32) -> Bool,
+) -> Spread {
   proved require root < node_count and are_within(links, node_count)
   claim never panics
   claim terminates
@@ -65,20 +73,25 @@ pub fn Spread.of(node_count: u32, take links: List<Link>, root: u32) -> Spread {
   chains = LinkChains.of(node_count, links)
   var arrivals = List<Arrival?>.filled(node_count, none)
   arrivals[root] = Arrival { link: 0, distance: 0 }
-  var queue: List<u32> = [root], done: Size = 0
-  while done < queue.size {
+  var queue = Deque.of([root])
+  while queue.pop_front() is some(cause) {
     invariant every node in queue { node < node_count and arrivals[node] is not none }
     invariant every arrival in arrivals {
-      if arrival is some(found) { found.distance < queue.size }
+      if arrival is some(found) { found.distance + unreached(arrivals) < node_count }
     }
 
-    decreases node_count - done
+    // A link that's yet to be followed has its cause in the queue.
+    invariant every link in links {
+      arrivals[link.cause] is none or arrivals[link.effect] is not none or queue.has(link.cause)
+    }
 
-    cause = queue[done]
+    decreases unreached(arrivals) + queue.size
+
     reached = arrivals[cause] else panic("only a node that varies is queued")
+    spec work = unreached(arrivals) + queue.size
     var left = chains.last[cause]
     while left > 0 {
-      invariant arrivals[cause] == reached and done < queue.size and queue[done] == cause
+      invariant arrivals[cause] == reached and unreached(arrivals) + queue.size == work
       invariant left <= links.size and (left == 0 or links[left - 1].cause == cause)
 
       // The links from this node that are already behind `left` have been followed.
@@ -86,33 +99,30 @@ pub fn Spread.of(node_count: u32, take links: List<Link>, root: u32) -> Spread {
         if links[k].cause == cause { arrivals[links[k].effect] is not none }
       }
 
-      // Any other link that's yet to be followed has its cause in the queue.
       invariant every link in links {
         arrivals[link.cause] is none
           or arrivals[link.effect] is not none
-          or queue[done..].has(link.cause)
+          or link.cause == cause
+          or queue.has(link.cause)
       }
-
-      invariant queue.size + arrivals.count(arrival => arrival is none) == node_count
 
       decreases left
 
       effect = links[left - 1].effect
       if arrivals[effect] is none {
         arrivals[effect] = Arrival { link: left - 1, distance: reached.distance + 1 }
-        queue.push(effect)
+        if is_hidden(effect) { queue.push_front(effect) } else { queue.push_back(effect) }
       }
 
       left = chains.previous[left - 1]
     }
-
-    done += 1
   }
 
   Spread { links, root, arrivals }
 }
 
-// Returns a shortest chain from a node back to the root, or nothing if the node doesn't vary.
+// Returns a chain from a node back to the root, or nothing if the node doesn't vary. No other has
+// fewer nodes that aren't hidden.
 pub fn Spread.chain(self, node: u32) -> List<u32> {
   proved require node < @node_count()
   claim terminates

@@ -2,7 +2,7 @@ type Node = u32 where it < 8
 
 test "each chain is as short as can be" (pairs: List<(Node, Node)>) {
   links = pairs.map(((cause, effect)) => Link { cause, effect })
-  spread = Spread.of(8, links, 0)
+  spread = Spread.of(8, links, 0, _ => false)
 
   // After n passes, `found` has the nodes that are within n links of the root.
   var found: List<u32> = [0]
