@@ -54,3 +54,8 @@ test complaint {
   "add r0, r1"        => "line 1: the result has to go to a register"
   "// a note\nloop\n" => "line 2: this has no `end`"
 }
+
+test "a long chain of else-ifs has a listing of a fair size" {
+  shader = assemble("if r0\nelse\n".repeat(2000) + "end\n".repeat(2000))
+  expect listing(shader).size < 1_000_000
+}
