@@ -59,3 +59,22 @@ test "a long chain of else-ifs has a listing of a fair size" {
   shader = assemble("if r0\nelse\n".repeat(2000) + "end\n".repeat(2000))
   expect listing(shader).size < 1_000_000
 }
+
+type Depth = Int where 0 <= it <= 100
+
+test "however a shader nests, its listing has short lines and reads back" (
+  levels: List<(Bool, Depth)>,
+  operand: Operand,
+) {
+  word = operand_text(operand)
+  var text = "r65535 = select {word}, {word}, {word}\n"
+  for (is_loop, depth) in levels.first_items(8) {
+    opening = if is_loop { "loop\nnext\n" } else { "if {word}\nelse\n" }
+    text = opening.repeat(depth) + text + "end\n".repeat(depth)
+  }
+
+  shader = assemble(text)
+  lines = listing(shader).lines().map(line => line.size)
+  expect lines.size == shader.instructions.size and lines.all(size => size <= 120)
+  expect assemble(listing(shader)) == shader
+}
