@@ -29,4 +29,5 @@
 - The pass refuses a shader whose live values, added up over the starts of its blocks, go past `max_live`. An `if` or a `loop` makes three blocks, and a jump makes one. If only the order that puts calculations off goes past it, the first order is kept.
 - The pass fails with `TooLarge` if one of its tables would need more than 32 bits to number its parts, and with `PassBug` if a check of its own work fails.
 - Bytecode that's cut short is refused with the offset of the count or the instruction that isn't all there.
+- A listing is indented for the first 32 levels of nesting, and no further.
 - The simulator gives up after a million repeats of loops, unless its caller passes another `max_repeats`.

@@ -81,12 +81,15 @@ fn operand_of(word: Str) -> Operand? {
   :literal(if number < 0 { u32.wrap(try i32.of(number)) } else { try u32.of(number) })
 }
 
+// With no limit, a listing's size would grow with the square of the shader's depth.
+const max_indent = 32
+
 // Returns text that `assemble` turns back into the same shader.
 pub fn listing(shader: Shader) -> Text {
   var text = "", depth = 0
   for instruction in shader.instructions {
     if instruction.op is :begin_else | :begin_next | :end { depth -= 1 }
-    for _ in 0..depth { text.add("  ") }
+    for _ in 0..min(depth, max_indent) { text.add("  ") }
     text.add("{instruction_text(instruction)}\n")
     if instruction.op is :begin_if | :begin_else | :begin_loop | :begin_next { depth += 1 }
   }
