@@ -4,8 +4,9 @@
 - **The spec gives no bytecode and no processor,** so both are invented here. Control flow is structured (`if`, `loop`, `break` and so on, with no `goto`), because that settles where a split group comes together again.
 - **Is a value varying when it's carried out of an uneven loop but is the same on every round,** such as a constant that's set inside the loop? The spec says "counts as varying" with no exception, so it is, though that can cost a private register.
 - **Does a pixel that has stopped still count at a wait?** Here it does, which is the safer reading: a wait after a `stop` that only some pixels take is flagged.
-- **How few is "as few private registers as possible"?** The true minimum over every order of instructions is NP-hard to find. The pass picks an order by a rule of thumb, and uses the exact minimum for that order.
-- **How large a shader does the pass have to take?** The spec gives no limit, but with none, 1.6 MB of bytecode can ask for hundreds of gigabytes, against rule 7. So it refuses one past `max_live`, which a caller can raise. The default of 2^24 is a guess at what a renderer can spare.
+- **How few is "as few private registers as possible"?** The true minimum over every order of instructions is NP-hard to find. The pass picks an order by a rule of thumb, and uses the exact minimum for that order. It never moves a `load`, so loads that are all made first and then summed each hold a register, even with no `store` between them.
+- **How large a shader does the pass have to take?** The spec gives no limit, but with none, 1.6 MB of bytecode can ask for hundreds of gigabytes, against rule 7. So it refuses one past `max_live`, which a caller can raise. The default of 2^24 is a guess at what a renderer can spare, and lets 50 KB of bytecode take 2.3 GB. Half of it would halve that, but refuse 200 live values across 100,000 instructions with many branches.
+- **May the optimized shader be much longer than the original?** Here it may, since the spec asks only for few private registers. A value that's shared inside an uneven loop is copied out at every `break`, so 2,000 such values and 2,700 breaks turn 42 KB into 38 MB. Keeping such values private would be shorter, and could take more registers.
 
 ## Rules that must always hold
 1. A value is marked shared only if all the active pixels agree on it, whatever the inputs are.

@@ -83,7 +83,7 @@ The files are in pass/. `flow` cuts the shader into blocks, and `ssa` gives each
 
 A shader of 1,000 instructions takes about 0.3 ms, and one of a million about 0.5 s. Time and memory grow with the number of branches times the values that are live across them: 200 values across 100,000 instructions with many branches take about a second. test/large_shaders.stet prints these times.
 
-So `optimize` and `analyze` take a second argument, `max_live`, and fail with `TooManyLiveValues` past it. The default of 2^24 keeps that part of the memory under about 1 GB. The rest grows with the size of the bytecode, so bound that too if it isn't trusted.
+So `optimize` and `analyze` take a second argument, `max_live`, and fail with `TooManyLiveValues` past it. Allow about 140 bytes of memory for each unit of `max_live`. At the default of 2^24 that's 2.3 GB, which 50 KB of hostile bytecode can reach, so pass less if you can't spare it. The rest of the memory is up to about 250 bytes for each byte of bytecode, so bound that too if it isn't trusted.
 
 ## What's proved, and what's only tested
 The numbers are those of the rules in NOTES.md.
