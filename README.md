@@ -86,7 +86,7 @@ A shader of 1,000 instructions takes about 0.3 ms, and one of a million about 0.
 So `optimize` and `analyze` take a second argument, `max_live`, and fail with `TooManyLiveValues` past it. Allow about 140 bytes of memory for each unit of `max_live`. At the default of 2^24 that's 2.3 GB, which 50 KB of hostile bytecode can reach, so pass less if you can't spare it. The rest of the memory is up to about 250 bytes for each byte of bytecode, so bound that too if it isn't trusted.
 
 ## What's proved, and what's only tested
-The numbers are those of the rules in NOTES.md.
+The numbers are those of the rules in NOTES.md. The proofs say what's true of an answer or a refusal. That `decode` and `optimize` accept the shaders that they should is only tested.
 
 ### Proved
 - **Shared values, loops and waits (1, 2 and 4).** pass/model is a model processor that runs a shader's blocks and values, for a group of any size and with any inputs. In every run of it:
@@ -95,15 +95,15 @@ The numbers are those of the rules in NOTES.md.
   - A wait that only part of the group reaches is flagged. `optimize` refuses every shader that has a flag.
 
   The proof starts after `flow` and `ssa`. That their blocks and values mean what the instructions do is only tested, and that includes giving a merge to each register that's carried out of a loop. The model panics where it finds that they can't be right, and the proof leaves out such a run.
-- **Chains (5).** A value has a chain of causes just if it's marked varying, and the chain ends at a `pixel`, an `input` or an `atomic_add` in the shader. The causes along the way are only tested.
+- **Chains (5).** A value has a chain of causes just if it's marked varying, and the chain ends at a `pixel`, an `input` or an `atomic_add` in the shader. The causes along the way are only tested, as are the chains of flagged waits and that a chain is the shortest.
 - **No crashes (7).** No bytes can make `optimize` panic or loop forever, short of running out of memory. Nor can any shader do that to `analyze` or `lower`, and no text can make `assemble` panic.
-- **The place of damage (7).** A bad opcode or operand tag is at the byte that's named, and a cut is within one instruction of it. The exact offset of a cut is only tested. `Shader.of` accepts just the instructions that are each sound and that nest properly.
+- **The place of damage (7).** A byte that's blamed really isn't an opcode or an operand tag, and bytecode that's called cut short ends within one instruction of the offset. That the exact place is right is only tested. `Shader.of` accepts just the instructions that nest properly and each pass its check of their operands. That check is only tested.
 - **Parts of the lowering (3 and 6).** The lowering as a whole isn't proved to keep what a shader draws.
   - Dropping unneeded work keeps every output, store, atomic, wait and branch, in order. That it keeps their operands is only tested.
-  - Liveness follows each read that it's told of all the way back to its writes.
+  - Liveness follows each read that it has recorded all the way back to its writes. Recording them is only tested.
   - The copies where paths meet give each register its source's value and change no other, given that their targets differ.
-  - Only varying values get private registers. A value gets a register that's free, and a new one only if none is. That a register is freed at the right time is only tested.
-- **The simulator** always ends, and its indexes are in range.
+  - Only varying values get private registers. A value gets a register that's free, and a new one only if none is. Freeing a register at the right time, and writing the choices into the shader, are only tested.
+- **The simulator** always ends, and its indexes are in range. That its checks of its own state never panic is only tested.
 
 ### Checked on every call
 `lower` fails with `PassBug` if its shader is malformed, gives the shared unit something private outside a vote, or has more private registers than the original (6). It does the same if its count of a value's reads is off, or it frees a value that has no register. That no shader causes these is only tested.
