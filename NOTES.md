@@ -1,23 +1,38 @@
 # Notes
 
 ## Open questions about the spec
-- **The spec gives no bytecode and no processor,** so both are invented here. Control flow is structured (`if`, `loop`, `break` and so on, with no `goto`), because that settles where a split group comes together again.
-- **Is a value varying when it's carried out of an uneven loop but is the same on every round,** such as a constant that's set inside the loop? The spec says "counts as varying" with no exception, so it is, though that can cost a private register.
-- **Does a pixel that has stopped still count at a wait?** Here it does, which is the safer reading: a wait after a `stop` that only some pixels take is flagged.
-- **How few is "as few private registers as possible"?** The true minimum over every order of instructions is NP-hard to find. The pass picks an order by a rule of thumb, and uses the exact minimum for that order. It never moves a `load`, so loads that are all made first and then summed each hold a register, even with no `store` between them.
-- **How large a shader does the pass have to take?** The spec gives no limit, but with none, 1.6 MB of bytecode can ask for hundreds of gigabytes, against rule 7. So it refuses one past `max_live`, which a caller can raise. The default of 2^24 is a guess at what a renderer can spare, and lets 50 KB of bytecode take 2.3 GB. Half of it would halve that, but refuse 200 live values across 100,000 instructions with many branches.
-- **May the optimized shader be much longer than the original?** Here it may, since the spec asks only for few private registers. A value that's shared inside an uneven loop is copied out at every `break`, so 2,000 such values and 2,700 breaks turn 42 KB into 38 MB. Keeping such values private would be shorter, and could take more registers.
+- **Is a value displaced if it has a shared register, but the pixels have to work it out** because one of its operands was displaced? Here it is, since it takes the pixels' time and, briefly, a private register.
+- **Is a setting still made again if its index comes from a load, a vote or a merge, or if it's itself merged or carried out of a loop?** Here it isn't, since something else would have to be held in its place. It's held or displaced, as a load is.
 
 ## Rules that must always hold
 1. A value is marked shared only if all the active pixels agree on it, whatever the inputs are.
 2. A value that's carried out of a loop that pixels leave at different times is varying.
-3. The optimized shader draws exactly what the original drew.
+3. At every budget of shared registers, the optimized shader draws exactly what the original drew.
 4. A wait that only part of the group can reach is always flagged.
 5. Every varying value has a chain of causes, which ends at something that really is each pixel's own. Nothing is called varying without one.
-6. No pixel holds more private registers than it has varying values to keep at once, or more than it did before the pass.
+6. At every budget, no pixel holds more private registers than it did before the pass. If nothing is displaced, it holds no more than it has varying values to keep at once, and no more than with no budget.
 7. Damaged bytecode is refused with the place and the reason, and never crashes the renderer.
+8. The optimized shader never names a shared register outside the budget, and no shader is refused for lack of them.
 
 ## Other rules
+The owner has settled these six readings of the spec:
+- The bytecode and the processor are invented here. Control flow is structured (`if`, `loop`, `break` and so on, with no `goto`), because that settles where a split group comes together again.
+- A value that's carried out of an uneven loop is varying even if it's the same on every round, such as a constant that's set inside the loop.
+- A pixel that has stopped still counts at a wait, so a wait after a `stop` that only some pixels take is flagged.
+- "As few private registers as possible" means the exact minimum for an order of instructions that's picked by a rule of thumb. Loads stay where they are, so those that are all made first and then summed each hold a register.
+- The pass refuses a shader past `max_live`, whose default stays at 2^24.
+- The optimized shader may be much longer than the original. A value that's shared inside an uneven loop is copied out at every `break`, so 2,000 such values and 2,700 breaks turn 42 KB into 38 MB.
+
+These are about a budget of shared registers. The *usual result* is the one that the pass gives when it has all the shared registers that it wants.
+- If the usual result fits the budget, it's the result, byte for byte.
+- Otherwise settings, and values that are calculated from settings and literals, are made where they're read, and again for later reads. Shared values that still don't fit are displaced to private registers. Which values are made again, and which are displaced, is a rule of thumb.
+- If the usual result has P private registers and is K shared ones over the budget, the result has at most P + K + 1.
+- The result has at most four times as many instructions as the usual result or the original, whichever is longer. If bytecode can't name the usual result's shared registers, it's four times the original.
+- If the pass finds no other result within those limits and rule 6, it returns the original as it is, with any dead code, and every shared value is displaced.
+- Displaced values are listed by their positions in the original, in rising order and once each. A merged value has the position of the `loop`, `next` or `end` where its paths meet, as in a chain of causes. A `move` or an unneeded value that the pass drops isn't listed.
+- Marks, chains of causes and flagged waits don't depend on the budget.
+
+And the rest:
 - Registers and the group's memory start as 0, and a read past the end of the inputs or the uniforms gives 0.
 - No calculation faults. Integers wrap. `div`, `rem` and `lt` are signed, `x / 0` is 0 and `x % 0` is x. `shr` shifts in zeros, and a shift's count is taken modulo 32. There's one NaN, and `to_int` rounds toward 0, saturates, and turns NaN into 0.
 - When several pixels store to one address at once, the one with the highest number wins. `first` gives the value of the active pixel with the lowest.
@@ -26,7 +41,7 @@
 - A varying value can have several chains of causes. The one that's given has the fewest causes, and the same goes for a flagged wait.
 - Code that no path reaches has no marks or flags, and is left out of the optimized shader.
 - The pass makes pixels read an input again, or puts a calculation off, only if the shader then needs fewer private registers.
-- The pass doesn't try to save shared registers at the cost of private ones. It fails if it would need more than the 65,536 that bytecode can name.
+- The pass only saves shared registers when it's over its budget.
 - The pass refuses a shader whose live values, added up over the starts of its blocks, go past `max_live`. An `if` or a `loop` makes three blocks, and a jump makes one. If only the order that puts calculations off goes past it, the first order is kept.
 - The pass fails with `TooLarge` if one of its tables would need more than 32 bits to number its parts, and with `PassBug` if a check of its own work fails.
 - Bytecode that's cut short is refused with the offset of the count or the instruction that isn't all there.
