@@ -1,9 +1,12 @@
+import fnv
 import ../processor/assembly { listing }
+import ../processor/bytecode { encode }
 import ../processor/machine
 import ../processor/shader { RegisterCounts }
 import ../tests/helpers { shader_from }
 import ../tests/plain_processor { observe }
 import ../tests/random_shaders { Trial, random_trial }
+import ../tests/unruly_shaders { unruly_shader }
 import ./analysis { analyze }
 
 fn lowered(code: Str) -> Text {
@@ -135,4 +138,17 @@ test "the first order is kept if putting work off would keep too much live" {
   shader = shader_from("{start} {"if 1; end;".repeat(10)} output r2")
   expect lower(analyze(shader)).registers().private == 2
   expect lower(analyze(shader, 30)).registers().private == 3
+}
+
+// The digests were taken before the pass had a budget. A change that's meant to improve the usual
+// result has to take new ones.
+test "the usual results are what they were, byte for byte" {
+  var random_code = List<u8>(), unruly_code = List<u8>()
+  for seed in 0..1000 {
+    random_code.extend(encode(lower(analyze(random_trial(seed).shader))))
+    unruly_code.extend(encode(lower(analyze(unruly_shader(seed)))))
+  }
+
+  expect fnv.hash_32(random_code) == 3384613381
+  expect fnv.hash_32(unruly_code) == 3128424246
 }
