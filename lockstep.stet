@@ -26,7 +26,6 @@ pub type Sharing = analysis.Sharing
 pub type Cause = analysis.Cause
 pub type Reason = analysis.Reason
 pub type AlreadyShared = analysis.AlreadyShared
-pub type TooManySharedRegisters = lowering.TooManySharedRegisters
 pub type PassBug = limits.PassBug
 pub type TooLarge = limits.TooLarge
 pub type TooManyLiveValues = limits.TooManyLiveValues
@@ -37,6 +36,21 @@ pub type LiveLimit = limits.LiveLimit
 
 pub const default_max_live: limits.LiveLimit = limits.default_max_live
 
+// With a budget of N, an optimized shader names only the first N shared registers.
+pub type SharedBudget = limits.SharedBudget
+
+pub const default_shared_budget: limits.SharedBudget = limits.max_registers
+
+// Nothing fails with this now that there's a budget. `optimize` and `lower` still list it, or a
+// caller that catches it wouldn't compile.
+pub data TooManySharedRegisters { needed: Size }
+
+TooManySharedRegisters is Shown {
+  fn text(self) -> Text {
+    "the shader needs {@needed} shared registers, and bytecode can only name {limits.max_registers}"
+  }
+}
+
 // The positions of the waits that only part of a group may reach, and why the first one is flagged.
 pub data SplitWaits { positions: List<Size>, explanation: Text }
 
@@ -46,9 +60,13 @@ SplitWaits is Shown {
   }
 }
 
-// Returns bytecode that draws the same, with its shared values in shared registers. It refuses a
-// shader that has a flagged wait, since that could hang the processor.
-pub fn optimize(code: [u8], max_live: LiveLimit = default_max_live) -> List<u8>
+// Returns bytecode that draws the same, with its shared values in shared registers as far as the
+// budget allows. It refuses a shader that has a flagged wait, since that could hang the processor.
+pub fn optimize(
+  code: [u8],
+  max_live: LiveLimit = default_max_live,
+  shared_budget: SharedBudget = default_shared_budget,
+) -> List<u8>
     fails Damaged | Invalid | AlreadyShared | SplitWaits | TooLarge | TooManyLiveValues | TooManySharedRegisters | PassBug {
   claim never panics
   claim terminates
@@ -61,7 +79,7 @@ pub fn optimize(code: [u8], max_live: LiveLimit = default_max_live) -> List<u8>
     fail SplitWaits { explanation: found.explain(found.wait_causes(first)), positions }
   }
 
-  encode(lower(found))
+  encode(lower(found, shared_budget))
 }
 
 // Marks each value as shared or varying, and flags the waits that only part of a group may reach.
@@ -70,11 +88,30 @@ pub fn analyze(take shader: Shader, max_live: LiveLimit = default_max_live) -> A
   analysis.analyze(shader, max_live)
 }
 
-// Returns a shader that does the same, in which only varying values have private registers. Unlike
-// `optimize`, it accepts flagged waits.
-pub fn lower(found: Analysis) -> Shader
+// Returns a shader that does the same, in which only varying and displaced values have private
+// registers. Unlike `optimize`, it accepts flagged waits.
+pub fn lower(found: Analysis, shared_budget: SharedBudget = default_shared_budget) -> Shader
     fails TooLarge | TooManyLiveValues | TooManySharedRegisters | PassBug {
-  lowering.lower(found)
+  claim if succeeds { result.registers().shared <= shared_budget }
+  claim if succeeds {
+    result.registers().private <= found.shader.registers().private
+  }
+
+  lowering.lower(found, shared_budget)
+}
+
+// Returns the positions of the values that are marked shared, but that `lower` leaves to the pixels
+// at this budget. A merged value is at the `loop`, `next` or `end` where its paths meet. This takes
+// as long as `lower` does.
+pub fn displaced(found: Analysis, shared_budget: SharedBudget) -> List<Size>
+    fails TooLarge | TooManyLiveValues | PassBug {
+  claim never panics
+  claim terminates
+  claim if succeeds {
+    every i in 1..result.size { result[i - 1] < result[i] }
+  }
+
+  lowering.fit(found, shared_budget).displaced.list()
 }
 
 // ## Shaders

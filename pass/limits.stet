@@ -1,6 +1,12 @@
-// The ways in which the pass can give up on a shader that's valid.
+// The limits on the pass, and the ways in which it can give up on a shader that's valid.
 
 must not panic
+
+// How many registers of each kind bytecode can name.
+pub const max_registers = 1 << 16
+
+// How many shared registers an optimized shader may name.
+pub type SharedBudget = Int where 0 <= it <= max_registers
 
 // A limit on the live values of all the blocks added up. The pass's time and memory grow with that
 // sum, which a megabyte of bytecode can take into the billions.

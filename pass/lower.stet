@@ -2,34 +2,58 @@
 
 must not panic
 
-import ../processor/shader { Instruction, Op, Operand, Shader, unused }
+part budget
+
+import bitset { BitSet }
+import ../processor/shader { Flaw, Instruction, Op, Operand, RegisterCounts, Shader, unused }
 import ./allocate { allocate_private, allocate_shared }
 import ./analysis { Analysis }
 import ./copies { Transfer, add_copies }
 import ./delay { delay }
 import ./flow { Flow }
-import ./limits { PassBug, TooLarge, TooManyLiveValues, table_number }
+import ./limits { PassBug, SharedBudget, TooLarge, TooManyLiveValues, max_registers, table_number }
 import ./registers { Registers, banks_of }
 import ./simplify { simplify }
-import ./ssa { Ssa, Step }
+import ./ssa { Ssa, Step, Value }
 
-const max_registers = 1 << 16
-
-pub data TooManySharedRegisters { needed: Size }
-
-TooManySharedRegisters is Shown {
-  fn text(self) -> Text {
-    "the shader needs {@needed} shared registers, and bytecode can only name {max_registers}"
-  }
+// Returns a shader that does the same, and names no more shared registers than the budget has.
+pub fn lower(analysis: Analysis, budget: SharedBudget = max_registers) -> Shader
+    fails PassBug | TooLarge | TooManyLiveValues {
+  fit(analysis, budget).shader
 }
 
-// Returns a shader that does the same, in which only varying values have private registers.
-pub fn lower(analysis: Analysis) -> Shader
-    fails PassBug | TooManySharedRegisters | TooLarge | TooManyLiveValues {
+// `displaced` has the positions in the original of the shared values that were left to the pixels.
+// Apart from those, only varying values have private registers.
+pub data Fitted { shader: Shader, displaced: BitSet = BitSet.new() }
+
+pub fn fit(analysis: Analysis, budget: SharedBudget) -> Fitted
+    fails PassBug | TooLarge | TooManyLiveValues {
   claim never panics
   claim terminates
+  claim if succeeds { result.shader.registers().shared <= budget }
   claim if succeeds {
-    result.registers().private <= analysis.shader.registers().private
+    result.shader.registers().private <= analysis.shader.registers().private
+  }
+
+  usual = lower_as_usual(analysis)
+  if usual.shader is some(shader) and shader.registers().shared <= budget {
+    return Fitted { shader }
+  }
+
+  squeeze(analysis, usual, budget)
+}
+
+// What the pass makes of a shader when it has all the shared registers that it wants. There's no
+// `shader` if that's more than bytecode can name.
+type Usual { ssa: Ssa, shared: Registers, private_count: u32, shader: Shader? }
+
+fn lower_as_usual(analysis: Analysis) -> Usual fails PassBug | TooLarge | TooManyLiveValues {
+  claim if succeeds {
+    result.ssa.fits(analysis.flow) and result.ssa.origins.size <= result.shared.value_count()
+  }
+
+  claim if succeeds and result.shader is some(shader) {
+    shader.registers().private <= analysis.shader.registers().private
   }
 
   flow = analysis.flow
@@ -48,20 +72,31 @@ pub fn lower(analysis: Analysis) -> Shader
   if thriftier is some(other) and other.count < private.count { (ssa, private) = (delayed, other) }
 
   shared = allocate_shared(ssa, flow, banks)
-  if shared.count > max_registers { fail TooManySharedRegisters { needed: shared.count } }
-
   if private.count > max_registers { too_many_private() }
-  code = write_code(ssa, flow, homes_of(ssa, private, shared))
-  lowered = Shader.of(code) catch invalid {
-    fail PassBug { what: "it wrote a bad shader, at {invalid}" }
+  shader = write_shader(ssa, flow, private, shared)
+  if shader is some(lowered) and lowered.registers().private > analysis.shader.registers().private {
+    too_many_private()
   }
 
-  if lowered.registers().private > analysis.shader.registers().private { too_many_private() }
-  lowered
+  Usual { ssa, shared, private_count: private.count, shader }
 }
 
 fn too_many_private() -> never fails PassBug {
   fail PassBug { what: "it needs more private registers than the shader had" }
+}
+
+// Returns none if bytecode can't name all the registers.
+fn write_shader(ssa: Ssa, flow: Flow, private: Registers, shared: Registers) -> Shader?
+    fails PassBug | TooLarge {
+  proved require ssa.fits(flow)
+  proved require ssa.origins.size <= min(private.value_count(), shared.value_count())
+
+  if max(private.count, shared.count) > max_registers { return none }
+  checked(write_code(ssa, flow, homes_of(ssa, private, shared)))
+}
+
+fn checked(take code: List<Instruction>) -> Shader fails PassBug {
+  Shader.of(code) catch invalid { fail PassBug { what: "it wrote a bad shader, at {invalid}" } }
 }
 
 // Returns the operand that stands for each value.

@@ -3,7 +3,7 @@ import ../processor/assembly { listing }
 import ../processor/bytecode { encode }
 import ../processor/machine
 import ../processor/shader { RegisterCounts }
-import ../tests/helpers { shader_from }
+import ../tests/helpers { shader_from, with_visible_waits }
 import ../tests/plain_processor { observe }
 import ../tests/random_shaders { Trial, random_trial }
 import ../tests/unruly_shaders { unruly_shader }
@@ -37,21 +37,16 @@ test "code that can't be reached is left out" {
   expect lowered("") == ""
 }
 
-test "a shader that needs more shared registers than bytecode can name is refused" {
+test "a shader that needs more shared registers than bytecode can name still does the same" {
   // Each arm needs its own 40,000 values, and the second's have to outlast the first.
   registers = List.filled_by(40_000, n => "r{n + 1}")
   makes = registers.map(register => "{register} = load 0;").join("")
   uses = registers.map(register => "output {register};").join("")
-  expect lower(
-    analyze(shader_from("r0 = pixel; {makes} if r0; {makes} {uses} else; {uses} end"))
-  ) fails TooManySharedRegisters { needed: 80_000 }
-}
-
-// Puts an output in place of each wait. A run then goes on past a split wait, and its outputs show
-// which pixels got to a wait, and when.
-fn with_visible_waits(shader: Shader) -> Shader {
-  mark = Instruction { op: :output, operands: [:literal(0x3a17_3a17), unused, unused] }
-  Shader.of(shader.instructions.map(other => if other.op is :wait { mark } else { other }))
+  shader = shader_from(
+    "store 0, 5; r0 = pixel; {makes} store 0, 6; if r0; {makes} {uses} else; {uses} end"
+  )
+  expect machine.run(lower(analyze(shader)), [[], []], [], 0).outputs
+    == [List.filled(40_000, u32(5)), List.filled(40_000, u32(6))]
 }
 
 test "a lowered shader does just what the original did, before and after a split wait" {

@@ -80,6 +80,16 @@ test "an unruly shader is lowered with no PassBug, and ends just as it did" {
   expect endings.has("split wait") and endings.has("endless") and endings.size > 1000
 }
 
+test "an unruly shader ends just as it did at any budget" {
+  for seed in 0..4000 {
+    shader = unruly_shader(seed)
+    (analysis, before) = (lockstep.analyze(shader), ending(shader))
+    for budget in 0..lockstep.lower(analysis).registers().shared {
+      expect (seed, budget, ending(lockstep.lower(analysis, budget))) == (seed, budget, before)
+    }
+  }
+}
+
 test "optimize never returns an unruly shader that hangs at a wait" {
   var accepted = 0
   for seed in 0..10_000 {

@@ -1,0 +1,113 @@
+// What a budget of shared registers promises, judged through the public calls.
+
+import ../lockstep { Analysis, Shader, analyze, displaced, encode, lower, optimize, run }
+import ./helpers { shader_from, with_visible_waits }
+import ./plain_processor { observe }
+import ./random_shaders { Trial, random_trial }
+
+fn outputs(shader: Shader, inputs: [u32], uniforms: [u32] = []) -> List<List<u32>> {
+  run(shader, inputs.map(input => copy [input][..]), uniforms).outputs
+}
+
+test "a load gives what it gave where the original had it" {
+  found = analyze(
+    shader_from(
+      "store 0, 5; store 1, 6; r1 = load 0; r2 = load 1; r0 = input 0; store 0, r0; store 1, r0; "
+        + "output r1; output r2"
+    )
+  )
+  expect lower(found, 2).registers().private == 1 and displaced(found, 2).is_empty()
+  expect lower(found, 1).registers().private <= 2
+  expect displaced(found, 1) is [2] | [3]
+  expect outputs(lower(found, each(0, 1, 2)), [1, 9]) == [[5, 6], [5, 6]]
+}
+
+test "a vote gives what it gave where the original had it" {
+  found = analyze(
+    shader_from(
+      "r0 = input 0; r1 = first r0; r2 = any r0; r3 = pixel; if r3; output r1; output r2; end"
+    )
+  )
+  expect outputs(lower(found, each(0, 1, 2)), [7, 0]) == [[], [7, 1]]
+}
+
+fn refusal(code: [u8], budget: lockstep.SharedBudget) -> Text {
+  _ = optimize(code, shared_budget: budget) catch problem { return "{problem}" }
+  "accepted"
+}
+
+test "a budget doesn't change which waits are flagged" {
+  source = "r0 = uniform 0; if r0; wait; end; output r0"
+  optimized = lockstep.decode(optimize(encode(shader_from(source)), shared_budget: 0))
+  expect optimized.registers() == lockstep.RegisterCounts { private: 1, shared: 0 }
+  expect displaced(analyze(shader_from(source)), 0) == [0]
+
+  split = encode(shader_from(source.replace("uniform", "input")))
+  expect refusal(split, each(0, 1, 65_536)).lines() == [
+    "only part of the group may reach the waits at [2]. For the first:",
+    "   1  if r0                    splits the group",
+    "   0  r0 = input 0             gives each pixel its own result",
+  ]
+}
+
+test "a loop's counter is displaced, and so is its merge at the start of the loop" {
+  found = analyze(
+    shader_from(
+      "r0 = input 0; loop; r1 = add r1, 1; r2 = lt r0, r1; if r2; break; end; end; output r1"
+    )
+  )
+  expect lower(found, 1) == lower(found) and lower(found, 1).registers().private == 1
+  expect lower(found, 0).registers().private == 2 and displaced(found, 0) == [1, 2]
+  expect outputs(lower(found, each(0, 1)), [2, 5]) == [[3], [6]]
+}
+
+// The budgets that are worth trying on a shader that usually takes this many shared registers.
+fn budgets_for(usual: Size) -> List<lockstep.SharedBudget> {
+  Set.of([0, 1, 2, 3, usual / 2, usual - 1, usual])
+    .keys()
+    .filter_map(budget => lockstep.SharedBudget.of(budget))
+}
+
+test "at every budget, a shader draws what it did, even past a split wait" {
+  for seed in 0..2000 {
+    trial = random_trial(seed)
+    found = analyze(trial.shader)
+    seen = observe(Trial { ..trial, shader: with_visible_waits(trial.shader) })
+    for budget in budgets_for(lower(found).registers().shared) {
+      outcome = run(with_visible_waits(lower(found, budget)), trial.pixels, trial.uniforms)
+      expect (seed, budget, outcome.outputs, outcome.memory)
+        == (seed, budget, seen.outputs, seen.memory)
+    }
+  }
+}
+
+// Returns the first of a budget's limits that a result breaks.
+fn broken_limit(found: Analysis, budget: lockstep.SharedBudget) -> Text? {
+  (original, usual, fitted) = (found.shader, lower(found), lower(found, budget))
+  (private, over) = (fitted.registers().private, usual.registers().shared - budget)
+  positions = displaced(found, budget)
+  if fitted.registers().shared > budget { return "the budget" }
+  if over <= 0 and (fitted != usual or not positions.is_empty()) { return "the usual result" }
+  if private > original.registers().private { return "the original's registers" }
+  if over > 0 and private > usual.registers().private + over + 1 { return "P + K + 1" }
+  if positions.is_empty() and private > usual.registers().private { return "nothing displaced" }
+  if fitted.instructions.size > 4 * max(usual.instructions.size, original.instructions.size) {
+    return "the length"
+  }
+
+  for at in positions {
+    is_meeting = original.instructions[at].op is :begin_loop | :begin_next | :end
+    if not is_meeting and found.sharing(:result(at)) != :shared { return "only shared values" }
+  }
+
+  none
+}
+
+test "at every budget, a shader keeps within the limits" {
+  for seed in 0..2000 {
+    found = analyze(random_trial(seed).shader)
+    for budget in budgets_for(lower(found).registers().shared) {
+      expect (seed, budget, broken_limit(found, budget)) == (seed, budget, none)
+    }
+  }
+}
