@@ -131,13 +131,13 @@ pub fn allocate_shared(ssa: Ssa, flow: Flow, banks: [Bank]) -> Registers fails P
 }
 
 // Time counts the steps and the ends of blocks, in the order of the text.
-fn start_time(ssa: Ssa, block: Int) -> Int {
+pub fn start_time(ssa: Ssa, block: Int) -> Int {
   proved require 0 <= block <= ssa.steps.count()
 
   ssa.steps.start(block) + block
 }
 
-fn end_time(ssa: Ssa, block: Int) -> Int {
+pub fn end_time(ssa: Ssa, block: Int) -> Int {
   proved require 0 <= block < ssa.steps.count()
   claim result == start_time(ssa, block) + ssa.steps.spec_row(block).size
   claim 0 <= result < start_time(ssa, ssa.steps.count())
@@ -146,7 +146,7 @@ fn end_time(ssa: Ssa, block: Int) -> Int {
 }
 
 // Returns a row for each time, with the shared values that aren't needed after it.
-fn shared_releases(ssa: Ssa, flow: Flow, banks: [Bank]) -> Rows<u32> fails TooLarge {
+pub fn shared_releases(ssa: Ssa, flow: Flow, banks: [Bank]) -> Rows<u32> fails TooLarge {
   proved require are_banks_for(banks, ssa, flow)
   claim if succeeds {
     is_table(result, start_time(ssa, flow.blocks.size), banks.size)

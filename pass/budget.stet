@@ -10,8 +10,7 @@ const max_growth = 4
 
 fn squeeze(analysis: Analysis, usual: Usual, budget: SharedBudget) -> Fitted
     fails PassBug | TooLarge {
-  proved require usual.ssa.fits(analysis.flow)
-    and usual.ssa.origins.size <= usual.shared.value_count()
+  proved require usual.fits(analysis.flow)
 
   (original, flow) = (analysis.shader, analysis.flow)
   longest = max(original.instructions.size, usual.shader?.instructions.size else 0)
@@ -21,6 +20,11 @@ fn squeeze(analysis: Analysis, usual: Usual, budget: SharedBudget) -> Fitted
     usual_private: usual.private_count,
   }
 
+  contest.enter(attempt(usual.draft, analysis, budget))
+
+  // The original's own order never needs more private registers than the original had.
+  first_order = Draft { ssa: simplify(analysis.ssa, flow), banks: banks_of(analysis) }
+  contest.enter(attempt(first_order, analysis, budget))
   contest.enter(with_extras_renamed(usual, flow, budget))
 
   if contest.best is some(best)
@@ -28,10 +32,27 @@ fn squeeze(analysis: Analysis, usual: Usual, budget: SharedBudget) -> Fitted
     return best
   }
 
-  banks = banks_of(analysis)
   Fitted {
     shader: original,
-    displaced: positions_of(analysis.ssa, flow, value => banks[value] is :shared),
+    displaced: positions_of(analysis.ssa, flow, value => first_order.banks[value] is :shared),
+  }
+}
+
+// Displaces what doesn't fit, and chooses all the registers afresh. Returns none if that keeps too
+// much live, or takes more registers than bytecode can name.
+fn attempt(draft: Draft, analysis: Analysis, budget: SharedBudget) -> Fitted?
+    fails PassBug | TooLarge {
+  proved require draft.fits(analysis.flow)
+
+  flow = analysis.flow
+  Draft { ssa, banks } = displace(draft, flow, budget)
+  private = allocate_private(ssa, flow, banks, analysis.max_live) catch TooManyLiveValues(_) {
+    return none
+  }
+
+  Fitted {
+    shader: try write_shader(ssa, flow, private, allocate_shared(ssa, flow, banks)),
+    displaced: positions_of(draft.ssa, flow, value => banks[value] != draft.banks[value]),
   }
 }
 
@@ -55,17 +76,14 @@ fn Contest.allows(self, fitted: Fitted) -> Bool {
 // Less is better.
 fn Fitted.score(self) -> (Int, Int) { (@shader.registers().private, @displaced.count()) }
 
-// Returns the positions in the original of some values. A merge's is where its paths meet.
+// Returns the positions in the original of some values.
 fn positions_of(ssa: Ssa, flow: Flow, is_chosen: fn(Value) -> Bool) -> BitSet {
   proved require ssa.fits(flow)
 
   var positions = BitSet.new()
   for value, origin in ssa.origins {
-    if not is_chosen(u32(value)) { continue }
-    match origin {
-      :result(at) => positions.add(at)
-      :merge(block, _) => positions.add(flow.blocks[block - 1].end)
-      :literal(_) => {}
+    if origin is not :literal(_) and is_chosen(u32(value)) {
+      positions.add(ssa.position_of(u32(value), flow))
     }
   }
 
@@ -78,7 +96,7 @@ fn positions_of(ssa: Ssa, flow: Flow, is_chosen: fn(Value) -> Bool) -> BitSet {
 // read those, so the pixels do that work for it in one more register, and hand the result back in a
 // vote. Returns none if bytecode can't name the registers.
 fn with_extras_renamed(usual: Usual, flow: Flow, budget: SharedBudget) -> Fitted? fails PassBug {
-  proved require usual.ssa.fits(flow) and usual.ssa.origins.size <= usual.shared.value_count()
+  proved require usual.fits(flow)
 
   shader = try usual.shader
   registers = shader.registers()
@@ -120,14 +138,14 @@ fn renamed(operand: Operand, registers: RegisterCounts, budget: SharedBudget) ->
 }
 
 fn displaced_by_renaming(usual: Usual, flow: Flow, budget: SharedBudget) -> BitSet {
-  proved require usual.ssa.fits(flow) and usual.ssa.origins.size <= usual.shared.value_count()
+  proved require usual.fits(flow)
 
   is_extra = List.filled_by(
-    usual.ssa.origins.size,
+    usual.draft.ssa.origins.size,
     value => usual.shared.number_of(value) is some(number) and number >= budget,
   )
-  var displaced = positions_of(usual.ssa, flow, value => is_extra[value])
-  for step in usual.ssa.steps.items {
+  var displaced = positions_of(usual.draft.ssa, flow, value => is_extra[value])
+  for step in usual.draft.ssa.steps.items {
     if usual.shared.number_of(step.result) is none or step.op.kind is :vote { continue }
     if step.inputs().any(input => is_extra[input]) { displaced.add(step.at) }
   }

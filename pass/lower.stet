@@ -10,9 +10,10 @@ import ./allocate { allocate_private, allocate_shared }
 import ./analysis { Analysis }
 import ./copies { Transfer, add_copies }
 import ./delay { delay }
+import ./displace { displace }
 import ./flow { Flow }
 import ./limits { PassBug, SharedBudget, TooLarge, TooManyLiveValues, max_registers, table_number }
-import ./registers { Registers, banks_of }
+import ./registers { Draft, Registers, banks_of }
 import ./simplify { simplify }
 import ./ssa { Ssa, Step, Value }
 
@@ -45,12 +46,14 @@ pub fn fit(analysis: Analysis, budget: SharedBudget) -> Fitted
 
 // What the pass makes of a shader when it has all the shared registers that it wants. There's no
 // `shader` if that's more than bytecode can name.
-type Usual { ssa: Ssa, shared: Registers, private_count: u32, shader: Shader? }
+type Usual { draft: Draft, shared: Registers, private_count: u32, shader: Shader? }
+
+spec fn Usual.fits(self, flow: Flow) -> Bool {
+  @draft.fits(flow) and @draft.banks.size <= @shared.value_count()
+}
 
 fn lower_as_usual(analysis: Analysis) -> Usual fails PassBug | TooLarge | TooManyLiveValues {
-  claim if succeeds {
-    result.ssa.fits(analysis.flow) and result.ssa.origins.size <= result.shared.value_count()
-  }
+  claim if succeeds { result.fits(analysis.flow) }
 
   claim if succeeds and result.shader is some(shader) {
     shader.registers().private <= analysis.shader.registers().private
@@ -78,7 +81,8 @@ fn lower_as_usual(analysis: Analysis) -> Usual fails PassBug | TooLarge | TooMan
     too_many_private()
   }
 
-  Usual { ssa, shared, private_count: private.count, shader }
+  banks.truncate(ssa.origins.size)
+  Usual { draft: Draft { ssa, banks }, shared, private_count: private.count, shader }
 }
 
 fn too_many_private() -> never fails PassBug {

@@ -24,6 +24,20 @@ pub fn banks_of(analysis: Analysis) -> List<Bank> {
   })
 }
 
+// A shader that's being rewritten, and the bank of each of its values.
+pub data Draft { ssa: Ssa, banks: List<Bank> }
+
+pub spec fn Draft.fits(self, flow: Flow) -> Bool {
+  @ssa.fits(flow) and @banks.size == @ssa.origins.size
+}
+
+// Adds a result of the instruction at this position.
+pub inline fn Draft.add_value(edit self, at: u32, bank: Bank) -> Value fails TooLarge {
+  value = @ssa.add_value(:result(at))
+  @banks.push(bank)
+  value
+}
+
 const unset = u32.max_value()
 
 // A family is a merge and its inputs, and `favorites` has the register that each would like. Every

@@ -79,6 +79,18 @@ pub fn Ssa.add_value(edit self, origin: Origin) -> Value fails TooLarge {
   value
 }
 
+// Returns where a value is made in the original, which for a merge is where its paths meet.
+pub fn Ssa.position_of(self, value: Value, flow: Flow) -> u32 {
+  proved require @has_sound_values(flow) and @origins.get(value) is some(:result(_) | :merge(_, _))
+  claim result < flow.text_size()
+
+  match @origins[value] {
+    :result(at) => at
+    :merge(block, _) => flow.blocks[block - 1].end
+    :literal(_) => panic("a literal isn't made anywhere")
+  }
+}
+
 pub fn Ssa.inputs(self, merge: Merge) -> [Value] {
   proved require merge.first_input + merge.input_count <= @merge_inputs.size
   claim result == @spec_inputs(merge)

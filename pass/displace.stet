@@ -1,0 +1,161 @@
+// Moves shared values to private registers, until the rest fit a budget.
+
+must not panic
+
+import bitset { BitSet }
+import ./allocate { allocate_shared, end_time, shared_releases, start_time }
+import ./flow { Flow }
+import ./limits { PassBug, SharedBudget, TooLarge }
+import ./registers { Bank, Draft }
+import ./ssa { Ssa, Step, Value, zero }
+
+// The values keep their numbers, and those that are left to the pixels change banks.
+pub fn displace(draft: Draft, flow: Flow, budget: SharedBudget) -> Draft fails PassBug | TooLarge {
+  proved require draft.fits(flow)
+  claim never panics
+  claim terminates
+  claim if succeeds { result.fits(flow) and result.banks.size >= draft.banks.size }
+
+  leave_to_pixels(draft, flow, crowded_out(draft, flow, budget))
+}
+
+// ## Choosing the values
+
+// Goes through the text, and flags a value whenever one too many are held.
+//
+// It's always the one whose register would be the least used if there were no budget. So if the
+// shader is K registers over, the flagged values all come from the same K, and never need more than
+// K private ones.
+fn crowded_out(draft: Draft, flow: Flow, budget: SharedBudget) -> List<Bool>
+    fails PassBug | TooLarge {
+  proved require draft.fits(flow)
+  claim if succeeds { result.size == draft.banks.size }
+
+  Draft { ssa, banks } = draft
+  releases = shared_releases(ssa, flow, banks)
+  var crowd = Crowd {
+    priorities: priorities(draft, flow),
+    room: budget,
+    is_out: List.filled(banks.size, false),
+  }
+
+  for block in 0..flow.blocks.size {
+    for merge in ssa.merges.row(block) {
+      if banks[merge.result] is :shared { crowd.admit(merge.result) }
+    }
+
+    for index, step in ssa.steps.row(block) {
+      for value in releases.row(start_time(ssa, block) + index) { crowd.release(value) }
+      if banks[step.result] is :shared { crowd.admit(step.result) }
+    }
+
+    for value in releases.row(end_time(ssa, block)) { crowd.release(value) }
+  }
+
+  crowd.is_out
+}
+
+// How many values would use a value's register, and which register that is.
+type Priority = (u32, u32)
+
+fn priorities(draft: Draft, flow: Flow) -> List<Priority> fails PassBug | TooLarge {
+  proved require draft.fits(flow)
+  claim if succeeds { result.size == draft.banks.size }
+
+  registers = allocate_shared(draft.ssa, flow, draft.banks)
+  var uses = List.filled(registers.count, u32(0))
+  for value in 0..draft.banks.size {
+    invariant every count in uses { count <= value }
+
+    if registers.number_of(value) is some(number) { uses[number] += 1 }
+  }
+
+  List.filled_by(draft.banks.size, value => {
+    if registers.number_of(value) is some(number) { (uses[number], number) } else { (0, 0) }
+  })
+}
+
+// `queue` has the values that are held, and some that were released since.
+type Crowd {
+  priorities: List<Priority>,
+  room: Int,
+  is_out: List<Bool>,
+  held: BitSet = BitSet.new(),
+  queue: Heap<(Priority, Value)> = Heap(),
+}
+
+fn Crowd.admit(edit self, value: Value) {
+  @held.add(value)
+  @queue.push((@priorities[value], value), (a, b) => a < b)
+  @room -= 1
+  while @room < 0 and @queue.pop((a, b) => a < b) is some((_, weakest)) {
+    decreases @queue.size
+
+    if @held.has(weakest) { @is_out[weakest] = true }
+    @release(weakest)
+  }
+}
+
+fn Crowd.release(edit self, value: Value) {
+  if @held.remove(value) { @room += 1 }
+}
+
+// ## Rewriting the shader
+
+// The shared unit can't read a private register. So if a value that stays has an input that's out,
+// the pixels work it out, and hand it back in a vote.
+fn leave_to_pixels(draft: Draft, flow: Flow, is_out: [Bool]) -> Draft fails TooLarge {
+  proved require draft.fits(flow) and is_out.size == draft.banks.size
+  claim if succeeds { result.fits(flow) and result.banks.size >= draft.banks.size }
+
+  ssa = draft.ssa
+  var rewriter = Rewriter {
+    draft: Draft {
+      ssa: Ssa { origins: ssa.origins, merges: ssa.merges },
+      banks: List.filled_by(is_out.size, value => if is_out[value] {
+        Bank.private
+      } else {
+        draft.banks[value]
+      }),
+    },
+    stand_ins: List.filled_by(is_out.size, value => u32(value)),
+  }
+
+  for block in 0..flow.blocks.size {
+    for merge in ssa.merges.row(block) {
+      if rewriter.draft.banks[merge.result] is :shared
+          and ssa.inputs(merge).any(input => is_out[input]) {
+        rewriter.hand_back(merge.result, ssa.position_of(merge.result, flow))
+      }
+    }
+
+    for step in ssa.steps.row(block) {
+      rewriter.add(step)
+      if rewriter.draft.banks[step.result] is :shared
+          and step.op.kind is not :vote
+          and step.inputs().any(input => is_out[input]) {
+        rewriter.hand_back(step.result, step.at)
+      }
+    }
+
+    rewriter.draft.ssa.steps.end_row()
+  }
+
+  rewriter.draft.ssa.merge_inputs = ssa.merge_inputs.map(input => rewriter.stand_ins[input])
+  rewriter.draft
+}
+
+// `stand_ins` has the value to read in place of each of the old ones.
+type Rewriter { draft: Draft, stand_ins: List<Value> }
+
+inline fn Rewriter.add(edit self, step: Step) {
+  [a, b, c] = step.operands
+  @draft.ssa.steps.push(Step { ..step, operands: [@stand_ins[a], @stand_ins[b], @stand_ins[c]] })
+}
+
+inline fn Rewriter.hand_back(edit self, value: Value, at: u32) fails TooLarge {
+  result = @draft.add_value(at, :shared)
+  @draft.ssa.steps.push(Step { op: :vote_first, at, result, operands: [value, zero, zero] })
+  @draft.banks[value] = :private
+  @stand_ins[value] = result
+}
