@@ -20,7 +20,8 @@ fn squeeze(analysis: Analysis, usual: Usual, budget: SharedBudget) -> Fitted
     usual_private: usual.private_count,
   }
 
-  contest.enter(attempt(usual.draft, analysis, budget))
+  contest.enter(attempt(remake(usual.draft, flow, plan_settings(usual.draft)), analysis, budget))
+  if contest.best is some(best) and best.displaced.is_empty() { return best }
 
   // The original's own order never needs more private registers than the original had.
   first_order = Draft { ssa: simplify(analysis.ssa, flow), banks: banks_of(analysis) }

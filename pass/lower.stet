@@ -14,6 +14,7 @@ import ./displace { displace }
 import ./flow { Flow }
 import ./limits { PassBug, SharedBudget, TooLarge, TooManyLiveValues, max_registers, table_number }
 import ./registers { Draft, Registers, banks_of }
+import ./remake { plan_settings, remake }
 import ./simplify { simplify }
 import ./ssa { Ssa, Step, Value }
 
@@ -121,7 +122,12 @@ fn write_code(ssa: Ssa, flow: Flow, homes: [Operand]) -> List<Instruction> fails
 
   var code = List<Instruction>(), transfers = List<Transfer>()
   for block in 0..flow.blocks.size {
-    for step in ssa.steps.row(block) { code.push(instruction_for(step, homes)) }
+    for step in ssa.steps.row(block) {
+      instruction = instruction_for(step, homes)
+      if step.op is not :move or instruction.target != instruction.operands[0] {
+        code.push(instruction)
+      }
+    }
 
     transfers.clear()
     handover = ssa.handover(flow, block)

@@ -9,6 +9,50 @@ fn outputs(shader: Shader, inputs: [u32], uniforms: [u32] = []) -> List<List<u32
   run(shader, inputs.map(input => copy [input][..]), uniforms).outputs
 }
 
+fn numbered(count: Size, line: fn(Int) -> Text) -> Text {
+  List.filled_by(count, n => "{line(n + 1)};").join("")
+}
+
+fn read_settings(count: Size) -> Text { numbered(count, n => "r{n} = uniform {n - 1}") }
+
+fn add_all(count: Size) -> Text { numbered(count, n => "r0 = add r0, r{n}") }
+
+const ones = List.filled(200, u32(1))
+
+test "200 settings are read one at a time" {
+  found = analyze(shader_from("{read_settings(200)} r0 = input 0; {add_all(200)} output r0"))
+  expect lower(found, 200) == lower(found) and lower(found).registers().shared == 200
+  for budget in [16, 1] {
+    expect lower(found, budget).registers().private == 1 and displaced(found, budget).is_empty()
+  }
+
+  expect lower(found, 0).registers() == lockstep.RegisterCounts { private: 2, shared: 0 }
+  expect displaced(found, 0) == List.filled_by(200, at => at)
+  expect outputs(lower(found, each(200, 16, 1, 0)), [1, 9], ones) == [[201], [209]]
+}
+
+test "settings are read again inside a loop, and after it" {
+  found = analyze(
+    shader_from(
+      "{read_settings(40)} r0 = input 0; loop; {add_all(40)} r41 = add r41, 1; r42 = eq r41, 3; "
+        + "if r42; break; end; end; {add_all(40)} output r0"
+    )
+  )
+  expect lower(found).registers().shared == 42
+  expect lower(found, 4).registers().private == 1 and displaced(found, 4).is_empty()
+  expect outputs(lower(found, 4), [1, 9], ones) == [[161], [169]]
+}
+
+test "one shared register serves any number of settings that are merged with varying values" {
+  changes = numbered(40, n => "r{n} = add r{n}, r0")
+  found = analyze(
+    shader_from("{read_settings(40)} r0 = input 0; if r0; {changes} end; {add_all(40)} output r0")
+  )
+  expect lower(found, 1).registers().private == lower(found).registers().private
+  expect displaced(found, 1).is_empty()
+  expect outputs(lower(found, each(0, 1)), [0, 9], ones) == [[40], [409]]
+}
+
 test "a load gives what it gave where the original had it" {
   found = analyze(
     shader_from(
