@@ -20,8 +20,11 @@ fn squeeze(analysis: Analysis, usual: Usual, budget: SharedBudget) -> Fitted
     usual_private: usual.private_count,
   }
 
-  contest.enter(attempt(remake(usual.draft, flow, plan_settings(usual.draft)), analysis, budget))
-  if contest.best is some(best) and best.displaced.is_empty() { return best }
+  for plans in plans_to_try(usual.draft) {
+    remade = remake(usual.draft, flow, plans, contest.max_size) else continue
+    contest.enter(attempt(remade, analysis, budget))
+    if contest.best is some(best) and best.displaced.is_empty() { return best }
+  }
 
   // The original's own order never needs more private registers than the original had.
   first_order = Draft { ssa: simplify(analysis.ssa, flow), banks: banks_of(analysis) }
@@ -57,7 +60,7 @@ fn attempt(draft: Draft, analysis: Analysis, budget: SharedBudget) -> Fitted?
   }
 }
 
-type Contest { budget: SharedBudget, max_size: Int, usual_private: u32, best: Fitted? = none }
+type Contest { budget: SharedBudget, max_size: Size, usual_private: u32, best: Fitted? = none }
 
 fn Contest.enter(edit self, take entry: Fitted?) {
   fitted = entry else return

@@ -12,7 +12,7 @@ import ./flow { Flow }
 import ./limits { PassBug, TooLarge, table_number }
 import ./registers { Bank, are_banks_for }
 import ./rows { Rows }
-import ./ssa { Ssa, Step, Value }
+import ./ssa { Ssa, Step, Value, is_repeat }
 
 // Every value has to be needed, as after `simplify`. `banks` grows by the new reads' values.
 pub fn delay(ssa: Ssa, flow: Flow, edit banks: List<Bank>) -> Ssa fails PassBug | TooLarge {
@@ -139,13 +139,6 @@ fn Plan.room_per_read(self) -> Room {
   } else {
     whole_register / @reads_left
   }
-}
-
-// Whether an earlier operand of the step is the same value.
-inline fn is_repeat(step: Step, index: Int) -> Bool {
-  proved require 0 <= index < 3
-
-  step.operands[..index].has(step.operands[index])
 }
 
 // `backward` has the steps that are placed, with the blocks and their steps both in reverse.

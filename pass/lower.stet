@@ -14,7 +14,7 @@ import ./displace { displace }
 import ./flow { Flow }
 import ./limits { PassBug, SharedBudget, TooLarge, TooManyLiveValues, max_registers, table_number }
 import ./registers { Draft, Registers, banks_of }
-import ./remake { plan_settings, remake }
+import ./remake { plans_to_try, remake }
 import ./simplify { simplify }
 import ./ssa { Ssa, Step, Value }
 

@@ -1,38 +1,26 @@
-// Makes settings where they're read, so that they needn't be held in between.
+// Makes settings, and values that are calculated from settings and literals, where they're read, so
+// that they needn't be held in between. Nothing else is sure to give the same value later.
 //
 // That only adds steps for the shared unit. The pixels' steps keep their order, so it never costs a
 // private register.
 
 must not panic
 
+part remake_plans
+
 import ./flow { Flow }
-import ./limits { TooLarge }
+import ./limits { TooLarge, table_number }
 import ./registers { Bank, Draft }
-import ./ssa { Ssa, Step, Value, zero }
+import ./ssa { Ssa, Step, Value, is_repeat, zero }
 
-// When a value's step runs.
-type Timing = in_place | at_each_use
-
-// `step` is where the value's step is in the draft that was planned.
-pub type Plan { timing: Timing = :in_place, step: u32 = 0 }
-
-// Returns a plan for each value.
-pub fn plan_settings(draft: Draft) -> List<Plan> {
-  var plans = List.filled(draft.banks.size, Plan {})
-  for index, step in draft.ssa.steps.items {
-    if step.op.kind is :calculation and step.inputs().all(input => draft.banks[input] is :literal) {
-      plans[step.result] = Plan { timing: :at_each_use, step: u32(index) }
-    }
-  }
-
-  plans
-}
-
-// The values keep their numbers, and each making of one gets a new number.
-pub fn remake(draft: Draft, flow: Flow, plans: [Plan]) -> Draft fails TooLarge {
+// The values keep their numbers, and each making of one gets a new number. Returns none if more
+// than `max_steps` operands would have to be made.
+pub fn remake(draft: Draft, flow: Flow, plans: [Plan], max_steps: Size) -> Draft? fails TooLarge {
   ssa = draft.ssa
   var remaker = Remaker {
     plans,
+    steps_left: max_steps,
+    latest: List.filled(plans.size, Making {}),
     draft: Draft {
       ssa: Ssa { origins: ssa.origins, merges: ssa.merges, merge_inputs: ssa.merge_inputs },
       banks: draft.banks,
@@ -40,33 +28,51 @@ pub fn remake(draft: Draft, flow: Flow, plans: [Plan]) -> Draft fails TooLarge {
   }
 
   for block in 0..flow.blocks.size {
-    for step in ssa.steps.row(block) {
-      if plans[step.result].timing is :in_place { remaker.add(step, ssa) }
-    }
-
-    // The inputs of shared merges are all held until the block ends, so they're made last.
-    remaker.hand_over(ssa, flow, block, :private)
-    remaker.hand_over(ssa, flow, block, :shared)
-    remaker.draft.ssa.steps.end_row()
+    remaker.add_block(ssa, flow, block) catch OutOfSteps(_) { return none }
   }
 
   remaker.draft
 }
 
-type Remaker { plans: [Plan], draft: Draft }
+data OutOfSteps {}
+
+// The number that a value got when it was made, and how many steps there were after that.
+type Making { value: Value = zero, time: Size = 0 }
+
+// `waiting` is a stack of steps, each of which reads the result of the one above it.
+type Remaker {
+  plans: [Plan],
+  steps_left: Size,
+  latest: List<Making>,
+  draft: Draft,
+  waiting: List<Step> = [],
+}
+
+fn Remaker.add_block(edit self, ssa: Ssa, flow: Flow, block: Int) fails OutOfSteps | TooLarge {
+  for step in ssa.steps.row(block) {
+    if @plans[step.result].timing is :in_place { @add(step, ssa) }
+  }
+
+  // The inputs of shared merges are all held until the block ends, so they're made last.
+  @hand_over(ssa, flow, block, :private)
+  @hand_over(ssa, flow, block, :shared)
+  @draft.ssa.steps.end_row()
+}
 
 // Makes the inputs that a block brings to the merges of one bank. Each one for a private merge is
 // moved to the pixels at once, so that a single shared register can serve them all.
-fn Remaker.hand_over(edit self, ssa: Ssa, flow: Flow, block: Int, bank: Bank) fails TooLarge {
+fn Remaker.hand_over(edit self, ssa: Ssa, flow: Flow, block: Int, bank: Bank)
+    fails OutOfSteps | TooLarge {
   handover = ssa.handover(flow, block)
   for merge in handover.merges {
     value = handover.input(merge)
     if @draft.banks[merge.result] != bank or @plans[value].timing is not :at_each_use { continue }
-    var input = @make(value, ssa)
+    step = ssa.steps.items[@plans[value].step]
+    @add(step, ssa)
+    var input = @latest[value].value
     if bank is :private {
-      at = ssa.steps.items[@plans[value].step].at
-      result = @draft.add_value(at, :private)
-      @draft.ssa.steps.push(Step { op: :move, at, result, operands: [input, zero, zero] })
+      result = @draft.add_value(step.at, :private)
+      @draft.ssa.steps.push(Step { op: :move, at: step.at, result, operands: [input, zero, zero] })
       input = result
     }
 
@@ -74,24 +80,58 @@ fn Remaker.hand_over(edit self, ssa: Ssa, flow: Flow, block: Int, bank: Bank) fa
   }
 }
 
-// Adds a step, after making the settings that it reads.
-fn Remaker.add(edit self, step: Step, ssa: Ssa) fails TooLarge {
-  var added = copy step
-  for i, input in step.inputs() {
-    if @plans[input].timing is :in_place { continue }
-    added.operands[i] = if step.operands[..i].find(input) is some(earlier) {
-      added.operands[earlier]
-    } else {
-      @make(input, ssa)
-    }
-  }
+// Adds a step, after the steps for whatever it reads that has to be made.
+fn Remaker.add(edit self, step: Step, ssa: Ssa) fails OutOfSteps | TooLarge {
+  start = @time()
+  @waiting.push(step)
+  while @waiting.pop() is some(top) {
+    decreases (@steps_left, @waiting.size)
 
-  @draft.ssa.steps.push(added)
+    [a, b, c] = top.operands
+    next = Step { ..top, operands: [@at_hand(a, start), @at_hand(b, start), @at_hand(c, start)] }
+    missing = @first_to_make(next) else {
+      @place(next)
+      continue
+    }
+
+    @steps_left = Size.of(@steps_left - 1) else fail OutOfSteps {}
+    @waiting.push(next)
+    @waiting.push(ssa.steps.items[@plans[missing].step])
+  }
 }
 
-fn Remaker.make(edit self, value: Value, ssa: Ssa) -> Value fails TooLarge {
-  step = ssa.steps.items[@plans[value].step]
-  result = @draft.add_value(step.at, :shared)
-  @draft.ssa.steps.push(Step { ..step, result })
-  result
+fn Remaker.time(self) -> Size { @draft.ssa.steps.items.size }
+
+// Returns a making of a value that's worth reading again, or else the value itself. It has to be
+// since `start`, and not have been held for more steps than it takes to make.
+fn Remaker.at_hand(self, value: Value, start: Size) -> Value {
+  latest = @latest.get(value) else return value
+  if latest.time > start and @time() - latest.time <= @plans[value].cost {
+    latest.value
+  } else {
+    value
+  }
+}
+
+// The operand that takes the most registers to make goes first, while the others take none.
+fn Remaker.first_to_make(self, step: Step) -> Value? {
+  var first: Value? = none
+  for input in step.inputs() {
+    plan = @plans.get(input) else continue
+    if plan.timing is :in_place { continue }
+    if not (first is some(other) and @plans[other].need >= plan.need) { first = input }
+  }
+
+  first
+}
+
+fn Remaker.place(edit self, step: Step) fails TooLarge {
+  match @plans[step.result].timing {
+    :in_place => @draft.ssa.steps.push(step)
+    :at_each_use => {
+      result = @draft.add_value(step.at, :shared)
+      @draft.ssa.steps.push(Step { ..step, result })
+      @latest[step.result] = Making { value: result, time: @time() }
+    }
+  }
 }

@@ -30,6 +30,13 @@ pub data Step { op: Op, at: u32, result: Value, operands: [Value; 3] }
 
 pub inline fn Step.inputs(self) -> [Value] { @operands[..@op.operand_count] }
 
+// Whether an earlier operand of the step is the same value.
+pub inline fn is_repeat(step: Step, index: Int) -> Bool {
+  proved require 0 <= index < 3
+
+  step.operands[..index].has(step.operands[index])
+}
+
 // A merge has an input for each of its block's predecessors, in their order.
 pub data Merge { result: Value, first_input: u32, input_count: u32 }
 

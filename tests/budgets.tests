@@ -53,6 +53,47 @@ test "one shared register serves any number of settings that are merged with var
   expect outputs(lower(found, each(0, 1)), [0, 9], ones) == [[40], [409]]
 }
 
+// Whether a shader fits a budget at no cost to the pixels, and still draws the same.
+fn fits_freely(code: Str, budget: lockstep.SharedBudget) -> Bool {
+  found = analyze(shader_from(code))
+  settings = List.filled_by(200, n => u32(n * n + 7))
+  lower(found).registers().shared > budget
+    and displaced(found, budget).is_empty()
+    and lower(found, budget).registers().private == lower(found).registers().private
+    and outputs(lower(found, budget), [0, 9], settings) == outputs(found.shader, [0, 9], settings)
+}
+
+test "values that are calculated from settings are made again, in a branch and in a loop" {
+  values = numbered(
+    40,
+    n => "r{n} = uniform {n}; r50 = uniform 0; r{n} = mul r{n}, r50; r{n} = add r{n}, 5",
+  )
+  in_loop = "loop; {add_all(40)} r51 = lt 99, r0; if r51; break; end; end;"
+  expect fits_freely("{values} r0 = input 0; if r0; {add_all(40)} end; {in_loop} output r0", 2)
+}
+
+test "a calculation that reads its parts twice over is made again in as many steps" {
+  values =
+    numbered(10, n => "r{n} = uniform {n}; {"r50 = shr r{n}, 3; r{n} = add r{n}, r50;".repeat(40)}")
+  expect fits_freely("{values} r0 = input 0; if r0; {add_all(10)} end; {add_all(10)} output r0", 2)
+}
+
+test "a long sum of settings is made in two registers, whichever side it grows on" {
+  line = each("r150 = add r150, NEXT", "r150 = add NEXT, r150")
+  sum = numbered(100, n => line.replace("NEXT", "r{n}"))
+  uses = "r0 = input 0; if r0; {add_all(10)} r0 = add r0, r150; end; output r0"
+  expect fits_freely(
+    "{read_settings(100)} {sum} {numbered(10, n => "r{n} = mul r{n}, 3")} {uses}",
+    2,
+  )
+}
+
+test "a calculation is held if there's no room to make it where it's read" {
+  product = "r50 = uniform 50; r51 = uniform 51; r50 = mul r50, r51;"
+  uses = "r52 = load 0; r0 = input 0; r53 = load 1; r0 = add r0, r50; store r52, r53;"
+  expect fits_freely("{read_settings(40)} {product} {uses} {add_all(40)} output r0", 3)
+}
+
 test "a load gives what it gave where the original had it" {
   found = analyze(
     shader_from(
