@@ -20,7 +20,8 @@ fn squeeze(analysis: Analysis, usual: Usual, budget: SharedBudget) -> Fitted
     usual_private: usual.private_count,
   }
 
-  for plans in plans_to_try(usual.draft) {
+  // Some of the growth is kept for the votes and copies that displacing adds.
+  for plans in take plans_to_try(usual.draft, flow, (max_growth - 2) * longest) {
     remade = remake(usual.draft, flow, plans, contest.max_size) else continue
     contest.enter(attempt(remade, analysis, budget))
     if contest.best is some(best) and best.displaced.is_empty() { return best }

@@ -9,7 +9,7 @@ must not panic
 part proofs/delay
 
 import ./flow { Flow }
-import ./limits { PassBug, TooLarge, table_number }
+import ./limits { PassBug, TooLarge }
 import ./registers { Bank, are_banks_for }
 import ./rows { Rows }
 import ./ssa { Ssa, Step, Value, is_repeat }
@@ -84,18 +84,7 @@ fn plan(ssa: Ssa, flow: Flow, banks: [Bank]) -> List<Plan> fails TooLarge {
   proved require are_banks_for(banks, ssa, flow)
   claim if succeeds { are_plans_for(result, ssa, flow) }
 
-  var plans = List.filled(ssa.origins.size, Plan {})
-  for block in 0..flow.blocks.size {
-    for step in ssa.steps.row(block) {
-      for i, input in step.inputs() {
-        if not is_repeat(step, i) { plans[input].add_read() }
-      }
-    }
-
-    handover = ssa.handover(flow, block)
-    for merge in handover.merges { plans[handover.input(merge)].add_read() }
-  }
-
+  var plans = ssa.read_counts(flow).map(count => Plan { reads_left: count })
   for block in 0..flow.blocks.size {
     invariant are_plans_for(plans, ssa, flow)
 
@@ -123,10 +112,6 @@ fn plan(ssa: Ssa, flow: Flow, banks: [Bank]) -> List<Plan> fails TooLarge {
   }
 
   plans
-}
-
-inline fn Plan.add_read(edit self) fails TooLarge {
-  @reads_left = table_number(Int(@reads_left) + 1)
 }
 
 // The room that one reader accounts for by waiting. A value that has no other reader waits with it,

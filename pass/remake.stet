@@ -13,14 +13,15 @@ import ./limits { TooLarge, table_number }
 import ./registers { Bank, Draft }
 import ./ssa { Ssa, Step, Value, is_repeat, zero }
 
-// The values keep their numbers, and each making of one gets a new number. Returns none if more
-// than `max_steps` operands would have to be made.
-pub fn remake(draft: Draft, flow: Flow, plans: [Plan], max_steps: Size) -> Draft? fails TooLarge {
+// The values keep their numbers, and each making of one that isn't held gets a new number. Returns
+// none if more than `max_steps` operands would have to be made.
+pub fn remake(draft: Draft, flow: Flow, take plans: List<Plan>, max_steps: Size) -> Draft?
+    fails TooLarge {
   ssa = draft.ssa
   var remaker = Remaker {
+    latest: List.filled(plans.size, Making {}),
     plans,
     steps_left: max_steps,
-    latest: List.filled(plans.size, Making {}),
     draft: Draft {
       ssa: Ssa { origins: ssa.origins, merges: ssa.merges, merge_inputs: ssa.merge_inputs },
       banks: draft.banks,
@@ -41,7 +42,7 @@ type Making { value: Value = zero, time: Size = 0 }
 
 // `waiting` is a stack of steps, each of which reads the result of the one above it.
 type Remaker {
-  plans: [Plan],
+  plans: List<Plan>,
   steps_left: Size,
   latest: List<Making>,
   draft: Draft,
@@ -50,13 +51,24 @@ type Remaker {
 
 fn Remaker.add_block(edit self, ssa: Ssa, flow: Flow, block: Int) fails OutOfSteps | TooLarge {
   for step in ssa.steps.row(block) {
+    if step.op is :begin_if { @add_overdue(ssa, block) }
     if @plans[step.result].timing is :in_place { @add(step, ssa) }
   }
+
+  @add_overdue(ssa, block)
 
   // The inputs of shared merges are all held until the block ends, so they're made last.
   @hand_over(ssa, flow, block, :private)
   @hand_over(ssa, flow, block, :shared)
   @draft.ssa.steps.end_row()
+}
+
+// A value that's only made once can't wait past the end of its block, since later reads may be on
+// different paths.
+fn Remaker.add_overdue(edit self, ssa: Ssa, block: Int) fails OutOfSteps | TooLarge {
+  for step in ssa.steps.row(block) {
+    if @plans[step.result].timing is :at_first_use { @add(step, ssa) }
+  }
 }
 
 // Makes the inputs that a block brings to the merges of one bank. Each one for a private merge is
@@ -127,7 +139,10 @@ fn Remaker.first_to_make(self, step: Step) -> Value? {
 
 fn Remaker.place(edit self, step: Step) fails TooLarge {
   match @plans[step.result].timing {
-    :in_place => @draft.ssa.steps.push(step)
+    :in_place | :at_first_use => {
+      @draft.ssa.steps.push(step)
+      @plans[step.result].timing = :in_place
+    }
     :at_each_use => {
       result = @draft.add_value(step.at, :shared)
       @draft.ssa.steps.push(Step { ..step, result })

@@ -2,43 +2,77 @@
 
 part of remake
 
-// When a value's step runs.
-type Timing = in_place | at_each_use
+// When a value's step runs. Unless that's at each use, the value is then held.
+type Timing = in_place | at_first_use | at_each_use
 
 // A value that reads its operands twice over can cost exponentially many steps, so costs stop at
 // one that's too much for any shader.
-const max_cost = 1 << 30
+const cost_bits = 30
+const max_cost = 1 << cost_bits
 
 type Cost = u32 where it <= max_cost
 
-// `step` is where the value's step is. `cost` is how many steps it takes to make the value, and
-// `need` is about how many registers.
+// `step` is where the value's step is. `cost` is how many steps it takes to make the value from
+// what's held, and `need` is about how many registers it takes.
 pub type Plan { timing: Timing = :in_place, step: u32 = 0, cost: Cost = 0, need: u32 = 0 }
 
-// Returns the lists of plans that are worth trying, from the one that moves the least work.
-pub fn plans_to_try(draft: Draft) -> List<List<Plan>> fails TooLarge {
-  var choices: List<List<Plan>> = [plan(draft, :settings), plan(draft, :calculations)]
+// Returns the lists of plans that are worth trying, from the one that moves the least work. One of
+// them repeats about as much as it can in `allowance` steps.
+pub fn plans_to_try(draft: Draft, flow: Flow, allowance: Int) -> List<List<Plan>> fails TooLarge {
+  reads = draft.ssa.read_counts(flow)
+  var affordable = 0
+  for bits in 0..=cost_bits {
+    if total_waste(plan(draft, reads, :calculations(1 << bits)), reads) > allowance { break }
+    affordable = 1 << bits
+  }
+
+  // Costs count each read of a part, so they can be far too high. The last choice ignores them.
+  reaches: List<Reach> = [
+    :settings,
+    :calculations(0),
+    :calculations(affordable),
+    :calculations(max_cost),
+  ]
+  var choices = reaches.map(reach => plan(draft, reads, reach))
   choices.dedup()
   choices
 }
 
 // Which values to move. Moving just the settings never takes more shared registers anywhere, but a
-// calculation can take more to make than to hold.
-type Reach = settings | calculations
+// calculation can take more to make than to hold. One that would waste more than `max_waste` steps
+// is only made once.
+type Reach = settings | calculations(max_waste: Int)
 
-fn plan(draft: Draft, reach: Reach) -> List<Plan> fails TooLarge {
+fn plan(draft: Draft, reads: [u32], reach: Reach) -> List<Plan> fails TooLarge {
   var plans = List.filled(draft.banks.size, Plan {})
   for index, step in draft.ssa.steps.items {
     if step.op.kind is not :calculation { continue }
-    is_setting = step.inputs().all(input => draft.banks[input] is :literal)
-    is_from_settings = step.inputs()
-      .all(input => draft.banks[input] is :literal or plans[input].timing is not :in_place)
-    if is_setting or (is_from_settings and reach is :calculations) {
-      plans[step.result] = plan_to_remake(step, table_number(index), plans)
+    var planned = plan_to_remake(step, table_number(index), plans)
+    if step.inputs().any(input => draft.banks[input] is not :literal) {
+      :calculations(max_waste) = reach else continue
+      if step.inputs()
+          .any(input => draft.banks[input] is not :literal and plans[input].timing is :in_place) {
+        continue
+      }
+
+      if planned.waste(reads[step.result]) > max_waste { planned.timing = :at_first_use }
     }
+
+    plans[step.result] = planned
   }
 
   plans
+}
+
+// How many steps it adds to make a value at each of its reads, and not just once.
+fn Plan.waste(self, reads: u32) -> Int {
+  if @timing is :at_each_use { min(max(Int(reads) - 1, 0) * @cost, max_cost) } else { 0 }
+}
+
+fn total_waste(plans: [Plan], reads: [u32]) -> Int {
+  var total = 0
+  for value, planned in plans { total += planned.waste(reads[value]) }
+  total
 }
 
 fn plan_to_remake(step: Step, index: u32, plans: [Plan]) -> Plan fails TooLarge {
@@ -46,7 +80,7 @@ fn plan_to_remake(step: Step, index: u32, plans: [Plan]) -> Plan fails TooLarge 
   for i, input in step.inputs() {
     operand = plans[input]
     if operand.timing is :in_place or is_repeat(step, i) { continue }
-    cost = min(cost + operand.cost, max_cost)
+    if operand.timing is :at_each_use { cost = min(cost + operand.cost, max_cost) }
 
     // One of two operands that need as much has to be held while the other is made.
     need = if operand.need == need { table_number(Int(need) + 1) } else { max(need, operand.need) }

@@ -125,6 +125,28 @@ pub inline fn Handover.input(self, merge: Merge) -> Value {
   @merge_inputs[Int(merge.first_input) + @rank]
 }
 
+// Returns how many steps and merge inputs read each value.
+pub fn Ssa.read_counts(self, flow: Flow) -> List<u32> fails TooLarge {
+  proved require @fits(flow)
+  claim if succeeds { result.size == @origins.size }
+
+  var counts = List.filled(@origins.size, u32(0))
+  for block in 0..flow.blocks.size {
+    for step in @steps.row(block) {
+      for i, input in step.inputs() {
+        if not is_repeat(step, i) { add_one(edit counts[input]) }
+      }
+    }
+
+    handover = @handover(flow, block)
+    for merge in handover.merges { add_one(edit counts[handover.input(merge)]) }
+  }
+
+  counts
+}
+
+inline fn add_one(edit count: u32) fails TooLarge { count = table_number(Int(count) + 1) }
+
 fn register_mentions(shader: Shader, flow: Flow, register_count: u32) -> Mentions {
   proved require is_over(shader, flow, register_count)
   claim result.variable_count == register_count and result.block_count == flow.blocks.size

@@ -94,6 +94,36 @@ test "a calculation is held if there's no room to make it where it's read" {
   expect fits_freely("{read_settings(40)} {product} {uses} {add_all(40)} output r0", 3)
 }
 
+// Sets r1 to a setting, and each register after it to three times the one before.
+fn powers(count: Size) -> Text {
+  "r1 = uniform 0; {numbered(count - 1, n => "r{n + 1} = mul r{n}, 3")}"
+}
+
+test "a long chain that's read from its end isn't made again at every read" {
+  adds = numbered(1000, n => "r0 = add r0, r{1001 - n}")
+  found = analyze(shader_from("{powers(1000)} r0 = input 0; {adds} output r0"))
+  expect found.shader.instructions.size == 2002
+  expect lower(found).registers() == lockstep.RegisterCounts { private: 1, shared: 1000 }
+
+  fitted = lower(found, 8)
+  expect fitted.instructions.size <= 8008 and fitted.registers().shared <= 8
+  expect outputs(fitted, [1, 9], [1]) == [[3923520913], [3923520921]]
+
+  // It may take 994, but only some of the links are held, and the rest are made from those.
+  expect fitted.registers().private <= 200
+}
+
+test "a long chain that's read from its start is made as it's read" {
+  expect fits_freely("{powers(1000)} r0 = input 0; {add_all(1000)} output r0", 1)
+}
+
+test "a costly value is held, and the many that come from it are made again" {
+  base = "r200 = uniform 0; {"r200 = mul r200, 3;".repeat(500)}"
+  values = numbered(100, n => "r{n} = add r200, {n}; r{n} = mul r{n}, 5")
+  uses = numbered(100, n => "if r0; r0 = add r0, r{n}; end")
+  expect fits_freely("{base} {values} r0 = input 0; {uses} {add_all(100)} output r0", 2)
+}
+
 test "a load gives what it gave where the original had it" {
   found = analyze(
     shader_from(
