@@ -69,6 +69,7 @@ test "a limit that's enough to analyze a shader is enough to lower it" {
     }
 
     expect lower(analyze(shader, low)) succeeds
+    for budget in 0..3 { expect lower(analyze(shader, low), budget) succeeds }
   }
 }
 

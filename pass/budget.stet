@@ -1,7 +1,8 @@
 // Fits a shader into fewer shared registers than it would usually take.
 //
-// Several results are tried, and the one with the fewest private registers wins. Two of them are
-// there to set its limits: the usual result with its extra registers renamed, and the original.
+// Several results are tried, and each is checked against the limits that a budget promises. Two are
+// there so that one always passes. Renaming the extra registers keeps every limit, unless it takes
+// more private registers than the original, and in that case the original does.
 
 part of lower
 
@@ -12,35 +13,26 @@ fn squeeze(analysis: Analysis, usual: Usual, budget: SharedBudget) -> Fitted
     fails PassBug | TooLarge {
   proved require usual.fits(analysis.flow)
 
-  (original, flow) = (analysis.shader, analysis.flow)
-  longest = max(original.instructions.size, usual.shader?.instructions.size else 0)
-  var contest = Contest {
-    budget,
-    max_size: max_growth * longest,
-    usual_private: usual.private_count,
-  }
+  flow = analysis.flow
+  var contest = Contest { limits: limits_for(analysis.shader, usual, budget) }
 
-  // Some of the growth is kept for the votes and copies that displacing adds.
-  for plans in take plans_to_try(usual.draft, flow, (max_growth - 2) * longest) {
-    remade = remake(usual.draft, flow, plans, contest.max_size) else continue
+  // Repeats get half of the length. The rest is for the shader's own steps, and for the votes and
+  // copies that displacing adds.
+  for plans in take plans_to_try(usual.draft, flow, contest.limits.size / 2) {
+    remade = remake(usual.draft, flow, plans, contest.limits.size) else continue
     contest.enter(attempt(remade, analysis, budget))
     if contest.best is some(best) and best.displaced.is_empty() { return best }
   }
 
-  // The original's own order never needs more private registers than the original had.
-  first_order = Draft { ssa: simplify(analysis.ssa, flow), banks: banks_of(analysis) }
-  contest.enter(attempt(first_order, analysis, budget))
+  // Moving work can take more private registers than the original had, but its own order can't.
+  if contest.best is none {
+    first_order = Draft { ssa: simplify(analysis.ssa, flow), banks: banks_of(analysis) }
+    contest.enter(attempt(first_order, analysis, budget))
+  }
+
   contest.enter(with_extras_renamed(usual, flow, budget))
-
-  if contest.best is some(best)
-      and best.shader.registers().private <= original.registers().private {
-    return best
-  }
-
-  Fitted {
-    shader: original,
-    displaced: positions_of(analysis.ssa, flow, value => first_order.banks[value] is :shared),
-  }
+  if contest.best is none { contest.enter(unchanged(analysis)) }
+  contest.best else fail PassBug { what: "no result keeps within the budget's limits" }
 }
 
 // Displaces what doesn't fit, and chooses all the registers afresh. Returns none if that keeps too
@@ -61,25 +53,13 @@ fn attempt(draft: Draft, analysis: Analysis, budget: SharedBudget) -> Fitted?
   }
 }
 
-type Contest { budget: SharedBudget, max_size: Size, usual_private: u32, best: Fitted? = none }
-
-fn Contest.enter(edit self, take entry: Fitted?) {
-  fitted = entry else return
-  if @allows(fitted) and not (@best is some(best) and best.score() <= fitted.score()) {
-    @best = fitted
+fn unchanged(analysis: Analysis) -> Fitted {
+  banks = banks_of(analysis)
+  Fitted {
+    shader: analysis.shader,
+    displaced: positions_of(analysis.ssa, analysis.flow, value => banks[value] is :shared),
   }
 }
-
-// A result that displaces nothing mustn't cost a private register.
-fn Contest.allows(self, fitted: Fitted) -> Bool {
-  registers = fitted.shader.registers()
-  registers.shared <= @budget
-    and fitted.shader.instructions.size <= @max_size
-    and (registers.private <= @usual_private or not fitted.displaced.is_empty())
-}
-
-// Less is better.
-fn Fitted.score(self) -> (Int, Int) { (@shader.registers().private, @displaced.count()) }
 
 // Returns the positions in the original of some values.
 fn positions_of(ssa: Ssa, flow: Flow, is_chosen: fn(Value) -> Bool) -> BitSet {
@@ -94,6 +74,43 @@ fn positions_of(ssa: Ssa, flow: Flow, is_chosen: fn(Value) -> Bool) -> BitSet {
 
   positions
 }
+
+// ## Choosing a result
+
+// The most registers and instructions that a result may have. If it displaces nothing, it also has
+// to keep to `usual_private`.
+type Limits { shared: SharedBudget, private: Int, usual_private: u32, size: Size }
+
+fn limits_for(original: Shader, usual: Usual, budget: SharedBudget) -> Limits {
+  var private = Int(original.registers().private), longest = original.instructions.size
+  if usual.shader is some(shader) {
+    registers = shader.registers()
+    private = min(private, registers.private + registers.shared - budget + 1)
+    longest = max(longest, shader.instructions.size)
+  }
+
+  Limits { shared: budget, private, usual_private: usual.private_count, size: max_growth * longest }
+}
+
+fn Limits.allow(self, fitted: Fitted) -> Bool {
+  registers = fitted.shader.registers()
+  registers.shared <= @shared
+    and registers.private <= @private
+    and (registers.private <= @usual_private or not fitted.displaced.is_empty())
+    and fitted.shader.instructions.size <= @size
+}
+
+type Contest { limits: Limits, best: Fitted? = none }
+
+// Of two that score the same, the earlier is kept.
+fn Contest.enter(edit self, take entry: Fitted?) {
+  fitted = entry else return
+  if @best is some(best) and best.score() <= fitted.score() { return }
+  if @limits.allow(fitted) { @best = fitted }
+}
+
+// Less is better.
+fn Fitted.score(self) -> (Int, Int) { (@shader.registers().private, @displaced.count()) }
 
 // ## Renaming the extra registers
 

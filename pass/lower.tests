@@ -171,3 +171,9 @@ test "renaming displaces what's in the extra registers, and what the pixels work
     with_extras_renamed(lower_as_usual(analysis), analysis.flow, 1) else panic("they can be named")
   expect fitted.displaced.list() == [1, 2]
 }
+
+test "the original, as a last resort, displaces every shared value" {
+  shader = shader_from("r0 = pixel; r1 = load 0; if r1; r1 = move 2; end; store r0, r1")
+  fitted = unchanged(analyze(shader))
+  expect fitted.shader == shader and fitted.displaced.list() == [1, 3, 4]
+}

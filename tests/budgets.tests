@@ -226,3 +226,29 @@ test "at every budget, a shader keeps within the limits" {
     }
   }
 }
+
+test "a shader isn't refused because displacing would keep too much live" {
+  // The sum is put off until after the branches, so both loads would be live across them.
+  sum = "r0 = input 0; r1 = load 0; r0 = add r0, r1; r1 = load 1; r0 = add r0, r1;"
+  shader = shader_from("{sum} r1 = input 1; store r1, 1; {"if 1; end;".repeat(10)} output r0")
+  expect broken_limit(analyze(shader, 30), 0) is none
+}
+
+test "a result that displaces nothing isn't bought with a private register" {
+  // The original's own order takes one shared register, but two private ones.
+  found = analyze(
+    shader_from(
+      "r0 = input 0; r2 = load 0; r0 = add r0, r2; r1 = input 1; r2 = load 1; store r2, r1; output r0"
+    )
+  )
+  expect lower(found).registers() == lockstep.RegisterCounts { private: 1, shared: 2 }
+  expect lower(found, 1).registers().private == 2 and displaced(found, 1).size == 1
+}
+
+test "work isn't put off if holding its displaced operands would take more than the original had" {
+  sums = numbered(9, n => "r1 = load {n}; r0 = add r0, r1")
+  found = analyze(shader_from("r0 = input 0; {sums} r1 = input 1; store r1, 1; output r0"))
+  expect lower(found).registers() == lockstep.RegisterCounts { private: 1, shared: 9 }
+  expect lower(found, each(0, 1, 2, 8)).registers().private <= 2
+  expect broken_limit(found, each(0, 1, 2, 8)) is none
+}
