@@ -1,6 +1,6 @@
 // Times the pass on shaders of several shapes and sizes, and checks that each still does the same.
 
-import lockstep
+import lockstep { RegisterCounts, Shader }
 
 // A small loop, with a branch that splits the group and some work for each unit.
 const section = """
@@ -54,6 +54,57 @@ fn main() {
 
   // Without a limit, this megabyte would need hundreds of gigabytes.
   expect_refusal("too much live", wide(65_526, "if 1\nend\n".repeat(60_000)))
+
+  squeeze("many settings", held(50_000, n => "uniform {n % 2}", ""))
+  squeeze("many loads", held(50_000, n => "load {n}", ""))
+  squeeze("a long chain", held(50_000, link, ""))
+  squeeze(
+    "a doubling chain",
+    held(50_000, n => if n == 0 { link(n) } else { "add r{n + 999}, r{n + 999}" }, ""),
+  )
+  squeeze("200 live values", held(50, link, wide(200, section.repeat(4800))))
+  squeeze("nested ifs", nested(30_000, "if r1\nr0 = add r0, 1\n", "end\n"))
+
+  // Each of these values is copied out at each break, so the usual result is far longer.
+  values = numbered(1000, n => "r{n + 1000} = {link(n)}\n")
+  breaks = "if r1\nbreak\nend\n".repeat(1000)
+  outputs = numbered(1000, n => "output r{n + 1000}\n")
+  squeeze("values at breaks", "r1 = input 0\nloop\n{values}{breaks}break\nend\n{outputs}")
+}
+
+// Makes `count` shared values, holds them across `body`, and then adds them up from the last.
+fn held(count: Size, source: fn(Int) -> Text, body: Str) -> Text {
+  numbered(count, n => "r{n + 1000} = {source(n)}\n")
+    + "r0 = input 0\n{body}"
+    + numbered(count, n => "r0 = add r0, r{count + 999 - n}\n")
+    + "output r0\n"
+}
+
+fn link(n: Int) -> Text {
+  if n == 0 { "uniform 0" } else { "mul r{n + 999}, 3" }
+}
+
+// Times the pass at several budgets that the shader doesn't usually fit.
+fn squeeze(name: Str, text: Str) {
+  original = lockstep.assemble(text)
+  code = lockstep.encode(original)
+  usual = lockstep.decode(lockstep.optimize(code))
+  RegisterCounts { private, shared } = usual.registers()
+  longest = max(original.instructions.size, usual.instructions.size)
+  for budget in [0, min(16, shared / 2), shared - 1] {
+    start = Clock.monotonic()
+    optimized = lockstep.optimize(code, shared_budget: budget)
+    micros = (Clock.monotonic() - start).micros()
+
+    fitted = lockstep.decode(optimized)
+    if fitted.registers().shared > budget
+        or fitted.registers().private > private + shared - budget + 1
+        or fitted.instructions.size > 4 * longest {
+      panic("{name} is past a limit at a budget of {budget}")
+    }
+
+    report(name, original, fitted, micros, " at a budget of {budget}")
+  }
 }
 
 fn expect_refusal(name: Str, text: Str) {
@@ -75,7 +126,10 @@ fn measure(name: Str, text: Str, rounds: Int = 1) {
   for _ in 0..rounds { optimized = lockstep.optimize(code) }
   micros = (Clock.monotonic() - start).micros() / rounds
 
-  lowered = lockstep.decode(optimized)
+  report(name, original, lockstep.decode(optimized), micros)
+}
+
+fn report(name: Str, original: Shader, lowered: Shader, micros: Int, remark: Str = "") {
   pixels: lockstep.Pixels = [[0], [1], [2]]
   if lockstep.run(lowered, pixels, [3, 5]).outputs
       != lockstep.run(original, pixels, [3, 5]).outputs {
@@ -83,7 +137,8 @@ fn measure(name: Str, text: Str, rounds: Int = 1) {
   }
 
   size = original.instructions.size.with_commas().pad_start(9)
-  registers = "{original.registers().private} -> {lowered.registers().private} private registers"
+  registers =
+    "{original.registers().private} -> {lowered.registers().private} private registers{remark}"
   Console.print(
     "{name.pad_end(16)} {size} instructions {micros.with_commas().pad_start(9)} us   {registers}"
   )
