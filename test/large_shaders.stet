@@ -55,14 +55,16 @@ fn main() {
   // Without a limit, this megabyte would need hundreds of gigabytes.
   expect_refusal("too much live", wide(65_526, "if 1\nend\n".repeat(60_000)))
 
-  squeeze("many settings", held(50_000, n => "uniform {n % 2}", ""))
-  squeeze("many loads", held(50_000, n => "load {n}", ""))
-  squeeze("a long chain", held(50_000, link, ""))
-  squeeze(
-    "a doubling chain",
-    held(50_000, n => if n == 0 { link(n) } else { "add r{n + 999}, r{n + 999}" }, ""),
-  )
-  squeeze("200 live values", held(50, link, wide(200, section.repeat(4800))))
+  squeeze("many settings", held(50_000, n => "uniform {n % 2}"))
+  squeeze("many loads", held(50_000, n => "load {n}"))
+  squeeze("a long chain", held(50_000, link))
+  squeeze("Fibonacci", held(50_000, n => if n < 2 {
+    link(n)
+  } else {
+    "add r{n + 998}, r{n + 999}"
+  }))
+
+  squeeze("200 live values", held(50, link, body: wide(200, section.repeat(4800))))
   squeeze("nested ifs", nested(30_000, "if r1\nr0 = add r0, 1\n", "end\n"))
 
   // Each of these values is copied out at each break, so the usual result is far longer.
@@ -73,7 +75,7 @@ fn main() {
 }
 
 // Makes `count` shared values, holds them across `body`, and then adds them up from the last.
-fn held(count: Size, source: fn(Int) -> Text, body: Str) -> Text {
+fn held(count: Size, source: fn(Int) -> Text, body: Str = "") -> Text {
   numbered(count, n => "r{n + 1000} = {source(n)}\n")
     + "r0 = input 0\n{body}"
     + numbered(count, n => "r0 = add r0, r{count + 999 - n}\n")

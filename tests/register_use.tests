@@ -2,8 +2,8 @@
 
 import bitset { BitSet }
 import ../pass/analysis { analyze }
-import ../pass/lower { lower }
-import ../processor/shader { Instruction }
+import ../pass/lower { fit, lower }
+import ../processor/shader { Instruction, Op }
 import ./random_shaders { random_trial }
 import ./tree { Statement, tree_of }
 
@@ -89,5 +89,46 @@ fn repeats_shared_work(instruction: Instruction) -> Bool {
 test "no pixel works out for itself what the shared unit could" {
   for seed in 0..2000 {
     expect not lower(analyze(random_trial(seed).shader)).instructions.any(repeats_shared_work)
+  }
+}
+
+test "if a budget displaces nothing, the pixels still hold and work out only what varies" {
+  var squeezed_count = 0
+  for seed in 0..1000 {
+    analysis = analyze(random_trial(seed).shader)
+    for budget in 0..min(lower(analysis).registers().shared, 8) {
+      fitted = fit(analysis, budget)
+      if not fitted.displaced.is_empty() { continue }
+      var peak = 0
+      expect live_before(tree_of(fitted.shader), BitSet.new(), Jumps {}, edit peak).is_empty()
+      expect (seed, Int(fitted.shader.registers().private)) == (seed, peak)
+      expect (seed, fitted.shader.instructions.any(repeats_shared_work)) == (seed, false)
+      squeezed_count += 1
+    }
+  }
+
+  expect squeezed_count >= 1000
+}
+
+// The pass adds these of its own, to copy and to swap.
+fn is_for_copies(op: Op) -> Bool { op is :move | :bit_xor }
+
+test "the pixels carry out each displaced operation, and no other that's shared" {
+  for seed in 0..1000 {
+    analysis = analyze(random_trial(seed).shader)
+    for budget in 0..3 {
+      fitted = fit(analysis, budget)
+      by_pixels = Set.of(
+        fitted.shader.instructions.filter(line => line.target is :private(_)).map(line => line.op)
+      )
+      var accounted_for = Set<Op>()
+      for at, Instruction { op, .. } in analysis.shader.instructions {
+        is_displaced = op.has_result() and fitted.displaced.has(at)
+        if is_displaced { expect (seed, by_pixels.has(op)) == (seed, true) }
+        if is_displaced or analysis.sharing(:result(at)) == :varying { accounted_for.add(op) }
+      }
+
+      expect (seed, by_pixels.all(op => is_for_copies(op) or accounted_for.has(op))) == (seed, true)
+    }
   }
 }
