@@ -1,4 +1,5 @@
-// Analyzes a shader that draws the Mandelbrot set, lowers it, and draws with both versions.
+// Analyzes a shader that draws the Mandelbrot set, lowers it, and draws with both versions. Then
+// it fits the shader into smaller budgets of shared registers.
 
 import lockstep { Analysis, Shader }
 
@@ -27,6 +28,24 @@ fn main() {
   )
   Console.print(
     "Results worked out by pixels: {before.private_work} before, {after.private_work} after"
+  )
+
+  Console.print("\nWith a budget of shared registers:")
+  for budget in reverse 0..=lowered.registers().shared {
+    print_budget(
+      analysis,
+      lockstep.SharedBudget.of(budget) else panic("bytecode names them all"),
+      before.picture,
+    )
+  }
+}
+
+fn print_budget(analysis: Analysis, budget: lockstep.SharedBudget, picture: Str) {
+  fitted = lockstep.lower(analysis, budget)
+  Console.print(
+    "{"{budget}".pad_start(4)} shared, {fitted.registers().private} private, "
+      + "{fitted.instructions.size} instructions, same picture: {draw(fitted).picture == picture}, "
+      + "displaced: {lockstep.displaced(analysis, budget)}"
   )
 }
 
