@@ -9,9 +9,23 @@ part of lower
 // How many times as long a result may be as the usual one or the original.
 const max_growth = 4
 
+// What the budget promises of registers and length, for a shader whose usual result doesn't fit.
+spec fn keeps_promises(fitted: Fitted, original: Shader, usual: Shader?, budget: Int) -> Bool {
+  RegisterCounts { private, shared } = fitted.shader.registers()
+  size = fitted.shader.instructions.size
+  if shared > budget or private > original.registers().private { return false }
+  unlimited = usual else return size <= 4 * original.instructions.size
+  private <= unlimited.registers().private + (unlimited.registers().shared - budget) + 1
+    and (private <= unlimited.registers().private or not fitted.displaced.is_empty())
+    and (size <= 4 * original.instructions.size or size <= 4 * unlimited.instructions.size)
+}
+
 fn squeeze(analysis: Analysis, usual: Usual, budget: SharedBudget) -> Fitted
     fails PassBug | TooLarge {
   proved require usual.fits(analysis.flow)
+  claim if succeeds {
+    keeps_promises(result, analysis.shader, usual.shader, budget)
+  }
 
   flow = analysis.flow
   var contest = Contest { limits: limits_for(analysis.shader, usual, budget) }
@@ -79,17 +93,19 @@ fn positions_of(ssa: Ssa, flow: Flow, is_chosen: fn(Value) -> Bool) -> BitSet {
 
 // The most registers and instructions that a result may have. If it displaces nothing, it also has
 // to keep to `usual_private`.
-type Limits { shared: SharedBudget, private: Int, usual_private: u32, size: Size }
+type Limits { shared: SharedBudget, private: Int, usual_private: Int, size: Size }
 
 fn limits_for(original: Shader, usual: Usual, budget: SharedBudget) -> Limits {
   var private = Int(original.registers().private), longest = original.instructions.size
+  var usual_private = Int(usual.private_count)
   if usual.shader is some(shader) {
     registers = shader.registers()
+    usual_private = registers.private
     private = min(private, registers.private + registers.shared - budget + 1)
     longest = max(longest, shader.instructions.size)
   }
 
-  Limits { shared: budget, private, usual_private: usual.private_count, size: max_growth * longest }
+  Limits { shared: budget, private, usual_private, size: max_growth * longest }
 }
 
 fn Limits.allow(self, fitted: Fitted) -> Bool {
@@ -101,9 +117,12 @@ fn Limits.allow(self, fitted: Fitted) -> Bool {
 }
 
 type Contest { limits: Limits, best: Fitted? = none }
+  claim if @best is some(best) { @limits.allow(best) }
 
 // Of two that score the same, the earlier is kept.
 fn Contest.enter(edit self, take entry: Fitted?) {
+  claim @limits == old @limits
+
   fitted = entry else return
   if @best is some(best) and best.score() <= fitted.score() { return }
   if @limits.allow(fitted) { @best = fitted }

@@ -2,12 +2,11 @@
 
 must not panic
 
-import bitset { BitSet }
 import ./allocate { allocate_shared, end_time, shared_releases, start_time }
 import ./flow { Flow }
 import ./limits { PassBug, SharedBudget, TooLarge }
-import ./registers { Bank, Draft }
-import ./ssa { Ssa, Step, Value, zero }
+import ./registers { Draft }
+import ./ssa { Ssa, Step, Value }
 
 // The values keep their numbers, and those that are left to the pixels change banks.
 pub fn displace(draft: Draft, flow: Flow, budget: SharedBudget) -> Draft fails PassBug | TooLarge {
@@ -35,7 +34,7 @@ fn crowded_out(draft: Draft, flow: Flow, budget: SharedBudget) -> List<Bool>
   releases = shared_releases(ssa, flow, banks)
   var crowd = Crowd {
     priorities: priorities(draft, flow),
-    room: budget,
+    budget,
     is_out: List.filled(banks.size, false),
   }
 
@@ -78,27 +77,28 @@ fn priorities(draft: Draft, flow: Flow) -> List<Priority> fails PassBug | TooLar
 // `queue` has the values that are held, and some that were released since.
 type Crowd {
   priorities: List<Priority>,
-  room: Int,
+  budget: SharedBudget,
   is_out: List<Bool>,
-  held: BitSet = BitSet.new(),
+  held: Set<Value> = Set(),
   queue: Heap<(Priority, Value)> = Heap(),
 }
+  claim @is_out.size == @priorities.size
+    and every entry in @queue.items() { entry.1 < @is_out.size }
 
 fn Crowd.admit(edit self, value: Value) {
+  proved require value < @is_out.size
+  claim @is_out.size == old @is_out.size
+
   @held.add(value)
   @queue.push((@priorities[value], value), (a, b) => a < b)
-  @room -= 1
-  while @room < 0 and @queue.pop((a, b) => a < b) is some((_, weakest)) {
+  while @held.size > @budget and @queue.pop((a, b) => a < b) is some((_, weakest)) {
     decreases @queue.size
 
-    if @held.has(weakest) { @is_out[weakest] = true }
-    @release(weakest)
+    if @held.swap_remove(weakest) { @is_out[weakest] = true }
   }
 }
 
-fn Crowd.release(edit self, value: Value) {
-  if @held.remove(value) { @room += 1 }
-}
+fn Crowd.release(edit self, value: Value) { _ = @held.swap_remove(value) }
 
 // ## Rewriting the shader
 
@@ -110,31 +110,41 @@ fn leave_to_pixels(draft: Draft, flow: Flow, is_out: [Bool]) -> Draft fails TooL
 
   ssa = draft.ssa
   var rewriter = Rewriter {
-    draft: Draft {
-      ssa: Ssa { origins: ssa.origins, merges: ssa.merges },
-      banks: List.filled_by(is_out.size, value => if is_out[value] {
-        Bank.private
-      } else {
-        draft.banks[value]
-      }),
-    },
+    draft: draft.without_steps(),
     stand_ins: List.filled_by(is_out.size, value => u32(value)),
   }
 
+  for value, is_displaced in is_out {
+    invariant rewriter.is_at(0, ssa, flow)
+
+    if is_displaced { rewriter.draft.banks[value] = :private }
+  }
+
   for block in 0..flow.blocks.size {
+    invariant rewriter.is_at(block, ssa, flow)
+
     for merge in ssa.merges.row(block) {
+      invariant rewriter.is_at(block, ssa, flow)
+
       if rewriter.draft.banks[merge.result] is :shared
           and ssa.inputs(merge).any(input => is_out[input]) {
-        rewriter.hand_back(merge.result, ssa.position_of(merge.result, flow))
+        rewriter.hand_back(
+          merge.result,
+          ssa.position_of(merge.result, flow),
+          proof_only(ssa),
+          proof_only(flow),
+        )
       }
     }
 
     for step in ssa.steps.row(block) {
+      invariant rewriter.is_at(block, ssa, flow)
+
       rewriter.add(step)
       if rewriter.draft.banks[step.result] is :shared
           and step.op.kind is not :vote
           and step.inputs().any(input => is_out[input]) {
-        rewriter.hand_back(step.result, step.at)
+        rewriter.hand_back(step.result, step.at, proof_only(ssa), proof_only(flow))
       }
     }
 
@@ -148,14 +158,27 @@ fn leave_to_pixels(draft: Draft, flow: Flow, is_out: [Bool]) -> Draft fails TooL
 // `stand_ins` has the value to read in place of each of the old ones.
 type Rewriter { draft: Draft, stand_ins: List<Value> }
 
+spec fn Rewriter.is_at(self, block: Int, ssa: Ssa, flow: Flow) -> Bool {
+  @draft.grows_from(ssa, flow)
+    and @draft.ssa.steps.count() == block
+    and @stand_ins.size == ssa.origins.size
+    and every value in @stand_ins { value < @draft.banks.size }
+}
+
 inline fn Rewriter.add(edit self, step: Step) {
+  proved require every operand in step.operands { operand < @stand_ins.size }
+
   [a, b, c] = step.operands
   @draft.ssa.steps.push(Step { ..step, operands: [@stand_ins[a], @stand_ins[b], @stand_ins[c]] })
 }
 
-inline fn Rewriter.hand_back(edit self, value: Value, at: u32) fails TooLarge {
-  result = @draft.add_value(at, :shared)
-  @draft.ssa.steps.push(Step { op: :vote_first, at, result, operands: [value, zero, zero] })
+fn Rewriter.hand_back(edit self, value: Value, at: u32, ssa: ProofOnly<Ssa>, flow: ProofOnly<Flow>)
+    fails TooLarge {
+  proved require @is_at(@draft.ssa.steps.count(), ssa, flow)
+    and value < @stand_ins.size
+    and at < flow.text_size()
+  claim if succeeds { @is_at(old @draft.ssa.steps.count(), ssa, flow) }
+
+  @stand_ins[value] = @draft.add_step(:vote_first, value, at, :shared, ssa, flow)
   @draft.banks[value] = :private
-  @stand_ins[value] = result
 }

@@ -37,6 +37,15 @@ pub fn fit(analysis: Analysis, budget: SharedBudget) -> Fitted
     result.shader.registers().private <= analysis.shader.registers().private
   }
 
+  claim if succeeds {
+    unlimited = lower_as_usual(analysis).shader
+    if unlimited is some(shader) and shader.registers().shared <= budget {
+      result.shader == shader and result.displaced.is_empty()
+    } else {
+      keeps_promises(result, analysis.shader, unlimited, budget)
+    }
+  }
+
   usual = lower_as_usual(analysis)
   if usual.shader is some(shader) and shader.registers().shared <= budget {
     return Fitted { shader }

@@ -4,10 +4,11 @@ must not panic
 
 import bitset { BitSet }
 import graph { UnionFind }
+import ../processor/shader { Op }
 import ./analysis { Analysis }
 import ./flow { Flow }
 import ./limits { PassBug, TooLarge, table_number }
-import ./ssa { Ssa, Value }
+import ./ssa { Ssa, Step, Value, zero }
 
 // Where a value is kept.
 pub type Bank = literal | shared | private
@@ -31,11 +32,54 @@ pub spec fn Draft.fits(self, flow: Flow) -> Bool {
   @ssa.fits(flow) and @banks.size == @ssa.origins.size
 }
 
+// Whether it has the values and merges of `ssa`, and any values and steps that it adds are sound.
+pub spec fn Draft.grows_from(self, ssa: Ssa, flow: Flow) -> Bool {
+  ssa.fits(flow)
+    and ssa.origins.is_prefix_of(@ssa.origins)
+    and @banks.size == @ssa.origins.size
+    and @ssa.has_sound_values(flow)
+    and identical(@ssa.merges, ssa.merges)
+    and @ssa.merge_inputs.size == ssa.merge_inputs.size
+    and every step in @ssa.steps.items { @ssa.is_sound_step(step, flow) }
+}
+
+// Returns a copy to which new steps can be added, from the first block on.
+pub fn Draft.without_steps(self) -> Draft {
+  Draft {
+    ssa: Ssa { origins: @ssa.origins, merges: @ssa.merges, merge_inputs: @ssa.merge_inputs },
+    banks: @banks,
+  }
+}
+
 // Adds a result of the instruction at this position.
 pub inline fn Draft.add_value(edit self, at: u32, bank: Bank) -> Value fails TooLarge {
   value = @ssa.add_value(:result(at))
   @banks.push(bank)
   value
+}
+
+// Adds a step that has one operand, and returns its result.
+pub fn Draft.add_step(
+  edit self,
+  op: Op,
+  operand: Value,
+  at: u32,
+  bank: Bank,
+  ssa: ProofOnly<Ssa>,
+  flow: ProofOnly<Flow>,
+) -> Value fails TooLarge {
+  proved require @grows_from(ssa, flow) and op.has_result()
+  proved require operand < @banks.size and at < flow.text_size()
+  claim if succeeds {
+    @grows_from(ssa, flow)
+      and (old @ssa.origins).is_prefix_of(@ssa.origins)
+      and result < @banks.size
+      and @ssa.steps.count() == old @ssa.steps.count()
+  }
+
+  result = @add_value(at, bank)
+  @ssa.steps.push(Step { op, at, result, operands: [operand, zero, zero] })
+  result
 }
 
 const unset = u32.max_value()

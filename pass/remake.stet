@@ -1,12 +1,13 @@
 // Makes settings, and values that are calculated from settings and literals, where they're read, so
-// that they needn't be held in between. Nothing else is sure to give the same value later.
+// that they needn't be held in between. A load or a vote stays, as it could give something else
+// later.
 //
 // That only adds steps for the shared unit. The pixels' steps keep their order, so it never costs a
 // private register.
 
 must not panic
 
-part remake_plans
+part remake_plans, proofs/remake
 
 import ./flow { Flow }
 import ./limits { TooLarge, table_number }
@@ -17,18 +18,22 @@ import ./ssa { Ssa, Step, Value, is_repeat, zero }
 // none if more than `max_steps` operands would have to be made.
 pub fn remake(draft: Draft, flow: Flow, take plans: List<Plan>, max_steps: Size) -> Draft?
     fails TooLarge {
+  proved require draft.fits(flow) and are_plans_for(plans, draft.ssa)
+  claim never panics
+  claim terminates
+  claim if succeeds and result is some(remade) { remade.fits(flow) }
+
   ssa = draft.ssa
   var remaker = Remaker {
     latest: List.filled(plans.size, Making {}),
     plans,
     steps_left: max_steps,
-    draft: Draft {
-      ssa: Ssa { origins: ssa.origins, merges: ssa.merges, merge_inputs: ssa.merge_inputs },
-      banks: draft.banks,
-    },
+    draft: draft.without_steps(),
   }
 
   for block in 0..flow.blocks.size {
+    invariant remaker.is_sound(ssa, flow) and remaker.draft.ssa.steps.count() == block
+
     remaker.add_block(ssa, flow, block) catch OutOfSteps(_) { return none }
   }
 
@@ -50,12 +55,19 @@ type Remaker {
 }
 
 fn Remaker.add_block(edit self, ssa: Ssa, flow: Flow, block: Int) fails OutOfSteps | TooLarge {
-  for step in ssa.steps.row(block) {
-    if step.op is :begin_if { @add_overdue(ssa, block) }
-    if @plans[step.result].timing is :in_place { @add(step, ssa) }
+  proved require @is_sound(ssa, flow) and 0 <= block < flow.blocks.size
+  claim if succeeds {
+    @is_sound(ssa, flow) and @draft.ssa.steps.count() == old @draft.ssa.steps.count() + 1
   }
 
-  @add_overdue(ssa, block)
+  for step in ssa.steps.row(block) {
+    invariant @goes_on(old self, ssa, flow)
+
+    if step.op is :begin_if { @add_overdue(ssa, flow, block) }
+    if @plans[step.result].timing is :in_place { @add(step, ssa, flow) }
+  }
+
+  @add_overdue(ssa, flow, block)
 
   // The inputs of shared merges are all held until the block ends, so they're made last.
   @hand_over(ssa, flow, block, :private)
@@ -65,9 +77,14 @@ fn Remaker.add_block(edit self, ssa: Ssa, flow: Flow, block: Int) fails OutOfSte
 
 // A value that's only made once can't wait past the end of its block, since later reads may be on
 // different paths.
-fn Remaker.add_overdue(edit self, ssa: Ssa, block: Int) fails OutOfSteps | TooLarge {
+fn Remaker.add_overdue(edit self, ssa: Ssa, flow: Flow, block: Int) fails OutOfSteps | TooLarge {
+  proved require @is_sound(ssa, flow) and 0 <= block < flow.blocks.size
+  claim if succeeds { @goes_on(old self, ssa, flow) }
+
   for step in ssa.steps.row(block) {
-    if @plans[step.result].timing is :at_first_use { @add(step, ssa) }
+    invariant @goes_on(old self, ssa, flow)
+
+    if @plans[step.result].timing is :at_first_use { @add(step, ssa, flow) }
   }
 }
 
@@ -75,17 +92,20 @@ fn Remaker.add_overdue(edit self, ssa: Ssa, block: Int) fails OutOfSteps | TooLa
 // moved to the pixels at once, so that a single shared register can serve them all.
 fn Remaker.hand_over(edit self, ssa: Ssa, flow: Flow, block: Int, bank: Bank)
     fails OutOfSteps | TooLarge {
+  proved require @is_sound(ssa, flow) and 0 <= block < flow.blocks.size
+  claim if succeeds { @goes_on(old self, ssa, flow) }
+
   handover = ssa.handover(flow, block)
   for merge in handover.merges {
+    invariant @goes_on(old self, ssa, flow)
+
     value = handover.input(merge)
     if @draft.banks[merge.result] != bank or @plans[value].timing is not :at_each_use { continue }
     step = ssa.steps.items[@plans[value].step]
-    @add(step, ssa)
+    @add(step, ssa, flow)
     var input = @latest[value].value
     if bank is :private {
-      result = @draft.add_value(step.at, :private)
-      @draft.ssa.steps.push(Step { op: :move, at: step.at, result, operands: [input, zero, zero] })
-      input = result
+      input = @draft.add_step(:move, input, step.at, :private, proof_only(ssa), proof_only(flow))
     }
 
     @draft.ssa.merge_inputs[Int(merge.first_input) + handover.rank] = input
@@ -93,10 +113,14 @@ fn Remaker.hand_over(edit self, ssa: Ssa, flow: Flow, block: Int, bank: Bank)
 }
 
 // Adds a step, after the steps for whatever it reads that has to be made.
-fn Remaker.add(edit self, step: Step, ssa: Ssa) fails OutOfSteps | TooLarge {
+fn Remaker.add(edit self, step: Step, ssa: Ssa, flow: Flow) fails OutOfSteps | TooLarge {
+  proved require @is_sound(ssa, flow) and ssa.is_sound_step(step, flow)
+  claim if succeeds { @goes_on(old self, ssa, flow) }
+
   start = @time()
   @waiting.push(step)
   while @waiting.pop() is some(top) {
+    invariant @goes_on(old self, ssa, flow)
     decreases (@steps_left, @waiting.size)
 
     [a, b, c] = top.operands
@@ -117,6 +141,8 @@ fn Remaker.time(self) -> Size { @draft.ssa.steps.items.size }
 // Returns a making of a value that's worth reading again, or else the value itself. It has to be
 // since `start`, and not have been held for more steps than it takes to make.
 fn Remaker.at_hand(self, value: Value, start: Size) -> Value {
+  proved require @latest.size == @plans.size
+
   latest = @latest.get(value) else return value
   if latest.time > start and @time() - latest.time <= @plans[value].cost {
     latest.value
@@ -127,8 +153,16 @@ fn Remaker.at_hand(self, value: Value, start: Size) -> Value {
 
 // The operand that takes the most registers to make goes first, while the others take none.
 fn Remaker.first_to_make(self, step: Step) -> Value? {
+  claim if result is some(value) {
+    value < @plans.size and @plans[value].timing is not :in_place
+  }
+
   var first: Value? = none
   for input in step.inputs() {
+    invariant if first is some(value) {
+      value < @plans.size and @plans[value].timing is not :in_place
+    }
+
     plan = @plans.get(input) else continue
     if plan.timing is :in_place { continue }
     if not (first is some(other) and @plans[other].need >= plan.need) { first = input }
@@ -137,7 +171,9 @@ fn Remaker.first_to_make(self, step: Step) -> Value? {
   first
 }
 
-fn Remaker.place(edit self, step: Step) fails TooLarge {
+inline fn Remaker.place(edit self, step: Step) fails TooLarge {
+  proved require step.result < @plans.size and @latest.size == @plans.size
+
   match @plans[step.result].timing {
     :in_place | :at_first_use => {
       @draft.ssa.steps.push(step)

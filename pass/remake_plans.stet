@@ -19,6 +19,11 @@ pub type Plan { timing: Timing = :in_place, step: u32 = 0, cost: Cost = 0, need:
 // Returns the lists of plans that are worth trying, from the one that moves the least work. One of
 // them repeats about as much as it can in `allowance` steps.
 pub fn plans_to_try(draft: Draft, flow: Flow, allowance: Int) -> List<List<Plan>> fails TooLarge {
+  proved require draft.fits(flow)
+  claim if succeeds {
+    every plans in result { are_plans_for(plans, draft.ssa) }
+  }
+
   reads = draft.ssa.read_counts(flow)
   var affordable = 0
   for bits in 0..=cost_bits {
@@ -44,8 +49,13 @@ pub fn plans_to_try(draft: Draft, flow: Flow, allowance: Int) -> List<List<Plan>
 type Reach = settings | calculations(max_waste: Int)
 
 fn plan(draft: Draft, reads: [u32], reach: Reach) -> List<Plan> fails TooLarge {
+  proved require can_be_planned(draft) and reads.size == draft.banks.size
+  claim if succeeds { are_plans_for(result, draft.ssa) }
+
   var plans = List.filled(draft.banks.size, Plan {})
   for index, step in draft.ssa.steps.items {
+    invariant are_plans_for(plans, draft.ssa)
+
     if step.op.kind is not :calculation { continue }
     var planned = plan_to_remake(step, table_number(index), plans)
     if step.inputs().any(input => draft.banks[input] is not :literal) {
@@ -70,12 +80,22 @@ fn Plan.waste(self, reads: u32) -> Int {
 }
 
 fn total_waste(plans: [Plan], reads: [u32]) -> Int {
+  proved require plans.size == reads.size <= u32.max_value()
+
   var total = 0
-  for value, planned in plans { total += planned.waste(reads[value]) }
+  for value, planned in plans {
+    invariant 0 <= total <= value * max_cost
+
+    total += planned.waste(reads[value])
+  }
+
   total
 }
 
 fn plan_to_remake(step: Step, index: u32, plans: [Plan]) -> Plan fails TooLarge {
+  proved require every operand in step.operands { operand < plans.size }
+  claim if succeeds { result.step == index }
+
   var cost: Cost = 1, need = u32(0)
   for i, input in step.inputs() {
     operand = plans[input]
