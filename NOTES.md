@@ -2,7 +2,7 @@
 
 ## Open questions about the spec
 - **Is a value displaced if it has a shared register, but the pixels have to work it out** because one of its operands was displaced? Here it is, since it takes the pixels' time and, briefly, a private register.
-- **Is a setting still made again if its index comes from a load, a vote or a merge, or if it's itself merged or carried out of a loop?** Here it isn't, since something else would have to be held in its place. It's held or displaced, as a load is.
+- **Is a setting still made again if its index comes from a load, a vote or a merge, or if it's merged with another value?** Here it isn't, since it doesn't come from settings and literals alone. It's held or displaced, as a load is.
 
 ## Rules that must always hold
 1. A value is marked shared only if all the active pixels agree on it, whatever the inputs are.

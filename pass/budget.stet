@@ -28,12 +28,13 @@ fn squeeze(analysis: Analysis, usual: Usual, budget: SharedBudget) -> Fitted
   }
 
   flow = analysis.flow
+  draft = without_carrying_merges(usual.draft, flow)
   var contest = Contest { limits: limits_for(analysis.shader, usual, budget) }
 
   // Repeats get half of the length. The rest is for the shader's own steps, and for the votes and
   // copies that displacing adds.
-  for plans in take plans_to_try(usual.draft, flow, contest.limits.size / 2) {
-    remade = remake(usual.draft, flow, plans, contest.limits.size) else continue
+  for plans in take plans_to_try(draft, flow, contest.limits.size / 2) {
+    remade = remake(draft, flow, plans, contest.limits.size) else continue
     contest.enter(attempt(remade, analysis, budget))
     if contest.best is some(best) and best.displaced.is_empty() { return best }
   }

@@ -8,6 +8,7 @@ import bitset { BitSet }
 import ../processor/shader { Flaw, Instruction, Op, Operand, RegisterCounts, Shader, unused }
 import ./allocate { allocate_private, allocate_shared }
 import ./analysis { Analysis }
+import ./carried { without_carrying_merges }
 import ./copies { Transfer, add_copies }
 import ./delay { delay }
 import ./displace { displace }

@@ -179,15 +179,17 @@ test "the original, as a last resort, displaces every shared value" {
 }
 
 test "every plan for making values again draws the same, and costs no private register" {
-  var full_count = 0
+  var full_count = 0, carried_count = 0
   for seed in 0..2000 {
     trial = random_trial(seed)
     analysis = analyze(with_visible_waits(trial.shader))
     (usual, seen) = (lower_as_usual(analysis), observe(Trial { ..trial, shader: analysis.shader }))
-    choices = plans_to_try(usual.draft, analysis.flow, seed % 40)
+    draft = without_carrying_merges(usual.draft, analysis.flow)
+    if draft.ssa.merges.items.size < usual.draft.ssa.merges.items.size { carried_count += 1 }
+    choices = plans_to_try(draft, analysis.flow, seed % 40)
     if choices.size == 4 { full_count += 1 }
     for plans in choices {
-      remade = remake(usual.draft, analysis.flow, plans, 100_000) else panic("that's plenty")
+      remade = remake(draft, analysis.flow, plans, 100_000) else panic("that's plenty")
       fitted = attempt(remade, analysis, max_registers) else panic("it's a small shader")
       expect (seed, fitted.shader.registers().private) == (seed, usual.private_count)
       outcome = machine.run(fitted.shader, trial.pixels, trial.uniforms, 100_000)
@@ -195,5 +197,5 @@ test "every plan for making values again draws the same, and costs no private re
     }
   }
 
-  expect full_count >= 10
+  expect full_count >= 10 and carried_count >= 10
 }

@@ -94,6 +94,15 @@ test "a calculation is held if there's no room to make it where it's read" {
   expect fits_freely("{read_settings(40)} {product} {uses} {add_all(40)} output r0", 3)
 }
 
+test "settings that are read inside a loop are read again after it" {
+  values = "{read_settings(40)} {numbered(20, n => "r{n} = mul r{n}, 3")}"
+  count = "r50 = add r50, 1; r51 = eq r50, 3; if r51; break; end;"
+  expect fits_freely(
+    "loop; loop; {values} {count} end; break; end; r0 = input 0; {add_all(40)} output r0",
+    2,
+  )
+}
+
 // Sets r1 to a setting, and each register after it to three times the one before.
 fn powers(count: Size) -> Text {
   "r1 = uniform 0; {numbered(count - 1, n => "r{n + 1} = mul r{n}, 3")}"
