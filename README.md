@@ -43,7 +43,7 @@ true
    0  r0 = input 0             gives each pixel its own result
 ```
 
-For a longer tour, build the demo with `stet build demo/main.stet -o tmp/demo` and run `tmp/demo`. It marks up demo/mandelbrot.lks, takes it from 13 private registers to 7, and draws its picture.
+For a longer tour, build the demo with `stet build demo/main.stet -o tmp/demo` and run `tmp/demo`. It marks up demo/mandelbrot.lks, takes it from 13 private registers to 7, draws its picture, and fits it into each smaller budget of shared registers.
 
 | Call | What it does |
 |-|-|
@@ -53,8 +53,59 @@ For a longer tour, build the demo with `stet build demo/main.stet -o tmp/demo` a
 | `analysis.split_waits()`, `.wait_causes(at)` | List the flagged waits, and say why one is flagged. |
 | `analysis.explain(causes)` | Returns a chain of causes as text. |
 | `lower(analysis)` | Returns the optimized shader, even if a wait is flagged. |
+| `optimize(bytecode, shared_budget: n)`, `lower(analysis, n)` | Do the same in the first n shared registers. |
+| `displaced(analysis, n)` | Lists the positions of the shared values that this budget leaves to the pixels. |
 | `decode`, `encode`, `assemble`, `listing`, `Shader.of` | Convert between a `Shader` and bytecode, text or a list of instructions. |
 | `run(shader, pixels, uniforms)` | Simulates one group, given a list of inputs for each pixel. |
+
+## A budget of shared registers
+A real chip has only so many shared registers. Tell the pass how many, from 0 to the default of 65,536, and the result names no others. No shader is refused for lack of them.
+
+```stet
+import gpu/lockstep
+
+const blend = """
+  r1 = uniform 0
+  r2 = uniform 1
+  r0 = input 0
+  r0 = mul r0, r1
+  r0 = add r0, r2
+  r0 = mul r0, r1
+  output r0
+  """
+
+fn main() {
+  shader = lockstep.assemble(blend)
+
+  // It usually takes 2 shared registers. With 1, it reads a setting again.
+  code = lockstep.optimize(lockstep.encode(shader), shared_budget: 1)
+  Console.print(lockstep.listing(lockstep.decode(code)))
+
+  // With none, the pixels have to read the settings themselves.
+  analysis = lockstep.analyze(shader)
+  Console.print("{lockstep.lower(analysis, 0).registers().private} private registers")
+  Console.print("displaced: {lockstep.displaced(analysis, 0)}")
+}
+```
+```text
+r0 = input 0
+s0 = uniform 0
+r0 = mul r0, s0
+s0 = uniform 1
+r0 = add r0, s0
+s0 = uniform 0
+r0 = mul r0, s0
+output r0
+
+2 private registers
+displaced: [0, 1]
+```
+
+If the usual result fits, you get just that. Otherwise the pass makes settings (uniforms), and values that are calculated from settings and literals, where they're read, which costs no private register. Loads and votes stay where they were. Shared values that still don't fit are *displaced* to private registers.
+- If the usual result has P private registers and is K shared ones over, the result has at most P + K + 1, and never more than the original. If nothing is displaced, it has no more than P.
+- It's at most four times as long as the usual result or the original, whichever is longer. So a value that would cost too much to make again is held, and may be displaced.
+- `displaced` gives positions in the original, in rising order. A merged value is at the `loop`, `next` or `end` where its paths meet. The shared unit can't read a private register, so what's calculated directly from a displaced value is listed too.
+- Marks, chains of causes and flagged waits don't depend on the budget.
 
 ## The processor
 Every value is 32 bits. An operand is a private register (`r0` to `r65535`), a shared one (`s0` to `s65535`) or a literal (`7`, `-7`, `0.5`, `0xff`). An instruction whose result goes to a shared register runs once, on the shared unit, and can read a private register only in a vote. The bytecode's layout is at the top of processor/bytecode.stet.
@@ -79,11 +130,11 @@ Every value is 32 bits. An operand is a private register (`r0` to `r65535`), a s
 Step a loop's counter in its `next` part, and it stays shared even if only some pixels `continue`.
 
 ## How it works
-The files are in pass/. `flow` cuts the shader into blocks, and `ssa` gives each value a number. `dependences` links each value to what would make it vary, with `exits` to say which pixels may be missing where, and `spread` follows those links from the pixels' own values. Then `simplify` drops what nothing needs, `delay` tries an order that holds values for less time, `allocate` chooses registers, and `lower` writes the result. `rules` states what has to be marked, and the proofs/ folders beside the code have what each stage knows of its tables.
+The files are in pass/. `flow` cuts the shader into blocks, and `ssa` gives each value a number. `dependences` links each value to what would make it vary, with `exits` to say which pixels may be missing where, and `spread` follows those links from the pixels' own values. Then `simplify` drops what nothing needs, `delay` tries an order that holds values for less time, `allocate` chooses registers, and `lower` writes the result. If that's over the budget, `carried` and `remake` move settings to their readers, `displace` moves what still doesn't fit to the pixels, and `budget` picks the best of several such results. `rules` states what has to be marked, and the proofs/ folders beside the code have what each stage knows of its tables.
 
-A shader of 1,000 instructions takes about 0.3 ms, and one of a million about 0.5 s. Time and memory grow with the number of branches times the values that are live across them: 200 values across 100,000 instructions with many branches take about a second. test/large_shaders.stet prints these times.
+A shader of 1,000 instructions takes about 0.3 ms, and one of a million about 0.5 s. Time and memory grow with the number of branches times the values that are live across them: 200 values across 100,000 instructions with many branches take about a second. A shader that's over its budget takes up to about five times as long, since several results are tried: 0.2 s or less for 100,000 instructions that hold 50,000 shared values. test/large_shaders.stet prints these times.
 
-So `optimize` and `analyze` take a second argument, `max_live`, and fail with `TooManyLiveValues` past it. Allow about 140 bytes of memory for each unit of `max_live`. At the default of 2^24 that's 2.3 GB, which 50 KB of hostile bytecode can reach, so pass less if you can't spare it. The rest of the memory is up to about 250 bytes for each byte of bytecode, so bound that too if it isn't trusted.
+So `optimize` and `analyze` take a second argument, `max_live`, and fail with `TooManyLiveValues` past it. Allow about 140 bytes of memory for each unit of `max_live`. At the default of 2^24 that's 2.3 GB, which 50 KB of hostile bytecode can reach, so pass less if you can't spare it. Such a shader takes about 4 s, and if it's over its budget too, about 16 s and 3 GB. The rest of the memory is up to about 250 bytes for each byte of bytecode, so bound that too if it isn't trusted.
 
 ## What's proved, and what's only tested
 The numbers are those of the rules in NOTES.md. The proofs say what's true of an answer or a refusal. That `decode` and `optimize` accept the shaders that they should is only tested.
@@ -96,24 +147,28 @@ The numbers are those of the rules in NOTES.md. The proofs say what's true of an
 
   The proof starts after `flow` and `ssa`. That their blocks and values mean what the instructions do is only tested, and that includes giving a merge to each register that's carried out of a loop. The model panics where it finds that they can't be right, and the proof leaves out such a run.
 - **Chains (5).** A value has a chain of causes just if it's marked varying, and the chain ends at a `pixel`, an `input` or an `atomic_add` in the shader. The causes along the way are only tested, as are the chains of flagged waits and that a chain is the shortest.
-- **No crashes (7).** No bytes can make `optimize` panic or loop forever, short of running out of memory. Nor can any shader do that to `analyze` or `lower`, and no text can make `assemble` panic.
+- **Budgets (8).** If the usual result fits the budget, it's the result, and nothing is displaced. The displaced positions are in rising order, and none comes twice.
+- **No crashes (7).** No bytes can make `optimize` panic or loop forever at any budget, short of running out of memory. Nor can any shader do that to `analyze`, `lower` or `displaced`, and no text can make `assemble` panic.
 - **The place of damage (7).** A byte that's blamed really isn't an opcode or an operand tag, and bytecode that's called cut short ends within one instruction of the offset. That the exact place is right is only tested. `Shader.of` accepts just the instructions that nest properly and each pass its check of their operands. That check is only tested.
 - **Parts of the lowering (3 and 6).** The lowering as a whole isn't proved to keep what a shader draws.
   - Dropping unneeded work keeps every output, store, atomic, wait and branch, in order. That it keeps their operands is only tested.
   - Liveness follows each read that it has recorded all the way back to its writes. Recording them is only tested.
   - The copies where paths meet give each register its source's value and change no other, given that their targets differ.
-  - Only varying values get private registers. A value gets a register that's free, and a new one only if none is. Freeing a register at the right time, and writing the choices into the shader, are only tested.
+  - In the usual result, only varying values get private registers. A value gets a register that's free, and a new one only if none is. Freeing a register at the right time, and writing the choices into the shader, are only tested.
 - **The simulator** always ends, and its indexes are in range. That its checks of its own state never panic is only tested.
 
 ### Checked on every call
 `lower` fails with `PassBug` if its shader is malformed, gives the shared unit something private outside a vote, or has more private registers than the original (6). It does the same if its count of a value's reads is off, or it frees a value that has no register. That no shader causes these is only tested.
+
+Each result that's tried for a budget is checked, and it's proved that `lower` returns none that names a shared register outside the budget (8), has more private registers than the original (6) or than P + K + 1, has more than P with nothing displaced, or is over four times as long. It fails with `PassBug` if no result passes, and that one always does is only tested.
 
 ### Only tested
 These are tested on thousands of random shaders, with groups of up to 64 pixels, up to 245 registers and numbers from the whole range:
 - The model draws, differs and hangs just as a separate plain processor does, which runs the instructions themselves. That processor also judges the marks and flags that the public calls give.
 - The marks are exactly those of a separate plain analysis. It follows where values come from, so a value can be varying though the pixels always agree on it.
 - A wait is flagged only if a search of every path finds one that takes a pixel there without another.
-- An optimized shader gives the same outputs and memory as the original (3). If it hangs, that's at the same wait, and the two also agree when they're run past it.
-- It has just as many private registers as a pixel needs at its busiest instruction (6). Another order of instructions might need fewer.
+- An optimized shader gives the same outputs and memory as the original (3), with no budget and with tight ones. If it hangs, that's at the same wait, and the two also agree when they're run past it.
+- If nothing is displaced, it has just as many private registers as a pixel needs at its busiest instruction, and the pixels work out nothing that's shared (6). Another order of instructions might need fewer.
+- Making values again costs no private register. What's displaced is marked shared or is where paths meet, and the pixels carry out just the kinds of operation that vary or are listed, apart from copies.
 
-Shaders with dead code and endless loops are tested too, as are the wording of the chains, what the simulator computes, and the round trips through bytecode and text.
+Which values are made again or displaced, and their exact positions, are tested on examples. Shaders with dead code and endless loops are tested too, as are the wording of the chains, what the simulator computes, and the round trips through bytecode and text.

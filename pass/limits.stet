@@ -12,8 +12,9 @@ pub type SharedBudget = Int where 0 <= it <= max_registers
 // sum, which a megabyte of bytecode can take into the billions.
 pub type LiveLimit = Size
 
-// A shader that just fits this can take about 2.3 GB. The worst that's known carries every live
-// value out of a loop at every block, as deeply nested loops that run once do.
+// A shader that just fits this can take about 2.3 GB, or 3 GB if it's over its budget. The worst
+// that's known carries every live value out of a loop at every block, as deeply nested loops that
+// run once do.
 pub const default_max_live: LiveLimit = 1 << 24
 
 pub data TooManyLiveValues { max_live: LiveLimit }
