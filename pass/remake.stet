@@ -61,8 +61,6 @@ fn Remaker.add_block(edit self, ssa: Ssa, flow: Flow, block: Int) fails OutOfSte
   }
 
   for step in ssa.steps.row(block) {
-    invariant @goes_on(old self, ssa, flow)
-
     if step.op is :begin_if { @add_overdue(ssa, flow, block) }
     if @plans[step.result].timing is :in_place { @add(step, ssa, flow) }
   }
@@ -82,8 +80,6 @@ fn Remaker.add_overdue(edit self, ssa: Ssa, flow: Flow, block: Int) fails OutOfS
   claim if succeeds { @goes_on(old self, ssa, flow) }
 
   for step in ssa.steps.row(block) {
-    invariant @goes_on(old self, ssa, flow)
-
     if @plans[step.result].timing is :at_first_use { @add(step, ssa, flow) }
   }
 }
@@ -97,8 +93,6 @@ fn Remaker.hand_over(edit self, ssa: Ssa, flow: Flow, block: Int, bank: Bank)
 
   handover = ssa.handover(flow, block)
   for merge in handover.merges {
-    invariant @goes_on(old self, ssa, flow)
-
     value = handover.input(merge)
     if @draft.banks[merge.result] != bank or @plans[value].timing is not :at_each_use { continue }
     step = ssa.steps.items[@plans[value].step]
@@ -159,10 +153,6 @@ fn Remaker.first_to_make(self, step: Step) -> Value? {
 
   var first: Value? = none
   for input in step.inputs() {
-    invariant if first is some(value) {
-      value < @plans.size and @plans[value].timing is not :in_place
-    }
-
     plan = @plans.get(input) else continue
     if plan.timing is :in_place { continue }
     if not (first is some(other) and @plans[other].need >= plan.need) { first = input }

@@ -54,8 +54,6 @@ fn plan(draft: Draft, reads: [u32], reach: Reach) -> List<Plan> fails TooLarge {
 
   var plans = List.filled(draft.banks.size, Plan {})
   for index, step in draft.ssa.steps.items {
-    invariant are_plans_for(plans, draft.ssa)
-
     if step.op.kind is not :calculation { continue }
     var planned = plan_to_remake(step, table_number(index), plans)
     if step.inputs().any(input => draft.banks[input] is not :literal) {
@@ -83,11 +81,7 @@ fn total_waste(plans: [Plan], reads: [u32]) -> Int {
   proved require plans.size == reads.size <= u32.max_value()
 
   var total = 0
-  for value, planned in plans {
-    invariant 0 <= total <= value * max_cost
-
-    total += planned.waste(reads[value])
-  }
+  for value, planned in plans { total += planned.waste(reads[value]) }
 
   total
 }
