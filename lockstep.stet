@@ -92,6 +92,8 @@ pub fn analyze(take shader: Shader, max_live: LiveLimit = default_max_live) -> A
 // registers. Unlike `optimize`, it accepts flagged waits.
 pub fn lower(found: Analysis, shared_budget: SharedBudget = default_shared_budget) -> Shader
     fails TooLarge | TooManyLiveValues | TooManySharedRegisters | PassBug {
+  claim never panics
+  claim terminates
   claim if succeeds { result.registers().shared <= shared_budget }
   claim if succeeds {
     result.registers().private <= found.shader.registers().private

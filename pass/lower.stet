@@ -22,6 +22,13 @@ import ./ssa { Ssa, Step, Value }
 // Returns a shader that does the same, and names no more shared registers than the budget has.
 pub fn lower(analysis: Analysis, budget: SharedBudget = max_registers) -> Shader
     fails PassBug | TooLarge | TooManyLiveValues {
+  claim never panics
+  claim terminates
+  claim if succeeds { result.registers().shared <= budget }
+  claim if succeeds {
+    result.registers().private <= analysis.shader.registers().private
+  }
+
   fit(analysis, budget).shader
 }
 

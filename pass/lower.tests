@@ -45,7 +45,9 @@ test "a shader that needs more shared registers than bytecode can name still doe
   shader = shader_from(
     "store 0, 5; r0 = pixel; {makes} store 0, 6; if r0; {makes} {uses} else; {uses} end"
   )
-  expect machine.run(lower(analyze(shader)), [[], []], [], 0).outputs
+  fitted = lower(analyze(shader))
+  expect fitted.registers().shared == 65_536 and fitted.registers().private <= 1 + 80_000 - 65_536
+  expect machine.run(fitted, [[], []], [], 0).outputs
     == [List.filled(40_000, u32(5)), List.filled(40_000, u32(6))]
 }
 
