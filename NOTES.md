@@ -1,8 +1,7 @@
 # Notes
 
 ## Open questions about the spec
-- **Is a value displaced if it has a shared register, but the pixels have to work it out** because one of its operands was displaced? Here it is, since it takes the pixels' time and, briefly, a private register.
-- **Is a setting still made again if its index comes from a load, a vote or a merge, or if it's merged with another value?** Here it isn't, since it doesn't come from settings and literals alone. It's held or displaced, as a load is.
+None.
 
 ## Rules that must always hold
 1. A value is marked shared only if all the active pixels agree on it, whatever the inputs are.
@@ -13,19 +12,24 @@
 6. At every budget, no pixel holds more private registers than it did before the pass. If nothing is displaced, it holds no more than it has varying values to keep at once, and no more than with no budget.
 7. Damaged bytecode is refused with the place and the reason, and never crashes the renderer.
 8. The optimized shader never names a shared register outside the budget, and no shader is refused for lack of them.
+9. Reading look-ups again never costs a private register. At every budget, a shader takes no more than it did when only settings were made again.
 
 ## Other rules
 The owner has settled these six readings of the spec:
 - The bytecode and the processor are invented here. Control flow is structured (`if`, `loop`, `break` and so on, with no `goto`), because that settles where a split group comes together again.
 - A value that's carried out of an uneven loop is varying even if it's the same on every round, such as a constant that's set inside the loop.
 - A pixel that has stopped still counts at a wait, so a wait after a `stop` that only some pixels take is flagged.
-- "As few private registers as possible" means the exact minimum for an order of instructions that's picked by a rule of thumb. Loads stay where they are, so those that are all made first and then summed each hold a register.
+- "As few private registers as possible" means the exact minimum for an order of instructions that's picked by a rule of thumb. Loads stay where they are, unless they're shared and the shader is over its budget. So those that are all made first and then summed each hold a register.
 - The pass refuses a shader past `max_live`, whose default stays at 2^24.
 - The optimized shader may be much longer than the original. A value that's shared inside an uneven loop is copied out at every `break`, so 2,000 such values and 2,700 breaks turn 42 KB into 38 MB.
 
 These are about a budget of shared registers. The *usual result* is the one that the pass gives when it has all the shared registers that it wants.
 - If the usual result fits the budget, it's the result, byte for byte.
 - Otherwise settings, and values that are calculated from settings and literals, are made where they're read, and again for later reads. Shared values that still don't fit are displaced to private registers. Which values are made again, and which are displaced, is a rule of thumb.
+- If that displaces anything, look-ups at shared indexes are treated as settings are. A *look-up* is a `uniform` or a `load`, and its index may be a literal or come from a merge (such as a loop's counter), a vote or another look-up. Arithmetic on the index goes with the look-up, and the merge or vote that it starts from is held. That result is kept only if it has fewer private registers, or as many and displaces less.
+- A load is only read again if the group can't run a `store` or an `atomic_add` in between, at any address. That includes one in the other arm of an `if`, or in an earlier round of a loop that the load is outside of. A `wait` doesn't matter.
+- A setting or an entry that's merged with another value is held.
+- A value that the pixels work out from a displaced operand, and hand back to a shared register, counts as displaced.
 - If the usual result has P private registers and is K shared ones over the budget, the result has at most P + K + 1.
 - The result has at most four times as many instructions as the usual result or the original, whichever is longer. If bytecode can't name the usual result's shared registers, it's four times the original.
 - If the pass finds no other result within those limits and rule 6, it returns the original as it is, with any dead code, and every shared value is displaced.
