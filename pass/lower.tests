@@ -150,6 +150,21 @@ test "the usual results are what they were, byte for byte" {
   expect fnv.hash_32(unruly_code) == 3128424246
 }
 
+// The digests were taken before look-ups were read again.
+test "the results for a budget are what they were, byte for byte" {
+  (has_tables, digest) = each((false, 2040132256), (true, 1372786232))
+  var code = List<u8>()
+  for seed in 0..500 {
+    analysis = analyze(random_trial(seed, has_tables).shader)
+    usual = lower_as_usual(analysis)
+    for budget in 0..min(usual.shared.count, 5) {
+      code.extend(encode(squeeze(analysis, usual, budget).shader))
+    }
+  }
+
+  expect fnv.hash_32(code) == digest
+}
+
 // This result seldom wins, so it's tried here by itself.
 test "renaming the extra registers keeps what a shader draws, in at most P + K + 1" {
   for seed in 0..1000 {

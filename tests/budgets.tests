@@ -193,8 +193,9 @@ fn budgets_for(usual: Size) -> List<lockstep.SharedBudget> {
 }
 
 test "at every budget, a shader draws what it did, even past a split wait" {
+  has_tables = each(false, true)
   for seed in 0..2000 {
-    trial = random_trial(seed)
+    trial = random_trial(seed, has_tables)
     found = analyze(trial.shader)
     seen = observe(Trial { ..trial, shader: with_visible_waits(trial.shader) })
     for budget in budgets_for(lower(found).registers().shared) {
@@ -228,8 +229,9 @@ fn broken_limit(found: Analysis, budget: lockstep.SharedBudget) -> Text? {
 }
 
 test "at every budget, a shader keeps within the limits" {
+  has_tables = each(false, true)
   for seed in 0..2000 {
-    found = analyze(random_trial(seed).shader)
+    found = analyze(random_trial(seed, has_tables).shader)
     for budget in budgets_for(lower(found).registers().shared) {
       expect (seed, budget, broken_limit(found, budget)) == (seed, budget, none)
     }

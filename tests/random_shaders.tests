@@ -9,9 +9,10 @@ import ../processor/shader { Op, Shader }
 
 pub data Trial { shader: Shader, pixels: List<List<u32>>, uniforms: List<u32> }
 
-// Only odd seeds have waits, since a split one ends a run early.
-pub fn random_trial(seed: Int) -> Trial {
-  var writer = Writer { rng: random.new(seed), has_waits: seed % 2 != 0 }
+// Only odd seeds have waits, since a split one ends a run early. A shader that has tables is full
+// of look-ups, and of changes to the few words that they read.
+pub fn random_trial(seed: Int, has_tables: Bool = false) -> Trial {
+  var writer = Writer { rng: random.new(seed), has_waits: seed % 2 != 0, has_tables }
   writer.register_count = if writer.rng.chance(0.06) {
     writer.rng.between(9, 240)
   } else {
@@ -35,6 +36,7 @@ pub fn random_trial(seed: Int) -> Trial {
 type Writer {
   rng: random.Rng,
   has_waits: Bool,
+  has_tables: Bool,
   has_any_numbers: Bool = false,
   register_count: Int = 0,
   text: Text = "",
@@ -113,6 +115,7 @@ fn Writer.operand(edit self) -> Text {
 
 fn Writer.statements(edit self, place: Place) {
   for _ in 0..@rng.below(6) {
+    if @has_tables { @table_work() }
     match @rng.below(26) {
       0..=3 if place.depth < 4 => @branch(place)
       4 | 5 if place.depth < 3 => @repetition(place)
@@ -132,6 +135,36 @@ fn Writer.statements(edit self, place: Place) {
     4..=7 if place.can_continue => @line("continue")
     8 => @line("stop")
     else => {}
+  }
+}
+
+const table_size = 4
+
+fn Writer.table_work(edit self) {
+  match @rng.below(12) {
+    0 => @line("store {@rng.below(table_size)}, {@operand()}")
+    1 => @line("{@register()} = atomic_add {@rng.below(table_size)}, 1")
+    2..=6 => @look_ups()
+    7..=9 => for _ in 0..3 { @instruction([:output]) }
+    else => {}
+  }
+}
+
+// Reads a few entries, at offsets from one base.
+fn Writer.look_ups(edit self) {
+  base = @register()
+  source = match @rng.below(5) {
+    0 => "move {@rng.below(table_size)}"
+    1 => "first {@operand()}"
+    2 => "load {@rng.below(table_size)}"
+    3 => "mul r{@rng.between(10, 12)}, 3"
+    else => "add {@operand()}, {@operand()}"
+  }
+
+  @line("{base} = {source}")
+  for offset in 0..=@rng.below(4) {
+    @line("{scratch} = add {base}, {offset}\n{scratch} = and {scratch}, {table_size - 1}")
+    @line("{@register()} = {if @rng.chance(0.6) { "load" } else { "uniform" }} {scratch}")
   }
 }
 
