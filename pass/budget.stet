@@ -27,13 +27,41 @@ fn squeeze(analysis: Analysis, usual: Usual, budget: SharedBudget) -> Fitted
     keeps_promises(result, analysis.shader, usual.shader, budget)
   }
 
+  // Look-ups are only read again if that does better than leaving them where they are.
+  first = squeeze_settings(analysis, usual, budget)
+  if first.displaced.is_empty() or not has_table(usual.draft) { return first }
+
   flow = analysis.flow
   draft = without_carrying_merges(usual.draft, flow)
-  var contest = Contest { limits: limits_for(analysis.shader, usual, budget) }
+  roles = roles_for_look_ups(draft, flow)
+  var contest = Contest { limits: limits_for(analysis.shader, usual, budget), best: first }
+  for plans in take plans_to_try(draft, flow, roles, contest.limits.for_repeats()) {
+    remade = remake(draft, flow, plans, contest.limits.size) else continue
+    contest.enter(attempt(remade, analysis, budget))
+    if contest.best is some(best) and best.displaced.is_empty() { return best }
+  }
 
-  // Repeats get half of the length. The rest is for the shader's own steps, and for the votes and
-  // copies that displacing adds.
-  for plans in take plans_to_try(draft, flow, contest.limits.size / 2) {
+  contest.winner()
+}
+
+// Whether there's a shared look-up other than a setting at a literal index.
+fn has_table(draft: Draft) -> Bool {
+  draft.ssa.steps.items.any(step => {
+    is_shared_look_up(step, draft.banks) and draft.banks[step.operands[0]] is not :literal
+  })
+}
+
+// Returns the best result that only makes settings again, and what's calculated from them.
+fn squeeze_settings(analysis: Analysis, usual: Usual, budget: SharedBudget) -> Fitted
+    fails PassBug | TooLarge {
+  proved require usual.fits(analysis.flow)
+  claim if succeeds { limits_for(analysis.shader, usual, budget).allow(result) }
+
+  flow = analysis.flow
+  draft = without_carrying_merges(usual.draft, flow)
+  roles = roles_for_settings(draft, proof_only(flow))
+  var contest = Contest { limits: limits_for(analysis.shader, usual, budget) }
+  for plans in take plans_to_try(draft, flow, roles, contest.limits.for_repeats()) {
     remade = remake(draft, flow, plans, contest.limits.size) else continue
     contest.enter(attempt(remade, analysis, budget))
     if contest.best is some(best) and best.displaced.is_empty() { return best }
@@ -47,7 +75,7 @@ fn squeeze(analysis: Analysis, usual: Usual, budget: SharedBudget) -> Fitted
 
   contest.enter(with_extras_renamed(usual, flow, budget))
   if contest.best is none { contest.enter(unchanged(analysis)) }
-  contest.best else fail PassBug { what: "no result keeps within the budget's limits" }
+  contest.winner()
 }
 
 // Displaces what doesn't fit, and chooses all the registers afresh. Returns none if that keeps too
@@ -109,6 +137,10 @@ fn limits_for(original: Shader, usual: Usual, budget: SharedBudget) -> Limits {
   Limits { shared: budget, private, usual_private, size: max_growth * longest }
 }
 
+// Repeats get half of the length. The rest is for the shader's own steps, and for the votes and
+// copies that displacing adds.
+fn Limits.for_repeats(self) -> Size { @size / 2 }
+
 fn Limits.allow(self, fitted: Fitted) -> Bool {
   registers = fitted.shader.registers()
   registers.shared <= @shared
@@ -127,6 +159,10 @@ fn Contest.enter(edit self, take entry: Fitted?) {
   fitted = entry else return
   if @best is some(best) and best.score() <= fitted.score() { return }
   if @limits.allow(fitted) { @best = fitted }
+}
+
+fn Contest.winner(take self) -> Fitted fails PassBug {
+  @best else fail PassBug { what: "no result keeps within the budget's limits" }
 }
 
 // Less is better.

@@ -16,6 +16,7 @@ import ./flow { Flow }
 import ./limits { PassBug, SharedBudget, TooLarge, TooManyLiveValues, max_registers, table_number }
 import ./registers { Draft, Registers, banks_of }
 import ./remake { plans_to_try, remake }
+import ./roles { is_shared_look_up, roles_for_look_ups, roles_for_settings }
 import ./simplify { simplify }
 import ./ssa { Ssa, Step, Value }
 

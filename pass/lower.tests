@@ -151,14 +151,14 @@ test "the usual results are what they were, byte for byte" {
 }
 
 // The digests were taken before look-ups were read again.
-test "the results for a budget are what they were, byte for byte" {
+test "the results that only make settings again are what they were, byte for byte" {
   (has_tables, digest) = each((false, 2040132256), (true, 1372786232))
   var code = List<u8>()
   for seed in 0..500 {
     analysis = analyze(random_trial(seed, has_tables).shader)
     usual = lower_as_usual(analysis)
     for budget in 0..min(usual.shared.count, 5) {
-      code.extend(encode(squeeze(analysis, usual, budget).shader))
+      code.extend(encode(squeeze_settings(analysis, usual, budget).shader))
     }
   }
 
@@ -196,14 +196,21 @@ test "the original, as a last resort, displaces every shared value" {
 }
 
 test "every plan for making values again draws the same, and costs no private register" {
+  has_tables = each(false, true)
   var full_count = 0, carried_count = 0
   for seed in 0..2000 {
-    trial = random_trial(seed)
+    trial = random_trial(seed, has_tables)
     analysis = analyze(with_visible_waits(trial.shader))
     (usual, seen) = (lower_as_usual(analysis), observe(Trial { ..trial, shader: analysis.shader }))
     draft = without_carrying_merges(usual.draft, analysis.flow)
     if draft.ssa.merges.items.size < usual.draft.ssa.merges.items.size { carried_count += 1 }
-    choices = plans_to_try(draft, analysis.flow, seed % 40)
+    roles = if has_tables {
+      roles_for_look_ups(draft, analysis.flow)
+    } else {
+      roles_for_settings(draft, proof_only(analysis.flow))
+    }
+
+    choices = plans_to_try(draft, analysis.flow, roles, seed % 40)
     if choices.size == 4 { full_count += 1 }
     for plans in choices {
       remade = remake(draft, analysis.flow, plans, 100_000) else panic("that's plenty")

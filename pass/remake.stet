@@ -1,6 +1,5 @@
-// Makes settings, and values that are calculated from settings and literals, where they're read, so
-// that they needn't be held in between. A load or a vote stays, as it could give something else
-// later.
+// Makes settings and other look-ups, and values that are calculated from them, where they're read,
+// so that they needn't be held in between. `roles` says which values can move.
 //
 // That only adds steps for the shared unit. The pixels' steps keep their order, so it never costs a
 // private register.
@@ -12,6 +11,7 @@ part remake_plans, proofs/remake
 import ./flow { Flow }
 import ./limits { TooLarge, table_number }
 import ./registers { Bank, Draft }
+import ./roles { Role }
 import ./ssa { Ssa, Step, Value, is_repeat, zero }
 
 // The values keep their numbers, and each making of one that isn't held gets a new number. Returns

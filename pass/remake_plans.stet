@@ -18,8 +18,9 @@ pub type Plan { timing: Timing = :in_place, step: u32 = 0, cost: Cost = 0, need:
 
 // Returns the lists of plans that are worth trying, from the one that moves the least work. One of
 // them repeats about as much as it can in `allowance` steps.
-pub fn plans_to_try(draft: Draft, flow: Flow, allowance: Int) -> List<List<Plan>> fails TooLarge {
-  proved require draft.fits(flow)
+pub fn plans_to_try(draft: Draft, flow: Flow, roles: [Role], allowance: Int) -> List<List<Plan>>
+    fails TooLarge {
+  proved require draft.fits(flow) and roles.size == draft.banks.size
   claim if succeeds {
     every plans in result { are_plans_for(plans, draft.ssa) }
   }
@@ -27,43 +28,41 @@ pub fn plans_to_try(draft: Draft, flow: Flow, allowance: Int) -> List<List<Plan>
   reads = draft.ssa.read_counts(flow)
   var affordable = 0
   for bits in 0..=cost_bits {
-    if total_waste(plan(draft, reads, :calculations(1 << bits)), reads) > allowance { break }
+    if total_waste(plan(draft, roles, reads, :calculations(1 << bits)), reads) > allowance { break }
     affordable = 1 << bits
   }
 
   // Costs count each read of a part, so they can be far too high. The last choice ignores them.
   reaches: List<Reach> = [
-    :settings,
+    :entries,
     :calculations(0),
     :calculations(affordable),
     :calculations(max_cost),
   ]
-  var choices = reaches.map(reach => plan(draft, reads, reach))
+  var choices = reaches.map(reach => plan(draft, roles, reads, reach))
   choices.dedup()
   choices
 }
 
 // Which values to move. Moving just the settings never takes more shared registers anywhere, but a
-// calculation can take more to make than to hold. One that would waste more than `max_waste` steps
-// is only made once.
-type Reach = settings | calculations(max_waste: Int)
+// calculation can take more to make than to hold. With calculations, a value that would waste more
+// than `max_waste` steps is only made once, unless it reads nothing but literals.
+type Reach = entries | calculations(max_waste: Int)
 
-fn plan(draft: Draft, reads: [u32], reach: Reach) -> List<Plan> fails TooLarge {
-  proved require can_be_planned(draft) and reads.size == draft.banks.size
+fn plan(draft: Draft, roles: [Role], reads: [u32], reach: Reach) -> List<Plan> fails TooLarge {
+  proved require can_be_planned(draft) and roles.size == reads.size == draft.banks.size
   claim if succeeds { are_plans_for(result, draft.ssa) }
 
   var plans = List.filled(draft.banks.size, Plan {})
   for index, step in draft.ssa.steps.items {
-    if step.op.kind is not :calculation { continue }
+    if not step.op.has_result() { continue }
+    role = roles[step.result]
+    if role is :held or (role is :calculation and reach is :entries) { continue }
     var planned = plan_to_remake(step, table_number(index), plans)
-    if step.inputs().any(input => draft.banks[input] is not :literal) {
-      :calculations(max_waste) = reach else continue
-      if step.inputs()
-          .any(input => draft.banks[input] is not :literal and plans[input].timing is :in_place) {
-        continue
-      }
-
-      if planned.waste(reads[step.result]) > max_waste { planned.timing = :at_first_use }
+    if reach is :calculations(max_waste)
+        and planned.waste(reads[step.result]) > max_waste
+        and step.inputs().any(input => draft.banks[input] is not :literal) {
+      planned.timing = :at_first_use
     }
 
     plans[step.result] = planned

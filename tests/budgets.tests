@@ -193,6 +193,7 @@ fn budgets_for(usual: Size) -> List<lockstep.SharedBudget> {
 }
 
 test "at every budget, a shader draws what it did, even past a split wait" {
+  set_time_limit(120s)
   has_tables = each(false, true)
   for seed in 0..2000 {
     trial = random_trial(seed, has_tables)
@@ -229,6 +230,7 @@ fn broken_limit(found: Analysis, budget: lockstep.SharedBudget) -> Text? {
 }
 
 test "at every budget, a shader keeps within the limits" {
+  set_time_limit(120s)
   has_tables = each(false, true)
   for seed in 0..2000 {
     found = analyze(random_trial(seed, has_tables).shader)

@@ -1,0 +1,115 @@
+// Finds the shared values that can be made where they're read, and would give the same there.
+
+must not panic
+
+import ./allocate { shared_releases }
+import ./flow { Flow }
+import ./limits { TooLarge }
+import ./registers { Bank, Draft }
+import ./ssa { Step, is_repeat }
+
+pub type Role =
+  | held
+  | entry        // A setting or a look-up, or arithmetic on a look-up's index.
+  | calculation  // It reads only literals, entries and other such calculations.
+
+// Holds everything that doesn't come from settings and literals alone.
+pub fn roles_for_settings(draft: Draft, flow: ProofOnly<Flow>) -> List<Role> {
+  proved require draft.fits(flow)
+  claim result.size == draft.banks.size
+
+  var roles = List.filled(draft.banks.size, Role.held)
+  for step in draft.ssa.steps.items {
+    if step.op.kind is not :calculation { continue }
+    if step.inputs().all(input => draft.banks[input] is :literal) {
+      roles[step.result] = :entry
+    } else if step.inputs()
+        .all(input => draft.banks[input] is :literal or roles[input] is not :held) {
+      roles[step.result] = :calculation
+    }
+  }
+
+  roles
+}
+
+// Also frees the look-ups at shared indexes. The merges and votes that those start from are held.
+pub fn roles_for_look_ups(draft: Draft, flow: Flow) -> List<Role> fails TooLarge {
+  proved require draft.fits(flow)
+  claim if succeeds { result.size == draft.banks.size }
+
+  Draft { ssa, banks } = draft
+  needs = needs_of(draft, flow)
+  reads = ssa.read_counts(flow)
+  var roles = List.filled(banks.size, Role.held)
+  var rooms = List.filled(banks.size, whole_register)
+  for step in ssa.steps.items {
+    if not can_be_repeated(step, banks) { continue }
+    need = needs[step.result]
+    is_entry = is_shared_look_up(step, banks)
+      or need.is_for_index
+      or step.inputs().all(input => banks[input] is :literal)
+
+    var room = 0, reads_held = false
+    for i, input in step.inputs() {
+      if banks[input] is :literal or is_repeat(step, i) { continue }
+      if roles[input] is :held {
+        reads_held = true
+        if needs[input].last_read >= need.last_use { continue }  // It's there anyway.
+      }
+
+      room += rooms[input] / max(reads[input], 1)
+    }
+
+    if room > whole_register or (reads_held and not is_entry) { continue }
+    roles[step.result] = if is_entry { :entry } else { :calculation }
+    rooms[step.result] = room
+  }
+
+  roles
+}
+
+// A value that's made later keeps the held values that it comes from for longer. Each of those is
+// charged to its readers equally, and the value stays if they'd take more room than it does itself.
+const whole_register = 1 << 16
+
+pub fn is_shared_look_up(step: Step, banks: [Bank]) -> Bool {
+  proved require step.result < banks.size
+
+  step.op is :uniform and banks[step.result] is :shared
+}
+
+fn can_be_repeated(step: Step, banks: [Bank]) -> Bool {
+  proved require step.result < banks.size
+
+  step.op.kind is :calculation and banks[step.result] is :shared
+}
+
+// The times are those of `shared_releases`, so a read in a loop that the value is outside of lasts
+// until that loop ends. `last_use` also counts the reads of what's worked out from the value.
+type Need { last_read: u32 = 0, last_use: u32 = 0, is_for_index: Bool = false }
+
+fn needs_of(draft: Draft, flow: Flow) -> List<Need> fails TooLarge {
+  proved require draft.fits(flow)
+  claim if succeeds { result.size == draft.banks.size }
+
+  Draft { ssa, banks } = draft
+  releases = shared_releases(ssa, flow, banks)
+  var needs = List.filled(banks.size, Need {})
+  for time in 0..releases.count() {
+    for value in releases.row(time) {
+      needs[value] = Need { last_read: u32(time), last_use: u32(time) }
+    }
+  }
+
+  for step in reverse ssa.steps.items {
+    if not can_be_repeated(step, banks) { continue }
+    Need { last_use, is_for_index, .. } = needs[step.result]
+    for input in step.inputs() {
+      edit need = needs[input]
+      need.last_use = max(need.last_use, last_use)
+      if is_for_index or is_shared_look_up(step, banks) { need.is_for_index = true }
+    }
+  }
+
+  needs
+}

@@ -1,0 +1,110 @@
+// Look-ups in a shader that's over its budget, judged through the public calls.
+
+import ../lockstep { Shader, SharedBudget, analyze, displaced, lower, run }
+import ./helpers { shader_from }
+
+// Setting 0 is 2, and every other setting is its own index.
+const settings = List.filled_by(200, index => u32(if index == 0 { 2 } else { index }))
+
+fn outputs(shader: Shader, inputs: [u32]) -> List<List<u32>> {
+  run(shader, inputs.map(input => copy [input][..]), settings).outputs
+}
+
+// Writes a line for each of the registers from r10 on, which `line` gets with its place among them.
+fn per_entry(line: fn(Str, Int) -> Text, count: Size = 24) -> Text {
+  List.filled_by(count, n => "{line("r{n + 10}", n)};").join("")
+}
+
+const reads = per_entry((entry, n) => "r3 = add r4, {n + 1}; {entry} = uniform r3")
+const adds = per_entry((entry, _) => "r0 = add r0, {entry}")
+
+// The private registers that a shader takes at a budget, and the positions that are displaced.
+fn cost(code: Str, budget: SharedBudget) -> (Size, List<Size>) {
+  found = analyze(shader_from(code))
+  (lower(found, budget).registers().private, displaced(found, budget))
+}
+
+fn drawn(code: Str, budget: SharedBudget, inputs: [u32]) -> List<List<u32>> {
+  outputs(lower(analyze(shader_from(code)), budget), inputs)
+}
+
+// Whether a shader fits a budget at no cost to the pixels, and still draws the same.
+fn fits_freely(code: Str, budget: SharedBudget) -> Bool {
+  usual = lower(analyze(shader_from(code))).registers()
+  usual.shared > budget
+    and cost(code, budget) == (usual.private, [])
+    and drawn(code, budget, [3, 0, 9]) == outputs(shader_from(code), [3, 0, 9])
+}
+
+fn over_lights(body: Str) -> Text {
+  "r0 = input 0; r1 = uniform 0; loop; r3 = eq r2, r1; if r3; break; end; {body} "
+    + "next; r2 = add r2, 1; end; output r0"
+}
+
+test "a loop over lights reads each light's settings where they're needed" {
+  code = over_lights("r4 = mul r2, 24; {reads} {adds}")
+  expect cost(code, 4) == (1, [])
+  expect drawn(code, each(4, 26, 0, 1, 2), [1, 9]) == [[1177], [1185]]
+
+  found = analyze(shader_from(code))
+  expect lower(found, 26) == lower(found)
+}
+
+test "entries at a vote's index are read again for each use" {
+  code = "r0 = input 0; r4 = first r0; {reads} {adds} {adds} output r0"
+  expect cost(code, 4) == (1, [])
+  expect drawn(code, each(4, 0, 1, 2), [10, 20]) == [[1090], [1100]]
+}
+
+test "entries at a loaded index are read inside a branch" {
+  code = "store 0, 5; r4 = load 0; {reads} r0 = input 0; if r0; {adds} end; output r0"
+  expect cost(code, 4) == (1, [])
+  expect drawn(code, each(4, 0, 1, 2), [0, 9]) == [[0], [429]]
+}
+
+test "a look-up at a varying index is left as it is" {
+  code = "r0 = input 0; r1 = uniform r0; r2 = load r0; output r1; output r2"
+  found = analyze(shader_from(code))
+  expect lower(found, 0) == lower(found) and cost(code, 0) == (2, [])
+  expect drawn(code, 0, [1, 9]) == [[1, 0], [9, 0]]
+}
+
+test "an entry is that of the round it was read in, even once the counter has been stepped" {
+  count = "r2 = add r2, 1; r3 = eq r2, 3;"
+  expect fits_freely(
+    "r0 = input 0; loop; r4 = mul r2, 24; {reads} {count} {adds} if r3; break; end; end; output r0",
+    4,
+  )
+}
+
+test "each pixel that leaves an uneven loop takes the entries of its own round" {
+  leave = "r2 = add r2, 1; r3 = lt r0, r2; if r3; break; end;"
+  expect fits_freely("r0 = input 0; loop; r4 = mul r2, 9; {reads} {leave} end; {adds} output r0", 3)
+}
+
+test "an index can come from another look-up, and from a vote and a counter together" {
+  expect fits_freely(over_lights("r4 = uniform r2; r4 = mul r4, 24; {reads} {adds}"), 2)
+
+  row = "r4 = mul r2, 24; r4 = add r4, r5;"
+  expect fits_freely("r5 = input 0; r5 = first r5; {over_lights("{row} {reads} {adds}")}", 3)
+}
+
+test "what's calculated from entries is made again too" {
+  scale = per_entry((entry, _) => "r5 = uniform 7; {entry} = mul {entry}, r5")
+  expect fits_freely(over_lights("r4 = mul r2, 24; {reads} {scale} if r0; {adds} end;"), 3)
+}
+
+test "a sum is held, and not the many votes that it comes from" {
+  line = each("r5 = add r5, r6", "r6 = uniform r6; r5 = add r5, r6")
+  sum = per_entry((_, n) => "r6 = add r0, {n}; r6 = first r6; {line}")
+  expect fits_freely("r0 = input 0; {sum} r4 = and r5, 63; {reads} if r0; {adds} end; output r0", 3)
+}
+
+test "an index can be a merge, but an entry that's merged with another value is held" {
+  choice = "r0 = input 0; r5 = any r0; if r5; r4 = move 30; end;"
+  expect fits_freely("{choice} {reads} {adds} output r0", 2)
+
+  merged = "r0 = input 0; r4 = first r0; if r4; {reads} end; {adds} output r0"
+  expect not cost(merged, 4).1.is_empty()
+  expect drawn(merged, 4, [1, 9]) == [[325], [333]]
+}
