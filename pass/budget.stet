@@ -47,7 +47,8 @@ fn squeeze(analysis: Analysis, usual: Usual, budget: SharedBudget) -> Fitted
 // Whether there's a shared look-up other than a setting at a literal index.
 fn has_table(draft: Draft) -> Bool {
   draft.ssa.steps.items.any(step => {
-    is_shared_look_up(step, draft.banks) and draft.banks[step.operands[0]] is not :literal
+    is_shared_look_up(step, draft.banks)
+      and (step.op is :load or draft.banks[step.operands[0]] is not :literal)
   })
 }
 

@@ -17,10 +17,13 @@ test "a value is only displaced from where it's crowded" {
     == "s0 = load 0; r0 = load 1; store s0, r0; s0 = load 2; output s0 [1]"
 }
 
+// The store keeps the load from being read again.
+const held = "r0 = load 0; store 0, 1;"
+
 test "one value that's held throughout makes way for many that come and go" {
   passing = "r1 = load 1; output r1;".repeat(3)
-  expect fitted("r0 = load 0; {passing} output r0", 1)
-    == "r0 = load 0; {"s0 = load 1; output s0; ".repeat(3)}output r0 [0]"
+  expect fitted("{held} {passing} output r0", 1)
+    == "{held} {"s0 = load 1; output s0; ".repeat(3)}output r0 [0]"
 }
 
 test "the pixels hand back what they work out from a displaced value" {
@@ -30,9 +33,9 @@ test "the pixels hand back what they work out from a displaced value" {
 
 test "the pixels hand back a merge that has a displaced input" {
   passing = "r1 = load 1; output r1;".repeat(3)
-  expect fitted("r0 = load 0; {passing} if 1; r0 = move 7; end; output r0", 1)
-    == "r0 = load 0; {"s0 = load 1; output s0; ".repeat(3)}"
-      + "if 1; r0 = move 7; end; s0 = first r0; output s0 [0, 9]"
+  expect fitted("{held} {passing} if 1; r0 = move 7; end; output r0", 1)
+    == "{held} {"s0 = load 1; output s0; ".repeat(3)}"
+      + "if 1; r0 = move 7; end; s0 = first r0; output s0 [0, 10]"
 }
 
 test "what's displaced makes the rest fit, and comes from as many registers as were over" {

@@ -38,12 +38,13 @@ test "code that can't be reached is left out" {
 }
 
 test "a shader that needs more shared registers than bytecode can name still does the same" {
-  // Each arm needs its own 40,000 values, and the second's have to outlast the first.
+  // Each arm needs its own 40,000 values, and the second's have to outlast the first. The
+  // stores keep them from being read again.
   registers = List.filled_by(40_000, n => "r{n + 1}")
   makes = registers.map(register => "{register} = load 0;").join("")
   uses = registers.map(register => "output {register};").join("")
   shader = shader_from(
-    "store 0, 5; r0 = pixel; {makes} store 0, 6; if r0; {makes} {uses} else; {uses} end"
+    "store 0, 5; r0 = pixel; {makes} store 0, 6; if r0; {makes} store 0, 7; {uses} else; {uses} end"
   )
   fitted = lower(analyze(shader))
   expect fitted.registers().shared == 65_536 and fitted.registers().private <= 1 + 80_000 - 65_536

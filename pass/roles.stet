@@ -1,8 +1,13 @@
 // Finds the shared values that can be made where they're read, and would give the same there.
+//
+// A load only gives the same until memory is next written. The group runs the text in order, both
+// arms of an `if` included, so that's at the next `store` or `atomic_add` in the text, or in a loop
+// that's around the read but not the load. Times are those of `shared_releases`, in which a read in
+// such a loop lasts until its end.
 
 must not panic
 
-import ./allocate { shared_releases }
+import ./allocate { shared_releases, start_time }
 import ./flow { Flow }
 import ./limits { TooLarge }
 import ./registers { Bank, Draft }
@@ -42,6 +47,7 @@ pub fn roles_for_look_ups(draft: Draft, flow: Flow) -> List<Role> fails TooLarge
   reads = ssa.read_counts(flow)
   var roles = List.filled(banks.size, Role.held)
   var rooms = List.filled(banks.size, whole_register)
+  var deadlines = next_writes(draft, flow)
   for step in ssa.steps.items {
     if not can_be_repeated(step, banks) { continue }
     need = needs[step.result]
@@ -49,18 +55,24 @@ pub fn roles_for_look_ups(draft: Draft, flow: Flow) -> List<Role> fails TooLarge
       or need.is_for_index
       or step.inputs().all(input => banks[input] is :literal)
 
-    var room = 0, reads_held = false
+    var room = 0, reads_held = false, deadline = deadlines[step.result]
     for i, input in step.inputs() {
       if banks[input] is :literal or is_repeat(step, i) { continue }
       if roles[input] is :held {
         reads_held = true
         if needs[input].last_read >= need.last_use { continue }  // It's there anyway.
+      } else {
+        deadline = min(deadline, deadlines[input])
       }
 
       room += rooms[input] / max(reads[input], 1)
     }
 
     if room > whole_register or (reads_held and not is_entry) { continue }
+
+    // It's better to hold one index across a write than all the entries that it leads to.
+    if (if need.is_for_index { need.last_use } else { need.last_read }) > deadline { continue }
+    deadlines[step.result] = deadline
     roles[step.result] = if is_entry { :entry } else { :calculation }
     rooms[step.result] = room
   }
@@ -75,17 +87,35 @@ const whole_register = 1 << 16
 pub fn is_shared_look_up(step: Step, banks: [Bank]) -> Bool {
   proved require step.result < banks.size
 
-  step.op is :uniform and banks[step.result] is :shared
+  step.op is :uniform | :load and banks[step.result] is :shared
 }
 
 fn can_be_repeated(step: Step, banks: [Bank]) -> Bool {
   proved require step.result < banks.size
 
-  step.op.kind is :calculation and banks[step.result] is :shared
+  step.op.kind is :calculation | :memory_read and banks[step.result] is :shared
 }
 
-// The times are those of `shared_releases`, so a read in a loop that the value is outside of lasts
-// until that loop ends. `last_use` also counts the reads of what's worked out from the value.
+const no_deadline = Int.max_value()
+
+// Returns the time of the first write to memory after each load. A write reads its operands first,
+// so a load can still be made again for it.
+fn next_writes(draft: Draft, flow: Flow) -> List<Int> {
+  proved require draft.fits(flow)
+  claim result.size == draft.banks.size
+
+  var times = List.filled(draft.banks.size, no_deadline), next_write = no_deadline
+  for block in reverse 0..flow.blocks.size {
+    for index, step in reverse draft.ssa.steps.row(block) {
+      if step.op is :load { times[step.result] = next_write }
+      if step.op is :store | :atomic_add { next_write = start_time(draft.ssa, block) + index }
+    }
+  }
+
+  times
+}
+
+// `last_use` also counts the reads of what's worked out from the value.
 type Need { last_read: u32 = 0, last_use: u32 = 0, is_for_index: Bool = false }
 
 fn needs_of(draft: Draft, flow: Flow) -> List<Need> fails TooLarge {

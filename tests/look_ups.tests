@@ -108,3 +108,71 @@ test "an index can be a merge, but an entry that's merged with another value is 
   expect not cost(merged, 4).1.is_empty()
   expect drawn(merged, 4, [1, 9]) == [[325], [333]]
 }
+
+// ## Loads
+
+const loads = per_entry((entry, n) => "{entry} = load {n}")
+
+// Each pixel puts its input in the word that has its number.
+const fill = "r1 = pixel; r0 = input 0; store r1, r0; wait;"
+
+fn from(first: Int, count: Size) -> List<u32> { List.filled_by(count, n => u32(first + n)) }
+
+test "words of memory are summed one at a time" {
+  code = "{fill} {loads} {adds} output r0"
+  expect cost(code, 1) == (2, [])
+  expect drawn(code, each(1, 0), from(1, 24)).join([]) == from(301, 24)
+}
+
+test "words are read again in each round of a loop that writes them first" {
+  sum = per_entry((entry, n) => "{entry} = load {n}", 8)
+    + per_entry((entry, _) => "r0 = add r0, {entry}", 8)
+  code = "r1 = pixel; r0 = input 0; loop; store r1, r0; wait; {sum} "
+    + "wait; r2 = add r2, 1; r3 = eq r2, 2; if r3; break; end; end; output r0"
+  expect cost(code, 4) == (2, [])
+  expect drawn(code, each(4, 0, 1, 2), from(1, 8)).join([]) == from(361, 8)
+}
+
+fn twice(body: Str) -> Text {
+  "loop; {body} r2 = add r2, 1; r3 = eq r2, 2; if r3; break; end; end;"
+}
+
+test "words are read again in a branch, in a loop, past a wait and for a store" {
+  uses = each("if r0; {adds} end; {adds}", twice(adds), "wait; {adds}", "{adds} store r10, r11;")
+  expect fits_freely("{fill} {loads} {uses} output r0; store r1, 0", 3)
+}
+
+test "a word isn't read again once the group may have written it" {
+  write = each("store r1, 7;", "store 0, 7;", "r6 = atomic_add 0, 7;")
+  uses = each(
+    "{write} {adds}",
+    "{adds} {write} {adds}",
+    "if r0; {write} end; {adds}",
+    "if r0; {write} else; {adds} end;",
+    "if r0; {write} stop; end; {adds}",
+    "loop; if r0; {write} break; end; {adds} break; end;",
+    twice("{adds} {write}"),
+    twice("loop; {adds} break; end; {write}"),
+  )
+  code = "{fill} {loads} {uses} output r0"
+  expect drawn(code, each(0, 1, 4), [3, 0, 9]) == outputs(shader_from(code), [3, 0, 9])
+}
+
+test "a word that's read after a write is held, and the others are still read again" {
+  expect fits_freely("{fill} r5 = load 0; {loads} {adds} store r1, r0; output r5; output r0", 2)
+}
+
+test "a loaded index is held across a write, and its entries are read after it" {
+  scale = each("", per_entry((entry, _) => "{entry} = mul {entry}, 3"))
+  expect fits_freely("{fill} r4 = load 0; {reads} {scale} store r1, 50; {adds} output r0", 2)
+}
+
+test "a sum of words is held across a write, and not the words" {
+  sum = per_entry((entry, _) => "r5 = add r5, {entry}")
+  expect fits_freely("{fill} {loads} {sum} store r1, 50; output r5", 2)
+}
+
+test "a table in memory is read at a counter's index" {
+  words = per_entry((entry, n) => "r3 = add r2, {n}; {entry} = load r3")
+  expect fits_freely("{fill} {over_lights("{words} {adds} store r1, r0;")}", 2)
+}
