@@ -32,7 +32,7 @@ fn squeeze(analysis: Analysis, usual: Usual, budget: SharedBudget) -> Fitted
   if first.displaced.is_empty() or not has_table(usual.draft) { return first }
 
   flow = analysis.flow
-  draft = without_carrying_merges(usual.draft, flow)
+  draft = without_carrying_merges(usual.draft, flow, with_look_ups: true)
   roles = roles_for_look_ups(draft, flow)
   var contest = Contest { limits: limits_for(analysis.shader, usual, budget), best: first }
   for plans in take plans_to_try(draft, flow, roles, contest.limits.for_repeats()) {

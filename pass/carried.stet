@@ -2,23 +2,26 @@
 //
 // A register that a loop writes always gets a merge after it. If that's shared, and every path
 // brings the same setting, then its readers can read the setting itself. The same goes for a value
-// that's calculated from settings.
+// that's calculated from settings, and for other look-ups: the pixels all get to a shared merge at
+// once, so nothing has run since that could change an entry or its index.
 
 must not panic
 
 import ./flow { Flow }
 import ./limits { TooLarge }
 import ./registers { Draft }
+import ./roles { is_shared_look_up }
 import ./simplify { simplify }
 import ./ssa { Step }
 
 // The values keep their numbers.
-pub fn without_carrying_merges(draft: Draft, flow: Flow) -> Draft fails TooLarge {
+pub fn without_carrying_merges(draft: Draft, flow: Flow, with_look_ups: Bool = false) -> Draft
+    fails TooLarge {
   proved require draft.fits(flow)
   claim if succeeds { result.fits(flow) }
 
   Draft { ssa, banks } = draft
-  var is_from_settings = banks.map(bank => bank is :literal)
+  var is_from_entries = banks.map(bank => bank is :literal)
   var originals = List.filled_by(banks.size, value => u32(value))
   var direct = draft.without_steps()
   for block in 0..flow.blocks.size {
@@ -30,7 +33,7 @@ pub fn without_carrying_merges(draft: Draft, flow: Flow) -> Draft fails TooLarge
 
       first = originals[ssa.inputs(merge)[0]]
       if banks[merge.result] is :shared
-          and is_from_settings[first]
+          and is_from_entries[first]
           and ssa.inputs(merge).all(input => originals[input] == first) {
         originals[merge.result] = first
       }
@@ -42,8 +45,10 @@ pub fn without_carrying_merges(draft: Draft, flow: Flow) -> Draft fails TooLarge
       [a, b, c] = step.operands
       changed = Step { ..step, operands: [originals[a], originals[b], originals[c]] }
       direct.ssa.steps.push(changed)
-      if step.op.kind is :calculation {
-        is_from_settings[step.result] = changed.inputs().all(input => is_from_settings[input])
+      if with_look_ups and is_shared_look_up(step, banks) {
+        is_from_entries[step.result] = true
+      } else if step.op.kind is :calculation {
+        is_from_entries[step.result] = changed.inputs().all(input => is_from_entries[input])
       }
     }
 

@@ -203,7 +203,7 @@ test "every plan for making values again draws the same, and costs no private re
     trial = random_trial(seed, has_tables)
     analysis = analyze(with_visible_waits(trial.shader))
     (usual, seen) = (lower_as_usual(analysis), observe(Trial { ..trial, shader: analysis.shader }))
-    draft = without_carrying_merges(usual.draft, analysis.flow)
+    draft = without_carrying_merges(usual.draft, analysis.flow, with_look_ups: has_tables)
     if draft.ssa.merges.items.size < usual.draft.ssa.merges.items.size { carried_count += 1 }
     roles = if has_tables {
       roles_for_look_ups(draft, analysis.flow)

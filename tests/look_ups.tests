@@ -176,3 +176,20 @@ test "a table in memory is read at a counter's index" {
   words = per_entry((entry, n) => "r3 = add r2, {n}; {entry} = load r3")
   expect fits_freely("{fill} {over_lights("{words} {adds} store r1, r0;")}", 2)
 }
+
+// ## After a loop
+
+test "entries that are read inside an even loop are read again after it" {
+  entries = each("r4 = mul r2, 24; {reads}", "store r1, r2; {loads}")
+  expect fits_freely("{fill} {twice(entries)} {adds} output r0", 3)
+}
+
+test "a word that's carried out of a loop is what the last round read" {
+  uses = each(
+    twice("{loads} r5 = add r2, 4; store r1, r5;"),
+    "{twice("store r1, r2; {loads}")} store r1, 7;",
+    "loop; {loads} r2 = add r2, 1; r3 = lt r0, r2; if r3; break; end; store r1, r2; end;",
+  )
+  code = "{fill} {uses} {adds} output r0"
+  expect drawn(code, each(0, 1, 4), [3, 0, 9]) == outputs(shader_from(code), [3, 0, 9])
+}
