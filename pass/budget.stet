@@ -31,17 +31,31 @@ fn squeeze(analysis: Analysis, usual: Usual, budget: SharedBudget) -> Fitted
   first = squeeze_settings(analysis, usual, budget)
   if first.displaced.is_empty() or not has_table(usual.draft) { return first }
 
-  flow = analysis.flow
-  draft = without_carrying_merges(usual.draft, flow, with_look_ups: true)
+  limits = limits_for(analysis.shader, usual, budget)
+  remade = with_look_ups_remade(usual.draft, analysis.flow, limits) else return first
+  var contest = Contest { limits, best: first }
+  contest.enter(attempt(remade, analysis, budget))
+  contest.winner()
+}
+
+// Follows the first plan that fits the budget, or else the one that comes nearest. Counting shared
+// registers is much quicker than making an attempt with each.
+fn with_look_ups_remade(usual: Draft, flow: Flow, limits: Limits) -> Draft?
+    fails PassBug | TooLarge {
+  proved require usual.fits(flow)
+  claim if succeeds and result is some(remade) { remade.fits(flow) }
+
+  draft = without_carrying_merges(usual, flow, with_look_ups: true)
   roles = roles_for_look_ups(draft, flow)
-  var contest = Contest { limits: limits_for(analysis.shader, usual, budget), best: first }
-  for plans in take plans_to_try(draft, flow, roles, contest.limits.for_repeats()) {
-    remade = remake(draft, flow, plans, contest.limits.size) else continue
-    contest.enter(attempt(remade, analysis, budget))
-    if contest.best is some(best) and best.displaced.is_empty() { return best }
+  var nearest: Draft? = none, fewest = Int.max_value()
+  for plans in take plans_to_try(draft, flow, roles, limits.for_repeats()) {
+    remade = remake(draft, flow, plans, limits.size) else continue
+    count = allocate_shared(remade.ssa, flow, remade.banks).count
+    if count <= limits.shared { return remade }
+    if count < fewest { (nearest, fewest) = (remade, count) }
   }
 
-  contest.winner()
+  nearest
 }
 
 // Whether there's a shared look-up other than a setting at a literal index.

@@ -55,6 +55,9 @@ pub fn without_carrying_merges(draft: Draft, flow: Flow, with_look_ups: Bool = f
     direct.ssa.steps.end_row()
   }
 
+  // Simplifying is most of the work, and there's often nothing for it to drop.
+  if ssa.merges.items.all(merge => originals[merge.result] == merge.result) { return draft }
+
   direct.ssa.merge_inputs = ssa.merge_inputs.map(input => originals[input])
   Draft { ssa: simplify(direct.ssa, flow), banks: direct.banks }
 }

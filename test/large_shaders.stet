@@ -57,6 +57,9 @@ fn main() {
 
   squeeze("many settings", held(50_000, n => "uniform {n % 2}"))
   squeeze("many loads", held(50_000, n => "load {n}"))
+  squeeze("stale loads", held(50_000, n => "load {n}", body: "store 0, r0\n"))
+  squeeze("a long table", "r1 = pixel\nr1 = any r1\n" + held(33_000, table_entry))
+  squeeze("a linked list", held(50_000, n => "load r{n + 999}"))
   squeeze("a long chain", held(50_000, link))
   squeeze("Fibonacci", held(50_000, n => if n < 2 {
     link(n)
@@ -65,6 +68,10 @@ fn main() {
   }))
 
   squeeze("200 live values", held(50, link, body: wide(200, section.repeat(4800))))
+  squeeze(
+    "200 and a table",
+    "r1 = pixel\nr1 = any r1\n" + held(50, table_entry, body: wide(200, section.repeat(4800))),
+  )
   squeeze("nested ifs", nested(30_000, "if r1\nr0 = add r0, 1\n", "end\n"))
 
   // Each of these values is copied out at each break, so the usual result is far longer.
@@ -85,6 +92,8 @@ fn held(count: Size, source: fn(Int) -> Text, body: Str = "") -> Text {
 fn link(n: Int) -> Text {
   if n == 0 { "uniform 0" } else { "mul r{n + 999}, 3" }
 }
+
+fn table_entry(n: Int) -> Text { "add r1, {n}\nr{n + 1000} = uniform r{n + 1000}" }
 
 // Times the pass at several budgets that the shader doesn't usually fit.
 fn squeeze(name: Str, text: Str) {
