@@ -28,8 +28,16 @@ fn squeeze(analysis: Analysis, usual: Usual, budget: SharedBudget) -> Fitted
   }
 
   // Look-ups are only read again if that does better than leaving them where they are.
+  claim if succeeds {
+    other = squeeze_settings(analysis, usual, budget)
+    result.shader.registers().private <= other.shader.registers().private
+      and if other.displaced.is_empty() { result.shader == other.shader }
+  }
+
   first = squeeze_settings(analysis, usual, budget)
-  if first.displaced.is_empty() or not has_table(usual.draft) { return first }
+  if first.displaced.is_empty() or not has_table(usual.draft, proof_only(analysis.flow)) {
+    return first
+  }
 
   limits = limits_for(analysis.shader, usual, budget)
   remade = with_look_ups_remade(usual.draft, analysis.flow, limits) else return first
@@ -59,7 +67,9 @@ fn with_look_ups_remade(usual: Draft, flow: Flow, limits: Limits) -> Draft?
 }
 
 // Whether there's a shared look-up other than a setting at a literal index.
-fn has_table(draft: Draft) -> Bool {
+fn has_table(draft: Draft, flow: ProofOnly<Flow>) -> Bool {
+  proved require draft.fits(flow)
+
   draft.ssa.steps.items.any(step => {
     is_shared_look_up(step, draft.banks)
       and (step.op is :load or draft.banks[step.operands[0]] is not :literal)
@@ -170,6 +180,9 @@ type Contest { limits: Limits, best: Fitted? = none }
 // Of two that score the same, the earlier is kept.
 fn Contest.enter(edit self, take entry: Fitted?) {
   claim @limits == old @limits
+  claim if old @best is some(earlier) {
+    @best is some(best) and best.shader.registers().private <= earlier.shader.registers().private
+  }
 
   fitted = entry else return
   if @best is some(best) and best.score() <= fitted.score() { return }
