@@ -112,6 +112,7 @@ test "an index can be a merge, but an entry that's merged with another value is 
 // ## Loads
 
 const loads = per_entry((entry, n) => "{entry} = load {n}")
+const tripled = per_entry((entry, _) => "{entry} = mul {entry}, 3")
 
 // Each pixel puts its input in the word that has its number.
 const fill = "r1 = pixel; r0 = input 0; store r1, r0; wait;"
@@ -147,6 +148,7 @@ test "a word isn't read again once the group may have written it" {
   uses = each(
     "{write} {adds}",
     "{adds} {write} {adds}",
+    "{tripled} {write} {adds}",
     "if r0; {write} end; {adds}",
     "if r0; {write} else; {adds} end;",
     "if r0; {write} stop; end; {adds}",
@@ -163,13 +165,21 @@ test "a word that's read after a write is held, and the others are still read ag
 }
 
 test "a loaded index is held across a write, and its entries are read after it" {
-  scale = each("", per_entry((entry, _) => "{entry} = mul {entry}, 3"))
+  scale = each("", tripled)
   expect fits_freely("{fill} r4 = load 0; {reads} {scale} store r1, 50; {adds} output r0", 2)
 }
 
 test "a sum of words is held across a write, and not the words" {
   sum = per_entry((entry, _) => "r5 = add r5, {entry}")
   expect fits_freely("{fill} {loads} {sum} store r1, 50; output r5", 2)
+}
+
+test "words are held if the usual order puts their readers off past a write" {
+  // Adding them up before the store would displace nothing, but take more than the usual one
+  // register.
+  code = "r0 = input 0; {loads} {adds} r1 = input 1; store r1, 1; output r0"
+  expect cost(code, 24) == (1, [])
+  expect cost(code, 4).1.size == 20
 }
 
 test "a table in memory is read at a counter's index" {
