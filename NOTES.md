@@ -1,7 +1,7 @@
 # Notes
 
 ## Open questions about the spec
-None.
+- **May a result that displaces nothing take more private registers than the usual one, if that saves many more?** To save a register, the usual result can put a sum of loads off past a `store`. The loads then can't be read again, so a tight budget displaces most of them. The first order would take one register more and displace nothing, but rule 6 forbids that, so here they're displaced.
 
 ## Rules that must always hold
 1. A value is marked shared only if all the active pixels agree on it, whatever the inputs are.

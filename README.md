@@ -101,11 +101,59 @@ output r0
 displaced: [0, 1]
 ```
 
-If the usual result fits, you get just that. Otherwise the pass makes settings (uniforms), and values that are calculated from settings and literals, where they're read, which costs no private register. Loads and votes stay where they were. Shared values that still don't fit are *displaced* to private registers.
+If the usual result fits, you get just that. Otherwise the pass makes settings (uniforms) and [table entries](#tables), and values that are calculated from those and literals, where they're read, which costs no private register. Votes stay where they were. Shared values that still don't fit are *displaced* to private registers.
 - If the usual result has P private registers and is K shared ones over, the result has at most P + K + 1, and never more than the original. If nothing is displaced, it has no more than P.
 - It's at most four times as long as the usual result or the original, whichever is longer. So a value that would cost too much to make again is held, and may be displaced.
 - `displaced` gives positions in the original, in rising order. A merged value is at the `loop`, `next` or `end` where its paths meet. The shared unit can't read a private register, so what's calculated directly from a displaced value is listed too.
 - Marks, chains of causes and flagged waits don't depend on the budget.
+
+### Tables
+You needn't move look-ups down by hand. If making settings again isn't enough, a `uniform` or a `load` at a shared index is read where it's needed, and again for later uses, also inside branches and loops. The index may be a literal, or come from a loop's counter, a vote or another look-up. Arithmetic on the index goes with the look-up, and the counter or vote that it starts from is held.
+
+```stet
+import gpu/lockstep
+
+const material = """
+  r0 = input 0
+  r1 = first r0     // where the group's row of the table starts
+  r2 = add r1, 1
+  r3 = uniform r2
+  r2 = add r1, 2
+  r4 = uniform r2
+  r2 = add r1, 3
+  r5 = uniform r2
+  r0 = mul r0, r3
+  r0 = add r0, r4
+  r0 = xor r0, r5
+  output r0
+  """
+
+fn main() {
+  analysis = lockstep.analyze(lockstep.assemble(material))
+  Console.print(lockstep.listing(lockstep.lower(analysis, 2)))
+}
+```
+```text
+r0 = input 0
+s0 = first r0
+s1 = add s0, 1
+s1 = uniform s1
+r0 = mul r0, s1
+s1 = add s0, 2
+s1 = uniform s1
+r0 = add r0, s1
+s0 = add s0, 3
+s0 = uniform s0
+r0 = xor r0, s0
+output r0
+```
+
+Which entries are read again is a rule of thumb, and they only are if the result then has fewer private registers, or as many and displaces less. These are held, and may be displaced:
+- A load that's used after a `store` or an `atomic_add` that the group may run in between, at any address. That includes one in the other arm of an `if`, or later in a loop that the load is outside of. A `wait` doesn't count. If the load is an index, the settings that it leads to can still be read again.
+- A load whose use the pass has put off past such a write, to save a private register in the usual result.
+- An entry that's merged with another value.
+
+A look-up at a varying index is the pixels' own work, at any budget.
 
 ## The processor
 Every value is 32 bits. An operand is a private register (`r0` to `r65535`), a shared one (`s0` to `s65535`) or a literal (`7`, `-7`, `0.5`, `0xff`). An instruction whose result goes to a shared register runs once, on the shared unit, and can read a private register only in a vote. The bytecode's layout is at the top of processor/bytecode.stet.
@@ -130,11 +178,11 @@ Every value is 32 bits. An operand is a private register (`r0` to `r65535`), a s
 Step a loop's counter in its `next` part, and it stays shared even if only some pixels `continue`.
 
 ## How it works
-The files are in pass/. `flow` cuts the shader into blocks, and `ssa` gives each value a number. `dependences` links each value to what would make it vary, with `exits` to say which pixels may be missing where, and `spread` follows those links from the pixels' own values. Then `simplify` drops what nothing needs, `delay` tries an order that holds values for less time, `allocate` chooses registers, and `lower` writes the result. If that's over the budget, `carried` and `remake` move settings to their readers, `displace` moves what still doesn't fit to the pixels, and `budget` picks the best of several such results. `rules` states what has to be marked, and the proofs/ folders beside the code have what each stage knows of its tables.
+The files are in pass/. `flow` cuts the shader into blocks, and `ssa` gives each value a number. `dependences` links each value to what would make it vary, with `exits` to say which pixels may be missing where, and `spread` follows those links from the pixels' own values. Then `simplify` drops what nothing needs, `delay` tries an order that holds values for less time, `allocate` chooses registers, and `lower` writes the result. If that's over the budget, `carried` and `remake` move settings and other look-ups to their readers, as far as `roles` allows, `displace` moves what still doesn't fit to the pixels, and `budget` picks the best of several such results. `rules` states what has to be marked, and the proofs/ folders beside the code have what each stage knows of its tables.
 
-A shader of 1,000 instructions takes about 0.3 ms, and one of a million about 0.5 s. Time and memory grow with the number of branches times the values that are live across them: 200 values across 100,000 instructions with many branches take about a second. A shader that's over its budget takes up to about five times as long, since several results are tried: 0.2 s or less for 100,000 instructions that hold 50,000 shared values. test/large_shaders.stet prints these times.
+A shader of 1,000 instructions takes about 0.3 ms, and one of a million about 0.5 s. Time and memory grow with the number of branches times the values that are live across them: 200 values across 100,000 instructions with many branches take about a second. A shader that's over its budget takes up to about five times as long, since several results are tried: 0.3 s or less for 100,000 instructions that hold 50,000 shared values. test/large_shaders.stet prints these times.
 
-So `optimize` and `analyze` take a second argument, `max_live`, and fail with `TooManyLiveValues` past it. Allow about 140 bytes of memory for each unit of `max_live`. At the default of 2^24 that's 2.3 GB, which 50 KB of hostile bytecode can reach, so pass less if you can't spare it. Such a shader takes about 4 s, and if it's over its budget too, about 16 s and 3 GB. The rest of the memory is up to about 250 bytes for each byte of bytecode, so bound that too if it isn't trusted.
+So `optimize` and `analyze` take a second argument, `max_live`, and fail with `TooManyLiveValues` past it. Allow about 140 bytes of memory for each unit of `max_live`. At the default of 2^24 that's 2.3 GB, which 50 KB of hostile bytecode can reach, so pass less if you can't spare it. Such a shader takes 4 to 7 s, and if it's over its budget too, 15 to 30 s and 3 GB. The rest of the memory is up to about 250 bytes for each byte of bytecode, so bound that too if it isn't trusted.
 
 ## What's proved, and what's only tested
 The numbers are those of the rules in NOTES.md. The proofs say what's true of an answer or a refusal. That `decode` and `optimize` accept the shaders that they should is only tested.
@@ -148,6 +196,7 @@ The numbers are those of the rules in NOTES.md. The proofs say what's true of an
   The proof starts after `flow` and `ssa`. That their blocks and values mean what the instructions do is only tested, and that includes giving a merge to each register that's carried out of a loop. The model panics where it finds that they can't be right, and the proof leaves out such a run.
 - **Chains (5).** A value has a chain of causes just if it's marked varying, and the chain ends at a `pixel`, an `input` or an `atomic_add` in the shader. The causes along the way are only tested, as are the chains of flagged waits and that a chain is the shortest.
 - **Budgets (8).** If the usual result fits the budget, it's the result, and nothing is displaced. The displaced positions are in rising order, and none comes twice.
+- **Look-ups (9).** The result for a budget has no more private registers than the one that only makes settings again, and is that one if that displaces nothing. That the latter is what the pass gave before it read look-ups again is only tested.
 - **No crashes (7).** No bytes can make `optimize` panic or loop forever at any budget, short of running out of memory. Nor can any shader do that to `analyze`, `lower` or `displaced`, and no text can make `assemble` panic.
 - **The place of damage (7).** A byte that's blamed really isn't an opcode or an operand tag, and bytecode that's called cut short ends within one instruction of the offset. That the exact place is right is only tested. `Shader.of` accepts just the instructions that nest properly and each pass its check of their operands. That check is only tested.
 - **Parts of the lowering (3 and 6).** The lowering as a whole isn't proved to keep what a shader draws.
@@ -167,7 +216,7 @@ These are tested on thousands of random shaders, with groups of up to 64 pixels,
 - The model draws, differs and hangs just as a separate plain processor does, which runs the instructions themselves. That processor also judges the marks and flags that the public calls give.
 - The marks are exactly those of a separate plain analysis. It follows where values come from, so a value can be varying though the pixels always agree on it.
 - A wait is flagged only if a search of every path finds one that takes a pixel there without another.
-- An optimized shader gives the same outputs and memory as the original (3), with no budget and with tight ones. If it hangs, that's at the same wait, and the two also agree when they're run past it.
+- An optimized shader gives the same outputs and memory as the original (3), with no budget and with tight ones. If it hangs, that's at the same wait, and the two also agree when they're run past it. Some of the shaders are full of look-ups and writes to the same few words, since it isn't proved that an entry is the same when it's read again.
 - If nothing is displaced, it has just as many private registers as a pixel needs at its busiest instruction, and the pixels work out nothing that's shared (6). Another order of instructions might need fewer.
 - Making values again costs no private register. What's displaced is marked shared or is where paths meet, and the pixels carry out just the kinds of operation that vary or are listed, apart from copies.
 
