@@ -20,6 +20,12 @@ spec fn keeps_promises(fitted: Fitted, original: Shader, usual: Shader?, budget:
     and (size <= 4 * original.instructions.size or size <= 4 * unlimited.instructions.size)
 }
 
+// Whether it takes no more private registers than another result, and is that one if it's enough.
+spec fn is_no_worse(fitted: Fitted, other: Fitted) -> Bool {
+  fitted.shader.registers().private <= other.shader.registers().private
+    and if other.displaced.is_empty() { fitted.shader == other.shader }
+}
+
 fn squeeze(analysis: Analysis, usual: Usual, budget: SharedBudget) -> Fitted
     fails PassBug | TooLarge {
   proved require usual.fits(analysis.flow)
@@ -29,9 +35,7 @@ fn squeeze(analysis: Analysis, usual: Usual, budget: SharedBudget) -> Fitted
 
   // Look-ups are only read again if that does better than leaving them where they are.
   claim if succeeds {
-    other = squeeze_settings(analysis, usual, budget)
-    result.shader.registers().private <= other.shader.registers().private
-      and if other.displaced.is_empty() { result.shader == other.shader }
+    is_no_worse(result, squeeze_settings(analysis, usual, budget))
   }
 
   first = squeeze_settings(analysis, usual, budget)

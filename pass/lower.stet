@@ -52,6 +52,7 @@ pub fn fit(analysis: Analysis, budget: SharedBudget) -> Fitted
       result.shader == shader and result.displaced.is_empty()
     } else {
       keeps_promises(result, analysis.shader, unlimited, budget)
+        and is_no_worse(result, squeeze_settings(analysis, lower_as_usual(analysis), budget))
     }
   }
 
