@@ -3,7 +3,7 @@
 // A register that a loop writes always gets a merge after it. If that's shared, and every path
 // brings the same setting, then its readers can read the setting itself. The same goes for a value
 // that's calculated from settings, and for other look-ups: the pixels all get to a shared merge at
-// once, so nothing has run since that could change an entry or its index.
+// once, so no later round has changed an index. Writes to memory are left to `roles`.
 
 must not panic
 
