@@ -7,7 +7,7 @@ import ./helpers { shader_from }
 const settings = List.filled_by(200, index => u32(if index == 0 { 2 } else { index }))
 
 fn outputs(shader: Shader, inputs: [u32]) -> List<List<u32>> {
-  run(shader, inputs.map(input => copy [input][..]), settings).outputs
+  run(shader, inputs.map(input => copy [input][..]), settings, max_repeats: 100).outputs
 }
 
 // Writes a line for each of the registers from r10 on, which `line` gets with its place among them.
