@@ -185,7 +185,9 @@ A shader of 1,000 instructions takes about 0.3 ms, and one of a million about 0.
 So `optimize` and `analyze` take a second argument, `max_live`, and fail with `TooManyLiveValues` past it. Allow about 140 bytes of memory for each unit of `max_live`. At the default of 2^24 that's 2.3 GB, which 50 KB of hostile bytecode can reach, so pass less if you can't spare it. Such a shader takes 4 to 7 s, and if it's over its budget too, 15 to 30 s and 3 GB. The rest of the memory is up to about 250 bytes for each byte of bytecode, so bound that too if it isn't trusted.
 
 ## What's proved, and what's only tested
-The numbers are those of the rules in NOTES.md. The proofs say what's true of an answer or a refusal. That `decode` and `optimize` accept the shaders that they should is only tested.
+The numbers are those of the rules in NOTES.md. The proofs say what's true of an answer or a refusal. That `decode`, `analyze`, `lower` and `optimize` accept the shaders that they should is only tested.
+
+What's proved of an optimized shader is proved before it's encoded. That `optimize` returns just that shader as bytecode, for the budget that you gave, is only tested.
 
 ### Proved
 - **Shared values, loops and waits (1, 2 and 4).** pass/model is a model processor that runs a shader's blocks and values, for a group of any size and with any inputs. In every run of it:
@@ -195,11 +197,11 @@ The numbers are those of the rules in NOTES.md. The proofs say what's true of an
 
   The proof starts after `flow` and `ssa`. That their blocks and values mean what the instructions do is only tested, and that includes giving a merge to each register that's carried out of a loop. The model panics where it finds that they can't be right, and the proof leaves out such a run.
 - **Chains (5).** A value has a chain of causes just if it's marked varying, and the chain ends at a `pixel`, an `input` or an `atomic_add` in the shader. The causes along the way are only tested, as are the chains of flagged waits and that a chain is the shortest.
-- **Budgets (8).** If the usual result fits the budget, it's the result, and nothing is displaced. The displaced positions are in rising order, and none comes twice.
-- **Look-ups (9).** The result for a budget has no more private registers than the one that only makes settings again, and is that one if that displaces nothing. That the latter is what the pass gave before it read look-ups again is only tested.
-- **No crashes (7).** No bytes can make `optimize` panic or loop forever at any budget, short of running out of memory. Nor can any shader do that to `analyze`, `lower` or `displaced`, and no text can make `assemble` panic.
+- **Budgets (8).** The *usual result* is the one that the pass gives when it has all the shared registers that it wants. If that fits the budget, it's the result, and nothing is displaced. Displaced positions are in rising order, and none comes twice. That they're the right ones, and that none is missing, is only tested.
+- **Look-ups (9).** Reading look-ups again never costs a private register, compared with making only settings again at the same budget. If making settings again displaces nothing, you get that result. It's only tested that an entry is the same when it's read again, that this ever saves a register, and that the settings-only result is the one that earlier versions gave. Nothing promises that a larger budget does as well as a smaller one.
+- **No crashes (7).** No bytes can make `optimize` panic or loop forever at any budget, short of running out of memory. Nor can any shader do that to `analyze`, `lower` or `displaced`, and no text can make `assemble` panic. No limit on time or memory is proved: the figures above are measurements.
 - **The place of damage (7).** A byte that's blamed really isn't an opcode or an operand tag, and bytecode that's called cut short ends within one instruction of the offset. That the exact place is right is only tested. `Shader.of` accepts just the instructions that nest properly and each pass its check of their operands. That check is only tested.
-- **Parts of the lowering (3 and 6).** The lowering as a whole isn't proved to keep what a shader draws.
+- **Parts of the rewriting (3 and 6).** It isn't proved that an optimized shader draws what the original drew. These steps are each proved alone, and how they're put together is only tested.
   - Dropping unneeded work keeps every output, store, atomic, wait and branch, in order. That it keeps their operands is only tested.
   - Liveness follows each read that it has recorded all the way back to its writes. Recording them is only tested.
   - The copies where paths meet give each register its source's value and change no other, given that their targets differ.
@@ -209,7 +211,12 @@ The numbers are those of the rules in NOTES.md. The proofs say what's true of an
 ### Checked on every call
 `lower` fails with `PassBug` if its shader is malformed, gives the shared unit something private outside a vote, or has more private registers than the original (6). It does the same if its count of a value's reads is off, or it frees a value that has no register. That no shader causes these is only tested.
 
-Each result that's tried for a budget is checked, and it's proved that `lower` returns none that names a shared register outside the budget (8), has more private registers than the original (6) or than P + K + 1, has more than P with nothing displaced, or is over four times as long. It fails with `PassBug` if no result passes, and that one always does is only tested.
+Each result that's tried for a budget is checked against these limits, and it's proved that `lower` returns only one that keeps them:
+- It names no shared register outside the budget (8), and has no more private registers than the original (6).
+- If the usual result has P private registers and is K shared ones over, it has at most P + K + 1, and at most P if nothing is displaced.
+- It's at most four times as long as the usual result or the original, whichever is longer.
+
+`lower` fails with `PassBug` if no result keeps them. That one always does is only tested.
 
 ### Only tested
 These are tested on thousands of random shaders, with groups of up to 64 pixels, up to 245 registers and numbers from the whole range:
