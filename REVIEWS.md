@@ -47,3 +47,42 @@ Each of these is allowed by NOTES.md or README.md, but could hurt a user. The co
 - 1,056 table shaders of ordinary shapes, comparing nine budgets. Three got worse with a larger one, and that's bug 1.
 - About 20 large shaders, of up to a million instructions: long chains, deep nesting, many breaks, and more shared values than bytecode can name. None took much over 30 s.
 - Odd literals and malformed lines in the assembler, the demo, and the three examples in README.md from another project. All were as described.
+
+## 2027-01-07, a second look, at ea025a8
+One bug, in tables. It may have the same cause as bug 1 above, but here no smaller budget does better. No result drew anything different from its original, and no mark or flag was missed.
+
+READS and ADDS are the ticket's.
+
+### Bug 3: a loop over lights that uses each entry four times takes 22 private registers, and not 1
+**Input.** The ticket's first case, where the table's base and stride are settings, and each entry is used once for each of red, green, blue and alpha:
+
+`r0 = input 0; r1 = uniform 0; r5 = uniform 1; r6 = uniform 24; loop; r3 = eq r2, r1; if r3; break; end; r4 = mul r2, r6; r4 = add r4, r5;` READS; ADDS four times; `next; r2 = add r2, 1; end; output r0`
+
+**Right answer.** 1 private register and nothing displaced, at any budget from 3 up. README.md says that such look-ups needn't be moved by hand, and none of its three reasons for holding an entry applies. Nor does the limit on length, which is 640 here. A version that's written by hand, and holds just the counter and r4, draws the same in 304 instructions, with 3 shared registers and 1 private. The pass itself finds such a result if ADDS comes six times. Which entries are read again is a rule of thumb, but no owner would want four uses to cost each pixel 21 more registers than either three or six do.
+
+**What it did,** through `lower`. These are its private registers:
+
+| Times that ADDS comes | 1 to 3 | 4 or 5 | 6 to 8 |
+|-|-|-|-|
+| At a budget of 3 | 1 | 23 | 1 |
+| At 4 | 1 | 22 | 1 |
+| At 8 | 1 | 18 | 1 |
+| At 16 | 1 | 10 | 1 |
+
+With four uses and a budget of 8, it's as bad if the row comes from a list of lights, from a tile's list or from two nested counters, and with `load` in place of `uniform`. With one use, the ticket's first case takes 22 at a budget of 4 if `r4 = add r4, 1` comes 12 or 13 times before READS, and 1 if it comes 11 or 14 times.
+
+### For the owner to decide
+- **Should a loop's counter stay shared in the `else` arm of its exit test?** This loop skips the lights that are off, and takes 2 private registers with no budget:
+
+  `r0 = input 0; r1 = input 1; loop; r3 = lt r1, r2; if r3; break; end; r3 = uniform r2; r3 = eq r3, 0; if r3; r2 = add r2, 1; continue; end; r4 = mul r2, 24;` READS; ADDS twice; `r2 = add r2, 1; end; output r0`
+
+  Write `break; else` for `break; end`, and close that `if` at the end of the loop, as a compiler might for a `while`. The shader does just the same, but takes 26. r2 is marked varying, and its chain says that it "depends on which path a pixel took", though all the pixels that are still in the loop take the `continue` together. A `break` in the `else` arm of a `stop` likewise makes a loop uneven. README.md allows for values that are varying though the pixels agree, but nothing warns an author of this form.
+- **Does it matter that asking why every wait is flagged can take quadratic time?** Take `r1 = input 0; if r1; stop; end`, and then `loop; wait; if r2; break; end; end` many times. Each chain has 3 causes, but calling `wait_causes` for all of them takes 11 s for 26,000 waits, and 209 s for 104,000. `optimize` only explains the first.
+
+### What was tried
+- Every way to nest up to 11 control instructions, with each `if` both shared and varying and a wait in every gap: 1.1 million shaders. The flags were compared with a search of every state of two pixels. None was missed, and the only extra ones were in shaders that have a loop with no way out.
+- Every way to nest up to 10, filled with random look-ups, votes, swaps and stores in 3 to 6 registers: 250,000 shaders. Each ran on a separate simulator for up to 14 rounds of its loops, with no budget and at 0 to 3. The result for 0 was then put through the pass again. Outputs, stores, waits and marks were all right.
+- 7,776 table shaders, by the source of the index, the kind of entry, and how, where and how often it's used. 80 lost more than one register at a budget of 8, and those are bug 3.
+- 14,500 pairs of shaders, one after the other, compared with each alone. None did much worse with no budget. Those that did with a budget were like bug 3, or else had the sum of loads that the open question in NOTES.md is about.
+- 25 long shapes, at up to a million instructions, with no budget and with tight ones. None took 5 s. Being over the budget took up to 8 times as long, where README.md says about five.
+- Each integer and float operation on 101,000 edge and random cases in all, and 40,000 float literals that are just off a tie, against separate arithmetic. All were as NOTES.md says.
