@@ -4,7 +4,7 @@ import ../lockstep { Shader, SharedBudget, analyze, displaced, lower, run }
 import ./helpers { shader_from }
 
 // Setting 0 is 2, and every other setting is its own index.
-const settings = List.filled_by(200, index => u32(if index == 0 { 2 } else { index }))
+pub const settings = List.filled_by(200, index => u32(if index == 0 { 2 } else { index }))
 
 fn outputs(shader: Shader, inputs: [u32]) -> List<List<u32>> {
   run(shader, inputs.map(input => copy [input][..]), settings, max_repeats: 100).outputs
@@ -15,8 +15,8 @@ fn per_entry(line: fn(Str, Int) -> Text, count: Size = 24) -> Text {
   List.filled_by(count, n => "{line("r{n + 10}", n)};").join("")
 }
 
-const reads = per_entry((entry, n) => "r3 = add r4, {n + 1}; {entry} = uniform r3")
-const adds = per_entry((entry, _) => "r0 = add r0, {entry}")
+pub const reads = per_entry((entry, n) => "r3 = add r4, {n + 1}; {entry} = uniform r3")
+pub const adds = per_entry((entry, _) => "r0 = add r0, {entry}")
 
 // The private registers that a shader takes at a budget, and the positions that are displaced.
 fn cost(code: Str, budget: SharedBudget) -> (Size, List<Size>) {
@@ -24,7 +24,7 @@ fn cost(code: Str, budget: SharedBudget) -> (Size, List<Size>) {
   (lower(found, budget).registers().private, displaced(found, budget))
 }
 
-fn drawn(code: Str, budget: SharedBudget, inputs: [u32]) -> List<List<u32>> {
+pub fn drawn(code: Str, budget: SharedBudget, inputs: [u32]) -> List<List<u32>> {
   outputs(lower(analyze(shader_from(code)), budget), inputs)
 }
 
