@@ -41,6 +41,7 @@ And the rest:
 - No calculation faults. Integers wrap. `div`, `rem` and `lt` are signed, `x / 0` is 0 and `x % 0` is x. `shr` shifts in zeros, and a shift's count is taken modulo 32. There's one NaN, and `to_int` rounds toward 0, saturates, and turns NaN into 0.
 - When several pixels store to one address at once, the one with the highest number wins. `first` gives the value of the active pixel with the lowest.
 - The analysis follows where values come from, and not what they equal. So `sub r0, r0` is varying if r0 is, and so is a register that both arms of a split branch set to the same number.
+- If every path through one arm of an `if` leaves that arm by a `break` or a `stop`, nothing is varying that would be shared if the other arm came after the `end`. That goes for either arm. The pixels in one arm still count as missing from a wait in the other.
 - A wait is flagged just if some path takes one pixel there without another, where any `if` can go either way and a varying one can go both. So one under a varying condition is flagged even if the pixels happen to agree.
 - A varying value can have several chains of causes. The one that's given has the fewest causes, and the same goes for a flagged wait.
 - Code that no path reaches has no marks or flags, and is left out of the optimized shader.

@@ -175,10 +175,10 @@ Every value is 32 bits. An operand is a private register (`r0` to `r65535`), a s
 | `break`, `continue` | Leave the innermost loop, and skip to its `next` part or else its `end` | |
 | `stop` | Ends the shader for the active pixels | |
 
-Step a loop's counter in its `next` part, and it stays shared even if only some pixels `continue`.
+Step a loop's counter in its `next` part, and it stays shared even if only some pixels `continue`. The body may be either arm of the exit test: opposite an arm that every path leaves by a `break` or a `stop`, code is marked as well as if it came after the `end`.
 
 ## How it works
-The files are in pass/. `flow` cuts the shader into blocks, and `ssa` gives each value a number. `dependences` links each value to what would make it vary, with `exits` to say which pixels may be missing where, and `spread` follows those links from the pixels' own values. Then `simplify` drops what nothing needs, `delay` tries an order that holds values for less time, `allocate` chooses registers, and `lower` writes the result. If that's over the budget, `carried` and `remake` move settings and other look-ups to their readers, as far as `roles` allows, `displace` moves what still doesn't fit to the pixels, and `budget` picks the best of several such results. `rules` states what has to be marked, and the proofs/ folders beside the code have what each stage knows of its tables.
+The files are in pass/. `flow` cuts the shader into blocks, and `ssa` gives each value a number. `dependences` links each value to what would make it vary, with `exits` to say which pixels may be missing where, and `spread` follows those links from the pixels' own values. Then `simplify` drops what nothing needs, `delay` tries an order that holds values for less time, `allocate` chooses registers with `merge_starts`, and `lower` writes the result. If that's over the budget, `carried` and `remake` move settings and other look-ups to their readers, as far as `roles` allows, `displace` moves what still doesn't fit to the pixels, and `budget` picks the best of several such results. `rules` states what has to be marked, and the proofs/ folders beside the code have what each stage knows of its tables.
 
 A shader of 1,000 instructions takes about 0.3 ms, and one of a million about 0.5 s. Time and memory grow with the number of branches times the values that are live across them: 200 values across 100,000 instructions with many branches take about a second. A shader that's over its budget takes up to about five times as long, since several results are tried: 0.3 s or less for 100,000 instructions that hold 50,000 shared values. test/large_shaders.stet prints these times.
 

@@ -9,7 +9,7 @@ must not panic
 import ./flow { Flow }
 import ./limits { LiveLimit, PassBug, TooLarge, TooManyLiveValues, table_number }
 import ./liveness { Mentions }
-import ./registers { Bank, Registers, are_banks_for }
+import ./registers { Bank, Draft, Registers, are_banks_for }
 import ./rows { Rows, grouped, is_table }
 import ./ssa { Ssa, Value }
 
@@ -104,21 +104,24 @@ fn find_last_reads(edit last_reads: [u32], ssa: Ssa, flow: Flow, live: Rows<u32>
 
 // A shared register has to outlast whatever the group runs while its readers are parked: the other
 // arm of an `if`, or the rest of a loop's round. So it's held for one unbroken stretch of the text.
-//
-// The copies into a shared merge's register can be outside its stretch. That's safe because the
-// pixels all take the same path to such a merge, so none is left behind to need what the register
-// held.
-pub fn allocate_shared(ssa: Ssa, flow: Flow, banks: [Bank]) -> Registers fails PassBug | TooLarge {
-  proved require are_banks_for(banks, ssa, flow)
+// merge_starts.stet says where a merge's begins.
+pub fn allocate_shared(draft: Draft, flow: Flow) -> Registers fails PassBug | TooLarge {
+  proved require draft.fits(flow)
   claim never panics
-  claim if succeeds { result.serves(banks, :shared) }
+  claim if succeeds { result.serves(draft.banks, :shared) }
 
+  Draft { ssa, banks, merge_starts } = draft
   releases = shared_releases(ssa, flow, banks)
   var registers = Registers.new(ssa, flow, banks, :shared)
   for block in 0..flow.blocks.size {
     invariant registers.serves(banks, :shared)
 
-    registers.place_merges(ssa, block, banks, :shared)
+    for meeting in merge_starts.row(block) {
+      invariant registers.serves(banks, :shared)
+
+      registers.place_merges(ssa, meeting, banks, :shared)
+    }
+
     for index, step in ssa.steps.row(block) {
       for value in releases.row(start_time(ssa, block) + index) { registers.release(value) }
       if banks[step.result] is :shared { registers.place(step.result) }

@@ -1,15 +1,13 @@
 import ../tests/helpers { shader_from }
 import ./analysis { analyze }
-import ./registers { banks_of }
-import ./simplify { simplify }
 
 // How many private and shared registers a shader takes.
 fn counts(code: Str) -> (Int, Int) {
   analysis = analyze(shader_from(code))
-  (ssa, banks) = (simplify(analysis.ssa, analysis.flow), banks_of(analysis))
+  draft = Draft.of(analysis)
   (
-    allocate_private(ssa, analysis.flow, banks, analysis.max_live).count,
-    allocate_shared(ssa, analysis.flow, banks).count,
+    allocate_private(draft.ssa, analysis.flow, draft.banks, analysis.max_live).count,
+    allocate_shared(draft, analysis.flow).count,
   )
 }
 

@@ -62,7 +62,7 @@ fn with_look_ups_remade(usual: Draft, flow: Flow, limits: Limits) -> Draft?
   var nearest: Draft? = none, fewest = Int.max_value()
   for plans in take plans_to_try(draft, flow, roles, limits.for_repeats()) {
     remade = remake(draft, flow, plans, limits.size) else continue
-    count = allocate_shared(remade.ssa, flow, remade.banks).count
+    count = allocate_shared(remade, flow).count
     if count <= limits.shared { return remade }
     if count < fewest { (nearest, fewest) = (remade, count) }
   }
@@ -97,10 +97,7 @@ fn squeeze_settings(analysis: Analysis, usual: Usual, budget: SharedBudget) -> F
   }
 
   // Moving work can take more private registers than the original had, but its own order can't.
-  if contest.best is none {
-    first_order = Draft { ssa: simplify(analysis.ssa, flow), banks: banks_of(analysis) }
-    contest.enter(attempt(first_order, analysis, budget))
-  }
+  if contest.best is none { contest.enter(attempt(Draft.of(analysis), analysis, budget)) }
 
   contest.enter(with_extras_renamed(usual, flow, budget))
   if contest.best is none { contest.enter(unchanged(analysis)) }
@@ -114,13 +111,14 @@ fn attempt(draft: Draft, analysis: Analysis, budget: SharedBudget) -> Fitted?
   proved require draft.fits(analysis.flow)
 
   flow = analysis.flow
-  Draft { ssa, banks } = displace(draft, flow, budget)
+  fitted = displace(draft, flow, budget)
+  Draft { ssa, banks, .. } = fitted
   private = allocate_private(ssa, flow, banks, analysis.max_live) catch TooManyLiveValues(_) {
     return none
   }
 
   Fitted {
-    shader: try write_shader(ssa, flow, private, allocate_shared(ssa, flow, banks)),
+    shader: try write_shader(ssa, flow, private, allocate_shared(fitted, flow)),
     displaced: positions_of(draft.ssa, flow, value => banks[value] != draft.banks[value]),
   }
 }

@@ -20,7 +20,7 @@ pub fn without_carrying_merges(draft: Draft, flow: Flow, with_look_ups: Bool = f
   proved require draft.fits(flow)
   claim if succeeds { result.fits(flow) }
 
-  Draft { ssa, banks } = draft
+  Draft { ssa, banks, .. } = draft
   var is_from_entries = banks.map(bank => bank is :literal)
   var originals = List.filled_by(banks.size, value => u32(value))
   var direct = draft.without_steps()
@@ -59,5 +59,6 @@ pub fn without_carrying_merges(draft: Draft, flow: Flow, with_look_ups: Bool = f
   if ssa.merges.items.all(merge => originals[merge.result] == merge.result) { return draft }
 
   direct.ssa.merge_inputs = ssa.merge_inputs.map(input => originals[input])
-  Draft { ssa: simplify(direct.ssa, flow), banks: direct.banks }
+  direct.ssa = simplify(direct.ssa, flow)
+  direct
 }

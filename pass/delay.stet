@@ -20,7 +20,9 @@ pub fn delay(ssa: Ssa, flow: Flow, edit banks: List<Bank>) -> Ssa fails PassBug 
   claim never panics
   claim terminates
   claim if succeeds {
-    are_banks_for(banks, result, flow) and (old banks).is_prefix_of(banks)
+    are_banks_for(banks, result, flow)
+      and banks.size == result.origins.size
+      and (old banks).is_prefix_of(banks)
   }
 
   var scheduler = Scheduler {

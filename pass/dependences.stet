@@ -46,7 +46,8 @@ pub data Landings {
   apart_at_next: Node = never_true,       // They don't all get there by one `continue`.
   left_at_next: Node = never_true,        // Others have left the loop.
   stopped_at_next: Node = never_true,     // Others have stopped.
-  stopped_after_loop: Node = never_true,  // The same, for those that have left the loop.
+  apart_after_loop: Node = never_true,    // Those that leave the loop don't all do so at once.
+  stopped_after_loop: Node = never_true,  // They're without others that have stopped.
 }
 
 // The first jump of each kind that can take a pixel out of an arm, or out of a part of a loop.
@@ -54,14 +55,13 @@ pub data Jumps { skip_round: u32? = none, leave_loop: u32? = none, stop: u32? = 
 
 // The facts about one block. `jumps` has those that come before it in its own arm or part.
 // `arrive_apart` says that pixels get to it by different paths, or at different times. In the first
-// block of an `if` or a `loop`, `is_uneven` says that the `if` splits the group, or that pixels
-// leave the loop at different times.
+// block of an `if`, `splits` says that it sends pixels both ways.
 pub data BlockFacts {
   absent: Absences = Absences {},
   landings: Landings = Landings {},
   jumps: Jumps = Jumps {},
   arrive_apart: Node = never_true,
-  is_uneven: Node = never_true,
+  splits: Node = never_true,
 }
 
 pub data Dependences {
@@ -206,14 +206,8 @@ fn Walk.group_is_split(edit self, absent: Absences) -> Node fails TooLarge {
 fn Walk.some_are_parked(edit self, absent: Absences) -> Node fails TooLarge {
   proved require @has_all(absent)
 
-  @either(@round_is_split(absent), @either(absent.left_loop, absent.outside_loop))
-}
-
-// Whether some pixels that are still in the innermost loop are inactive.
-fn Walk.round_is_split(edit self, absent: Absences) -> Node fails TooLarge {
-  proved require @has_all(absent)
-
-  @either(absent.in_other_arm, absent.skipping)
+  in_round = @either(absent.in_other_arm, absent.skipping)
+  @either(in_round, @either(absent.left_loop, absent.outside_loop))
 }
 
 fn Walk.add_fact(edit self, fact: Fact) -> Node fails TooLarge {

@@ -30,7 +30,7 @@ fn crowded_out(draft: Draft, flow: Flow, budget: SharedBudget) -> List<Bool>
   proved require draft.fits(flow)
   claim if succeeds { result.size == draft.banks.size }
 
-  Draft { ssa, banks } = draft
+  Draft { ssa, banks, merge_starts } = draft
   releases = shared_releases(ssa, flow, banks)
   var crowd = Crowd {
     priorities: priorities(draft, flow),
@@ -39,8 +39,10 @@ fn crowded_out(draft: Draft, flow: Flow, budget: SharedBudget) -> List<Bool>
   }
 
   for block in 0..flow.blocks.size {
-    for merge in ssa.merges.row(block) {
-      if banks[merge.result] is :shared { crowd.admit(merge.result) }
+    for meeting in merge_starts.row(block) {
+      for merge in ssa.merges.row(meeting) {
+        if banks[merge.result] is :shared { crowd.admit(merge.result) }
+      }
     }
 
     for index, step in ssa.steps.row(block) {
@@ -61,7 +63,7 @@ fn priorities(draft: Draft, flow: Flow) -> List<Priority> fails PassBug | TooLar
   proved require draft.fits(flow)
   claim if succeeds { result.size == draft.banks.size }
 
-  registers = allocate_shared(draft.ssa, flow, draft.banks)
+  registers = allocate_shared(draft, flow)
   var uses = List.filled(registers.count, u32(0))
   for value in 0..draft.banks.size {
     invariant every count in uses { count <= value }

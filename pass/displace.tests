@@ -3,8 +3,6 @@ import ../tests/helpers { shader_from }
 import ../tests/random_shaders { random_trial }
 import ./analysis { analyze }
 import ./lower { fit }
-import ./registers { banks_of }
-import ./simplify { simplify }
 
 // The result at a budget, and then the displaced positions.
 fn fitted(code: Str, budget: SharedBudget) -> Text {
@@ -42,8 +40,8 @@ test "what's displaced makes the rest fit, and comes from as many registers as w
   for seed in 0..1000 {
     analysis = analyze(random_trial(seed).shader)
     flow = analysis.flow
-    draft = Draft { ssa: simplify(analysis.ssa, flow), banks: banks_of(analysis) }
-    usual = allocate_shared(draft.ssa, flow, draft.banks)
+    draft = Draft.of(analysis)
+    usual = allocate_shared(draft, flow)
     for budget in 0..=min(usual.count, 6) {
       var emptied = Set<u32?>()
       for value, is_out in crowded_out(draft, flow, budget) {
@@ -51,8 +49,8 @@ test "what's displaced makes the rest fit, and comes from as many registers as w
       }
 
       expect (seed, emptied.size) == (seed, usual.count - budget)
-      Draft { ssa, banks } = displace(draft, flow, budget)
-      expect (seed, allocate_shared(ssa, flow, banks).count <= budget) == (seed, true)
+      fitted = displace(draft, flow, budget)
+      expect (seed, allocate_shared(fitted, flow).count <= budget) == (seed, true)
     }
   }
 }

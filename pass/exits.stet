@@ -19,19 +19,16 @@ fn Walk.cross_exit(edit self, blocks: [BlockFacts]) -> BlockFacts fails TooLarge
   (flow, ssa) = (@flow, @ssa)
   block = blocks.size - 1
   (at, is_reached) = (flow.blocks[block].end, flow.is_reached[block])
-  here = BlockFacts { ..blocks[block], arrive_apart: never_true, is_uneven: never_true }
+  here = BlockFacts { ..blocks[block], arrive_apart: never_true, splits: never_true }
   match flow.blocks[block].exit {
     :begin_if => {
       condition = ssa.steps.row(block).last().map(step => step.operands[0]) else never_true
       @enter_if(here, @follows(:splits(at), condition))
     }
-    :begin_else => BlockFacts {
-      ..blocks[flow.construct_at(block).opening + 1],
-      is_uneven: never_true,
-    }
+    :begin_else => BlockFacts { ..blocks[flow.construct_at(block).opening + 1], splits: never_true }
     :end_if => {
       Construct { opening, middle, .. } = flow.construct_at(block)
-      splits = blocks[opening + 1].is_uneven
+      splits = blocks[opening + 1].splits
       first = @end_arm(blocks[middle], flow.is_reached[middle], splits, here.jumps)
       second = @end_arm(here, is_reached, splits, blocks[middle].jumps)
       @end_if(blocks[opening], first, second, splits)
@@ -47,8 +44,7 @@ fn Walk.cross_exit(edit self, blocks: [BlockFacts]) -> BlockFacts fails TooLarge
         blocks[middle].jumps.stop else here.jumps.stop,
       )
     }
-    :leave_loop if is_reached =>
-      @leave_loop(here, at, blocks[flow.construct_at(block).opening + 1].is_uneven)
+    :leave_loop if is_reached => @leave_loop(here, at)
     :skip_round if is_reached => @skip_round(here, at)
     :stop if is_reached => @stop(here, at)
     :leave_loop | :skip_round | :stop | :finish => here
@@ -61,11 +57,12 @@ fn Walk.enter_if(edit self, before: BlockFacts, splits: Node) -> BlockFacts fail
   proved require @knows_all(before) and @has(splits)
 
   absent = Absences { ..before.absent, in_other_arm: @either(before.absent.in_other_arm, splits) }
-  BlockFacts { absent, landings: before.landings, is_uneven: splits }
+  BlockFacts { absent, landings: before.landings, splits }
 }
 
 // If the `if` splits the group, then whichever way a pixel gets out of this arm, it's without those
-// that jump out of the other.
+// that jump out of the other. Their jump only counts as taken apart if this arm can leave a pixel
+// behind: for a `continue`, one that stays in the loop, and for a `break`, one that doesn't stop.
 fn Walk.end_arm(
   edit self,
   arm: BlockFacts,
@@ -99,11 +96,18 @@ fn Walk.end_arm(
   }
 
   var landed = Landings {}
+  if is_reached or arm.jumps.skip_round is not none {
+    (landed.apart_at_next, landed.apart_after_loop) = (gone.skipping, gone.left_loop)
+  }
+
   if arm.jumps.skip_round is not none {
     (landed.left_at_next, landed.stopped_at_next) = (gone.left_loop, gone.stopped)
   }
 
-  if arm.jumps.leave_loop is not none { landed.stopped_after_loop = gone.stopped }
+  if arm.jumps.leave_loop is not none {
+    (landed.apart_after_loop, landed.stopped_after_loop) = (gone.left_loop, gone.stopped)
+  }
+
   BlockFacts {
     absent: if is_reached { @either_gone(arm.absent, gone) } else { Absences {} },
     landings: @either_landing(arm.landings, landed),
@@ -136,13 +140,12 @@ fn Walk.end_if(
 fn Walk.enter_loop(edit self, before: Absences) -> BlockFacts fails TooLarge {
   proved require @has_all(before)
 
-  (is_uneven, left_loop) = (@add_fact(:any_of), @add_fact(:any_of))
+  (apart_after_loop, left_loop) = (@add_fact(:any_of), @add_fact(:any_of))
   (stopped, stopped_after_loop) = (@add_fact(:any_of), @add_fact(:any_of))
   @link(before.stopped, stopped)
   BlockFacts {
     absent: Absences { left_loop, outside_loop: @some_are_parked(before), stopped },
-    landings: Landings { stopped_after_loop },
-    is_uneven,
+    landings: Landings { apart_after_loop, stopped_after_loop },
   }
 }
 
@@ -160,9 +163,10 @@ fn Walk.enter_next(edit self, body: BlockFacts, is_reached: Bool) -> BlockFacts 
     landed
   }
 
+  Landings { apart_after_loop, stopped_after_loop, .. } = body.landings
   BlockFacts {
     absent: Absences { ..gone, outside_loop: body.absent.outside_loop },
-    landings: Landings { stopped_after_loop: body.landings.stopped_after_loop },
+    landings: Landings { apart_after_loop, stopped_after_loop },
     arrive_apart: body.landings.apart_at_next,
   }
 }
@@ -170,6 +174,7 @@ fn Walk.enter_next(edit self, body: BlockFacts, is_reached: Bool) -> BlockFacts 
 fn Walk.end_round(edit self, last: BlockFacts, is_reached: Bool, start: BlockFacts) {
   proved require @knows_all(last) and @starts_loop(start)
 
+  @link(last.landings.apart_after_loop, start.landings.apart_after_loop)
   @link(last.landings.stopped_after_loop, start.landings.stopped_after_loop)
   if is_reached {
     @link(last.absent.left_loop, start.absent.left_loop)
@@ -187,7 +192,7 @@ fn Walk.end_loop(edit self, before: BlockFacts, start: BlockFacts, stop: u32?) -
     absent: Absences { ..before.absent, stopped: start.landings.stopped_after_loop },
     landings: outside.landings,
     jumps: outside.jumps,
-    arrive_apart: start.is_uneven,
+    arrive_apart: start.landings.apart_after_loop,
   }
 }
 
@@ -196,23 +201,18 @@ fn Walk.end_loop(edit self, before: BlockFacts, start: BlockFacts, stop: u32?) -
 fn Walk.skip_round(edit self, here: BlockFacts, at: u32) -> BlockFacts fails TooLarge {
   proved require @knows_all(here) and at < @flow.text_size()
 
-  landed = Landings {
-    apart_at_next: @follows(:some_continue(at), @round_is_split(here.absent)),
-    left_at_next: here.absent.left_loop,
-    stopped_at_next: here.absent.stopped,
-  }
-
+  landed = Landings { left_at_next: here.absent.left_loop, stopped_at_next: here.absent.stopped }
   @jump(here, landed, Jumps { skip_round: at })
 }
 
 // Even a break under a shared condition is uneven if some pixels have skipped past it.
-fn Walk.leave_loop(edit self, here: BlockFacts, at: u32, is_uneven: Node) -> BlockFacts
-    fails TooLarge {
-  proved require @knows_all(here) and at < @flow.text_size() and @is_fact(is_uneven)
+fn Walk.leave_loop(edit self, here: BlockFacts, at: u32) -> BlockFacts fails TooLarge {
+  proved require @knows_all(here) and at < @flow.text_size()
 
-  @link(@follows(:some_break(at), @round_is_split(here.absent)), is_uneven)
+  some_break = @follows(:some_break(at), here.absent.skipping)
   landed = Landings {
-    left_at_next: @follows(:some_break(at), here.absent.skipping),
+    left_at_next: some_break,
+    apart_after_loop: some_break,
     stopped_after_loop: here.absent.stopped,
   }
 
@@ -274,6 +274,7 @@ fn Walk.either_landing(edit self, a: Landings, b: Landings) -> Landings fails To
     apart_at_next: @either(a.apart_at_next, b.apart_at_next),
     left_at_next: @either(a.left_at_next, b.left_at_next),
     stopped_at_next: @either(a.stopped_at_next, b.stopped_at_next),
+    apart_after_loop: @either(a.apart_after_loop, b.apart_after_loop),
     stopped_after_loop: @either(a.stopped_after_loop, b.stopped_after_loop),
   }
 }

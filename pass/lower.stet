@@ -17,7 +17,6 @@ import ./limits { PassBug, SharedBudget, TooLarge, TooManyLiveValues, max_regist
 import ./registers { Draft, Registers, banks_of }
 import ./remake { plans_to_try, remake }
 import ./roles { is_shared_look_up, roles_for_look_ups, roles_for_settings }
-import ./simplify { simplify }
 import ./ssa { Ssa, Step, Value }
 
 // Returns a shader that does the same, and names no more shared registers than the budget has.
@@ -80,29 +79,31 @@ fn lower_as_usual(analysis: Analysis) -> Usual fails PassBug | TooLarge | TooMan
   }
 
   flow = analysis.flow
-  var ssa = simplify(analysis.ssa, flow), banks = banks_of(analysis)
-  var private = allocate_private(ssa, flow, banks, analysis.max_live)
+  var draft = Draft.of(analysis)
+  var private = allocate_private(draft.ssa, flow, draft.banks, analysis.max_live)
 
   // Reading inputs again is more work for each pixel, so the new order has to save a register. It's
   // also passed over if it keeps too much live.
-  delayed = delay(ssa, flow, edit banks)
+  var banks = copy draft.banks
+  delayed = delay(draft.ssa, flow, edit banks)
   thriftier = some(
     allocate_private(delayed, flow, banks, analysis.max_live)
   ) catch TooManyLiveValues(_) {
     none
   }
 
-  if thriftier is some(other) and other.count < private.count { (ssa, private) = (delayed, other) }
+  if thriftier is some(other) and other.count < private.count {
+    (draft.ssa, draft.banks, private) = (delayed, banks, other)
+  }
 
-  shared = allocate_shared(ssa, flow, banks)
+  shared = allocate_shared(draft, flow)
   if private.count > max_registers { too_many_private() }
-  shader = write_shader(ssa, flow, private, shared)
+  shader = write_shader(draft.ssa, flow, private, shared)
   if shader is some(lowered) and lowered.registers().private > analysis.shader.registers().private {
     too_many_private()
   }
 
-  banks.truncate(ssa.origins.size)
-  Usual { draft: Draft { ssa, banks }, shared, private_count: private.count, shader }
+  Usual { draft, shared, private_count: private.count, shader }
 }
 
 fn too_many_private() -> never fails PassBug {

@@ -8,6 +8,9 @@ import ../processor/shader { Op }
 import ./analysis { Analysis }
 import ./flow { Flow }
 import ./limits { PassBug, TooLarge, table_number }
+import ./merge_starts { merge_starts }
+import ./rows { Rows, is_table }
+import ./simplify { simplify }
 import ./ssa { Ssa, Step, Value, zero }
 
 // Where a value is kept.
@@ -25,11 +28,25 @@ pub fn banks_of(analysis: Analysis) -> List<Bank> {
   })
 }
 
-// A shader that's being rewritten, and the bank of each of its values.
-pub data Draft { ssa: Ssa, banks: List<Bank> }
+// A shader that's being rewritten, and the bank of each of its values. A block's row in
+// `merge_starts` has the blocks whose shared merges are held from its start.
+pub data Draft { ssa: Ssa, banks: List<Bank>, merge_starts: Rows<u32> }
+
+// Returns what's needed of a shader, in the order in which it was written.
+pub fn Draft.of(analysis: Analysis) -> Draft fails TooLarge {
+  claim if succeeds { result.fits(analysis.flow) }
+
+  Draft {
+    ssa: simplify(analysis.ssa, analysis.flow),
+    banks: banks_of(analysis),
+    merge_starts: merge_starts(analysis),
+  }
+}
 
 pub spec fn Draft.fits(self, flow: Flow) -> Bool {
-  @ssa.fits(flow) and @banks.size == @ssa.origins.size
+  @ssa.fits(flow)
+    and @banks.size == @ssa.origins.size
+    and is_table(@merge_starts, flow.blocks.size, flow.blocks.size)
 }
 
 // Whether it has the values and merges of `ssa`, and any values and steps that it adds are sound.
@@ -37,6 +54,7 @@ pub spec fn Draft.grows_from(self, ssa: Ssa, flow: Flow) -> Bool {
   ssa.fits(flow)
     and ssa.origins.is_prefix_of(@ssa.origins)
     and @banks.size == @ssa.origins.size
+    and is_table(@merge_starts, flow.blocks.size, flow.blocks.size)
     and @ssa.has_sound_values(flow)
     and identical(@ssa.merges, ssa.merges)
     and @ssa.merge_inputs.size == ssa.merge_inputs.size
@@ -48,6 +66,7 @@ pub fn Draft.without_steps(self) -> Draft {
   Draft {
     ssa: Ssa { origins: @ssa.origins, merges: @ssa.merges, merge_inputs: @ssa.merge_inputs },
     banks: @banks,
+    merge_starts: @merge_starts,
   }
 }
 

@@ -42,7 +42,7 @@ pub fn roles_for_look_ups(draft: Draft, flow: Flow) -> List<Role> fails TooLarge
   proved require draft.fits(flow)
   claim if succeeds { result.size == draft.banks.size }
 
-  Draft { ssa, banks } = draft
+  Draft { ssa, banks, .. } = draft
   needs = needs_of(draft, flow)
   reads = ssa.read_counts(flow)
   var roles = List.filled(banks.size, Role.held)
@@ -122,7 +122,7 @@ fn needs_of(draft: Draft, flow: Flow) -> List<Need> fails TooLarge {
   proved require draft.fits(flow)
   claim if succeeds { result.size == draft.banks.size }
 
-  Draft { ssa, banks } = draft
+  Draft { ssa, banks, .. } = draft
   releases = shared_releases(ssa, flow, banks)
   var needs = List.filled(banks.size, Need {})
   for time in 0..releases.count() {

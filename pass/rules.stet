@@ -61,12 +61,11 @@ pub spec fn is_flagged(marks: Spread, waits: [Wait], at: Int) -> Bool {
   any wait in waits { wait.at == at and marks.has(wait.is_split) }
 }
 
-pub spec fn splits_round(marks: Spread, absent: Absences) -> Bool {
-  marks.has(absent.in_other_arm) or marks.has(absent.skipping)
-}
-
 pub spec fn parks_some(marks: Spread, absent: Absences) -> Bool {
-  splits_round(marks, absent) or marks.has(absent.left_loop) or marks.has(absent.outside_loop)
+  marks.has(absent.in_other_arm)
+    or marks.has(absent.skipping)
+    or marks.has(absent.left_loop)
+    or marks.has(absent.outside_loop)
 }
 
 pub spec fn splits_group(marks: Spread, absent: Absences) -> Bool {
@@ -95,6 +94,7 @@ pub spec fn carries_landings(marks: Spread, from: Landings, to: Landings) -> Boo
   marks.implies(from.apart_at_next, to.apart_at_next)
     and marks.implies(from.left_at_next, to.left_at_next)
     and marks.implies(from.stopped_at_next, to.stopped_at_next)
+    and marks.implies(from.apart_after_loop, to.apart_after_loop)
     and marks.implies(from.stopped_after_loop, to.stopped_after_loop)
 }
 
@@ -119,17 +119,18 @@ pub spec fn marks_exit(
   is_reached = flow.is_reached.get(block) == true
   match exit {
     :begin_if => enters_arm(marks, here, next)
-      and marks.implies(next.is_uneven, next.absent.in_other_arm)
+      and marks.implies(next.splits, next.absent.in_other_arm)
       and if ssa.steps.spec_row(block).last() is some(step) {
-        marks.implies(step.operands[0], next.is_uneven)
+        marks.implies(step.operands[0], next.splits)
       }
     :begin_loop => marks.implies(here.absent.stopped, next.absent.stopped)
       and if parks_some(marks, here.absent) { marks.has(next.absent.outside_loop) }
     :begin_next => marks_next(marks, here, is_reached, next)
     :skip_round | :leave_loop | :stop if not is_reached => goes_past_jump(marks, here, next)
     :skip_round => goes_past_jump(marks, here, next) and marks_continue(marks, here, next)
+    :leave_loop => goes_past_jump(marks, here, next) and marks_break(marks, here, next)
     :stop => goes_past_jump(marks, here, next) and marks_stop(marks, here, next)
-    :begin_else | :end_if | :end_loop | :leave_loop => {
+    :begin_else | :end_if | :end_loop => {
       number = flow.blocks[block].construct else return false
       construct = flow.constructs.get(number) else return false
       marks_inner_exit(marks, flow, construct, blocks, next)
@@ -151,21 +152,19 @@ pub spec fn marks_inner_exit(
   (before, start, here) = (blocks[construct.opening], blocks[construct.opening + 1], blocks[block])
   exit = flow.blocks[block].exit
   if exit is :begin_else { return enters_arm(marks, start, next) }
-  if exit is :leave_loop {
-    return goes_past_jump(marks, here, next) and marks_break(marks, here, start.is_uneven, next)
-  }
 
   middle = blocks.get(construct.middle) else return false
   is_reached = flow.is_reached.get(block) == true
   carries_parked(marks, before.absent, next.absent)
     and keeps_jumps(before.jumps, next.jumps)
-    and marks.implies(start.is_uneven, next.arrive_apart)
     and if exit is :end_if {
       first_is_reached = flow.is_reached.get(construct.middle) == true
-      marks_arm(marks, middle, first_is_reached, start.is_uneven, here.jumps, next)
-        and marks_arm(marks, here, is_reached, start.is_uneven, middle.jumps, next)
+      marks.implies(start.splits, next.arrive_apart)
+        and marks_arm(marks, middle, first_is_reached, start.splits, here.jumps, next)
+        and marks_arm(marks, here, is_reached, start.splits, middle.jumps, next)
     } else {
-      marks_round(marks, here, is_reached, start)
+      marks.implies(start.landings.apart_after_loop, next.arrive_apart)
+        and marks_round(marks, here, is_reached, start)
         and carries_gone(
           marks,
           Absences { ..before.absent, stopped: start.landings.stopped_after_loop },
@@ -203,12 +202,17 @@ pub spec fn marks_arm(
         and if some_break { marks.has(next.absent.left_loop) }
         and if some_stop { marks.has(next.absent.stopped) }
     }
+    and if is_reached or arm.jumps.skip_round is not none {
+      if some_continue { marks.has(next.landings.apart_at_next) }
+        and if some_break { marks.has(next.landings.apart_after_loop) }
+    }
     and if arm.jumps.skip_round is not none {
       if some_break { marks.has(next.landings.left_at_next) }
         and if some_stop { marks.has(next.landings.stopped_at_next) }
     }
-    and if arm.jumps.leave_loop is not none and some_stop {
-      marks.has(next.landings.stopped_after_loop)
+    and if arm.jumps.leave_loop is not none {
+      if some_break { marks.has(next.landings.apart_after_loop) }
+        and if some_stop { marks.has(next.landings.stopped_after_loop) }
     }
 }
 
@@ -223,6 +227,7 @@ pub spec fn marks_next(
     and marks.implies(body.landings.apart_at_next, next.arrive_apart)
     and marks.implies(body.landings.left_at_next, next.absent.left_loop)
     and marks.implies(body.landings.stopped_at_next, next.absent.stopped)
+    and marks.implies(body.landings.apart_after_loop, next.landings.apart_after_loop)
     and marks.implies(body.landings.stopped_after_loop, next.landings.stopped_after_loop)
     and if is_reached {
       carries_gone(marks, Absences { ..body.absent, skipping: never_true }, next.absent)
@@ -236,7 +241,8 @@ pub spec fn marks_round(
   is_reached: Bool,
   start: BlockFacts,
 ) -> Bool {
-  marks.implies(last.landings.stopped_after_loop, start.landings.stopped_after_loop)
+  marks.implies(last.landings.apart_after_loop, start.landings.apart_after_loop)
+    and marks.implies(last.landings.stopped_after_loop, start.landings.stopped_after_loop)
     and if is_reached {
       carries_gone(marks, Absences { ..last.absent, skipping: never_true }, start.absent)
     }
@@ -253,19 +259,13 @@ pub spec fn marks_continue(marks: Spread, here: BlockFacts, next: BlockFacts) ->
   next.jumps.skip_round is not none
     and marks.implies(here.absent.left_loop, next.landings.left_at_next)
     and marks.implies(here.absent.stopped, next.landings.stopped_at_next)
-    and if splits_round(marks, here.absent) { marks.has(next.landings.apart_at_next) }
 }
 
-pub spec fn marks_break(
-  marks: Spread,
-  here: BlockFacts,
-  is_uneven: Node,
-  next: BlockFacts,
-) -> Bool {
+pub spec fn marks_break(marks: Spread, here: BlockFacts, next: BlockFacts) -> Bool {
   next.jumps.leave_loop is not none
     and marks.implies(here.absent.skipping, next.landings.left_at_next)
     and marks.implies(here.absent.stopped, next.landings.stopped_after_loop)
-    and if splits_round(marks, here.absent) { marks.has(is_uneven) }
+    and marks.implies(here.absent.skipping, next.landings.apart_after_loop)
 }
 
 pub spec fn marks_stop(marks: Spread, here: BlockFacts, next: BlockFacts) -> Bool {

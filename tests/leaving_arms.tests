@@ -1,14 +1,15 @@
 // An `if` with an arm that every path leaves by a `break` or a `stop`, as in a compiled `while`.
 
+import arrays
 import random
 import ../lockstep {
-  Analysis, Instruction, Operand, Place, Shader, Sharing, analyze, lower, run, unused,
+  Analysis, Instruction, Operand, Pixels, Place, Shader, Sharing, analyze, lower, run, unused,
 }
 import ./helpers { shader_from, with_visible_waits }
 import ./look_ups { adds, drawn, reads, settings }
 import ./plain_processor { observe }
 import ./random_shaders { Trial, random_trial }
-import ./tree { Statement, tree_of }
+import ./tree { Statement, tree_of, ways_out }
 import ./unruly_shaders { unruly_shader }
 
 // The marks of a register wherever it's read.
@@ -50,21 +51,7 @@ test "a break in the other arm from a stop is even, but not one in the other arm
 
 // ## Moving code into the other arm
 
-fn can_continue(statements: [Statement]) -> Bool {
-  statements.any(statement => match statement.instruction.op {
-    :skip_round => true
-    :begin_if => can_continue(statement.first) or can_continue(statement.second)
-    else => false
-  })
-}
-
-fn always_leaves(statements: [Statement]) -> Bool {
-  not can_continue(statements) and statements.any(statement => match statement.instruction.op {
-    :leave_loop | :stop => true
-    :begin_if => always_leaves(statement.first) and always_leaves(statement.second)
-    else => false
-  })
-}
+fn always_leaves(arm: [Statement]) -> Bool { ways_out(arm).all_leave() }
 
 // Writes a shader out again, with some of what follows an `if` inside it, if its other arm always
 // leaves. The arms may trade places too. `moves` has the old and new position of each statement.
@@ -144,6 +131,78 @@ test "a shader that has code opposite an arm that leaves is marked and drawn cor
       outcome = run(lower(found, budget), trial.pixels, trial.uniforms)
       expect (seed, budget, outcome.outputs, outcome.memory)
         == (seed, budget, seen.outputs, seen.memory)
+    }
+  }
+}
+
+// ## Shared registers, while the pixels that leave have yet to run
+
+test "a shared value that's taken along by a jump outlasts the else arm, and doesn't disturb it" {
+  jump = each("continue", "break")
+  first = "r2 = add r2, 1; r3 = eq r2, 2; if r3; r2 = add r2, 1; {jump}; end;"
+  second =
+    "output r4; r5 = uniform 7; r6 = uniform 8; r7 = uniform 9; store r5, r6; output r7; stop;"
+  code = "r0 = input 0; loop; r4 = add r2, 50; r3 = lt r2, r0; if r3; {first} else; {second} end; "
+    + "next; output r2; r3 = lt 4, r2; if r3; break; end; end; output r2"
+  found = analyze(shader_from(code))
+  expect marks_of(found, 2).keys() == [some(:shared)]
+  expect drawn(code, each(65_536, 4, 3, 2, 1, 0), [1, 9])
+    == run(found.shader, [[1], [9]], settings).outputs
+}
+
+// A round of a loop, in which r0 varies, and r1 to r4 only do if the paths make them.
+fn random_round(edit rng: random.Rng, depth: Int) -> Text {
+  var text = ""
+  for _ in 0..=rng.below(4) {
+    line = match rng.below(10) {
+      0..=2 if depth < 3 => {
+        staying = random_round(edit rng, depth + 1)
+        leaving = "{random_work(edit rng)} {if rng.chance(0.7) { "stop" } else { "break" }};"
+        (first, second) = if rng.chance(0.7) { (staying, leaving) } else { (leaving, staying) }
+        "r6 = add r0, r5; r6 = rem r6, {rng.between(2, 7)}; if r6; {first} else; {second} end;"
+      }
+      3..=5 => {
+        jump = if rng.chance(0.7) { "continue" } else { "break" }
+        "r6 = rem r5, {rng.between(2, 4)}; if r6; else; {random_work(edit rng)} {jump}; end;"
+      }
+      else => random_work(edit rng)
+    }
+
+    text.add(line)
+  }
+
+  text
+}
+
+fn random_work(edit rng: random.Rng) -> Text {
+  List
+    .filled_by(rng.below(4), _ => {
+      [a, b, c] = arrays.map([0; 3], _ => "r{rng.between(1, 4)}")
+      choices = [
+        "{a} = add {b}, {c};",
+        "{a} = add {b}, 7;",
+        "{a} = uniform r5;",
+        "{a} = load 0;",
+        "store 0, {a};",
+        "output {a};",
+      ]
+      choices[rng.below(choices.size)]
+    })
+    .join("")
+}
+
+test "loops whose pixels leave by either arm draw the same at every budget" {
+  for seed in 0..1000 {
+    var rng = random.new(seed)
+    code = "r0 = input 0; loop; {random_round(edit rng, 0)} next; {random_work(edit rng)} "
+      + "r5 = add r5, 1; r6 = eq r5, 7; if r6; break; end; end; output r1; output r2; output r3"
+    found = analyze(shader_from("r5 = move 1; {code}"))
+    pixels: Pixels = List.filled_by(8, n => [u32(n)])
+    before = run(found.shader, pixels, settings)
+    for budget in [65_536, 4, 2, 0] {
+      after = run(lower(found, budget), pixels, settings)
+      expect (seed, budget, after.outputs, after.memory)
+        == (seed, budget, before.outputs, before.memory)
     }
   }
 }

@@ -5,8 +5,9 @@
 
 import ../pass/analysis { Place, Sharing, analyze }
 import ../processor/shader { Operand }
+import ./leaving_arms { folded }
 import ./random_shaders { random_trial }
-import ./tree { Statement, tree_of }
+import ./tree { Statement, tree_of, ways_out }
 
 // A register holds the same value on two paths if `made_at` is the same on both.
 data Content { made_at: Text, varies: Bool }
@@ -76,8 +77,17 @@ fn Marks.branch(
   edit state: State,
   edit round: Round,
 ) {
-  var first = State { ..state, in_split_arm: state.in_split_arm or splits }
-  var second = copy first
+  // An arm is as good as after the `end` if every path leaves the other by a `break` or a `stop`.
+  // Only one arm can be, so if both leave, it's one that has a `break`.
+  (first_ways, second_ways) = (ways_out(statement.first), ways_out(statement.second))
+  first_is_after = second_ways.all_leave() and (not first_ways.all_leave() or first_ways.breaks)
+  second_is_after = first_ways.all_leave() and not first_is_after
+  var first = State { ..state, in_split_arm: state.in_split_arm or (splits and not first_is_after) }
+  var second = State {
+    ..state,
+    in_split_arm: state.in_split_arm or (splits and not second_is_after),
+  }
+
   first_skips = @walk_arm(statement.first, edit first, edit round)
   second_skips = @walk_arm(statement.second, edit second, edit round)
   state.registers = meet(paths_of(first) + paths_of(second), splits, "after {statement.at}")
@@ -155,9 +165,15 @@ fn meet(paths: [Registers], arrive_apart: Bool, made_at: Str) -> Registers? {
 }
 
 test "the analysis gives exactly the plain version's marks" {
+  is_folded = each(false, true)
   var shared_count = 0, varying_count = 0
   for seed in 0..1000 {
-    shader = random_trial(seed).shader
+    shader = if is_folded {
+      folded(random_trial(seed).shader, seed).shader
+    } else {
+      random_trial(seed).shader
+    }
+
     var marks = Marks {}, round = Round {}
     var state = State {
       registers: List.filled(shader.registers().private, Content {

@@ -36,23 +36,21 @@ pub fn run(
     max_blocks,
   }
 
-  group.run_part(analysis, 0, analysis.flow.blocks.size - 1, none) catch CutOff(_) {}
+  group.run_part(analysis, 0, analysis.flow.blocks.size - 1) catch CutOff(_) {}
   group.machine
 }
 
 data CutOff {}
 type Group { pixels: List<Pixel>, machine: Machine, max_blocks: Size }
 
-// Whether the marks account for where the pixels are in a block. `in_loop` is the first block of
-// the innermost loop.
-spec fn fits(pixels: [Pixel], analysis: Analysis, block: Int, in_loop: Int?) -> Bool {
-  is_uneven = in_loop is some(first) and analysis.holds(analysis.facts(first).is_uneven)
-  are_accounted_for(pixels, analysis.dependences.spread, analysis.facts(block), is_uneven)
+// Whether the marks account for where the pixels are in a block.
+spec fn fits(pixels: [Pixel], analysis: Analysis, block: Int) -> Bool {
+  are_accounted_for(pixels, analysis.dependences.spread, analysis.facts(block))
 }
 
 // The same at a block's start, where pixels may also have come by different ways.
-spec fn fits_start(pixels: [Pixel], analysis: Analysis, block: Int, in_loop: Int?) -> Bool {
-  fits(pixels, analysis, block, in_loop)
+spec fn fits_start(pixels: [Pixel], analysis: Analysis, block: Int) -> Bool {
+  fits(pixels, analysis, block)
     and (arrive_together(pixels) or analysis.holds(analysis.facts(block).arrive_apart))
 }
 
@@ -79,13 +77,12 @@ spec fn can_be_in(pixels: [Pixel], analysis: Analysis, block: Int) -> Bool {
 }
 
 // Runs the whole shader, an arm of an `if` or a part of a `loop`, up to the exit of its last block.
-fn Group.run_part(edit self, analysis: Analysis, first: Int, last: Int, in_loop: Int?)
-    fails CutOff {
-  proved require @machine.bears_out(analysis) and fits_start(@pixels, analysis, first, in_loop)
+fn Group.run_part(edit self, analysis: Analysis, first: Int, last: Int) fails CutOff {
+  proved require @machine.bears_out(analysis) and fits_start(@pixels, analysis, first)
   claim @machine.bears_out(analysis)
   claim if succeeds {
     0 <= last < analysis.flow.blocks.size
-      and fits(@pixels, analysis, last, in_loop)
+      and fits(@pixels, analysis, last)
       and arrive_together(@pixels)
       and can_be_in(@pixels, analysis, last)
       and only_active_moved(old @pixels, @pixels, analysis.facts(last).jumps)
@@ -94,28 +91,27 @@ fn Group.run_part(edit self, analysis: Analysis, first: Int, last: Int, in_loop:
   var block = first
   loop {
     // This is the heart of the proof: whenever pixels are apart, a marked fact says why.
-    invariant @machine.bears_out(analysis) and fits_start(@pixels, analysis, block, in_loop)
+    invariant @machine.bears_out(analysis) and fits_start(@pixels, analysis, block)
     invariant only_active_moved(old @pixels, @pixels, analysis.facts(block).jumps)
 
     exit = analysis.flow.blocks[block].exit
-    @run_block(analysis, block, in_loop)
+    @run_block(analysis, block)
     if block == last { return }
 
     // allow(may-not-terminate): Parts nest only as deeply as the shader does.
     block = match exit {
-      :begin_if => @branch(analysis, block, in_loop)
-      :begin_loop => @repeat(analysis, block, in_loop)
-      else => @jump(analysis, block, in_loop)
+      :begin_if => @branch(analysis, block)
+      :begin_loop => @repeat(analysis, block)
+      else => @jump(analysis, block)
     }
   }
 }
 
-fn Group.run_block(edit self, analysis: Analysis, block: Int, in_loop: Int?) fails CutOff {
+fn Group.run_block(edit self, analysis: Analysis, block: Int) fails CutOff {
   proved require 0 <= block < analysis.flow.blocks.size
-  proved require @machine.bears_out(analysis) and fits_start(@pixels, analysis, block, in_loop)
+  proved require @machine.bears_out(analysis) and fits_start(@pixels, analysis, block)
   claim @machine.bears_out(analysis)
-  claim fits(@pixels, analysis, block, in_loop)
-    and only_active_moved(old @pixels, @pixels, Jumps {})
+  claim fits(@pixels, analysis, block) and only_active_moved(old @pixels, @pixels, Jumps {})
   claim if succeeds {
     arrive_together(@pixels) and can_be_in(@pixels, analysis, block)
   }
@@ -133,18 +129,16 @@ fn Group.run_block(edit self, analysis: Analysis, block: Int, in_loop: Int?) fai
 }
 
 // This and the next two carry out a block's exit, and return the block to go on with.
-fn Group.jump(edit self, analysis: Analysis, block: Int, in_loop: Int?) -> Int {
+fn Group.jump(edit self, analysis: Analysis, block: Int) -> Int {
   proved require 0 <= block < analysis.flow.blocks.size
-  proved require fits(@pixels, analysis, block, in_loop) and arrive_together(@pixels)
+  proved require fits(@pixels, analysis, block) and arrive_together(@pixels)
   proved require can_be_in(@pixels, analysis, block)
   claim identical(@machine, old @machine)
-  claim fits_start(@pixels, analysis, result, in_loop)
+  claim fits_start(@pixels, analysis, result)
     and moved_on(old @pixels, @pixels, analysis, block, result)
 
-  flow = analysis.flow
-  @pixels = match flow.blocks[block].exit {
-    :leave_loop if in_loop == flow.construct_at(block).opening + 1 =>
-      moved(@pixels, :active, :left_loop)
+  @pixels = match analysis.flow.blocks[block].exit {
+    :leave_loop => moved(@pixels, :active, :left_loop)
     :skip_round => moved(@pixels, :active, :skipping)
     :stop => moved(@pixels, :active, :stopped)
     else => panic("Flow nests properly")
@@ -153,14 +147,14 @@ fn Group.jump(edit self, analysis: Analysis, block: Int, in_loop: Int?) -> Int {
   block + 1
 }
 
-fn Group.branch(edit self, analysis: Analysis, block: Int, in_loop: Int?) -> Int fails CutOff {
+fn Group.branch(edit self, analysis: Analysis, block: Int) -> Int fails CutOff {
   proved require 0 <= block < analysis.flow.blocks.size
     and analysis.flow.blocks[block].exit is :begin_if
   proved require @machine.bears_out(analysis)
-  proved require fits(@pixels, analysis, block, in_loop) and arrive_together(@pixels)
+  proved require fits(@pixels, analysis, block) and arrive_together(@pixels)
   claim @machine.bears_out(analysis)
   claim if succeeds {
-    fits_start(@pixels, analysis, result, in_loop)
+    fits_start(@pixels, analysis, result)
       and moved_on(old @pixels, @pixels, analysis, block, result)
   }
 
@@ -169,15 +163,15 @@ fn Group.branch(edit self, analysis: Analysis, block: Int, in_loop: Int?) -> Int
   entry = @pixels
 
   @pixels = for_arm(entry, takes, true)
-  @run_part(analysis, block + 1, middle, in_loop)
+  @run_part(analysis, block + 1, middle)
   first = replace(edit @pixels, for_arm(entry, takes, false))
-  @run_part(analysis, middle + 1, closing, in_loop)
+  @run_part(analysis, middle + 1, closing)
   second = @pixels
   @pixels = List.filled_by(entry.size, i => if takes[i] { first[i] } else { second[i] })
 
   // Active pixels come from different blocks only if they took different arms.
-  prove arrive_together(@pixels) or analysis.holds(analysis.facts(block + 1).is_uneven)
-  prove fits(@pixels, analysis, closing + 1, in_loop)
+  prove arrive_together(@pixels) or analysis.holds(analysis.facts(block + 1).splits)
+  prove fits(@pixels, analysis, closing + 1)
   closing + 1
 }
 
@@ -191,7 +185,7 @@ fn Group.takers(edit self, analysis: Analysis, block: Int) -> List<Bool> {
       @pixels[i].presence is :active and every j in 0..result.size {
         result[j]
           or @pixels[j].presence is not :active
-          or analysis.holds(analysis.facts(block + 1).is_uneven)
+          or analysis.holds(analysis.facts(block + 1).splits)
       }
     }
   }
@@ -212,14 +206,14 @@ fn for_arm(pixels: [Pixel], takes: [Bool], arm: Bool) -> List<Pixel> {
   })
 }
 
-fn Group.repeat(edit self, analysis: Analysis, block: Int, in_loop: Int?) -> Int fails CutOff {
+fn Group.repeat(edit self, analysis: Analysis, block: Int) -> Int fails CutOff {
   proved require 0 <= block < analysis.flow.blocks.size
     and analysis.flow.blocks[block].exit is :begin_loop
   proved require @machine.bears_out(analysis)
-  proved require fits(@pixels, analysis, block, in_loop) and arrive_together(@pixels)
+  proved require fits(@pixels, analysis, block) and arrive_together(@pixels)
   claim @machine.bears_out(analysis)
   claim if succeeds {
-    fits_start(@pixels, analysis, result, in_loop)
+    fits_start(@pixels, analysis, result)
       and moved_on(old @pixels, @pixels, analysis, block, result)
   }
 
@@ -245,7 +239,7 @@ fn Group.repeat(edit self, analysis: Analysis, block: Int, in_loop: Int?) -> Int
   spec has_stop =
     analysis.facts(middle).jumps.stop is not none or analysis.facts(closing).jumps.stop is not none
   while @pixels.any(pixel => pixel.presence is :active) {
-    invariant @machine.bears_out(analysis) and fits(@pixels, analysis, block + 1, block + 1)
+    invariant @machine.bears_out(analysis) and fits(@pixels, analysis, block + 1)
     invariant arrive_together(@pixels) and @pixels.size == entry.size
     invariant every i in 0..entry.size {
       match entry[i].presence {
@@ -256,9 +250,9 @@ fn Group.repeat(edit self, analysis: Analysis, block: Int, in_loop: Int?) -> Int
       }
     }
 
-    @run_part(analysis, block + 1, middle, block + 1)
+    @run_part(analysis, block + 1, middle)
     @pixels = moved(@pixels, :skipping, :active)
-    @run_part(analysis, middle + 1, closing, block + 1)
+    @run_part(analysis, middle + 1, closing)
     if @pixels.any(pixel => pixel.presence is :skipping) { panic("a next part has no continue") }
   }
 
@@ -266,7 +260,7 @@ fn Group.repeat(edit self, analysis: Analysis, block: Int, in_loop: Int?) -> Int
   @pixels =
     List.filled_by(entry.size, i => if entry[i].presence is :active { left[i] } else { entry[i] })
   prove moved_on(entry, @pixels, analysis, block, closing + 1)
-  prove arrive_together(@pixels) or analysis.holds(analysis.facts(block + 1).is_uneven)
-  prove fits(@pixels, analysis, closing + 1, in_loop)
+  prove arrive_together(@pixels) or analysis.holds(start.landings.apart_after_loop)
+  prove fits(@pixels, analysis, closing + 1)
   closing + 1
 }

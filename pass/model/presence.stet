@@ -12,39 +12,28 @@ pub type Presence = active | in_other_arm | skipping | left_loop | outside_loop 
 // left the same block at the same time.
 pub data Pixel { presence: Presence, last_run: Int }
 
-// Whether the marks account for every way in which the pixels have come apart. `is_uneven` is the
-// mark for whether they leave the innermost loop at different times.
-pub spec fn are_accounted_for(
-  pixels: [Pixel],
-  marks: Spread,
-  facts: BlockFacts,
-  is_uneven: Bool,
-) -> Bool {
+// Whether the marks account for every way in which the pixels have come apart.
+pub spec fn are_accounted_for(pixels: [Pixel], marks: Spread, facts: BlockFacts) -> Bool {
   every one in pixels {
-    every other in pixels { is_accounted_for(one, other, marks, facts, is_uneven) }
+    every other in pixels { is_accounted_for(one, other, marks, facts) }
   }
 }
 
-pub spec fn is_accounted_for(
-  one: Pixel,
-  other: Pixel,
-  marks: Spread,
-  facts: BlockFacts,
-  is_uneven: Bool,
-) -> Bool {
+// A pixel in another arm isn't yet apart from one that has jumped, since it may be about to stop or
+// to leave the loop. That's settled where the arms meet.
+pub spec fn is_accounted_for(one: Pixel, other: Pixel, marks: Spread, facts: BlockFacts) -> Bool {
   (absent, landings) = (facts.absent, facts.landings)
   (is_active, is_skipping) = (one.presence is :active, one.presence is :skipping)
-  is_in_round = is_active or one.presence is :in_other_arm
-  is_in_loop = is_in_round or is_skipping
+  is_in_loop = is_active or is_skipping or one.presence is :in_other_arm
   left_apart = one.presence == other.presence and one.last_run != other.last_run
   match other.presence {
     :active => true
     :in_other_arm => if is_active { marks.has(absent.in_other_arm) }
     :skipping => (not is_active or marks.has(absent.skipping))
-      and if is_in_round or left_apart { marks.has(landings.apart_at_next) }
+      and if is_active or left_apart { marks.has(landings.apart_at_next) }
     :left_loop => (not is_active or marks.has(absent.left_loop))
       and (not is_skipping or marks.has(landings.left_at_next))
-      and if is_in_loop or left_apart { is_uneven }
+      and if is_active or is_skipping or left_apart { marks.has(landings.apart_after_loop) }
     :outside_loop => if is_in_loop { marks.has(absent.outside_loop) }
     :stopped => (not is_active or marks.has(absent.stopped))
       and (not is_skipping or marks.has(landings.stopped_at_next))

@@ -50,6 +50,7 @@ spec fn Walk.has_landings(self, landings: Landings) -> Bool {
   @has(landings.apart_at_next)
     and @has(landings.left_at_next)
     and @has(landings.stopped_at_next)
+    and @has(landings.apart_after_loop)
     and @has(landings.stopped_after_loop)
 }
 
@@ -79,14 +80,14 @@ spec fn Walk.knows_all(self, facts: BlockFacts) -> Bool {
     and @has_landings(facts.landings)
     and are_in_text(facts.jumps, @flow)
     and @has(facts.arrive_apart)
-    and @has(facts.is_uneven)
+    and @has(facts.splits)
 }
 
 // The start of a loop has four facts of its own, which can take more links.
 spec fn Walk.starts_loop(self, facts: BlockFacts) -> Bool {
-  @is_fact(facts.is_uneven)
-    and @is_fact(facts.absent.left_loop)
+  @is_fact(facts.absent.left_loop)
     and @is_fact(facts.absent.stopped)
+    and @is_fact(facts.landings.apart_after_loop)
     and @is_fact(facts.landings.stopped_after_loop)
 }
 
