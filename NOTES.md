@@ -2,6 +2,7 @@
 
 ## Open questions about the spec
 - **May a result that displaces nothing take more private registers than the usual one, if that saves many more?** To save a register, the usual result can put a sum of loads off past a `store`. The loads then can't be read again, so a tight budget displaces most of them. The first order would take one register more and displace nothing, but rule 6 forbids that, so here they're displaced.
+- **Do merged values count as marks, where a shader whose marks don't change has to keep its result?** `sharing` can't show them, so here they don't. If the rule about arms that leave would change only merges, and no result or operand, those merges stay varying and the result keeps its bytes. That takes a second walk in `analyze`, which could go if they count.
 
 ## Rules that must always hold
 1. A value is marked shared only if all the active pixels agree on it, whatever the inputs are.

@@ -3,7 +3,8 @@
 import arrays
 import random
 import ../lockstep {
-  Analysis, Instruction, Operand, Pixels, Place, Shader, Sharing, analyze, lower, run, unused,
+  Analysis, Instruction, Operand, Pixels, Place, Shader, Sharing, analyze, listing, lower, run,
+  unused,
 }
 import ./helpers { shader_from, with_visible_waits }
 import ./look_ups { adds, drawn, reads, settings }
@@ -47,6 +48,16 @@ test "a break in the other arm from a stop is even, but not one in the other arm
   uneven = code.replace("stop", "break")
   expect analyze(shader_from(uneven)).sharing(:operand(13, 0)) == :varying
   expect drawn(uneven, each(65_536, 1, 0), [1, 9]) == [[1], [3]]
+}
+
+test "a shader whose marks gain nothing from the rule gets the result that it would without it" {
+  // The pixels that stay bring r1 to the end of a round together, but it varies at the start
+  // anyway.
+  round = "output r1; if r0; break; else; if r2; r1 = move 1; continue; end; r1 = move 2; end;"
+  found = analyze(shader_from("r0 = input 0; r1 = pixel; r2 = uniform 1; loop; {round} end"))
+  expect listing(lower(found)).lines().map(line => line.trim()).join("; ")
+    == "s0 = uniform 1; r0 = pixel; loop; output r0; r0 = input 0; if r0; break; else; "
+      + "if s0; r0 = move 1; continue; end; end; r0 = move 2; end"
 }
 
 // ## Moving code into the other arm
