@@ -11,7 +11,7 @@ fn outputs(shader: Shader, inputs: [u32]) -> List<List<u32>> {
 }
 
 // Writes a line for each of the registers from r10 on, which `line` gets with its place among them.
-fn per_entry(line: fn(Str, Int) -> Text, count: Size = 24) -> Text {
+pub fn per_entry(line: fn(Str, Int) -> Text, count: Size = 24) -> Text {
   List.filled_by(count, n => "{line("r{n + 10}", n)};").join("")
 }
 
@@ -19,7 +19,7 @@ pub const reads = per_entry((entry, n) => "r3 = add r4, {n + 1}; {entry} = unifo
 pub const adds = per_entry((entry, _) => "r0 = add r0, {entry}")
 
 // The private registers that a shader takes at a budget, and the positions that are displaced.
-fn cost(code: Str, budget: SharedBudget) -> (Size, List<Size>) {
+pub fn cost(code: Str, budget: SharedBudget) -> (Size, List<Size>) {
   found = analyze(shader_from(code))
   (lower(found, budget).registers().private, displaced(found, budget))
 }
