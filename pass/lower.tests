@@ -7,6 +7,7 @@ import ../tests/helpers { shader_from, with_visible_waits }
 import ../tests/plain_processor { observe }
 import ../tests/random_shaders { Trial, random_trial }
 import ../tests/unruly_shaders { unruly_shader }
+import ../tests/written_order { random_sum }
 import ./analysis { analyze }
 
 fn lowered(code: Str) -> Text {
@@ -233,4 +234,30 @@ test "every plan for making values again draws the same, and costs no private re
   }
 
   expect full_count >= 10 and carried_count >= 10
+}
+
+// The private registers that the pass would need if it never put anything off.
+fn private_as_written(analysis: Analysis, budget: SharedBudget) -> Int {
+  (draft, flow) = (Draft.of(analysis), analysis.flow)
+  private = allocate_private(draft.ssa, flow, draft.banks, analysis.max_live)
+  shared = allocate_shared(draft, flow)
+  if shared.count <= budget { return private.count }
+  shader = write_shader(draft.ssa, flow, private, shared)
+  written = Usual { draft, shared, private_count: private.count, shader }
+  squeeze(analysis, written, budget).shader.registers().private
+}
+
+test "putting work off never costs a private register, and either order draws the same" {
+  for seed in 0..1000 {
+    plain = random_trial(seed, has_tables: seed % 4 == 0)
+    trial = Trial { ..plain, shader: if seed % 2 == 0 { plain.shader } else { random_sum(seed) } }
+    (analysis, seen) = (analyze(trial.shader), observe(trial))
+    for budget in [0, 1, 2, 4, 8, max_registers] {
+      fitted = lower(analysis, budget)
+      excess = max(fitted.registers().private - private_as_written(analysis, budget), 0)
+      expect (seed, budget, excess) == (seed, budget, 0)
+      outcome = machine.run(fitted, trial.pixels, trial.uniforms, 100_000)
+      expect (seed, outcome.outputs, outcome.memory) == (seed, seen.outputs, seen.memory)
+    }
+  }
 }
