@@ -1,7 +1,6 @@
 # Notes
 
 ## Open questions about the spec
-- **May a result that displaces nothing take more private registers than the usual one, if that saves many more?** To save a register, the usual result can put a sum of loads off past a `store`. The loads then can't be read again, so a tight budget displaces most of them. The first order would take one register more and displace nothing, but rule 6 forbids that, so here they're displaced.
 - **Do merged values count as marks, where a shader whose marks don't change has to keep its result?** `sharing` can't show them, so here they don't. If the rule about arms that leave would change only merges, and no result or operand, those merges stay varying and the result keeps its bytes. That takes a second walk in `analyze`, which could go if they count.
 
 ## Rules that must always hold
@@ -10,10 +9,11 @@
 3. At every budget of shared registers, the optimized shader draws exactly what the original drew.
 4. A wait that only part of the group can reach is always flagged.
 5. Every varying value has a chain of causes, which ends at something that really is each pixel's own. Nothing is called varying without one.
-6. At every budget, no pixel holds more private registers than it did before the pass. If nothing is displaced, it holds no more than it has varying values to keep at once, and no more than with no budget.
+6. At every budget, no pixel holds more private registers than it did before the pass. If nothing is displaced, it holds no more than it has varying values to keep at once. That may be more than with no budget, but only if the pass finds no result that takes fewer.
 7. Damaged bytecode is refused with the place and the reason, and never crashes the renderer.
 8. The optimized shader never names a shared register outside the budget, and no shader is refused for lack of them.
 9. Reading look-ups again never costs a private register. At every budget, a shader takes no more than it did when only settings were made again.
+10. At every budget, putting a calculation off or reading an input again never costs a private register, compared with leaving those where they were written.
 
 ## Other rules
 The owner has settled these six readings of the spec:
@@ -28,6 +28,7 @@ These are about a budget of shared registers. The *usual result* is the one that
 - If the usual result fits the budget, it's the result, byte for byte.
 - Otherwise settings, and values that are calculated from settings and literals, are made where they're read, and again for later reads. Shared values that still don't fit are displaced to private registers. Which values are made again, and which are displaced, is a rule of thumb.
 - If that displaces anything, look-ups at shared indexes are treated as settings are. A *look-up* is a `uniform` or a `load`, and its index may be a literal or come from a merge (such as a loop's counter), a vote or another look-up. Arithmetic on the index goes with the look-up, and the merge or vote that it starts from is held. That result is kept only if it has fewer private registers, or as many and displaces less.
+- If the usual result puts anything off, all of that is tried on the order as written too. The result that has the fewest private registers is kept, and then the one that displaces least. Both orders have the usual result's limits.
 - A load is only read again if the group can't run a `store` or an `atomic_add` in between, at any address. That includes one in the other arm of an `if`, or in an earlier round of a loop that the load is outside of. A `wait` doesn't matter.
 - A setting or an entry that's merged with another value is held.
 - A value that the pixels work out from a displaced operand, and hand back to a shared register, counts as displaced.

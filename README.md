@@ -102,7 +102,8 @@ displaced: [0, 1]
 ```
 
 If the usual result fits, you get just that. Otherwise the pass makes settings (uniforms) and [table entries](#tables), and values that are calculated from those and literals, where they're read, which costs no private register. Votes stay where they were. Shared values that still don't fit are *displaced* to private registers.
-- If the usual result has P private registers and is K shared ones over, the result has at most P + K + 1, and never more than the original. If nothing is displaced, it has no more than P.
+- If the usual result has P private registers and is K shared ones over, the result has at most P + K + 1, and never more than the original.
+- The usual result may put calculations off, which keeps their shared operands for longer. So the order that you wrote is tried too, and you get whichever takes fewer private registers. That can be more than P even if nothing is displaced.
 - It's at most four times as long as the usual result or the original, whichever is longer. So a value that would cost too much to make again is held, and may be displaced.
 - `displaced` gives positions in the original, in rising order. A merged value is at the `loop`, `next` or `end` where its paths meet. The shared unit can't read a private register, so what's calculated directly from a displaced value is listed too.
 - Marks, chains of causes and flagged waits don't depend on the budget.
@@ -150,7 +151,6 @@ output r0
 
 Which entries are read again is a rule of thumb, and they only are if the result then has fewer private registers, or as many and displaces less. These are held, and may be displaced:
 - A load that's used after a `store` or an `atomic_add` that the group may run in between, at any address. That includes one in the other arm of an `if`, or later in a loop that the load is outside of. A `wait` doesn't count. If the load is an index, the settings that it leads to can still be read again.
-- A load whose use the pass has put off past such a write, to save a private register in the usual result.
 - An entry that's merged with another value.
 
 A look-up at a varying index is the pixels' own work, at any budget.
@@ -213,7 +213,7 @@ What's proved of an optimized shader is proved before it's encoded. That `optimi
 
 Each result that's tried for a budget is checked against these limits, and it's proved that `lower` returns only one that keeps them:
 - It names no shared register outside the budget (8), and has no more private registers than the original (6).
-- If the usual result has P private registers and is K shared ones over, it has at most P + K + 1, and at most P if nothing is displaced.
+- If the usual result has P private registers and is K shared ones over, it has at most P + K + 1, and if nothing is displaced, no more than the order as written takes with no budget.
 - It's at most four times as long as the usual result or the original, whichever is longer.
 
 `lower` fails with `PassBug` if no result keeps them. That one always does is only tested.

@@ -10,44 +10,83 @@ part of lower
 const max_growth = 4
 
 // What the budget promises of registers and length, for a shader whose usual result doesn't fit.
-spec fn keeps_promises(fitted: Fitted, original: Shader, usual: Shader?, budget: Int) -> Bool {
+spec fn keeps_promises(fitted: Fitted, original: Shader, usual: Usual, budget: Int) -> Bool {
   RegisterCounts { private, shared } = fitted.shader.registers()
   size = fitted.shader.instructions.size
   if shared > budget or private > original.registers().private { return false }
-  unlimited = usual else return size <= 4 * original.instructions.size
+  unlimited = usual.shader else return size <= 4 * original.instructions.size
   private <= unlimited.registers().private + (unlimited.registers().shared - budget) + 1
-    and (private <= unlimited.registers().private or not fitted.displaced.is_empty())
+    and (private <= unlimited.registers().private
+      or not fitted.displaced.is_empty()
+      or (usual.is_delayed() and private <= usual.count_as_written))
     and (size <= 4 * original.instructions.size or size <= 4 * unlimited.instructions.size)
 }
 
-// Whether it takes no more private registers than another result, and is that one if it's enough.
-spec fn is_no_worse(fitted: Fitted, other: Fitted) -> Bool {
+// Whether it takes no more private registers than another result, if there is one.
+spec fn takes_no_more(fitted: Fitted, rival: Fitted?) -> Bool {
+  other = rival else return true
   fitted.shader.registers().private <= other.shader.registers().private
-    and if other.displaced.is_empty() { fitted.shader == other.shader }
 }
 
-fn squeeze(analysis: Analysis, usual: Usual, budget: SharedBudget) -> Fitted
+// The same, and it's that result if that displaces nothing.
+spec fn is_no_worse(fitted: Fitted, rival: Fitted?) -> Bool {
+  takes_no_more(fitted, rival)
+    and if rival is some(other) and other.displaced.is_empty() { fitted.shader == other.shader }
+}
+
+// Putting a calculation off keeps its shared operands for longer, which a budget may not have room
+// for. So the order as written gets a turn too, unless it couldn't win with no budget at all.
+fn squeeze_either_order(analysis: Analysis, take usual: Usual, limits: Limits) -> Fitted
+    fails PassBug | TooLarge | TooManyLiveValues {
+  proved require usual.fits(analysis.flow)
+  claim if succeeds { limits.allow(result) }
+  claim if succeeds {
+    is_no_worse(result, squeeze_settings(analysis, old usual, limits))
+      and takes_no_more(result, squeeze(analysis, old usual, limits))
+      and if (old usual).is_delayed() and result.shader.registers().private > limits.varying {
+        takes_no_more(result, squeeze_as_written(analysis, limits))
+      }
+  }
+
+  is_delayed = usual.is_delayed()
+  var contest = Contest { limits, best: squeeze(analysis, usual, limits) }
+  is_unbeatable = contest.best is some(best) and best.score() <= (limits.varying, 0)
+  if is_delayed and not is_unbeatable { contest.enter(squeeze_as_written(analysis, limits)) }
+  contest.winner()
+}
+
+// Returns what the pass would make of a shader if it never put anything off, within these limits.
+fn squeeze_as_written(analysis: Analysis, limits: Limits) -> Fitted?
+    fails PassBug | TooLarge | TooManyLiveValues {
+  claim if succeeds and result is some(fitted) { limits.allow(fitted) }
+
+  written = lower_as_usual(analysis, may_delay: false)
+  if written.within(limits.shared) is some(fitted) and limits.allow(fitted) { return fitted }
+  own = limits_for(analysis.shader, written, limits.shared)
+  squeeze(analysis, written, Limits { ..limits, size: min(limits.size, own.size) })
+}
+
+// Returns the best result for one order of the pixels' steps.
+fn squeeze(analysis: Analysis, take usual: Usual, limits: Limits) -> Fitted?
     fails PassBug | TooLarge {
   proved require usual.fits(analysis.flow)
-  claim if succeeds {
-    keeps_promises(result, analysis.shader, usual.shader, budget)
-  }
+  claim if succeeds and result is some(fitted) { limits.allow(fitted) }
 
   // Look-ups are only read again if that does better than leaving them where they are.
-  claim if succeeds {
-    is_no_worse(result, squeeze_settings(analysis, usual, budget))
+  claim if succeeds and squeeze_settings(analysis, old usual, limits) is some(first) {
+    result is some(fitted) and is_no_worse(fitted, first)
   }
 
-  first = squeeze_settings(analysis, usual, budget)
-  if first.displaced.is_empty() or not has_table(usual.draft, proof_only(analysis.flow)) {
-    return first
+  var contest = Contest { limits, best: squeeze_settings(analysis, usual, limits) }
+  if contest.is_settled() or not has_table(usual.draft, proof_only(analysis.flow)) {
+    return contest.best
   }
 
-  limits = limits_for(analysis.shader, usual, budget)
-  remade = with_look_ups_remade(usual.draft, analysis.flow, limits) else return first
-  var contest = Contest { limits, best: first }
-  contest.enter(attempt(remade, analysis, budget))
-  contest.winner()
+  if with_look_ups_remade(usual.draft, analysis.flow, limits) is some(remade) {
+    contest.enter(attempt(remade, analysis, limits.shared))
+  }
+
+  contest.best
 }
 
 // Follows the first plan that fits the budget, or else the one that comes nearest. Counting shared
@@ -81,19 +120,19 @@ fn has_table(draft: Draft, flow: ProofOnly<Flow>) -> Bool {
 }
 
 // Returns the best result that only makes settings again, and what's calculated from them.
-fn squeeze_settings(analysis: Analysis, usual: Usual, budget: SharedBudget) -> Fitted
+fn squeeze_settings(analysis: Analysis, usual: Usual, limits: Limits) -> Fitted?
     fails PassBug | TooLarge {
   proved require usual.fits(analysis.flow)
-  claim if succeeds { limits_for(analysis.shader, usual, budget).allow(result) }
+  claim if succeeds and result is some(fitted) { limits.allow(fitted) }
 
-  flow = analysis.flow
+  (flow, budget) = (analysis.flow, limits.shared)
   draft = without_carrying_merges(usual.draft, flow)
   roles = roles_for_settings(draft, proof_only(flow))
-  var contest = Contest { limits: limits_for(analysis.shader, usual, budget) }
-  for plans in take plans_to_try(draft, flow, roles, contest.limits.for_repeats()) {
-    remade = remake(draft, flow, plans, contest.limits.size) else continue
+  var contest = Contest { limits }
+  for plans in take plans_to_try(draft, flow, roles, limits.for_repeats()) {
+    remade = remake(draft, flow, plans, limits.size) else continue
     contest.enter(attempt(remade, analysis, budget))
-    if contest.best is some(best) and best.displaced.is_empty() { return best }
+    if contest.is_settled() { return contest.best }
   }
 
   // Moving work can take more private registers than the original had, but its own order can't.
@@ -101,7 +140,7 @@ fn squeeze_settings(analysis: Analysis, usual: Usual, budget: SharedBudget) -> F
 
   contest.enter(with_extras_renamed(usual, flow, budget))
   if contest.best is none { contest.enter(unchanged(analysis)) }
-  contest.winner()
+  contest.best
 }
 
 // Displaces what doesn't fit, and chooses all the registers afresh. Returns none if that keeps too
@@ -148,20 +187,20 @@ fn positions_of(ssa: Ssa, flow: Flow, is_chosen: fn(Value) -> Bool) -> BitSet {
 // ## Choosing a result
 
 // The most registers and instructions that a result may have. If it displaces nothing, it also has
-// to keep to `usual_private`.
-type Limits { shared: SharedBudget, private: Int, usual_private: Int, size: Size }
+// to keep to `varying`, which is what the order as written takes with no budget.
+type Limits { shared: SharedBudget, private: Int, varying: Int, size: Size }
 
 fn limits_for(original: Shader, usual: Usual, budget: SharedBudget) -> Limits {
   var private = Int(original.registers().private), longest = original.instructions.size
-  var usual_private = Int(usual.private_count)
+  var varying = Int(usual.count_as_written)
   if usual.shader is some(shader) {
     registers = shader.registers()
-    usual_private = registers.private
+    if not usual.is_delayed() { varying = registers.private }
     private = min(private, registers.private + registers.shared - budget + 1)
     longest = max(longest, shader.instructions.size)
   }
 
-  Limits { shared: budget, private, usual_private, size: max_growth * longest }
+  Limits { shared: budget, private, varying, size: max_growth * longest }
 }
 
 // Repeats get half of the length. The rest is for the shader's own steps, and for the votes and
@@ -172,7 +211,7 @@ fn Limits.allow(self, fitted: Fitted) -> Bool {
   registers = fitted.shader.registers()
   registers.shared <= @shared
     and registers.private <= @private
-    and (registers.private <= @usual_private or not fitted.displaced.is_empty())
+    and (registers.private <= @varying or not fitted.displaced.is_empty())
     and fitted.shader.instructions.size <= @size
 }
 
@@ -182,14 +221,18 @@ type Contest { limits: Limits, best: Fitted? = none }
 // Of two that score the same, the earlier is kept.
 fn Contest.enter(edit self, take entry: Fitted?) {
   claim @limits == old @limits
-  claim if old @best is some(earlier) {
-    @best is some(best) and best.shader.registers().private <= earlier.shader.registers().private
+  claim if old @best is some(earlier) { @best is some(best) and takes_no_more(best, earlier) }
+  claim if old entry is some(fitted) and @limits.allow(fitted) {
+    @best is some(best) and takes_no_more(best, fitted)
   }
 
   fitted = entry else return
   if @best is some(best) and best.score() <= fitted.score() { return }
   if @limits.allow(fitted) { @best = fitted }
 }
+
+// No other result for the same order can beat one that displaces nothing.
+fn Contest.is_settled(self) -> Bool { @best is some(best) and best.displaced.is_empty() }
 
 fn Contest.winner(take self) -> Fitted fails PassBug {
   @best else fail PassBug { what: "no result keeps within the budget's limits" }

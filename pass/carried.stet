@@ -59,6 +59,5 @@ pub fn without_carrying_merges(draft: Draft, flow: Flow, with_look_ups: Bool = f
   if ssa.merges.items.all(merge => originals[merge.result] == merge.result) { return draft }
 
   direct.ssa.merge_inputs = ssa.merge_inputs.map(input => originals[input])
-  direct.ssa = simplify(direct.ssa, flow)
-  direct
+  Draft { ssa: simplify(direct.ssa, flow), banks: direct.banks, merge_starts: direct.merge_starts }
 }

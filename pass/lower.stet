@@ -46,32 +46,46 @@ pub fn fit(analysis: Analysis, budget: SharedBudget) -> Fitted
   }
 
   claim if succeeds {
-    unlimited = lower_as_usual(analysis).shader
-    if unlimited is some(shader) and shader.registers().shared <= budget {
+    usual = lower_as_usual(analysis)
+    if usual.shader is some(shader) and shader.registers().shared <= budget {
       result.shader == shader and result.displaced.is_empty()
     } else {
-      keeps_promises(result, analysis.shader, unlimited, budget)
-        and is_no_worse(result, squeeze_settings(analysis, lower_as_usual(analysis), budget))
+      limits = limits_for(analysis.shader, usual, budget)
+      keeps_promises(result, analysis.shader, usual, budget)
+        and result.shader == squeeze_either_order(analysis, usual, limits).shader
     }
   }
 
   usual = lower_as_usual(analysis)
-  if usual.shader is some(shader) and shader.registers().shared <= budget {
-    return Fitted { shader }
-  }
-
-  squeeze(analysis, usual, budget)
+  if usual.within(budget) is some(fitted) { return fitted }
+  limits = limits_for(analysis.shader, usual, budget)
+  squeeze_either_order(analysis, usual, limits)
 }
 
 // What the pass makes of a shader when it has all the shared registers that it wants. There's no
-// `shader` if that's more than bytecode can name.
-type Usual { draft: Draft, shared: Registers, private_count: u32, shader: Shader? }
+// `shader` if that's more than bytecode can name. `count_as_written` is how many private registers
+// it would take if nothing were put off.
+type Usual {
+  draft: Draft,
+  shared: Registers,
+  private_count: u32,
+  count_as_written: u32,
+  shader: Shader?,
+}
+
+fn Usual.is_delayed(self) -> Bool { @private_count < @count_as_written }
+
+fn Usual.within(self, budget: SharedBudget) -> Fitted? {
+  shader = try @shader
+  if shader.registers().shared <= budget { Fitted { shader } } else { none }
+}
 
 spec fn Usual.fits(self, flow: Flow) -> Bool {
   @draft.fits(flow) and @draft.banks.size <= @shared.value_count()
 }
 
-fn lower_as_usual(analysis: Analysis) -> Usual fails PassBug | TooLarge | TooManyLiveValues {
+fn lower_as_usual(analysis: Analysis, may_delay: Bool = true) -> Usual
+    fails PassBug | TooLarge | TooManyLiveValues {
   claim if succeeds { result.fits(analysis.flow) }
 
   claim if succeeds and result.shader is some(shader) {
@@ -81,19 +95,13 @@ fn lower_as_usual(analysis: Analysis) -> Usual fails PassBug | TooLarge | TooMan
   flow = analysis.flow
   var draft = Draft.of(analysis)
   var private = allocate_private(draft.ssa, flow, draft.banks, analysis.max_live)
+  count_as_written = private.count
 
-  // Reading inputs again is more work for each pixel, so the new order has to save a register. It's
-  // also passed over if it keeps too much live.
-  var banks = copy draft.banks
-  delayed = delay(draft.ssa, flow, edit banks)
-  thriftier = some(
-    allocate_private(delayed, flow, banks, analysis.max_live)
-  ) catch TooManyLiveValues(_) {
-    none
-  }
-
-  if thriftier is some(other) and other.count < private.count {
-    (draft.ssa, draft.banks, private) = (delayed, banks, other)
+  // Reading inputs again is more work for each pixel, so the new order has to save a register.
+  if may_delay
+      and delayed(draft, analysis) is some((later, thriftier))
+      and thriftier.count < private.count {
+    (draft, private) = (later, thriftier)
   }
 
   shared = allocate_shared(draft, flow)
@@ -103,11 +111,30 @@ fn lower_as_usual(analysis: Analysis) -> Usual fails PassBug | TooLarge | TooMan
     too_many_private()
   }
 
-  Usual { draft, shared, private_count: private.count, shader }
+  Usual { draft, shared, private_count: private.count, count_as_written, shader }
 }
 
 fn too_many_private() -> never fails PassBug {
   fail PassBug { what: "it needs more private registers than the shader had" }
+}
+
+// Returns the order that puts calculations off, and its private registers, unless it keeps too much
+// live.
+fn delayed(draft: Draft, analysis: Analysis) -> (Draft, Registers)? fails PassBug | TooLarge {
+  proved require draft.fits(analysis.flow)
+  claim if succeeds and result is some((later, private)) {
+    later.fits(analysis.flow) and private.serves(later.banks, :private)
+  }
+
+  var banks = copy draft.banks
+  ssa = delay(draft.ssa, analysis.flow, edit banks)
+  private = allocate_private(
+    ssa, analysis.flow, banks, analysis.max_live,
+  ) catch TooManyLiveValues(_) {
+    return none
+  }
+
+  (Draft { ssa, banks, merge_starts: draft.merge_starts }, private)
 }
 
 // Returns none if bytecode can't name all the registers.

@@ -170,7 +170,8 @@ test "the results that only make settings again are what they were, byte for byt
     analysis = analyze(random_trial(seed, has_tables).shader)
     usual = lower_as_usual(analysis)
     for budget in 0..min(usual.shared.count, 5) {
-      code.extend(encode(squeeze_settings(analysis, usual, budget).shader))
+      fitted = squeeze_settings(analysis, usual, limits_for(analysis.shader, usual, budget))
+      code.extend(encode((fitted else panic("one result always passes")).shader))
     }
   }
 
@@ -238,13 +239,10 @@ test "every plan for making values again draws the same, and costs no private re
 
 // The private registers that the pass would need if it never put anything off.
 fn private_as_written(analysis: Analysis, budget: SharedBudget) -> Int {
-  (draft, flow) = (Draft.of(analysis), analysis.flow)
-  private = allocate_private(draft.ssa, flow, draft.banks, analysis.max_live)
-  shared = allocate_shared(draft, flow)
-  if shared.count <= budget { return private.count }
-  shader = write_shader(draft.ssa, flow, private, shared)
-  written = Usual { draft, shared, private_count: private.count, shader }
-  squeeze(analysis, written, budget).shader.registers().private
+  written = lower_as_usual(analysis, may_delay: false)
+  limits = limits_for(analysis.shader, written, budget)
+  fitted = written.within(budget) else squeeze(analysis, written, limits)
+  (fitted else panic("one result always passes")).shader.registers().private
 }
 
 test "putting work off never costs a private register, and either order draws the same" {

@@ -216,7 +216,6 @@ fn broken_limit(found: Analysis, budget: lockstep.SharedBudget) -> Text? {
   if over <= 0 and (fitted != usual or not positions.is_empty()) { return "the usual result" }
   if private > original.registers().private { return "the original's registers" }
   if over > 0 and private > usual.registers().private + over + 1 { return "P + K + 1" }
-  if positions.is_empty() and private > usual.registers().private { return "nothing displaced" }
   if fitted.instructions.size > 4 * max(usual.instructions.size, original.instructions.size) {
     return "the length"
   }
@@ -247,15 +246,15 @@ test "a shader isn't refused because displacing would keep too much live" {
   expect broken_limit(analyze(shader, 30), 0) is none
 }
 
-test "a result that displaces nothing isn't bought with a private register" {
-  // The original's own order takes one shared register, but two private ones.
+test "a result that displaces nothing may take more than usual, if no other takes fewer" {
+  // The original's own order takes two private registers. So does displacing a load.
   found = analyze(
     shader_from(
       "r0 = input 0; r2 = load 0; r0 = add r0, r2; r1 = input 1; r2 = load 1; store r2, r1; output r0"
     )
   )
   expect lower(found).registers() == lockstep.RegisterCounts { private: 1, shared: 2 }
-  expect lower(found, 1).registers().private == 2 and displaced(found, 1).size == 1
+  expect lower(found, 1).registers().private == 2 and displaced(found, 1).is_empty()
 }
 
 test "work isn't put off if holding its displaced operands would take more than the original had" {

@@ -174,12 +174,10 @@ test "a sum of words is held across a write, and not the words" {
   expect fits_freely("{fill} {loads} {sum} store r1, 50; output r5", 2)
 }
 
-test "words are held if the usual order puts their readers off past a write" {
-  // Adding them up before the store would displace nothing, but take more than the usual one
-  // register.
+test "words are added up before a write, though the usual order puts that off" {
   code = "r0 = input 0; {loads} {adds} r1 = input 1; store r1, 1; output r0"
   expect cost(code, 24) == (1, [])
-  expect cost(code, 4).1.size == 20
+  expect cost(code, 4) == (2, [])
 }
 
 test "a table in memory is read at a counter's index" {
