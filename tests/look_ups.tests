@@ -109,6 +109,45 @@ test "an index can be a merge, but an entry that's merged with another value is 
   expect drawn(merged, 4, [1, 9]) == [[325], [333]]
 }
 
+// ## Tables of any size
+
+fn adds_of(count: Size) -> Text { per_entry((entry, _) => "r0 = add r0, {entry}", count) }
+
+// A loop over lights, whose table has a base and a stride that are settings.
+fn strided_table(count: Size, uses: Size) -> Text {
+  entries = per_entry((entry, n) => "r3 = add r4, {n + 1}; {entry} = uniform r3", count)
+  row = "r4 = mul r2, r6; r4 = add r4, r5;"
+  "r5 = uniform 1; r6 = uniform 24; {over_lights("{row} {entries} {adds_of(count).repeat(uses)}")}"
+}
+
+test "a table whose entries are each used four times takes one private register" {
+  (code, budget) = (strided_table(24, 4), each(3..30))
+  expect cost(code, budget) == (1, [])
+  expect drawn(code, budget, [1, 9]) == [[4897], [4905]]
+}
+
+fn stepped_table(count: Size) -> Text {
+  entries = per_entry((entry, _) => "{entry} = uniform r4; r4 = add r4, 1", count)
+  over_lights("{entries} {adds_of(count)}")
+}
+
+test "a table whose index is stepped takes one private register" {
+  (code, budget) = (stepped_table(24), each(3..30))
+  expect cost(code, budget) == (1, [])
+  expect drawn(code, budget, [1, 9]) == [[1131], [1139]]
+}
+
+fn linked_list(count: Size) -> Text {
+  links = per_entry((entry, _) => "{entry} = load r4; r4 = move {entry}", count)
+  "store 1, 9; store 9, 1; r0 = input 0; r4 = first r0; {links} {adds_of(count)} output r0"
+}
+
+test "a linked list takes one private register" {
+  (code, budget) = (linked_list(24), each(1..30))
+  expect cost(code, budget) == (1, [])
+  expect drawn(code, budget, [1, 9]) == [[121], [129]]
+}
+
 // ## Loads
 
 const loads = per_entry((entry, n) => "{entry} = load {n}")
