@@ -1,7 +1,10 @@
-// Look-ups in a shader that's over its budget, judged through the public calls.
+// Look-ups in a shader that's over its budget.
 
+import random
 import ../lockstep { Shader, SharedBudget, analyze, displaced, lower, run }
+import ../pass/lower as lowering { fit }
 import ./helpers { shader_from }
+import ./random_shaders { random_trial }
 
 // Setting 0 is 2, and every other setting is its own index.
 pub const settings = List.filled_by(200, index => u32(if index == 0 { 2 } else { index }))
@@ -146,6 +149,57 @@ test "a linked list takes one private register" {
   (code, budget) = (linked_list(24), each(1..30))
   expect cost(code, budget) == (1, [])
   expect drawn(code, budget, [1, 9]) == [[121], [129]]
+}
+
+// The budgets, from `least` up, at which a shader displaces something or takes a second register.
+fn costly_budgets(code: Str, least: SharedBudget) -> List<SharedBudget> {
+  found = analyze(shader_from(code))
+  budgets: List<SharedBudget> = [1, 2, 3, 4, 5, 16]
+  budgets.filter(budget => {
+    if budget < least { return false }
+    fitted = fit(found, budget)
+    fitted.shader.registers().private != 1 or not fitted.displaced.is_empty()
+  })
+}
+
+test "those three take one private register at every size" {
+  set_time_limit(120s)
+  for count in 1..=64 {
+    expect (count, costly_budgets(stepped_table(count), 3)) == (count, [])
+    expect (count, costly_budgets(linked_list(count), 1)) == (count, [])
+    for uses in 1..=8 {
+      expect (count, uses, costly_budgets(strided_table(count, uses), 3)) == (count, uses, [])
+    }
+  }
+}
+
+// A loop over a table of any size, with one of several ways to find its rows and its entries.
+fn random_table(seed: Int) -> Text {
+  var rng = random.new(seed)
+  rows = ["mul r2, 24", "first r0", "uniform r2", "uniform 3; r4 = mul r4, r2", "load r2"]
+  row = "r4 = {rows[rng.below(rows.size)]}; {"r4 = add r4, 1;".repeat(rng.below(16))}"
+  ways = ["r3 = add r4, N; E = READ r3", "E = READ r4; r4 = add r4, 1", "E = READ r4; r4 = move E"]
+  way = ways[rng.below(ways.size)].replace("READ", if rng.chance(0.5) { "load" } else { "uniform" })
+  count = rng.between(1, 30)
+  entries = per_entry((entry, n) => way.replace("N", "{n}").replace("E", entry), count)
+  uses = if rng.chance(0.6) { 1 } else { rng.between(2, 6) }
+  over_lights("{row} {entries} {adds_of(count).repeat(uses)}")
+}
+
+test "once a budget displaces nothing, no larger one takes more private registers" {
+  set_time_limit(120s)
+  for seed in 0..1000 {
+    found = analyze(
+      if seed % 4 != 0 { shader_from(random_table(seed)) } else { random_trial(seed, true).shader }
+    )
+    var most = Int.max_value()
+    for budget in 0..10 {
+      fitted = fit(found, budget)
+      private = fitted.shader.registers().private
+      expect (seed, budget, private) == (seed, budget, min(private, most))
+      if fitted.displaced.is_empty() { most = private }
+    }
+  }
 }
 
 // ## Loads
