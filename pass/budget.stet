@@ -78,35 +78,36 @@ fn squeeze(analysis: Analysis, take usual: Usual, limits: Limits) -> Fitted?
   }
 
   var contest = Contest { limits, best: squeeze_settings(analysis, usual, limits) }
-  if contest.is_settled() or not has_table(usual.draft, proof_only(analysis.flow)) {
-    return contest.best
-  }
-
-  if with_look_ups_remade(usual.draft, analysis.flow, limits) is some(remade) {
-    contest.enter(attempt(remade, analysis, limits.shared))
+  if not contest.is_settled() and has_table(usual.draft, proof_only(analysis.flow)) {
+    contest.try_look_ups(usual.draft, analysis)
   }
 
   contest.best
 }
 
-// Follows the first plan that fits the budget, or else the one that comes nearest. Counting shared
-// registers is much quicker than making an attempt with each.
-fn with_look_ups_remade(usual: Draft, flow: Flow, limits: Limits) -> Draft?
-    fails PassBug | TooLarge {
-  proved require usual.fits(flow)
-  claim if succeeds and result is some(remade) { remade.fits(flow) }
+// Counting shared registers is much quicker than an attempt. So a plan is passed over if an earlier
+// one took no more of them, and wasn't too long.
+fn Contest.try_look_ups(edit self, usual: Draft, analysis: Analysis) fails PassBug | TooLarge {
+  proved require usual.fits(analysis.flow)
+  claim @limits == old @limits
+  claim if old @best is some(earlier) { @best is some(best) and takes_no_more(best, earlier) }
 
+  flow = analysis.flow
   draft = without_carrying_merges(usual, flow, with_look_ups: true)
   roles = roles_for_look_ups(draft, flow)
-  var nearest: Draft? = none, fewest = Int.max_value()
-  for plans in take plans_to_try(draft, flow, roles, limits.for_repeats()) {
-    remade = remake(draft, flow, plans, limits.size) else continue
-    count = allocate_shared(remade, flow).count
-    if count <= limits.shared { return remade }
-    if count < fewest { (nearest, fewest) = (remade, count) }
-  }
+  var fewest = Int.max_value()
+  for plans in take plans_to_try(draft, flow, roles, @limits.for_repeats()) {
+    invariant @limits == old @limits
+    invariant if old @best is some(earlier) { @best is some(best) and takes_no_more(best, earlier) }
 
-  nearest
+    remade = remake(draft, flow, plans, @limits.size) else continue
+    count = allocate_shared(remade, flow).count
+    if count >= fewest { continue }
+    fitted = attempt(remade, analysis, @limits.shared) else continue
+    if fitted.shader.instructions.size <= @limits.size { fewest = count }
+    @enter(fitted)
+    if fewest <= @limits.shared { return }
+  }
 }
 
 // Whether there's a shared look-up other than a setting at a literal index.
