@@ -29,6 +29,7 @@ These are about a budget of shared registers. The *usual result* is the one that
 - Otherwise settings, and values that are calculated from settings and literals, are made where they're read, and again for later reads. Shared values that still don't fit are displaced to private registers. Which values are made again, and which are displaced, is a rule of thumb.
 - If that displaces anything, look-ups at shared indexes are treated as settings are. A *look-up* is a `uniform` or a `load`, and its index may be a literal or come from a merge (such as a loop's counter), a vote or another look-up. Arithmetic on the index goes with the look-up, and the merge or vote that it starts from is held. That result is kept only if it has fewer private registers, or as many and displaces less.
 - If the usual result puts anything off, all of that is tried on the order as written too. The result that has the fewest private registers is kept, and then the one that displaces least. Both orders have the usual result's limits.
+- Once a budget displaces nothing, no larger one takes more private registers. Among budgets that displace something, a larger one can do worse.
 - A load is only read again if the group can't run a `store` or an `atomic_add` in between, at any address. That includes one in the other arm of an `if`, or in an earlier round of a loop that the load is outside of. A `wait` doesn't matter.
 - A setting or an entry that's merged with another value is held.
 - A value that the pixels work out from a displaced operand, and hand back to a shared register, counts as displaced.

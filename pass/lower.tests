@@ -224,7 +224,7 @@ test "every plan for making values again draws the same, and costs no private re
     }
 
     choices = plans_to_try(draft, analysis.flow, roles, seed % 40)
-    if choices.size == 4 { full_count += 1 }
+    if choices.size >= 4 { full_count += 1 }
     for plans in choices {
       remade = remake(draft, analysis.flow, plans, 100_000) else panic("that's plenty")
       fitted = attempt(remade, analysis, max_registers) else panic("it's a small shader")

@@ -32,12 +32,13 @@ pub fn plans_to_try(draft: Draft, flow: Flow, roles: [Role], allowance: Int) -> 
     affordable = 1 << bits
   }
 
-  // Costs count each read of a part, so they can be far too high. The last choice ignores them.
+  // Costs count each read of a part, so they can be far too high. The last two choices ignore them.
   reaches: List<Reach> = [
     :entries,
     :calculations(0),
     :calculations(affordable),
     :calculations(max_cost),
+    :from_held_indexes,
   ]
   var choices = reaches.map(reach => plan(draft, roles, reads, reach))
   choices.dedup()
@@ -46,8 +47,18 @@ pub fn plans_to_try(draft: Draft, flow: Flow, roles: [Role], allowance: Int) -> 
 
 // Which values to move. Moving just the settings never takes more shared registers anywhere, but a
 // calculation can take more to make than to hold. With calculations, a value that would waste more
-// than `max_waste` steps is only made once, unless it reads nothing but literals.
-type Reach = entries | calculations(max_waste: Int)
+// than `max_waste` steps is only made once, unless it reads nothing but literals. A
+// table's row can waste fewer steps than each of its entries does, so no such limit would hold just
+// the row. The last case does, by making each index that has several readers only once.
+type Reach = entries | calculations(max_waste: Int) | from_held_indexes
+
+fn Reach.max_waste(self, role: Role) -> Int {
+  match self {
+    :calculations(limit) => limit
+    :from_held_indexes if role is :index => 0
+    :entries | :from_held_indexes => max_cost
+  }
+}
 
 fn plan(draft: Draft, roles: [Role], reads: [u32], reach: Reach) -> List<Plan> fails TooLarge {
   proved require can_be_planned(draft) and roles.size == reads.size == draft.banks.size
@@ -59,8 +70,7 @@ fn plan(draft: Draft, roles: [Role], reads: [u32], reach: Reach) -> List<Plan> f
     role = roles[step.result]
     if role is :held or (role is :calculation and reach is :entries) { continue }
     var planned = plan_to_remake(step, table_number(index), plans)
-    if reach is :calculations(max_waste)
-        and planned.waste(reads[step.result]) > max_waste
+    if planned.waste(reads[step.result]) > reach.max_waste(role)
         and step.inputs().any(input => draft.banks[input] is not :literal) {
       planned.timing = :at_first_use
     }

@@ -15,7 +15,8 @@ import ./ssa { Step, is_repeat }
 
 pub type Role =
   | held
-  | entry        // A setting or a look-up, or arithmetic on a look-up's index.
+  | entry        // A setting or a look-up.
+  | index        // It leads to a look-up's index, whether it's arithmetic or a look-up itself.
   | calculation  // It reads only literals, entries and other such calculations.
 
 // Holds everything that doesn't come from settings and literals alone.
@@ -73,7 +74,14 @@ pub fn roles_for_look_ups(draft: Draft, flow: Flow) -> List<Role> fails TooLarge
     // It's better to hold one index across a write than all the entries that it leads to.
     if (if need.is_for_index { need.last_use } else { need.last_read }) > deadline { continue }
     deadlines[step.result] = deadline
-    roles[step.result] = if is_entry { :entry } else { :calculation }
+    roles[step.result] = if need.is_for_index {
+      :index
+    } else if is_entry {
+      :entry
+    } else {
+      :calculation
+    }
+
     rooms[step.result] = room
   }
 
