@@ -61,7 +61,11 @@ fn squeeze_as_written(analysis: Analysis, limits: Limits) -> Fitted?
   claim if succeeds and result is some(fitted) { limits.allow(fitted) }
 
   written = lower_as_usual(analysis, may_delay: false)
-  if written.within(limits.shared) is some(fitted) and limits.allow(fitted) { return fitted }
+  if written.shader is some(shader) and shader.registers().shared <= limits.shared {
+    fitted = Fitted { shader }
+    return if limits.allow(fitted) { fitted } else { none }
+  }
+
   own = limits_for(analysis.shader, written, limits.shared)
   squeeze(analysis, written, Limits { ..limits, size: min(limits.size, own.size) })
 }
@@ -96,11 +100,11 @@ fn Contest.try_look_ups(edit self, usual: Draft, analysis: Analysis) fails PassB
   draft = without_carrying_merges(usual, flow, with_look_ups: true)
   roles = roles_for_look_ups(draft, flow)
   var fewest = Int.max_value()
-  for plans in take plans_to_try(draft, flow, roles, @limits.for_repeats()) {
+  for reach in reaches_to_try(draft, flow, roles, @limits.for_repeats()) {
     invariant @limits == old @limits
     invariant if old @best is some(earlier) { @best is some(best) and takes_no_more(best, earlier) }
 
-    remade = remake(draft, flow, plans, @limits.size) else continue
+    remade = remake(draft, flow, roles, reach, @limits.size) else continue
     count = allocate_shared(remade, flow).count
     if count >= fewest { continue }
     fitted = attempt(remade, analysis, @limits.shared) else continue
@@ -130,8 +134,8 @@ fn squeeze_settings(analysis: Analysis, usual: Usual, limits: Limits) -> Fitted?
   draft = without_carrying_merges(usual.draft, flow)
   roles = roles_for_settings(draft, proof_only(flow))
   var contest = Contest { limits }
-  for plans in take plans_to_try(draft, flow, roles, limits.for_repeats()) {
-    remade = remake(draft, flow, plans, limits.size) else continue
+  for reach in reaches_to_try(draft, flow, roles, limits.for_repeats()) {
+    remade = remake(draft, flow, roles, reach, limits.size) else continue
     contest.enter(attempt(remade, analysis, budget))
     if contest.is_settled() { return contest.best }
   }
@@ -146,12 +150,13 @@ fn squeeze_settings(analysis: Analysis, usual: Usual, limits: Limits) -> Fitted?
 
 // Displaces what doesn't fit, and chooses all the registers afresh. Returns none if that keeps too
 // much live, or takes more registers than bytecode can name.
-fn attempt(draft: Draft, analysis: Analysis, budget: SharedBudget) -> Fitted?
+fn attempt(take draft: Draft, analysis: Analysis, budget: SharedBudget) -> Fitted?
     fails PassBug | TooLarge {
   proved require draft.fits(analysis.flow)
 
   flow = analysis.flow
   fitted = displace(draft, flow, budget)
+  Draft { banks: old_banks, .. } = take draft
   Draft { ssa, banks, .. } = fitted
   private = allocate_private(ssa, flow, banks, analysis.max_live) catch TooManyLiveValues(_) {
     return none
@@ -159,7 +164,11 @@ fn attempt(draft: Draft, analysis: Analysis, budget: SharedBudget) -> Fitted?
 
   Fitted {
     shader: try write_shader(ssa, flow, private, allocate_shared(fitted, flow)),
-    displaced: positions_of(draft.ssa, flow, value => banks[value] != draft.banks[value]),
+    displaced: positions_of(
+      ssa,
+      flow,
+      value => value < old_banks.size and banks[value] != old_banks[value],
+    ),
   }
 }
 

@@ -27,7 +27,7 @@ pub fn delay(ssa: Ssa, flow: Flow, edit banks: List<Bank>) -> Ssa fails PassBug 
 
   var scheduler = Scheduler {
     plans: plan(ssa, flow, banks),
-    delayed: Ssa { origins: ssa.origins, merges: ssa.merges, merge_inputs: ssa.merge_inputs },
+    delayed: Ssa { origins: ssa.origins, merge_inputs: ssa.merge_inputs },
   }
 
   // Walking backward, a value's first use is the last one that's met.
@@ -46,7 +46,8 @@ pub fn delay(ssa: Ssa, flow: Flow, edit banks: List<Bank>) -> Ssa fails PassBug 
     scheduler.backward.end_row()
   }
 
-  Scheduler { delayed, backward, .. } = take scheduler
+  Scheduler { plans, delayed, backward, .. } = take scheduler
+  drop(plans)
   var steps = Rows<Step>.new()
   for row in reverse 0..flow.blocks.size {
     invariant steps.count() == flow.blocks.size - row
@@ -57,7 +58,9 @@ pub fn delay(ssa: Ssa, flow: Flow, edit banks: List<Bank>) -> Ssa fails PassBug 
   }
 
   banks.grow_to(delayed.origins.size, :private)
-  Ssa { ..delayed, steps }
+
+  // The merges are only copied once the plans are gone, which lowers the peak of memory.
+  Ssa { ..delayed, steps, merges: ssa.merges }
 }
 
 // The room that a register takes, in units that can be split among a value's readers.

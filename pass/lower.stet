@@ -15,7 +15,7 @@ import ./displace { displace }
 import ./flow { Flow }
 import ./limits { PassBug, SharedBudget, TooLarge, TooManyLiveValues, max_registers, table_number }
 import ./registers { Draft, Registers, banks_of }
-import ./remake { plans_to_try, remake }
+import ./remake { reaches_to_try, remake }
 import ./roles { is_shared_look_up, roles_for_look_ups, roles_for_settings }
 import ./ssa { Ssa, Step, Value }
 
@@ -57,7 +57,10 @@ pub fn fit(analysis: Analysis, budget: SharedBudget) -> Fitted
   }
 
   usual = lower_as_usual(analysis)
-  if usual.within(budget) is some(fitted) { return fitted }
+  if usual.shader is some(shader) and shader.registers().shared <= budget {
+    return Fitted { shader }
+  }
+
   limits = limits_for(analysis.shader, usual, budget)
   squeeze_either_order(analysis, usual, limits)
 }
@@ -74,11 +77,6 @@ type Usual {
 }
 
 fn Usual.is_delayed(self) -> Bool { @private_count < @count_as_written }
-
-fn Usual.within(self, budget: SharedBudget) -> Fitted? {
-  shader = try @shader
-  if shader.registers().shared <= budget { Fitted { shader } } else { none }
-}
 
 spec fn Usual.fits(self, flow: Flow) -> Bool {
   @draft.fits(flow) and @draft.banks.size <= @shared.value_count()

@@ -223,10 +223,10 @@ test "every plan for making values again draws the same, and costs no private re
       roles_for_settings(draft, proof_only(analysis.flow))
     }
 
-    choices = plans_to_try(draft, analysis.flow, roles, seed % 40)
+    choices = reaches_to_try(draft, analysis.flow, roles, seed % 40)
     if choices.size >= 4 { full_count += 1 }
-    for plans in choices {
-      remade = remake(draft, analysis.flow, plans, 100_000) else panic("that's plenty")
+    for reach in choices {
+      remade = remake(draft, analysis.flow, roles, reach, 100_000) else panic("that's plenty")
       fitted = attempt(remade, analysis, max_registers) else panic("it's a small shader")
       expect (seed, fitted.shader.registers().private) == (seed, usual.private_count)
       outcome = machine.run(fitted.shader, trial.pixels, trial.uniforms, 100_000)
@@ -240,8 +240,9 @@ test "every plan for making values again draws the same, and costs no private re
 // The private registers that the pass would need if it never put anything off.
 fn private_as_written(analysis: Analysis, budget: SharedBudget) -> Int {
   written = lower_as_usual(analysis, may_delay: false)
+  if written.shared.count <= budget { return written.private_count }
   limits = limits_for(analysis.shader, written, budget)
-  fitted = written.within(budget) else squeeze(analysis, written, limits)
+  fitted = squeeze(analysis, written, limits)
   (fitted else panic("one result always passes")).shader.registers().private
 }
 

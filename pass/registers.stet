@@ -30,7 +30,7 @@ pub fn banks_of(analysis: Analysis) -> List<Bank> {
 
 // A shader that's being rewritten, and the bank of each of its values. A block's row in
 // `merge_starts` has the blocks whose shared merges are held from its start.
-pub data Draft { ssa: Ssa, banks: List<Bank>, merge_starts: Rows<u32> }
+pub data Draft { ssa: Ssa, banks: List<Bank>, merge_starts: Frozen<Rows<u32>> }
 
 // Returns what's needed of a shader, in the order in which it was written.
 pub fn Draft.of(analysis: Analysis) -> Draft fails TooLarge {
@@ -39,7 +39,7 @@ pub fn Draft.of(analysis: Analysis) -> Draft fails TooLarge {
   Draft {
     ssa: simplify(analysis.ssa, analysis.flow),
     banks: banks_of(analysis),
-    merge_starts: merge_starts(analysis),
+    merge_starts: Frozen.of(merge_starts(analysis)),
   }
 }
 

@@ -16,14 +16,15 @@ import ./ssa { Ssa, Step, Value, is_repeat, zero }
 
 // The values keep their numbers, and each making of one that isn't held gets a new number. Returns
 // none if more than `max_steps` operands would have to be made.
-pub fn remake(draft: Draft, flow: Flow, take plans: List<Plan>, max_steps: Size) -> Draft?
+pub fn remake(draft: Draft, flow: Flow, roles: [Role], reach: Reach, max_steps: Size) -> Draft?
     fails TooLarge {
-  proved require draft.fits(flow) and are_plans_for(plans, draft.ssa)
+  proved require draft.fits(flow) and roles.size == draft.banks.size
   claim never panics
   claim terminates
   claim if succeeds and result is some(remade) { remade.fits(flow) }
 
   ssa = draft.ssa
+  plans = plan(draft, roles, ssa.read_counts(flow), reach)
   var remaker = Remaker {
     latest: List.filled(plans.size, Making {}),
     plans,

@@ -14,16 +14,13 @@ type Cost = u32 where it <= max_cost
 
 // `step` is where the value's step is. `cost` is how many steps it takes to make the value from
 // what's held, and `need` is about how many registers it takes.
-pub type Plan { timing: Timing = :in_place, step: u32 = 0, cost: Cost = 0, need: u32 = 0 }
+type Plan { timing: Timing = :in_place, step: u32 = 0, cost: Cost = 0, need: u32 = 0 }
 
-// Returns the lists of plans that are worth trying, from the one that moves the least work. One of
-// them repeats about as much as it can in `allowance` steps.
-pub fn plans_to_try(draft: Draft, flow: Flow, roles: [Role], allowance: Int) -> List<List<Plan>>
+// Returns the reaches that are worth trying, from the one that moves the least work. One of them
+// repeats about as much as it can in `allowance` steps.
+pub fn reaches_to_try(draft: Draft, flow: Flow, roles: [Role], allowance: Int) -> List<Reach>
     fails TooLarge {
   proved require draft.fits(flow) and roles.size == draft.banks.size
-  claim if succeeds {
-    every plans in result { are_plans_for(plans, draft.ssa) }
-  }
 
   reads = draft.ssa.read_counts(flow)
   var affordable = 0
@@ -40,8 +37,15 @@ pub fn plans_to_try(draft: Draft, flow: Flow, roles: [Role], allowance: Int) -> 
     :calculations(max_cost),
     :from_held_indexes,
   ]
-  var choices = reaches.map(reach => plan(draft, roles, reads, reach))
-  choices.dedup()
+
+  // Plans take a lot of memory, so only the latest are kept to compare.
+  var choices = List<Reach>(), latest = List<Plan>()
+  for reach in reaches {
+    plans = plan(draft, roles, reads, reach)
+    if plans != latest { choices.push(reach) }
+    latest = plans
+  }
+
   choices
 }
 
@@ -50,7 +54,7 @@ pub fn plans_to_try(draft: Draft, flow: Flow, roles: [Role], allowance: Int) -> 
 // than `max_waste` steps is only made once, unless it reads nothing but literals. A
 // table's row can waste fewer steps than each of its entries does, so no such limit would hold just
 // the row. The last case does, by making each index that has several readers only once.
-type Reach = entries | calculations(max_waste: Int) | from_held_indexes
+pub type Reach = entries | calculations(max_waste: Int) | from_held_indexes
 
 fn Reach.max_waste(self, role: Role) -> Int {
   match self {

@@ -18,7 +18,6 @@ spec fn Scheduler.is_sound(self, ssa: Ssa, flow: Flow) -> Bool {
     and are_plans_for(@plans, ssa, flow)
     and ssa.origins.is_prefix_of(@delayed.origins)
     and @delayed.has_sound_values(flow)
-    and identical(@delayed.merges, ssa.merges)
     and @delayed.merge_inputs.size == ssa.merge_inputs.size
     and every step in @ready { ssa.is_sound_step(step, flow) }
     and every step in @rereads { @delayed.is_sound_step(step, flow) }

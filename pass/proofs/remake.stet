@@ -12,7 +12,7 @@ spec fn can_be_planned(draft: Draft) -> Bool {
 
 // Whether each value has a plan, and each plan to move one names a step. Steps that have no result
 // look up the plan for `zero`, so they stay in place.
-pub spec fn are_plans_for(plans: [Plan], ssa: Ssa) -> Bool {
+spec fn are_plans_for(plans: [Plan], ssa: Ssa) -> Bool {
   plans.size == ssa.origins.size and plans[zero].timing is :in_place and every planned in plans {
     planned.timing is :in_place or planned.step < ssa.steps.items.size
   }
