@@ -35,6 +35,7 @@ These are about a budget of shared registers. The *usual result* is the one that
 - A value that the pixels work out from a displaced operand, and hand back to a shared register, counts as displaced.
 - If the usual result has P private registers and is K shared ones over the budget, the result has at most P + K + 1.
 - The result has at most four times as many instructions as the usual result or the original, whichever is longer. If bytecode can't name the usual result's shared registers, it's four times the original.
+- The search for a result keeps within the memory that README.md says to allow for `max_live` and the size of the bytecode, or within 1 MB if that's more. A way of making values again that would go past that, by an estimate, is passed over, so the shader may take more private registers than it would with a higher `max_live`.
 - If the pass finds no other result within those limits and rule 6, it returns the original as it is, with any dead code, and every shared value is displaced.
 - Displaced values are listed by their positions in the original, in rising order and once each. A merged value has the position of the `loop`, `next` or `end` where its paths meet, as in a chain of causes. A `move` or an unneeded value that the pass drops isn't listed.
 - Marks, chains of causes and flagged waits don't depend on the budget.

@@ -66,8 +66,8 @@ fn squeeze_as_written(analysis: Analysis, limits: Limits) -> Fitted?
     return if limits.allow(fitted) { fitted } else { none }
   }
 
-  own = limits_for(analysis.shader, written, limits.shared)
-  squeeze(analysis, written, Limits { ..limits, size: min(limits.size, own.size) })
+  own = limits_for(analysis, written, limits.shared)
+  squeeze(analysis, written, Limits { ..limits, size: min(limits.size, own.size), room: own.room })
 }
 
 // Returns the best result for one order of the pixels' steps.
@@ -82,7 +82,9 @@ fn squeeze(analysis: Analysis, take usual: Usual, limits: Limits) -> Fitted?
   }
 
   var contest = Contest { limits, best: squeeze_settings(analysis, usual, limits) }
-  if not contest.is_settled() and has_table(usual.draft, proof_only(analysis.flow)) {
+  if not contest.is_settled()
+      and limits.have_room_for(usual)
+      and has_table(usual.draft, proof_only(analysis.flow)) {
     contest.try_look_ups(usual.draft, analysis)
   }
 
@@ -104,7 +106,7 @@ fn Contest.try_look_ups(edit self, usual: Draft, analysis: Analysis) fails PassB
     invariant @limits == old @limits
     invariant if old @best is some(earlier) { @best is some(best) and takes_no_more(best, earlier) }
 
-    remade = remake(draft, flow, roles, reach, @limits.size) else continue
+    remade = remake(draft, flow, roles, reach, @limits.size, @limits.room) else continue
     count = allocate_shared(remade, flow).count
     if count >= fewest { continue }
     fitted = attempt(remade, analysis, @limits.shared) else continue
@@ -130,22 +132,34 @@ fn squeeze_settings(analysis: Analysis, usual: Usual, limits: Limits) -> Fitted?
   proved require usual.fits(analysis.flow)
   claim if succeeds and result is some(fitted) { limits.allow(fitted) }
 
-  (flow, budget) = (analysis.flow, limits.shared)
-  draft = without_carrying_merges(usual.draft, flow)
-  roles = roles_for_settings(draft, proof_only(flow))
   var contest = Contest { limits }
-  for reach in reaches_to_try(draft, flow, roles, limits.for_repeats()) {
-    remade = remake(draft, flow, roles, reach, limits.size) else continue
-    contest.enter(attempt(remade, analysis, budget))
+  if limits.have_room_for(usual) {
+    contest.try_settings(usual.draft, analysis)
     if contest.is_settled() { return contest.best }
+
+    // Moving work can take more private registers than the original had, but its own order can't.
+    if contest.best is none {
+      contest.enter(attempt(Draft.of(analysis), analysis, limits.shared))
+    }
   }
 
-  // Moving work can take more private registers than the original had, but its own order can't.
-  if contest.best is none { contest.enter(attempt(Draft.of(analysis), analysis, budget)) }
-
-  contest.enter(with_extras_renamed(usual, flow, budget))
+  contest.enter(with_extras_renamed(usual, analysis.flow, limits.shared))
   if contest.best is none { contest.enter(unchanged(analysis)) }
   contest.best
+}
+
+fn Contest.try_settings(edit self, usual: Draft, analysis: Analysis) fails PassBug | TooLarge {
+  proved require usual.fits(analysis.flow)
+  claim @limits == old @limits
+
+  flow = analysis.flow
+  draft = without_carrying_merges(usual, flow)
+  roles = roles_for_settings(draft, proof_only(flow))
+  for reach in reaches_to_try(draft, flow, roles, @limits.for_repeats()) {
+    remade = remake(draft, flow, roles, reach, @limits.size, @limits.room) else continue
+    @enter(attempt(remade, analysis, @limits.shared))
+    if @is_settled() { return }
+  }
 }
 
 // Displaces what doesn't fit, and chooses all the registers afresh. Returns none if that keeps too
@@ -197,10 +211,12 @@ fn positions_of(ssa: Ssa, flow: Flow, is_chosen: fn(Value) -> Bool) -> BitSet {
 // ## Choosing a result
 
 // The most registers and instructions that a result may have. If it displaces nothing, it also has
-// to keep to `varying`, which is what the order as written takes with no budget.
-type Limits { shared: SharedBudget, private: Int, varying: Int, size: Size }
+// to keep to `varying`, which is what the order as written takes with no budget. `room` is the
+// most steps that there's memory for in a draft.
+type Limits { shared: SharedBudget, private: Int, varying: Int, size: Size, room: Int }
 
-fn limits_for(original: Shader, usual: Usual, budget: SharedBudget) -> Limits {
+fn limits_for(analysis: Analysis, usual: Usual, budget: SharedBudget) -> Limits {
+  original = analysis.shader
   var private = Int(original.registers().private), longest = original.instructions.size
   var varying = Int(usual.count_as_written)
   if usual.shader is some(shader) {
@@ -210,12 +226,20 @@ fn limits_for(original: Shader, usual: Usual, budget: SharedBudget) -> Limits {
     longest = max(longest, shader.instructions.size)
   }
 
-  Limits { shared: budget, private, varying, size: max_growth * longest }
+  Limits {
+    shared: budget,
+    private,
+    varying,
+    size: max_growth * longest,
+    room: room_for_steps(analysis, usual.draft.ssa, longest),
+  }
 }
 
 // Repeats get half of the length. The rest is for the shader's own steps, and for the votes and
 // copies that displacing adds.
 fn Limits.for_repeats(self) -> Size { @size / 2 }
+
+fn Limits.have_room_for(self, usual: Usual) -> Bool { usual.draft.ssa.steps.items.size <= @room }
 
 fn Limits.allow(self, fitted: Fitted) -> Bool {
   registers = fitted.shader.registers()

@@ -14,6 +14,7 @@ import ./delay { delay }
 import ./displace { displace }
 import ./flow { Flow }
 import ./limits { PassBug, SharedBudget, TooLarge, TooManyLiveValues, max_registers, table_number }
+import ./memory { room_for_steps }
 import ./registers { Draft, Registers, banks_of }
 import ./remake { reaches_to_try, remake }
 import ./roles { is_shared_look_up, roles_for_look_ups, roles_for_settings }
@@ -50,7 +51,7 @@ pub fn fit(analysis: Analysis, budget: SharedBudget) -> Fitted
     if usual.shader is some(shader) and shader.registers().shared <= budget {
       result.shader == shader and result.displaced.is_empty()
     } else {
-      limits = limits_for(analysis.shader, usual, budget)
+      limits = limits_for(analysis, usual, budget)
       keeps_promises(result, analysis.shader, usual, budget)
         and result.shader == squeeze_either_order(analysis, usual, limits).shader
     }
@@ -61,7 +62,7 @@ pub fn fit(analysis: Analysis, budget: SharedBudget) -> Fitted
     return Fitted { shader }
   }
 
-  limits = limits_for(analysis.shader, usual, budget)
+  limits = limits_for(analysis, usual, budget)
   squeeze_either_order(analysis, usual, limits)
 }
 

@@ -170,7 +170,7 @@ test "the results that only make settings again are what they were, byte for byt
     analysis = analyze(random_trial(seed, has_tables).shader)
     usual = lower_as_usual(analysis)
     for budget in 0..min(usual.shared.count, 5) {
-      fitted = squeeze_settings(analysis, usual, limits_for(analysis.shader, usual, budget))
+      fitted = squeeze_settings(analysis, usual, limits_for(analysis, usual, budget))
       code.extend(encode((fitted else panic("one result always passes")).shader))
     }
   }
@@ -226,7 +226,8 @@ test "every plan for making values again draws the same, and costs no private re
     choices = reaches_to_try(draft, analysis.flow, roles, seed % 40)
     if choices.size >= 4 { full_count += 1 }
     for reach in choices {
-      remade = remake(draft, analysis.flow, roles, reach, 100_000) else panic("that's plenty")
+      remade =
+        remake(draft, analysis.flow, roles, reach, 100_000, 100_000) else panic("that's plenty")
       fitted = attempt(remade, analysis, max_registers) else panic("it's a small shader")
       expect (seed, fitted.shader.registers().private) == (seed, usual.private_count)
       outcome = machine.run(fitted.shader, trial.pixels, trial.uniforms, 100_000)
@@ -241,7 +242,7 @@ test "every plan for making values again draws the same, and costs no private re
 fn private_as_written(analysis: Analysis, budget: SharedBudget) -> Int {
   written = lower_as_usual(analysis, may_delay: false)
   if written.shared.count <= budget { return written.private_count }
-  limits = limits_for(analysis.shader, written, budget)
+  limits = limits_for(analysis, written, budget)
   fitted = squeeze(analysis, written, limits)
   (fitted else panic("one result always passes")).shader.registers().private
 }
@@ -259,4 +260,30 @@ test "putting work off never costs a private register, and either order draws th
       expect (seed, outcome.outputs, outcome.memory) == (seed, seen.outputs, seen.memory)
     }
   }
+}
+
+test "with little room for steps, or none, there's still a result that draws the same" {
+  var cut_count = 0
+  for seed in 0..600 {
+    trial = random_trial(seed, has_tables: true)
+    analysis = analyze(with_visible_waits(trial.shader))
+    (usual, seen) = (lower_as_usual(analysis), observe(Trial { ..trial, shader: analysis.shader }))
+    budget = seed % 4
+    if usual.shared.count <= budget { continue }
+    limits = limits_for(analysis, usual, budget)
+    room = usual.draft.ssa.steps.items.size * (seed % 7) / 4
+    fitted = squeeze_either_order(analysis, usual, Limits { ..limits, room })
+    if fitted.shader != lower(analysis, budget) { cut_count += 1 }
+    outcome = machine.run(fitted.shader, trial.pixels, trial.uniforms, 100_000)
+    expect (seed, outcome.outputs, outcome.memory) == (seed, seen.outputs, seen.memory)
+  }
+
+  expect cut_count >= 100
+}
+
+test "a low limit on live values doesn't cost an ordinary shader anything" {
+  loads = List.filled_by(3000, n => "r{n + 1} = load {n};").join("")
+  adds = List.filled_by(3000, n => "r0 = add r0, r{n + 1};").join("")
+  shader = shader_from("{loads} r0 = input 0; {adds} {adds} output r0")
+  expect lower(analyze(shader, 0), 1).registers().private == 1
 }

@@ -15,9 +15,16 @@ import ./roles { Role }
 import ./ssa { Ssa, Step, Value, is_repeat, zero }
 
 // The values keep their numbers, and each making of one that isn't held gets a new number. Returns
-// none if more than `max_steps` operands would have to be made.
-pub fn remake(draft: Draft, flow: Flow, roles: [Role], reach: Reach, max_steps: Size) -> Draft?
-    fails TooLarge {
+// none if more than `max_operands` operands would have to be made, or there's no room for the
+// steps.
+pub fn remake(
+  draft: Draft,
+  flow: Flow,
+  roles: [Role],
+  reach: Reach,
+  max_operands: Size,
+  room: Int,
+) -> Draft? fails TooLarge {
   proved require draft.fits(flow) and roles.size == draft.banks.size
   claim never panics
   claim terminates
@@ -28,7 +35,8 @@ pub fn remake(draft: Draft, flow: Flow, roles: [Role], reach: Reach, max_steps: 
   var remaker = Remaker {
     latest: List.filled(plans.size, Making {}),
     plans,
-    steps_left: max_steps,
+    steps_left: max_operands,
+    room,
     draft: draft.without_steps(),
   }
 
@@ -50,6 +58,7 @@ type Making { value: Value = zero, time: Size = 0 }
 type Remaker {
   plans: List<Plan>,
   steps_left: Size,
+  room: Int,
   latest: List<Making>,
   draft: Draft,
   waiting: List<Step> = [],
@@ -118,6 +127,7 @@ fn Remaker.add(edit self, step: Step, ssa: Ssa, flow: Flow) fails OutOfSteps | T
     invariant @goes_on(old self, ssa, flow)
     decreases (@steps_left, @waiting.size)
 
+    if @time() >= @room { fail OutOfSteps {} }
     [a, b, c] = top.operands
     next = Step { ..top, operands: [@at_hand(a, start), @at_hand(b, start), @at_hand(c, start)] }
     missing = @first_to_make(next) else {

@@ -1,7 +1,11 @@
 // Checks that hostile bytecode gets a result in the memory that README.md says to allow.
 
-import lockstep { LiveLimit, SharedBudget }
+import exec
+import io
+import lockstep { LiveLimit, Shader, SharedBudget }
 import unix
+
+fn shader_from(text: Str) -> Shader { lockstep.assemble(text.replace(";", "\n")) }
 
 fn numbered(count: Size, line: fn(Int) -> Text) -> Text {
   List.filled_by(count, n => "{line(n)};").join("")
@@ -31,7 +35,7 @@ fn costly_breaks(count: Size) -> Text {
     + "{breaks(count)} {outputs(2000)}"
 }
 
-// These shapes each have a limit of about 2^19, and spend it in a different way.
+// These shapes each need a limit of about 2^19, and spend it in different ways.
 table Shape | description: Str {
   nested    | "a merge at each block"
   copied    | "copies at each break"
@@ -57,28 +61,55 @@ fn copied(body: Str, count: Size) -> Text {
   "loop; if r1; break; end; {body} {breaks(count)} {outputs(1000)}"
 }
 
-// A start that has the pass try all that it can: both orders, and every plan for a table.
-fn provocation() -> Text {
+// Adds a start that has the pass try all that it can: every plan for a table, and both orders,
+// since the one that's written takes just one more private register.
+fn provoking(body: Str) -> Text {
+  count = lockstep.lower(lockstep.analyze(shader_from(body))).registers().private + 1
   entries = values(8, n => "add r4, {n}; r{n + 10} = uniform r{n + 10}; r{n + 18} = add r3, {n}")
-  "{values(1100, n => "input {n}")} {outputs(1100)} r1 = input 0; r4 = first r1; r3 = uniform 3; "
-    + "{"r3 = mul r3, 3;".repeat(30)} {entries} store 0, 1; {outputs(16).repeat(2)}"
+  "{values(count, n => "input {n}")} {outputs(count)} r1 = input 0; r4 = first r1; r3 = uniform 3; "
+    + "{"r3 = mul r3, 3;".repeat(30)} {entries} store 0, 1; {outputs(16).repeat(2)} {body}"
 }
 
-// The peak is that of the whole process, so the shaders come in rising order of their allowance.
-fn main() {
-  // With a limit of 0, the memory has to be in proportion to the bytecode.
-  costly = "{values(500, n => "add r3, {n}")} {outputs(500).repeat(10)}"
-  for filler in ["wait;".repeat(300_000), "loop; break; end;".repeat(100_000)] {
-    check("one-byte instructions", "{provocation()} {costly} {filler}", 0, [0, 4])
-  }
+type Hostile = shaped(Shape, source: Text) | filled(filler: Text, count: Size) | costly_breaks
 
-  for shape in Shape.all {
-    for source in ["load N", "add r3, N", "add r4, N; R = uniform R", "input N"] {
-      check("{shape.description}, of {source}", provocation() + shaped(shape, source), 1 << 19, [4])
+data Case { shader: Hostile, max_live: LiveLimit, budget: SharedBudget = 4 }
+
+fn cases() -> List<Case> {
+  var all: List<Case> = [
+    Case { shader: :costly_breaks, max_live: 1 << 20, budget: 0 },
+
+    // With a limit of 0, the memory has to be in proportion to the bytecode.
+    Case { shader: :filled("wait;", 300_000), max_live: 0 },
+    Case { shader: :filled("loop; break; end;", 100_000), max_live: 0 },
+    Case { shader: :filled("wait; output r10;", 100_000), max_live: 0 },
+  ]
+
+  // At the first limit the pass has to cut some of these short, and the second lets it go further.
+  for max_live in [520_000, 650_000] {
+    for shape in Shape.all {
+      for source in ["load N", "add r3, N", "add r4, N; R = uniform R", "input N"] {
+        all.push(Case { shader: :shaped(shape, source), max_live })
+      }
     }
   }
 
-  check("costly breaks", costly_breaks(250), 1 << 20, [0, 4])
+  all
+}
+
+fn Hostile.name(self) -> Text {
+  match self {
+    :costly_breaks => "costly breaks"
+    :shaped(shape, source) => "{shape.description}, of {source}"
+    :filled(filler, _) => filler
+  }
+}
+
+fn Hostile.source(self) -> Text {
+  match self {
+    :costly_breaks => costly_breaks(250)
+    :shaped(shape, source) => provoking(shaped(shape, source))
+    :filled(filler, count) => provoking("r10 = add r3, 1; {filler.repeat(count)}")
+  }
 }
 
 // README.md allows 3 GB for the default limit, and 250 bytes for each byte of bytecode.
@@ -86,16 +117,33 @@ fn allowance(max_live: LiveLimit, code: [u8]) -> Int {
   3_000_000_000 * max_live / lockstep.default_max_live + 250 * code.size
 }
 
-fn check(name: Str, text: Str, max_live: LiveLimit, budgets: [SharedBudget]) {
-  code = lockstep.encode(lockstep.assemble(text.replace(";", "\n")))
-  for budget in budgets {
-    start = Clock.monotonic()
-    _ = lockstep.optimize(code, max_live, budget)
-    :ok(_, _, peak) = Process.resource_usage() else panic("the peak of memory can't be read")
-    (allowed, time) = (allowance(max_live, code), Clock.monotonic() - start)
-    Console.print(
-      "{name}, at a budget of {budget}: {peak / 1_000_000} of {allowed / 1_000_000} MB, {time.ms()} ms"
-    )
+// A peak of memory is that of a whole process. So one copy of this program writes each case's
+// bytecode, and another optimizes it.
+fn main() {
+  if Env.args() is [job, word] and word.to_int() is some(number) {
+    trial = cases()[number]
+    if job == "write" {
+      io.write_stdout(lockstep.encode(shader_from(trial.shader.source())))
+    } else {
+      _ = lockstep.optimize(io.read_stdin(), trial.max_live, trial.budget)
+      :ok(_, _, peak) = Process.resource_usage() else panic("the peak of memory can't be read")
+      Console.print("{peak}")
+    }
+
+    return
+  }
+
+  for number, trial in cases() {
+    code = run_copy("write", number, [])
+    peak = run_copy("optimize", number, code).trim().to_int() else panic("that isn't a number")
+    allowed = allowance(trial.max_live, code)
+    Console.print("{peak / 1_000_000} of {allowed / 1_000_000} MB for {trial.shader.name()}")
     if peak > allowed { panic("that's too much memory") }
   }
+}
+
+fn run_copy(job: Str, number: Int, input: [u8]) -> List<u8> {
+  :ok(path) = Process.program_path() else panic("this program can't be found")
+  exec.run(exec.any_program(path, [job, "{number}"]), input: input).output_if_ok()
+    else panic("the pass failed")
 }
