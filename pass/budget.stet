@@ -31,7 +31,9 @@ spec fn takes_no_more(fitted: Fitted, rival: Fitted?) -> Bool {
 // The same, and it's that result if that displaces nothing.
 spec fn is_no_worse(fitted: Fitted, rival: Fitted?) -> Bool {
   takes_no_more(fitted, rival)
-    and if rival is some(other) and other.displaced.is_empty() { fitted.shader == other.shader }
+    and if rival is some(other) and other.displaced.is_empty() {
+      fitted.shader == other.shader and fitted.displaced.is_empty()
+    }
 }
 
 // Putting a calculation off keeps its shared operands for longer, which a budget may not have room
@@ -50,7 +52,8 @@ fn squeeze_either_order(analysis: Analysis, take usual: Usual, limits: Limits) -
 
   is_delayed = usual.is_delayed()
   var contest = Contest { limits, best: squeeze(analysis, usual, limits) }
-  is_unbeatable = contest.best is some(best) and best.score() <= (limits.varying, 0)
+  is_unbeatable = contest.is_settled()
+    or (contest.best is some(best) and best.shader.registers().private < limits.varying)
   if is_delayed and not is_unbeatable { contest.enter(squeeze_as_written(analysis, limits)) }
   contest.winner()
 }

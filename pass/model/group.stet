@@ -8,7 +8,9 @@ import ../analysis { Analysis }
 import ../dependences { Jumps, keeps_jumps, marks_next, marks_round }
 import ../flow { Construct }
 import ./block { Machine }
-import ./presence { Pixel, are_accounted_for, arrive_together, is_allowed_by, moved }
+import ./presence {
+  Pixel, are_accounted_for, arrive_together, is_accounted_for, is_allowed_by, moved,
+}
 import ./values { Copies, World }
 
 // A shader may never end, so the run is cut off after `max_blocks`, which can be any number.
@@ -166,11 +168,38 @@ fn Group.branch(edit self, analysis: Analysis, block: Int) -> Int fails CutOff {
   @run_part(analysis, block + 1, middle)
   first = replace(edit @pixels, for_arm(entry, takes, false))
   @run_part(analysis, middle + 1, closing)
-  second = @pixels
+  second = copy @pixels
   @pixels = List.filled_by(entry.size, i => if takes[i] { first[i] } else { second[i] })
 
   // Active pixels come from different blocks only if they took different arms.
   prove arrive_together(@pixels) or analysis.holds(analysis.facts(block + 1).splits)
+
+  // Two pixels were accounted for together in one arm, unless each took its own.
+  spec (marks, after) = (analysis.dependences.spread, analysis.facts(closing + 1))
+  prove every i in 0..entry.size {
+    every j in 0..entry.size {
+      if takes[i] and takes[j] { is_accounted_for(first[i], first[j], marks, after) }
+    }
+  }
+
+  prove every i in 0..entry.size {
+    every j in 0..entry.size {
+      if not takes[i] and not takes[j] { is_accounted_for(second[i], second[j], marks, after) }
+    }
+  }
+
+  prove every i in 0..entry.size {
+    every j in 0..entry.size {
+      if takes[i] and not takes[j] { is_accounted_for(first[i], second[j], marks, after) }
+    }
+  }
+
+  prove every i in 0..entry.size {
+    every j in 0..entry.size {
+      if takes[i] and not takes[j] { is_accounted_for(second[j], first[i], marks, after) }
+    }
+  }
+
   prove fits(@pixels, analysis, closing + 1)
   closing + 1
 }
