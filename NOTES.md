@@ -12,7 +12,7 @@
 6. At every budget, no pixel holds more private registers than it did before the pass. If nothing is displaced, it holds no more than it has varying values to keep at once. That may be more than with no budget, but only if the pass finds no result that takes fewer.
 7. Damaged bytecode is refused with the place and the reason, and never crashes the renderer.
 8. The optimized shader never names a shared register outside the budget, and no shader is refused for lack of them.
-9. Reading look-ups again never costs a private register. At every budget, a shader takes no more than it did when only settings were made again.
+9. Reading look-ups again never costs a private register. At every budget, a shader takes no more than it would if only settings were made again.
 10. At every budget, putting a calculation off or reading an input again never costs a private register, compared with leaving those where they were written.
 
 ## Other rules
@@ -49,7 +49,7 @@ And the rest:
 - A wait is flagged just if some path takes one pixel there without another, where any `if` can go either way and a varying one can go both. So one under a varying condition is flagged even if the pixels happen to agree.
 - A varying value can have several chains of causes. The one that's given has the fewest causes, and the same goes for a flagged wait.
 - Code that no path reaches has no marks or flags, and is left out of the optimized shader.
-- The pass makes pixels read an input again, or puts a calculation off, only if the shader then needs fewer private registers.
+- The pass makes pixels read an input again, or puts a calculation off, only if the shader then needs fewer private registers with no budget.
 - The pass only saves shared registers when it's over its budget.
 - The pass refuses a shader whose live values, added up over the starts of its blocks, go past `max_live`. An `if` or a `loop` makes three blocks, and a jump makes one. If only the order that puts calculations off goes past it, the first order is kept.
 - The pass fails with `TooLarge` if one of its tables would need more than 32 bits to number its parts, and with `PassBug` if a check of its own work fails.

@@ -50,7 +50,7 @@ For a longer tour, build the demo with `stet build demo/main.stet -o tmp/demo` a
 | `optimize(bytecode)` | Runs the whole pass. It fails if the bytecode is damaged, a wait is flagged or the shader is too much for it. |
 | `analyze(shader)` | Returns an `Analysis` of a shader that has no shared registers yet. |
 | `analysis.sharing(place)`, `.causes(place)` | Say whether a `:result(at)` or an `:operand(at, index)` is shared, and if not, why. Both numbers count from 0. |
-| `analysis.split_waits()`, `.wait_causes(at)` | List the flagged waits, and say why one is flagged. |
+| `analysis.split_waits()`, `.wait_causes(at)` | List the flagged waits, and say why one is flagged. Asking that of every wait can take quadratic time, such as 11 s for 26,000. |
 | `analysis.explain(causes)` | Returns a chain of causes as text. |
 | `lower(analysis)` | Returns the optimized shader, even if a wait is flagged. |
 | `optimize(bytecode, shared_budget: n)`, `lower(analysis, n)` | Do the same in the first n shared registers. |
@@ -150,8 +150,17 @@ output r0
 ```
 
 Which entries are read again is a rule of thumb, and they only are if the result then has fewer private registers, or as many and displaces less. These are held, and may be displaced:
-- A load that's used after a `store` or an `atomic_add` that the group may run in between, at any address. That includes one in the other arm of an `if`, or later in a loop that the load is outside of. A `wait` doesn't count. If the load is an index, the settings that it leads to can still be read again.
+- A load that's used after a `store` or an `atomic_add` that the group may run in between, at any address, even a plainly different one. That includes one in the other arm of an `if`, or later in a loop that the load is outside of. A `wait` doesn't count. If the load is an index, the settings that it leads to can still be read again.
 - An entry that's merged with another value.
+- An entry that's scaled by a counter or a vote, or combined with one in any other way, unless that makes an index.
+- Entries that would make the result too long if they were read again at every use. That happens if each takes many steps and has many uses, or if each index comes from the one before and they aren't used once each and in order. A table of 24 entries whose index is stepped, and that's used twice, takes 5 private registers at a budget of 4, and 1 from a budget of 7.
+
+These three take no private register for their entries, at any size up to 64 entries:
+- A loop over rows, whose base and stride may be settings, and that uses each entry up to 8 times. It needs a budget of 3.
+- A loop that steps an index through its table, and uses the entries once and in order. It needs 3 too.
+- A linked list that's used once and in order. It needs 1.
+
+Once a budget displaces nothing, no larger one takes more private registers. But short of that, **a larger budget can still do worse**. With 9 stepped entries that are each used 5 times, budgets of 0 to 3 take 4, 9, 3 and 1 private registers. So if `displaced` isn't empty, a smaller budget may be worth a try.
 
 A look-up at a varying index is the pixels' own work, at any budget.
 
@@ -178,11 +187,13 @@ Every value is 32 bits. An operand is a private register (`r0` to `r65535`), a s
 Step a loop's counter in its `next` part, and it stays shared even if only some pixels `continue`. The body may be either arm of the exit test: opposite an arm that every path leaves by a `break` or a `stop`, code is marked as well as if it came after the `end`.
 
 ## How it works
-The files are in pass/. `flow` cuts the shader into blocks, and `ssa` gives each value a number. `dependences` links each value to what would make it vary, with `exits` to say which pixels may be missing where, and `spread` follows those links from the pixels' own values. Then `simplify` drops what nothing needs, `delay` tries an order that holds values for less time, `allocate` chooses registers with `merge_starts`, and `lower` writes the result. If that's over the budget, `carried` and `remake` move settings and other look-ups to their readers, as far as `roles` allows, `displace` moves what still doesn't fit to the pixels, and `budget` picks the best of several such results. `rules` states what has to be marked, and the proofs/ folders beside the code have what each stage knows of its tables.
+The files are in pass/. `flow` cuts the shader into blocks, and `ssa` gives each value a number. `dependences` links each value to what would make it vary, with `exits` to say which pixels may be missing where, and `spread` follows those links from the pixels' own values. Then `simplify` drops what nothing needs, `delay` tries an order that holds values for less time, `allocate` chooses registers with `merge_starts`, and `lower` writes the result. If that's over the budget, `carried` and `remake` move settings and other look-ups to their readers, as far as `roles` allows, `displace` moves what still doesn't fit to the pixels, and `budget` picks the best of several such results, for both orders and as far as `memory` allows. `rules` states what has to be marked, and the proofs/ folders beside the code have what each stage knows of its tables.
 
-A shader of 1,000 instructions takes about 0.3 ms, and one of a million about 0.5 s. Time and memory grow with the number of branches times the values that are live across them: 200 values across 100,000 instructions with many branches take about a second. A shader that's over its budget takes up to about five times as long, since several results are tried: 0.3 s or less for 100,000 instructions that hold 50,000 shared values. test/large_shaders.stet prints these times.
+A shader of 1,000 instructions takes about 0.3 ms, and one of a million about 0.6 s. Time and memory grow with the number of branches times the values that are live across them: 200 values across 100,000 instructions with many branches take about 1.3 s. A shader that's over its budget takes longer, since several results are tried. That's 0.25 s or less for 100,000 instructions that hold 50,000 shared values, and up to 4 s for those 200 values. test/large_shaders.stet prints these times. The worst that's known is about 15 times as long as with no budget, for a shader that has every plan tried in both orders.
 
-So `optimize` and `analyze` take a second argument, `max_live`, and fail with `TooManyLiveValues` past it. Allow about 140 bytes of memory for each unit of `max_live`. At the default of 2^24 that's 2.3 GB, which 50 KB of hostile bytecode can reach, so pass less if you can't spare it. Such a shader takes 4 to 7 s, and if it's over its budget too, 15 to 30 s and 3 GB. The rest of the memory is up to about 250 bytes for each byte of bytecode, so bound that too if it isn't trusted.
+So `optimize` and `analyze` take a second argument, `max_live`, and fail with `TooManyLiveValues` past it. Allow about 140 bytes of memory for each unit of `max_live`. At the default of 2^24 that's 2.3 GB, which 50 KB of hostile bytecode can reach, so pass less if you can't spare it. If a shader may be over its budget too, allow 3 GB, or about 180 bytes for each unit. Hostile bytecode at the default limit takes 2 to 9 s, and up to a minute if it's over its budget. The rest of the memory is up to about 250 bytes for each byte of bytecode, so bound that too if it isn't trusted.
+
+To keep to those figures, the pass skips any way of fitting a budget that it expects to go past them. So a shader that's near its `max_live`, or whose result is millions of instructions long, may take more private registers than it would with a higher limit. It still keeps every limit of a budget.
 
 ## What's proved, and what's only tested
 The numbers are those of the rules in NOTES.md. The proofs say what's true of an answer or a refusal. That `decode`, `analyze`, `lower` and `optimize` accept the shaders that they should is only tested.
@@ -198,8 +209,9 @@ What's proved of an optimized shader is proved before it's encoded. That `optimi
   The proof starts after `flow` and `ssa`. That their blocks and values mean what the instructions do is only tested, and that includes giving a merge to each register that's carried out of a loop. The model panics where it finds that they can't be right, and the proof leaves out such a run.
 - **Chains (5).** A value has a chain of causes just if it's marked varying, and the chain ends at a `pixel`, an `input` or an `atomic_add` in the shader. The causes along the way are only tested, as are the chains of flagged waits and that a chain is the shortest.
 - **Budgets (8).** The *usual result* is the one that the pass gives when it has all the shared registers that it wants. If that fits the budget, it's the result, and nothing is displaced. Displaced positions are in rising order, and none comes twice. That they're the right ones, and that none is missing, is only tested.
-- **Look-ups (9).** Reading look-ups again never costs a private register, compared with making only settings again at the same budget. If making settings again displaces nothing, you get that result. It's only tested that an entry is the same when it's read again, that this ever saves a register, and that the settings-only result is the one that earlier versions gave. Nothing promises that a larger budget does as well as a smaller one.
-- **No crashes (7).** No bytes can make `optimize` panic or loop forever at any budget, short of running out of memory. Nor can any shader do that to `analyze`, `lower` or `displaced`, and no text can make `assemble` panic. No limit on time or memory is proved: the figures above are measurements.
+- **Look-ups (9).** Reading look-ups again never costs a private register, compared with making only settings again at the same budget. If making settings again in the usual order displaces nothing, you get that result. It's only tested that an entry is the same when it's read again, that this ever saves a register, and that the settings-only result is the one that earlier versions gave.
+- **Putting work off (10).** Say that the usual result puts work off, and doesn't fit. Then you get no more private registers than the best result for that order. Nor do you get more than the order as written takes with no budget, or else than its best result within the usual one's limits. That this comes to never costing a register is only tested, as is the case where the usual result fits.
+- **No crashes (7).** No bytes can make `optimize` panic or loop forever at any budget, short of running out of memory. Nor can any shader do that to `analyze`, `lower` or `displaced`, and no text can make `assemble` panic. No limit on time or memory is proved: the figures above are measurements, and test/hostile_memory.stet checks those for memory on some hostile shapes.
 - **The place of damage (7).** A byte that's blamed really isn't an opcode or an operand tag, and bytecode that's called cut short ends within one instruction of the offset. That the exact place is right is only tested. `Shader.of` accepts just the instructions that nest properly and each pass its check of their operands. That check is only tested.
 - **Parts of the rewriting (3 and 6).** It isn't proved that an optimized shader draws what the original drew. These steps are each proved alone, and how they're put together is only tested.
   - Dropping unneeded work keeps every output, store, atomic, wait and branch, in order. That it keeps their operands is only tested.
@@ -222,9 +234,11 @@ Each result that's tried for a budget is checked against these limits, and it's 
 These are tested on thousands of random shaders, with groups of up to 64 pixels, up to 245 registers and numbers from the whole range:
 - The model draws, differs and hangs just as a separate plain processor does, which runs the instructions themselves. That processor also judges the marks and flags that the public calls give.
 - The marks are exactly those of a separate plain analysis. It follows where values come from, so a value can be varying though the pixels always agree on it.
+- Moving code from after an `if` to the arm opposite one that always leaves makes nothing varying. Such shaders draw the same too, which rests on where `merge_starts` holds a shared register from.
 - A wait is flagged only if a search of every path finds one that takes a pixel there without another.
 - An optimized shader gives the same outputs and memory as the original (3), with no budget and with tight ones. If it hangs, that's at the same wait, and the two also agree when they're run past it. Some of the shaders are full of look-ups and writes to the same few words, since it isn't proved that an entry is the same when it's read again.
 - If nothing is displaced, it has just as many private registers as a pixel needs at its busiest instruction, and the pixels work out nothing that's shared (6). Another order of instructions might need fewer.
+- Once a budget displaces nothing, no larger one takes more private registers.
 - Making values again costs no private register. What's displaced is marked shared or is where paths meet, and the pixels carry out just the kinds of operation that vary or are listed, apart from copies.
 
-Which values are made again or displaced, and their exact positions, are tested on examples. Shaders with dead code and endless loops are tested too, as are the wording of the chains, what the simulator computes, and the round trips through bytecode and text.
+Which values are made again or displaced, and their exact positions, are tested on examples, and on the three tables above at every size and several budgets. Shaders with dead code and endless loops are tested too, as are the wording of the chains, what the simulator computes, and the round trips through bytecode and text.

@@ -129,9 +129,9 @@ test "a table whose entries are each used four times takes one private register"
   expect drawn(code, budget, [1, 9]) == [[4897], [4905]]
 }
 
-fn stepped_table(count: Size) -> Text {
+fn stepped_table(count: Size, uses: Size = 1) -> Text {
   entries = per_entry((entry, _) => "{entry} = uniform r4; r4 = add r4, 1", count)
-  over_lights("{entries} {adds_of(count)}")
+  over_lights("{entries} {adds_of(count).repeat(uses)}")
 }
 
 test "a table whose index is stepped takes one private register" {
@@ -293,4 +293,29 @@ test "a word that's carried out of a loop is what the last round read" {
   )
   code = "{fill} {uses} {adds} output r0"
   expect drawn(code, each(0, 1, 4), [3, 0, 9]) == outputs(shader_from(code), [3, 0, 9])
+}
+
+// ## Where README.md says that the rule of thumb stops
+
+fn private_counts(code: Str, budgets: [SharedBudget]) -> List<Size> {
+  budgets.map(budget => cost(code, budget).0)
+}
+
+test "an entry that's scaled by a counter or a vote is held" {
+  scale = per_entry((entry, _) => "{entry} = mul {entry}, r2")
+  expect cost(over_lights("r4 = mul r2, 24; {reads} {scale} {adds}"), 4).0 == 23
+  expect cost("r0 = input 0; r2 = first r0; r4 = move r2; {reads} {scale} {adds} output r0", 4).0
+    == 22
+}
+
+test "a store to a different word keeps loads held" {
+  expect cost("r0 = input 0; {loads} store 100, 1; {adds} output r0", 4).0 == 21
+}
+
+test "a stepped table that's used twice needs a larger budget" {
+  expect private_counts(stepped_table(24, uses: 2), [4, 7]) == [5, 1]
+}
+
+test "a larger budget can do worse than a smaller one that displaces something" {
+  expect private_counts(stepped_table(9, uses: 5), [0, 1, 2, 3]) == [4, 9, 3, 1]
 }
