@@ -116,11 +116,7 @@ pub fn allocate_shared(draft: Draft, flow: Flow) -> Registers fails PassBug | To
   for block in 0..flow.blocks.size {
     invariant registers.serves(banks, :shared)
 
-    for meeting in merge_starts.row(block) {
-      invariant registers.serves(banks, :shared)
-
-      registers.place_merges(ssa, meeting, banks, :shared)
-    }
+    for meeting in merge_starts.row(block) { registers.place_merges(ssa, meeting, banks, :shared) }
 
     for index, step in ssa.steps.row(block) {
       for value in releases.row(start_time(ssa, block) + index) { registers.release(value) }

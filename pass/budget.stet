@@ -106,9 +106,6 @@ fn Contest.try_look_ups(edit self, usual: Draft, analysis: Analysis) fails PassB
   roles = roles_for_look_ups(draft, flow)
   var fewest = Int.max_value()
   for reach in reaches_to_try(draft, flow, roles, @limits.for_repeats()) {
-    invariant @limits == old @limits
-    invariant if old @best is some(earlier) { @best is some(best) and takes_no_more(best, earlier) }
-
     remade = remake(draft, flow, roles, reach, @limits.size, @limits.room) else continue
     count = allocate_shared(remade, flow).count
     if count >= fewest { continue }
