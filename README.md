@@ -191,7 +191,7 @@ The files are in pass/. `flow` cuts the shader into blocks, and `ssa` gives each
 
 A shader of 1,000 instructions takes about 0.3 ms, and one of a million about 0.6 s. Time and memory grow with the number of branches times the values that are live across them: 200 values across 100,000 instructions with many branches take about 1.3 s. A shader that's over its budget takes longer, since several results are tried. That's 0.25 s or less for 100,000 instructions that hold 50,000 shared values, and up to 4 s for those 200 values. test/large_shaders.stet prints these times. The worst that's known is about 15 times as long as with no budget, for a shader that has every plan tried in both orders.
 
-So `optimize` and `analyze` take a second argument, `max_live`, and fail with `TooManyLiveValues` past it. Allow about 140 bytes of memory for each unit of `max_live`. At the default of 2^24 that's 2.3 GB, which 50 KB of hostile bytecode can reach, so pass less if you can't spare it. If a shader may be over its budget too, allow 3 GB, or about 180 bytes for each unit. Hostile bytecode at the default limit takes 2 to 9 s, and up to a minute if it's over its budget. The rest of the memory is up to about 250 bytes for each byte of bytecode, so bound that too if it isn't trusted.
+So `optimize` and `analyze` take a second argument, `max_live`, and fail with `TooManyLiveValues` past it. Allow about 140 bytes of memory for each unit of `max_live`. At the default of 2^24 that's 2.3 GB, which 50 KB of hostile bytecode can reach, so pass less if you can't spare it. If a shader may be over its budget too, allow 3 GB, or about 180 bytes for each unit. Hostile bytecode at the default limit takes 2 to 9 s, and up to a minute if it's over its budget. The rest of the memory is up to about 250 bytes for each byte of bytecode, so bound that too if it isn't trusted. These figures are for an optimized build. A development build can take half as much again.
 
 To keep to those figures, the pass skips any way of fitting a budget that it expects to go past them. So a shader that's near its `max_live`, or whose result is millions of instructions long, may take more private registers than it would with a higher limit. It still keeps every limit of a budget.
 
@@ -211,7 +211,7 @@ What's proved of an optimized shader is proved before it's encoded. That `optimi
 - **Budgets (8).** The *usual result* is the one that the pass gives when it has all the shared registers that it wants. If that fits the budget, it's the result, and nothing is displaced. Displaced positions are in rising order, and none comes twice. That they're the right ones, and that none is missing, is only tested.
 - **Look-ups (9).** Reading look-ups again never costs a private register, compared with making only settings again at the same budget. If making settings again in the usual order displaces nothing, you get that result. It's only tested that an entry is the same when it's read again, that this ever saves a register, and that the settings-only result is the one that earlier versions gave.
 - **Putting work off (10).** Say that the usual result puts work off, and doesn't fit. Then you get no more private registers than the best result for that order. Nor do you get more than the order as written takes with no budget, or else than its best result within the usual one's limits. That this comes to never costing a register is only tested, as is the case where the usual result fits.
-- **No crashes (7).** No bytes can make `optimize` panic or loop forever at any budget, short of running out of memory. Nor can any shader do that to `analyze`, `lower` or `displaced`, and no text can make `assemble` panic. No limit on time or memory is proved: the figures above are measurements, and test/hostile_memory.stet checks those for memory on some hostile shapes.
+- **No crashes (7).** No bytes can make `optimize` panic or loop forever at any budget, short of running out of memory. Nor can any shader do that to `analyze`, `lower` or `displaced`, and no text can make `assemble` panic. No limit on time or memory is proved: the figures above are measurements, and test/hostile_memory.sh checks those for memory on some hostile shapes.
 - **The place of damage (7).** A byte that's blamed really isn't an opcode or an operand tag, and bytecode that's called cut short ends within one instruction of the offset. That the exact place is right is only tested. `Shader.of` accepts just the instructions that nest properly and each pass its check of their operands. That check is only tested.
 - **Parts of the rewriting (3 and 6).** It isn't proved that an optimized shader draws what the original drew. These steps are each proved alone, and how they're put together is only tested.
   - Dropping unneeded work keeps every output, store, atomic, wait and branch, in order. That it keeps their operands is only tested.

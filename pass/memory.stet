@@ -2,7 +2,7 @@
 //
 // The usual result can be as large as `max_live` lets it be, so four times its length is no limit
 // on memory. The costs here are bytes at the search's peak, when several drafts and results are
-// held at once. They're measured, and test/hostile_memory.stet checks them.
+// held at once. They're measured, and test/hostile_memory.sh checks them.
 
 must not panic
 

@@ -30,7 +30,8 @@ fn breaks(count: Size) -> Text {
 // Each break takes out 400 values that cost 42 steps to make again. The rotation makes the usual
 // result long, and so lets a budget's result be longer still.
 fn costly_breaks(count: Size) -> Text {
-  "r1 = input 0; r3 = uniform 1; {"r3 = mul r3, 3;".repeat(40)} {values(1600, _ => "atomic_add 0, 1")} "
+  "r1 = input 0; r3 = uniform 1; {"r3 = mul r3, 3;".repeat(40)} "
+    + values(1600, _ => "atomic_add 0, 1")
     + "loop; {values(400, n => "add r3, {n}", first: 1600)} if r1; break; end; {rotation(1600)} "
     + "{breaks(count)} {outputs(2000)}"
 }

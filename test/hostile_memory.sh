@@ -1,0 +1,7 @@
+#!/bin/sh
+# README.md's figures for memory are for an optimized build, and a .stet script wouldn't get one.
+set -eu
+
+mkdir -p tmp
+stet build test/hostile_memory/main.stet -o tmp/hostile_memory
+tmp/hostile_memory
