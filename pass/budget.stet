@@ -73,7 +73,8 @@ fn squeeze_as_written(analysis: Analysis, limits: Limits) -> Fitted?
   squeeze(analysis, written, Limits { ..limits, size: min(limits.size, own.size), room: own.room })
 }
 
-// Returns the best result for one order of the pixels' steps.
+// Returns the best result for one order of the pixels' steps. It takes `usual` so that its memory
+// is free for the other order.
 fn squeeze(analysis: Analysis, take usual: Usual, limits: Limits) -> Fitted?
     fails PassBug | TooLarge {
   proved require usual.fits(analysis.flow)
@@ -170,7 +171,7 @@ fn attempt(take draft: Draft, analysis: Analysis, budget: SharedBudget) -> Fitte
 
   flow = analysis.flow
   fitted = displace(draft, flow, budget)
-  Draft { banks: old_banks, .. } = take draft
+  Draft { banks: old_banks, .. } = take draft  // The rest of it is freed.
   Draft { ssa, banks, .. } = fitted
   private = allocate_private(ssa, flow, banks, analysis.max_live) catch TooManyLiveValues(_) {
     return none

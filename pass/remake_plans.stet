@@ -51,9 +51,10 @@ pub fn reaches_to_try(draft: Draft, flow: Flow, roles: [Role], allowance: Int) -
 
 // Which values to move. Moving just the settings never takes more shared registers anywhere, but a
 // calculation can take more to make than to hold. With calculations, a value that would waste more
-// than `max_waste` steps is only made once, unless it reads nothing but literals. A
-// table's row can waste fewer steps than each of its entries does, so no such limit would hold just
-// the row. The last case does, by making each index that has several readers only once.
+// than `max_waste` steps is only made once, unless it reads nothing but literals.
+//
+// A table's row can waste fewer steps than each of its entries does, so no such limit would hold
+// just the row. The last case does, by making each index that has several readers only once.
 pub type Reach = entries | calculations(max_waste: Int) | from_held_indexes
 
 fn Reach.max_waste(self, role: Role) -> Int {
