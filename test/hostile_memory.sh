@@ -3,5 +3,5 @@
 set -eu
 
 mkdir -p tmp
-stet build test/hostile_memory/main.stet -o tmp/hostile_memory
+stet build bench/hostile_memory.stet -o tmp/hostile_memory
 tmp/hostile_memory

@@ -1,6 +1,5 @@
 // An `if` with an arm that every path leaves by a `break` or a `stop`, as in a compiled `while`.
 
-import arrays
 import random
 import ../lockstep {
   Analysis, Instruction, Operand, Pixels, Place, Shader, Sharing, analyze, listing, lower, run,
@@ -188,7 +187,7 @@ fn random_round(edit rng: random.Rng, depth: Int) -> Text {
 fn random_work(edit rng: random.Rng) -> Text {
   List
     .filled_by(rng.below(4), _ => {
-      [a, b, c] = arrays.map([0; 3], _ => "r{rng.between(1, 4)}")
+      (a, b, c) = ("r{rng.between(1, 4)}", "r{rng.between(1, 4)}", "r{rng.between(1, 4)}")
       choices = [
         "{a} = add {b}, {c};",
         "{a} = add {b}, 7;",

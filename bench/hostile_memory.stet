@@ -1,4 +1,5 @@
 // Checks that hostile bytecode gets a result in the memory that README.md says to allow.
+// test/hostile_memory.sh builds and runs it.
 
 import exec
 import io
