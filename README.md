@@ -189,7 +189,7 @@ Step a loop's counter in its `next` part, and it stays shared even if only some 
 ## How it works
 The files are in pass/. `flow` cuts the shader into blocks, and `ssa` gives each value a number. `dependences` links each value to what would make it vary, with `exits` to say which pixels may be missing where, and `spread` follows those links from the pixels' own values. Then `simplify` drops what nothing needs, `delay` tries an order that holds values for less time, `allocate` chooses registers with `merge_starts`, and `lower` writes the result. If that's over the budget, `carried` and `remake` move settings and other look-ups to their readers, as far as `roles` allows, `displace` moves what still doesn't fit to the pixels, and `budget` picks the best of several such results, for both orders and as far as `memory` allows. `rules` states what has to be marked, and the proofs/ folders beside the code have what each stage knows of its tables.
 
-A shader of 1,000 instructions takes about 0.3 ms, and one of a million about 0.6 s. Time and memory grow with the number of branches times the values that are live across them: 200 values across 100,000 instructions with many branches take about 1.3 s. A shader that's over its budget takes longer, since several results are tried. That's 0.25 s or less for 100,000 instructions that hold 50,000 shared values, and up to 4 s for those 200 values. test/large_shaders.stet prints these times. The worst that's known is about 15 times as long as with no budget, for a shader that has every plan tried in both orders.
+A shader of 1,000 instructions takes about 0.3 ms, and one of a million about 0.6 s. Time and memory grow with the number of branches times the values that are live across them: 200 values across 100,000 instructions with many branches take about 1.3 s. A shader that's over its budget takes longer, since several results are tried. That's 0.25 s or less for 100,000 instructions that hold 50,000 shared values, and up to 4 s for those 200 values. test/large_shaders.sh prints these times. The worst that's known is about 15 times as long as with no budget, for a shader that has every plan tried in both orders.
 
 So `optimize` and `analyze` take a second argument, `max_live`, and fail with `TooManyLiveValues` past it. Allow about 140 bytes of memory for each unit of `max_live`. At the default of 2^24 that's 2.3 GB, which 50 KB of hostile bytecode can reach, so pass less if you can't spare it. If a shader may be over its budget too, allow 3 GB, or about 180 bytes for each unit. Hostile bytecode at the default limit takes 2 to 9 s, and up to a minute if it's over its budget. The rest of the memory is up to about 250 bytes for each byte of bytecode, so bound that too if it isn't trusted. These figures are for an optimized build. A development build can take half as much again.
 

@@ -1,4 +1,5 @@
 // Times the pass on shaders of several shapes and sizes, and checks that each still does the same.
+// test/large_shaders.sh builds and runs it.
 
 import lockstep { RegisterCounts, Shader }
 
