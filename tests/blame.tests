@@ -1,7 +1,11 @@
 // A chain of causes only blames what really makes a value vary, or a wait split.
 
-import ../lockstep { Analysis, Cause, analyze }
+import ../lockstep { Analysis, Cause, Instruction, Place, Shader, analyze, unused }
 import ./helpers { shader_from }
+import ./leaving_arms { folded, leaving_loop }
+import ./random_shaders { random_trial }
+import ./tree { Statement, Ways, tree_of, ways_out }
+import ./unruly_shaders { unruly_shader }
 
 fn positions(causes: [Cause]) -> List<Int> { causes.map(cause => Int(cause.at)) }
 
@@ -67,4 +71,112 @@ test "a flagged wait isn't blamed on a break that's taken together" {
   // No pixel gets out of this arm, so there's no jump to blame at all.
   after_hang = analyze(shader_from("{counting("loop; end")}; if r2; wait; end"))
   expect positions(after_hang.wait_causes(21)) == [20, 18, 11, 6, 5, 4, 3, 2, 1]
+}
+
+// ## Random shaders
+
+// A wrong cause only shows if it's nearer than the right ones. So half of these have registers
+// that already vary, by a long chain, when they get to a loop that's full of jumps.
+fn random_shader(seed: Int) -> Shader {
+  match seed % 4 {
+    0 => folded(random_trial(seed / 4).shader, seed).shader
+    1 => folded(unruly_shader(seed), seed).shader
+    else => shader_from(
+      "r1 = pixel; {"r1 = add r1, 1;".repeat(8)} r2 = move r1; r3 = move r2; r4 = move r3; "
+        + "{leaving_loop(seed)}; if r1; wait; end"
+    )
+  }
+}
+
+// What a chain can explain.
+type Subject = value(Place) | wait(at: Int)
+
+fn chain_of(found: Analysis, subject: Subject) -> List<Cause> {
+  match subject {
+    :value(place) => found.causes(place)
+    :wait(at) => found.wait_causes(at)
+  }
+}
+
+fn all_chains(found: Analysis) -> Map<Subject, List<Cause>> {
+  var chains = Map<Subject, List<Cause>>()
+  for at in 0..found.shader.instructions.size {
+    places = [Place.result(at), :operand(at, 0), :operand(at, 1), :operand(at, 2)]
+    for subject in places.map(place => Subject.value(place)) + [Subject.wait(at)] {
+      chain = chain_of(found, subject)
+      if not chain.is_empty() { chains[subject] = chain }
+    }
+  }
+
+  chains
+}
+
+fn statement_at(statements: [Statement], at: Int) -> Statement? {
+  around = try statements.last_where(statement => statement.at <= at)
+  if around.at == at { return around }
+  statement_at(around.second, at) else statement_at(around.first, at)
+}
+
+// The ways out of the arm of an `if` that doesn't have this jump.
+fn ways_opposite(tree: [Statement], if_at: Int, jump_at: Int) -> Ways {
+  branch = statement_at(tree, if_at) else panic("a split is at an if")
+  in_first = statement_at(branch.first, jump_at) is not none
+  expect in_first or statement_at(branch.second, jump_at) is not none
+  ways_out(if in_first { branch.second } else { branch.first })
+}
+
+test "an if is only blamed for a jump if its other arm can leave a pixel behind" {
+  var continue_count = 0, break_count = 0
+  for seed in 0..2000 {
+    shader = random_shader(seed)
+    tree = tree_of(shader)
+    for subject, chain in all_chains(analyze(shader)) {
+      for i in 1..chain.size {
+        (jump, due_to) = (chain[i - 1], chain[i])
+        if jump.reason is not :some_continue | :some_break or due_to.reason is not :splits {
+          continue
+        }
+
+        others = ways_opposite(tree, due_to.at, jump.at)
+        is_apart =
+          others.to_end or others.continues or (jump.reason is :some_break and others.breaks)
+        expect (seed, subject, jump, is_apart) == (seed, subject, jump, true)
+        if jump.reason is :some_break { break_count += 1 } else { continue_count += 1 }
+      }
+    }
+  }
+
+  expect continue_count > 200 and break_count > 1000
+}
+
+// Puts a setting in place of all but one of the instructions that give each pixel its own result.
+fn with_one_source(shader: Shader, source: Int) -> Shader {
+  var code = copy shader.instructions
+  for at, instruction in shader.instructions {
+    if at != source and instruction.op is :pixel | :input | :atomic_add {
+      code[at] = Instruction { op: :uniform, target: instruction.target }
+    }
+  }
+
+  Shader.of(code)
+}
+
+// This knows nothing of the rules for jumps. It does what an author would, to see who's to blame.
+test "what a chain blames is enough by itself to make the value vary, or the wait split" {
+  for seed in 0..2000 {
+    shader = random_shader(seed)
+    var alone = Map<Int, Analysis>()
+    for subject, chain in all_chains(analyze(shader)) {
+      source = chain[chain.size - 1].at
+      found = alone.get_or_insert_by(source, () => analyze(with_one_source(shader, source)))
+
+      // The operands of the other sources have gone with them.
+      if subject is :value(:operand(at, _))
+          and found.shader.instructions[at] != shader.instructions[at] {
+        continue
+      }
+
+      expect (seed, subject, chain_of(found, subject).size) == (seed, subject, chain.size)
+    }
+  }
 }

@@ -201,12 +201,15 @@ fn random_work(edit rng: random.Rng) -> Text {
     .join("")
 }
 
+pub fn leaving_loop(seed: Int) -> Text {
+  var rng = random.new(seed)
+  "r5 = move 1; r0 = input 0; loop; {random_round(edit rng, 0)} next; {random_work(edit rng)} "
+    + "r5 = add r5, 1; r6 = eq r5, 7; if r6; break; end; end; output r1; output r2; output r3"
+}
+
 test "loops whose pixels leave by either arm draw the same at every budget" {
   for seed in 0..1000 {
-    var rng = random.new(seed)
-    code = "r0 = input 0; loop; {random_round(edit rng, 0)} next; {random_work(edit rng)} "
-      + "r5 = add r5, 1; r6 = eq r5, 7; if r6; break; end; end; output r1; output r2; output r3"
-    found = analyze(shader_from("r5 = move 1; {code}"))
+    found = analyze(shader_from(leaving_loop(seed)))
     pixels: Pixels = List.filled_by(8, n => [u32(n)])
     before = run(found.shader, pixels, settings)
     for budget in [65_536, 4, 2, 0] {
