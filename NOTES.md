@@ -1,14 +1,16 @@
 # Notes
 
 ## Open questions about the spec
-- **Do merged values count as marks, where a shader whose marks don't change has to keep its result?** `sharing` can't show them, so here they don't. If the rule about arms that leave would change only merges, and no result or operand, those merges stay varying and the result keeps its bytes. That takes a second walk in `analyze`, which could go if they count.
+None.
 
 ## Rules that must always hold
 1. A value is marked shared only if all the active pixels agree on it, whatever the inputs are.
 2. A value that's carried out of a loop that pixels leave at different times is varying.
 3. At every budget of shared registers, the optimized shader draws exactly what the original drew.
 4. A wait that only part of the group can reach is always flagged.
-5. Every varying value has a chain of causes, which ends at something that really is each pixel's own. Nothing is called varying without one.
+5. Every varying value has a chain of causes, which ends at something that really is each pixel's own. Nothing is called varying without one. No chain, of a value or a flagged wait, blames a jump that the pixels take together. For either arm of an `if`:
+   - If every path through the other arm leaves it by a `break` or a `stop`, that `if` is never the reason why only some pixels take a `continue`.
+   - If every path through the other arm ends in a `stop`, that `if` is never the reason why only some pixels take a `break`.
 6. At every budget, no pixel holds more private registers than it did before the pass. If nothing is displaced, it holds no more than it has varying values to keep at once. That may be more than with no budget, but only if the pass finds no result that takes fewer.
 7. Damaged bytecode is refused with the place and the reason, and never crashes the renderer.
 8. The optimized shader never names a shared register outside the budget, and no shader is refused for lack of them.
@@ -45,9 +47,9 @@ And the rest:
 - No calculation faults. Integers wrap. `div`, `rem` and `lt` are signed, `x / 0` is 0 and `x % 0` is x. `shr` shifts in zeros, and a shift's count is taken modulo 32. There's one NaN, and `to_int` rounds toward 0, saturates, and turns NaN into 0.
 - When several pixels store to one address at once, the one with the highest number wins. `first` gives the value of the active pixel with the lowest.
 - The analysis follows where values come from, and not what they equal. So `sub r0, r0` is varying if r0 is, and so is a register that both arms of a split branch set to the same number.
-- If every path through one arm of an `if` leaves that arm by a `break` or a `stop`, nothing is varying that would be shared if the other arm came after the `end`. That goes for either arm. The pixels in one arm still count as missing from a wait in the other.
+- If every path through one arm of an `if` leaves that arm by a `break` or a `stop`, nothing is varying that would be shared if the other arm came after the `end`. That goes for either arm, and for merged values too, even one that no instruction reads directly. The pixels in one arm still count as missing from a wait in the other.
 - A wait is flagged just if some path takes one pixel there without another, where any `if` can go either way and a varying one can go both. So one under a varying condition is flagged even if the pixels happen to agree.
-- A varying value can have several chains of causes. The one that's given has the fewest causes, and the same goes for a flagged wait.
+- A varying value can have several chains of causes. Of those that rule 5 allows, the one that's given has the fewest causes, and the same goes for a flagged wait.
 - Code that no path reaches has no marks or flags, and is left out of the optimized shader.
 - The pass makes pixels read an input again, or puts a calculation off, only if the shader then needs fewer private registers with no budget.
 - The pass only saves shared registers when it's over its budget.

@@ -7,9 +7,9 @@ part causes
 import ../processor/assembly { instruction_text }
 import ../processor/shader { Shader }
 import ./dependences { BlockFacts, Dependences, Node, is_flagged, obeys_rules }
-import ./flow { Construct, Flow }
+import ./flow { Flow }
 import ./limits { LiveLimit, TooLarge, TooManyLiveValues, default_max_live }
-import ./spread { Link, Spread }
+import ./spread { Link }
 import ./ssa { Ssa, Value, are_steps_of }
 
 // The pass starts from a shader that has only private registers. A write to a shared one is seen by
@@ -48,36 +48,8 @@ pub fn analyze(take shader: Shader, max_live: LiveLimit = default_max_live) -> A
   if shader.registers().shared > 0 { fail AlreadyShared {} }
   flow = Flow.of(shader)
   ssa = Ssa.of(shader, flow, max_live)
-  var dependences = Dependences.of(flow, ssa)
-
-  // Sharing a merge that only leads to varying values changes no mark that a caller can see, so it
-  // mustn't change the optimized shader either.
-  if has_code_opposite_leaving_arm(flow) {
-    wary = Dependences.of(flow, ssa, is_wary: true)
-    if reads_alike(ssa, wary.spread, dependences.spread) { dependences = wary }
-  }
-
+  dependences = Dependences.of(flow, ssa)
   Analysis { shader, max_live, flow, ssa, dependences }
-}
-
-// Whether no pixel gets to the end of an arm in a loop, and the other arm has several blocks.
-fn has_code_opposite_leaving_arm(flow: Flow) -> Bool {
-  flow.constructs.any(construct => {
-    Construct { opening, middle, closing } = construct
-    flow.blocks[opening].exit is :begin_if
-      and flow.blocks[opening].in_loop is not none
-      and ((not flow.is_reached[middle] and closing > middle + 1)
-        or (not flow.is_reached[closing] and middle > opening + 1))
-  })
-}
-
-// Whether each operand has the same mark in both. Then so has each result.
-fn reads_alike(ssa: Ssa, a: Spread, b: Spread) -> Bool {
-  proved require every step in ssa.steps.items {
-    every operand in step.operands { operand < min(a.node_count(), b.node_count()) }
-  }
-
-  ssa.steps.items.all(step => step.operands.all(value => a.varies(value) == b.varies(value)))
 }
 
 // Where a value is made or read. Instructions and their operands are counted from 0.

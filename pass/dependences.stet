@@ -71,8 +71,7 @@ pub data Dependences {
   blocks: ProofOnly<List<BlockFacts>>,
 }
 
-// A wary walk takes any jump in a split arm to be taken apart, even if the other arm always leaves.
-pub fn Dependences.of(flow: Flow, ssa: Ssa, is_wary: Bool = false) -> Dependences fails TooLarge {
+pub fn Dependences.of(flow: Flow, ssa: Ssa) -> Dependences fails TooLarge {
   proved require ssa.fits(flow)
   claim never panics
   claim if succeeds { result.fits(flow, ssa) }
@@ -82,7 +81,7 @@ pub fn Dependences.of(flow: Flow, ssa: Ssa, is_wary: Bool = false) -> Dependence
     }
   }
 
-  var walk = Walk { flow, ssa, is_wary, facts: [:pixels_differ] }
+  var walk = Walk { flow, ssa, facts: [:pixels_differ] }
   root = table_number(ssa.origins.size)
 
   var blocks: List<BlockFacts> = [BlockFacts {}], waits = List<Wait>()
@@ -117,13 +116,7 @@ pub fn Dependences.of(flow: Flow, ssa: Ssa, is_wary: Bool = false) -> Dependence
 }
 
 // The first fact is the root.
-type Walk {
-  flow: read Flow,
-  ssa: read Ssa,
-  is_wary: Bool,
-  facts: List<Fact>,
-  links: List<Link> = [],
-}
+type Walk { flow: read Flow, ssa: read Ssa, facts: List<Fact>, links: List<Link> = [] }
   claim @ssa.fits(@flow) and @facts.size > 0
   claim every fact in @facts { is_in_text(fact, @flow) }
   claim every link in @links { is_sound_link(link, @ssa, @facts.size) }

@@ -96,7 +96,7 @@ fn Walk.end_arm(
   }
 
   var landed = Landings {}
-  if is_reached or arm.jumps.skip_round is not none or @is_wary {
+  if is_reached or arm.jumps.skip_round is not none {
     (landed.apart_at_next, landed.apart_after_loop) = (gone.skipping, gone.left_loop)
   }
 

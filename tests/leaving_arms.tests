@@ -49,14 +49,14 @@ test "a break in the other arm from a stop is even, but not one in the other arm
   expect drawn(uneven, each(65_536, 1, 0), [1, 9]) == [[1], [3]]
 }
 
-test "a shader whose marks gain nothing from the rule gets the result that it would without it" {
+test "a merge is shared even if no result or operand is the better for it" {
   // The pixels that stay bring r1 to the end of a round together, but it varies at the start
   // anyway.
   round = "output r1; if r0; break; else; if r2; r1 = move 1; continue; end; r1 = move 2; end;"
   found = analyze(shader_from("r0 = input 0; r1 = pixel; r2 = uniform 1; loop; {round} end"))
   expect listing(lower(found)).lines().map(line => line.trim()).join("; ")
     == "s0 = uniform 1; r0 = pixel; loop; output r0; r0 = input 0; if r0; break; else; "
-      + "if s0; r0 = move 1; continue; end; end; r0 = move 2; end"
+      + "if s0; s1 = move 1; continue; end; end; s1 = move 2; next; r0 = move s1; end"
 }
 
 // ## Moving code into the other arm
