@@ -160,7 +160,7 @@ test "a shared value that's taken along by a jump outlasts the else arm, and doe
     == run(found.shader, [[1], [9]], settings).outputs
 }
 
-// A round of a loop, in which r0 varies, and r1 to r4 only do if the paths make them.
+// A round of a loop, in which r0 varies. Only the paths can pass that on to r1 to r4.
 fn random_round(edit rng: random.Rng, depth: Int) -> Text {
   var text = ""
   for _ in 0..=rng.below(4) {
@@ -208,8 +208,10 @@ pub fn leaving_loop(seed: Int) -> Text {
 }
 
 test "loops whose pixels leave by either arm draw the same at every budget" {
+  // If the registers vary before the loop, a shared merge often leads only to a varying one.
+  start = each("", "r1 = pixel; r2 = add r1, 1; r3 = add r1, 2; r4 = add r1, 3;")
   for seed in 0..1000 {
-    found = analyze(shader_from(leaving_loop(seed)))
+    found = analyze(shader_from(start + leaving_loop(seed)))
     pixels: Pixels = List.filled_by(8, n => [u32(n)])
     before = run(found.shader, pixels, settings)
     for budget in [65_536, 4, 2, 0] {
