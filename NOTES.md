@@ -1,7 +1,7 @@
 # Notes
 
 ## Open questions about the spec
-None.
+- **May a merged value that's shared cost a private register at a tight budget?** One that only leads to varying values still competes for the shared registers, so something else may be displaced. The shader can then take more private registers than if the merge were left to the pixels. Here it may, since merged values count as marks, and what's displaced is a rule of thumb.
 
 ## Rules that must always hold
 1. A value is marked shared only if all the active pixels agree on it, whatever the inputs are.

@@ -184,7 +184,7 @@ Every value is 32 bits. An operand is a private register (`r0` to `r65535`), a s
 | `break`, `continue` | Leave the innermost loop, and skip to its `next` part or else its `end` | |
 | `stop` | Ends the shader for the active pixels | |
 
-Step a loop's counter in its `next` part, and it stays shared even if only some pixels `continue`. The body may be either arm of the exit test: opposite an arm that every path leaves by a `break` or a `stop`, code is marked as well as if it came after the `end`.
+Step a loop's counter in its `next` part, and it stays shared even if only some pixels `continue`. The body may be either arm of the exit test: opposite an arm that every path leaves by a `break` or a `stop`, code is marked as well as if it came after the `end`. Nor does a chain of causes blame that `if` for a `continue` there, or for a `break` if every path through the other arm stops.
 
 ## How it works
 The files are in pass/. `flow` cuts the shader into blocks, and `ssa` gives each value a number. `dependences` links each value to what would make it vary, with `exits` to say which pixels may be missing where, and `spread` follows those links from the pixels' own values. Then `simplify` drops what nothing needs, `delay` tries an order that holds values for less time, `allocate` chooses registers with `merge_starts`, and `lower` writes the result. If that's over the budget, `carried` and `remake` move settings and other look-ups to their readers, as far as `roles` allows, `displace` moves what still doesn't fit to the pixels, and `budget` picks the best of several such results, for both orders and as far as `memory` allows. `rules` states what has to be marked, and the proofs/ folders beside the code have what each stage knows of its tables.
@@ -235,6 +235,7 @@ These are tested on thousands of random shaders, with groups of up to 64 pixels,
 - The model draws, differs and hangs just as a separate plain processor does, which runs the instructions themselves. That processor also judges the marks and flags that the public calls give.
 - The marks are exactly those of a separate plain analysis. It follows where values come from, so a value can be varying though the pixels always agree on it.
 - Moving code from after an `if` to the arm opposite one that always leaves makes nothing varying. Such shaders draw the same too, which rests on where `merge_starts` holds a shared register from.
+- No chain, of a value or a wait, blames an `if` for a `continue` if its other arm always breaks or stops, or for a `break` if that arm always stops (5). If all the sources of variation but the one that a chain ends at are made settings, the value still varies or the wait is still flagged, by a chain that's just as long.
 - A wait is flagged only if a search of every path finds one that takes a pixel there without another.
 - An optimized shader gives the same outputs and memory as the original (3), with no budget and with tight ones. If it hangs, that's at the same wait, and the two also agree when they're run past it. Some of the shaders are full of look-ups and writes to the same few words, since it isn't proved that an entry is the same when it's read again.
 - If nothing is displaced, it has just as many private registers as a pixel needs at its busiest instruction, and the pixels work out nothing that's shared (6). Another order of instructions might need fewer.
