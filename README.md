@@ -151,7 +151,7 @@ output r0
 
 Which entries are read again is a rule of thumb, and they only are if the result then has fewer private registers, or as many and displaces less. These are held, and may be displaced:
 - A load that's used after a `store` or an `atomic_add` that the group may run in between, at any address, even a plainly different one. That includes one in the other arm of an `if`, or later in a loop that the load is outside of. A `wait` doesn't count. If the load is an index, the settings that it leads to can still be read again.
-- An entry that's merged with another value.
+- A setting or an entry that's merged with another value.
 - An entry that's scaled by a counter or a vote, or combined with one in any other way, unless that makes an index.
 - Entries that would make the result too long if they were read again at every use. That happens if each takes many steps and has many uses, or if each index comes from the one before and they aren't used once each and in order. A table of 24 entries whose index is stepped, and that's used twice, takes 5 private registers at a budget of 4, and 1 from a budget of 7.
 
