@@ -1,4 +1,5 @@
 import random
+import ./tests/helpers { shader_from }
 import ./tests/random_shaders { random_trial }
 
 const tint = """
@@ -107,6 +108,23 @@ test "damaged bytecode is refused, or else optimized faithfully" {
   }
 
   expect accepted > 500
+}
+
+fn counting_to(limit: Int) -> Shader {
+  shader_from("loop; r0 = add r0, 1; r1 = eq r0, {limit}; if r1; break; end; end; output r0")
+}
+
+test "a run may repeat its loops a million times by default, and no more" {
+  expect run(counting_to(1_000_001), [[]], []).outputs == [[1_000_001]]
+  expect run(counting_to(1_000_002), [[]], []) fails Stuck.too_many_repeats(6)
+}
+
+test "neither a number that's out of range nor a missing input faults, before or after the pass" {
+  shader = shader_from(
+    "r0 = to_int -3000000000.0; output r0; r1 = rem r0, -1; output r1; r2 = input 1; output r2"
+  )
+  expect run(shader, [[9]], []).outputs == [[0x8000_0000, 0, 0]]
+  expect run(decode(optimize(encode(shader))), [[9]], []).outputs == [[0x8000_0000, 0, 0]]
 }
 
 test "each failure can be shown to a shader's author" {

@@ -128,6 +128,17 @@ test "a merge blames the branch, or else the value that comes in" {
   expect last_causes("if r0; r1 = pixel; end; output r1") == [(2, :inherited(1)), (1, :per_pixel)]
 }
 
+test "a chain says which merge only passes a value on, and which makes it vary" {
+  analysis =
+    analyze(shader_from("r0 = pixel; if r0; r1 = move 1; end; if 1; r1 = move 2; end; output r1"))
+  expect analysis.explain(analysis.causes(:operand(7, 0))).lines() == [
+    "   6  end                      r1 already varies on a path that leads here",
+    "   3  end                      r1 depends on which path a pixel took",
+    "   1  if r0                    splits the group",
+    "   0  r0 = pixel               gives each pixel its own result",
+  ]
+}
+
 test "a chain names the continue that made a break uneven" {
   expect last_causes(
     "r0 = pixel; loop; r1 = add r1, 1; if r0; continue; end; break; end; output r1"

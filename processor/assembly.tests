@@ -60,6 +60,13 @@ test "a long chain of else-ifs has a listing of a fair size" {
   expect listing(shader).size < 1_000_000
 }
 
+test "a listing is indented for 32 levels of nesting, and no further" {
+  lines = listing(assemble("{"if r0\n".repeat(40)}wait\n{"end\n".repeat(40)}")).lines()
+  expect lines[31] == "{" ".repeat(62)}if r0"
+  expect lines[each(32, 33)] == "{" ".repeat(64)}if r0"
+  expect lines[40] == "{" ".repeat(64)}wait"
+}
+
 type Depth = Int where 0 <= it <= 100
 
 test "however a shader nests, its listing has short lines and reads back" (

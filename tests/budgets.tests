@@ -185,6 +185,32 @@ test "a loop's counter is displaced, and so is its merge at the start of the loo
   expect outputs(lower(found, each(0, 1)), [2, 5]) == [[3], [6]]
 }
 
+test "a merge at a loop's next part is displaced at the position of the next" {
+  found = analyze(
+    shader_from(
+      "loop; r0 = uniform 0; if r0; r1 = move 1; continue; end; r1 = move 2; "
+        + "next; output r1; break; end"
+    )
+  )
+  expect lower(found, 1).registers().private == 0 and displaced(found, 1).is_empty()
+  expect lower(found, 0).registers().private == 1 and displaced(found, 0) == [1, 7]
+
+  fitted = lower(found, each(1, 0))
+  expect outputs(fitted, [0], [5]) == [[1]] and outputs(fitted, [0], [0]) == [[2]]
+}
+
+test "a shared merge that only leads to varying values can cost a private register" {
+  found = analyze(
+    shader_from(
+      "r0 = input 0; r1 = pixel; r2 = first r0; loop; output r1; r0 = sub r0, 1; "
+        + "if r0; if r2; r1 = move 7; continue; end; r1 = move 8; else; break; end; end"
+    )
+  )
+  expect lower(found, 2).registers().private == 2 and displaced(found, 2).is_empty()
+  expect lower(found, 1).registers().private == 3 and displaced(found, 1) == [2]
+  expect outputs(lower(found, each(2, 1)), [2, 3]) == [[0, 7], [1, 7, 7]]
+}
+
 // The budgets that are worth trying on a shader that usually takes this many shared registers.
 fn budgets_for(usual: Size) -> List<lockstep.SharedBudget> {
   Set.of([0, 1, 2, 3, usual / 2, usual - 1, usual])
