@@ -2,23 +2,15 @@
 
 must not panic
 
-part budget
+part proofs/lower
 
-import bitset { BitSet }
-import ../processor/shader { Flaw, Instruction, Operand, RegisterCounts, Shader, unused }
-import ./allocate { allocate_private, allocate_shared }
+import ../processor/shader { RegisterCounts, Shader }
 import ./analysis { Analysis }
-import ./carried { without_carrying_merges }
-import ./displace { displace }
-import ./flow { Flow }
+import ./budget/fitted { Fitted }
+import ./budget/result_limits { limits_for }
+import ./budget/search { squeeze_either_order }
 import ./limits { PassBug, SharedBudget, TooLarge, TooManyLiveValues, max_registers }
-import ./memory { room_for_steps }
-import ./registers { Draft, banks_of }
-import ./remake { reaches_to_try, remake }
-import ./roles { is_shared_look_up, roles_for_look_ups, roles_for_settings }
-import ./ssa { Ssa, Value }
 import ./usual { Usual, lower_as_usual }
-import ./write { checked, write_shader }
 
 // Returns a shader that does the same, and names no more shared registers than the budget has.
 pub fn lower(analysis: Analysis, budget: SharedBudget = max_registers) -> Shader
@@ -33,10 +25,7 @@ pub fn lower(analysis: Analysis, budget: SharedBudget = max_registers) -> Shader
   fit(analysis, budget).shader
 }
 
-// `displaced` has the positions in the original of the shared values that were left to the pixels.
-// Apart from those, only varying values have private registers.
-pub data Fitted { shader: Shader, displaced: BitSet = BitSet.new() }
-
+// Returns the same shader as `lower`, and says which values were displaced.
 pub fn fit(analysis: Analysis, budget: SharedBudget) -> Fitted
     fails PassBug | TooLarge | TooManyLiveValues {
   claim never panics

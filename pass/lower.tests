@@ -2,12 +2,11 @@ import fnv
 import ../processor/assembly { listing }
 import ../processor/bytecode { encode }
 import ../processor/machine
-import ../processor/shader { RegisterCounts }
+import ../processor/shader { Instruction, Operand, RegisterCounts }
 import ../tests/helpers { shader_from, with_visible_waits }
 import ../tests/plain_processor { observe }
 import ../tests/random_shaders { Trial, random_trial }
 import ../tests/unruly_shaders { unruly_shader }
-import ../tests/written_order { random_sum }
 import ./analysis { analyze }
 
 fn lowered(code: Str) -> Text {
@@ -159,131 +158,4 @@ test "the usual results are what they were, byte for byte" {
 
   expect fnv.hash_32(random_code) == 4003425033
   expect fnv.hash_32(unruly_code) == 4272661840
-}
-
-// The digests were taken before look-ups were read again.
-test "the results that only make settings again are what they were, byte for byte" {
-  (has_tables, digest) = each((false, 4128941892), (true, 1372786232))
-  var code = List<u8>()
-  for seed in 0..500 {
-    if seed == remarked_random_seed and not has_tables { continue }
-    analysis = analyze(random_trial(seed, has_tables).shader)
-    usual = lower_as_usual(analysis)
-    for budget in 0..min(usual.shared.count, 5) {
-      fitted = squeeze_settings(analysis, usual, limits_for(analysis, usual, budget))
-      code.extend(encode((fitted else panic("one result always passes")).shader))
-    }
-  }
-
-  expect fnv.hash_32(code) == digest
-}
-
-// This result seldom wins, so it's tried here by itself.
-test "renaming the extra registers keeps what a shader draws, in at most P + K + 1" {
-  for seed in 0..1000 {
-    trial = random_trial(seed)
-    analysis = analyze(with_visible_waits(trial.shader))
-    (usual, seen) = (lower_as_usual(analysis), observe(Trial { ..trial, shader: analysis.shader }))
-    for budget in 0..min(usual.shared.count, 5) {
-      fitted = with_extras_renamed(usual, analysis.flow, budget) else panic("they can be named")
-      RegisterCounts { private, shared } = fitted.shader.registers()
-      expect shared <= budget and private <= usual.private_count + usual.shared.count - budget + 1
-      outcome = machine.run(fitted.shader, trial.pixels, trial.uniforms, 100_000)
-      expect (seed, outcome.outputs, outcome.memory) == (seed, seen.outputs, seen.memory)
-    }
-  }
-}
-
-test "renaming displaces what's in the extra registers, and what the pixels work out from that" {
-  analysis =
-    analyze(shader_from("r0 = load 0; r1 = load 1; r2 = add r0, r1; r2 = mul r2, 3; output r2"))
-  fitted =
-    with_extras_renamed(lower_as_usual(analysis), analysis.flow, 1) else panic("they can be named")
-  expect fitted.displaced.list() == [1, 2]
-}
-
-test "the original, as a last resort, displaces every shared value" {
-  shader = shader_from("r0 = pixel; r1 = load 0; if r1; r1 = move 2; end; store r0, r1")
-  fitted = unchanged(analyze(shader))
-  expect fitted.shader == shader and fitted.displaced.list() == [1, 3, 4]
-}
-
-test "every plan for making values again draws the same, and costs no private register" {
-  has_tables = each(false, true)
-  var full_count = 0, carried_count = 0
-  for seed in 0..2000 {
-    trial = random_trial(seed, has_tables)
-    analysis = analyze(with_visible_waits(trial.shader))
-    (usual, seen) = (lower_as_usual(analysis), observe(Trial { ..trial, shader: analysis.shader }))
-    draft = without_carrying_merges(usual.draft, analysis.flow, with_look_ups: has_tables)
-    if draft.ssa.merges.items.size < usual.draft.ssa.merges.items.size { carried_count += 1 }
-    roles = if has_tables {
-      roles_for_look_ups(draft, analysis.flow)
-    } else {
-      roles_for_settings(draft, proof_only(analysis.flow))
-    }
-
-    choices = reaches_to_try(draft, analysis.flow, roles, seed % 40)
-    if choices.size >= 4 { full_count += 1 }
-    for reach in choices {
-      remade =
-        remake(draft, analysis.flow, roles, reach, 100_000, 100_000) else panic("that's plenty")
-      fitted = attempt(remade, analysis, max_registers) else panic("it's a small shader")
-      expect (seed, fitted.shader.registers().private) == (seed, usual.private_count)
-      outcome = machine.run(fitted.shader, trial.pixels, trial.uniforms, 100_000)
-      expect (seed, outcome.outputs, outcome.memory) == (seed, seen.outputs, seen.memory)
-    }
-  }
-
-  expect full_count >= 10 and carried_count >= 10
-}
-
-// The private registers that the pass would need if it never put anything off.
-fn private_as_written(analysis: Analysis, budget: SharedBudget) -> Int {
-  written = lower_as_usual(analysis, may_delay: false)
-  if written.shared.count <= budget { return written.private_count }
-  limits = limits_for(analysis, written, budget)
-  fitted = squeeze(analysis, written, limits)
-  (fitted else panic("one result always passes")).shader.registers().private
-}
-
-test "putting work off never costs a private register, and either order draws the same" {
-  for seed in 0..1000 {
-    plain = random_trial(seed, has_tables: seed % 4 == 0)
-    trial = Trial { ..plain, shader: if seed % 2 == 0 { plain.shader } else { random_sum(seed) } }
-    (analysis, seen) = (analyze(trial.shader), observe(trial))
-    for budget in [0, 1, 2, 4, 8, max_registers] {
-      fitted = lower(analysis, budget)
-      excess = max(fitted.registers().private - private_as_written(analysis, budget), 0)
-      expect (seed, budget, excess) == (seed, budget, 0)
-      outcome = machine.run(fitted, trial.pixels, trial.uniforms, 100_000)
-      expect (seed, outcome.outputs, outcome.memory) == (seed, seen.outputs, seen.memory)
-    }
-  }
-}
-
-test "with little room for steps, or none, there's still a result that draws the same" {
-  var cut_count = 0
-  for seed in 0..600 {
-    trial = random_trial(seed, has_tables: true)
-    analysis = analyze(with_visible_waits(trial.shader))
-    (usual, seen) = (lower_as_usual(analysis), observe(Trial { ..trial, shader: analysis.shader }))
-    budget = seed % 4
-    if usual.shared.count <= budget { continue }
-    limits = limits_for(analysis, usual, budget)
-    room = usual.draft.ssa.steps.items.size * (seed % 7) / 4
-    fitted = squeeze_either_order(analysis, usual, Limits { ..limits, room })
-    if fitted.shader != lower(analysis, budget) { cut_count += 1 }
-    outcome = machine.run(fitted.shader, trial.pixels, trial.uniforms, 100_000)
-    expect (seed, outcome.outputs, outcome.memory) == (seed, seen.outputs, seen.memory)
-  }
-
-  expect cut_count >= 100
-}
-
-test "a low limit on live values doesn't cost an ordinary shader anything" {
-  loads = List.filled_by(3000, n => "r{n + 1} = load {n};").join("")
-  adds = List.filled_by(3000, n => "r0 = add r0, r{n + 1};").join("")
-  shader = shader_from("{loads} r0 = input 0; {adds} {adds} output r0")
-  expect lower(analyze(shader, 0), 1).registers().private == 1
 }

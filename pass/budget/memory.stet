@@ -6,10 +6,10 @@
 
 must not panic
 
-import ../processor/bytecode { encode }
-import ./analysis { Analysis }
-import ./limits { default_max_live }
-import ./ssa { Ssa }
+import ../../processor/bytecode { encode }
+import ../analysis { Analysis }
+import ../limits { default_max_live }
+import ../ssa { Ssa }
 
 const allowed_at_default_limit = 3e9
 const allowed_per_byte_of_code = 250.0

@@ -1,0 +1,40 @@
+import ../processor/machine
+import ../tests/helpers { with_visible_waits }
+import ../tests/plain_processor { observe }
+import ../tests/random_shaders { Trial, random_trial }
+import ./analysis { analyze }
+import ./budget/fitted { attempt }
+import ./carried { without_carrying_merges }
+import ./limits { max_registers }
+import ./roles { roles_for_look_ups, roles_for_settings }
+import ./usual { lower_as_usual }
+
+test "every plan for making values again draws the same, and costs no private register" {
+  has_tables = each(false, true)
+  var full_count = 0, carried_count = 0
+  for seed in 0..2000 {
+    trial = random_trial(seed, has_tables)
+    analysis = analyze(with_visible_waits(trial.shader))
+    (usual, seen) = (lower_as_usual(analysis), observe(Trial { ..trial, shader: analysis.shader }))
+    draft = without_carrying_merges(usual.draft, analysis.flow, with_look_ups: has_tables)
+    if draft.ssa.merges.items.size < usual.draft.ssa.merges.items.size { carried_count += 1 }
+    roles = if has_tables {
+      roles_for_look_ups(draft, analysis.flow)
+    } else {
+      roles_for_settings(draft, proof_only(analysis.flow))
+    }
+
+    choices = reaches_to_try(draft, analysis.flow, roles, seed % 40)
+    if choices.size >= 4 { full_count += 1 }
+    for reach in choices {
+      remade =
+        remake(draft, analysis.flow, roles, reach, 100_000, 100_000) else panic("that's plenty")
+      fitted = attempt(remade, analysis, max_registers) else panic("it's a small shader")
+      expect (seed, fitted.shader.registers().private) == (seed, usual.private_count)
+      outcome = machine.run(fitted.shader, trial.pixels, trial.uniforms, 100_000)
+      expect (seed, outcome.outputs, outcome.memory) == (seed, seen.outputs, seen.memory)
+    }
+  }
+
+  expect full_count >= 10 and carried_count >= 10
+}
