@@ -8,7 +8,7 @@ import ../processor/shader { RegisterCounts, Shader }
 import ./analysis { Analysis }
 import ./budget/fitted { Fitted }
 import ./budget/result_limits { limits_for }
-import ./budget/search { squeeze_either_order }
+import ./budget/search { best_of_both_orders }
 import ./limits { PassBug, SharedBudget, TooLarge, TooManyLiveValues, max_registers }
 import ./usual { Usual, lower_as_usual }
 
@@ -42,7 +42,7 @@ pub fn fit(analysis: Analysis, budget: SharedBudget) -> Fitted
     } else {
       limits = limits_for(analysis, usual, budget)
       keeps_promises(result, analysis.shader, usual, budget)
-        and result.shader == squeeze_either_order(analysis, usual, limits).shader
+        and result.shader == best_of_both_orders(analysis, usual, limits).shader
     }
   }
 
@@ -52,5 +52,5 @@ pub fn fit(analysis: Analysis, budget: SharedBudget) -> Fitted
   }
 
   limits = limits_for(analysis, usual, budget)
-  squeeze_either_order(analysis, usual, limits)
+  best_of_both_orders(analysis, usual, limits)
 }

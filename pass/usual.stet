@@ -12,17 +12,17 @@ import ./limits { PassBug, TooLarge, TooManyLiveValues, max_registers }
 import ./registers { Draft, Registers }
 import ./write { write_shader }
 
-// There's no `shader` if it takes more shared registers than bytecode can name. `count_as_written`
-// is how many private registers it would take if nothing were put off.
+// There's no `shader` if it takes more shared registers than bytecode can name.
+// `private_as_written` is how many private registers it would take if nothing were put off.
 pub data Usual {
   draft: Draft,
   shared: Registers,
   private_count: u32,
-  count_as_written: u32,
+  private_as_written: u32,
   shader: Shader?,
 }
 
-pub fn Usual.is_delayed(self) -> Bool { @private_count < @count_as_written }
+pub fn Usual.is_delayed(self) -> Bool { @private_count < @private_as_written }
 
 pub spec fn Usual.fits(self, flow: Flow) -> Bool {
   @draft.fits(flow) and @draft.banks.size <= @shared.value_count()
@@ -39,7 +39,7 @@ pub fn lower_as_usual(analysis: Analysis, may_delay: Bool = true) -> Usual
   flow = analysis.flow
   var draft = Draft.of(analysis)
   var private = allocate_private(draft.ssa, flow, draft.banks, analysis.max_live)
-  count_as_written = private.count
+  private_as_written = private.count
 
   // Reading inputs again is more work for each pixel, so the new order has to save a register.
   if may_delay
@@ -55,7 +55,7 @@ pub fn lower_as_usual(analysis: Analysis, may_delay: Bool = true) -> Usual
     too_many_private()
   }
 
-  Usual { draft, shared, private_count: private.count, count_as_written, shader }
+  Usual { draft, shared, private_count: private.count, private_as_written, shader }
 }
 
 fn too_many_private() -> never fails PassBug {

@@ -25,7 +25,7 @@ const per_instruction_read = 80.0
 const per_instruction_written = 95.0
 
 // Returns how many steps a rewriting of the usual result may have, given that result's length.
-pub fn room_for_steps(analysis: Analysis, usual: Ssa, length: Size) -> Int {
+pub fn affordable_steps(analysis: Analysis, usual: Ssa, length: Size) -> Int {
   allowed = allowed_at_default_limit * F64(analysis.max_live) / F64(default_max_live)
     + allowed_per_byte_of_code * F64(encode(analysis.shader).size)
 

@@ -6,23 +6,28 @@ import ../analysis { Analysis }
 import ../limits { SharedBudget }
 import ../usual { Usual }
 import ./fitted { Fitted }
-import ./memory { room_for_steps }
+import ./memory { affordable_steps }
 
 // How many times as long a result may be as the usual one or the original.
 const max_growth = 4
 
-// The most registers and instructions that a result may have. If it displaces nothing, it also has
-// to keep to `varying`, which is what the order as written takes with no budget. `room` is the
-// most steps that there's memory for in a draft.
-pub data Limits { shared: SharedBudget, private: Int, varying: Int, size: Size, room: Int }
+// The most that a result may take. If it displaces nothing, it also has to keep to
+// `private_as_written`, which is what the order as written takes with no budget.
+pub data Limits {
+  shared: SharedBudget,
+  private: Int,
+  private_as_written: Int,
+  size: Size,      // In instructions.
+  max_steps: Int,  // How many steps there's memory for in a draft.
+}
 
 pub fn limits_for(analysis: Analysis, usual: Usual, budget: SharedBudget) -> Limits {
   original = analysis.shader
   var private = Int(original.registers().private), longest = original.instructions.size
-  var varying = Int(usual.count_as_written)
+  var private_as_written = Int(usual.private_as_written)
   if usual.shader is some(shader) {
     registers = shader.registers()
-    if not usual.is_delayed() { varying = registers.private }
+    if not usual.is_delayed() { private_as_written = registers.private }
     private = min(private, registers.private + registers.shared - budget + 1)
     longest = max(longest, shader.instructions.size)
   }
@@ -30,9 +35,9 @@ pub fn limits_for(analysis: Analysis, usual: Usual, budget: SharedBudget) -> Lim
   Limits {
     shared: budget,
     private,
-    varying,
+    private_as_written,
     size: max_growth * longest,
-    room: room_for_steps(analysis, usual.draft.ssa, longest),
+    max_steps: affordable_steps(analysis, usual.draft.ssa, longest),
   }
 }
 
@@ -40,14 +45,14 @@ pub fn limits_for(analysis: Analysis, usual: Usual, budget: SharedBudget) -> Lim
 // copies that displacing adds.
 pub fn Limits.for_repeats(self) -> Size { @size / 2 }
 
-pub fn Limits.have_room_for(self, usual: Usual) -> Bool {
-  usual.draft.ssa.steps.items.size <= @room
+pub fn Limits.have_memory_for(self, usual: Usual) -> Bool {
+  usual.draft.ssa.steps.items.size <= @max_steps
 }
 
 pub fn Limits.allow(self, fitted: Fitted) -> Bool {
   registers = fitted.shader.registers()
   registers.shared <= @shared
     and registers.private <= @private
-    and (registers.private <= @varying or not fitted.displaced.is_empty())
+    and (registers.private <= @private_as_written or not fitted.displaced.is_empty())
     and fitted.shader.instructions.size <= @size
 }

@@ -1,8 +1,19 @@
 // Fits a shader into fewer shared registers than it would usually take.
 //
-// Several results are tried, and each is checked against the limits that a budget promises. Two are
-// there so that one always passes. Renaming the extra registers keeps every limit, unless it takes
-// more private registers than the original, and in that case the original does.
+// Several results are tried, and a `Contest` keeps the best that's within the budget's limits.
+// `best_of_both_orders` calls `best_of_one_order` for the usual order of the pixels' steps, and
+// then, through `best_of_written_order`, for the order as written. Each order tries these in turn,
+// and the first four are `best_without_look_ups`:
+//
+// 1. Making settings again, by each plan, and displacing what still doesn't fit.
+// 2. If there's no result yet, displacing values from the shader as it was written.
+// 3. Renaming the extra registers.
+// 4. If there's still no result, the original.
+// 5. Making the other look-ups again too, by each plan.
+//
+// If 1 displaces nothing, the search ends there. 1, 2 and 5 are skipped if there's no memory for
+// them. 3 and 4 are there so that one result always passes: renaming keeps every limit, unless it
+// takes more private registers than the original, and in that case the original does.
 
 must not panic
 
@@ -22,28 +33,29 @@ import ./result_limits { Limits, limits_for }
 
 // Putting a calculation off keeps its shared operands for longer, which a budget may not have room
 // for. So the order as written gets a turn too, unless it couldn't win with no budget at all.
-pub fn squeeze_either_order(analysis: Analysis, take usual: Usual, limits: Limits) -> Fitted
+pub fn best_of_both_orders(analysis: Analysis, take usual: Usual, limits: Limits) -> Fitted
     fails PassBug | TooLarge | TooManyLiveValues {
   proved require usual.fits(analysis.flow)
   claim if succeeds { limits.allow(result) }
   claim if succeeds {
-    is_no_worse(result, squeeze_settings(analysis, old usual, limits))
-      and takes_no_more(result, squeeze(analysis, old usual, limits))
-      and if (old usual).is_delayed() and result.shader.registers().private > limits.varying {
-        takes_no_more(result, squeeze_as_written(analysis, limits))
-      }
+    is_no_worse(result, best_without_look_ups(analysis, old usual, limits))
+      and takes_no_more(result, best_of_one_order(analysis, old usual, limits))
+      and if (old usual).is_delayed()
+          and result.shader.registers().private > limits.private_as_written {
+            takes_no_more(result, best_of_written_order(analysis, limits))
+          }
   }
 
   is_delayed = usual.is_delayed()
-  var contest = Contest.new(limits, squeeze(analysis, usual, limits))
+  var contest = Contest.new(limits, best_of_one_order(analysis, usual, limits))
   is_unbeatable = contest.is_settled()
-    or (contest.best is some(best) and best.shader.registers().private < limits.varying)
-  if is_delayed and not is_unbeatable { contest.enter(squeeze_as_written(analysis, limits)) }
+    or (contest.best is some(best) and best.shader.registers().private < limits.private_as_written)
+  if is_delayed and not is_unbeatable { contest.enter(best_of_written_order(analysis, limits)) }
   contest.winner()
 }
 
 // Returns what the pass would make of a shader if it never put anything off, within these limits.
-fn squeeze_as_written(analysis: Analysis, limits: Limits) -> Fitted?
+fn best_of_written_order(analysis: Analysis, limits: Limits) -> Fitted?
     fails PassBug | TooLarge | TooManyLiveValues {
   claim if succeeds and result is some(fitted) { limits.allow(fitted) }
 
@@ -54,28 +66,51 @@ fn squeeze_as_written(analysis: Analysis, limits: Limits) -> Fitted?
   }
 
   own = limits_for(analysis, written, limits.shared)
-  squeeze(analysis, written, Limits { ..limits, size: min(limits.size, own.size), room: own.room })
+  combined = Limits { ..limits, size: min(limits.size, own.size), max_steps: own.max_steps }
+  best_of_one_order(analysis, written, combined)
 }
 
 // Returns the best result for one order of the pixels' steps. It takes `usual` so that its memory
 // is free for the other order.
-fn squeeze(analysis: Analysis, take usual: Usual, limits: Limits) -> Fitted?
+fn best_of_one_order(analysis: Analysis, take usual: Usual, limits: Limits) -> Fitted?
     fails PassBug | TooLarge {
   proved require usual.fits(analysis.flow)
   claim if succeeds and result is some(fitted) { limits.allow(fitted) }
 
   // Look-ups are only read again if that does better than leaving them where they are.
-  claim if succeeds and squeeze_settings(analysis, old usual, limits) is some(first) {
+  claim if succeeds and best_without_look_ups(analysis, old usual, limits) is some(first) {
     result is some(fitted) and is_no_worse(fitted, first)
   }
 
-  var contest = Contest.new(limits, squeeze_settings(analysis, usual, limits))
+  var contest = Contest.new(limits, best_without_look_ups(analysis, usual, limits))
   if not contest.is_settled()
-      and limits.have_room_for(usual)
+      and limits.have_memory_for(usual)
       and has_table(usual.draft, proof_only(analysis.flow)) {
     try_look_ups(edit contest, usual.draft, analysis)
   }
 
+  contest.into_best()
+}
+
+// Returns the best result that only makes settings again, and what's calculated from them.
+fn best_without_look_ups(analysis: Analysis, usual: Usual, limits: Limits) -> Fitted?
+    fails PassBug | TooLarge {
+  proved require usual.fits(analysis.flow)
+  claim if succeeds and result is some(fitted) { limits.allow(fitted) }
+
+  var contest = Contest.new(limits)
+  if limits.have_memory_for(usual) {
+    try_settings(edit contest, usual.draft, analysis)
+    if contest.is_settled() { return contest.into_best() }
+
+    // Moving work can take more private registers than the original had, but its own order can't.
+    if contest.best is none {
+      contest.enter(attempt(Draft.of(analysis), analysis, limits.shared))
+    }
+  }
+
+  contest.enter(with_extras_renamed(usual, analysis.flow, limits.shared))
+  if contest.best is none { contest.enter(unchanged(analysis)) }
   contest.into_best()
 }
 
@@ -94,7 +129,7 @@ fn try_look_ups(edit contest: Contest, usual: Draft, analysis: Analysis) fails P
   var fewest = Int.max_value()
   for reach in reaches_to_try(draft, flow, roles, contest.limits.for_repeats()) {
     remade =
-      remake(draft, flow, roles, reach, contest.limits.size, contest.limits.room) else continue
+      remake(draft, flow, roles, reach, contest.limits.size, contest.limits.max_steps) else continue
     count = allocate_shared(remade, flow).count
     if count >= fewest { continue }
     fitted = attempt(remade, analysis, contest.limits.shared) else continue
@@ -114,28 +149,6 @@ fn has_table(draft: Draft, flow: ProofOnly<Flow>) -> Bool {
   })
 }
 
-// Returns the best result that only makes settings again, and what's calculated from them.
-fn squeeze_settings(analysis: Analysis, usual: Usual, limits: Limits) -> Fitted?
-    fails PassBug | TooLarge {
-  proved require usual.fits(analysis.flow)
-  claim if succeeds and result is some(fitted) { limits.allow(fitted) }
-
-  var contest = Contest.new(limits)
-  if limits.have_room_for(usual) {
-    try_settings(edit contest, usual.draft, analysis)
-    if contest.is_settled() { return contest.into_best() }
-
-    // Moving work can take more private registers than the original had, but its own order can't.
-    if contest.best is none {
-      contest.enter(attempt(Draft.of(analysis), analysis, limits.shared))
-    }
-  }
-
-  contest.enter(with_extras_renamed(usual, analysis.flow, limits.shared))
-  if contest.best is none { contest.enter(unchanged(analysis)) }
-  contest.into_best()
-}
-
 fn try_settings(edit contest: Contest, usual: Draft, analysis: Analysis) fails PassBug | TooLarge {
   proved require usual.fits(analysis.flow)
   claim contest.limits == old contest.limits
@@ -145,7 +158,7 @@ fn try_settings(edit contest: Contest, usual: Draft, analysis: Analysis) fails P
   roles = roles_for_settings(draft, proof_only(flow))
   for reach in reaches_to_try(draft, flow, roles, contest.limits.for_repeats()) {
     remade =
-      remake(draft, flow, roles, reach, contest.limits.size, contest.limits.room) else continue
+      remake(draft, flow, roles, reach, contest.limits.size, contest.limits.max_steps) else continue
     contest.enter(attempt(remade, analysis, contest.limits.shared))
     if contest.is_settled() { return }
   }

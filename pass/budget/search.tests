@@ -21,7 +21,7 @@ test "the results that only make settings again are what they were, byte for byt
     analysis = analyze(random_trial(seed, has_tables).shader)
     usual = lower_as_usual(analysis)
     for budget in 0..min(usual.shared.count, 5) {
-      fitted = squeeze_settings(analysis, usual, limits_for(analysis, usual, budget))
+      fitted = best_without_look_ups(analysis, usual, limits_for(analysis, usual, budget))
       code.extend(encode((fitted else panic("one result always passes")).shader))
     }
   }
@@ -30,11 +30,11 @@ test "the results that only make settings again are what they were, byte for byt
 }
 
 // The private registers that the pass would need if it never put anything off.
-fn private_as_written(analysis: Analysis, budget: SharedBudget) -> Int {
+fn private_without_delay(analysis: Analysis, budget: SharedBudget) -> Int {
   written = lower_as_usual(analysis, may_delay: false)
   if written.shared.count <= budget { return written.private_count }
   limits = limits_for(analysis, written, budget)
-  fitted = squeeze(analysis, written, limits)
+  fitted = best_of_one_order(analysis, written, limits)
   (fitted else panic("one result always passes")).shader.registers().private
 }
 
@@ -45,7 +45,7 @@ test "putting work off never costs a private register, and either order draws th
     (analysis, seen) = (analyze(trial.shader), observe(trial))
     for budget in [0, 1, 2, 4, 8, max_registers] {
       fitted = lower(analysis, budget)
-      excess = max(fitted.registers().private - private_as_written(analysis, budget), 0)
+      excess = max(fitted.registers().private - private_without_delay(analysis, budget), 0)
       expect (seed, budget, excess) == (seed, budget, 0)
       outcome = machine.run(fitted, trial.pixels, trial.uniforms, 100_000)
       expect (seed, outcome.outputs, outcome.memory) == (seed, seen.outputs, seen.memory)
@@ -53,7 +53,7 @@ test "putting work off never costs a private register, and either order draws th
   }
 }
 
-test "with little room for steps, or none, there's still a result that draws the same" {
+test "with little memory for steps, or none, there's still a result that draws the same" {
   var cut_count = 0
   for seed in 0..600 {
     trial = random_trial(seed, has_tables: true)
@@ -62,8 +62,8 @@ test "with little room for steps, or none, there's still a result that draws the
     budget = seed % 4
     if usual.shared.count <= budget { continue }
     limits = limits_for(analysis, usual, budget)
-    room = usual.draft.ssa.steps.items.size * (seed % 7) / 4
-    fitted = squeeze_either_order(analysis, usual, Limits { ..limits, room })
+    max_steps = usual.draft.ssa.steps.items.size * (seed % 7) / 4
+    fitted = best_of_both_orders(analysis, usual, Limits { ..limits, max_steps })
     if fitted.shader != lower(analysis, budget) { cut_count += 1 }
     outcome = machine.run(fitted.shader, trial.pixels, trial.uniforms, 100_000)
     expect (seed, outcome.outputs, outcome.memory) == (seed, seen.outputs, seen.memory)

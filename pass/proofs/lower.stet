@@ -11,6 +11,6 @@ spec fn keeps_promises(fitted: Fitted, original: Shader, usual: Usual, budget: I
   private <= unlimited.registers().private + (unlimited.registers().shared - budget) + 1
     and (private <= unlimited.registers().private
       or not fitted.displaced.is_empty()
-      or (usual.is_delayed() and private <= usual.count_as_written))
+      or (usual.is_delayed() and private <= usual.private_as_written))
     and (size <= 4 * original.instructions.size or size <= 4 * unlimited.instructions.size)
 }
