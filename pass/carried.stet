@@ -10,13 +10,12 @@ must not panic
 import ./flow { Flow }
 import ./limits { TooLarge }
 import ./registers { Draft }
-import ./roles { is_shared_look_up }
+import ./roles { Scope, is_shared_look_up }
 import ./simplify { simplify }
 import ./ssa { Step }
 
 // The values keep their numbers.
-pub fn without_carrying_merges(draft: Draft, flow: Flow, with_look_ups: Bool = false) -> Draft
-    fails TooLarge {
+pub fn without_carrying_merges(draft: Draft, flow: Flow, scope: Scope) -> Draft fails TooLarge {
   proved require draft.fits(flow)
   claim if succeeds { result.fits(flow) }
 
@@ -45,7 +44,7 @@ pub fn without_carrying_merges(draft: Draft, flow: Flow, with_look_ups: Bool = f
       [a, b, c] = step.operands
       changed = Step { ..step, operands: [originals[a], originals[b], originals[c]] }
       direct.ssa.steps.push(changed)
-      if with_look_ups and is_shared_look_up(step, banks) {
+      if scope is :look_ups and is_shared_look_up(step, banks) {
         is_from_entries[step.result] = true
       } else if step.op.kind is :calculation {
         is_from_entries[step.result] = changed.inputs().all(input => is_from_entries[input])

@@ -6,24 +6,19 @@ import ./analysis { analyze }
 import ./budget/fitted { attempt }
 import ./carried { without_carrying_merges }
 import ./limits { max_registers }
-import ./roles { roles_for_look_ups, roles_for_settings }
+import ./roles { Scope, roles_for }
 import ./usual { lower_as_usual }
 
 test "every plan for making values again draws the same, and costs no private register" {
-  has_tables = each(false, true)
+  scope = each(Scope.all)
   var full_count = 0, carried_count = 0
   for seed in 0..2000 {
-    trial = random_trial(seed, has_tables)
+    trial = random_trial(seed, has_tables: scope is :look_ups)
     analysis = analyze(with_visible_waits(trial.shader))
     (usual, seen) = (lower_as_usual(analysis), observe(Trial { ..trial, shader: analysis.shader }))
-    draft = without_carrying_merges(usual.draft, analysis.flow, with_look_ups: has_tables)
+    draft = without_carrying_merges(usual.draft, analysis.flow, scope)
     if draft.ssa.merges.items.size < usual.draft.ssa.merges.items.size { carried_count += 1 }
-    roles = if has_tables {
-      roles_for_look_ups(draft, analysis.flow)
-    } else {
-      roles_for_settings(draft, proof_only(analysis.flow))
-    }
-
+    roles = roles_for(scope, draft, analysis.flow)
     choices = reaches_to_try(draft, analysis.flow, roles, seed % 40)
     if choices.size >= 4 { full_count += 1 }
     for reach in choices {

@@ -19,8 +19,22 @@ pub type Role =
   | index        // It leads to a look-up's index, whether it's arithmetic or a look-up itself.
   | calculation  // It reads only literals, entries and other such calculations.
 
+// What's made again: just settings, or the look-ups at other shared indexes too.
+pub type Scope = settings | look_ups
+
+// Returns the role of each value.
+pub fn roles_for(scope: Scope, draft: Draft, flow: Flow) -> List<Role> fails TooLarge {
+  proved require draft.fits(flow)
+  claim if succeeds { result.size == draft.banks.size }
+
+  match scope {
+    :settings => roles_for_settings(draft, proof_only(flow))
+    :look_ups => roles_for_look_ups(draft, flow)
+  }
+}
+
 // Holds everything that doesn't come from settings and literals alone.
-pub fn roles_for_settings(draft: Draft, flow: ProofOnly<Flow>) -> List<Role> {
+fn roles_for_settings(draft: Draft, flow: ProofOnly<Flow>) -> List<Role> {
   proved require draft.fits(flow)
   claim result.size == draft.banks.size
 
@@ -39,7 +53,7 @@ pub fn roles_for_settings(draft: Draft, flow: ProofOnly<Flow>) -> List<Role> {
 }
 
 // Also frees the look-ups at shared indexes. The merges and votes that those start from are held.
-pub fn roles_for_look_ups(draft: Draft, flow: Flow) -> List<Role> fails TooLarge {
+fn roles_for_look_ups(draft: Draft, flow: Flow) -> List<Role> fails TooLarge {
   proved require draft.fits(flow)
   claim if succeeds { result.size == draft.banks.size }
 

@@ -24,7 +24,7 @@ import ../flow { Flow }
 import ../limits { PassBug, TooLarge, TooManyLiveValues }
 import ../registers { Draft }
 import ../remake { reaches_to_try, remake }
-import ../roles { is_shared_look_up, roles_for_look_ups, roles_for_settings }
+import ../roles { Scope, is_shared_look_up, roles_for }
 import ../usual { Usual, lower_as_usual }
 import ./contest { Contest, is_no_worse, takes_no_more }
 import ./fitted { Fitted, attempt, unchanged }
@@ -86,7 +86,7 @@ fn best_of_one_order(analysis: Analysis, take usual: Usual, limits: Limits) -> F
   if not contest.is_settled()
       and limits.have_memory_for(usual)
       and has_table(usual.draft, proof_only(analysis.flow)) {
-    try_look_ups(edit contest, usual.draft, analysis)
+    try_plans(edit contest, :look_ups, usual.draft, analysis)
   }
 
   contest.into_best()
@@ -100,7 +100,7 @@ fn best_without_look_ups(analysis: Analysis, usual: Usual, limits: Limits) -> Fi
 
   var contest = Contest.new(limits)
   if limits.have_memory_for(usual) {
-    try_settings(edit contest, usual.draft, analysis)
+    try_plans(edit contest, :settings, usual.draft, analysis)
     if contest.is_settled() { return contest.into_best() }
 
     // Moving work can take more private registers than the original had, but its own order can't.
@@ -114,31 +114,6 @@ fn best_without_look_ups(analysis: Analysis, usual: Usual, limits: Limits) -> Fi
   contest.into_best()
 }
 
-// Counting shared registers is much quicker than an attempt. So a plan is passed over if an earlier
-// one took no more of them, and wasn't too long.
-fn try_look_ups(edit contest: Contest, usual: Draft, analysis: Analysis) fails PassBug | TooLarge {
-  proved require usual.fits(analysis.flow)
-  claim contest.limits == old contest.limits
-  claim if old contest.best is some(earlier) {
-    contest.best is some(best) and takes_no_more(best, earlier)
-  }
-
-  flow = analysis.flow
-  draft = without_carrying_merges(usual, flow, with_look_ups: true)
-  roles = roles_for_look_ups(draft, flow)
-  var fewest = Int.max_value()
-  for reach in reaches_to_try(draft, flow, roles, contest.limits.for_repeats()) {
-    remade =
-      remake(draft, flow, roles, reach, contest.limits.size, contest.limits.max_steps) else continue
-    count = allocate_shared(remade, flow).count
-    if count >= fewest { continue }
-    fitted = attempt(remade, analysis, contest.limits.shared) else continue
-    if fitted.shader.instructions.size <= contest.limits.size { fewest = count }
-    contest.enter(fitted)
-    if fewest <= contest.limits.shared { return }
-  }
-}
-
 // Whether there's a shared look-up other than a setting at a literal index.
 fn has_table(draft: Draft, flow: ProofOnly<Flow>) -> Bool {
   proved require draft.fits(flow)
@@ -149,17 +124,49 @@ fn has_table(draft: Draft, flow: ProofOnly<Flow>) -> Bool {
   })
 }
 
-fn try_settings(edit contest: Contest, usual: Draft, analysis: Analysis) fails PassBug | TooLarge {
+// ## Trying the plans for making values again
+
+// Enters a result for each plan that's worth an attempt, from the one that moves the least work.
+fn try_plans(edit contest: Contest, scope: Scope, usual: Draft, analysis: Analysis)
+    fails PassBug | TooLarge {
   proved require usual.fits(analysis.flow)
   claim contest.limits == old contest.limits
+  claim if old contest.best is some(earlier) {
+    contest.best is some(best) and takes_no_more(best, earlier)
+  }
 
   flow = analysis.flow
-  draft = without_carrying_merges(usual, flow)
-  roles = roles_for_settings(draft, proof_only(flow))
-  for reach in reaches_to_try(draft, flow, roles, contest.limits.for_repeats()) {
-    remade =
-      remake(draft, flow, roles, reach, contest.limits.size, contest.limits.max_steps) else continue
-    contest.enter(attempt(remade, analysis, contest.limits.shared))
-    if contest.is_settled() { return }
+  limits = contest.limits
+  draft = without_carrying_merges(usual, flow, scope)
+  roles = roles_for(scope, draft, flow)
+  var fewest_shared: u32? = none
+  for reach in reaches_to_try(draft, flow, roles, limits.for_repeats()) {
+    remade = remake(draft, flow, roles, reach, limits.size, limits.max_steps) else continue
+    shared = count_to_compare(scope, remade, flow)
+    if shared is some(count) and fewest_shared is some(fewest) and count >= fewest { continue }
+    fitted = attempt(remade, analysis, limits.shared) else continue
+    if fitted.shader.instructions.size <= limits.size { fewest_shared = shared }
+    contest.enter(fitted)
+    if has_tried_enough(scope, contest, fewest_shared) { return }
+  }
+}
+
+// Counting shared registers is much quicker than an attempt. So a plan for look-ups is passed over
+// if an earlier one took no more of them, and wasn't too long. No plan for settings is.
+fn count_to_compare(scope: Scope, remade: Draft, flow: Flow) -> u32? fails PassBug | TooLarge {
+  proved require remade.fits(flow)
+
+  match scope {
+    :settings => none
+    :look_ups => allocate_shared(remade, flow).count
+  }
+}
+
+// Plans for settings are tried until the best result displaces nothing. Those for look-ups are
+// tried until one fits the budget and isn't too long, whether or not its result wins.
+fn has_tried_enough(scope: Scope, contest: Contest, fewest_shared: u32?) -> Bool {
+  match scope {
+    :settings => contest.is_settled()
+    :look_ups => fewest_shared is some(fewest) and fewest <= contest.limits.shared
   }
 }
