@@ -1,6 +1,6 @@
 import random
-import ./tests/helpers { shader_from }
 import ./tests/random_shaders { random_trial }
+import ./tests/shader_text { shader_from }
 
 const tint = """
   r0 = uniform 0

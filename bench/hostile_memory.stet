@@ -3,14 +3,9 @@
 
 import exec
 import io
-import lockstep { LiveLimit, Shader, SharedBudget }
+import lockstep { LiveLimit, SharedBudget }
 import unix
-
-fn shader_from(text: Str) -> Shader { lockstep.assemble(text.replace(";", "\n")) }
-
-fn numbered(count: Size, line: fn(Int) -> Text) -> Text {
-  List.filled_by(count, n => "{line(n)};").join("")
-}
+import ../tests/shader_text { numbered, shader_from }
 
 // The values that a shader keeps live are in the registers from r10 on.
 fn values(count: Size, source: fn(Int) -> Text, first: Int = 0) -> Text {

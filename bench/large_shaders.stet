@@ -2,6 +2,7 @@
 // test/large_shaders.sh builds and runs it.
 
 import lockstep { RegisterCounts, Shader }
+import ../tests/shader_text { numbered, shader_from }
 
 // A small loop, with a branch that splits the group and some work for each unit.
 const section = """
@@ -28,17 +29,15 @@ const section = """
 
   """
 
-fn numbered(count: Size, line: fn(Int) -> Text) -> Text { List.filled_by(count, line).join("") }
-
 fn nested(depth: Size, opening: Str, closing: Str) -> Text {
   "r1 = input 0\n{opening.repeat(depth)}{closing.repeat(depth)}output r0\n"
 }
 
 // Keeps `width` varying values live across `body`.
 fn wide(width: Size, body: Str) -> Text {
-  numbered(width, n => "r{n + 10} = atomic_add 0, 1\n")
+  numbered(width, n => "r{n + 10} = atomic_add 0, 1")
     + body
-    + numbered(width, n => "output r{n + 10}\n")
+    + numbered(width, n => "output r{n + 10}")
 }
 
 fn main() {
@@ -76,17 +75,17 @@ fn main() {
   squeeze("nested ifs", nested(30_000, "if r1\nr0 = add r0, 1\n", "end\n"))
 
   // Each of these values is copied out at each break, so the usual result is far longer.
-  values = numbered(1000, n => "r{n + 1000} = {link(n)}\n")
+  values = numbered(1000, n => "r{n + 1000} = {link(n)}")
   breaks = "if r1\nbreak\nend\n".repeat(1000)
-  outputs = numbered(1000, n => "output r{n + 1000}\n")
+  outputs = numbered(1000, n => "output r{n + 1000}")
   squeeze("values at breaks", "r1 = input 0\nloop\n{values}{breaks}break\nend\n{outputs}")
 }
 
 // Makes `count` shared values, holds them across `body`, and then adds them up from the last.
 fn held(count: Size, source: fn(Int) -> Text, body: Str = "") -> Text {
-  numbered(count, n => "r{n + 1000} = {source(n)}\n")
+  numbered(count, n => "r{n + 1000} = {source(n)}")
     + "r0 = input 0\n{body}"
-    + numbered(count, n => "r0 = add r0, r{count + 999 - n}\n")
+    + numbered(count, n => "r0 = add r0, r{count + 999 - n}")
     + "output r0\n"
 }
 
@@ -98,7 +97,7 @@ fn table_entry(n: Int) -> Text { "add r1, {n}\nr{n + 1000} = uniform r{n + 1000}
 
 // Times the pass at several budgets that the shader doesn't usually fit.
 fn squeeze(name: Str, text: Str) {
-  original = lockstep.assemble(text)
+  original = shader_from(text)
   code = lockstep.encode(original)
   usual = lockstep.decode(lockstep.optimize(code))
   RegisterCounts { private, shared } = usual.registers()
@@ -120,7 +119,7 @@ fn squeeze(name: Str, text: Str) {
 }
 
 fn expect_refusal(name: Str, text: Str) {
-  code = lockstep.encode(lockstep.assemble(text))
+  code = lockstep.encode(shader_from(text))
   start = Clock.monotonic()
   _ = lockstep.optimize(code) catch lockstep.TooManyLiveValues(_) {
     Console.print("{name.pad_end(16)} refused after {Clock.monotonic() - start}")
@@ -131,7 +130,7 @@ fn expect_refusal(name: Str, text: Str) {
 }
 
 fn measure(name: Str, text: Str, rounds: Int = 1) {
-  original = lockstep.assemble(text)
+  original = shader_from(text)
   code = lockstep.encode(original)
   var optimized = List<u8>()
   start = Clock.monotonic()

@@ -1,6 +1,6 @@
-import ../tests/helpers { shader_from }
 import ../tests/plain_processor { observe }
 import ../tests/random_shaders { random_trial }
+import ../tests/shader_text { shader_from }
 
 // Says how each `output` is marked. r0 varies and r1 is shared.
 fn outputs(code: Str) -> Text {

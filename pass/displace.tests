@@ -1,6 +1,6 @@
 import ../processor/assembly { listing }
-import ../tests/helpers { shader_from }
 import ../tests/random_shaders { random_trial }
+import ../tests/shader_text { shader_from }
 import ./analysis { analyze }
 import ./lower { fit }
 

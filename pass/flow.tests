@@ -1,4 +1,4 @@
-import ../tests/helpers { shader_from }
+import ../tests/shader_text { shader_from }
 
 // Lists each block's exit and the blocks that it leads to.
 fn outline(code: Str) -> Text {

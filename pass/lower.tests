@@ -3,9 +3,10 @@ import ../processor/assembly { listing }
 import ../processor/bytecode { encode }
 import ../processor/machine
 import ../processor/shader { Instruction, Operand, RegisterCounts }
-import ../tests/helpers { shader_from, with_visible_waits }
+import ../tests/helpers { with_visible_waits }
 import ../tests/plain_processor { observe }
 import ../tests/random_shaders { Trial, random_trial }
+import ../tests/shader_text { numbered, shader_from }
 import ../tests/unruly_shaders { unruly_shader }
 import ./analysis { analyze }
 
@@ -40,9 +41,8 @@ test "code that can't be reached is left out" {
 test "a shader that needs more shared registers than bytecode can name still does the same" {
   // Each arm needs its own 40,000 values, and the second's have to outlast the first. The
   // stores keep them from being read again.
-  registers = List.filled_by(40_000, n => "r{n + 1}")
-  makes = registers.map(register => "{register} = load 0;").join("")
-  uses = registers.map(register => "output {register};").join("")
+  makes = numbered(40_000, n => "r{n} = load 0", first: 1)
+  uses = numbered(40_000, n => "output r{n}", first: 1)
   shader = shader_from(
     "store 0, 5; r0 = pixel; {makes} store 0, 6; if r0; {makes} store 0, 7; {uses} else; {uses} end"
   )
@@ -88,9 +88,8 @@ test "an input is read again if that saves a register, and not otherwise" {
 }
 
 test "samples that are all taken first and then summed are taken one at a time" {
-  samples =
-    List.filled_by(8, n => "r2 = mul r0, {n}; r2 = add r2, r1; r{n + 10} = uniform r2;").join("")
-  sum = List.filled_by(8, n => "r3 = add r3, r{n + 10};").join("")
+  samples = numbered(8, n => "r2 = mul r0, {n}; r2 = add r2, r1; r{n + 10} = uniform r2")
+  sum = numbered(8, n => "r3 = add r3, r{n + 10}")
   expect private_count("r0 = atomic_add 0, 1; r1 = atomic_add 1, 1; {samples} {sum} output r3") == 4
 }
 
@@ -105,8 +104,8 @@ test "a shader may use every register that bytecode can name" {
     ("load 0", RegisterCounts { shared: 65_536 }),
     ("atomic_add 0, 1", RegisterCounts { private: 65_536 }),
   )
-  makes = List.filled_by(65_536, n => "r{n} = {make};").join("")
-  uses = List.filled_by(65_536, n => "output r{n};").join("")
+  makes = numbered(65_536, n => "r{n} = {make}")
+  uses = numbered(65_536, n => "output r{n}")
   expect lower(analyze(shader_from(makes + uses))).registers() == bank
 }
 

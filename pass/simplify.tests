@@ -1,4 +1,4 @@
-import ../tests/helpers { shader_from }
+import ../tests/shader_text { shader_from }
 
 fn simplified(code: Str) -> Ssa {
   shader = shader_from(code)

@@ -1,4 +1,4 @@
-import ../tests/helpers { shader_from }
+import ../tests/shader_text { shader_from }
 
 // A result is named by its instruction's position, and a merge by its register and its block.
 fn name(ssa: Ssa, value: Value) -> Text {

@@ -1,9 +1,8 @@
+import ../tests/shader_text { shader_from }
 import ./assembly { assemble }
 
-// Runs four pixels, whose only inputs are 0, 10, 20 and 30. Semicolons separate the lines.
-fn outcome(code: Str) -> Outcome {
-  run(assemble(code.replace(";", "\n")), [[0], [10], [20], [30]], [7], 100)
-}
+// Runs four pixels, whose only inputs are 0, 10, 20 and 30.
+fn outcome(code: Str) -> Outcome { run(shader_from(code), [[0], [10], [20], [30]], [7], 100) }
 
 fn outputs(code: Str) -> Text { outcome(code).outputs.map(list => "{list}").join(" ") }
 

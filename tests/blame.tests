@@ -1,9 +1,9 @@
 // A chain of causes only blames what really makes a value vary, or a wait split.
 
 import ../lockstep { Analysis, Cause, Instruction, Place, Shader, analyze, unused }
-import ./helpers { shader_from }
 import ./leaving_arms { folded, leaving_loop }
 import ./random_shaders { random_trial }
+import ./shader_text { shader_from }
 import ./tree { Statement, Ways, tree_of, ways_out }
 import ./unruly_shaders { unruly_shader }
 

@@ -1,21 +1,18 @@
 // What a budget of shared registers promises, judged through the public calls.
 
 import ../lockstep { Analysis, Shader, analyze, displaced, encode, lower, optimize, run }
-import ./helpers { shader_from, with_visible_waits }
+import ./helpers { with_visible_waits }
 import ./plain_processor { observe }
 import ./random_shaders { Trial, random_trial }
+import ./shader_text { numbered, shader_from }
 
 fn outputs(shader: Shader, inputs: [u32], uniforms: [u32] = []) -> List<List<u32>> {
   run(shader, inputs.map(input => copy [input][..]), uniforms).outputs
 }
 
-fn numbered(count: Size, line: fn(Int) -> Text) -> Text {
-  List.filled_by(count, n => "{line(n + 1)};").join("")
-}
+fn read_settings(count: Size) -> Text { numbered(count, n => "r{n + 1} = uniform {n}") }
 
-fn read_settings(count: Size) -> Text { numbered(count, n => "r{n} = uniform {n - 1}") }
-
-fn add_all(count: Size) -> Text { numbered(count, n => "r0 = add r0, r{n}") }
+fn add_all(count: Size) -> Text { numbered(count, n => "r0 = add r0, r{n}", first: 1) }
 
 const ones = List.filled(200, u32(1))
 
@@ -44,7 +41,7 @@ test "settings are read again inside a loop, and after it" {
 }
 
 test "one shared register serves any number of settings that are merged with varying values" {
-  changes = numbered(40, n => "r{n} = add r{n}, r0")
+  changes = numbered(40, n => "r{n} = add r{n}, r0", first: 1)
   found = analyze(
     shader_from("{read_settings(40)} r0 = input 0; if r0; {changes} end; {add_all(40)} output r0")
   )
@@ -67,23 +64,27 @@ test "values that are calculated from settings are made again, in a branch and i
   values = numbered(
     40,
     n => "r{n} = uniform {n}; r50 = uniform 0; r{n} = mul r{n}, r50; r{n} = add r{n}, 5",
+    first: 1,
   )
   in_loop = "loop; {add_all(40)} r51 = lt 99, r0; if r51; break; end; end;"
   expect fits_freely("{values} r0 = input 0; if r0; {add_all(40)} end; {in_loop} output r0", 2)
 }
 
 test "a calculation that reads its parts twice over is made again in as many steps" {
-  values =
-    numbered(10, n => "r{n} = uniform {n}; {"r50 = shr r{n}, 3; r{n} = add r{n}, r50;".repeat(40)}")
+  values = numbered(
+    10,
+    n => "r{n} = uniform {n}; {"r50 = shr r{n}, 3; r{n} = add r{n}, r50;".repeat(40)}",
+    first: 1,
+  )
   expect fits_freely("{values} r0 = input 0; if r0; {add_all(10)} end; {add_all(10)} output r0", 2)
 }
 
 test "a long sum of settings is made in two registers, whichever side it grows on" {
   line = each("r150 = add r150, NEXT", "r150 = add NEXT, r150")
-  sum = numbered(100, n => line.replace("NEXT", "r{n}"))
+  sum = numbered(100, n => line.replace("NEXT", "r{n}"), first: 1)
   uses = "r0 = input 0; if r0; {add_all(10)} r0 = add r0, r150; end; output r0"
   expect fits_freely(
-    "{read_settings(100)} {sum} {numbered(10, n => "r{n} = mul r{n}, 3")} {uses}",
+    "{read_settings(100)} {sum} {numbered(10, n => "r{n} = mul r{n}, 3", first: 1)} {uses}",
     2,
   )
 }
@@ -95,7 +96,7 @@ test "a calculation is held if there's no room to make it where it's read" {
 }
 
 test "settings that are read inside a loop are read again after it" {
-  values = "{read_settings(40)} {numbered(20, n => "r{n} = mul r{n}, 3")}"
+  values = "{read_settings(40)} {numbered(20, n => "r{n} = mul r{n}, 3", first: 1)}"
   count = "r50 = add r50, 1; r51 = eq r50, 3; if r51; break; end;"
   expect fits_freely(
     "loop; loop; {values} {count} end; break; end; r0 = input 0; {add_all(40)} output r0",
@@ -105,11 +106,11 @@ test "settings that are read inside a loop are read again after it" {
 
 // Sets r1 to a setting, and each register after it to three times the one before.
 fn powers(count: Size) -> Text {
-  "r1 = uniform 0; {numbered(count - 1, n => "r{n + 1} = mul r{n}, 3")}"
+  "r1 = uniform 0; {numbered(count - 1, n => "r{n + 1} = mul r{n}, 3", first: 1)}"
 }
 
 test "a long chain that's read from its end isn't made again at every read" {
-  adds = numbered(1000, n => "r0 = add r0, r{1001 - n}")
+  adds = numbered(1000, n => "r0 = add r0, r{1000 - n}")
   found = analyze(shader_from("{powers(1000)} r0 = input 0; {adds} output r0"))
   expect found.shader.instructions.size == 2002
   expect lower(found).registers() == lockstep.RegisterCounts { private: 1, shared: 1000 }
@@ -128,8 +129,8 @@ test "a long chain that's read from its start is made as it's read" {
 
 test "a costly value is held, and the many that come from it are made again" {
   base = "r200 = uniform 0; {"r200 = mul r200, 3;".repeat(500)}"
-  values = numbered(100, n => "r{n} = add r200, {n}; r{n} = mul r{n}, 5")
-  uses = numbered(100, n => "if r0; r0 = add r0, r{n}; end")
+  values = numbered(100, n => "r{n} = add r200, {n}; r{n} = mul r{n}, 5", first: 1)
+  uses = numbered(100, n => "if r0; r0 = add r0, r{n}; end", first: 1)
   expect fits_freely("{base} {values} r0 = input 0; {uses} {add_all(100)} output r0", 2)
 }
 
@@ -284,7 +285,7 @@ test "a result that displaces nothing may take more than usual, if no other take
 }
 
 test "work isn't put off if holding its displaced operands would take more than the original had" {
-  sums = numbered(9, n => "r1 = load {n}; r0 = add r0, r1")
+  sums = numbered(9, n => "r1 = load {n}; r0 = add r0, r1", first: 1)
   found = analyze(shader_from("r0 = input 0; {sums} r1 = input 1; store r1, 1; output r0"))
   expect lower(found).registers() == lockstep.RegisterCounts { private: 1, shared: 9 }
   expect lower(found, each(0, 1, 2, 8)).registers().private <= 2

@@ -1,8 +1,4 @@
-import ../processor/assembly { assemble }
 import ../processor/shader { Instruction, Shader, unused }
-
-// Assembles a shader whose lines are separated by semicolons.
-pub fn shader_from(code: Str) -> Shader { assemble(code.replace(";", "\n")) }
 
 // Puts an output in place of each wait. A run then goes on past a split wait, and its outputs show
 // which pixels got to a wait, and when.

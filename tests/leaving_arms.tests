@@ -5,10 +5,11 @@ import ../lockstep {
   Analysis, Instruction, Operand, Pixels, Place, Shader, Sharing, analyze, listing, lower, run,
   unused,
 }
-import ./helpers { shader_from, with_visible_waits }
+import ./helpers { with_visible_waits }
 import ./look_ups { adds, drawn, reads, settings }
 import ./plain_processor { observe }
 import ./random_shaders { Trial, random_trial }
+import ./shader_text { shader_from }
 import ./tree { Statement, tree_of, ways_out }
 import ./unruly_shaders { unruly_shader }
 

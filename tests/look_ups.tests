@@ -3,8 +3,8 @@
 import random
 import ../lockstep { Shader, SharedBudget, analyze, displaced, lower, run }
 import ../pass/lower as lowering { fit }
-import ./helpers { shader_from }
 import ./random_shaders { random_trial }
+import ./shader_text { numbered, shader_from }
 
 // Setting 0 is 2, and every other setting is its own index.
 pub const settings = List.filled_by(200, index => u32(if index == 0 { 2 } else { index }))
@@ -13,13 +13,9 @@ fn outputs(shader: Shader, inputs: [u32]) -> List<List<u32>> {
   run(shader, inputs.map(input => copy [input][..]), settings, max_repeats: 100).outputs
 }
 
-// Writes a line for each of the registers from r10 on, which `line` gets with its place among them.
-pub fn per_entry(line: fn(Str, Int) -> Text, count: Size = 24) -> Text {
-  List.filled_by(count, n => "{line("r{n + 10}", n)};").join("")
-}
-
-pub const reads = per_entry((entry, n) => "r3 = add r4, {n + 1}; {entry} = uniform r3")
-pub const adds = per_entry((entry, _) => "r0 = add r0, {entry}")
+// A table's entries are in the registers from r10 on.
+pub const reads = numbered(24, n => "r3 = add r4, {n + 1}; r{n + 10} = uniform r3")
+pub const adds = numbered(24, n => "r0 = add r0, r{n + 10}")
 
 // The private registers that a shader takes at a budget, and the positions that are displaced.
 pub fn cost(code: Str, budget: SharedBudget) -> (Size, List<Size>) {
@@ -93,13 +89,13 @@ test "an index can come from another look-up, and from a vote and a counter toge
 }
 
 test "what's calculated from entries is made again too" {
-  scale = per_entry((entry, _) => "r5 = uniform 7; {entry} = mul {entry}, r5")
+  scale = numbered(24, n => "r5 = uniform 7; r{n + 10} = mul r{n + 10}, r5")
   expect fits_freely(over_lights("r4 = mul r2, 24; {reads} {scale} if r0; {adds} end;"), 3)
 }
 
 test "a sum is held, and not the many votes that it comes from" {
   line = each("r5 = add r5, r6", "r6 = uniform r6; r5 = add r5, r6")
-  sum = per_entry((_, n) => "r6 = add r0, {n}; r6 = first r6; {line}")
+  sum = numbered(24, n => "r6 = add r0, {n}; r6 = first r6; {line}")
   expect fits_freely("r0 = input 0; {sum} r4 = and r5, 63; {reads} if r0; {adds} end; output r0", 3)
 }
 
@@ -114,11 +110,11 @@ test "an index can be a merge, but an entry that's merged with another value is 
 
 // ## Tables of any size
 
-fn adds_of(count: Size) -> Text { per_entry((entry, _) => "r0 = add r0, {entry}", count) }
+fn adds_of(count: Size) -> Text { numbered(count, n => "r0 = add r0, r{n + 10}") }
 
 // A loop over lights, whose table has a base and a stride that are settings.
 fn strided_table(count: Size, uses: Size) -> Text {
-  entries = per_entry((entry, n) => "r3 = add r4, {n + 1}; {entry} = uniform r3", count)
+  entries = numbered(count, n => "r3 = add r4, {n + 1}; r{n + 10} = uniform r3")
   row = "r4 = mul r2, r6; r4 = add r4, r5;"
   "r5 = uniform 1; r6 = uniform 24; {over_lights("{row} {entries} {adds_of(count).repeat(uses)}")}"
 }
@@ -130,7 +126,7 @@ test "a table whose entries are each used four times takes one private register"
 }
 
 fn stepped_table(count: Size, uses: Size = 1) -> Text {
-  entries = per_entry((entry, _) => "{entry} = uniform r4; r4 = add r4, 1", count)
+  entries = numbered(count, n => "r{n + 10} = uniform r4; r4 = add r4, 1")
   over_lights("{entries} {adds_of(count).repeat(uses)}")
 }
 
@@ -141,7 +137,7 @@ test "a table whose index is stepped takes one private register" {
 }
 
 fn linked_list(count: Size) -> Text {
-  links = per_entry((entry, _) => "{entry} = load r4; r4 = move {entry}", count)
+  links = numbered(count, n => "r{n + 10} = load r4; r4 = move r{n + 10}")
   "store 1, 9; store 9, 1; r0 = input 0; r4 = first r0; {links} {adds_of(count)} output r0"
 }
 
@@ -181,7 +177,7 @@ fn random_table(seed: Int) -> Text {
   ways = ["r3 = add r4, N; E = READ r3", "E = READ r4; r4 = add r4, 1", "E = READ r4; r4 = move E"]
   way = ways[rng.below(ways.size)].replace("READ", if rng.chance(0.5) { "load" } else { "uniform" })
   count = rng.between(1, 30)
-  entries = per_entry((entry, n) => way.replace("N", "{n}").replace("E", entry), count)
+  entries = numbered(count, n => way.replace("N", "{n}").replace("E", "r{n + 10}"))
   uses = if rng.chance(0.6) { 1 } else { rng.between(2, 6) }
   over_lights("{row} {entries} {adds_of(count).repeat(uses)}")
 }
@@ -204,8 +200,8 @@ test "once a budget displaces nothing, no larger one takes more private register
 
 // ## Loads
 
-const loads = per_entry((entry, n) => "{entry} = load {n}")
-const tripled = per_entry((entry, _) => "{entry} = mul {entry}, 3")
+const loads = numbered(24, n => "r{n + 10} = load {n}")
+const tripled = numbered(24, n => "r{n + 10} = mul r{n + 10}, 3")
 
 // Each pixel puts its input in the word that has its number.
 const fill = "r1 = pixel; r0 = input 0; store r1, r0; wait;"
@@ -219,8 +215,7 @@ test "words of memory are summed one at a time" {
 }
 
 test "words are read again in each round of a loop that writes them first" {
-  sum = per_entry((entry, n) => "{entry} = load {n}", 8)
-    + per_entry((entry, _) => "r0 = add r0, {entry}", 8)
+  sum = numbered(8, n => "r{n + 10} = load {n}") + numbered(8, n => "r0 = add r0, r{n + 10}")
   code = "r1 = pixel; r0 = input 0; loop; store r1, r0; wait; {sum} "
     + "wait; r2 = add r2, 1; r3 = eq r2, 2; if r3; break; end; end; output r0"
   expect cost(code, 4) == (2, [])
@@ -263,7 +258,7 @@ test "a loaded index is held across a write, and its entries are read after it" 
 }
 
 test "a sum of words is held across a write, and not the words" {
-  sum = per_entry((entry, _) => "r5 = add r5, {entry}")
+  sum = numbered(24, n => "r5 = add r5, r{n + 10}")
   expect fits_freely("{fill} {loads} {sum} store r1, 50; output r5", 2)
 }
 
@@ -274,7 +269,7 @@ test "words are added up before a write, though the usual order puts that off" {
 }
 
 test "a table in memory is read at a counter's index" {
-  words = per_entry((entry, n) => "r3 = add r2, {n}; {entry} = load r3")
+  words = numbered(24, n => "r3 = add r2, {n}; r{n + 10} = load r3")
   expect fits_freely("{fill} {over_lights("{words} {adds} store r1, r0;")}", 2)
 }
 
@@ -302,7 +297,7 @@ fn private_counts(code: Str, budgets: [SharedBudget]) -> List<Size> {
 }
 
 test "an entry that's scaled by a counter or a vote is held" {
-  scale = per_entry((entry, _) => "{entry} = mul {entry}, r2")
+  scale = numbered(24, n => "r{n + 10} = mul r{n + 10}, r2")
   expect cost(over_lights("r4 = mul r2, 24; {reads} {scale} {adds}"), 4).0 == 23
   expect cost("r0 = input 0; r2 = first r0; r4 = move r2; {reads} {scale} {adds} output r0", 4).0
     == 22

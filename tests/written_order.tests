@@ -2,15 +2,15 @@
 
 import random
 import ../lockstep { Pixels, Shader, SharedBudget, analyze, lower, run }
-import ./helpers { shader_from }
-import ./look_ups { cost, per_entry }
+import ./look_ups { cost }
+import ./shader_text { numbered, shader_from }
 
 fn drawn(code: Str, budget: SharedBudget, pixels: Pixels) -> List<List<u32>> {
   run(lower(analyze(shader_from(code)), budget), pixels, []).outputs
 }
 
 test "loads that are each beside their use stay there" {
-  sum = per_entry((entry, n) => "{entry} = load {n}; r0 = add r0, {entry}")
+  sum = numbered(24, n => "r{n + 10} = load {n}; r0 = add r0, r{n + 10}")
   code = "store 0, 5; store 23, 7; r0 = input 0; {sum} r1 = input 1; store r1, 1; output r0"
   expect cost(code, 4) == (2, [])
   expect cost(code, 0).0 == 2 and cost(code, 65_536) == (1, [])
@@ -18,15 +18,15 @@ test "loads that are each beside their use stay there" {
 }
 
 test "votes are added up as they're taken" {
-  sum = per_entry((entry, _) => "{entry} = first r1; r1 = add r1, 1; r0 = add r0, {entry}")
+  sum = numbered(24, n => "r{n + 10} = first r1; r1 = add r1, 1; r0 = add r0, r{n + 10}")
   code = "r0 = input 0; r1 = input 1; {sum} output r1; output r0"
   expect cost(code, 4) == (2, [])
   expect drawn(code, 4, [[1, 2], [9, 0]]) == [[26, 325], [24, 333]]
 }
 
 test "words are read again for a sum that's written before a store" {
-  loads = per_entry((entry, n) => "{entry} = load {n}", 16)
-  adds = per_entry((entry, _) => "r0 = add r0, {entry}", 16)
+  loads = numbered(16, n => "r{n + 10} = load {n}")
+  adds = numbered(16, n => "r0 = add r0, r{n + 10}")
   code = "{loads} r0 = input 0; {adds} r1 = pixel; r2 = input 1; store r1, r2; output r0"
   (private, positions) = cost(code, 4)
   expect private <= 3 and positions.is_empty()

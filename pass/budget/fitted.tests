@@ -1,4 +1,4 @@
-import ../../tests/helpers { shader_from }
+import ../../tests/shader_text { shader_from }
 import ../analysis { analyze }
 
 test "the original, as a last resort, displaces every shared value" {

@@ -1,7 +1,8 @@
 import ../../processor/machine
-import ../../tests/helpers { shader_from, with_visible_waits }
+import ../../tests/helpers { with_visible_waits }
 import ../../tests/plain_processor { observe }
 import ../../tests/random_shaders { Trial, random_trial }
+import ../../tests/shader_text { shader_from }
 import ../analysis { analyze }
 import ../usual { lower_as_usual }
 

@@ -1,6 +1,6 @@
-import ../../tests/helpers { shader_from }
 import ../../tests/plain_processor { observe }
 import ../../tests/random_shaders { random_trial }
+import ../../tests/shader_text { shader_from }
 import ../analysis { analyze }
 
 // The proof is about the model, so this is what ties it to the shader's own instructions.
