@@ -1,7 +1,7 @@
 // A chain of causes only blames what really makes a value vary, or a wait split.
 
-import ../lockstep { Analysis, Cause, Instruction, Place, Shader, analyze, unused }
-import ./leaving_arms { folded, leaving_loop }
+import ../lockstep { Analysis, Cause, Instruction, Place, Shader, analyze }
+import ./leaving_shaders { folded, leaving_loop }
 import ./random_shaders { random_trial }
 import ./shader_text { shader_from }
 import ./tree { Statement, Ways, tree_of, ways_out }

@@ -1,10 +1,12 @@
 // Look-ups in a shader that's over its budget.
 
-import random
 import ../lockstep { Shader, SharedBudget, analyze, displaced, lower, run }
 import ../pass/lower as lowering { fit }
 import ./random_shaders { random_trial }
 import ./shader_text { numbered, shader_from }
+import ./table_shaders {
+  adds, adds_of, linked_list, over_lights, random_table, reads, stepped_table, strided_table,
+}
 
 // Setting 0 is 2, and every other setting is its own index.
 pub const settings = List.filled_by(200, index => u32(if index == 0 { 2 } else { index }))
@@ -12,10 +14,6 @@ pub const settings = List.filled_by(200, index => u32(if index == 0 { 2 } else {
 fn outputs(shader: Shader, inputs: [u32]) -> List<List<u32>> {
   run(shader, inputs.map(input => copy [input][..]), settings, max_repeats: 100).outputs
 }
-
-// A table's entries are in the registers from r10 on.
-pub const reads = numbered(24, n => "r3 = add r4, {n + 1}; r{n + 10} = uniform r3")
-pub const adds = numbered(24, n => "r0 = add r0, r{n + 10}")
 
 // The private registers that a shader takes at a budget, and the positions that are displaced.
 pub fn cost(code: Str, budget: SharedBudget) -> (Size, List<Size>) {
@@ -33,11 +31,6 @@ fn fits_freely(code: Str, budget: SharedBudget) -> Bool {
   usual.shared > budget
     and cost(code, budget) == (usual.private, [])
     and drawn(code, budget, [3, 0, 9]) == outputs(shader_from(code), [3, 0, 9])
-}
-
-fn over_lights(body: Str) -> Text {
-  "r0 = input 0; r1 = uniform 0; loop; r3 = eq r2, r1; if r3; break; end; {body} "
-    + "next; r2 = add r2, 1; end; output r0"
 }
 
 test "a loop over lights reads each light's settings where they're needed" {
@@ -110,35 +103,16 @@ test "an index can be a merge, but an entry that's merged with another value is 
 
 // ## Tables of any size
 
-fn adds_of(count: Size) -> Text { numbered(count, n => "r0 = add r0, r{n + 10}") }
-
-// A loop over lights, whose table has a base and a stride that are settings.
-fn strided_table(count: Size, uses: Size) -> Text {
-  entries = numbered(count, n => "r3 = add r4, {n + 1}; r{n + 10} = uniform r3")
-  row = "r4 = mul r2, r6; r4 = add r4, r5;"
-  "r5 = uniform 1; r6 = uniform 24; {over_lights("{row} {entries} {adds_of(count).repeat(uses)}")}"
-}
-
 test "a table whose entries are each used four times takes one private register" {
   (code, budget) = (strided_table(24, 4), each(3..30))
   expect cost(code, budget) == (1, [])
   expect drawn(code, budget, [1, 9]) == [[4897], [4905]]
 }
 
-fn stepped_table(count: Size, uses: Size = 1) -> Text {
-  entries = numbered(count, n => "r{n + 10} = uniform r4; r4 = add r4, 1")
-  over_lights("{entries} {adds_of(count).repeat(uses)}")
-}
-
 test "a table whose index is stepped takes one private register" {
   (code, budget) = (stepped_table(24), each(3..30))
   expect cost(code, budget) == (1, [])
   expect drawn(code, budget, [1, 9]) == [[1131], [1139]]
-}
-
-fn linked_list(count: Size) -> Text {
-  links = numbered(count, n => "r{n + 10} = load r4; r4 = move r{n + 10}")
-  "store 1, 9; store 9, 1; r0 = input 0; r4 = first r0; {links} {adds_of(count)} output r0"
 }
 
 test "a linked list takes one private register" {
@@ -167,19 +141,6 @@ test "those three take one private register at every size" {
       expect (count, uses, costly_budgets(strided_table(count, uses), 3)) == (count, uses, [])
     }
   }
-}
-
-// A loop over a table of any size, with one of several ways to find its rows and its entries.
-fn random_table(seed: Int) -> Text {
-  var rng = random.new(seed)
-  rows = ["mul r2, 24", "first r0", "uniform r2", "uniform 3; r4 = mul r4, r2", "load r2"]
-  row = "r4 = {rows[rng.below(rows.size)]}; {"r4 = add r4, 1;".repeat(rng.below(16))}"
-  ways = ["r3 = add r4, N; E = READ r3", "E = READ r4; r4 = add r4, 1", "E = READ r4; r4 = move E"]
-  way = ways[rng.below(ways.size)].replace("READ", if rng.chance(0.5) { "load" } else { "uniform" })
-  count = rng.between(1, 30)
-  entries = numbered(count, n => way.replace("N", "{n}").replace("E", "r{n + 10}"))
-  uses = if rng.chance(0.6) { 1 } else { rng.between(2, 6) }
-  over_lights("{row} {entries} {adds_of(count).repeat(uses)}")
 }
 
 test "once a budget displaces nothing, no larger one takes more private registers" {
@@ -215,7 +176,7 @@ test "words of memory are summed one at a time" {
 }
 
 test "words are read again in each round of a loop that writes them first" {
-  sum = numbered(8, n => "r{n + 10} = load {n}") + numbered(8, n => "r0 = add r0, r{n + 10}")
+  sum = numbered(8, n => "r{n + 10} = load {n}") + adds_of(8)
   code = "r1 = pixel; r0 = input 0; loop; store r1, r0; wait; {sum} "
     + "wait; r2 = add r2, 1; r3 = eq r2, 2; if r3; break; end; end; output r0"
   expect cost(code, 4) == (2, [])

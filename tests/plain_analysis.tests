@@ -5,7 +5,7 @@
 
 import ../pass/analysis { Place, Sharing, analyze }
 import ../processor/shader { Operand }
-import ./leaving_arms { folded }
+import ./leaving_shaders { folded }
 import ./random_shaders { random_trial }
 import ./tree { Statement, tree_of, ways_out }
 

@@ -1,9 +1,9 @@
 // Shaders whose own order suits a tight budget better than the one that puts calculations off.
 
-import random
-import ../lockstep { Pixels, Shader, SharedBudget, analyze, lower, run }
+import ../lockstep { Pixels, SharedBudget, analyze, lower, run }
 import ./look_ups { cost }
 import ./shader_text { numbered, shader_from }
+import ./table_shaders { adds_of }
 
 fn drawn(code: Str, budget: SharedBudget, pixels: Pixels) -> List<List<u32>> {
   run(lower(analyze(shader_from(code)), budget), pixels, []).outputs
@@ -26,33 +26,8 @@ test "votes are added up as they're taken" {
 
 test "words are read again for a sum that's written before a store" {
   loads = numbered(16, n => "r{n + 10} = load {n}")
-  adds = numbered(16, n => "r0 = add r0, r{n + 10}")
-  code = "{loads} r0 = input 0; {adds} r1 = pixel; r2 = input 1; store r1, r2; output r0"
+  code = "{loads} r0 = input 0; {adds_of(16)} r1 = pixel; r2 = input 1; store r1, r2; output r0"
   (private, positions) = cost(code, 4)
   expect private <= 3 and positions.is_empty()
   expect drawn(code, 4, [[1, 2], [9, 0]]) == [[1], [9]]
-}
-
-// A shader that folds shared values into a varying sum, with other work here and there that makes
-// it tempting to put the sum off.
-pub fn random_sum(seed: Int) -> Shader {
-  var rng = random.new(seed)
-  var code = "r0 = input 0; r1 = input 1; r5 = first r0;"
-  var unread = List<Text>()
-  for n in 10..rng.between(12, 40) {
-    sources = ["load {n % 4}", "first r1", "uniform {n % 8}", "load r5", "add r5, {n}", "input 2"]
-    code.add("r{n} = {sources[rng.below(sources.size)]};")
-    unread.push("r0 = {if rng.chance(0.5) { "add" } else { "xor" }} r0, r{n};")
-    if rng.chance(0.6) { code.add(replace(edit unread, []).join("")) }
-
-    others = [
-      "r1 = add r1, 1;",
-      "r2 = input 3; store r2, 1;",
-      "r2 = pixel; store r2, r1;",
-      "if r1; output r5; end;",
-    ]
-    if rng.chance(0.15) { code.add(others[rng.below(others.size)]) }
-  }
-
-  shader_from("{code} {unread.join("")} r2 = input 3; store r2, 1; output r0")
 }

@@ -4,7 +4,7 @@ import ../../processor/machine
 import ../../tests/helpers { with_visible_waits }
 import ../../tests/plain_processor { observe }
 import ../../tests/random_shaders { Trial, random_trial }
-import ../../tests/written_order { random_sum }
+import ../../tests/random_sums { random_sum }
 import ../analysis { analyze }
 import ../limits { SharedBudget, max_registers }
 import ../lower { lower }
