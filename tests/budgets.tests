@@ -1,14 +1,10 @@
 // What a budget of shared registers promises, judged through the public calls.
 
-import ../lockstep { Analysis, Shader, analyze, displaced, encode, lower, optimize, run }
-import ./helpers { with_visible_waits }
+import ../lockstep { Analysis, analyze, displaced, encode, lower, optimize, run }
+import ./helpers { fits_freely, outputs, with_visible_waits }
 import ./plain_processor { observe }
 import ./random_shaders { Trial, random_trial }
 import ./shader_text { numbered, shader_from }
-
-fn outputs(shader: Shader, inputs: [u32], uniforms: [u32] = []) -> List<List<u32>> {
-  run(shader, inputs.map(input => copy [input][..]), uniforms).outputs
-}
 
 fn read_settings(count: Size) -> Text { numbered(count, n => "r{n + 1} = uniform {n}") }
 
@@ -25,7 +21,7 @@ test "200 settings are read one at a time" {
 
   expect lower(found, 0).registers() == lockstep.RegisterCounts { private: 2, shared: 0 }
   expect displaced(found, 0) == List.filled_by(200, at => at)
-  expect outputs(lower(found, each(200, 16, 1, 0)), [1, 9], ones) == [[201], [209]]
+  expect outputs(lower(found, each(200, 16, 1, 0)), [[1], [9]], ones) == [[201], [209]]
 }
 
 test "settings are read again inside a loop, and after it" {
@@ -37,7 +33,7 @@ test "settings are read again inside a loop, and after it" {
   )
   expect lower(found).registers().shared == 42
   expect lower(found, 4).registers().private == 1 and displaced(found, 4).is_empty()
-  expect outputs(lower(found, 4), [1, 9], ones) == [[161], [169]]
+  expect outputs(lower(found, 4), [[1], [9]], ones) == [[161], [169]]
 }
 
 test "one shared register serves any number of settings that are merged with varying values" {
@@ -47,17 +43,7 @@ test "one shared register serves any number of settings that are merged with var
   )
   expect lower(found, 1).registers().private == lower(found).registers().private
   expect displaced(found, 1).is_empty()
-  expect outputs(lower(found, each(0, 1)), [0, 9], ones) == [[40], [409]]
-}
-
-// Whether a shader fits a budget at no cost to the pixels, and still draws the same.
-fn fits_freely(code: Str, budget: lockstep.SharedBudget) -> Bool {
-  found = analyze(shader_from(code))
-  settings = List.filled_by(200, n => u32(n * n + 7))
-  lower(found).registers().shared > budget
-    and displaced(found, budget).is_empty()
-    and lower(found, budget).registers().private == lower(found).registers().private
-    and outputs(lower(found, budget), [0, 9], settings) == outputs(found.shader, [0, 9], settings)
+  expect outputs(lower(found, each(0, 1)), [[0], [9]], ones) == [[40], [409]]
 }
 
 test "values that are calculated from settings are made again, in a branch and in a loop" {
@@ -117,7 +103,7 @@ test "a long chain that's read from its end isn't made again at every read" {
 
   fitted = lower(found, 8)
   expect fitted.instructions.size <= 8008 and fitted.registers().shared <= 8
-  expect outputs(fitted, [1, 9], [1]) == [[3923520913], [3923520921]]
+  expect outputs(fitted, [[1], [9]], [1]) == [[3923520913], [3923520921]]
 
   // It may take 994, but only some of the links are held, and the rest are made from those.
   expect fitted.registers().private <= 200
@@ -144,7 +130,7 @@ test "a load gives what it gave where the original had it" {
   expect lower(found, 2).registers().private == 1 and displaced(found, 2).is_empty()
   expect lower(found, 1).registers().private <= 2
   expect displaced(found, 1) is [2] | [3]
-  expect outputs(lower(found, each(0, 1, 2)), [1, 9]) == [[5, 6], [5, 6]]
+  expect outputs(lower(found, each(0, 1, 2)), [[1], [9]]) == [[5, 6], [5, 6]]
 }
 
 test "a vote gives what it gave where the original had it" {
@@ -153,7 +139,7 @@ test "a vote gives what it gave where the original had it" {
       "r0 = input 0; r1 = first r0; r2 = any r0; r3 = pixel; if r3; output r1; output r2; end"
     )
   )
-  expect outputs(lower(found, each(0, 1, 2)), [7, 0]) == [[], [7, 1]]
+  expect outputs(lower(found, each(0, 1, 2)), [[7], [0]]) == [[], [7, 1]]
 }
 
 fn refusal(code: [u8], budget: lockstep.SharedBudget) -> Text {
@@ -183,7 +169,7 @@ test "a loop's counter is displaced, and so is its merge at the start of the loo
   )
   expect lower(found, 1) == lower(found) and lower(found, 1).registers().private == 1
   expect lower(found, 0).registers().private == 2 and displaced(found, 0) == [1, 2]
-  expect outputs(lower(found, each(0, 1)), [2, 5]) == [[3], [6]]
+  expect outputs(lower(found, each(0, 1)), [[2], [5]]) == [[3], [6]]
 }
 
 test "a merge at a loop's next part is displaced at the position of the next" {
@@ -197,7 +183,7 @@ test "a merge at a loop's next part is displaced at the position of the next" {
   expect lower(found, 0).registers().private == 1 and displaced(found, 0) == [1, 7]
 
   fitted = lower(found, each(1, 0))
-  expect outputs(fitted, [0], [5]) == [[1]] and outputs(fitted, [0], [0]) == [[2]]
+  expect outputs(fitted, [[0]], [5]) == [[1]] and outputs(fitted, [[0]], [0]) == [[2]]
 }
 
 test "a shared merge that only leads to varying values can cost a private register" {
@@ -209,7 +195,7 @@ test "a shared merge that only leads to varying values can cost a private regist
   )
   expect lower(found, 2).registers().private == 2 and displaced(found, 2).is_empty()
   expect lower(found, 1).registers().private == 3 and displaced(found, 1) == [2]
-  expect outputs(lower(found, each(2, 1)), [2, 3]) == [[0, 7], [1, 7, 7]]
+  expect outputs(lower(found, each(2, 1)), [[2], [3]]) == [[0, 7], [1, 7, 7]]
 }
 
 // The budgets that are worth trying on a shader that usually takes this many shared registers.

@@ -1,8 +1,45 @@
-import ../processor/shader { Instruction, Shader, unused }
+// What several files of tests use to run a shader, and to judge what the pass makes of it.
+
+import ../lockstep {
+  Instruction, Pixels, Shader, SharedBudget, analyze, displaced, lower, run, unused,
+}
+import ./shader_text { shader_from }
 
 // Puts an output in place of each wait. A run then goes on past a split wait, and its outputs show
 // which pixels got to a wait, and when.
 pub fn with_visible_waits(shader: Shader) -> Shader {
   mark = Instruction { op: :output, operands: [:literal(0x3a17_3a17), unused, unused] }
   Shader.of(shader.instructions.map(other => if other.op is :wait { mark } else { other }))
+}
+
+// ## Running a shader
+
+// Setting 0 is 2, and every other setting is its own index.
+pub const settings = List.filled_by(200, index => u32(if index == 0 { 2 } else { index }))
+
+pub fn outputs(shader: Shader, pixels: Pixels, uniforms: [u32] = settings) -> List<List<u32>> {
+  run(shader, pixels, uniforms, max_repeats: 100).outputs
+}
+
+// ## What a shader comes to at a budget
+
+// The private registers that it takes, and the positions that are displaced.
+pub fn cost(code: Str, budget: SharedBudget) -> (Size, List<Size>) {
+  found = analyze(shader_from(code))
+  (lower(found, budget).registers().private, displaced(found, budget))
+}
+
+pub fn drawn(code: Str, budget: SharedBudget, pixels: Pixels) -> List<List<u32>> {
+  outputs(lower(analyze(shader_from(code)), budget), pixels)
+}
+
+// Whether it's over the budget, but is fitted to it at no cost to the pixels, and draws the same.
+pub fn fits_freely(code: Str, budget: SharedBudget) -> Bool {
+  found = analyze(shader_from(code))
+  (usual, fitted) = (lower(found).registers(), lower(found, budget))
+  squares = List.filled_by(200, n => u32(n * n + 7))
+  usual.shared > budget
+    and cost(code, budget) == (usual.private, [])
+    and outputs(fitted, [[3], [0], [9]]) == outputs(found.shader, [[3], [0], [9]])
+    and outputs(fitted, [[0], [9]], squares) == outputs(found.shader, [[0], [9]], squares)
 }

@@ -1,9 +1,8 @@
 // An `if` with an arm that every path leaves by a `break` or a `stop`, as in a compiled `while`.
 
 import ../lockstep { Analysis, Operand, Pixels, Place, Sharing, analyze, listing, lower, run }
-import ./helpers { with_visible_waits }
+import ./helpers { drawn, outputs, settings, with_visible_waits }
 import ./leaving_shaders { Folded, folded, leaving_loop }
-import ./look_ups { drawn, settings }
 import ./plain_processor { observe }
 import ./random_shaders { Trial, random_trial }
 import ./shader_text { shader_from }
@@ -32,7 +31,7 @@ test "a loop's counter is shared in either arm of its exit test" {
   found = analyze(shader_from("r0 = input 0; r1 = input 1; loop; {round} end; output r0"))
   expect marks_of(found, 2).keys() == [some(:shared)]
   expect lower(found).registers().private == 2
-  expect run(lower(found, each(65_536, 4, 0)), [[1, 2], [9, 0]], settings).outputs
+  expect outputs(lower(found, each(65_536, 4, 0)), [[1, 2], [9, 0]])
     == [[u32(first)], [u32(second)]]
 }
 
@@ -40,11 +39,11 @@ test "a break in the other arm from a stop is even, but not one in the other arm
   code = "r0 = input 0; loop; r3 = eq r0, r2; if r3; stop; else; r2 = add r2, 1; r3 = eq r2, 3; "
     + "if r3; break; end; end; end; output r2"
   expect analyze(shader_from(code)).sharing(:operand(13, 0)) == :shared
-  expect drawn(code, each(65_536, 1, 0), [1, 9]) == [[], [3]]
+  expect drawn(code, each(65_536, 1, 0), [[1], [9]]) == [[], [3]]
 
   uneven = code.replace("stop", "break")
   expect analyze(shader_from(uneven)).sharing(:operand(13, 0)) == :varying
-  expect drawn(uneven, each(65_536, 1, 0), [1, 9]) == [[1], [3]]
+  expect drawn(uneven, each(65_536, 1, 0), [[1], [9]]) == [[1], [3]]
 }
 
 test "a merge is shared even if no result or operand is the better for it" {
@@ -107,8 +106,7 @@ test "a shared value that's taken along by a jump outlasts the else arm, and doe
     + "next; output r2; r3 = lt 4, r2; if r3; break; end; end; output r2"
   found = analyze(shader_from(code))
   expect marks_of(found, 2).keys() == [some(:shared)]
-  expect drawn(code, each(65_536, 4, 3, 2, 1, 0), [1, 9])
-    == run(found.shader, [[1], [9]], settings).outputs
+  expect drawn(code, each(65_536, 4, 3, 2, 1, 0), [[1], [9]]) == outputs(found.shader, [[1], [9]])
 }
 
 test "loops whose pixels leave by either arm draw the same at every budget" {

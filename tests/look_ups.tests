@@ -1,42 +1,18 @@
 // Look-ups in a shader that's over its budget.
 
-import ../lockstep { Shader, SharedBudget, analyze, displaced, lower, run }
+import ../lockstep { SharedBudget, analyze, lower }
 import ../pass/lower as lowering { fit }
+import ./helpers { cost, drawn, fits_freely, outputs }
 import ./random_shaders { random_trial }
 import ./shader_text { numbered, shader_from }
 import ./table_shaders {
   adds, adds_of, linked_list, over_lights, random_table, reads, stepped_table, strided_table,
 }
 
-// Setting 0 is 2, and every other setting is its own index.
-pub const settings = List.filled_by(200, index => u32(if index == 0 { 2 } else { index }))
-
-fn outputs(shader: Shader, inputs: [u32]) -> List<List<u32>> {
-  run(shader, inputs.map(input => copy [input][..]), settings, max_repeats: 100).outputs
-}
-
-// The private registers that a shader takes at a budget, and the positions that are displaced.
-pub fn cost(code: Str, budget: SharedBudget) -> (Size, List<Size>) {
-  found = analyze(shader_from(code))
-  (lower(found, budget).registers().private, displaced(found, budget))
-}
-
-pub fn drawn(code: Str, budget: SharedBudget, inputs: [u32]) -> List<List<u32>> {
-  outputs(lower(analyze(shader_from(code)), budget), inputs)
-}
-
-// Whether a shader fits a budget at no cost to the pixels, and still draws the same.
-fn fits_freely(code: Str, budget: SharedBudget) -> Bool {
-  usual = lower(analyze(shader_from(code))).registers()
-  usual.shared > budget
-    and cost(code, budget) == (usual.private, [])
-    and drawn(code, budget, [3, 0, 9]) == outputs(shader_from(code), [3, 0, 9])
-}
-
 test "a loop over lights reads each light's settings where they're needed" {
   code = over_lights("r4 = mul r2, 24; {reads} {adds}")
   expect cost(code, 4) == (1, [])
-  expect drawn(code, each(4, 26, 0, 1, 2), [1, 9]) == [[1177], [1185]]
+  expect drawn(code, each(4, 26, 0, 1, 2), [[1], [9]]) == [[1177], [1185]]
 
   found = analyze(shader_from(code))
   expect lower(found, 26) == lower(found)
@@ -45,20 +21,20 @@ test "a loop over lights reads each light's settings where they're needed" {
 test "entries at a vote's index are read again for each use" {
   code = "r0 = input 0; r4 = first r0; {reads} {adds} {adds} output r0"
   expect cost(code, 4) == (1, [])
-  expect drawn(code, each(4, 0, 1, 2), [10, 20]) == [[1090], [1100]]
+  expect drawn(code, each(4, 0, 1, 2), [[10], [20]]) == [[1090], [1100]]
 }
 
 test "entries at a loaded index are read inside a branch" {
   code = "store 0, 5; r4 = load 0; {reads} r0 = input 0; if r0; {adds} end; output r0"
   expect cost(code, 4) == (1, [])
-  expect drawn(code, each(4, 0, 1, 2), [0, 9]) == [[0], [429]]
+  expect drawn(code, each(4, 0, 1, 2), [[0], [9]]) == [[0], [429]]
 }
 
 test "a look-up at a varying index is left as it is" {
   code = "r0 = input 0; r1 = uniform r0; r2 = load r0; output r1; output r2"
   found = analyze(shader_from(code))
   expect lower(found, 0) == lower(found) and cost(code, 0) == (2, [])
-  expect drawn(code, 0, [1, 9]) == [[1, 0], [9, 0]]
+  expect drawn(code, 0, [[1], [9]]) == [[1, 0], [9, 0]]
 }
 
 test "an entry is that of the round it was read in, even once the counter has been stepped" {
@@ -98,7 +74,7 @@ test "an index can be a merge, but an entry that's merged with another value is 
 
   merged = "r0 = input 0; r4 = first r0; if r4; {reads} end; {adds} output r0"
   expect not cost(merged, 4).1.is_empty()
-  expect drawn(merged, 4, [1, 9]) == [[325], [333]]
+  expect drawn(merged, 4, [[1], [9]]) == [[325], [333]]
 }
 
 // ## Tables of any size
@@ -106,19 +82,19 @@ test "an index can be a merge, but an entry that's merged with another value is 
 test "a table whose entries are each used four times takes one private register" {
   (code, budget) = (strided_table(24, 4), each(3..30))
   expect cost(code, budget) == (1, [])
-  expect drawn(code, budget, [1, 9]) == [[4897], [4905]]
+  expect drawn(code, budget, [[1], [9]]) == [[4897], [4905]]
 }
 
 test "a table whose index is stepped takes one private register" {
   (code, budget) = (stepped_table(24), each(3..30))
   expect cost(code, budget) == (1, [])
-  expect drawn(code, budget, [1, 9]) == [[1131], [1139]]
+  expect drawn(code, budget, [[1], [9]]) == [[1131], [1139]]
 }
 
 test "a linked list takes one private register" {
   (code, budget) = (linked_list(24), each(1..30))
   expect cost(code, budget) == (1, [])
-  expect drawn(code, budget, [1, 9]) == [[121], [129]]
+  expect drawn(code, budget, [[1], [9]]) == [[121], [129]]
 }
 
 // The budgets, from `least` up, at which a shader displaces something or takes a second register.
@@ -167,12 +143,13 @@ const tripled = numbered(24, n => "r{n + 10} = mul r{n + 10}, 3")
 // Each pixel puts its input in the word that has its number.
 const fill = "r1 = pixel; r0 = input 0; store r1, r0; wait;"
 
-fn from(first: Int, count: Size) -> List<u32> { List.filled_by(count, n => u32(first + n)) }
+// One number for each pixel, as its input or its output.
+fn from(first: Int, count: Size) -> List<List<u32>> { List.filled_by(count, n => [u32(first + n)]) }
 
 test "words of memory are summed one at a time" {
   code = "{fill} {loads} {adds} output r0"
   expect cost(code, 1) == (2, [])
-  expect drawn(code, each(1, 0), from(1, 24)).join([]) == from(301, 24)
+  expect drawn(code, each(1, 0), from(1, 24)) == from(301, 24)
 }
 
 test "words are read again in each round of a loop that writes them first" {
@@ -180,7 +157,7 @@ test "words are read again in each round of a loop that writes them first" {
   code = "r1 = pixel; r0 = input 0; loop; store r1, r0; wait; {sum} "
     + "wait; r2 = add r2, 1; r3 = eq r2, 2; if r3; break; end; end; output r0"
   expect cost(code, 4) == (2, [])
-  expect drawn(code, each(4, 0, 1, 2), from(1, 8)).join([]) == from(361, 8)
+  expect drawn(code, each(4, 0, 1, 2), from(1, 8)) == from(361, 8)
 }
 
 fn twice(body: Str) -> Text {
@@ -206,7 +183,7 @@ test "a word isn't read again once the group may have written it" {
     twice("loop; {adds} break; end; {write}"),
   )
   code = "{fill} {loads} {uses} output r0"
-  expect drawn(code, each(0, 1, 4), [3, 0, 9]) == outputs(shader_from(code), [3, 0, 9])
+  expect drawn(code, each(0, 1, 4), [[3], [0], [9]]) == outputs(shader_from(code), [[3], [0], [9]])
 }
 
 test "a word that's read after a write is held, and the others are still read again" {
@@ -248,7 +225,7 @@ test "a word that's carried out of a loop is what the last round read" {
     "loop; {loads} r2 = add r2, 1; r3 = lt r0, r2; if r3; break; end; store r1, r2; end;",
   )
   code = "{fill} {uses} {adds} output r0"
-  expect drawn(code, each(0, 1, 4), [3, 0, 9]) == outputs(shader_from(code), [3, 0, 9])
+  expect drawn(code, each(0, 1, 4), [[3], [0], [9]]) == outputs(shader_from(code), [[3], [0], [9]])
 }
 
 // ## Where README.md says that the rule of thumb stops

@@ -1,13 +1,8 @@
 // Shaders whose own order suits a tight budget better than the one that puts calculations off.
 
-import ../lockstep { Pixels, SharedBudget, analyze, lower, run }
-import ./look_ups { cost }
-import ./shader_text { numbered, shader_from }
+import ./helpers { cost, drawn }
+import ./shader_text { numbered }
 import ./table_shaders { adds_of }
-
-fn drawn(code: Str, budget: SharedBudget, pixels: Pixels) -> List<List<u32>> {
-  run(lower(analyze(shader_from(code)), budget), pixels, []).outputs
-}
 
 test "loads that are each beside their use stay there" {
   sum = numbered(24, n => "r{n + 10} = load {n}; r0 = add r0, r{n + 10}")
