@@ -1,4 +1,5 @@
 import random
+import ./tests/helpers { drawing_of }
 import ./tests/random_shaders { random_trial }
 import ./tests/shader_text { shader_from }
 
@@ -95,16 +96,13 @@ test "damaged bytecode is refused, or else optimized faithfully" {
 
     accepted += 1
 
-    before = run(decode(code), trial.pixels, trial.uniforms, 200) catch stuck {
+    before = drawing_of(decode(code), trial, 200) catch stuck {
       expect stuck is :too_many_repeats(_)
-      expect run(decode(optimized), trial.pixels, trial.uniforms, 200) fails Stuck.too_many_repeats(
-        _
-      )
+      expect drawing_of(decode(optimized), trial, 200) fails Stuck.too_many_repeats(_)
       continue
     }
 
-    after = run(decode(optimized), trial.pixels, trial.uniforms, 200)
-    expect after.outputs == before.outputs and after.memory == before.memory
+    expect drawing_of(decode(optimized), trial, 200) == before
   }
 
   expect accepted > 500

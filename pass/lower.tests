@@ -3,7 +3,7 @@ import ../processor/assembly { listing }
 import ../processor/bytecode { encode }
 import ../processor/machine
 import ../processor/shader { Instruction, Operand, RegisterCounts }
-import ../tests/helpers { with_visible_waits }
+import ../tests/helpers { drawing_of, with_visible_waits }
 import ../tests/plain_processor { observe }
 import ../tests/random_shaders { Trial, random_trial }
 import ../tests/shader_text { numbered, shader_from }
@@ -58,7 +58,7 @@ test "a lowered shader does just what the original did, before and after a split
     trial = random_trial(seed)
     (analysis, seen) = (analyze(trial.shader), observe(trial))
     shader = lower(analysis)
-    outcome = machine.run(shader, trial.pixels, trial.uniforms, 100_000) catch stuck {
+    drawing = drawing_of(shader, trial) catch stuck {
       :split_wait(at) = stuck else panic("a random shader always ends")
       stuck_count += 1
 
@@ -67,13 +67,12 @@ test "a lowered shader does just what the original did, before and after a split
       expect (seed, seen.split_waits.first()) == (seed, some(analysis.dependences.waits[rank].at))
 
       whole = observe(Trial { ..trial, shader: with_visible_waits(trial.shader) })
-      rest = machine.run(with_visible_waits(shader), trial.pixels, trial.uniforms, 100_000)
-      expect (seed, rest.outputs, rest.memory) == (seed, whole.outputs, whole.memory)
+      expect (seed, drawing_of(with_visible_waits(shader), trial)) == (seed, whole.drawing)
       continue
     }
 
     expect seen.split_waits.is_empty()
-    expect (seed, outcome.outputs, outcome.memory) == (seed, seen.outputs, seen.memory)
+    expect (seed, drawing) == (seed, seen.drawing)
   }
 
   expect stuck_count > 100

@@ -1,5 +1,4 @@
-import ../processor/machine
-import ../tests/helpers { with_visible_waits }
+import ../tests/helpers { drawing_of, with_visible_waits }
 import ../tests/plain_processor { observe }
 import ../tests/random_shaders { Trial, random_trial }
 import ./analysis { analyze }
@@ -26,8 +25,7 @@ test "every plan for making values again draws the same, and costs no private re
         remake(draft, analysis.flow, roles, reach, 100_000, 100_000) else panic("that's plenty")
       fitted = attempt(remade, analysis, max_registers) else panic("it's a small shader")
       expect (seed, fitted.shader.registers().private) == (seed, usual.private_count)
-      outcome = machine.run(fitted.shader, trial.pixels, trial.uniforms, 100_000)
-      expect (seed, outcome.outputs, outcome.memory) == (seed, seen.outputs, seen.memory)
+      expect (seed, drawing_of(fitted.shader, trial)) == (seed, seen.drawing)
     }
   }
 

@@ -1,7 +1,7 @@
 // What a budget of shared registers promises, judged through the public calls.
 
-import ../lockstep { Analysis, analyze, displaced, encode, lower, optimize, run }
-import ./helpers { fits_freely, outputs, with_visible_waits }
+import ../lockstep { Analysis, analyze, displaced, encode, lower, optimize }
+import ./helpers { drawing_of, fits_freely, outputs, with_visible_waits }
 import ./plain_processor { observe }
 import ./random_shaders { Trial, random_trial }
 import ./shader_text { numbered, shader_from }
@@ -213,9 +213,8 @@ test "at every budget, a shader draws what it did, even past a split wait" {
     found = analyze(trial.shader)
     seen = observe(Trial { ..trial, shader: with_visible_waits(trial.shader) })
     for budget in budgets_for(lower(found).registers().shared) {
-      outcome = run(with_visible_waits(lower(found, budget)), trial.pixels, trial.uniforms)
-      expect (seed, budget, outcome.outputs, outcome.memory)
-        == (seed, budget, seen.outputs, seen.memory)
+      fitted = with_visible_waits(lower(found, budget))
+      expect (seed, budget, drawing_of(fitted, trial)) == (seed, budget, seen.drawing)
     }
   }
 }

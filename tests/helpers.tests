@@ -3,6 +3,7 @@
 import ../lockstep {
   Instruction, Pixels, Shader, SharedBudget, analyze, displaced, lower, run, unused,
 }
+import ./random_shaders { Trial }
 import ./shader_text { shader_from }
 
 // Puts an output in place of each wait. A run then goes on past a split wait, and its outputs show
@@ -19,6 +20,15 @@ pub const settings = List.filled_by(200, index => u32(if index == 0 { 2 } else {
 
 pub fn outputs(shader: Shader, pixels: Pixels, uniforms: [u32] = settings) -> List<List<u32>> {
   run(shader, pixels, uniforms, max_repeats: 100).outputs
+}
+
+// All that the pass has to keep the same.
+pub data Drawing { outputs: List<List<u32>>, memory: Map<u32, u32> = Map() }
+
+// Runs a shader with a trial's pixels and settings.
+pub fn drawing_of(shader: Shader, trial: Trial, max_repeats: Size = 100_000) -> Drawing {
+  outcome = run(shader, trial.pixels, trial.uniforms, max_repeats)
+  Drawing { outputs: outcome.outputs, memory: outcome.memory }
 }
 
 // ## What a shader comes to at a budget

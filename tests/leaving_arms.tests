@@ -1,7 +1,7 @@
 // An `if` with an arm that every path leaves by a `break` or a `stop`, as in a compiled `while`.
 
-import ../lockstep { Analysis, Operand, Pixels, Place, Sharing, analyze, listing, lower, run }
-import ./helpers { drawn, outputs, settings, with_visible_waits }
+import ../lockstep { Analysis, Operand, Place, Sharing, analyze, listing, lower }
+import ./helpers { drawing_of, drawn, outputs, settings, with_visible_waits }
 import ./leaving_shaders { Folded, folded, leaving_loop }
 import ./plain_processor { observe }
 import ./random_shaders { Trial, random_trial }
@@ -88,9 +88,7 @@ test "a shader that has code opposite an arm that leaves is marked and drawn cor
     }
 
     for budget in [65_536, 3, 1] {
-      outcome = run(lower(found, budget), trial.pixels, trial.uniforms)
-      expect (seed, budget, outcome.outputs, outcome.memory)
-        == (seed, budget, seen.outputs, seen.memory)
+      expect (seed, budget, drawing_of(lower(found, budget), trial)) == (seed, budget, seen.drawing)
     }
   }
 }
@@ -113,13 +111,15 @@ test "loops whose pixels leave by either arm draw the same at every budget" {
   // If the registers vary before the loop, a shared merge often leads only to a varying one.
   start = each("", "r1 = pixel; r2 = add r1, 1; r3 = add r1, 2; r4 = add r1, 3;")
   for seed in 0..1000 {
-    found = analyze(shader_from(start + leaving_loop(seed)))
-    pixels: Pixels = List.filled_by(8, n => [u32(n)])
-    before = run(found.shader, pixels, settings)
+    trial = Trial {
+      shader: shader_from(start + leaving_loop(seed)),
+      pixels: List.filled_by(8, n => [u32(n)]),
+      uniforms: settings,
+    }
+
+    (found, before) = (analyze(trial.shader), drawing_of(trial.shader, trial))
     for budget in [65_536, 4, 2, 0] {
-      after = run(lower(found, budget), pixels, settings)
-      expect (seed, budget, after.outputs, after.memory)
-        == (seed, budget, before.outputs, before.memory)
+      expect (seed, budget, drawing_of(lower(found, budget), trial)) == (seed, budget, before)
     }
   }
 }

@@ -2,14 +2,13 @@
 // pixels really disagreed. It shares only the arithmetic with the package.
 
 import ../processor/arithmetic { calculate }
-import ../processor/machine
 import ../processor/shader { Operand }
+import ./helpers { Drawing, drawing_of }
 import ./random_shaders { Trial, random_trial }
 import ./tree { Statement, tree_of }
 
 pub data Observed {
-  outputs: List<List<u32>>,
-  memory: Map<u32, u32> = Map(),
+  drawing: Drawing,
   differing_results: Set<Int> = Set(),
   differing_operands: Set<(Int, Int)> = Set(),
   split_waits: List<Int> = [],
@@ -18,7 +17,7 @@ pub data Observed {
 pub fn observe(trial: Trial) -> Observed {
   var processor = Processor {
     trial,
-    seen: Observed { outputs: trial.pixels.map(_ => List<u32>()) },
+    seen: Observed { drawing: Drawing { outputs: trial.pixels.map(_ => List<u32>()) } },
   }
 
   _ = processor.run(tree_of(trial.shader), List.filled_by(trial.pixels.size, pixel => pixel))
@@ -87,7 +86,7 @@ fn Processor.execute(edit self, statement: Statement, active: [Int]) {
   for pixel in active {
     operands = instruction.operands.map(operand => @get(operand, pixel))
     (a, b) = (operands[0], operands[1])
-    stored = @seen.memory.get(a) else 0
+    stored = @seen.drawing.memory.get(a) else 0
     result = match instruction.op {
       :pixel => u32(pixel)
       :input => @trial.pixels[pixel].get(a) else 0
@@ -98,9 +97,9 @@ fn Processor.execute(edit self, statement: Statement, active: [Int]) {
       else => calculate(instruction.op, a, b, operands[2], @trial.uniforms) else 0
     }
 
-    if instruction.op is :output { @seen.outputs[pixel].push(a) }
-    if instruction.op is :store { @seen.memory[a] = b }
-    if instruction.op is :atomic_add { @seen.memory[a] = stored +% b }
+    if instruction.op is :output { @seen.drawing.outputs[pixel].push(a) }
+    if instruction.op is :store { @seen.drawing.memory[a] = b }
+    if instruction.op is :atomic_add { @seen.drawing.memory[a] = stored +% b }
     if instruction.target is :private(number) { @registers[(pixel, number)] = result }
     results.push(result)
   }
@@ -122,12 +121,12 @@ test "the simulator agrees with the plain processor" {
   for seed in 0..500 {
     trial = random_trial(seed)
     seen = observe(trial)
-    outcome = machine.run(trial.shader, trial.pixels, trial.uniforms, 100_000) catch stuck {
+    drawing = drawing_of(trial.shader, trial) catch stuck {
       expect stuck is :split_wait(at) and seen.split_waits.first() == at
       continue
     }
 
     expect seen.split_waits.is_empty()
-    expect outcome.outputs == seen.outputs and outcome.memory == seen.memory
+    expect drawing == seen.drawing
   }
 }

@@ -1,5 +1,4 @@
-import ../../processor/machine
-import ../../tests/helpers { with_visible_waits }
+import ../../tests/helpers { drawing_of, with_visible_waits }
 import ../../tests/plain_processor { observe }
 import ../../tests/random_shaders { Trial, random_trial }
 import ../../tests/shader_text { shader_from }
@@ -16,8 +15,7 @@ test "renaming the extra registers keeps what a shader draws, in at most P + K +
       fitted = with_extras_renamed(usual, analysis.flow, budget) else panic("they can be named")
       RegisterCounts { private, shared } = fitted.shader.registers()
       expect shared <= budget and private <= usual.private_count + usual.shared.count - budget + 1
-      outcome = machine.run(fitted.shader, trial.pixels, trial.uniforms, 100_000)
-      expect (seed, outcome.outputs, outcome.memory) == (seed, seen.outputs, seen.memory)
+      expect (seed, drawing_of(fitted.shader, trial)) == (seed, seen.drawing)
     }
   }
 }

@@ -1,7 +1,6 @@
 import fnv
 import ../../processor/bytecode { encode }
-import ../../processor/machine
-import ../../tests/helpers { with_visible_waits }
+import ../../tests/helpers { drawing_of, with_visible_waits }
 import ../../tests/plain_processor { observe }
 import ../../tests/random_shaders { Trial, random_trial }
 import ../../tests/random_sums { random_sum }
@@ -47,8 +46,7 @@ test "putting work off never costs a private register, and either order draws th
       fitted = lower(analysis, budget)
       excess = max(fitted.registers().private - private_without_delay(analysis, budget), 0)
       expect (seed, budget, excess) == (seed, budget, 0)
-      outcome = machine.run(fitted, trial.pixels, trial.uniforms, 100_000)
-      expect (seed, outcome.outputs, outcome.memory) == (seed, seen.outputs, seen.memory)
+      expect (seed, drawing_of(fitted, trial)) == (seed, seen.drawing)
     }
   }
 }
@@ -65,8 +63,7 @@ test "with little memory for steps, or none, there's still a result that draws t
     max_steps = usual.draft.ssa.steps.items.size * (seed % 7) / 4
     fitted = best_of_both_orders(analysis, usual, Limits { ..limits, max_steps })
     if fitted.shader != lower(analysis, budget) { cut_count += 1 }
-    outcome = machine.run(fitted.shader, trial.pixels, trial.uniforms, 100_000)
-    expect (seed, outcome.outputs, outcome.memory) == (seed, seen.outputs, seen.memory)
+    expect (seed, drawing_of(fitted.shader, trial)) == (seed, seen.drawing)
   }
 
   expect cut_count >= 100

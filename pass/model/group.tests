@@ -1,3 +1,4 @@
+import ../../tests/helpers { Drawing }
 import ../../tests/plain_processor { observe }
 import ../../tests/random_shaders { random_trial }
 import ../../tests/shader_text { shader_from }
@@ -9,7 +10,8 @@ test "the model draws, differs and hangs just as the plain processor does" {
     trial = random_trial(seed)
     (analysis, seen) = (analyze(trial.shader), observe(trial))
     ran = run(analysis, trial.pixels, trial.uniforms, 1_000_000)
-    expect (seed, ran.world.outputs, ran.world.memory) == (seed, seen.outputs, seen.memory)
+    drawing = Drawing { outputs: ran.world.outputs, memory: ran.world.memory }
+    expect (seed, drawing) == (seed, seen.drawing)
     expect (seed, ran.split_waits.map(at => Int(at))) == (seed, seen.split_waits)
 
     differing = Set.of(ran.differing)
