@@ -1,3 +1,4 @@
+import ../tests/helpers { places_at }
 import ../tests/plain_processor { observe }
 import ../tests/random_shaders { random_trial }
 import ../tests/shader_text { shader_from }
@@ -178,7 +179,7 @@ test "every varying value has a true chain of causes, and no other has one" {
   for seed in 0..300 {
     analysis = analyze(random_trial(seed).shader)
     for at in 0..analysis.shader.instructions.size {
-      for place in [Place.result(at), :operand(at, 0), :operand(at, 1), :operand(at, 2)] {
+      for place in places_at(at) {
         causes = analysis.causes(place)
         expect causes.is_empty() == (analysis.sharing(place) != :varying)
         if not causes.is_empty() { expect_true_chain(analysis, causes) }

@@ -1,4 +1,4 @@
-import ../processor/assembly { listing }
+import ../tests/helpers { one_line }
 import ../tests/random_shaders { random_trial }
 import ../tests/shader_text { shader_from }
 import ./analysis { analyze }
@@ -7,7 +7,7 @@ import ./lower { fit }
 // The result at a budget, and then the displaced positions.
 fn fitted(code: Str, budget: SharedBudget) -> Text {
   result = fit(analyze(shader_from(code)), budget)
-  "{listing(result.shader).lines().map(line => line.trim()).join("; ")} {result.displaced.list()}"
+  "{one_line(result.shader)} {result.displaced.list()}"
 }
 
 test "a value is only displaced from where it's crowded" {

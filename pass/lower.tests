@@ -1,18 +1,15 @@
 import fnv
-import ../processor/assembly { listing }
 import ../processor/bytecode { encode }
 import ../processor/machine
 import ../processor/shader { Instruction, Operand, RegisterCounts }
-import ../tests/helpers { drawing_of, with_visible_waits }
+import ../tests/helpers { drawing_of, one_line, with_visible_waits }
 import ../tests/plain_processor { observe }
 import ../tests/random_shaders { Trial, random_trial }
 import ../tests/shader_text { numbered, shader_from }
 import ../tests/unruly_shaders { unruly_shader }
 import ./analysis { analyze }
 
-fn lowered(code: Str) -> Text {
-  listing(lower(analyze(shader_from(code)))).lines().map(line => line.trim()).join("; ")
-}
+fn lowered(code: Str) -> Text { one_line(lower(analyze(shader_from(code)))) }
 
 test "shared values move to the shared unit" {
   expect lowered("r0 = uniform 0; r1 = mul r0, r0; r2 = pixel; r3 = add r1, r2; output r3")

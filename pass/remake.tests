@@ -1,10 +1,9 @@
-import ../tests/helpers { drawing_of, with_visible_waits }
+import ../tests/helpers { drawing_of, no_budget, with_visible_waits }
 import ../tests/plain_processor { observe }
 import ../tests/random_shaders { Trial, random_trial }
 import ./analysis { analyze }
 import ./budget/fitted { attempt }
 import ./carried { without_carrying_merges }
-import ./limits { max_registers }
 import ./roles { Scope, roles_for }
 import ./usual { lower_as_usual }
 
@@ -23,7 +22,7 @@ test "every plan for making values again draws the same, and costs no private re
     for reach in choices {
       remade =
         remake(draft, analysis.flow, roles, reach, 100_000, 100_000) else panic("that's plenty")
-      fitted = attempt(remade, analysis, max_registers) else panic("it's a small shader")
+      fitted = attempt(remade, analysis, no_budget) else panic("it's a small shader")
       expect (seed, fitted.shader.registers().private) == (seed, usual.private_count)
       expect (seed, drawing_of(fitted.shader, trial)) == (seed, seen.drawing)
     }

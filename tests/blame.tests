@@ -1,6 +1,7 @@
 // A chain of causes only blames what really makes a value vary, or a wait split.
 
 import ../lockstep { Analysis, Cause, Instruction, Place, Shader, analyze }
+import ./helpers { places_at }
 import ./leaving_shaders { folded, leaving_loop }
 import ./random_shaders { random_trial }
 import ./shader_text { shader_from }
@@ -101,8 +102,7 @@ fn chain_of(found: Analysis, subject: Subject) -> List<Cause> {
 fn all_chains(found: Analysis) -> Map<Subject, List<Cause>> {
   var chains = Map<Subject, List<Cause>>()
   for at in 0..found.shader.instructions.size {
-    places = [Place.result(at), :operand(at, 0), :operand(at, 1), :operand(at, 2)]
-    for subject in places.map(place => Subject.value(place)) + [Subject.wait(at)] {
+    for subject in places_at(at).map(place => Subject.value(place)) + [Subject.wait(at)] {
       chain = chain_of(found, subject)
       if not chain.is_empty() { chains[subject] = chain }
     }

@@ -1,7 +1,7 @@
 // What a budget of shared registers promises, judged through the public calls.
 
 import ../lockstep { Analysis, analyze, displaced, encode, lower, optimize }
-import ./helpers { drawing_of, fits_freely, outputs, with_visible_waits }
+import ./helpers { drawing_of, fits_freely, no_budget, outputs, with_visible_waits }
 import ./plain_processor { observe }
 import ./random_shaders { Trial, random_trial }
 import ./shader_text { numbered, shader_from }
@@ -154,7 +154,7 @@ test "a budget doesn't change which waits are flagged" {
   expect displaced(analyze(shader_from(source)), 0) == [0]
 
   split = encode(shader_from(source.replace("uniform", "input")))
-  expect refusal(split, each(0, 1, 65_536)).lines() == [
+  expect refusal(split, each(0, 1, no_budget)).lines() == [
     "only part of the group may reach the waits at [2]. For the first:",
     "   1  if r0                    splits the group",
     "   0  r0 = input 0             gives each pixel its own result",

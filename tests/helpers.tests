@@ -1,10 +1,23 @@
 // What several files of tests use to run a shader, and to judge what the pass makes of it.
 
 import ../lockstep {
-  Instruction, Pixels, Shader, SharedBudget, analyze, displaced, lower, run, unused,
+  Instruction, Pixels, Place, Shader, SharedBudget, analyze, displaced, listing, lower, run, unused,
 }
 import ./random_shaders { Trial }
 import ./shader_text { shader_from }
+
+// The largest budget, which is every shared register that bytecode can name.
+pub const no_budget: SharedBudget = 65_536
+
+// Lists a shader as `shader_from` reads it.
+pub fn one_line(shader: Shader) -> Text {
+  listing(shader).lines().map(line => line.trim()).join("; ")
+}
+
+// Each place at which an instruction may make or read a value.
+pub fn places_at(at: Int) -> List<Place> {
+  [:result(at), :operand(at, 0), :operand(at, 1), :operand(at, 2)]
+}
 
 // Puts an output in place of each wait. A run then goes on past a split wait, and its outputs show
 // which pixels got to a wait, and when.

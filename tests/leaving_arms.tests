@@ -1,7 +1,9 @@
 // An `if` with an arm that every path leaves by a `break` or a `stop`, as in a compiled `while`.
 
-import ../lockstep { Analysis, Operand, Place, Sharing, analyze, listing, lower }
-import ./helpers { drawing_of, drawn, outputs, settings, with_visible_waits }
+import ../lockstep { Analysis, Operand, Sharing, analyze, lower }
+import ./helpers {
+  drawing_of, drawn, no_budget, one_line, outputs, places_at, settings, with_visible_waits,
+}
 import ./leaving_shaders { Folded, folded, leaving_loop }
 import ./plain_processor { observe }
 import ./random_shaders { Trial, random_trial }
@@ -31,7 +33,7 @@ test "a loop's counter is shared in either arm of its exit test" {
   found = analyze(shader_from("r0 = input 0; r1 = input 1; loop; {round} end; output r0"))
   expect marks_of(found, 2).keys() == [some(:shared)]
   expect lower(found).registers().private == 2
-  expect outputs(lower(found, each(65_536, 4, 0)), [[1, 2], [9, 0]])
+  expect outputs(lower(found, each(no_budget, 4, 0)), [[1, 2], [9, 0]])
     == [[u32(first)], [u32(second)]]
 }
 
@@ -39,11 +41,11 @@ test "a break in the other arm from a stop is even, but not one in the other arm
   code = "r0 = input 0; loop; r3 = eq r0, r2; if r3; stop; else; r2 = add r2, 1; r3 = eq r2, 3; "
     + "if r3; break; end; end; end; output r2"
   expect analyze(shader_from(code)).sharing(:operand(13, 0)) == :shared
-  expect drawn(code, each(65_536, 1, 0), [[1], [9]]) == [[], [3]]
+  expect drawn(code, each(no_budget, 1, 0), [[1], [9]]) == [[], [3]]
 
   uneven = code.replace("stop", "break")
   expect analyze(shader_from(uneven)).sharing(:operand(13, 0)) == :varying
-  expect drawn(uneven, each(65_536, 1, 0), [[1], [9]]) == [[1], [3]]
+  expect drawn(uneven, each(no_budget, 1, 0), [[1], [9]]) == [[1], [3]]
 }
 
 test "a merge is shared even if no result or operand is the better for it" {
@@ -51,7 +53,7 @@ test "a merge is shared even if no result or operand is the better for it" {
   // anyway.
   round = "output r1; if r0; break; else; if r2; r1 = move 1; continue; end; r1 = move 2; end;"
   found = analyze(shader_from("r0 = input 0; r1 = pixel; r2 = uniform 1; loop; {round} end"))
-  expect listing(lower(found)).lines().map(line => line.trim()).join("; ")
+  expect one_line(lower(found))
     == "s0 = uniform 1; r0 = pixel; loop; output r0; r0 = input 0; if r0; break; else; "
       + "if s0; s1 = move 1; continue; end; end; s1 = move 2; next; r0 = move s1; end"
 }
@@ -59,9 +61,7 @@ test "a merge is shared even if no result or operand is the better for it" {
 // ## Moving code into the other arm
 
 fn marks_at(found: Analysis, at: Int) -> List<Sharing?> {
-  [Place.result(at), :operand(at, 0), :operand(at, 1), :operand(at, 2)].map(
-    place => found.sharing(place)
-  )
+  places_at(at).map(place => found.sharing(place))
 }
 
 test "what's shared after an if is also shared opposite an arm that always leaves" {
@@ -87,7 +87,7 @@ test "a shader that has code opposite an arm that leaves is marked and drawn cor
       expect (seed, found.sharing(:operand(at, i))) == (seed, some(:varying))
     }
 
-    for budget in [65_536, 3, 1] {
+    for budget in [no_budget, 3, 1] {
       expect (seed, budget, drawing_of(lower(found, budget), trial)) == (seed, budget, seen.drawing)
     }
   }
@@ -104,7 +104,8 @@ test "a shared value that's taken along by a jump outlasts the else arm, and doe
     + "next; output r2; r3 = lt 4, r2; if r3; break; end; end; output r2"
   found = analyze(shader_from(code))
   expect marks_of(found, 2).keys() == [some(:shared)]
-  expect drawn(code, each(65_536, 4, 3, 2, 1, 0), [[1], [9]]) == outputs(found.shader, [[1], [9]])
+  expect drawn(code, each(no_budget, 4, 3, 2, 1, 0), [[1], [9]])
+    == outputs(found.shader, [[1], [9]])
 }
 
 test "loops whose pixels leave by either arm draw the same at every budget" {
@@ -118,7 +119,7 @@ test "loops whose pixels leave by either arm draw the same at every budget" {
     }
 
     (found, before) = (analyze(trial.shader), drawing_of(trial.shader, trial))
-    for budget in [65_536, 4, 2, 0] {
+    for budget in [no_budget, 4, 2, 0] {
       expect (seed, budget, drawing_of(lower(found, budget), trial)) == (seed, budget, before)
     }
   }

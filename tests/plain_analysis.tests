@@ -5,6 +5,7 @@
 
 import ../pass/analysis { Place, Sharing, analyze }
 import ../processor/shader { Operand }
+import ./helpers { places_at }
 import ./leaving_shaders { folded }
 import ./random_shaders { random_trial }
 import ./tree { Statement, tree_of, ways_out }
@@ -186,7 +187,7 @@ test "the analysis gives exactly the plain version's marks" {
 
     analysis = analyze(shader)
     for at in 0..shader.instructions.size {
-      for place in [Place.result(at), :operand(at, 0), :operand(at, 1), :operand(at, 2)] {
+      for place in places_at(at) {
         expect (seed, place, analysis.sharing(place)) == (seed, place, marks.places.get(place))
       }
     }

@@ -1,6 +1,6 @@
 // Shaders whose own order suits a tight budget better than the one that puts calculations off.
 
-import ./helpers { cost, drawn }
+import ./helpers { cost, drawn, no_budget }
 import ./shader_text { numbered }
 import ./table_shaders { adds_of }
 
@@ -8,8 +8,8 @@ test "loads that are each beside their use stay there" {
   sum = numbered(24, n => "r{n + 10} = load {n}; r0 = add r0, r{n + 10}")
   code = "store 0, 5; store 23, 7; r0 = input 0; {sum} r1 = input 1; store r1, 1; output r0"
   expect cost(code, 4) == (2, [])
-  expect cost(code, 0).0 == 2 and cost(code, 65_536) == (1, [])
-  expect drawn(code, each(0, 4, 65_536), [[1, 0], [9, 23]]) == [[13], [21]]
+  expect cost(code, 0).0 == 2 and cost(code, no_budget) == (1, [])
+  expect drawn(code, each(0, 4, no_budget), [[1, 0], [9, 23]]) == [[13], [21]]
 }
 
 test "votes are added up as they're taken" {

@@ -1,11 +1,11 @@
 import fnv
 import ../../processor/bytecode { encode }
-import ../../tests/helpers { drawing_of, with_visible_waits }
+import ../../tests/helpers { drawing_of, no_budget, with_visible_waits }
 import ../../tests/plain_processor { observe }
 import ../../tests/random_shaders { Trial, random_trial }
 import ../../tests/random_sums { random_sum }
 import ../analysis { analyze }
-import ../limits { SharedBudget, max_registers }
+import ../limits { SharedBudget }
 import ../lower { lower }
 
 // The digests leave out this seed, whose marks are better than when the results were pinned.
@@ -42,7 +42,7 @@ test "putting work off never costs a private register, and either order draws th
     plain = random_trial(seed, has_tables: seed % 4 == 0)
     trial = Trial { ..plain, shader: if seed % 2 == 0 { plain.shader } else { random_sum(seed) } }
     (analysis, seen) = (analyze(trial.shader), observe(trial))
-    for budget in [0, 1, 2, 4, 8, max_registers] {
+    for budget in [0, 1, 2, 4, 8, no_budget] {
       fitted = lower(analysis, budget)
       excess = max(fitted.registers().private - private_without_delay(analysis, budget), 0)
       expect (seed, budget, excess) == (seed, budget, 0)
