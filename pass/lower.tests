@@ -89,7 +89,7 @@ test "samples that are all taken first and then summed are taken one at a time" 
   expect private_count("r0 = atomic_add 0, 1; r1 = atomic_add 1, 1; {samples} {sum} output r3") == 4
 }
 
-// Each level keeps a shared value for its else arm. Listing those for each block once took 24 GB.
+// Each level keeps a shared value for its else arm. Listing those for each block would take 24 GB.
 test "deeply nested branches are lowered without running out of memory" {
   code = "r1 = pixel; {"if r1; r0 = add r0, 1;".repeat(60_000)} {"end;".repeat(60_000)} output r0"
   expect lower(analyze(shader_from(code))).registers().private == 1
@@ -133,24 +133,14 @@ test "the first order is kept if putting work off would keep too much live" {
   expect lower(analyze(shader, 30)).registers().private == 3
 }
 
-// The digests leave out these seeds, whose marks are better than when the results were pinned.
-const remarked_random_seed = 180
-const remarked_unruly_seeds = [785, 793, 825]
-
-// These are the results from before the pass had a budget. A change that's meant to improve the
-// usual result has to take new digests.
-test "the usual results are what they were, byte for byte" {
+// These digests catch any change to the usual result. One that's meant has to take new ones.
+test "the usual results of random shaders are pinned, byte for byte" {
   var random_code = List<u8>(), unruly_code = List<u8>()
   for seed in 0..1000 {
-    if seed != remarked_random_seed {
-      random_code.extend(encode(lower(analyze(random_trial(seed).shader))))
-    }
-
-    if not remarked_unruly_seeds.has(seed) {
-      unruly_code.extend(encode(lower(analyze(unruly_shader(seed)))))
-    }
+    random_code.extend(encode(lower(analyze(random_trial(seed).shader))))
+    unruly_code.extend(encode(lower(analyze(unruly_shader(seed)))))
   }
 
-  expect fnv.hash_32(random_code) == 4003425033
-  expect fnv.hash_32(unruly_code) == 4272661840
+  expect fnv.hash_32(random_code) == 887014363
+  expect fnv.hash_32(unruly_code) == 3143588311
 }

@@ -108,7 +108,7 @@ fn costly_budgets(code: Str, least: SharedBudget) -> List<SharedBudget> {
   })
 }
 
-test "those three take one private register at every size" {
+test "a stepped table, a linked list and a strided table take one private register, up to size 64" {
   set_time_limit(120s)
   for count in 1..=64 {
     expect (count, costly_budgets(stepped_table(count), 3)) == (count, [])

@@ -8,15 +8,12 @@ import ../analysis { analyze }
 import ../limits { SharedBudget }
 import ../lower { lower }
 
-// The digests leave out this seed, whose marks are better than when the results were pinned.
-const remarked_random_seed = 180
-
-// The digests were taken before look-ups were read again.
-test "the results that only make settings again are what they were, byte for byte" {
-  (has_tables, digest) = each((false, 4128941892), (true, 1372786232))
+// Reading look-ups again is proved to do no worse than these results, so they mustn't get worse
+// unnoticed. A change that's meant to improve them has to take new digests.
+test "the results that only make settings again are pinned, byte for byte" {
+  (has_tables, digest) = each((false, 1718526237), (true, 1372786232))
   var code = List<u8>()
   for seed in 0..500 {
-    if seed == remarked_random_seed and not has_tables { continue }
     analysis = analyze(random_trial(seed, has_tables).shader)
     usual = lower_as_usual(analysis)
     for budget in 0..min(usual.shared.count, 5) {
