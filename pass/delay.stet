@@ -10,6 +10,7 @@ part proofs/delay
 
 import ./flow { Flow }
 import ./limits { PassBug, TooLarge }
+import ./moving { Room, Timing, whole_register }
 import ./registers { Bank, are_banks_for }
 import ./rows { Rows }
 import ./ssa { Ssa, Step, Value, is_repeat }
@@ -62,14 +63,6 @@ pub fn delay(ssa: Ssa, flow: Flow, edit banks: List<Bank>) -> Ssa fails PassBug 
   // The merges are only copied once the plans are gone, which lowers the peak of memory.
   Ssa { ..delayed, steps, merges: ssa.merges }
 }
-
-// The room that a register takes, in units that can be split among a value's readers.
-const whole_register = 1 << 16
-
-type Room = u32 where it <= whole_register
-
-// When a value's step runs.
-type Timing = in_place | at_each_use | at_first_use
 
 // `step` and `block` say where a value is made. `room` is what has to be kept if it's put off.
 type Plan {

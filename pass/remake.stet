@@ -10,6 +10,7 @@ part remake_plans, proofs/remake
 
 import ./flow { Flow }
 import ./limits { TooLarge, table_number }
+import ./moving { Timing }
 import ./registers { Bank, Draft }
 import ./roles { Role }
 import ./ssa { Ssa, Step, Value, is_repeat, zero }

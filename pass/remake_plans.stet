@@ -2,9 +2,6 @@
 
 part of remake
 
-// When a value's step runs. Unless that's at each use, the value is then held.
-type Timing = in_place | at_first_use | at_each_use
-
 // A value that reads its operands twice over can cost exponentially many steps, so costs stop at
 // one that's too much for any shader.
 const cost_bits = 30

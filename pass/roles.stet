@@ -10,6 +10,7 @@ must not panic
 import ./allocate { shared_releases, start_time }
 import ./flow { Flow }
 import ./limits { TooLarge }
+import ./moving { whole_register }
 import ./registers { Bank, Draft }
 import ./ssa { Step, is_repeat }
 
@@ -83,6 +84,8 @@ fn roles_for_look_ups(draft: Draft, flow: Flow) -> List<Role> fails TooLarge {
       room += rooms[input] / max(reads[input], 1)
     }
 
+    // A value that's made later keeps the held values that it comes from for longer. Each of those
+    // is charged to its readers equally, and the value stays if they'd take more room than it does.
     if room > whole_register or (reads_held and not is_entry) { continue }
 
     // It's better to hold one index across a write than all the entries that it leads to.
@@ -101,10 +104,6 @@ fn roles_for_look_ups(draft: Draft, flow: Flow) -> List<Role> fails TooLarge {
 
   roles
 }
-
-// A value that's made later keeps the held values that it comes from for longer. Each of those is
-// charged to its readers equally, and the value stays if they'd take more room than it does itself.
-const whole_register = 1 << 16
 
 pub fn is_shared_look_up(step: Step, banks: [Bank]) -> Bool {
   proved require step.result < banks.size
