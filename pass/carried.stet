@@ -1,8 +1,8 @@
-// Finds the settings that a merge only passes on, so that they can be made again too.
+// Finds the merges that only pass on a source, such as a setting, so that it can be made again too.
 //
 // A register that a loop writes always gets a merge after it. If that's shared, and every path
 // brings the same setting, then its readers can read the setting itself. The same goes for a value
-// that's calculated from settings, and for other look-ups: the pixels all get to a shared merge at
+// that's calculated from sources, and for other look-ups: the pixels all get to a shared merge at
 // once, so no later round has changed an index. Writes to memory are left to `roles`.
 
 must not panic
@@ -20,7 +20,7 @@ pub fn without_carrying_merges(draft: Draft, flow: Flow, scope: Scope) -> Draft 
   claim if succeeds { result.fits(flow) }
 
   Draft { ssa, banks, .. } = draft
-  var is_from_entries = banks.map(bank => bank is :literal)
+  var is_from_sources = banks.map(bank => bank is :literal)
   var originals = List.filled_by(banks.size, value => u32(value))
   var direct = draft.without_steps()
   for block in 0..flow.blocks.size {
@@ -32,7 +32,7 @@ pub fn without_carrying_merges(draft: Draft, flow: Flow, scope: Scope) -> Draft 
 
       first = originals[ssa.inputs(merge)[0]]
       if banks[merge.result] is :shared
-          and is_from_entries[first]
+          and is_from_sources[first]
           and ssa.inputs(merge).all(input => originals[input] == first) {
         originals[merge.result] = first
       }
@@ -45,9 +45,9 @@ pub fn without_carrying_merges(draft: Draft, flow: Flow, scope: Scope) -> Draft 
       changed = Step { ..step, operands: [originals[a], originals[b], originals[c]] }
       direct.ssa.steps.push(changed)
       if scope is :look_ups and is_shared_look_up(step, banks) {
-        is_from_entries[step.result] = true
+        is_from_sources[step.result] = true
       } else if step.op.kind is :calculation {
-        is_from_entries[step.result] = changed.inputs().all(input => is_from_entries[input])
+        is_from_sources[step.result] = changed.inputs().all(input => is_from_sources[input])
       }
     }
 

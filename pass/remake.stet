@@ -1,5 +1,10 @@
 // Makes settings and other look-ups, and values that are calculated from them, where they're read,
-// so that they needn't be held in between. `roles` says which values can move.
+// so that they needn't be held in between. It's the last of four stages:
+//
+// 1. `carried` takes out the merges that only pass such a value on.
+// 2. `roles` says which values can move.
+// 3. remake_plans.stet lists the reaches to try, and plans when each value is made for one of them.
+// 4. `remake` writes the steps for that plan.
 //
 // That only adds steps for the shared unit. The pixels' steps keep their order, so it never costs a
 // private register.
@@ -16,15 +21,15 @@ import ./roles { Role }
 import ./ssa { Ssa, Step, Value, is_repeat, zero }
 
 // The values keep their numbers, and each making of one that isn't held gets a new number. Returns
-// none if more than `max_operands` operands would have to be made, or there's no room for the
-// steps.
+// none if more than `max_operands` operands would have to be made, or the draft would have more
+// than `max_steps` steps.
 pub fn remake(
   draft: Draft,
   flow: Flow,
   roles: [Role],
   reach: Reach,
   max_operands: Size,
-  room: Int,
+  max_steps: Int,
 ) -> Draft? fails TooLarge {
   proved require draft.fits(flow) and roles.size == draft.banks.size
   claim never panics
@@ -36,36 +41,38 @@ pub fn remake(
   var remaker = Remaker {
     latest: List.filled(plans.size, Making {}),
     plans,
-    steps_left: max_operands,
-    room,
+    operands_left: max_operands,
+    max_steps,
     draft: draft.without_steps(),
   }
 
   for block in 0..flow.blocks.size {
     invariant remaker.is_sound(ssa, flow) and remaker.draft.ssa.steps.count() == block
 
-    remaker.add_block(ssa, flow, block) catch OutOfSteps(_) { return none }
+    remaker.add_block(ssa, flow, block) catch OverLimit(_) { return none }
   }
 
   remaker.draft
 }
 
-data OutOfSteps {}
+// The work has gone past `max_operands` or `max_steps`.
+data OverLimit {}
 
 // The number that a value got when it was made, and how many steps there were after that.
 type Making { value: Value = zero, time: Size = 0 }
 
-// `waiting` is a stack of steps, each of which reads the result of the one above it.
+// `operands_left` counts down from `max_operands`. `waiting` is a stack of steps, each of which
+// reads the result of the one above it.
 type Remaker {
   plans: List<Plan>,
-  steps_left: Size,
-  room: Int,
+  operands_left: Size,
+  max_steps: Int,
   latest: List<Making>,
   draft: Draft,
   waiting: List<Step> = [],
 }
 
-fn Remaker.add_block(edit self, ssa: Ssa, flow: Flow, block: Int) fails OutOfSteps | TooLarge {
+fn Remaker.add_block(edit self, ssa: Ssa, flow: Flow, block: Int) fails OverLimit | TooLarge {
   proved require @is_sound(ssa, flow) and 0 <= block < flow.blocks.size
   claim if succeeds {
     @is_sound(ssa, flow) and @draft.ssa.steps.count() == old @draft.ssa.steps.count() + 1
@@ -86,7 +93,7 @@ fn Remaker.add_block(edit self, ssa: Ssa, flow: Flow, block: Int) fails OutOfSte
 
 // A value that's only made once can't wait past the end of its block, since later reads may be on
 // different paths.
-fn Remaker.add_overdue(edit self, ssa: Ssa, flow: Flow, block: Int) fails OutOfSteps | TooLarge {
+fn Remaker.add_overdue(edit self, ssa: Ssa, flow: Flow, block: Int) fails OverLimit | TooLarge {
   proved require @is_sound(ssa, flow) and 0 <= block < flow.blocks.size
   claim if succeeds { @goes_on(old self, ssa, flow) }
 
@@ -98,7 +105,7 @@ fn Remaker.add_overdue(edit self, ssa: Ssa, flow: Flow, block: Int) fails OutOfS
 // Makes the inputs that a block brings to the merges of one bank. Each one for a private merge is
 // moved to the pixels at once, so that a single shared register can serve them all.
 fn Remaker.hand_over(edit self, ssa: Ssa, flow: Flow, block: Int, bank: Bank)
-    fails OutOfSteps | TooLarge {
+    fails OverLimit | TooLarge {
   proved require @is_sound(ssa, flow) and 0 <= block < flow.blocks.size
   claim if succeeds { @goes_on(old self, ssa, flow) }
 
@@ -118,7 +125,7 @@ fn Remaker.hand_over(edit self, ssa: Ssa, flow: Flow, block: Int, bank: Bank)
 }
 
 // Adds a step, after the steps for whatever it reads that has to be made.
-fn Remaker.add(edit self, step: Step, ssa: Ssa, flow: Flow) fails OutOfSteps | TooLarge {
+fn Remaker.add(edit self, step: Step, ssa: Ssa, flow: Flow) fails OverLimit | TooLarge {
   proved require @is_sound(ssa, flow) and ssa.is_sound_step(step, flow)
   claim if succeeds { @goes_on(old self, ssa, flow) }
 
@@ -126,9 +133,9 @@ fn Remaker.add(edit self, step: Step, ssa: Ssa, flow: Flow) fails OutOfSteps | T
   @waiting.push(step)
   while @waiting.pop() is some(top) {
     invariant @goes_on(old self, ssa, flow)
-    decreases (@steps_left, @waiting.size)
+    decreases (@operands_left, @waiting.size)
 
-    if @time() >= @room { fail OutOfSteps {} }
+    if @time() >= @max_steps { fail OverLimit {} }
     [a, b, c] = top.operands
     next = Step { ..top, operands: [@at_hand(a, start), @at_hand(b, start), @at_hand(c, start)] }
     missing = @first_to_make(next) else {
@@ -136,7 +143,7 @@ fn Remaker.add(edit self, step: Step, ssa: Ssa, flow: Flow) fails OutOfSteps | T
       continue
     }
 
-    @steps_left = Size.of(@steps_left - 1) else fail OutOfSteps {}
+    @operands_left = Size.of(@operands_left - 1) else fail OverLimit {}
     @waiting.push(next)
     @waiting.push(ssa.steps.items[@plans[missing].step])
   }
@@ -167,7 +174,7 @@ fn Remaker.first_to_make(self, step: Step) -> Value? {
   for input in step.inputs() {
     plan = @plans.get(input) else continue
     if plan.timing is :in_place { continue }
-    if not (first is some(other) and @plans[other].need >= plan.need) { first = input }
+    if not (first is some(other) and @plans[other].registers >= plan.registers) { first = input }
   }
 
   first

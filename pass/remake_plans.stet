@@ -10,8 +10,8 @@ const max_cost = 1 << cost_bits
 type Cost = u32 where it <= max_cost
 
 // `step` is where the value's step is. `cost` is how many steps it takes to make the value from
-// what's held, and `need` is about how many registers it takes.
-type Plan { timing: Timing = :in_place, step: u32 = 0, cost: Cost = 0, need: u32 = 0 }
+// what's held, and `registers` is about how many shared registers that takes.
+type Plan { timing: Timing = :in_place, step: u32 = 0, cost: Cost = 0, registers: u32 = 0 }
 
 // Returns the reaches that are worth trying, from the one that moves the least work. One of them
 // repeats about as much as it can in `allowance` steps.
@@ -28,7 +28,7 @@ pub fn reaches_to_try(draft: Draft, flow: Flow, roles: [Role], allowance: Int) -
 
   // Costs count each read of a part, so they can be far too high. The last two choices ignore them.
   reaches: List<Reach> = [
-    :entries,
+    :sources,
     :calculations(0),
     :calculations(affordable),
     :calculations(max_cost),
@@ -46,19 +46,20 @@ pub fn reaches_to_try(draft: Draft, flow: Flow, roles: [Role], allowance: Int) -
   choices
 }
 
-// Which values to move. Moving just the settings never takes more shared registers anywhere, but a
-// calculation can take more to make than to hold. With calculations, a value that would waste more
-// than `max_waste` steps is only made once, unless it reads nothing but literals.
+// Which values to move, by their roles. `sources` moves those and the indexes, and leaves the
+// calculations in place, since one can take more shared registers to make than to hold.
+// `calculations` moves them all, but a value that would waste more than `max_waste` steps is only
+// made once, unless it reads nothing but literals.
 //
 // A table's row can waste fewer steps than each of its entries does, so no such limit would hold
 // just the row. The last case does, by making each index that has several readers only once.
-pub type Reach = entries | calculations(max_waste: Int) | from_held_indexes
+pub type Reach = sources | calculations(max_waste: Int) | from_held_indexes
 
 fn Reach.max_waste(self, role: Role) -> Int {
   match self {
     :calculations(limit) => limit
     :from_held_indexes if role is :index => 0
-    :entries | :from_held_indexes => max_cost
+    :sources | :from_held_indexes => max_cost
   }
 }
 
@@ -70,7 +71,7 @@ fn plan(draft: Draft, roles: [Role], reads: [u32], reach: Reach) -> List<Plan> f
   for index, step in draft.ssa.steps.items {
     if not step.op.has_result() { continue }
     role = roles[step.result]
-    if role is :held or (role is :calculation and reach is :entries) { continue }
+    if role is :held or (role is :calculation and reach is :sources) { continue }
     var planned = plan_to_remake(step, table_number(index), plans)
     if planned.waste(reads[step.result]) > reach.max_waste(role)
         and step.inputs().any(input => draft.banks[input] is not :literal) {
@@ -101,15 +102,19 @@ fn plan_to_remake(step: Step, index: u32, plans: [Plan]) -> Plan fails TooLarge 
   proved require every operand in step.operands { operand < plans.size }
   claim if succeeds { result.step == index }
 
-  var cost: Cost = 1, need = u32(0)
+  var cost: Cost = 1, registers = u32(0)
   for i, input in step.inputs() {
     operand = plans[input]
     if operand.timing is :in_place or is_repeat(step, i) { continue }
     if operand.timing is :at_each_use { cost = min(cost + operand.cost, max_cost) }
 
-    // One of two operands that need as much has to be held while the other is made.
-    need = if operand.need == need { table_number(Int(need) + 1) } else { max(need, operand.need) }
+    // One of two operands that take as many has to be held while the other is made.
+    registers = if operand.registers == registers {
+      table_number(Int(registers) + 1)
+    } else {
+      max(registers, operand.registers)
+    }
   }
 
-  Plan { timing: :at_each_use, step: index, cost, need: max(need, 1) }
+  Plan { timing: :at_each_use, step: index, cost, registers: max(registers, 1) }
 }

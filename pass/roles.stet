@@ -14,11 +14,12 @@ import ./moving { whole_register }
 import ./registers { Bank, Draft }
 import ./ssa { Step, is_repeat }
 
+// Whether a value can be made where it's read, and if so, what kind of value it is.
 pub type Role =
   | held
-  | entry        // A setting or a look-up.
+  | source       // A look-up, or arithmetic on literals alone. Calculations start from these.
   | index        // It leads to a look-up's index, whether it's arithmetic or a look-up itself.
-  | calculation  // It reads only literals, entries and other such calculations.
+  | calculation  // It reads only literals and values that aren't held.
 
 // What's made again: just settings, or the look-ups at other shared indexes too.
 pub type Scope = settings | look_ups
@@ -34,7 +35,8 @@ pub fn roles_for(scope: Scope, draft: Draft, flow: Flow) -> List<Role> fails Too
   }
 }
 
-// Holds everything that doesn't come from settings and literals alone.
+// Holds everything that doesn't come from settings and literals alone. A setting whose index isn't
+// a literal counts as a calculation here.
 fn roles_for_settings(draft: Draft, flow: ProofOnly<Flow>) -> List<Role> {
   proved require draft.fits(flow)
   claim result.size == draft.banks.size
@@ -43,7 +45,7 @@ fn roles_for_settings(draft: Draft, flow: ProofOnly<Flow>) -> List<Role> {
   for step in draft.ssa.steps.items {
     if step.op.kind is not :calculation { continue }
     if step.inputs().all(input => draft.banks[input] is :literal) {
-      roles[step.result] = :entry
+      roles[step.result] = :source
     } else if step.inputs()
         .all(input => draft.banks[input] is :literal or roles[input] is not :held) {
       roles[step.result] = :calculation
@@ -59,16 +61,16 @@ fn roles_for_look_ups(draft: Draft, flow: Flow) -> List<Role> fails TooLarge {
   claim if succeeds { result.size == draft.banks.size }
 
   Draft { ssa, banks, .. } = draft
-  needs = needs_of(draft, flow)
+  usages = usages_of(draft, flow)
   reads = ssa.read_counts(flow)
   var roles = List.filled(banks.size, Role.held)
   var rooms = List.filled(banks.size, whole_register)
   var deadlines = next_writes(draft, flow)
   for step in ssa.steps.items {
     if not can_be_repeated(step, banks) { continue }
-    need = needs[step.result]
-    is_entry = is_shared_look_up(step, banks)
-      or need.is_for_index
+    usage = usages[step.result]
+    is_source = is_shared_look_up(step, banks)
+      or usage.is_for_index
       or step.inputs().all(input => banks[input] is :literal)
 
     var room = 0, reads_held = false, deadline = deadlines[step.result]
@@ -76,7 +78,7 @@ fn roles_for_look_ups(draft: Draft, flow: Flow) -> List<Role> fails TooLarge {
       if banks[input] is :literal or is_repeat(step, i) { continue }
       if roles[input] is :held {
         reads_held = true
-        if needs[input].last_read >= need.last_use { continue }  // It's there anyway.
+        if usages[input].last_read >= usage.last_use { continue }  // It's there anyway.
       } else {
         deadline = min(deadline, deadlines[input])
       }
@@ -86,15 +88,15 @@ fn roles_for_look_ups(draft: Draft, flow: Flow) -> List<Role> fails TooLarge {
 
     // A value that's made later keeps the held values that it comes from for longer. Each of those
     // is charged to its readers equally, and the value stays if they'd take more room than it does.
-    if room > whole_register or (reads_held and not is_entry) { continue }
+    if room > whole_register or (reads_held and not is_source) { continue }
 
     // It's better to hold one index across a write than all the entries that it leads to.
-    if (if need.is_for_index { need.last_use } else { need.last_read }) > deadline { continue }
+    if (if usage.is_for_index { usage.last_use } else { usage.last_read }) > deadline { continue }
     deadlines[step.result] = deadline
-    roles[step.result] = if need.is_for_index {
+    roles[step.result] = if usage.is_for_index {
       :index
-    } else if is_entry {
-      :entry
+    } else if is_source {
+      :source
     } else {
       :calculation
     }
@@ -136,31 +138,32 @@ fn next_writes(draft: Draft, flow: Flow) -> List<Int> {
   times
 }
 
-// `last_use` also counts the reads of what's worked out from the value.
-type Need { last_read: u32 = 0, last_use: u32 = 0, is_for_index: Bool = false }
+// `last_read` is the time at which a value is last read, and `last_use` also counts the reads of
+// what's worked out from it.
+type Usage { last_read: u32 = 0, last_use: u32 = 0, is_for_index: Bool = false }
 
-fn needs_of(draft: Draft, flow: Flow) -> List<Need> fails TooLarge {
+fn usages_of(draft: Draft, flow: Flow) -> List<Usage> fails TooLarge {
   proved require draft.fits(flow)
   claim if succeeds { result.size == draft.banks.size }
 
   Draft { ssa, banks, .. } = draft
   releases = shared_releases(ssa, flow, banks)
-  var needs = List.filled(banks.size, Need {})
+  var usages = List.filled(banks.size, Usage {})
   for time in 0..releases.count() {
     for value in releases.row(time) {
-      needs[value] = Need { last_read: u32(time), last_use: u32(time) }
+      usages[value] = Usage { last_read: u32(time), last_use: u32(time) }
     }
   }
 
   for step in reverse ssa.steps.items {
     if not can_be_repeated(step, banks) { continue }
-    Need { last_use, is_for_index, .. } = needs[step.result]
+    Usage { last_use, is_for_index, .. } = usages[step.result]
     for input in step.inputs() {
-      edit need = needs[input]
-      need.last_use = max(need.last_use, last_use)
-      if is_for_index or is_shared_look_up(step, banks) { need.is_for_index = true }
+      edit usage = usages[input]
+      usage.last_use = max(usage.last_use, last_use)
+      if is_for_index or is_shared_look_up(step, banks) { usage.is_for_index = true }
     }
   }
 
-  needs
+  usages
 }
