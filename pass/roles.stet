@@ -10,7 +10,7 @@ must not panic
 import ./allocate { shared_releases, start_time }
 import ./flow { Flow }
 import ./limits { TooLarge }
-import ./moving { whole_register }
+import ./moving { Room, whole_register }
 import ./registers { Bank, Draft }
 import ./ssa { Step, is_repeat }
 
@@ -61,50 +61,21 @@ fn roles_for_look_ups(draft: Draft, flow: Flow) -> List<Role> fails TooLarge {
   claim if succeeds { result.size == draft.banks.size }
 
   Draft { ssa, banks, .. } = draft
-  usages = usages_of(draft, flow)
-  reads = ssa.read_counts(flow)
-  var roles = List.filled(banks.size, Role.held)
-  var rooms = List.filled(banks.size, whole_register)
-  var deadlines = next_writes(draft, flow)
-  for step in ssa.steps.items {
-    if not can_be_repeated(step, banks) { continue }
-    usage = usages[step.result]
-    is_source = is_shared_look_up(step, banks)
-      or usage.is_for_index
-      or step.inputs().all(input => banks[input] is :literal)
-
-    var room = 0, reads_held = false, deadline = deadlines[step.result]
-    for i, input in step.inputs() {
-      if banks[input] is :literal or is_repeat(step, i) { continue }
-      if roles[input] is :held {
-        reads_held = true
-        if usages[input].last_read >= usage.last_use { continue }  // It's there anyway.
-      } else {
-        deadline = min(deadline, deadlines[input])
-      }
-
-      room += rooms[input] / max(reads[input], 1)
-    }
-
-    // A value that's made later keeps the held values that it comes from for longer. Each of those
-    // is charged to its readers equally, and the value stays if they'd take more room than it does.
-    if room > whole_register or (reads_held and not is_source) { continue }
-
-    // It's better to hold one index across a write than all the entries that it leads to.
-    if (if usage.is_for_index { usage.last_use } else { usage.last_read }) > deadline { continue }
-    deadlines[step.result] = deadline
-    roles[step.result] = if usage.is_for_index {
-      :index
-    } else if is_source {
-      :source
-    } else {
-      :calculation
-    }
-
-    rooms[step.result] = room
+  var chooser = Chooser {
+    usages: usages_of(draft, flow),
+    reads: ssa.read_counts(flow),
+    roles: List.filled(banks.size, Role.held),
+    rooms: List<Room>.filled(banks.size, whole_register),
+    deadlines: next_writes(draft, flow),
   }
 
-  roles
+  for step in ssa.steps.items {
+    invariant chooser.roles.size == banks.size
+
+    if can_be_repeated(step, banks) { chooser.consider(step, banks) }
+  }
+
+  chooser.roles
 }
 
 pub fn is_shared_look_up(step: Step, banks: [Bank]) -> Bool {
@@ -118,6 +89,85 @@ fn can_be_repeated(step: Step, banks: [Bank]) -> Bool {
 
   step.op.kind is :calculation | :memory_read and banks[step.result] is :shared
 }
+
+// ## Choosing the look-ups that can move
+
+// Each list has an item for each value. For one that can move, `rooms` has the room that's taken by
+// the held values that it comes from, and `deadlines` has the last time at which it can be made.
+type Chooser {
+  usages: List<Usage>,
+  reads: List<u32>,
+  roles: List<Role>,
+  rooms: List<Room>,
+  deadlines: List<Int>,
+}
+  claim @usages.size == @reads.size == @roles.size == @rooms.size == @deadlines.size
+
+spec fn Chooser.knows(self, step: Step) -> Bool {
+  step.result < @roles.size and every operand in step.operands { operand < @roles.size }
+}
+
+// Gives a step's result a role, unless it has to be held. Its operands already have theirs.
+fn Chooser.consider(edit self, step: Step, banks: [Bank]) {
+  proved require @knows(step) and banks.size == @roles.size
+  claim @roles.size == old @roles.size
+
+  usage = @usages[step.result]
+  role = role_if_moved(step, banks, usage)
+  if role is :calculation and @reads_held_value(step, banks) { return }
+  room = @room_if_moved(step, banks) else return
+  deadline = @deadline_of(step)
+  if usage.last_making() > deadline { return }
+
+  @roles[step.result] = role
+  @rooms[step.result] = room
+  @deadlines[step.result] = deadline
+}
+
+fn role_if_moved(step: Step, banks: [Bank], usage: Usage) -> Role {
+  proved require step.result < banks.size
+    and every operand in step.operands { operand < banks.size }
+
+  if usage.is_for_index { return :index }
+  is_source = is_shared_look_up(step, banks) or step.inputs().all(input => banks[input] is :literal)
+  if is_source { :source } else { :calculation }
+}
+
+fn Chooser.reads_held_value(self, step: Step, banks: [Bank]) -> Bool {
+  proved require @knows(step) and banks.size == @roles.size
+
+  step.inputs().any(input => banks[input] is not :literal and @roles[input] is :held)
+}
+
+// A value that's made later keeps the held values that it comes from for longer. Each of those is
+// charged to its readers equally. Returns none if they'd take more room than the value does itself.
+fn Chooser.room_if_moved(self, step: Step, banks: [Bank]) -> Room? {
+  proved require @knows(step) and banks.size == @roles.size
+
+  var room = 0
+  for i, input in step.inputs() {
+    if banks[input] is :literal or is_repeat(step, i) { continue }
+    is_there_anyway =
+      @roles[input] is :held and @usages[input].last_read >= @usages[step.result].last_use
+    if not is_there_anyway { room += @rooms[input] / max(@reads[input], 1) }
+  }
+
+  Room.of(room)
+}
+
+// An operand that moves is made along with the value, so its deadline counts too.
+fn Chooser.deadline_of(self, step: Step) -> Int {
+  proved require @knows(step)
+
+  var deadline = @deadlines[step.result]
+  for input in step.inputs() {
+    if @roles[input] is not :held { deadline = min(deadline, @deadlines[input]) }
+  }
+
+  deadline
+}
+
+// ## When values are read, and memory is written
 
 const no_deadline = Int.max_value()
 
@@ -141,6 +191,12 @@ fn next_writes(draft: Draft, flow: Flow) -> List<Int> {
 // `last_read` is the time at which a value is last read, and `last_use` also counts the reads of
 // what's worked out from it.
 type Usage { last_read: u32 = 0, last_use: u32 = 0, is_for_index: Bool = false }
+
+// The last time at which a value would be made, if it moved. For an index, that's as late as its
+// entries are read, since it's better to hold one index across a write than all of those.
+fn Usage.last_making(self) -> u32 {
+  if @is_for_index { @last_use } else { @last_read }
+}
 
 fn usages_of(draft: Draft, flow: Flow) -> List<Usage> fails TooLarge {
   proved require draft.fits(flow)
