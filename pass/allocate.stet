@@ -6,10 +6,11 @@
 
 must not panic
 
+import ./draft { Bank, Draft, are_banks_for }
 import ./flow { Flow }
 import ./limits { LiveLimit, PassBug, TooLarge, TooManyLiveValues, table_number }
 import ./liveness { Mentions }
-import ./registers { Bank, Draft, Registers, are_banks_for }
+import ./registers { Registers }
 import ./rows { Rows, grouped, is_table }
 import ./ssa { Ssa, Value }
 

@@ -7,9 +7,9 @@
 
 must not panic
 
+import ./draft { Draft }
 import ./flow { Flow }
 import ./limits { TooLarge }
-import ./registers { Draft }
 import ./roles { Scope, is_shared_look_up }
 import ./simplify { simplify }
 import ./ssa { Step }

@@ -8,10 +8,10 @@ must not panic
 
 part proofs/delay
 
+import ./draft { Bank, are_banks_for }
 import ./flow { Flow }
 import ./limits { PassBug, TooLarge }
 import ./moving { Room, Timing, whole_register }
-import ./registers { Bank, are_banks_for }
 import ./rows { Rows }
 import ./ssa { Ssa, Step, Value, is_repeat }
 

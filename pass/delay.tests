@@ -1,6 +1,6 @@
 import ../tests/shader_text { shader_from }
 import ./analysis { analyze }
-import ./registers { banks_of }
+import ./draft { banks_of }
 import ./simplify { simplify }
 
 // Lists each block's steps by the positions that they came from.

@@ -3,9 +3,9 @@
 must not panic
 
 import ./allocate { allocate_shared, end_time, shared_releases, start_time }
+import ./draft { Draft }
 import ./flow { Flow }
 import ./limits { PassBug, SharedBudget, TooLarge }
-import ./registers { Draft }
 import ./ssa { Ssa, Step, Value }
 
 // The values keep their numbers, and those that are left to the pixels change banks.

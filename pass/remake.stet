@@ -13,10 +13,10 @@ must not panic
 
 part remake_plans, proofs/remake
 
+import ./draft { Bank, Draft }
 import ./flow { Flow }
 import ./limits { TooLarge, table_number }
 import ./moving { Timing }
-import ./registers { Bank, Draft }
 import ./roles { Role }
 import ./ssa { Ssa, Step, Value, is_repeat, zero }
 

@@ -8,10 +8,10 @@
 must not panic
 
 import ./allocate { shared_releases, start_time }
+import ./draft { Bank, Draft }
 import ./flow { Flow }
 import ./limits { TooLarge }
 import ./moving { Room, whole_register }
-import ./registers { Bank, Draft }
 import ./ssa { Step, is_repeat }
 
 // Whether a value can be made where it's read, and if so, what kind of value it is.

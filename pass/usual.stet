@@ -7,9 +7,10 @@ import ../processor/shader { Shader }
 import ./allocate { allocate_private, allocate_shared }
 import ./analysis { Analysis }
 import ./delay { delay }
+import ./draft { Draft }
 import ./flow { Flow }
 import ./limits { PassBug, TooLarge, TooManyLiveValues, max_registers }
-import ./registers { Draft, Registers }
+import ./registers { Registers }
 import ./write { write_shader }
 
 // There's no `shader` if it takes more shared registers than bytecode can name.

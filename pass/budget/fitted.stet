@@ -7,9 +7,9 @@ import ../../processor/shader { Shader }
 import ../allocate { allocate_private, allocate_shared }
 import ../analysis { Analysis }
 import ../displace { displace }
+import ../draft { Draft, banks_of }
 import ../flow { Flow }
 import ../limits { PassBug, SharedBudget, TooLarge, TooManyLiveValues }
-import ../registers { Draft, banks_of }
 import ../ssa { Ssa, Value }
 import ../write { write_shader }
 

@@ -20,9 +20,9 @@ must not panic
 import ../allocate { allocate_shared }
 import ../analysis { Analysis }
 import ../carried { without_carrying_merges }
+import ../draft { Draft }
 import ../flow { Flow }
 import ../limits { PassBug, TooLarge, TooManyLiveValues }
-import ../registers { Draft }
 import ../remake { reaches_to_try, remake }
 import ../roles { Scope, is_shared_look_up, roles_for }
 import ../usual { Usual, lower_as_usual }
