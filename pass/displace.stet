@@ -2,11 +2,12 @@
 
 must not panic
 
-import ./allocate { allocate_shared, end_time, shared_releases, start_time }
+import ./allocate { allocate_shared }
 import ./draft { Draft }
 import ./flow { Flow }
 import ./limits { PassBug, SharedBudget, TooLarge }
 import ./ssa { Ssa, Step, Value }
+import ./timeline { shared_releases, walk_timeline }
 
 // The values keep their numbers, and those that are left to the pixels change banks.
 pub fn displace(draft: Draft, flow: Flow, budget: SharedBudget) -> Draft fails PassBug | TooLarge {
@@ -30,7 +31,7 @@ fn crowded_out(draft: Draft, flow: Flow, budget: SharedBudget) -> List<Bool>
   proved require draft.fits(flow)
   claim if succeeds { result.size == draft.banks.size }
 
-  Draft { ssa, banks, merge_starts } = draft
+  Draft { ssa, banks, .. } = draft
   releases = shared_releases(ssa, flow, banks)
   var crowd = Crowd {
     priorities: priorities(draft, flow),
@@ -38,20 +39,13 @@ fn crowded_out(draft: Draft, flow: Flow, budget: SharedBudget) -> List<Bool>
     is_out: List.filled(banks.size, false),
   }
 
-  for block in 0..flow.blocks.size {
-    for meeting in merge_starts.row(block) {
-      for merge in ssa.merges.row(meeting) {
-        if banks[merge.result] is :shared { crowd.admit(merge.result) }
-      }
+  walk_timeline(draft, flow, releases, event => match event {
+    :merges_held(block) => for merge in ssa.merges.row(block) {
+      if banks[merge.result] is :shared { crowd.admit(merge.result) }
     }
-
-    for index, step in ssa.steps.row(block) {
-      for value in releases.row(start_time(ssa, block) + index) { crowd.release(value) }
-      if banks[step.result] is :shared { crowd.admit(step.result) }
-    }
-
-    for value in releases.row(end_time(ssa, block)) { crowd.release(value) }
-  }
+    :made(value) => crowd.admit(value)
+    :released(value) => crowd.release(value)
+  })
 
   crowd.is_out
 }

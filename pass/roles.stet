@@ -2,17 +2,17 @@
 //
 // A load only gives the same until memory is next written. The group runs the text in order, both
 // arms of an `if` included, so that's at the next `store` or `atomic_add` in the text, or in a loop
-// that's around the read but not the load. Times are those of `shared_releases`, in which a read in
-// such a loop lasts until its end.
+// that's around the read but not the load. Times are those of `timeline`, in which a read in such a
+// loop lasts until its end.
 
 must not panic
 
-import ./allocate { shared_releases, start_time }
 import ./draft { Bank, Draft }
 import ./flow { Flow }
 import ./limits { TooLarge }
 import ./moving { Room, whole_register }
 import ./ssa { Step, is_repeat }
+import ./timeline { shared_releases, start_time }
 
 // Whether a value can be made where it's read, and if so, what kind of value it is.
 pub type Role =
