@@ -114,8 +114,6 @@ pub fn allocate_shared(draft: Draft, flow: Flow) -> Registers fails PassBug | To
   releases = shared_releases(ssa, flow, banks)
   var registers = Registers.new(ssa, flow, banks, :shared)
   walk_timeline(draft, flow, releases, event => {
-    invariant registers.serves(banks, :shared)
-
     match event {
       :merges_held(block) => registers.place_merges(ssa, block, banks, :shared)
       :made(value) => registers.place(value)

@@ -40,9 +40,7 @@ fn crowded_out(draft: Draft, flow: Flow, budget: SharedBudget) -> List<Bool>
   }
 
   walk_timeline(draft, flow, releases, event => match event {
-    :merges_held(block) => for merge in ssa.merges.row(block) {
-      if banks[merge.result] is :shared { crowd.admit(merge.result) }
-    }
+    :merges_held(block) => crowd.admit_merges(draft, block)
     :made(value) => crowd.admit(value)
     :released(value) => crowd.release(value)
   })
@@ -91,6 +89,16 @@ fn Crowd.admit(edit self, value: Value) {
     decreases @queue.size
 
     if @held.swap_remove(weakest) { @is_out[weakest] = true }
+  }
+}
+
+fn Crowd.admit_merges(edit self, draft: Draft, block: u32) {
+  proved require block < draft.ssa.merges.count() and @is_out.size == draft.banks.size
+  proved require every merge in draft.ssa.merges.items { merge.result < draft.banks.size }
+  claim @is_out.size == old @is_out.size
+
+  for merge in draft.ssa.merges.row(block) {
+    if draft.is_shared(merge.result) { @admit(merge.result) }
   }
 }
 

@@ -63,6 +63,12 @@ pub spec fn Draft.grows_from(self, ssa: Ssa, flow: Flow) -> Bool {
     and every step in @ssa.steps.items { @ssa.is_sound_step(step, flow) }
 }
 
+pub fn Draft.is_shared(self, value: Value) -> Bool {
+  proved require value < @banks.size
+
+  @banks[value] is :shared
+}
+
 // Returns a copy to which new steps can be added, from the first block on.
 pub fn Draft.without_steps(self) -> Draft {
   Draft {

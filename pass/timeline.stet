@@ -33,13 +33,13 @@ pub inline fn walk_timeline<E>(
   proved require draft.fits(flow)
   proved require is_table(releases, start_time(draft.ssa, flow.blocks.size), draft.banks.size)
 
-  Draft { ssa, banks, merge_starts } = draft
+  Draft { ssa, merge_starts, .. } = draft
   for block in 0..flow.blocks.size {
     for meeting in merge_starts.row(block) { visit(:merges_held(meeting)) }
 
     for index, step in ssa.steps.row(block) {
       for value in releases.row(start_time(ssa, block) + index) { visit(:released(value)) }
-      if banks[step.result] is :shared { visit(:made(step.result)) }
+      if draft.is_shared(step.result) { visit(:made(step.result)) }
     }
 
     for value in releases.row(end_time(ssa, block)) { visit(:released(value)) }
