@@ -113,12 +113,10 @@ pub fn allocate_shared(draft: Draft, flow: Flow) -> Registers fails PassBug | To
   Draft { ssa, banks, .. } = draft
   releases = shared_releases(ssa, flow, banks)
   var registers = Registers.new(ssa, flow, banks, :shared)
-  walk_timeline(draft, flow, releases, event => {
-    match event {
-      :merges_held(block) => registers.place_merges(ssa, block, banks, :shared)
-      :made(value) => registers.place(value)
-      :released(value) => registers.release(value)
-    }
+  walk_timeline(draft, flow, releases, event => match event {
+    :merges_held(block) => registers.place_merges(ssa, block, banks, :shared)
+    :made(value) => registers.place(value)
+    :released(value) => registers.release(value)
   })
 
   registers
