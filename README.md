@@ -128,7 +128,7 @@ The marks and the flags are proved safe on a model of the processor. **It's only
   - Dropping unneeded work keeps every output, store, atomic, wait and branch, in order. That it keeps their operands is only tested.
   - Each read that's recorded keeps its value live all the way back to its writes. Recording the reads is only tested.
   - The copies where paths meet give each register its source's value and change no other, given that their targets differ.
-  - With no budget, only varying values get private registers. A value gets a free register, or a new one if none is free. Freeing them at the right time, and writing them into the shader, are only tested.
+  - If there are enough shared registers, only varying values get private ones. A value gets a free register, or a new one if none is free. Freeing them at the right time, and writing them into the shader, are only tested.
 - **The simulator** always ends, and its indexes are in range. That its checks of its own state never panic is only tested.
 
 ### Checked on every call
