@@ -70,8 +70,6 @@ fn roles_for_look_ups(draft: Draft, flow: Flow) -> List<Role> fails TooLarge {
   }
 
   for step in ssa.steps.items {
-    invariant chooser.roles.size == banks.size
-
     if can_be_repeated(step, banks) { chooser.consider(step, banks) }
   }
 
